@@ -1,0 +1,20 @@
+# Notes
+
+## Open questions
+SPEC.md is a brief, so these were decided here. Each would change the prices if the owner meant something else.
+- Is margin a share of the price, or a markup on the cost? It's a share of the price: at 25%, a cost of 75.00 sells for 100.00.
+- Is scrap a share of the parts started, or an addition to the order? It's a share of those started: at 20%, 100 good parts take 125 starts. Scrapped parts use time, material and tool life.
+- Does an order pay for a whole tool, even if it uses little of its life? Yes, and likewise for a sheet. Nothing left over is credited.
+- May one order be split between processes, or made in a larger batch? No. One process makes exactly the order.
+- Is a whole cent fine enough for a unit price? It's assumed so. A part that costs a fraction of a cent still sells for 0.01.
+
+## Rules that must always hold
+1. Every quantity in the quoted range earns at least the minimum margin.
+2. A unit price never rises at a higher break.
+3. Sheets and tools are counted whole: enough for the order and its scrap, and none to spare.
+4. Each quantity is costed by its cheapest process, and the SIMD loops match the plain version to the cent.
+5. A customer is told to round an order up exactly when a larger order costs them less.
+6. The process that's shown for a quantity is the one that it was costed by.
+
+## Other rules
+- If two processes cost the same, the one that's listed first is chosen.
