@@ -1,0 +1,3 @@
+# Quantity Breaks for Quotes
+
+`breaks` reads a job, such as examples/bracket.json, that lists the ways to make a part.

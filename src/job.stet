@@ -1,0 +1,60 @@
+// What the quoting desk enters: a part, the range to quote, and the ways to make it.
+//
+// The upper limits here keep the arithmetic exact. They aren't business rules.
+import json { Json }
+
+pub const largest_quantity = 100_000_000
+
+// 100%, in the hundredths of a percent that a percentage's `units` counts.
+pub const whole = 10_000
+
+pub type Hundredths = Decimal(2)
+pub type Money = Hundredths where 0 <= it <= 10_000_000
+pub type HourlyRate = Hundredths where 0 <= it <= 100_000
+pub type SetupMinutes = Hundredths where 0 <= it <= 1_000_000
+pub type CycleSeconds = Hundredths where 0 <= it <= 1_000_000
+pub type ScrapPercent = Hundredths where 0 <= it <= 90
+pub type MarginPercent = Hundredths where 0 <= it < 100
+pub type Quantity = Int where 1 <= it <= largest_quantity
+pub type PartCount = Int where 1 <= it <= 1_000_000_000_000
+pub type BreakCount = Int where it >= 1
+
+pub type Name = Text where is_name(it), "must be one line of text, and not blank"
+
+fn is_name(text: Str) -> Bool {
+  not text.is_blank() and not text.chars.any(char => char.is_unsafe_to_print())
+}
+
+pub data Sheet is Json { cost: Money, parts: PartCount }
+
+// `life` counts the parts that one tool starts, whether or not they're scrapped.
+pub data Tool is Json { cost: Money, life: PartCount }
+
+pub data Process is Json {
+  name: Name,
+  hourly_rate: HourlyRate,
+  setup_minutes: SetupMinutes,
+  cycle_seconds: CycleSeconds,
+  scrap_percent: ScrapPercent,
+  sheet: Sheet,
+  tool: Tool? = none,
+}
+
+pub data Job is Json {
+  part: Name,
+  min_quantity: Quantity = 1,
+  max_quantity: Quantity,
+  min_margin_percent: MarginPercent,
+  max_breaks: BreakCount = 6,
+  processes: List<Process>,
+}
+  where min_quantity <= max_quantity, "min_quantity is above max_quantity",
+    processes.size >= 1, "there must be at least one process",
+    has_distinct_names(processes), "two processes have the same name"
+
+fn has_distinct_names(processes: [Process]) -> Bool {
+  Set.of(processes.map(process => process.name)).size == processes.size
+}
+
+// Unknown fields are refused, since a misspelled "tool" would otherwise be costed as free.
+pub fn parse(text: [u8]) -> Job { json.decode_strict<Job>(text) }

@@ -1,0 +1,51 @@
+const bracket: [u8] = embed "../examples/bracket.json"
+
+// Returns the message for the example job with one edit in it.
+fn refusal(before: Str, after: Str) -> Text {
+  _ = parse(bracket.replace(before, after)) catch e { return "{e}" }
+  "accepted"
+}
+
+test "the example is read exactly" {
+  job = parse(bracket)
+  expect job.part == "Mounting bracket" and job.max_quantity == 50_000
+  expect job.processes[0].tool is none
+  expect job.processes[1].scrap_percent.units == 350
+  expect job.processes[2].tool == Tool { cost: 5200, life: 250_000 }
+}
+
+test "a number that makes no sense is refused by name" {
+  expect refusal("3.5", "95") == `"processes[1].scrap_percent": must be 0 to 90`
+  expect refusal("3.5", "3.555").contains("at most 2 digits after the point")
+  expect refusal(": 25,", ": 100,") == `"min_margin_percent": must be at least 0 and less than 100`
+  expect refusal(": 48", ": 0").contains("processes[0].sheet.parts")
+  expect refusal(": 6000", ": 0").contains("processes[1].tool.life")
+  expect refusal("95.00", "-1").contains("processes[0].hourly_rate")
+  expect refusal(": 50000", ": 100000001").contains("max_quantity")
+  expect refusal(": 7,", ": 0,").contains("max_breaks")
+}
+
+test "a misspelled field isn't costed as free" {
+  expect refusal(`"tool"`, `"tol"`).contains("tol isn't allowed here")
+}
+
+test "the range runs upward" {
+  expect refusal(`"min_quantity": 1`, `"min_quantity": 50000`) == "accepted"
+  expect refusal(`"min_quantity": 1`, `"min_quantity": 50001`)
+    == "min_quantity is above max_quantity"
+}
+
+test "there are processes, and their names tell them apart" {
+  expect refusal("Laser", "Turret punch") == "two processes have the same name"
+  expect refusal("Laser", each(" ", `a\nb`, `\u001b[2J`)).contains("must be one line of text")
+
+  empty = `{"part": "a", "max_quantity": 1, "min_margin_percent": 0, "processes": []}`
+  expect parse(empty) fails json.Error { .. }
+}
+
+test "a damaged file is read or refused, and never crashes" (position: u16, new_byte: u8?) {
+  var text = copy bracket
+  at = Int(position) % text.size
+  if new_byte is some(byte) { text[at] = byte } else { text.truncate(at) }
+  _ = parse(text) catch _ {}
+}
