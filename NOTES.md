@@ -18,3 +18,4 @@ SPEC.md is a brief, so these were decided here. Each would change the prices if 
 
 ## Other rules
 - If two processes cost the same, the one that's listed first is chosen.
+- Setup and running time share one hourly rate. Their cost is rounded up to the cent once for each order.

@@ -2,24 +2,32 @@
 import cli
 import io
 import system
-import ./job
+import ./job { Job, Quantity }
+import ./report
 
-// Turns the costs of making a part into a short price list.
-data Options { file: cli.FileOrDash }
+// Turns the costs of making a part into a short price list. JOB is a JSON file, or - for standard
+// input.
+data Options { command: Command }
 
-Options is cli.Cli { file as "JOB" }
+type Command =
+  | order(job: cli.FileOrDash, quantity: Quantity)  // show how one order is costed
 
-fn read_job(file: cli.FileOrDash) -> job.Job {
+Options is cli.Cli { command as "COMMAND" }
+
+fn read_job(file: cli.FileOrDash) -> Job {
   reader = io.reader_or_stdin(file.path())
   job.parse(reader.read_all())
 }
 
+fn run(options: Options) {
+  match options.command {
+    :order(file, quantity) => io.with_stdout(add => add(report.order(read_job(file), quantity)))
+  }
+}
+
 fn main() -> u8 {
   options = cli.read<Options>("breaks") catch e { return cli.report(e) }
-  entered = read_job(options.file) catch e {
-    return io.report(1, "breaks: {system.unquoted_line("{e}")}")
-  }
+  run(options) catch e { return io.report(1, "breaks: {system.unquoted_line("{e}")}") }
 
-  Console.print("{entered.part}: {entered.processes.size.with_noun("process", "processes")}")
   0
 }

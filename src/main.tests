@@ -1,25 +1,33 @@
 // These tests run the real main on a simulated machine.
 import server/scenarios { CommandResult, run_command }
-
-const bracket: Str = embed "../examples/bracket.json"
+import ./samples { bracket_json }
 
 fn with_tool(scene: fn()) {
-  scenarios.run(main, autostart: false, files: [("bracket.json", bracket)], scene)
+  scenarios.run(main, autostart: false, files: [("bracket.json", bracket_json)], scene)
 }
 
-test "a job is read from a file or from standard input" with scenarios {
+test "an order shows each process's cost" with scenarios {
+  expected = """
+    Mounting bracket: an order of 500
+
+    Process       Starts  Sheets  Tools  Machine  Material   Tooling      Cost
+    Laser            511      11      0   967.69    418.00      0.00  1,385.69
+    Turret punch     519      13      1   422.94    494.00    140.00  1,056.94  cheapest
+    Stamping die     506      10      1   385.30    380.00  5,200.00  5,965.30
+
+    """
   with_tool(() => {
-    expect run_command("bracket.json")
-      == CommandResult { stdout: "Mounting bracket: 3 processes\n" }
-    expect run_command("-", input: bracket) == run_command("bracket.json")
+    expect run_command("order bracket.json 500") == CommandResult { stdout: expected }
+    expect run_command("order - 500", input: bracket_json) == CommandResult { stdout: expected }
   })
 }
 
 test "a job that can't be used exits with 1, and a wrong command line with 2" with scenarios {
   with_tool(() => {
-    expect run_command("x")
+    expect run_command("order x 1")
       == CommandResult { exit_code: 1, stderr: "breaks: \"x\": no such file or folder\n" }
-    expect run_command("-", input: "[").exit_code == 1
+    expect run_command("order - 1", input: "[").exit_code == 1
+    expect run_command("order bracket.json 0").exit_code == 2
     expect run_command("").exit_code == 2
   })
 }

@@ -20,10 +20,10 @@ expect_text() {
 
 cp "$(dirname "$0")/../examples/bracket.json" .
 
-expect_exit 0 "$PROGRAM" bracket.json
+expect_exit 0 "$PROGRAM" order bracket.json 500
 expect_text out 'Mounting bracket'
 
-expect_exit 1 "$PROGRAM" missing
+expect_exit 1 "$PROGRAM" order missing 1
 expect_text err 'no such file or folder'
 
 expect_exit 0 "$PROGRAM" --help

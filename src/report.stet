@@ -1,0 +1,35 @@
+// Lays results out for people to read.
+import unicode
+import ./cost
+import ./job { Job, Quantity }
+
+// A total can be too large for a Decimal, so this takes cents.
+fn money(cents: i128) -> Text {
+  require cents >= 0
+
+  "{cents / 100}.{Int(cents % 100).zero_pad(2)}".with_commas()
+}
+
+expect money(5) == "0.05" and money(123_456_789) == "1,234,567.89"
+
+// Shows how each process's cost for one order is made up.
+pub fn order(job: Job, quantity: Quantity) -> Text {
+  best = cost.cheapest(job.processes, quantity)
+  var rows: List<List<Text>> = [
+    ["Process", "Starts", "Sheets", "Tools", "Machine", "Material", "Tooling", "Cost"],
+  ]
+  for at, process in job.processes {
+    costing = cost.costing(process, quantity)
+    var row: List<Text> = [process.name]
+    for count in [costing.starts, costing.sheets, costing.tools] { row.push(count.with_commas()) }
+    for cents in [costing.machine, costing.material, costing.tooling, costing.total()] {
+      row.push(money(cents))
+    }
+
+    if at == best.process { row.push("cheapest") }
+    rows.push(row)
+  }
+
+  "{job.part}: an order of {quantity.with_commas()}\n\n"
+    + unicode.format_table(rows, [:left, :right, :right, :right, :right, :right, :right, :right])
+}
