@@ -2,8 +2,12 @@
 //
 // The upper limits here keep the arithmetic exact. They aren't business rules.
 import json { Json }
+import ./cost
 
 pub const largest_quantity = 100_000_000
+
+// In cents. A cost times `whole` has to stay below 2^53, where the SIMD loops' floats are exact.
+pub const largest_cost = 900_000_000_000
 
 // 100%, in the hundredths of a percent that a percentage's `units` counts.
 pub const whole = 10_000
@@ -50,7 +54,9 @@ pub data Job is Json {
 }
   where min_quantity <= max_quantity, "min_quantity is above max_quantity",
     processes.size >= 1, "there must be at least one process",
-    has_distinct_names(processes), "two processes have the same name"
+    has_distinct_names(processes), "two processes have the same name",
+    cost.cheapest(processes, max_quantity).cost <= largest_cost,
+    "an order of max_quantity would cost over 9 billion"
 
 fn has_distinct_names(processes: [Process]) -> Bool {
   Set.of(processes.map(process => process.name)).size == processes.size

@@ -43,6 +43,17 @@ test "there are processes, and their names tell them apart" {
   expect parse(empty) fails json.Error { .. }
 }
 
+test "only the cheapest process has to stay under the largest cost" {
+  largest = bracket.replace("50000,", "100000000,")
+  expect parse(largest.replace("95.00", "100000")).max_quantity == 100_000_000
+  _ = parse(largest.replace("38.00", "9000")) catch e {
+    expect "{e}" == "an order of max_quantity would cost over 9 billion"
+    return
+  }
+
+  panic("it was accepted")
+}
+
 test "a damaged file is read or refused, and never crashes" (position: u16, new_byte: u8?) {
   var text = copy bracket
   at = Int(position) % text.size

@@ -11,6 +11,7 @@ data Options { command: Command }
 
 type Command =
   | order(job: cli.FileOrDash, quantity: Quantity)  // show how one order is costed
+  | costs(job: cli.FileOrDash)                      // write every quantity's cheapest cost as CSV
 
 Options is cli.Cli { command as "COMMAND" }
 
@@ -22,6 +23,7 @@ fn read_job(file: cli.FileOrDash) -> Job {
 fn run(options: Options) {
   match options.command {
     :order(file, quantity) => io.with_stdout(add => add(report.order(read_job(file), quantity)))
+    :costs(file) => io.with_stdout(add => report.costs(read_job(file), add))
   }
 }
 

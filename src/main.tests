@@ -22,6 +22,21 @@ test "an order shows each process's cost" with scenarios {
   })
 }
 
+test "costs has a row for each quantity, and shows the jump at a new sheet" with scenarios {
+  narrow =
+    bracket_json.replace(`"min_quantity": 1`, `"min_quantity": 46`).replace(": 50000", ": 48")
+  expected = """
+    quantity,process,cost
+    46,Laser,148.57
+    47,Laser,150.42
+    48,Laser,190.27
+
+    """
+  with_tool(() => {
+    expect run_command("costs -", input: narrow) == CommandResult { stdout: expected }
+  })
+}
+
 test "a job that can't be used exits with 1, and a wrong command line with 2" with scenarios {
   with_tool(() => {
     expect run_command("order x 1")

@@ -1,7 +1,9 @@
 // Lays results out for people to read.
+import csv
 import unicode
 import ./cost
-import ./job { Job, Quantity }
+import ./job { Hundredths, Job, Quantity }
+import ./lanes
 
 // A total can be too large for a Decimal, so this takes cents.
 fn money(cents: i128) -> Text {
@@ -32,4 +34,21 @@ pub fn order(job: Job, quantity: Quantity) -> Text {
 
   "{job.part}: an order of {quantity.with_commas()}\n\n"
     + unicode.format_table(rows, [:left, :right, :right, :right, :right, :right, :right, :right])
+}
+
+// Writes a CSV row for every quantity. There may be many millions, so they're passed on in pieces.
+pub fn costs<E>(job: Job, add: fn([u8]) fails E) {
+  var writer = csv.Writer.for_people(',', line_ending: :lf)
+  writer.write_row(["quantity", "process", "cost"])
+  lanes.each_block(job, job.min_quantity, job.max_quantity, block => {
+    for at in 0..block.size {
+      best = block.get(at)
+      writer.write_cell("{block.first + at}")
+      writer.write_cell(job.processes[best.process].name)
+      writer.write_cell(Hundredths.units(best.cost).text())
+      writer.end_row()
+    }
+
+    add(writer.take_text())
+  })
 }

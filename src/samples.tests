@@ -1,5 +1,6 @@
 // Jobs and processes that the tests share.
 import sim
+import ./cost
 import ./job { Hundredths, Job, Process, Sheet, Tool }
 
 pub const bracket_json: Str = embed "../examples/bracket.json"
@@ -41,5 +42,54 @@ pub fn shop_process(name: Str) -> Process {
     scrap_percent: Hundredths.units(up_to(sim.one_of([500, 9000]))),
     sheet: Sheet { cost: Hundredths.units(up_to(6000)), parts: 1 + up_to(60) },
     tool: if Sim.below(3) == 0 { none } else { tool },
+  }
+}
+
+// Draws a number of any size up to `most`, with each count of bits about as likely.
+fn any_size(most: Int) -> Int { up_to(min(most, 1 << Sim.below(most.bit_width() + 3))) }
+
+// Draws a process from all that a job file allows.
+fn wild_process(name: Str) -> Process {
+  tool = Tool {
+    cost: Hundredths.units(any_size(1_000_000_000)),
+    life: 1 + any_size(999_999_999_999),
+  }
+
+  Process {
+    name,
+    hourly_rate: Hundredths.units(any_size(10_000_000)),
+    setup_minutes: Hundredths.units(any_size(100_000_000)),
+    cycle_seconds: Hundredths.units(any_size(100_000_000)),
+    scrap_percent: Hundredths.units(up_to(9000)),
+    sheet: Sheet {
+      cost: Hundredths.units(any_size(1_000_000_000)),
+      parts: 1 + any_size(999_999_999_999),
+    },
+    tool: if Sim.below(3) == 0 { none } else { tool },
+  }
+}
+
+pub fn job_of(take processes: List<Process>, first: Int, last: Int) -> Job {
+  Job { part: "Part", min_quantity: first, max_quantity: last, min_margin_percent: 25, processes }
+}
+
+// Draws a job that quotes up to `span` + 1 quantities. It's either a small shop's, or anywhere
+// within the limits.
+pub fn any_job(span: Int) -> Job {
+  loop {
+    is_wild = Sim.below(3) == 0
+    processes = List.filled_by(1 + Sim.below(4), i => {
+      if is_wild { wild_process("P{i}") } else { shop_process("P{i}") }
+    })
+
+    first = 1 + if is_wild { any_size(job.largest_quantity - 1 - span) } else { up_to(50) }
+    last = first + up_to(span)
+    if cost.cheapest(processes, last).cost > job.largest_cost { continue }
+
+    return Job {
+      ..job_of(processes, first, last),
+      min_margin_percent: Hundredths.units(up_to(sim.one_of([5000, 9999]))),
+      max_breaks: 1 + Sim.below(8),
+    }
   }
 }

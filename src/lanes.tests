@@ -1,0 +1,64 @@
+import sim
+import ./job { Sheet, Tool }
+import ./samples { any_job, bracket, free_process, job_of, up_to }
+
+fn expect_plain_costs(job: Job) {
+  var next = job.min_quantity
+  each_block(job, job.min_quantity, job.max_quantity, block => {
+    expect block.first == next
+    for at in 0..block.size {
+      expect block.get(at) == cost.cheapest(job.processes, block.first + at)
+    }
+
+    next += block.size
+  })
+
+  expect next == job.max_quantity + 1
+}
+
+test "the lanes match the plain version to the cent" (_run: u8) { expect_plain_costs(any_job(600)) }
+
+test "the example matches at every quantity" { expect_plain_costs(bracket()) }
+
+test "a range may end anywhere in a row or a block" {
+  expect_plain_costs(job_of(bracket().processes, 3, 2 + each(1, 15, 16, 17, 511, 512, 513, 1024)))
+}
+
+test "rounding up is exact on each side of a multiple" (_run: u8) {
+  divisor = 1 + up_to(1 << Sim.below(41))
+  multiple = divisor * up_to((1 << 50) / divisor)
+  for n in max(multiple - 1, 0)..=multiple + 1 {
+    expect Divisor(divisor).round_up(F64(n)) == F64(n.ceil_div(divisor))
+  }
+}
+
+test "the most starts, with the largest remainders, are still exact" {
+  process = Process {
+    ..free_process(),
+    hourly_rate: 0.01,
+    setup_minutes: 59.99,
+    cycle_seconds: 3599.99,
+    scrap_percent: each(89.99, 90),
+    sheet: Sheet { cost: 0.01, parts: each(1, 49, 999_999_999) },
+  }
+
+  expect_plain_costs(job_of([process], 99_999_000, 100_000_000))
+}
+
+test "a process too dear for a float is never taken for the cheapest" {
+  dear = Process {
+    ..free_process(),
+    name: "Dear",
+    scrap_percent: 90,
+    sheet: Sheet { cost: 10_000_000, parts: 1 },
+    tool: Tool { cost: 9_999_999.99, life: 1 },
+  }
+
+  at_the_limit = Process { ..free_process(), sheet: Sheet { cost: 90, parts: 1 } }
+
+  expect_plain_costs(job_of([dear, at_the_limit], 99_999_900, 100_000_000))
+}
+
+test "a tie goes to the first process" {
+  expect_plain_costs(job_of([free_process(), Process { ..free_process(), name: "Twin" }], 1, 20))
+}
