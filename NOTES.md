@@ -19,3 +19,5 @@ SPEC.md is a brief, so these were decided here. Each would change the prices if 
 ## Other rules
 - If two processes cost the same, the one that's listed first is chosen.
 - Setup and running time share one hourly rate. Their cost is rounded up to the cent once for each order.
+- The first break is `min_quantity`. The others fall on round quantities: whole numbers that are 1, 1.2, 1.5, 2, 2.5, 3, 4, 5, 6 or 8 times a power of ten.
+- A break's price is the lowest that earns the margin on its own quantity and on every larger one in the range. So a tool that wears out late in the range can hold up the prices before it.

@@ -1,0 +1,57 @@
+// A price list, and what it charges.
+import ./job { Quantity }
+import ./margin { Price }
+
+// `price` is charged for each part of an order of `quantity` or more, up to the next break.
+pub data Break { quantity: Quantity, price: Price }
+
+pub type PriceList { pub readonly breaks: List<Break> }
+  claim @breaks.size >= 1
+  // A unit price never rises at a higher break.
+  claim every later in 0..@breaks.size {
+    every earlier in 0..later {
+      @breaks[earlier].quantity < @breaks[later].quantity
+        and @breaks[earlier].price >= @breaks[later].price
+    }
+  }
+
+pub fn PriceList.new(only: Break) -> PriceList {
+  claim result.breaks == [only]
+
+  PriceList { breaks: [only] }
+}
+
+// Adds a break for smaller orders, at the price that they need or the next break's, if that's more.
+pub fn PriceList.add_first(edit self, quantity: Quantity, needed: Price) {
+  require quantity < @breaks[0].quantity
+  claim @breaks == [Break { quantity, price: max(needed, old @breaks[0].price) }] + old @breaks
+
+  @breaks.insert(0, Break { quantity, price: max(needed, @breaks[0].price) })
+}
+
+// Returns the position of the break that applies to an order.
+pub fn PriceList.tier(self, quantity: Quantity) -> Size {
+  require quantity >= @breaks[0].quantity
+  claim result < @breaks.size and @breaks[result].quantity <= quantity
+  claim every later in result + 1..@breaks.size { quantity < @breaks[later].quantity }
+
+  @breaks.find_last_where(step => step.quantity <= quantity) else panic("the first break applies")
+}
+
+pub fn PriceList.unit_price(self, quantity: Quantity) -> Price {
+  require quantity >= @breaks[0].quantity
+
+  @breaks[@tier(quantity)].price
+}
+
+pub proof fn more_never_costs_more_each(list: PriceList, smaller: Quantity, larger: Quantity) {
+  require list.breaks[0].quantity <= smaller <= larger
+  claim list.unit_price(larger) <= list.unit_price(smaller)
+}
+
+test "a break applies from its own quantity, and is never below a later one" {
+  var list = PriceList(Break { quantity: 100, price: 50 })
+  list.add_first(10, 40)
+  list.add_first(1, 90)
+  expect [1, 9, 10, 99, 100, 5000].map(n => list.unit_price(n)) == [90, 90, 50, 50, 50, 50]
+}
