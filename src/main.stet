@@ -3,6 +3,7 @@ import cli
 import io
 import system
 import ./job { Job, Quantity }
+import ./quote
 import ./report
 
 // Turns the costs of making a part into a short price list. JOB is a JSON file, or - for standard
@@ -10,6 +11,7 @@ import ./report
 data Options { command: Command }
 
 type Command =
+  | list(job: cli.FileOrDash)                       // print the price list
   | order(job: cli.FileOrDash, quantity: Quantity)  // show how one order is costed
   | costs(job: cli.FileOrDash)                      // write every quantity's cheapest cost as CSV
 
@@ -22,6 +24,10 @@ fn read_job(file: cli.FileOrDash) -> Job {
 
 fn run(options: Options) {
   match options.command {
+    :list(file) => {
+      job = read_job(file)
+      io.with_stdout(add => add(report.price_list(job, quote.price_list(job))))
+    }
     :order(file, quantity) => io.with_stdout(add => add(report.order(read_job(file), quantity)))
     :costs(file) => io.with_stdout(add => report.costs(read_job(file), add))
   }

@@ -6,6 +6,25 @@ fn with_tool(scene: fn()) {
   scenarios.run(main, autostart: false, files: [("bracket.json", bracket_json)], scene)
 }
 
+test "the example's price list" with scenarios {
+  expected = """
+    Mounting bracket: prices for a margin of at least 25%
+
+    Quantity          Unit price
+    1 to 2                 87.27
+    3 to 7                 30.73
+    8 to 19                13.07
+    20 to 79                6.71
+    80 to 799               4.45
+    800 to 14,999           2.57
+    15,000 to 50,000        1.48
+
+    """
+  with_tool(() => {
+    expect run_command("list bracket.json") == CommandResult { stdout: expected }
+  })
+}
+
 test "an order shows each process's cost" with scenarios {
   expected = """
     Mounting bracket: an order of 500

@@ -29,6 +29,19 @@ pub fn PriceList.add_first(edit self, quantity: Quantity, needed: Price) {
   @breaks.insert(0, Break { quantity, price: max(needed, @breaks[0].price) })
 }
 
+// Returns the list with only its first break and those at the positions in `kept`.
+pub fn PriceList.keeping(self, kept: [Size]) -> PriceList {
+  claim result.breaks[0] == @breaks[0]
+  claim every step in result.breaks { @breaks.has(step) }
+
+  var breaks: List<Break> = [@breaks[0]]
+  for at in 1..@breaks.size {
+    if kept.has(at) { breaks.push(@breaks[at]) }
+  }
+
+  PriceList { breaks }
+}
+
 // Returns the position of the break that applies to an order.
 pub fn PriceList.tier(self, quantity: Quantity) -> Size {
   require quantity >= @breaks[0].quantity
@@ -54,4 +67,11 @@ test "a break applies from its own quantity, and is never below a later one" {
   list.add_first(10, 40)
   list.add_first(1, 90)
   expect [1, 9, 10, 99, 100, 5000].map(n => list.unit_price(n)) == [90, 90, 50, 50, 50, 50]
+}
+
+test "the first break is always kept" {
+  var list = PriceList(Break { quantity: 100, price: 50 })
+  list.add_first(10, 70)
+  list.add_first(1, 90)
+  expect list.keeping([2]).breaks.map(step => step.quantity) == [1, 100]
 }

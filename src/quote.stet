@@ -1,4 +1,5 @@
 // Turns a job into a price list.
+import ./choose
 import ./job { Job, Quantity }
 import ./margin { earns_margin }
 import ./prices { Break, PriceList }
@@ -29,7 +30,7 @@ spec fn is_safe(job: Job, step: Break) -> Bool {
 
 // Returns the list that has a break at every round quantity, each at its lowest price. It's built
 // from the top down, since a price also has to cover the dearest of the larger orders.
-pub fn full_list(job: Job) -> PriceList {
+fn full_list(job: Job) -> PriceList {
   claim result.breaks[0].quantity == job.min_quantity
   claim every step in result.breaks { step.quantity <= job.max_quantity and is_safe(job, step) }
 
@@ -42,4 +43,14 @@ pub fn full_list(job: Job) -> PriceList {
   }
 
   list
+}
+
+pub fn price_list(job: Job) -> PriceList {
+  claim result.breaks[0].quantity == job.min_quantity
+  claim every quantity in job.min_quantity..=job.max_quantity {
+    earns_margin(job, quantity, result.unit_price(quantity))
+  }
+
+  full = full_list(job)
+  full.keeping(choose.best_breaks(full.breaks.map(step => step.price), job.max_breaks))
 }

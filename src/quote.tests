@@ -39,3 +39,13 @@ test "a second tool, needed just past a break, is priced into the breaks before 
   expect list.breaks.map(step => (step.quantity, step.price))
     == [(500, 200), (600, 200), (800, 200), (1000, 200), (1200, 167)]
 }
+
+test "the short list earns the margin everywhere, and its prices fall" (_run: u8) {
+  job = any_job(300)
+  list = price_list(job)
+  expect list.breaks.size <= job.max_breaks
+  for at in 1..list.breaks.size { expect list.breaks[at].price < list.breaks[at - 1].price }
+  for quantity in job.min_quantity..=job.max_quantity {
+    expect is_profitable(job, quantity, list.unit_price(quantity))
+  }
+}

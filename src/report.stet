@@ -4,6 +4,7 @@ import unicode
 import ./cost
 import ./job { Hundredths, Job, Quantity }
 import ./lanes
+import ./prices { PriceList }
 
 // A total can be too large for a Decimal, so this takes cents.
 fn money(cents: i128) -> Text {
@@ -13,6 +14,22 @@ fn money(cents: i128) -> Text {
 }
 
 expect money(5) == "0.05" and money(123_456_789) == "1,234,567.89"
+
+fn span(first: Int, last: Int) -> Text {
+  if first == last { first.with_commas() } else { "{first.with_commas()} to {last.with_commas()}" }
+}
+
+pub fn price_list(job: Job, list: PriceList) -> Text {
+  var rows: List<List<Text>> = [["Quantity", "Unit price"]]
+  for at, step in list.breaks {
+    last = if list.breaks.get(at + 1) is some(next) { next.quantity - 1 } else { job.max_quantity }
+    rows.push([span(step.quantity, last), money(step.price)])
+  }
+
+  margin = job.min_margin_percent.text().without_trailing_zeros()
+  "{job.part}: prices for a margin of at least {margin}%\n\n"
+    + unicode.format_table(rows, [:left, :right])
+}
 
 // Shows how each process's cost for one order is made up.
 pub fn order(job: Job, quantity: Quantity) -> Text {
