@@ -75,3 +75,9 @@ pub fn cheapest(processes: [Process], quantity: Quantity) -> Cheapest {
 
   best
 }
+
+// So a job whose largest order is within `largest_cost` has no order that isn't.
+pub proof fn more_never_costs_less(process: Process, smaller: Quantity, larger: Quantity) {
+  require smaller <= larger
+  claim costing(process, smaller).total() <= costing(process, larger).total()
+}

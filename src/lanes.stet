@@ -5,7 +5,8 @@
 // `largest_cost`, and can't be mistaken for the cheapest.
 import arrays
 import ./cost { Cheapest, ticks_per_hour }
-import ./job { Job, Process, Quantity, whole }
+import ./job { Job, MarginPercent, Process, Quantity, whole }
+import ./margin { Price }
 
 const lane_count = 16
 const block_size = 512
@@ -74,7 +75,7 @@ pub type Block {
 
 const offsets: [F64; lane_count] = arrays.filled_by(k => F64(k))
 
-// The last row may run past `size`. Nothing reads those lanes.
+// The last row may run past `size`. Whatever reads a block ignores those lanes.
 simd fn Block.fill(edit self, recipes: [Recipe]) {
   for at in 0..@size by lane_count {
     row_start = F64(@first + at)
@@ -96,6 +97,32 @@ pub fn Block.get(self, at: Size) -> Cheapest {
   require at < @size
 
   Cheapest { process: @processes[at], cost: @costs[at].to_int() else panic("a cost is whole") }
+}
+
+// Returns the lowest unit price that earns the margin on every quantity in the block.
+//
+// This really divides, since the divisor changes from lane to lane. Both operands are whole and
+// below 2^53, so a quotient that isn't whole is never rounded to one that is.
+pub simd fn Block.lowest_price(self, margin: MarginPercent) -> Price {
+  cost_share = F64(whole - margin.units)
+  var highest = [1.0; lane_count]
+  for at in 0..@size by lane_count {
+    row_start = F64(@first + at)
+    left = F64(@size - at)
+    costs = @costs[at..at + lane_count]
+    for k in 0..lane_count {
+      price = costs[k] * F64(whole) / ((row_start + offsets[k]) * cost_share)
+      counted = if offsets[k] < left { price } else { 0.0 }
+      highest[k] = if counted > highest[k] { counted } else { highest[k] }
+    }
+  }
+
+  var price = 1.0
+  for lane in highest {
+    price = if lane > price { lane } else { price }
+  }
+
+  price.ceil().to_int() else panic("a price is below 2^53")
 }
 
 // Costs every quantity from `first` to `last`, and passes on a block at a time.

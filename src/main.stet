@@ -5,15 +5,20 @@ import system
 import ./job { Job, Quantity }
 import ./quote
 import ./report
+import ./scan { Engine }
 
 // Turns the costs of making a part into a short price list. JOB is a JSON file, or - for standard
 // input.
 data Options { command: Command }
 
 type Command =
-  | list(job: cli.FileOrDash)                       // print the price list
+  | list(job: cli.FileOrDash, ListOptions)          // print the price list
   | order(job: cli.FileOrDash, quantity: Quantity)  // show how one order is costed
   | costs(job: cli.FileOrDash)                      // write every quantity's cheapest cost as CSV
+
+data ListOptions {
+  plain: Bool,  // use the slow integer version, to check the SIMD one
+}
 
 Options is cli.Cli { command as "COMMAND" }
 
@@ -24,9 +29,10 @@ fn read_job(file: cli.FileOrDash) -> Job {
 
 fn run(options: Options) {
   match options.command {
-    :list(file) => {
+    :list(file, list) => {
       job = read_job(file)
-      io.with_stdout(add => add(report.price_list(job, quote.price_list(job))))
+      engine: Engine = if list.plain { :plain } else { :vector }
+      io.with_stdout(add => add(report.price_list(job, quote.price_list(job, engine))))
     }
     :order(file, quantity) => io.with_stdout(add => add(report.order(read_job(file), quantity)))
     :costs(file) => io.with_stdout(add => report.costs(read_job(file), add))

@@ -22,6 +22,7 @@ test "the example's price list" with scenarios {
     """
   with_tool(() => {
     expect run_command("list bracket.json") == CommandResult { stdout: expected }
+    expect run_command("list bracket.json --plain") == CommandResult { stdout: expected }
   })
 }
 

@@ -3,7 +3,7 @@ import ./choose
 import ./job { Job, Quantity }
 import ./margin { earns_margin }
 import ./prices { Break, PriceList }
-import ./scan
+import ./scan { Engine, scan }
 
 // Breaks fall on these numbers times a power of ten. Each is about a quarter more than the last.
 const round_numbers = [10, 12, 15, 20, 25, 30, 40, 50, 60, 80]
@@ -30,27 +30,34 @@ spec fn is_safe(job: Job, step: Break) -> Bool {
 
 // Returns the list that has a break at every round quantity, each at its lowest price. It's built
 // from the top down, since a price also has to cover the dearest of the larger orders.
-fn full_list(job: Job) -> PriceList {
+fn full_list(job: Job, engine: Engine) -> PriceList {
   claim result.breaks[0].quantity == job.min_quantity
-  claim every step in result.breaks { step.quantity <= job.max_quantity and is_safe(job, step) }
+  claim every step in result.breaks { step.quantity <= job.max_quantity }
+  claim if engine is :plain {
+    every step in result.breaks { is_safe(job, step) }
+  }
 
   top = max(round_down(job.max_quantity), job.min_quantity)
-  var list = PriceList(Break { quantity: top, price: scan.plain_scan(job, top, job.max_quantity) })
+  var list = PriceList(Break { quantity: top, price: scan(job, top, job.max_quantity, engine) })
   while list.breaks[0].quantity > job.min_quantity {
     last = list.breaks[0].quantity - 1
     first = max(round_down(last), job.min_quantity)
-    list.add_first(first, scan.plain_scan(job, first, last))
+    list.add_first(first, scan(job, first, last, engine))
   }
 
   list
 }
 
-pub fn price_list(job: Job) -> PriceList {
+pub fn price_list(job: Job, engine: Engine) -> PriceList {
   claim result.breaks[0].quantity == job.min_quantity
-  claim every quantity in job.min_quantity..=job.max_quantity {
-    earns_margin(job, quantity, result.unit_price(quantity))
+
+  // The vector engine gets this from vector_scan's claim, which is only tested so far.
+  claim if engine is :plain {
+    every quantity in job.min_quantity..=job.max_quantity {
+      earns_margin(job, quantity, result.unit_price(quantity))
+    }
   }
 
-  full = full_list(job)
+  full = full_list(job, engine)
   full.keeping(choose.best_breaks(full.breaks.map(step => step.price), job.max_breaks))
 }
