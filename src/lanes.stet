@@ -99,6 +99,14 @@ pub fn Block.get(self, at: Size) -> Cheapest {
   Cheapest { process: @processes[at], cost: @costs[at].to_int() else panic("a cost is whole") }
 }
 
+// Returns the process that's cheapest for the whole block, if there is one, as there usually is.
+pub simd fn Block.only_process(self) -> Size? {
+  process = @processes[0]
+  var differences = 0
+  for other in @processes[..@size] { differences |= other ^ process }
+  if differences == 0 { process } else { none }
+}
+
 // Returns the lowest unit price that earns the margin on every quantity in the block.
 //
 // This really divides, since the divisor changes from lane to lane. Both operands are whole and

@@ -3,7 +3,7 @@ import cli
 import io
 import system
 import ./job { Job, Quantity }
-import ./quote
+import ./quote { Quote }
 import ./report
 import ./scan { Engine }
 
@@ -32,7 +32,7 @@ fn run(options: Options) {
     :list(file, list) => {
       job = read_job(file)
       engine: Engine = if list.plain { :plain } else { :vector }
-      io.with_stdout(add => add(report.price_list(job, quote.price_list(job, engine))))
+      io.with_stdout(add => add(report.price_list(job, Quote(job, engine))))
     }
     :order(file, quantity) => io.with_stdout(add => add(report.order(read_job(file), quantity)))
     :costs(file) => io.with_stdout(add => report.costs(read_job(file), add))

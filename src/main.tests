@@ -19,6 +19,13 @@ test "the example's price list" with scenarios {
     800 to 14,999           2.57
     15,000 to 50,000        1.48
 
+    Quantity         Cheapest process
+    1 to 188         Laser
+    189 to 204       Laser or Turret punch
+    205 to 6,093     Turret punch
+    6,094 to 6,158   Turret punch or Stamping die
+    6,159 to 50,000  Stamping die
+
     """
   with_tool(() => {
     expect run_command("list bracket.json") == CommandResult { stdout: expected }

@@ -4,6 +4,9 @@ import ./job { Job, Quantity }
 import ./margin { earns_margin }
 import ./prices { Break, PriceList }
 import ./scan { Engine, scan }
+import ./zones { Zone }
+
+pub data Quote { prices: PriceList, zones: List<Zone> }
 
 // Breaks fall on these numbers times a power of ten. Each is about a quarter more than the last.
 const round_numbers = [10, 12, 15, 20, 25, 30, 40, 50, 60, 80]
@@ -28,36 +31,41 @@ spec fn is_safe(job: Job, step: Break) -> Bool {
   every quantity in step.quantity..=job.max_quantity { earns_margin(job, quantity, step.price) }
 }
 
-// Returns the list that has a break at every round quantity, each at its lowest price. It's built
+// Returns a quote that has a break at every round quantity, each at its lowest price. It's built
 // from the top down, since a price also has to cover the dearest of the larger orders.
-fn full_list(job: Job, engine: Engine) -> PriceList {
-  claim result.breaks[0].quantity == job.min_quantity
-  claim every step in result.breaks { step.quantity <= job.max_quantity }
+fn full_quote(job: Job, engine: Engine) -> Quote {
+  claim result.prices.breaks[0].quantity == job.min_quantity
+  claim every step in result.prices.breaks { step.quantity <= job.max_quantity }
   claim if engine is :plain {
-    every step in result.breaks { is_safe(job, step) }
+    every step in result.prices.breaks { is_safe(job, step) }
   }
 
   top = max(round_down(job.max_quantity), job.min_quantity)
-  var list = PriceList(Break { quantity: top, price: scan(job, top, job.max_quantity, engine) })
+  found = scan(job, top, job.max_quantity, engine)
+  var list = PriceList(Break { quantity: top, price: found.price }), later = found.zones
   while list.breaks[0].quantity > job.min_quantity {
     last = list.breaks[0].quantity - 1
     first = max(round_down(last), job.min_quantity)
-    list.add_first(first, scan(job, first, last, engine))
+    var stretch = scan(job, first, last, engine)
+    list.add_first(first, stretch.price)
+    stretch.zones.append(later)
+    later = stretch.zones
   }
 
-  list
+  Quote { prices: list, zones: later.list() }
 }
 
-pub fn price_list(job: Job, engine: Engine) -> PriceList {
-  claim result.breaks[0].quantity == job.min_quantity
+pub fn Quote.new(job: Job, engine: Engine) -> Quote {
+  claim result.prices.breaks[0].quantity == job.min_quantity
 
   // The vector engine gets this from vector_scan's claim, which is only tested so far.
   claim if engine is :plain {
     every quantity in job.min_quantity..=job.max_quantity {
-      earns_margin(job, quantity, result.unit_price(quantity))
+      earns_margin(job, quantity, result.prices.unit_price(quantity))
     }
   }
 
-  full = full_list(job, engine)
-  full.keeping(choose.best_breaks(full.breaks.map(step => step.price), job.max_breaks))
+  full = full_quote(job, engine)
+  kept = choose.best_breaks(full.prices.breaks.map(step => step.price), job.max_breaks)
+  Quote { prices: full.prices.keeping(kept), zones: full.zones }
 }

@@ -12,7 +12,7 @@ fn is_profitable(job: Job, quantity: Quantity, price: Int) -> Bool {
 }
 
 test "breaks fall on the first quantity and on round ones" {
-  list = full_list(job_of([free_process()], 7, 150), :vector)
+  list = full_quote(job_of([free_process()], 7, 150), :vector).prices
   expect list.breaks.map(step => step.quantity)
     == [7, 8, 10, 12, 15, 20, 25, 30, 40, 50, 60, 80, 100, 120, 150]
   expect round_down(99_999_999) == 80_000_000 and round_down(100_000_000) == 100_000_000
@@ -23,7 +23,7 @@ test "each price earns the margin from its break up, and a cent less wouldn't" (
   _run: u8,
 ) {
   job = any_job(300)
-  for step in full_list(job, engine).breaks {
+  for step in full_quote(job, engine).prices.breaks {
     var is_lowest = step.price == 1
     for quantity in step.quantity..=job.max_quantity {
       expect is_profitable(job, quantity, step.price)
@@ -36,7 +36,7 @@ test "each price earns the margin from its break up, and a cent less wouldn't" (
 
 test "a second tool, needed just past a break, is priced into the breaks before it" {
   process = Process { ..free_process(), tool: Tool { cost: 750, life: 1000 } }
-  list = full_list(job_of([process], 500, 1200), each(Engine.all))
+  list = full_quote(job_of([process], 500, 1200), each(Engine.all)).prices
 
   // 1,000 parts could sell for 1.00 each, but 1,001 need 2.00.
   expect list.breaks.map(step => (step.quantity, step.price))
@@ -45,10 +45,27 @@ test "a second tool, needed just past a break, is priced into the breaks before 
 
 test "the short list earns the margin everywhere, and its prices fall" (engine: Engine, _run: u8) {
   job = any_job(300)
-  list = price_list(job, engine)
+  list = Quote(job, engine).prices
   expect list.breaks.size <= job.max_breaks
   for at in 1..list.breaks.size { expect list.breaks[at].price < list.breaks[at - 1].price }
   for quantity in job.min_quantity..=job.max_quantity {
     expect is_profitable(job, quantity, list.unit_price(quantity))
   }
+}
+
+test "each zone names just the processes that are cheapest in it" (engine: Engine, _run: u8) {
+  job = any_job(600)
+  var next: Int = job.min_quantity
+  for zone in Quote(job, engine).zones {
+    expect zone.first == next and zone.last >= zone.first
+    var cheapest = Set<Size>()
+    for quantity in zone.first..=zone.last {
+      cheapest.add(cost.cheapest(job.processes, quantity).process)
+    }
+
+    expect zone.processes == cheapest.keys()
+    next = zone.last + 1
+  }
+
+  expect next == job.max_quantity + 1
 }

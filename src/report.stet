@@ -5,6 +5,8 @@ import ./cost
 import ./job { Hundredths, Job, Quantity }
 import ./lanes
 import ./prices { PriceList }
+import ./quote { Quote }
+import ./zones { Zone }
 
 // A total can be too large for a Decimal, so this takes cents.
 fn money(cents: i128) -> Text {
@@ -19,16 +21,30 @@ fn span(first: Int, last: Int) -> Text {
   if first == last { first.with_commas() } else { "{first.with_commas()} to {last.with_commas()}" }
 }
 
-pub fn price_list(job: Job, list: PriceList) -> Text {
+fn price_table(job: Job, list: PriceList) -> Text {
   var rows: List<List<Text>> = [["Quantity", "Unit price"]]
   for at, step in list.breaks {
     last = if list.breaks.get(at + 1) is some(next) { next.quantity - 1 } else { job.max_quantity }
     rows.push([span(step.quantity, last), money(step.price)])
   }
 
+  unicode.format_table(rows, [:left, :right])
+}
+
+fn process_table(job: Job, zones: [Zone]) -> Text {
+  var rows: List<List<Text>> = [["Quantity", "Cheapest process"]]
+  for zone in zones {
+    names = zone.processes.sorted().map(process => job.processes[process].name).join(" or ")
+    rows.push([span(zone.first, zone.last), names])
+  }
+
+  unicode.format_table(rows, [])
+}
+
+pub fn price_list(job: Job, quote: Quote) -> Text {
   margin = job.min_margin_percent.text().without_trailing_zeros()
   "{job.part}: prices for a margin of at least {margin}%\n\n"
-    + unicode.format_table(rows, [:left, :right])
+    + "{price_table(job, quote.prices)}\n{process_table(job, quote.zones)}"
 }
 
 // Shows how each process's cost for one order is made up.

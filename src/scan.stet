@@ -3,10 +3,14 @@ import ./cost
 import ./job { Job, Quantity }
 import ./lanes
 import ./margin { Price, earns_margin, lowest_price }
+import ./zones { Run, Zones }
 
 pub type Engine = vector | plain
 
-pub fn scan(job: Job, first: Quantity, last: Quantity, engine: Engine) -> Price {
+// `price` is the lowest unit price that earns the margin at every quantity that was scanned.
+pub data Findings { price: Price, zones: Zones }
+
+pub fn scan(job: Job, first: Quantity, last: Quantity, engine: Engine) -> Findings {
   require first <= last <= job.max_quantity
 
   match engine {
@@ -15,32 +19,43 @@ pub fn scan(job: Job, first: Quantity, last: Quantity, engine: Engine) -> Price 
   }
 }
 
-// Returns the lowest unit price that earns the margin at every quantity from `first` to `last`.
-fn plain_scan(job: Job, first: Quantity, last: Quantity) -> Price {
+fn plain_scan(job: Job, first: Quantity, last: Quantity) -> Findings {
   require first <= last <= job.max_quantity
   claim every quantity in first..=last {
     every price: Price {
-      if price >= result { earns_margin(job, quantity, price) }
+      if price >= result.price { earns_margin(job, quantity, price) }
     }
   }
 
-  var price: Price = 1
+  var price: Price = 1, zones = Zones(first)
   for quantity in first..last + 1 {
     best = cost.cheapest(job.processes, quantity)
     price = max(price, lowest_price(best.cost, quantity, job.min_margin_percent))
+    zones.add(Run { first: quantity, last: quantity, process: best.process })
   }
 
-  price
+  Findings { price, zones }
 }
 
-fn vector_scan(job: Job, first: Quantity, last: Quantity) -> Price {
+fn vector_scan(job: Job, first: Quantity, last: Quantity) -> Findings {
   require first <= last <= job.max_quantity
   tested claim same as plain_scan
 
-  var price: Price = 1
+  var price: Price = 1, zones = Zones(first)
   lanes.each_block(job, first, last, block => {
     price = max(price, block.lowest_price(job.min_margin_percent))
+    if block.only_process() is some(process) {
+      zones.add(Run { first: block.first, last: block.first + block.size - 1, process })
+    } else {
+      for at in 0..block.size {
+        zones.add(Run {
+          first: block.first + at,
+          last: block.first + at,
+          process: block.get(at).process,
+        })
+      }
+    }
   })
 
-  price
+  Findings { price, zones }
 }

@@ -10,15 +10,15 @@ test "the vector scan finds what the plain one does" (_run: u8) { expect_same(an
 
 test "a jump in cost just past the end isn't counted" {
   process = Process { ..free_process(), sheet: Sheet { cost: 750, parts: 1000 } }
-  expect vector_scan(job_of([process], 1, 2000), 995, 1000) == 101
+  expect vector_scan(job_of([process], 1, 2000), 995, 1000).price == 101
 }
 
 test "a price that comes out exact isn't rounded up, and one a hair above is" {
   // An order of 100 million costs 7,500,000,000.00, and then a cent more.
   exact = Process { ..free_process(), sheet: Sheet { cost: 75, parts: 1 } }
   above = Process { ..exact, hourly_rate: 0.01, setup_minutes: 1 }
-  expect vector_scan(job_of([exact], 1, 100_000_000), 99_999_000, 100_000_000) == 10_000
-  expect vector_scan(job_of([above], 1, 100_000_000), 99_999_000, 100_000_000) == 10_001
+  expect vector_scan(job_of([exact], 1, 100_000_000), 99_999_000, 100_000_000).price == 10_000
+  expect vector_scan(job_of([above], 1, 100_000_000), 99_999_000, 100_000_000).price == 10_001
 }
 
 test "the highest price that a job can need is exact" {
