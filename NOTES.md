@@ -23,3 +23,4 @@ SPEC.md is a brief, so these were decided here. Each would change the prices if 
 - A break's price is the lowest that earns the margin on its own quantity and on every larger one in the range. So a tool that wears out late in the range can hold up the prices before it.
 - The breaks are those that overcharge least, as a share of the lowest safe price, added up over the round quantities. Each takes at least 2% off, so there may be fewer than `max_breaks`.
 - Where processes trade places in short runs, the list shows one row that names them all. A run is short if its length is under a quarter of the quantity that it starts at. The range's first and last runs always get their own rows.
+- Rounding up isn't advised if the larger order would only cost the same. If two larger orders tie for the least, the smaller is advised.

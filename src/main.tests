@@ -10,13 +10,13 @@ test "the example's price list" with scenarios {
   expected = """
     Mounting bracket: prices for a margin of at least 25%
 
-    Quantity          Unit price
-    1 to 2                 87.27
-    3 to 7                 30.73
-    8 to 19                13.07
-    20 to 79                6.71
-    80 to 799               4.45
-    800 to 14,999           2.57
+    Quantity          Unit price  Round up
+    1 to 2                 87.27  from 2, order 3 for 92.19
+    3 to 7                 30.73  from 4, order 8 for 104.56
+    8 to 19                13.07  from 11, order 20 for 134.20
+    20 to 79                6.71  from 54, order 80 for 356.00
+    80 to 799               4.45  from 463, order 800 for 2,056.00
+    800 to 14,999           2.57  from 8,639, order 15,000 for 22,200.00
     15,000 to 50,000        1.48
 
     Quantity         Cheapest process

@@ -5,6 +5,9 @@ import ./margin { Price }
 // `price` is charged for each part of an order of `quantity` or more, up to the next break.
 pub data Break { quantity: Quantity, price: Price }
 
+// What an order of exactly this quantity comes to, in cents.
+pub fn Break.total(self) -> i128 { i128(@price) * @quantity }
+
 pub type PriceList { pub readonly breaks: List<Break> }
   claim @breaks.size >= 1
   // A unit price never rises at a higher break.

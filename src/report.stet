@@ -1,6 +1,7 @@
 // Lays results out for people to read.
 import csv
 import unicode
+import ./advice { RoundUp }
 import ./cost
 import ./job { Hundredths, Job, Quantity }
 import ./lanes
@@ -22,10 +23,18 @@ fn span(first: Int, last: Int) -> Text {
 }
 
 fn price_table(job: Job, list: PriceList) -> Text {
-  var rows: List<List<Text>> = [["Quantity", "Unit price"]]
+  var rows: List<List<Text>> = [["Quantity", "Unit price", "Round up"]]
   for at, step in list.breaks {
     last = if list.breaks.get(at + 1) is some(next) { next.quantity - 1 } else { job.max_quantity }
-    rows.push([span(step.quantity, last), money(step.price)])
+    var row: List<Text> = [span(step.quantity, last), money(step.price)]
+    if advice.for_tier(list, at) is some(round_up) {
+      RoundUp { first, to } = round_up
+      row.push(
+        "from {first.with_commas()}, order {to.quantity.with_commas()} for {money(to.total())}"
+      )
+    }
+
+    rows.push(row)
   }
 
   unicode.format_table(rows, [:left, :right])

@@ -1,0 +1,41 @@
+// When a customer pays less by ordering more.
+import ./job { Quantity }
+import ./prices { Break, PriceList }
+
+// Orders from `first` to the end of their tier cost more than one of `to.quantity` does.
+pub data RoundUp { first: Quantity, to: Break }
+
+// What the customer pays for an order, in cents.
+spec fn bill(list: PriceList, quantity: Quantity) -> Int { list.unit_price(quantity) * quantity }
+
+// The break to round up to is nearly always the next. But prices of a few cents fall in steps that
+// are large enough for a later one to cost less still.
+pub fn for_tier(list: PriceList, tier: Size) -> RoundUp? {
+  require tier < list.breaks.size
+
+  to = list.breaks[tier + 1..].min_by(step => step.total()) else return none
+  current = list.breaks[tier]
+  first = max(to.total() / current.price + 1, current.quantity)
+  if first >= list.breaks[tier + 1].quantity { return none }
+
+  RoundUp { first: Int(first), to }
+}
+
+// Returns the larger order that costs least, if any costs less than this one.
+pub fn for_order(list: PriceList, quantity: Quantity) -> Break? {
+  require quantity >= list.breaks[0].quantity
+  claim if result is some(to) {
+    list.breaks.has(to)
+      and to.quantity > quantity
+      and bill(list, to.quantity) < bill(list, quantity)
+  }
+
+  claim every larger: Quantity {
+    if larger >= quantity {
+      bill(list, larger) >= bill(list, if result is some(to) { to.quantity } else { quantity })
+    }
+  }
+
+  advice = try for_tier(list, list.tier(quantity))
+  if quantity >= advice.first { advice.to } else { none }
+}
