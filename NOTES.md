@@ -24,3 +24,4 @@ SPEC.md is a brief, so these were decided here. Each would change the prices if 
 - The breaks are those that overcharge least, as a share of the lowest safe price, added up over the round quantities. Each takes at least 2% off, so there may be fewer than `max_breaks`.
 - Where processes trade places in short runs, the list shows one row that names them all. A run is short if its length is under a quarter of the quantity that it starts at. The range's first and last runs always get their own rows.
 - Rounding up isn't advised if the larger order would only cost the same. If two larger orders tie for the least, the smaller is advised.
+- `order` refuses a quantity outside the quoted range. A margin that's shown is rounded down.

@@ -1,11 +1,11 @@
 // The command line. This is the only module that reads or writes anything.
 import cli
+import error
 import io
 import system
 import ./job { Job, Quantity }
 import ./quote { Quote }
 import ./report
-import ./scan { Engine }
 
 // Turns the costs of making a part into a short price list. JOB is a JSON file, or - for standard
 // input.
@@ -13,8 +13,8 @@ data Options { command: Command }
 
 type Command =
   | list(job: cli.FileOrDash, ListOptions)          // print the price list
-  | order(job: cli.FileOrDash, quantity: Quantity)  // show how one order is costed
-  | costs(job: cli.FileOrDash)                      // write every quantity's cheapest cost as CSV
+  | order(job: cli.FileOrDash, quantity: Quantity)  // show how one order is costed and priced
+  | costs(job: cli.FileOrDash)                      // write every quantity's cost and price as CSV
 
 data ListOptions {
   plain: Bool,  // use the slow integer version, to check the SIMD one
@@ -27,21 +27,37 @@ fn read_job(file: cli.FileOrDash) -> Job {
   job.parse(reader.read_all())
 }
 
-fn run(options: Options) {
-  match options.command {
-    :list(file, list) => {
-      job = read_job(file)
-      engine: Engine = if list.plain { :plain } else { :vector }
-      io.with_stdout(add => add(report.price_list(job, Quote(job, engine))))
-    }
-    :order(file, quantity) => io.with_stdout(add => add(report.order(read_job(file), quantity)))
-    :costs(file) => io.with_stdout(add => report.costs(read_job(file), add))
+fn print_list(job: Job, options: ListOptions) {
+  quote = Quote(job, if options.plain { :plain } else { :vector })
+  io.with_stdout(add => add(report.price_list(job, quote)))
+}
+
+fn print_order(job: Job, quantity: Quantity) {
+  // The list makes no promise about the margin outside its range.
+  if quantity < job.min_quantity or quantity > job.max_quantity {
+    fail error.other(
+      "{quantity} is outside the quoted range, {job.min_quantity} to {job.max_quantity}"
+    )
+  }
+
+  io.with_stdout(add => add(report.order(job, Quote(job, :vector).prices, quantity)))
+}
+
+fn print_costs(job: Job) {
+  io.with_stdout(add => report.costs(job, Quote(job, :vector).prices, add))
+}
+
+fn run(command: Command) {
+  match command {
+    :list(file, options) => print_list(read_job(file), options)
+    :order(file, quantity) => print_order(read_job(file), quantity)
+    :costs(file) => print_costs(read_job(file))
   }
 }
 
 fn main() -> u8 {
   options = cli.read<Options>("breaks") catch e { return cli.report(e) }
-  run(options) catch e { return io.report(1, "breaks: {system.unquoted_line("{e}")}") }
+  run(options.command) catch e { return io.report(1, "breaks: {system.unquoted_line("{e}")}") }
 
   0
 }

@@ -33,7 +33,7 @@ test "the example's price list" with scenarios {
   })
 }
 
-test "an order shows each process's cost" with scenarios {
+test "an order shows each process's cost, and the price" with scenarios {
   expected = """
     Mounting bracket: an order of 500
 
@@ -42,6 +42,9 @@ test "an order shows each process's cost" with scenarios {
     Turret punch     519      13      1   422.94    494.00    140.00  1,056.94  cheapest
     Stamping die     506      10      1   385.30    380.00  5,200.00  5,965.30
 
+    Price: 4.45 each, 2,225.00 in all, for a margin of 52.49%
+    Round up: 800 come to 2,056.00, which is 169.00 less
+
     """
   with_tool(() => {
     expect run_command("order bracket.json 500") == CommandResult { stdout: expected }
@@ -49,14 +52,31 @@ test "an order shows each process's cost" with scenarios {
   })
 }
 
+test "an order outside the range gets no price" with scenarios {
+  from_ten = bracket_json.replace(`"min_quantity": 1`, `"min_quantity": 10`)
+  with_tool(() => {
+    for quantity in [9, 50_001] {
+      expect run_command("order - {quantity}", input: from_ten) == CommandResult {
+        exit_code: 1,
+        stderr: "breaks: {quantity} is outside the quoted range, 10 to 50000\n",
+      }
+    }
+
+    for quantity in [10, 50_000] {
+      result = run_command("order - {quantity}", input: from_ten)
+      expect result.stdout.contains("Price:") and not result.stdout.contains("Round up")
+    }
+  })
+}
+
 test "costs has a row for each quantity, and shows the jump at a new sheet" with scenarios {
   narrow =
     bracket_json.replace(`"min_quantity": 1`, `"min_quantity": 46`).replace(": 50000", ": 48")
   expected = """
-    quantity,process,cost
-    46,Laser,148.57
-    47,Laser,150.42
-    48,Laser,190.27
+    quantity,process,cost,unit_price,margin_percent
+    46,Laser,148.57,5.29,38.94
+    47,Laser,150.42,5.29,39.50
+    48,Laser,190.27,5.29,25.06
 
     """
   with_tool(() => {

@@ -1,6 +1,6 @@
 // What a quantity has to sell for.
 import ./cost
-import ./job { Job, MarginPercent, Quantity, whole }
+import ./job { Hundredths, Job, MarginPercent, Quantity, whole }
 
 // A unit price in cents.
 pub type Price = Int where it >= 1
@@ -21,6 +21,15 @@ pub fn lowest_price(cents: Int, quantity: Quantity, margin: MarginPercent) -> Pr
 
   max((cents * whole).ceil_div(quantity * (whole - margin.units)), 1)
 }
+
+// Returns the margin on an order as a percentage. It's rounded down, so it never flatters.
+pub fn percent_earned(revenue: i128, cents: Int) -> Hundredths {
+  require revenue >= 1
+
+  Hundredths.units(Int(((revenue - cents) * whole).floor_div(revenue)))
+}
+
+expect percent_earned(300, 100) == 66.66 and percent_earned(100, 75) == 25
 
 test "margin is a share of the price, and the price is rounded up" {
   expect lowest_price(7500, 1, 25) == 10_000

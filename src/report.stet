@@ -5,6 +5,7 @@ import ./advice { RoundUp }
 import ./cost
 import ./job { Hundredths, Job, Quantity }
 import ./lanes
+import ./margin { percent_earned }
 import ./prices { PriceList }
 import ./quote { Quote }
 import ./zones { Zone }
@@ -56,9 +57,7 @@ pub fn price_list(job: Job, quote: Quote) -> Text {
     + "{price_table(job, quote.prices)}\n{process_table(job, quote.zones)}"
 }
 
-// Shows how each process's cost for one order is made up.
-pub fn order(job: Job, quantity: Quantity) -> Text {
-  best = cost.cheapest(job.processes, quantity)
+fn cost_table(job: Job, quantity: Quantity, cheapest: Size) -> Text {
   var rows: List<List<Text>> = [
     ["Process", "Starts", "Sheets", "Tools", "Machine", "Material", "Tooling", "Cost"],
   ]
@@ -70,24 +69,46 @@ pub fn order(job: Job, quantity: Quantity) -> Text {
       row.push(money(cents))
     }
 
-    if at == best.process { row.push("cheapest") }
+    if at == cheapest { row.push("cheapest") }
     rows.push(row)
   }
 
-  "{job.part}: an order of {quantity.with_commas()}\n\n"
-    + unicode.format_table(rows, [:left, :right, :right, :right, :right, :right, :right, :right])
+  unicode.format_table(rows, [:left, :right, :right, :right, :right, :right, :right, :right])
+}
+
+// Shows how each process's cost for one order is made up, and what the order sells for.
+pub fn order(job: Job, list: PriceList, quantity: Quantity) -> Text {
+  require job.min_quantity <= quantity <= job.max_quantity
+
+  best = cost.cheapest(job.processes, quantity)
+  price = list.unit_price(quantity)
+  total = i128(price) * quantity
+  var text = "{job.part}: an order of {quantity.with_commas()}\n\n"
+  text.add(cost_table(job, quantity, best.process))
+  text.add("\nPrice: {money(price)} each, {money(total)} in all, ")
+  text.add("for a margin of {percent_earned(total, best.cost)}%\n")
+  if advice.for_order(list, quantity) is some(to) {
+    text.add("Round up: {to.quantity.with_commas()} come to {money(to.total())}, ")
+    text.add("which is {money(total - to.total())} less\n")
+  }
+
+  text
 }
 
 // Writes a CSV row for every quantity. There may be many millions, so they're passed on in pieces.
-pub fn costs<E>(job: Job, add: fn([u8]) fails E) {
+pub fn costs<E>(job: Job, list: PriceList, add: fn([u8]) fails E) {
   var writer = csv.Writer.for_people(',', line_ending: :lf)
-  writer.write_row(["quantity", "process", "cost"])
+  writer.write_row(["quantity", "process", "cost", "unit_price", "margin_percent"])
   lanes.each_block(job, job.min_quantity, job.max_quantity, block => {
     for at in 0..block.size {
       best = block.get(at)
-      writer.write_cell("{block.first + at}")
+      quantity = block.first + at
+      price = list.unit_price(quantity)
+      writer.write_cell("{quantity}")
       writer.write_cell(job.processes[best.process].name)
       writer.write_cell(Hundredths.units(best.cost).text())
+      writer.write_cell(Hundredths.units(price).text())
+      writer.write_cell(percent_earned(i128(price) * quantity, best.cost).text())
       writer.end_row()
     }
 
