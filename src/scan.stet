@@ -1,9 +1,13 @@
 // Goes through a stretch of quantities, and keeps only what the price list needs to know.
+import parallel
 import ./cost
 import ./job { Job, Quantity }
 import ./lanes
 import ./margin { Price, earns_margin, lowest_price }
 import ./zones { Run, Zones }
+
+// A core takes this many quantities at a time, which is about a quarter of a millisecond's work.
+const piece_size = 1 << 16
 
 pub type Engine = vector | plain
 
@@ -14,7 +18,7 @@ pub fn scan(job: Job, first: Quantity, last: Quantity, engine: Engine) -> Findin
   require first <= last <= job.max_quantity
 
   match engine {
-    :vector => vector_scan(job, first, last)
+    :vector => vector_scan(job, first, last, piece_size)
     :plain => plain_scan(job, first, last)
   }
 }
@@ -37,9 +41,26 @@ fn plain_scan(job: Job, first: Quantity, last: Quantity) -> Findings {
   Findings { price, zones }
 }
 
-fn vector_scan(job: Job, first: Quantity, last: Quantity) -> Findings {
+fn vector_scan(job: Job, first: Quantity, last: Quantity, per_piece: Quantity) -> Findings {
   require first <= last <= job.max_quantity
   tested claim same as plain_scan
+
+  pieces = parallel.filled_by((last - first) / per_piece + 1, piece => {
+    start = first + piece * per_piece
+    scan_piece(job, start, min(start + per_piece - 1, last))
+  })
+
+  var price: Price = 1, zones = Zones(first)
+  for piece in pieces {
+    price = max(price, piece.price)
+    zones.append(piece.zones)
+  }
+
+  Findings { price, zones }
+}
+
+fn scan_piece(job: Job, first: Quantity, last: Quantity) -> Findings {
+  require first <= last <= job.max_quantity
 
   var price: Price = 1, zones = Zones(first)
   lanes.each_block(job, first, last, block => {
