@@ -3,7 +3,6 @@
 // Vectors can't divide integers, so the lanes hold whole numbers in F64s, which are exact below
 // 2^53. Every part of a cost is at least 0, so one that's too large to be exact stays far above
 // `largest_cost`, and can't be mistaken for the cheapest.
-import arrays
 import ./cost { Cheapest, ticks_per_hour }
 import ./job { Job, MarginPercent, Process, Quantity, whole }
 import ./margin { Price }
@@ -73,7 +72,7 @@ pub type Block {
   processes: [Int; block_size] = [0; block_size],
 } where size <= block_size
 
-const offsets: [F64; lane_count] = arrays.filled_by(k => F64(k))
+const offsets: [F64; lane_count] = [0, 1, 2, 3, 4, 5, 6, 7, 8, 9, 10, 11, 12, 13, 14, 15]
 
 // The last row may run past `size`. Whatever reads a block ignores those lanes.
 simd fn Block.fill(edit self, recipes: [Recipe]) {
