@@ -11,6 +11,7 @@ pub data Costing {
   machine: Int,  // setup and running time together, rounded up once
   material: Int,
   tooling: Int,
+  total: Int,
 }
 
 // `process` is a position in the job's list.
@@ -39,6 +40,7 @@ pub fn costing(process: Process, quantity: Quantity) -> Costing {
     (process.setup_minutes.units * 60 + result.starts * process.cycle_seconds.units)
       * process.hourly_rate.units,
   )
+  claim result.total == result.machine + result.material + result.tooling
 
   // Scrap never leaves an order short of material.
   claim result.sheets * process.sheet.parts >= result.starts >= quantity
@@ -46,7 +48,7 @@ pub fn costing(process: Process, quantity: Quantity) -> Costing {
   starts = (quantity * whole).ceil_div(whole - process.scrap_percent.units)
   sheets = starts.ceil_div(process.sheet.parts)
   ticks = process.setup_minutes.units * 60 + starts * process.cycle_seconds.units
-  machine = (i128(ticks) * process.hourly_rate.units + (ticks_per_hour - 1)) / ticks_per_hour
+  machine = Int((i128(ticks) * process.hourly_rate.units + (ticks_per_hour - 1)) / ticks_per_hour)
 
   var tools = 0, tooling = 0
   if process.tool is some(tool) {
@@ -55,21 +57,19 @@ pub fn costing(process: Process, quantity: Quantity) -> Costing {
   }
 
   material = sheets * process.sheet.cost.units
-  Costing { starts, sheets, tools, machine: Int(machine), material, tooling }
+  Costing { starts, sheets, tools, machine, material, tooling, total: machine + material + tooling }
 }
-
-pub fn Costing.total(self) -> Int { @machine + @material + @tooling }
 
 pub fn cheapest(processes: [Process], quantity: Quantity) -> Cheapest {
   require processes.size >= 1
   claim result.process < processes.size
-  claim result.cost == costing(processes[result.process], quantity).total()
-  claim every process in processes { result.cost <= costing(process, quantity).total() }
-  claim every i in 0..result.process { result.cost < costing(processes[i], quantity).total() }
+  claim result.cost == costing(processes[result.process], quantity).total
+  claim every process in processes { result.cost <= costing(process, quantity).total }
+  claim every i in 0..result.process { result.cost < costing(processes[i], quantity).total }
 
-  var best = Cheapest { process: 0, cost: costing(processes[0], quantity).total() }
+  var best = Cheapest { process: 0, cost: costing(processes[0], quantity).total }
   for process in 1..processes.size {
-    cost = costing(processes[process], quantity).total()
+    cost = costing(processes[process], quantity).total
     if cost < best.cost { best = Cheapest { process, cost } }
   }
 
@@ -79,5 +79,5 @@ pub fn cheapest(processes: [Process], quantity: Quantity) -> Cheapest {
 // So a job whose largest order is within `largest_cost` has no order that isn't.
 pub proof fn more_never_costs_less(process: Process, smaller: Quantity, larger: Quantity) {
   require smaller <= larger
-  claim costing(process, smaller).total() <= costing(process, larger).total()
+  claim costing(process, smaller).total <= costing(process, larger).total
 }

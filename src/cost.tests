@@ -28,7 +28,7 @@ fn cost_on_the_floor(process: Process, quantity: Int) -> Int {
 test "a costing matches working the order a part at a time" (n: u8) {
   process = shop_process("A")
   quantity = Int(n) + 1
-  expect costing(process, quantity).total() == cost_on_the_floor(process, quantity)
+  expect costing(process, quantity).total == cost_on_the_floor(process, quantity)
 }
 
 test "an order that was costed by hand" {
@@ -40,6 +40,7 @@ test "an order that was costed by hand" {
     machine: 42_294,
     material: 49_400,
     tooling: 14_000,
+    total: 105_694,
   }
 }
 
@@ -66,7 +67,7 @@ test "the dearest order that can be entered still fits" {
     tool: Tool { cost: 10_000_000, life: 1 },
   }
 
-  expect costing(process, 100_000_000).total() == 4_777_777_944_444_444_445
+  expect costing(process, 100_000_000).total == 4_777_777_944_444_444_445
 }
 
 test "the cheapest process depends on the quantity, and a tie goes to the first" {

@@ -6,7 +6,7 @@ import ./samples { any_job, free_process, job_of }
 fn is_profitable(job: Job, quantity: Quantity, price: Int) -> Bool {
   revenue = i128(price) * quantity
   job.processes.any(process => {
-    profit = revenue - cost.costing(process, quantity).total()
+    profit = revenue - cost.costing(process, quantity).total
     profit * 10_000 >= revenue * job.min_margin_percent.units
   })
 }

@@ -65,7 +65,7 @@ fn cost_table(job: Job, quantity: Quantity, cheapest: Size) -> Text {
     costing = cost.costing(process, quantity)
     var row: List<Text> = [process.name]
     for count in [costing.starts, costing.sheets, costing.tools] { row.push(count.with_commas()) }
-    for cents in [costing.machine, costing.material, costing.tooling, costing.total()] {
+    for cents in [costing.machine, costing.material, costing.tooling, costing.total] {
       row.push(money(cents))
     }
 
