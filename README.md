@@ -1,3 +1,81 @@
 # Quantity Breaks for Quotes
 
-`breaks` reads a job, such as examples/bracket.json, that lists the ways to make a part.
+`breaks` costs a part at every order quantity by every process, keeps the cheapest, and turns the result into a short price list. Build it with `stet build -o breaks`.
+
+    $ ./breaks list examples/bracket.json
+    Mounting bracket: prices for a margin of at least 25%
+
+    Quantity          Unit price  Round up
+    1 to 2                 87.27  from 2, order 3 for 92.19
+    3 to 7                 30.73  from 4, order 8 for 104.56
+    8 to 19                13.07  from 11, order 20 for 134.20
+    20 to 79                6.71  from 54, order 80 for 356.00
+    80 to 799               4.45  from 463, order 800 for 2,056.00
+    800 to 14,999           2.57  from 8,639, order 15,000 for 22,200.00
+    15,000 to 50,000        1.48
+
+    Quantity         Cheapest process
+    1 to 188         Laser
+    189 to 204       Laser or Turret punch
+    205 to 6,093     Turret punch
+    6,094 to 6,158   Turret punch or Stamping die
+    6,159 to 50,000  Stamping die
+
+"Laser or Turret punch" means that the two trade places there, as each needs another whole sheet. `order` explains one quantity:
+
+    $ ./breaks order examples/bracket.json 500
+    Mounting bracket: an order of 500
+
+    Process       Starts  Sheets  Tools  Machine  Material   Tooling      Cost
+    Laser            511      11      0   967.69    418.00      0.00  1,385.69
+    Turret punch     519      13      1   422.94    494.00    140.00  1,056.94  cheapest
+    Stamping die     506      10      1   385.30    380.00  5,200.00  5,965.30
+
+    Price: 4.45 each, 2,225.00 in all, for a margin of 52.49%
+    Round up: 800 come to 2,056.00, which is 169.00 less
+
+`costs` writes every quantity as CSV, to chart or to audit:
+
+    $ ./breaks costs examples/bracket.json | head -3
+    quantity,process,cost,unit_price,margin_percent
+    1,Laser,65.45,87.27,25.00
+    2,Laser,67.30,87.27,61.44
+
+`list --plain` makes the list without SIMD, in plain integers. A job named `-` is read from standard input. The exit code is 1 if the job, the order or the output is at fault, and 2 for a wrong command line.
+
+## The job file
+It's JSON, like [examples/bracket.json](examples/bracket.json). Amounts, times and percentages may have two decimal places. An unknown field is refused.
+
+| Field | Meaning | Range |
+|-|-|-|
+| `part` | The part's name | |
+| `min_quantity`, `max_quantity` | The range to quote. It starts at 1 by default | 1 to 100 million |
+| `min_margin_percent` | The least profit, as a share of the price | 0 to 99.99 |
+| `max_breaks` | The most rows in the list, 6 by default | 1 or more |
+| `processes` | The ways to make the part, each with the fields below | 1 or more |
+| `name` | The process's name, different for each | |
+| `hourly_rate` | The cost of an hour of setup or running | 0 to 100,000 |
+| `setup_minutes` | Setup time for each order | 0 to 1 million |
+| `cycle_seconds` | Running time for each part started | 0 to 1 million |
+| `scrap_percent` | The share of started parts that are lost | 0 to 90 |
+| `sheet` | A sheet's `cost`, and the `parts` that it holds | 0 to 10 million, and 1 to 10^12 |
+| `tool` | A tool's `cost`, and its `life` in parts started. Leave it out if there's none | The same |
+
+The largest order may cost up to 9 billion by its cheapest process. These limits keep the arithmetic exact. [NOTES.md](NOTES.md) says how breaks are chosen.
+
+## Speed
+On four cores with AVX-512, the example takes 3 ms. Raised to 100 million quantities, its list takes 0.11 s, against 3.9 s with `--plain` on one core, and its CSV takes 35 s.
+
+## What's proved, and what's only tested
+Proved, for every job:
+- In the plain version, an order is charged for the fewest whole sheets and tools that cover it and its scrap, and is costed by its cheapest process.
+- With `--plain`, every quantity in the range earns at least the minimum margin.
+- A unit price never rises at a higher break, with or without `--plain`.
+- An order is told to round up exactly when a larger one costs less, and is pointed to the one that costs least.
+
+Only tested:
+- That the SIMD loops match the plain version to the cent. So without `--plain`, the margin rests on these tests, which use generated jobs, the edges of the limits, and the built program at 100 million quantities.
+- That prices are no higher than they need to be, that the breaks are the best choice, and that there are at most `max_breaks`.
+- The table of cheapest processes, reading the job, and laying out the results, including the list's "Round up" column.
+
+The ranges above are checked when a job is read.
