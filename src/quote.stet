@@ -3,8 +3,8 @@ import ./choose
 import ./job { Job, Quantity }
 import ./margin { earns_margin }
 import ./prices { Break, PriceList }
-import ./scan { Engine, scan }
-import ./zones { Zone }
+import ./scan { Engine, Stretch, scan }
+import ./zones { Zone, Zones }
 
 pub data Quote { prices: PriceList, zones: List<Zone> }
 
@@ -26,6 +26,18 @@ fn round_down(quantity: Quantity) -> Quantity {
   number * scale
 }
 
+// Cuts the job's range before each round quantity.
+fn round_stretches(job: Job) -> List<Stretch> {
+  var stretches = List<Stretch>(), last: Int = job.max_quantity
+  while last >= job.min_quantity {
+    first = max(round_down(last), job.min_quantity)
+    stretches.insert(0, Stretch { first, last })
+    last = first - 1
+  }
+
+  stretches
+}
+
 // Says that the break's price would earn the margin on its own quantity and on every larger one.
 spec fn is_safe(job: Job, step: Break) -> Bool {
   every quantity in step.quantity..=job.max_quantity { earns_margin(job, quantity, step.price) }
@@ -34,25 +46,22 @@ spec fn is_safe(job: Job, step: Break) -> Bool {
 // Returns a quote that has a break at every round quantity, each at its lowest price. It's built
 // from the top down, since a price also has to cover the dearest of the larger orders.
 fn full_quote(job: Job, engine: Engine) -> Quote {
-  claim result.prices.breaks[0].quantity == job.min_quantity
-  claim every step in result.prices.breaks { step.quantity <= job.max_quantity }
-  claim if engine is :plain {
+  tested claim result.prices.breaks[0].quantity == job.min_quantity
+  tested claim every step in result.prices.breaks { step.quantity <= job.max_quantity }
+  tested claim if engine is :plain {
     every step in result.prices.breaks { is_safe(job, step) }
   }
 
-  top = max(round_down(job.max_quantity), job.min_quantity)
-  found = scan(job, top, job.max_quantity, engine)
-  var list = PriceList(Break { quantity: top, price: found.price }), later = found.zones
-  while list.breaks[0].quantity > job.min_quantity {
-    last = list.breaks[0].quantity - 1
-    first = max(round_down(last), job.min_quantity)
-    var stretch = scan(job, first, last, engine)
-    list.add_first(first, stretch.price)
-    stretch.zones.append(later)
-    later = stretch.zones
-  }
+  stretches = round_stretches(job)
+  found = scan(job, stretches, engine)
+  top = stretches.size - 1
+  var list = PriceList(Break { quantity: stretches[top].first, price: found[top].price })
+  for at in reverse 0..top { list.add_first(stretches[at].first, found[at].price) }
 
-  Quote { prices: list, zones: later.list() }
+  var zones = Zones(job.min_quantity)
+  for findings in found { zones.append(findings.zones) }
+
+  Quote { prices: list, zones: zones.list() }
 }
 
 pub fn Quote.new(job: Job, engine: Engine) -> Quote {

@@ -1,4 +1,4 @@
-// Goes through a stretch of quantities, and keeps only what the price list needs to know.
+// Goes through stretches of quantities, and keeps only what the price list needs to know.
 import parallel
 import ./cost
 import ./job { Job, Quantity }
@@ -6,24 +6,39 @@ import ./lanes
 import ./margin { Price, earns_margin, lowest_price }
 import ./zones { Run, Zones }
 
-// A core takes this many quantities at a time, which is about a quarter of a millisecond's work.
-const piece_size = 1 << 16
+// A core takes this many quantities at a time. A shorter range doesn't start any threads.
+const piece_size = 1 << 18
 
 pub type Engine = vector | plain
+
+// Quantities in a row that share a price.
+pub data Stretch { first: Quantity, last: Quantity } where first <= last
 
 // `price` is the lowest unit price that earns the margin at every quantity that was scanned.
 pub data Findings { price: Price, zones: Zones }
 
-pub fn scan(job: Job, first: Quantity, last: Quantity, engine: Engine) -> Findings {
-  require first <= last <= job.max_quantity
+fn Findings.append(edit self, later: Findings) {
+  @price = max(@price, later.price)
+  @zones.append(later.zones)
+}
+
+// Returns the findings of each stretch.
+pub fn scan(job: Job, stretches: [Stretch], engine: Engine) -> List<Findings> {
+  require stretches.all(stretch => stretch.last <= job.max_quantity)
 
   match engine {
-    :vector => vector_scan(job, first, last, piece_size)
-    :plain => plain_scan(job, first, last)
+    :vector => vector_scan(job, stretches, piece_size)
+    :plain => plain_scan(job, stretches)
   }
 }
 
-fn plain_scan(job: Job, first: Quantity, last: Quantity) -> Findings {
+fn plain_scan(job: Job, stretches: [Stretch]) -> List<Findings> {
+  require stretches.all(stretch => stretch.last <= job.max_quantity)
+
+  stretches.map(stretch => plain_findings(job, stretch.first, stretch.last))
+}
+
+fn plain_findings(job: Job, first: Quantity, last: Quantity) -> Findings {
   require first <= last <= job.max_quantity
   claim every quantity in first..=last {
     every price: Price {
@@ -41,25 +56,49 @@ fn plain_scan(job: Job, first: Quantity, last: Quantity) -> Findings {
   Findings { price, zones }
 }
 
-fn vector_scan(job: Job, first: Quantity, last: Quantity, per_piece: Quantity) -> Findings {
-  require first <= last <= job.max_quantity
+// Each parallel loop has to wake the other cores, so there's just one for all the stretches.
+fn vector_scan(job: Job, stretches: [Stretch], per_piece: Quantity) -> List<Findings> {
+  require stretches.all(stretch => stretch.last <= job.max_quantity)
   tested claim same as plain_scan
 
-  pieces = parallel.filled_by((last - first) / per_piece + 1, piece => {
-    start = first + piece * per_piece
-    scan_piece(job, start, min(start + per_piece - 1, last))
+  pieces = cut_into_pieces(stretches, per_piece)
+  scanned = parallel.map(pieces, piece => {
+    piece.map(part => (part.stretch, scan_part(job, part.first, part.last)))
   })
 
-  var price: Price = 1, zones = Zones(first)
-  for piece in pieces {
-    price = max(price, piece.price)
-    zones.append(piece.zones)
+  var found = stretches.map(stretch => Findings { price: 1, zones: Zones(stretch.first) })
+  for piece in scanned {
+    for (stretch, findings) in piece { found[stretch].append(findings) }
   }
 
-  Findings { price, zones }
+  found
 }
 
-fn scan_piece(job: Job, first: Quantity, last: Quantity) -> Findings {
+// Some or all of the stretch at position `stretch`.
+type Part { stretch: Size, first: Quantity, last: Quantity }
+
+// Returns pieces of `per_piece` quantities. A long stretch is in several, and short ones share one.
+fn cut_into_pieces(stretches: [Stretch], per_piece: Quantity) -> List<List<Part>> {
+  var pieces = List<List<Part>>(), room = 0
+  for at, stretch in stretches {
+    var first: Int = stretch.first
+    while first <= stretch.last {
+      if room == 0 {
+        pieces.push([])
+        room = per_piece
+      }
+
+      size = min(room, stretch.last - first + 1)
+      pieces[pieces.size - 1].push(Part { stretch: at, first, last: first + size - 1 })
+      first += size
+      room -= size
+    }
+  }
+
+  pieces
+}
+
+fn scan_part(job: Job, first: Quantity, last: Quantity) -> Findings {
   require first <= last <= job.max_quantity
 
   var price: Price = 1, zones = Zones(first)

@@ -2,8 +2,13 @@ import ./job { Process, Sheet }
 import ./samples { any_job, bracket, free_process, job_of, up_to }
 
 fn expect_same(job: Job, per_piece: Quantity = piece_size) {
-  expect vector_scan(job, job.min_quantity, job.max_quantity, per_piece)
-    == plain_scan(job, job.min_quantity, job.max_quantity)
+  stretches = [Stretch { first: job.min_quantity, last: job.max_quantity }]
+  expect vector_scan(job, stretches, per_piece) == plain_scan(job, stretches)
+}
+
+fn price(process: Process, first: Quantity, last: Quantity) -> Price {
+  job = job_of([process], 1, max(last, 2000))
+  vector_scan(job, [Stretch { first, last }], piece_size)[0].price
 }
 
 test "the vector scan finds what the plain one does" (_run: u8) { expect_same(any_job(1100)) }
@@ -12,23 +17,33 @@ test "it doesn't matter how the work is shared out" (_run: u8) {
   expect_same(any_job(400), 1 + up_to(100))
 }
 
+test "stretches keep their own findings, whichever pieces they share" (_run: u8) {
+  job = any_job(400)
+  var stretches = List<Stretch>(), first: Int = job.min_quantity
+  while first <= job.max_quantity {
+    last = min(first + up_to(150), job.max_quantity)
+    stretches.push(Stretch { first, last })
+    first = last + 1
+  }
+
+  expect vector_scan(job, stretches, 1 + up_to(200)) == plain_scan(job, stretches)
+}
+
 test "the example's crossovers are found in pieces of any size" {
   expect_same(job_of(bracket().processes, 1, 7000), each(7, 200, 6100, piece_size))
 }
 
 test "a jump in cost just past the end isn't counted" {
   process = Process { ..free_process(), sheet: Sheet { cost: 750, parts: 1000 } }
-  expect vector_scan(job_of([process], 1, 2000), 995, 1000, piece_size).price == 101
+  expect price(process, 995, 1000) == 101
 }
 
 test "a price that comes out exact isn't rounded up, and one a hair above is" {
   // An order of 100 million costs 7,500,000,000.00, and then a cent more.
   exact = Process { ..free_process(), sheet: Sheet { cost: 75, parts: 1 } }
   above = Process { ..exact, hourly_rate: 0.01, setup_minutes: 1 }
-  expect vector_scan(job_of([exact], 1, 100_000_000), 99_999_000, 100_000_000, piece_size).price
-    == 10_000
-  expect vector_scan(job_of([above], 1, 100_000_000), 99_999_000, 100_000_000, piece_size).price
-    == 10_001
+  expect price(exact, 99_999_000, 100_000_000) == 10_000
+  expect price(above, 99_999_000, 100_000_000) == 10_001
 }
 
 test "the highest price that a job can need is exact" {
