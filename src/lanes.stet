@@ -1,68 +1,11 @@
-// The SIMD version of the cost module. Each lane costs one quantity.
-//
-// Vectors can't divide integers, so the lanes hold whole numbers in F64s, which are exact below
-// 2^53. Every part of a cost is at least 0, so one that's too large to be exact stays far above
-// `largest_cost`, and can't be mistaken for the cheapest.
-import ./cost { Cheapest, ticks_per_hour }
-import ./job { Job, MarginPercent, Process, Quantity, whole }
+// The SIMD version of the cost module, for costs of any size. Each lane costs one quantity.
+import ./cost { Cheapest }
+import ./job { Job, MarginPercent, Quantity, whole }
 import ./margin { Price }
+import ./recipe { Recipe }
 
 const lane_count = 16
 const block_size = 512
-
-// Divides and rounds up, by multiplying. (n - 1/2) / d is at least 1/2d away from a whole number,
-// and for n below 2^51, the two roundings here move it by less than that.
-type Divisor { reciprocal: F64 }
-
-fn Divisor.new(divisor: Int) -> Divisor { Divisor { reciprocal: 1.0 / F64(divisor) } }
-
-inline fn Divisor.round_up(self, n: F64) -> F64 { ((n - 0.5) * @reciprocal).ceil() }
-
-// A process as the lanes need it. Time is split into whole cents and a remainder in
-// 1/ticks_per_hour of a cent. With at most 10^9 starts, the remainders add up to less than 2^49.
-type Recipe {
-  good_share: Divisor,
-  sheet_parts: Divisor,
-  sheet_cents: F64,
-  tool_life: Divisor,
-  tool_cents: F64,
-  setup_cents: F64,
-  setup_remainder: F64,
-  cycle_cents: F64,
-  cycle_remainder: F64,
-}
-
-fn Recipe.new(process: Process) -> Recipe {
-  setup = process.setup_minutes.units * 60 * process.hourly_rate.units
-  cycle = process.cycle_seconds.units * process.hourly_rate.units
-  (tool_life, tool_cents) = if process.tool is some(tool) {
-    (tool.life, tool.cost.units)
-  } else {
-    (1, 0)
-  }
-
-  Recipe {
-    good_share: Divisor(whole - process.scrap_percent.units),
-    sheet_parts: Divisor(process.sheet.parts),
-    sheet_cents: F64(process.sheet.cost.units),
-    tool_life: Divisor(tool_life),
-    tool_cents: F64(tool_cents),
-    setup_cents: F64(setup / ticks_per_hour),
-    setup_remainder: F64(setup % ticks_per_hour),
-    cycle_cents: F64(cycle / ticks_per_hour),
-    cycle_remainder: F64(cycle % ticks_per_hour),
-  }
-}
-
-const hour = Divisor(ticks_per_hour)
-
-inline fn Recipe.cost(self, quantity: F64) -> F64 {
-  starts = @good_share.round_up(quantity * F64(whole))
-  remainders = hour.round_up(starts.mul_add(@cycle_remainder, @setup_remainder))
-  machine = starts.mul_add(@cycle_cents, @setup_cents) + remainders
-  with_material = @sheet_parts.round_up(starts).mul_add(@sheet_cents, machine)
-  @tool_life.round_up(starts).mul_add(@tool_cents, with_material)
-}
 
 // The cheapest cost and process of `size` quantities in a row. It's small enough to stay in cache.
 pub type Block {

@@ -1,6 +1,5 @@
-import sim
-import ./job { Sheet, Tool }
-import ./samples { any_job, bracket, free_process, job_of, up_to }
+import ./job { Process, Sheet, Tool }
+import ./samples { any_job, bracket, free_process, job_of }
 
 fn expect_plain_costs(job: Job) {
   var next = job.min_quantity
@@ -22,14 +21,6 @@ test "the example matches at every quantity" { expect_plain_costs(bracket()) }
 
 test "a range may end anywhere in a row or a block" {
   expect_plain_costs(job_of(bracket().processes, 3, 2 + each(1, 15, 16, 17, 511, 512, 513, 1024)))
-}
-
-test "rounding up is exact on each side of a multiple" (_run: u8) {
-  divisor = 1 + up_to(1 << Sim.below(41))
-  multiple = divisor * up_to((1 << 50) / divisor)
-  for n in max(multiple - 1, 0)..=multiple + 1 {
-    expect Divisor(divisor).round_up(F64(n)) == F64(n.ceil_div(divisor))
-  }
 }
 
 test "the most starts, with the largest remainders, are still exact" {

@@ -1,0 +1,82 @@
+// One process's cost in a SIMD lane.
+//
+// Vectors can't divide integers, so a lane holds whole numbers in F64s, which are exact below
+// 2^53. Every part of a cost is at least 0, so one that's too large to be exact stays far above
+// `largest_cost`, and can't be mistaken for the cheapest.
+import ./cost { ticks_per_hour }
+import ./job { Process, Tool, whole }
+
+// Divides and rounds up, by multiplying. (n - 1/2) / d is at least 1/2d away from a whole number,
+// and for n below 2^51, the two roundings here move it by less than that.
+pub type Divisor { size: F64, reciprocal: F64 }
+
+pub fn Divisor.new(divisor: Int) -> Divisor {
+  Divisor { size: F64(divisor), reciprocal: 1.0 / F64(divisor) }
+}
+
+inline fn Divisor.round_up(self, n: F64) -> F64 { ((n - 0.5) * @reciprocal).ceil() }
+
+// Returns how much n can grow before `round_up` does.
+pub inline fn Divisor.room(self, n: F64) -> F64 { @round_up(n).mul_add(@size, -n) }
+
+// No tool costs the same as a free one that never wears out.
+pub fn tool_of(process: Process) -> Tool {
+  process.tool else Tool { cost: 0, life: 1_000_000_000_000 }
+}
+
+// A process as the lanes need it. Time is split into whole cents and a remainder in
+// 1/ticks_per_hour of a cent. With at most 10^9 starts, the remainders add up to less than 2^49.
+pub type Recipe {
+  good_share: Divisor,
+  sheet_parts: Divisor,
+  sheet_cents: F64,
+  tool_life: Divisor,
+  tool_cents: F64,
+  setup_cents: F64,
+  setup_remainder: F64,
+  cycle_cents: F64,
+  cycle_remainder: F64,
+}
+
+pub fn Recipe.new(process: Process) -> Recipe {
+  setup = process.setup_minutes.units * 60 * process.hourly_rate.units
+  cycle = process.cycle_seconds.units * process.hourly_rate.units
+  tool = tool_of(process)
+
+  Recipe {
+    good_share: Divisor(whole - process.scrap_percent.units),
+    sheet_parts: Divisor(process.sheet.parts),
+    sheet_cents: F64(process.sheet.cost.units),
+    tool_life: Divisor(tool.life),
+    tool_cents: F64(tool.cost.units),
+    setup_cents: F64(setup / ticks_per_hour),
+    setup_remainder: F64(setup % ticks_per_hour),
+    cycle_cents: F64(cycle / ticks_per_hour),
+    cycle_remainder: F64(cycle % ticks_per_hour),
+  }
+}
+
+const hour = Divisor(ticks_per_hour)
+
+pub inline fn Recipe.cost(self, quantity: F64) -> F64 {
+  starts = @good_share.round_up(quantity * F64(whole))
+  remainders = hour.round_up(starts.mul_add(@cycle_remainder, @setup_remainder))
+  machine = starts.mul_add(@cycle_cents, @setup_cents) + remainders
+  with_material = @sheet_parts.round_up(starts).mul_add(@sheet_cents, machine)
+  @tool_life.round_up(starts).mul_add(@tool_cents, with_material)
+}
+
+// What an order has paid for and not used, since each of these is rounded up. `machine` is in
+// 1/ticks_per_hour of a cent, and the others are in 1/whole of a good part.
+pub data Room { start: F64, sheet: F64, tool: F64, machine: F64 }
+
+pub inline fn Recipe.room(self, quantity: F64) -> Room {
+  starts = @good_share.round_up(quantity * F64(whole))
+  start = @good_share.room(quantity * F64(whole))
+  Room {
+    start,
+    sheet: @sheet_parts.room(starts).mul_add(@good_share.size, start),
+    tool: @tool_life.room(starts).mul_add(@good_share.size, start),
+    machine: hour.room(starts.mul_add(@cycle_remainder, @setup_remainder)),
+  }
+}
