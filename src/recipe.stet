@@ -58,25 +58,31 @@ pub fn Recipe.new(process: Process) -> Recipe {
 
 const hour = Divisor(ticks_per_hour)
 
+inline fn Recipe.starts(self, quantity: F64) -> F64 { @good_share.round_up(quantity * F64(whole)) }
+
 pub inline fn Recipe.cost(self, quantity: F64) -> F64 {
-  starts = @good_share.round_up(quantity * F64(whole))
+  starts = @starts(quantity)
   remainders = hour.round_up(starts.mul_add(@cycle_remainder, @setup_remainder))
   machine = starts.mul_add(@cycle_cents, @setup_cents) + remainders
   with_material = @sheet_parts.round_up(starts).mul_add(@sheet_cents, machine)
   @tool_life.round_up(starts).mul_add(@tool_cents, with_material)
 }
 
-// What an order has paid for and not used, since each of these is rounded up. `machine` is in
-// 1/ticks_per_hour of a cent, and the others are in 1/whole of a good part.
-pub data Room { start: F64, sheet: F64, tool: F64, machine: F64 }
+// The room that an order leaves is what it has paid for and not used, since each of these is
+// rounded up. For a start, a sheet or a tool, it's in 1/whole of a good part.
+pub inline fn Recipe.start_room(self, quantity: F64) -> F64 {
+  @good_share.room(quantity * F64(whole))
+}
 
-pub inline fn Recipe.room(self, quantity: F64) -> Room {
-  starts = @good_share.round_up(quantity * F64(whole))
-  start = @good_share.room(quantity * F64(whole))
-  Room {
-    start,
-    sheet: @sheet_parts.room(starts).mul_add(@good_share.size, start),
-    tool: @tool_life.room(starts).mul_add(@good_share.size, start),
-    machine: hour.room(starts.mul_add(@cycle_remainder, @setup_remainder)),
-  }
+pub inline fn Recipe.sheet_room(self, quantity: F64) -> F64 {
+  @sheet_parts.room(@starts(quantity)).mul_add(@good_share.size, @start_room(quantity))
+}
+
+pub inline fn Recipe.tool_room(self, quantity: F64) -> F64 {
+  @tool_life.room(@starts(quantity)).mul_add(@good_share.size, @start_room(quantity))
+}
+
+// This is in 1/ticks_per_hour of a cent.
+pub inline fn Recipe.machine_room(self, quantity: F64) -> F64 {
+  hour.room(@starts(quantity).mul_add(@cycle_remainder, @setup_remainder))
 }

@@ -20,11 +20,13 @@ test "the room is what's been paid for, less what's used" (_run: u8) {
     ticks = process.setup_minutes.units * 60 + costing.starts * process.cycle_seconds.units
     paid = i128(costing.machine) * ticks_per_hour
 
-    expect Recipe(process).room(F64(quantity)) == Room {
-      start: F64(costing.starts * good - quantity * whole),
-      sheet: F64(costing.sheets * process.sheet.parts * good - quantity * whole),
-      tool: F64(costing.starts.round_up(life) * good - quantity * whole),
-      machine: F64(Int(paid - i128(ticks) * process.hourly_rate.units)),
-    }
+    recipe = Recipe(process)
+    needed = quantity * whole
+    expect recipe.start_room(F64(quantity)) == F64(costing.starts * good - needed)
+    expect recipe.sheet_room(F64(quantity))
+      == F64(costing.sheets * process.sheet.parts * good - needed)
+    expect recipe.tool_room(F64(quantity)) == F64(costing.starts.round_up(life) * good - needed)
+    expect recipe.machine_room(F64(quantity))
+      == F64(Int(paid - i128(ticks) * process.hourly_rate.units))
   }
 }

@@ -1,9 +1,11 @@
 // Goes through stretches of quantities, and keeps only what the price list needs to know.
 import parallel
 import ./cost
+import ./grid { Grid, grid_size }
 import ./job { Job, Quantity }
 import ./lanes
 import ./margin { Price, earns_margin, lowest_price }
+import ./pattern { Patterns, row_size }
 import ./zones { Run, Zones }
 
 // A core takes this many quantities at a time. A shorter range doesn't start any threads.
@@ -61,9 +63,14 @@ fn vector_scan(job: Job, stretches: [Stretch], per_piece: Quantity) -> List<Find
   require stretches.all(stretch => stretch.last <= job.max_quantity)
   tested claim same as plain_scan
 
+  patterns = Patterns.of(job)
   pieces = cut_into_pieces(stretches, per_piece)
   scanned = parallel.map(pieces, piece => {
-    piece.map(part => (part.stretch, scan_part(job, part.first, part.last)))
+    some(suited) =
+      patterns else return piece.map(part => (part.stretch, scan_wide(job, part.first, part.last)))
+
+    var grid = Grid(suited)
+    piece.map(part => (part.stretch, scan_narrow(job, edit grid, part.first, part.last)))
   })
 
   var found = stretches.map(stretch => Findings { price: 1, zones: Zones(stretch.first) })
@@ -98,7 +105,52 @@ fn cut_into_pieces(stretches: [Stretch], per_piece: Quantity) -> List<List<Part>
   pieces
 }
 
-fn scan_part(job: Job, first: Quantity, last: Quantity) -> Findings {
+// Scans in 32-bit lanes, apart from any row whose costs are too far apart for them.
+fn scan_narrow(job: Job, edit grid: Grid, first: Quantity, last: Quantity) -> Findings {
+  require first <= last <= job.max_quantity
+
+  margin = job.min_margin_percent
+  var found = Findings { price: 1, zones: Zones(first) }
+  for grid_first in first..=last by grid_size {
+    grid.fill(grid_first, min(grid_size, last - grid_first + 1))
+
+    var zoned: Size = 0
+    for start in 0..grid.size by row_size {
+      end = min(start + row_size, grid.size)
+      if not grid.is_exact(end - 1) {
+        add_runs(edit found.zones, grid, zoned, start)
+        found.append(scan_wide(job, grid.first + start, grid.first + end - 1))
+        zoned = end
+      } else if lowest_price(grid.cost(end - 1), grid.first + start, margin) > found.price {
+        // Nothing in a row needs more than its highest cost would at its lowest quantity.
+        found.price = max(found.price, grid.lowest_price(start, end, margin))
+      }
+    }
+
+    add_runs(edit found.zones, grid, zoned, grid.size)
+  }
+
+  found
+}
+
+fn add_runs(edit zones: Zones, grid: Grid, start: Size, end: Size) {
+  require start <= end <= grid.size
+
+  var at = start
+  while at < end {
+    next = grid.run_end(at, end)
+    zones.add(Run {
+      first: grid.first + at,
+      last: grid.first + next - 1,
+      process: grid.process(at),
+    })
+
+    at = next
+  }
+}
+
+// Scans in 64-bit lanes, which are slower, but hold any cost.
+fn scan_wide(job: Job, first: Quantity, last: Quantity) -> Findings {
   require first <= last <= job.max_quantity
 
   var price: Price = 1, zones = Zones(first)

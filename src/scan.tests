@@ -1,4 +1,4 @@
-import ./job { Process, Sheet }
+import ./job { Process, Sheet, Tool }
 import ./samples { any_job, bracket, free_process, job_of, up_to }
 
 fn expect_same(job: Job, per_piece: Quantity = piece_size) {
@@ -49,4 +49,18 @@ test "a price that comes out exact isn't rounded up, and one a hair above is" {
 test "the highest price that a job can need is exact" {
   process = Process { ..free_process(), hourly_rate: 100_000, setup_minutes: 999_999.99 }
   expect_same(Job { ..job_of([process], each(1, 3, 7), 20), min_margin_percent: 99.99 })
+}
+
+test "a row that's too dear for the narrow lanes is scanned in the wide ones" {
+  worn = Process { ..free_process(), tool: Tool { cost: 1_000_000, life: 50_000_000 } }
+  rival = Process { ..worn, name: "Rival", tool: Tool { cost: 1_500_000, life: 50_000_040 } }
+  expect_same(job_of([worn, rival], 50_000_000 - each(0, 100, 255, 600), 50_000_900))
+}
+
+test "a job with too many processes for the narrow lanes is scanned in the wide ones" {
+  processes = List.filled_by(each(32, 33), at => {
+    Process { ..free_process(), name: "P{at}", sheet: Sheet { cost: 10, parts: 1 + at } }
+  })
+
+  expect_same(job_of(processes, 1, 100))
 }

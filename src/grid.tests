@@ -1,0 +1,82 @@
+import ./cost
+import ./job { Job, Process, Sheet, Tool }
+import ./margin { lowest_price }
+import ./samples { any_job, bracket, free_process, job_of }
+
+// Checks every quantity that the grid calls exact, and returns how many of them there are.
+fn exact_count(job: Job) -> Int {
+  patterns = Patterns.of(job) else return 0
+  var grid = Grid(patterns), count = 0
+  for first in job.min_quantity..=job.max_quantity by grid_size {
+    grid.fill(first, min(grid_size, job.max_quantity - first + 1))
+    var price = 1
+    for at in 0..grid.size {
+      if not grid.is_exact(at) { continue }
+
+      best = cost.cheapest(job.processes, first + at)
+      expect (grid.process(at), grid.cost(at)) == (best.process, best.cost)
+      expect at % row_size == 0 or grid.is_exact(at - 1)
+      count += 1
+
+      needed = lowest_price(best.cost, first + at, job.min_margin_percent)
+      price = if at % row_size == 0 { needed } else { max(price, needed) }
+      if at % 100 == 0 {
+        expect grid.lowest_price(at - at % row_size, at + 1, job.min_margin_percent) == price
+      }
+    }
+  }
+
+  count
+}
+
+test "the grid matches the plain version to the cent" (_run: u8) { _ = exact_count(any_job(1100)) }
+
+test "the example matches at every quantity" { expect exact_count(bracket()) == 50_000 }
+
+test "a range may end anywhere in a row or a grid" {
+  size = each(1, row_size - 1, row_size, row_size + 1, grid_size, grid_size + 1)
+  expect exact_count(job_of(bracket().processes, 3, 2 + size)) == size
+}
+
+test "the most starts, with the largest remainders, are still exact" {
+  process = Process {
+    ..free_process(),
+    hourly_rate: 0.01,
+    setup_minutes: 59.99,
+    cycle_seconds: 3599.99,
+    scrap_percent: each(89.99, 90),
+    sheet: Sheet { cost: 0.01, parts: each(1, 49, 999_999_999, 1_000_000_000_000) },
+  }
+
+  expect exact_count(job_of([process], 99_999_001, 100_000_000)) == 1000
+}
+
+test "a process too dear for its lane is never taken for the cheapest" {
+  dear = Process {
+    name: "Dear",
+    hourly_rate: 100_000,
+    setup_minutes: 1_000_000,
+    cycle_seconds: 999_999.99,
+    scrap_percent: 90,
+    sheet: Sheet { cost: 10_000_000, parts: 3 },
+    tool: Tool { cost: 9_999_999.99, life: 7 },
+  }
+
+  at_the_limit = Process { ..free_process(), sheet: Sheet { cost: 90, parts: 1 } }
+  expect exact_count(job_of([dear, at_the_limit], 99_999_001, 100_000_000)) == 1000
+}
+
+test "a row isn't exact after a tool that's too dear for its lane, but the next one is" {
+  process = Process { ..free_process(), tool: Tool { cost: 1_000_000, life: 50_000_000 } }
+  expect exact_count(job_of([process], 49_999_901, 50_000_900)) == 1000 - (row_size - 100)
+}
+
+test "a tie goes to the first process, however many there are" {
+  dearer = Process { ..free_process(), sheet: Sheet { cost: 0.01, parts: 1000 } }
+  first_free = each(0, 30, 31)
+  processes = List.filled_by(most_processes, at => {
+    Process { ..if at < first_free { dearer } else { free_process() }, name: "P{at}" }
+  })
+
+  expect exact_count(job_of(processes, 1, 20)) == 20
+}
