@@ -3,19 +3,23 @@
 // A grid is some rows of quantities. The first order of each row is costed in F64s, and the
 // process's pattern gives the rest. A lane holds a key: the cents above the row's floor, and in its
 // low bits the process. So the least key is the cheapest cost, and a tie goes to the first process.
+import masks
 import ./job { MarginPercent, Quantity, whole }
 import ./margin { Price }
 import ./pattern {
-  Pattern, Patterns, Term, ceiling, most_processes, row_size, strip_count, strip_size,
+  Pattern, Patterns, Term, ceiling, largest_term, most_processes, row_size, strip_count, strip_size,
 }
 
 const row_count = 32
 pub const grid_size = row_count * row_size
+pub type GridSize = Int where 1 <= it <= grid_size
 
-// The first order of each row by one process: its cost, and the room that it leaves.
+// Each row's first order by one process. `start`, `sheet`, `tool` and `machine` are the room that
+// it leaves. Most rows are smooth: they need no new tool, and their Carry can round them up.
 type Heads {
   cost: [F64; row_count] = [0.0; row_count],
-  base: [Term; row_count] = [0; row_count],  // the cost above the floor
+  fraction: [F64; row_count] = [0.0; row_count],  // 0 if the row is rough
+  base: [Term; row_count] = [0; row_count],       // the cost above the floor, and the fraction
   start: [F32; row_count] = [0.0; row_count],
   sheet: [F32; row_count] = [0.0; row_count],
   tool: [F32; row_count] = [0.0; row_count],
@@ -27,8 +31,8 @@ pub type Grid {
   floors: [F64; row_count] = [0.0; row_count],  // the cheapest cost of each row's first order
   heads: List<Heads>,
   patterns: read Patterns,
-  pub readonly first: Int = 1,
-  pub readonly size: Size = 0,
+  pub readonly first: Quantity = 1,
+  pub readonly size: GridSize = 1,
 }
 
 pub fn Grid.new(patterns: Patterns) -> Grid {
@@ -45,81 +49,115 @@ fn offsets<n>(step: Int) -> [F64; n] {
 }
 
 // Costs the quantities from `first` on. The last row may run past `size`, and is ignored there.
-pub fn Grid.fill(edit self, first: Quantity, size: Size) {
-  require 1 <= size <= grid_size
-
+pub fn Grid.fill(edit self, first: Quantity, size: GridSize) {
   @first = first
   @size = size
-  fill_heads(edit @heads, edit @floors, @patterns, first)
-  fill_keys(edit @keys, @heads, @patterns, size.ceil_div(row_size))
+  @fill_heads()
+  @fill_keys()
 }
 
-simd fn fill_heads(
-  edit heads: [Heads],
-  edit floors: [F64; row_count],
-  patterns: Patterns,
-  first: Quantity,
-) {
-  require heads.size == patterns.each.size
-
-  var least = [F64.infinity(); row_count], quantities = row_offsets
-  for row in 0..row_count { quantities[row] += F64(first) }
-  for process, pattern in patterns.each {
-    recipe = pattern.recipe
-    var costs = [0.0; row_count]
-    var start = [F32(0); row_count]
-    var sheet = start
-    var tool = start
-    var machine = start
-    for row in 0..row_count {
-      costs[row] = recipe.cost(quantities[row])
-      least[row] = if costs[row] < least[row] { costs[row] } else { least[row] }
-      start[row] = F32(recipe.start_room(quantities[row]))
-      sheet[row] = F32(recipe.sheet_room(quantities[row]))
-      tool[row] = F32(recipe.tool_room(quantities[row]))
-      machine[row] = F32(recipe.machine_room(quantities[row]))
-    }
-
-    edit head = heads[process]
-    (head.cost, head.start, head.sheet, head.tool, head.machine) =
-      (costs, start, sheet, tool, machine)
+// The loop is only vectorized if it fills local arrays.
+inline fn Heads.fill(edit self, pattern: Pattern, first: Quantity) {
+  Pattern { recipe, carry, tool_reach, .. } = pattern
+  var cost = [0.0; row_count], fraction = [0.0; row_count]
+  var start = [F32(0); row_count], sheet = [F32(0); row_count]
+  var tool = [F32(0); row_count], machine = [F32(0); row_count]
+  for row in 0..row_count {
+    quantity = F64(first) + row_offsets[row]
+    cost[row] = recipe.cost(quantity)
+    start[row] = F32(recipe.start_room(quantity))
+    sheet[row] = F32(recipe.sheet_room(quantity))
+    tool[row] = F32(recipe.tool_room(quantity))
+    machine[row] = F32(recipe.machine_room(quantity))
+    carried = carry.start(recipe.machine_room(quantity))
+    fraction[row] = if recipe.tool_room(quantity) < tool_reach { 0.0 } else { carried }
   }
 
-  cent = F64(1 << patterns.low_bits)
-  most = F64(ceiling(patterns.low_bits))
-  for edit head in heads {
+  (@cost, @fraction) = (cost, fraction)
+  (@start, @sheet, @tool, @machine) = (start, sheet, tool, machine)
+}
+
+simd fn Grid.fill_heads(edit self) {
+  var floors = [F64.infinity(); row_count]
+  for process, pattern in @patterns.each {
+    edit heads = @heads[process]
+    heads.fill(pattern, @first)
     for row in 0..row_count {
-      above = head.cost[row] - least[row]
-      cents = if above < most { above } else { most }
-      head.base[row] = u32((cents * cent).to_int_clamped(0, 1_000_000_000))
+      floors[row] = if heads.cost[row] < floors[row] { heads.cost[row] } else { floors[row] }
     }
   }
 
-  floors = least
+  cent = F64(1 << @patterns.low_bits)
+  most = F64(ceiling(@patterns.low_bits))
+  for edit heads in @heads {
+    for row in 0..row_count {
+      above = heads.cost[row] - floors[row]
+      base = (if above < most { above } else { most }).mul_add(cent, heads.fraction[row])
+      heads.base[row] = u32(base.to_int_clamped(0, largest_term))  // A guard isn't vectorized.
+    }
+  }
+
+  @floors = floors
 }
 
-simd fn fill_keys(edit keys: [u32], heads: [Heads], patterns: Patterns, rows: Size) {
-  require keys.size == grid_size, heads.size == patterns.each.size, rows <= row_count
+// Costs one strip of each row by one process, and sets each lane to `keep(lane, cost)`. The cost's
+// low bits mean nothing.
+inline fn Grid.cost_strip(edit self, process: Size, strip_at: Size, keep: fn(u32, u32) -> u32) {
+  require strip_at < strip_count
 
-  cent = u32(1 << patterns.low_bits)
-  keys.fill(u32.max_value())
-  for strip_at in 0..strip_count {
-    for process, pattern in patterns.each {
-      head = heads[process]
-      strip = pattern.strips[strip_at]
-      for row in 0..rows {
-        edit lanes = keys.chunk(row * strip_count + strip_at, strip_size)
-        for k in 0..strip_size {
-          is_extra = strip.start[k] > head.start[row]
-          machine = if is_extra { strip.extra_machine[k] } else { strip.machine[k] }
-          var key: u32 =
-            head.base[row] + (if is_extra { strip.extra_cost[k] } else { strip.cost[k] })
-          key = if strip.sheet[k] > head.sheet[row] { key + pattern.sheet_cost } else { key }
-          key = if strip.tool[k] > head.tool[row] { key + pattern.tool_cost } else { key }
-          key = if machine > head.machine[row] { key + cent } else { key }
-          lanes[k] = min(lanes[k], key | u32(process))
-        }
-      }
+  pattern = @patterns.each[process]
+  strip = pattern.strips[strip_at]
+  heads = @heads[process]
+  edit keys = @keys[..grid_size]
+  cent = u32(1 << @patterns.low_bits)
+  rough = masks.bitmask_x32(row => (heads.base[row] & (cent - 1)) == 0)
+  used = u32((1 << @size.ceil_div(row_size)) - 1)
+
+  // A row that's worked out here stays in registers. One that's only copied would be read each
+  // time.
+  var extra = [Term(0); strip_size], start = [F32(0); strip_size], sheet = [F32(0); strip_size]
+  for k in 0..strip_size {
+    extra[k] = max(strip.extra_cost[k], strip.cost[k]) - strip.cost[k]
+    (start[k], sheet[k]) = (F32(strip.start[k]), F32(strip.sheet[k]))
+  }
+
+  sheet_cost = pattern.sheet_cost
+  each_row(used & ~rough, row => {
+    edit lanes = keys.chunk(row * strip_count + strip_at, strip_size)
+    for k in 0..strip_size {
+      var sum: u32 = heads.base[row] + strip.cost[k]
+      sum = if start[k] > heads.start[row] { sum + extra[k] } else { sum }
+      lanes[k] = keep(lanes[k], if sheet[k] > heads.sheet[row] { sum + sheet_cost } else { sum })
+    }
+  })
+
+  each_row(used & rough, row => {
+    edit lanes = keys.chunk(row * strip_count + strip_at, strip_size)
+    for k in 0..strip_size {
+      is_extra = start[k] > heads.start[row]
+      machine = if is_extra { strip.extra_machine[k] } else { strip.machine[k] }
+      var sum: u32 = heads.base[row] + (if is_extra { strip.extra_cost[k] } else { strip.cost[k] })
+      sum = if sheet[k] > heads.sheet[row] { sum + sheet_cost } else { sum }
+      sum = if strip.tool[k] > heads.tool[row] { sum + pattern.tool_cost } else { sum }
+      lanes[k] = keep(lanes[k], if machine > heads.machine[row] { sum + cent } else { sum })
+    }
+  })
+}
+
+inline fn each_row(rows: u32, visit: fn(masks.Lane32)) {
+  var left = rows
+  while left != 0 {
+    visit(left.trailing_zeros())
+    left &= left - 1
+  }
+}
+
+simd fn Grid.fill_keys(edit self) {
+  cents_only = ~u32((1 << @patterns.low_bits) - 1)
+  for strip in 0..strip_count {
+    @cost_strip(0, strip, (_, cost) => cost & cents_only)
+    for process in 1..@heads.size {
+      @cost_strip(process, strip, (key, cost) => min(key, (cost & cents_only) | u32(process)))
     }
   }
 }

@@ -80,3 +80,20 @@ test "a tie goes to the first process, however many there are" {
 
   expect exact_count(job_of(processes, 1, 20)) == 20
 }
+
+test "rows are rough where a tool wears out, or where a cent is too close to call" {
+  process = Process {
+    ..free_process(),
+    hourly_rate: 123.47,
+    cycle_seconds: 18.07,  // which leaves about one row in 11 too close to call
+    scrap_percent: 40,
+    tool: each(none, Tool { cost: 5, life: 3000 }),
+  }
+
+  job = job_of([process], 1, 3 * grid_size)
+  patterns = Patterns.of(job) else panic("it suits a grid")
+  var grid = Grid(patterns)
+  grid.fill(1, grid_size)
+  expect 0 < grid.heads[0].fraction.count(fraction => fraction == 0.0) < row_count / 2
+  expect exact_count(job) == job.max_quantity
+}

@@ -4,6 +4,7 @@
 // into a row, each has grown by a number that depends on k alone, and by one more if the remainder
 // for k is above the room that the row's first order left. One set of tables serves every row.
 import ./cost { ticks_per_hour }
+import ./carry { Carry }
 import ./job { Job, Process, whole }
 import ./recipe { Recipe, tool_of }
 
@@ -12,12 +13,13 @@ pub const strip_size = 64
 pub const strip_count = 4
 pub const row_size = strip_size * strip_count
 
-// A lane holds cents above some low bits, which end up holding the process's position.
+// A lane holds cents above some low bits. Those hold a fraction of a cent while a cost is added up,
+// and then the process's position.
 pub const most_processes = 32
 pub type LowBits = Int where 5 <= it <= 12
 
 // A cost is the sum of four of these and a cent, so it always fits in its lane.
-const largest_term = 1_000_000_000
+pub const largest_term = 1_000_000_000
 pub type Term = u32 where it <= largest_term
 
 // Returns the most cents that a term holds. A larger amount is held as this one, so a lane that
@@ -32,14 +34,21 @@ fn term(cents: Int, low_bits: LowBits) -> Term { u32(min(cents, ceiling(low_bits
 pub data Strip {
   cost: [Term; strip_size] = [0; strip_size],
   extra_cost: [Term; strip_size] = [0; strip_size],
-  start: [F32; strip_size] = [0.0; strip_size],
-  sheet: [F32; strip_size] = [0.0; strip_size],
+  start: [i32; strip_size] = [0; strip_size],
+  sheet: [i32; strip_size] = [0; strip_size],
   tool: [F32; strip_size] = [0.0; strip_size],
   machine: [F32; strip_size] = [0.0; strip_size],
   extra_machine: [F32; strip_size] = [0.0; strip_size],
 }
 
-pub data Pattern { strips: [Strip; strip_count], recipe: Recipe, sheet_cost: Term, tool_cost: Term }
+pub data Pattern {
+  strips: List<Strip>,  // in a list of their own, they start on a cache line
+  recipe: Recipe,
+  carry: Carry,
+  sheet_cost: Term,
+  tool_cost: Term,
+  tool_reach: F64,  // the largest of the strips' `tool`
+}
 
 fn Pattern.new(process: Process, low_bits: LowBits) -> Pattern {
   good = whole - process.scrap_percent.units
@@ -48,21 +57,26 @@ fn Pattern.new(process: Process, low_bits: LowBits) -> Pattern {
   per_tool = good * tool.life
   cycle = process.cycle_seconds.units * process.hourly_rate.units
 
-  var strips = [Strip {}; strip_count]
+  var strips = List.filled(strip_count, Strip {}), tool_reach = 0
+  var carry = Carry(cycle % ticks_per_hour, 1 << low_bits)
   for at in 0..row_size {
+    needed = at * whole
+    bought = needed / per_sheet * process.sheet.cost.units + needed / per_tool * tool.cost.units
+    running = needed / good * cycle
+    longer = running + cycle
+
     edit strip = strips[at / strip_size]
     k = at % strip_size
-    needed = at * whole
-    running = needed / good * cycle
-    bought = needed / per_sheet * process.sheet.cost.units + needed / per_tool * tool.cost.units
-
     strip.cost[k] = term(bought + running / ticks_per_hour, low_bits)
-    strip.extra_cost[k] = term(bought + (running + cycle) / ticks_per_hour, low_bits)
-    strip.start[k] = F32(needed % good)
-    strip.sheet[k] = F32(needed % per_sheet)
+    strip.cost[k] += carry.fraction(running % ticks_per_hour)
+    strip.extra_cost[k] = term(bought + longer / ticks_per_hour, low_bits)
+    strip.extra_cost[k] += carry.fraction(longer % ticks_per_hour)
+    strip.start[k] = i32(needed % good)
+    strip.sheet[k] = i32(needed % per_sheet)
     strip.tool[k] = F32(needed % per_tool)
     strip.machine[k] = F32(running % ticks_per_hour)
-    strip.extra_machine[k] = F32((running + cycle) % ticks_per_hour)
+    strip.extra_machine[k] = F32(longer % ticks_per_hour)
+    tool_reach = max(tool_reach, needed % per_tool)
   }
 
   Pattern {
@@ -70,6 +84,8 @@ fn Pattern.new(process: Process, low_bits: LowBits) -> Pattern {
     recipe: Recipe(process),
     sheet_cost: term(process.sheet.cost.units, low_bits),
     tool_cost: term(tool.cost.units, low_bits),
+    carry,
+    tool_reach: F64(tool_reach),
   }
 }
 

@@ -14,7 +14,7 @@ pub fn Divisor.new(divisor: Int) -> Divisor {
   Divisor { size: F64(divisor), reciprocal: 1.0 / F64(divisor) }
 }
 
-inline fn Divisor.round_up(self, n: F64) -> F64 { ((n - 0.5) * @reciprocal).ceil() }
+pub inline fn Divisor.round_up(self, n: F64) -> F64 { ((n - 0.5) * @reciprocal).ceil() }
 
 // Returns how much n can grow before `round_up` does.
 pub inline fn Divisor.room(self, n: F64) -> F64 { @round_up(n).mul_add(@size, -n) }
@@ -56,7 +56,7 @@ pub fn Recipe.new(process: Process) -> Recipe {
   }
 }
 
-const hour = Divisor(ticks_per_hour)
+pub const hour = Divisor(ticks_per_hour)
 
 inline fn Recipe.starts(self, quantity: F64) -> F64 { @good_share.round_up(quantity * F64(whole)) }
 

@@ -1,0 +1,47 @@
+// Lets a plain addition round machine time up to the cent, by carrying out of a lane's low bits.
+//
+// An order takes one more cent if its remainder is above its row's room. Both are in 360,000ths of
+// a cent, which don't fit in the low bits, so they're measured in coarser steps. That gives the
+// same answer unless the room falls between a remainder and the step that it was rounded to. The
+// steps are chosen to make this rare, and a row where it could happen is costed the long way.
+import ./cost { ticks_per_hour }
+import ./recipe { hour }
+
+pub type Remainder = Int where 0 <= it < ticks_per_hour
+
+// `cent` is the lowest bit of the cents, and a cent has `steps` steps. `above` and `below` are the
+// furthest that any remainder has been from its step, in 1/ticks_per_hour of a step.
+pub type Carry { cent: Int, steps: Int, above: Remainder = 0, below: Remainder = 0 }
+  where 1 <= steps < cent <= 1 << 16
+
+// The remainders will be multiples of `per_start`, less whole cents. They lie nearest to the steps
+// if those are the denominator of a convergent of per_start / ticks_per_hour.
+pub fn Carry.new(per_start: Remainder, cent: Int) -> Carry {
+  var steps = 1, fewer = 0, dividend = ticks_per_hour, divisor: Int = per_start
+  while divisor > 0 {
+    more = dividend / divisor * steps + fewer
+    if more >= cent { break }
+    (steps, fewer) = (more, steps)
+    (dividend, divisor) = (divisor, dividend % divisor)
+  }
+
+  Carry { cent, steps }
+}
+
+// Returns the low bits that stand for a remainder, and notes how far off they are.
+pub fn Carry.fraction(edit self, remainder: Remainder) -> u32 {
+  nearest = (remainder * @steps + ticks_per_hour / 2) / ticks_per_hour
+  error = remainder * @steps - nearest * ticks_per_hour
+  @above = max(@above, error)
+  @below = max(@below, -error)
+  u32(nearest)
+}
+
+// Returns the low bits that carry when they're added to the fraction of a remainder above `room`,
+// and to no other. Returns 0 if the room is too near a step to be sure.
+pub inline fn Carry.start(self, room: F64) -> F64 {
+  beyond = room.mul_add(F64(@steps), 1.0)
+  to_next_step = hour.room(beyond)
+  is_clear = (to_next_step >= F64(@below)) & (to_next_step < F64(ticks_per_hour - @above))
+  if is_clear { F64(@cent) - hour.round_up(beyond) } else { 0.0 }
+}
