@@ -31,6 +31,7 @@ pub type Grid {
   floors: [F64; row_count] = [0.0; row_count],  // the cheapest cost of each row's first order
   heads: List<Heads>,
   patterns: read Patterns,
+  leader: Size? = none,  // the process that's cheapest for the whole grid, if one is
   pub readonly first: Quantity = 1,
   pub readonly size: GridSize = 1,
 }
@@ -53,7 +54,13 @@ pub fn Grid.fill(edit self, first: Quantity, size: GridSize) {
   @first = first
   @size = size
   @fill_heads()
+
+  // One process is usually the cheapest for many grids in a row.
+  if @heads.size >= 2 and @leader is some(leader) and @fill_keys_if_led(leader) { return }
+
   @fill_keys()
+  @leader = none
+  if @run_end(0, size) == size { @leader = @process(0) }
 }
 
 // The loop is only vectorized if it fills local arrays.
@@ -100,9 +107,15 @@ simd fn Grid.fill_heads(edit self) {
   @floors = floors
 }
 
-// Costs one strip of each row by one process, and sets each lane to `keep(lane, cost)`. The cost's
-// low bits mean nothing.
-inline fn Grid.cost_strip(edit self, process: Size, strip_at: Size, keep: fn(u32, u32) -> u32) {
+// Costs one strip of each row by one process, with `handicap` added, and sets lane k to
+// `keep(k, lane, cost)`. The cost's low bits mean nothing.
+inline fn Grid.cost_strip(
+  edit self,
+  process: Size,
+  strip_at: Size,
+  handicap: u16,
+  keep: fn(masks.Lane64, u32, u32) -> u32,
+) {
   require strip_at < strip_count
 
   pattern = @patterns.each[process]
@@ -113,10 +126,11 @@ inline fn Grid.cost_strip(edit self, process: Size, strip_at: Size, keep: fn(u32
   rough = masks.bitmask_x32(row => (heads.base[row] & (cent - 1)) == 0)
   used = u32((1 << @size.ceil_div(row_size)) - 1)
 
-  // A row that's worked out here stays in registers. One that's only copied would be read each
-  // time.
-  var extra = [Term(0); strip_size], start = [F32(0); strip_size], sheet = [F32(0); strip_size]
+  // What's worked out here stays in registers. What's only copied would be read for each row.
+  var cost = [u32(0); strip_size], extra = [Term(0); strip_size]
+  var start = [F32(0); strip_size], sheet = [F32(0); strip_size]
   for k in 0..strip_size {
+    cost[k] = strip.cost[k] + handicap
     extra[k] = max(strip.extra_cost[k], strip.cost[k]) - strip.cost[k]
     (start[k], sheet[k]) = (F32(strip.start[k]), F32(strip.sheet[k]))
   }
@@ -125,9 +139,10 @@ inline fn Grid.cost_strip(edit self, process: Size, strip_at: Size, keep: fn(u32
   each_row(used & ~rough, row => {
     edit lanes = keys.chunk(row * strip_count + strip_at, strip_size)
     for k in 0..strip_size {
-      var sum: u32 = heads.base[row] + strip.cost[k]
+      var sum: u32 = heads.base[row] + cost[k]
       sum = if start[k] > heads.start[row] { sum + extra[k] } else { sum }
-      lanes[k] = keep(lanes[k], if sheet[k] > heads.sheet[row] { sum + sheet_cost } else { sum })
+      sum = if sheet[k] > heads.sheet[row] { sum + sheet_cost } else { sum }
+      lanes[k] = keep(k, lanes[k], sum)
     }
   })
 
@@ -136,10 +151,12 @@ inline fn Grid.cost_strip(edit self, process: Size, strip_at: Size, keep: fn(u32
     for k in 0..strip_size {
       is_extra = start[k] > heads.start[row]
       machine = if is_extra { strip.extra_machine[k] } else { strip.machine[k] }
-      var sum: u32 = heads.base[row] + (if is_extra { strip.extra_cost[k] } else { strip.cost[k] })
+      var sum: u32 = heads.base[row] + cost[k]
+      sum = if is_extra { sum + extra[k] } else { sum }
       sum = if sheet[k] > heads.sheet[row] { sum + sheet_cost } else { sum }
       sum = if strip.tool[k] > heads.tool[row] { sum + pattern.tool_cost } else { sum }
-      lanes[k] = keep(lanes[k], if machine > heads.machine[row] { sum + cent } else { sum })
+      sum = if machine > heads.machine[row] { sum + cent } else { sum }
+      lanes[k] = keep(k, lanes[k], sum)
     }
   })
 }
@@ -155,11 +172,44 @@ inline fn each_row(rows: u32, visit: fn(masks.Lane32)) {
 simd fn Grid.fill_keys(edit self) {
   cents_only = ~u32((1 << @patterns.low_bits) - 1)
   for strip in 0..strip_count {
-    @cost_strip(0, strip, (_, cost) => cost & cents_only)
+    @cost_strip(0, strip, 0, (_, _, cost) => cost & cents_only)
     for process in 1..@heads.size {
-      @cost_strip(process, strip, (key, cost) => min(key, (cost & cents_only) | u32(process)))
+      @cost_strip(process, strip, 0, (_, key, cost) => min(key, (cost & cents_only) | u32(process)))
     }
   }
+}
+
+// Fills the keys if `leader` is the cheapest process in every lane, and returns whether it is. This
+// is quicker, since the lanes needn't keep track of which of the others costs least.
+simd fn Grid.fill_keys_if_led(edit self, leader: Size) -> Bool {
+  require leader < @heads.size, @heads.size >= 2
+
+  cent = u16(1 << @patterns.low_bits)
+  low = u32(cent - 1)
+  first_rival = if leader == 0 { 1 } else { 0 }
+  var beaten = [u32(0); strip_size]
+  for strip in 0..strip_count {
+    // The leader wins a tie with a later process, so those are a cent behind.
+    @cost_strip(first_rival, strip, if leader == 0 { cent } else { 0 }, (_, _, cost) => cost)
+    for rival in first_rival + 1..@heads.size {
+      if rival == leader { continue }
+      @cost_strip(
+        rival,
+        strip,
+        if rival > leader { cent } else { 0 },
+        (_, least, cost) => min(least, cost),
+      )
+    }
+
+    @cost_strip(leader, strip, 0, (k, least, cost) => {
+      beaten[k] = if least <= (cost | low) { 1 } else { beaten[k] }
+      (cost & ~low) | u32(leader)
+    })
+  }
+
+  var any_beaten: u32 = 0
+  for lane in beaten { any_beaten |= lane }
+  any_beaten == 0
 }
 
 // Says whether the costs in the row of `at` are exact up to there. If not, their keys were too
@@ -216,6 +266,8 @@ pub simd fn Grid.lowest_price(self, start: Size, end: Size, margin: MarginPercen
 pub simd fn Grid.run_end(self, start: Size, end: Size) -> Size {
   require start < end <= @size
   claim start < result <= end
+
+  if @leader is not none { return end }
 
   first = @keys[start]
   for at, key in @keys[start + 1..end] {

@@ -97,3 +97,41 @@ test "rows are rough where a tool wears out, or where a cent is too close to cal
   expect 0 < grid.heads[0].fraction.count(fraction => fraction == 0.0) < row_count / 2
   expect exact_count(job) == job.max_quantity
 }
+
+// Fills a grid as if `leader` had led the one before, and checks it against a grid that's new.
+fn expect_same_after(job: Job, leader: Size) {
+  patterns = Patterns.of(job) else return
+  size = job.max_quantity - job.min_quantity + 1
+  var fresh = Grid(patterns), led = Grid(patterns)
+  led.leader = leader
+  fresh.fill(job.min_quantity, size)
+  led.fill(job.min_quantity, size)
+
+  for at in 0..size {
+    expect led.is_exact(at) == fresh.is_exact(at)
+    if led.is_exact(at) { expect led.keys[at] == fresh.keys[at] }
+  }
+}
+
+test "it doesn't matter which process led the grid before" (_run: u8) {
+  job = any_job(600)
+  for leader in 0..job.processes.size { expect_same_after(job, leader) }
+}
+
+test "a leader keeps a tie with a later process, and loses one with an earlier" {
+  laser = bracket().processes[0]
+  dearer = Process { ..laser, name: "Dearer", setup_minutes: 16 }
+  job = job_of([dearer, laser, Process { ..laser, name: "Twin" }], 1, 600)
+  patterns = Patterns.of(job) else panic("it suits a grid")
+  var grid = Grid(patterns)
+  grid.fill(1, 600)
+  expect [0, 1, 2].map(leader => grid.fill_keys_if_led(leader)) == [false, true, false]
+}
+
+test "a leader that's beaten at just one quantity isn't kept" {
+  // These cost the same, except where only the first has needed its second tool.
+  life = 1000 + each(0, 63, 64, 255, 256, 599)
+  early = Process { ..free_process(), tool: Tool { cost: 1, life: life - 1 } }
+  late = Process { ..early, name: "Late", tool: Tool { cost: 1, life } }
+  expect_same_after(job_of([early, late], 1000, 1599), 0)
+}
