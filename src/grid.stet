@@ -262,17 +262,53 @@ pub simd fn Grid.lowest_price(self, start: Size, end: Size, margin: MarginPercen
   price.ceil().to_int() else panic("a price is below 2^53")
 }
 
+// Returns the first place from `start` whose process has no bit in `known`, or else `end`.
+simd fn Grid.find_other(self, start: Size, end: Size, known: u32) -> Size {
+  require start <= end <= @size
+  claim start <= result <= end
+
+  keys = @keys[..end]
+  var at = start
+  while at + 64 <= end {
+    others = masks.bitmask_x64(k => is_other(keys[at + k], known))
+    if others != 0 { return at + masks.first_set_bit(others) }
+    at += 64
+  }
+
+  while at < end and not is_other(keys[at], known) { at += 1 }
+  at
+}
+
+inline fn is_other(key: u32, known: u32) -> Bool { ((known >> Int(key & 31)) & 1) == 0 }
+
 // Returns where the run of one process that begins at `start` ends, or `end` if it gets that far.
-pub simd fn Grid.run_end(self, start: Size, end: Size) -> Size {
+pub fn Grid.run_end(self, start: Size, end: Size) -> Size {
   require start < end <= @size
   claim start < result <= end
 
-  if @leader is not none { return end }
+  if @leader is not none { end } else { @find_other(start + 1, end, u32(1) << @process(start)) }
+}
 
-  first = @keys[start]
-  for at, key in @keys[start + 1..end] {
-    if (key ^ first) % most_processes != 0 { return start + 1 + at }
+// Returns where the run that ends at `end` begins, or `start` if it goes back that far.
+pub fn Grid.run_start(self, start: Size, end: Size) -> Size {
+  require start < end <= @size
+
+  last = @keys[end - 1]
+  other = @keys[start..end].find_last_where(key => (key ^ last) % most_processes != 0)
+  start + (other else -1) + 1
+}
+
+// Returns the processes that are cheapest from `start` up to `end`, in the order that they first
+// are.
+pub fn Grid.processes(self, start: Size, end: Size) -> List<Size> {
+  require start <= end <= @size
+
+  var found = List<Size>(), known: u32 = 0, at = start
+  while at < end {
+    found.push(@process(at))
+    known |= u32(1) << @process(at)
+    at = @find_other(at + 1, end, known)
   }
 
-  end
+  found
 }

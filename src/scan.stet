@@ -6,7 +6,7 @@ import ./job { Job, Quantity }
 import ./lanes
 import ./margin { Price, earns_margin, lowest_price }
 import ./pattern { Patterns, row_size }
-import ./zones { Run, Zones }
+import ./zones { Run, Zone, Zones, is_long }
 
 // A core takes this many quantities at a time. A shorter range doesn't start any threads.
 const piece_size = 1 << 18
@@ -139,14 +139,28 @@ fn add_runs(edit zones: Zones, grid: Grid, start: Size, end: Size) {
   var at = start
   while at < end {
     next = grid.run_end(at, end)
-    zones.add(Run {
-      first: grid.first + at,
-      last: grid.first + next - 1,
-      process: grid.process(at),
-    })
-
+    zones.add(run_of(grid, at, next))
     at = next
+
+    // Rivals may trade places every few parts. Once the runs that are left must be short, only the
+    // last of them is needed by itself.
+    if at < end and not is_long(grid.first + at, grid.first + end - 1) {
+      last_run = grid.run_start(at, end)
+      if at < last_run {
+        mixed = Zone {
+          first: grid.first + at,
+          last: grid.first + last_run - 1,
+          processes: grid.processes(at, last_run),
+        }
+
+        return zones.add_short_runs(mixed, run_of(grid, last_run, end))
+      }
+    }
   }
+}
+
+fn run_of(grid: Grid, start: Size, end: Size) -> Run {
+  Run { first: grid.first + start, last: grid.first + end - 1, process: grid.process(start) }
 }
 
 // Scans in 64-bit lanes, which are slower, but hold any cost.

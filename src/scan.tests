@@ -1,4 +1,5 @@
-import ./job { Process, Sheet, Tool }
+import sim
+import ./job { Hundredths, Process, Sheet, Tool }
 import ./samples { any_job, bracket, free_process, job_of, up_to }
 
 fn expect_same(job: Job, per_piece: Quantity = piece_size) {
@@ -63,4 +64,28 @@ test "a job with too many processes for the narrow lanes is scanned in the wide 
   })
 
   expect_same(job_of(processes, 1, 100))
+}
+
+// The same machine, on sheets that cost the same for each part.
+fn rivals(sizes: [Int]) -> List<Process> {
+  sizes.map(parts => {
+    Process {
+      ..free_process(),
+      name: "Sheets of {parts}",
+      sheet: Sheet { cost: Hundredths.units(parts * 50), parts },
+    }
+  })
+}
+
+test "rivals that keep trading places get the zones that the plain scan gives" (_run: u8) {
+  var sizes = Set<Int>()
+  for _ in 0..2 + Sim.below(3) { sizes.add(2 + up_to(sim.one_of([10, 400]))) }
+  first = 1 + up_to(sim.one_of([3000, 90_000_000]))
+  expect_same(job_of(rivals(sizes.keys()), first, first + up_to(900)), 1 + up_to(1000))
+}
+
+test "rivals' runs are joined across grids" {
+  expect_same(
+    job_of(rivals(each([48, 60, 61], [5000, 7000, 9001])), 20_000, 20_000 + 3 * grid_size)
+  )
 }

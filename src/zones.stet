@@ -10,8 +10,10 @@ pub data Zone { first: Int, last: Int, processes: List<Size> }
 pub data Run { first: Int, last: Int, process: Size }
 
 // A run is long if its length is at least a quarter of the quantity that it starts at.
+pub fn is_long(first: Int, last: Int) -> Bool { (last - first + 1) * 4 >= first }
+
 fn is_long_run(first: Int, last: Int, processes: [Size]) -> Bool {
-  processes.size == 1 and (last - first + 1) * 4 >= first
+  processes.size == 1 and is_long(first, last)
 }
 
 // The first and last runs are never merged with others. That keeps the one change in a narrow
@@ -32,6 +34,17 @@ pub fn Zones.add(edit self, run: Run) {
     @close(@open.first, @open.last, [@open.process])
     @open = run
   }
+}
+
+// Adds all the runs in `mixed` at once, and then `next`. The process has to change at each end of
+// `mixed`, so that its runs are whole, and none of them can be long.
+pub fn Zones.add_short_runs(edit self, mixed: Zone, next: Run) {
+  require @open.first <= @open.last, mixed.first == @open.last + 1, next.first == mixed.last + 1
+  require mixed.processes[0] != @open.process, not is_long(mixed.first, mixed.last)
+
+  @close(@open.first, @open.last, [@open.process])
+  @close(mixed.first, mixed.last, mixed.processes)
+  @open = next
 }
 
 fn Zones.close(edit self, first: Int, last: Int, processes: [Size]) {
