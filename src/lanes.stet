@@ -5,7 +5,7 @@ import ./margin { Price }
 import ./recipe { Recipe }
 
 const lane_count = 16
-const block_size = 512
+pub const block_size = 256
 
 // The cheapest cost and process of `size` quantities in a row. It's small enough to stay in cache.
 pub type Block {
@@ -73,6 +73,21 @@ pub simd fn Block.lowest_price(self, margin: MarginPercent) -> Price {
   }
 
   price.ceil().to_int() else panic("a price is below 2^53")
+}
+
+// Returns the margin on each quantity in the block at one price, in hundredths of a percent and
+// rounded down. The division is exact as above, or else its divisor is above 2^53, and the larger.
+pub simd fn Block.margins(self, price: Price) -> [F64; block_size] {
+  var margins = [0.0; block_size]
+  for at in 0..@size by lane_count {
+    row_start = F64(@first + at)
+    for k in 0..lane_count {
+      revenue = F64(price) * (row_start + offsets[k])
+      margins[at + k] = F64(whole) - (@costs[at + k] * F64(whole) / revenue).ceil()
+    }
+  }
+
+  margins
 }
 
 // Costs every quantity from `first` to `last`, and passes on a block at a time.

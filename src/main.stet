@@ -6,6 +6,7 @@ import system
 import ./job { Job, Quantity }
 import ./quote { Quote }
 import ./report
+import ./costs_csv
 
 // Turns the costs of making a part into a short price list. JOB is a JSON file, or - for standard
 // input.
@@ -44,7 +45,7 @@ fn print_order(job: Job, quantity: Quantity) {
 }
 
 fn print_costs(job: Job) {
-  io.with_stdout(add => report.costs(job, Quote(job, :vector).prices, add))
+  io.with_stdout(add => costs_csv.write(job, Quote(job, :vector).prices, add))
 }
 
 fn run(command: Command) {

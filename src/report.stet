@@ -1,10 +1,8 @@
 // Lays results out for people to read.
-import csv
 import unicode
 import ./advice { RoundUp }
 import ./cost
-import ./job { Hundredths, Job, Quantity }
-import ./lanes
+import ./job { Job, Quantity }
 import ./margin { percent_earned }
 import ./prices { PriceList }
 import ./quote { Quote }
@@ -93,25 +91,4 @@ pub fn order(job: Job, list: PriceList, quantity: Quantity) -> Text {
   }
 
   text
-}
-
-// Writes a CSV row for every quantity. There may be many millions, so they're passed on in pieces.
-pub fn costs<E>(job: Job, list: PriceList, add: fn([u8]) fails E) {
-  var writer = csv.Writer.for_people(',', line_ending: :lf)
-  writer.write_row(["quantity", "process", "cost", "unit_price", "margin_percent"])
-  lanes.each_block(job, job.min_quantity, job.max_quantity, block => {
-    for at in 0..block.size {
-      best = block.get(at)
-      quantity = block.first + at
-      price = list.unit_price(quantity)
-      writer.write_cell("{quantity}")
-      writer.write_cell(job.processes[best.process].name)
-      writer.write_cell(Hundredths.units(best.cost).text())
-      writer.write_cell(Hundredths.units(price).text())
-      writer.write_cell(percent_earned(i128(price) * quantity, best.cost).text())
-      writer.end_row()
-    }
-
-    add(writer.take_text())
-  })
 }

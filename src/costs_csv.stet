@@ -1,0 +1,133 @@
+// Writes a CSV row for every quantity. There may be many millions, so they're passed on in pieces.
+import csv
+import ./digits { put_hundredths, put_whole }
+import ./job { Hundredths, Job, whole }
+import ./lanes { Block }
+import ./margin { Price }
+import ./prices { PriceList }
+
+// A file system takes whole pieces of this size the fastest.
+const best_piece_size = 1 << 18
+
+// Text that's the same in many rows. If it's short, it's copied whole from `padded`.
+type Filler { text: Text, padded: [u8; short_size] }
+
+const short_size = 32
+
+fn Filler.new(text: Str) -> Filler {
+  var padded = [u8(0); short_size]
+  if text.size <= short_size { padded[..text.size].copy_from(text.bytes) }
+  Filler { text, padded }
+}
+
+inline fn Filler.put(self, edit out: [u8], at: Size) -> Size {
+  if @text.size <= short_size {
+    out[at..at + short_size].copy_from(@padded)
+  } else {
+    out[at..at + @text.size].copy_from(@text.bytes)
+  }
+
+  at + @text.size
+}
+
+// What follows each of a row's three numbers, for one process at one price.
+type Template { after_quantity: Filler, after_cost: Filler, after_margin: Filler }
+
+// A name may need quotes, and then so do the cells after it. So the text comes from a row that the
+// csv module has written, with a 7 for each number.
+fn Template.new(name: Str, price: Price) -> Template {
+  var writer = csv.Writer.for_people(',', line_ending: :lf)
+  price_text = Hundredths.units(price).text()
+  for cell in ["7", name, "7", "7", "7"] { writer.write_cell(cell) }
+  row = writer.take_text()
+  (to_margin, after_margin) = cut_at_number(row)
+  (to_price, after_price) = cut_at_number(to_margin)
+  (to_cost, after_cost) = cut_at_number(to_price)
+
+  Template {
+    after_quantity: Filler(to_cost.strip_prefix("7") else panic("a number needs no quotes")),
+    after_cost: Filler("{after_cost}{price_text}{after_price}"),
+    after_margin: Filler(after_margin),
+  }
+}
+
+fn cut_at_number(row: Str) -> (Str, Str) {
+  (before, some(after)) = row.cut_last('7') else panic("the row has a cell for each number")
+  (before, after)
+}
+
+// The rows that haven't been passed on are `bytes[..size]`.
+type Buffer { bytes: List<u8> = [], size: Size = 0 }
+
+// Adds the rows of a block from `start` up to `end`, which all sell at `price`.
+fn Buffer.add_rows(edit self, block: Block, start: Size, end: Size, tier: Tier) {
+  require start <= end <= block.size
+
+  @bytes.grow_to(@size + (end - start) * tier.most_per_row, 0)
+  edit out = @bytes[..]
+  margins = block.margins(tier.price)
+  var at = @size
+  for i in start..end {
+    best = block.get(i)
+    template = tier.templates[best.process]
+    at = put_whole(edit out, at, block.first + i)
+    at = template.after_quantity.put(edit out, at)
+    at = put_hundredths(edit out, at, best.cost)
+    at = template.after_cost.put(edit out, at)
+    at = put_hundredths(
+      edit out,
+      at,
+      margins[i].to_int(0, whole) else panic("the margin is earned"),
+    )
+    at = template.after_margin.put(edit out, at)
+  }
+
+  @size = at
+}
+
+// The quantities up to `last` that sell at one price, with a template for each process.
+type Tier { last: Int, price: Price, templates: List<Template>, most_per_row: Size }
+
+fn Tier.new(job: Job, list: PriceList, quantity: Int) -> Tier {
+  at = list.tier(quantity)
+  price = list.breaks[at].price
+  templates = job.processes.map(process => Template(process.name, price))
+  longest = templates.map(template => template.after_quantity.text.size).max() else 0
+
+  Tier {
+    last: if list.breaks.get(at + 1) is some(next) { next.quantity - 1 } else { job.max_quantity },
+    price,
+    templates,
+    most_per_row: longest + 3 * (digits.most_bytes + short_size),
+  }
+}
+
+pub fn write<E>(job: Job, list: PriceList, add: fn([u8]) fails E) {
+  write_in_pieces(job, list, best_piece_size, add)
+}
+
+fn write_in_pieces<E>(job: Job, list: PriceList, piece_size: Size, add: fn([u8]) fails E) {
+  require piece_size >= 1
+
+  var buffer = Buffer {}, tier = Tier(job, list, job.min_quantity)
+  buffer.bytes.extend("quantity,process,cost,unit_price,margin_percent\n")
+  buffer.size = buffer.bytes.size
+  lanes.each_block(job, job.min_quantity, job.max_quantity, block => {
+    var start: Size = 0
+    while start < block.size {
+      if block.first + start > tier.last { tier = Tier(job, list, block.first + start) }
+      end = min(tier.last - block.first + 1, block.size)
+      buffer.add_rows(block, start, end, tier)
+      start = end
+    }
+
+    if buffer.size >= piece_size {
+      ready = buffer.size - buffer.size % piece_size
+      add(buffer.bytes[..ready])
+      buffer.bytes.copy_items(ready, 0, buffer.size - ready)
+      buffer.size -= ready
+    }
+  })
+
+  add(buffer.bytes[..buffer.size])
+}

@@ -1,0 +1,72 @@
+import sim
+import ./cost
+import ./job { Process, Sheet, Tool }
+import ./margin { percent_earned }
+import ./quote { Quote }
+import ./samples { any_job, bracket, free_process, job_of, up_to }
+
+// The plain version: it costs each quantity in integers, and has the csv module write every cell.
+fn plain_text(job: Job, list: PriceList) -> Text {
+  var writer = csv.Writer.for_people(',', line_ending: :lf)
+  writer.write_row(["quantity", "process", "cost", "unit_price", "margin_percent"])
+  for quantity in job.min_quantity..=job.max_quantity {
+    best = cost.cheapest(job.processes, quantity)
+    price = list.unit_price(quantity)
+    writer.write_cell("{quantity}")
+    writer.write_cell(job.processes[best.process].name)
+    writer.write_cell(Hundredths.units(best.cost).text())
+    writer.write_cell(Hundredths.units(price).text())
+    writer.write_cell(percent_earned(i128(price) * quantity, best.cost).text())
+    writer.end_row()
+  }
+
+  writer.take_text()
+}
+
+fn expect_plain_text(job: Job, piece_size: Size = best_piece_size) {
+  list = Quote(job, :plain).prices
+  var written = List<u8>()
+  write_in_pieces(job, list, piece_size, piece => written.extend(piece))
+  expect written.utf8() == plain_text(job, list)
+}
+
+test "the rows are the plain version's, in pieces of any size" (_run: u8) {
+  expect_plain_text(any_job(600), 1 + up_to(sim.one_of([50, 20_000])))
+}
+
+test "the example's rows are the plain version's" {
+  expect_plain_text(Job { ..bracket(), max_quantity: 20_000 })
+}
+
+test "a name is quoted or marked as the csv module would, whatever its length" {
+  name = each(
+    "a,b",
+    `say "7"`,
+    "=7+7",
+    "-7",
+    "x;=y",
+    "a@b.c",
+    " 7",
+    "Überfräse",
+    "7".repeat(30),
+    "n".repeat(31),
+    "n,".repeat(900),
+  )
+  odd = Process { ..bracket().processes[1], name }
+  expect_plain_text(job_of([bracket().processes[0], odd], 150, 250))
+}
+
+test "the largest and smallest numbers are written whole" {
+  dearest = Process { ..free_process(), sheet: Sheet { cost: 90, parts: 1 } }
+  expect_plain_text(job_of([each(dearest, free_process())], 99_999_990, 100_000_000))
+}
+
+test "a margin is exact where the customer's bill is too large for a float" {
+  process = Process { ..free_process(), hourly_rate: 100_000, setup_minutes: 999_999.99 }
+  expect_plain_text(Job { ..job_of([process], 1, 300), min_margin_percent: 99.99, max_breaks: 1 })
+}
+
+test "a row that's too dear for the narrow lanes is still written" {
+  process = Process { ..free_process(), tool: Tool { cost: 1_000_000, life: 50_000_000 } }
+  expect_plain_text(job_of([process], 49_999_601, 50_000_600))
+}

@@ -1,0 +1,60 @@
+// Writes numbers straight into a buffer, four digits at a time. Each function returns where its
+// text ends, and may write a few bytes past that.
+
+// The numbers here have at most 12 digits.
+pub type Number = Int where 0 <= it < 1_000_000_000_000
+
+// The room that any of these functions needs.
+pub const most_bytes = 16
+
+type Group = Int where 0 <= it < 10_000
+
+// Each group's four digits, with the first in the lowest byte.
+const groups: [u32; 10_000] = all_groups()
+
+fn all_groups() -> [u32; 10_000] {
+  var all = [u32(0); 10_000]
+  for group in 0..10_000 { all[group] = group.zero_pad(4).bytes.load_le32(0) }
+  all
+}
+
+inline fn put_group(edit out: [u8], at: Size, group: Group) -> Size {
+  require at + 4 <= out.size
+
+  out.store_le32(at, groups[group])
+  at + 4
+}
+
+inline fn put_first_group(edit out: [u8], at: Size, group: Group) -> Size {
+  require at + 4 <= out.size
+
+  zeros = Int(group < 10) + Int(group < 100) + Int(group < 1000)
+  out.store_le32(at, groups[group] >> (zeros * 8))
+  at + 4 - zeros
+}
+
+pub inline fn put_whole(edit out: [u8], at: Size, number: Number) -> Size {
+  require at + 12 <= out.size
+  claim at < result <= at + 12
+
+  if number < 10_000 { return put_first_group(edit out, at, number) }
+
+  upper = number / 10_000
+  end = if upper < 10_000 {
+    put_first_group(edit out, at, upper)
+  } else {
+    put_group(edit out, put_first_group(edit out, at, upper / 10_000), upper % 10_000)
+  }
+
+  put_group(edit out, end, number % 10_000)
+}
+
+// Writes 1234 as 12.34.
+pub inline fn put_hundredths(edit out: [u8], at: Size, number: Number) -> Size {
+  require at + most_bytes <= out.size
+  claim at < result <= at + 15
+
+  point = put_whole(edit out, at, number / 100)
+  out.store_le32(point, ((groups[number % 100] >> 8) & 0xff_ff00) | u32('.'))
+  point + 3
+}
