@@ -1,10 +1,13 @@
 // Writes a CSV row for every quantity. There may be many millions, so they're passed on in pieces.
 import csv
 import ./digits { put_hundredths, put_whole }
+import ./grid { Grid, grid_size }
 import ./job { Hundredths, Job, whole }
 import ./lanes { Block }
 import ./margin { Price }
+import ./pattern { Patterns, row_size }
 import ./prices { PriceList }
+import ./recipe { Recipe }
 
 // A file system takes whole pieces of this size the fastest.
 const best_piece_size = 1 << 18
@@ -59,7 +62,13 @@ fn cut_at_number(row: Str) -> (Str, Str) {
 // The rows that haven't been passed on are `bytes[..size]`.
 type Buffer { bytes: List<u8> = [], size: Size = 0 }
 
-// Adds the rows of a block from `start` up to `end`, which all sell at `price`.
+fn Buffer.start_with(edit self, bytes: [u8]) {
+  @bytes.grow_to(bytes.size, 0)
+  @bytes[..bytes.size].copy_from(bytes)
+  @size = bytes.size
+}
+
+// Adds the rows of a block from `start` up to `end`, which all sell at the tier's price.
 fn Buffer.add_rows(edit self, block: Block, start: Size, end: Size, tier: Tier) {
   require start <= end <= block.size
 
@@ -102,6 +111,46 @@ fn Tier.new(job: Job, list: PriceList, quantity: Int) -> Tier {
   }
 }
 
+// Costs a job's quantities a block at a time, and writes their rows.
+type Source {
+  job: read Job,
+  list: read PriceList,
+  recipes: List<Recipe>,
+  grid: Grid?,
+  block: Block = Block {},
+  tier: Tier,
+  next: Int,
+}
+
+fn Source.is_done(self) -> Bool { @next > @job.max_quantity }
+
+fn Source.cost_next_block(edit self) {
+  left = @job.max_quantity - @next + 1
+  if edit @grid is some(grid) {
+    start = (@next - @job.min_quantity) % grid_size
+    if start == 0 { grid.fill(@next, min(grid_size, left)) }
+    if grid.is_exact(start + min(row_size, left) - 1) { return grid.copy_row(start, edit @block) }
+  }
+
+  @block.first = @next
+  @block.size = min(row_size, left)
+  @block.fill(@recipes)
+}
+
+// Adds rows until the buffer has `size` bytes, or there are no more.
+fn Source.fill(edit self, edit buffer: Buffer, size: Size) {
+  while buffer.size < size and not @is_done() {
+    @cost_next_block()
+    last = @block.first + @block.size - 1
+    while @next <= last {
+      if @next > @tier.last { @tier = Tier(@job, @list, @next) }
+      end = min(@tier.last, last) + 1
+      buffer.add_rows(@block, @next - @block.first, end - @block.first, @tier)
+      @next = end
+    }
+  }
+}
+
 pub fn write<E>(job: Job, list: PriceList, add: fn([u8]) fails E) {
   write_in_pieces(job, list, best_piece_size, add)
 }
@@ -109,25 +158,26 @@ pub fn write<E>(job: Job, list: PriceList, add: fn([u8]) fails E) {
 fn write_in_pieces<E>(job: Job, list: PriceList, piece_size: Size, add: fn([u8]) fails E) {
   require piece_size >= 1
 
-  var buffer = Buffer {}, tier = Tier(job, list, job.min_quantity)
-  buffer.bytes.extend("quantity,process,cost,unit_price,margin_percent\n")
-  buffer.size = buffer.bytes.size
-  lanes.each_block(job, job.min_quantity, job.max_quantity, block => {
-    var start: Size = 0
-    while start < block.size {
-      if block.first + start > tier.last { tier = Tier(job, list, block.first + start) }
-      end = min(tier.last - block.first + 1, block.size)
-      buffer.add_rows(block, start, end, tier)
-      start = end
-    }
+  patterns = Patterns.of(job)
+  var source = Source {
+    job,
+    list,
+    recipes: job.processes.map(process => Recipe(process)),
+    grid: if patterns is some(suited) { Grid(suited) } else { none },
+    tier: Tier(job, list, job.min_quantity),
+    next: job.min_quantity,
+  }
 
-    if buffer.size >= piece_size {
-      ready = buffer.size - buffer.size % piece_size
-      add(buffer.bytes[..ready])
-      buffer.bytes.copy_items(ready, 0, buffer.size - ready)
-      buffer.size -= ready
-    }
-  })
+  var buffer = Buffer {}
+  buffer.start_with("quantity,process,cost,unit_price,margin_percent\n")
+  source.fill(edit buffer, piece_size)
+  while not source.is_done() {
+    ready = buffer.size - buffer.size % piece_size
+    add(buffer.bytes[..ready])
+    buffer.bytes.copy_items(ready, 0, buffer.size - ready)
+    buffer.size -= ready
+    source.fill(edit buffer, piece_size)
+  }
 
   add(buffer.bytes[..buffer.size])
 }

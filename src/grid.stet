@@ -4,8 +4,8 @@
 // process's pattern gives the rest. A lane holds a key: the cents above the row's floor, and in its
 // low bits the process. So the least key is the cheapest cost, and a tie goes to the first process.
 import masks
-import ./job { MarginPercent, Quantity, whole }
-import ./margin { Price }
+import ./job { Quantity }
+import ./lanes { Block }
 import ./pattern {
   Pattern, Patterns, Term, ceiling, largest_term, most_processes, row_size, strip_count, strip_size,
 }
@@ -40,13 +40,12 @@ pub fn Grid.new(patterns: Patterns) -> Grid {
   Grid { heads: List.filled(patterns.each.size, Heads {}), patterns }
 }
 
-const row_offsets: [F64; row_count] = offsets<row_count>(row_size)
-const lane_offsets: [F64; row_size] = offsets<row_size>(1)
+const row_offsets: [F64; row_count] = all_row_offsets()
 
-fn offsets<n>(step: Int) -> [F64; n] {
-  var result = [0.0; n]
-  for k in 0..n { result[k] = F64(k * step) }
-  result
+fn all_row_offsets() -> [F64; row_count] {
+  var offsets = [0.0; row_count]
+  for row in 0..row_count { offsets[row] = F64(row * row_size) }
+  offsets
 }
 
 // Costs the quantities from `first` on. The last row may run past `size`, and is ignored there.
@@ -137,17 +136,17 @@ inline fn Grid.cost_strip(
 
   sheet_cost = pattern.sheet_cost
   each_row(used & ~rough, row => {
-    edit lanes = keys.chunk(row * strip_count + strip_at, strip_size)
+    edit kept = keys.chunk(row * strip_count + strip_at, strip_size)
     for k in 0..strip_size {
       var sum: u32 = heads.base[row] + cost[k]
       sum = if start[k] > heads.start[row] { sum + extra[k] } else { sum }
       sum = if sheet[k] > heads.sheet[row] { sum + sheet_cost } else { sum }
-      lanes[k] = keep(k, lanes[k], sum)
+      kept[k] = keep(k, kept[k], sum)
     }
   })
 
   each_row(used & rough, row => {
-    edit lanes = keys.chunk(row * strip_count + strip_at, strip_size)
+    edit kept = keys.chunk(row * strip_count + strip_at, strip_size)
     for k in 0..strip_size {
       is_extra = start[k] > heads.start[row]
       machine = if is_extra { strip.extra_machine[k] } else { strip.machine[k] }
@@ -156,7 +155,7 @@ inline fn Grid.cost_strip(
       sum = if sheet[k] > heads.sheet[row] { sum + sheet_cost } else { sum }
       sum = if strip.tool[k] > heads.tool[row] { sum + pattern.tool_cost } else { sum }
       sum = if machine > heads.machine[row] { sum + cent } else { sum }
-      lanes[k] = keep(k, lanes[k], sum)
+      kept[k] = keep(k, kept[k], sum)
     }
   })
 }
@@ -233,33 +232,17 @@ pub fn Grid.cost(self, at: Size) -> Int {
   floor + (Int(@keys[at]) >> @patterns.low_bits)
 }
 
-// Returns the lowest unit price that earns the margin on one row, from its start up to `end`. The
-// division is exact enough for the reason that lanes.Block.lowest_price gives.
-pub simd fn Grid.lowest_price(self, start: Size, end: Size, margin: MarginPercent) -> Price {
-  require start < end <= @size, start % row_size == 0, end - start <= row_size
+// Puts the row that begins at `start` in a block. It has to be exact.
+pub simd fn Grid.copy_row(self, start: Size, edit block: Block) {
+  require start < @size, start % row_size == 0
 
-  cost_share = F64(whole - margin.units)
+  block.first = @first + start
+  block.size = min(row_size, @size - start)
   floor = @floors[start / row_size]
-  first = F64(@first + start)
-  size = F64(end - start)
   low_bits = @patterns.low_bits
   keys = @keys[start..start + row_size]
-  var highest = [1.0; 16]
-  for at in 0..row_size by 16 {
-    for k in 0..16 {
-      cents = floor + F64(keys[at + k] >> low_bits)
-      price = cents * F64(whole) / ((first + lane_offsets[at + k]) * cost_share)
-      counted = if lane_offsets[at + k] < size { price } else { 0.0 }
-      highest[k] = if counted > highest[k] { counted } else { highest[k] }
-    }
-  }
-
-  var price = 1.0
-  for lane in highest {
-    price = if lane > price { lane } else { price }
-  }
-
-  price.ceil().to_int() else panic("a price is below 2^53")
+  for k in 0..row_size { block.costs[k] = floor + F64(Int(keys[k]) >> low_bits) }
+  for k in 0..row_size { block.processes[k] = Int(keys[k]) % most_processes }
 }
 
 // Returns the first place from `start` whose process has no bit in `known`, or else `end`.

@@ -1,6 +1,5 @@
 import ./cost
 import ./job { Job, Process, Sheet, Tool }
-import ./margin { lowest_price }
 import ./samples { any_job, bracket, free_process, job_of }
 
 // Checks every quantity that the grid calls exact, and returns how many of them there are.
@@ -9,20 +8,16 @@ fn exact_count(job: Job) -> Int {
   var grid = Grid(patterns), count = 0
   for first in job.min_quantity..=job.max_quantity by grid_size {
     grid.fill(first, min(grid_size, job.max_quantity - first + 1))
-    var price = 1
+    var block = Block {}
     for at in 0..grid.size {
+      if at % row_size == 0 { grid.copy_row(at, edit block) }
       if not grid.is_exact(at) { continue }
 
       best = cost.cheapest(job.processes, first + at)
       expect (grid.process(at), grid.cost(at)) == (best.process, best.cost)
+      expect block.get(first + at - block.first) == best
       expect at % row_size == 0 or grid.is_exact(at - 1)
       count += 1
-
-      needed = lowest_price(best.cost, first + at, job.min_margin_percent)
-      price = if at % row_size == 0 { needed } else { max(price, needed) }
-      if at % 100 == 0 {
-        expect grid.lowest_price(at - at % row_size, at + 1, job.min_margin_percent) == price
-      }
     }
   }
 

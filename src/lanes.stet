@@ -2,15 +2,16 @@
 import ./cost { Cheapest }
 import ./job { Job, MarginPercent, Quantity, whole }
 import ./margin { Price }
+import ./pattern { row_size }
 import ./recipe { Recipe }
 
 const lane_count = 16
-pub const block_size = 256
+const block_size = row_size
 
-// The cheapest cost and process of `size` quantities in a row. It's small enough to stay in cache.
-pub type Block {
-  pub readonly first: Int = 1,
-  pub readonly size: Size = 0,
+// The cheapest cost and process of `size` quantities in a row. It's as long as a row of a grid.
+pub data Block {
+  first: Int = 1,
+  size: Size = 0,
   costs: [F64; block_size] = [0.0; block_size],
   processes: [Int; block_size] = [0; block_size],
 } where size <= block_size
@@ -18,7 +19,7 @@ pub type Block {
 const offsets: [F64; lane_count] = [0, 1, 2, 3, 4, 5, 6, 7, 8, 9, 10, 11, 12, 13, 14, 15]
 
 // The last row may run past `size`. Whatever reads a block ignores those lanes.
-simd fn Block.fill(edit self, recipes: [Recipe]) {
+pub simd fn Block.fill(edit self, recipes: [Recipe]) {
   for at in 0..@size by lane_count {
     row_start = F64(@first + at)
     var costs = [F64.infinity(); lane_count], processes = [0; lane_count]

@@ -110,7 +110,7 @@ fn scan_narrow(job: Job, edit grid: Grid, first: Quantity, last: Quantity) -> Fi
   require first <= last <= job.max_quantity
 
   margin = job.min_margin_percent
-  var found = Findings { price: 1, zones: Zones(first) }
+  var found = Findings { price: 1, zones: Zones(first) }, block = lanes.Block {}
   for grid_first in first..=last by grid_size {
     grid.fill(grid_first, min(grid_size, last - grid_first + 1))
 
@@ -123,7 +123,8 @@ fn scan_narrow(job: Job, edit grid: Grid, first: Quantity, last: Quantity) -> Fi
         zoned = end
       } else if lowest_price(grid.cost(end - 1), grid.first + start, margin) > found.price {
         // Nothing in a row needs more than its highest cost would at its lowest quantity.
-        found.price = max(found.price, grid.lowest_price(start, end, margin))
+        grid.copy_row(start, edit block)
+        found.price = max(found.price, block.lowest_price(margin))
       }
     }
 
