@@ -1,5 +1,6 @@
 // Writes a CSV row for every quantity. There may be many millions, so they're passed on in pieces.
 import csv
+import ./cost { Cheapest }
 import ./digits { put_hundredths, put_whole }
 import ./grid { Grid, grid_size }
 import ./job { Hundredths, Job, whole }
@@ -75,23 +76,72 @@ fn Buffer.add_rows(edit self, block: Block, start: Size, end: Size, tier: Tier) 
   @bytes.grow_to(@size + (end - start) * tier.most_per_row, 0)
   edit out = @bytes[..]
   margins = block.margins(tier.price)
-  var at = @size
-  for i in start..end {
+  var at = @size, i = start
+  while i < end {
     best = block.get(i)
+    quantity = block.first + i
+    margin = margins[i].to_int(0, whole) else panic("every quantity earns a margin")
     template = tier.templates[best.process]
-    at = put_whole(edit out, at, block.first + i)
-    at = template.after_quantity.put(edit out, at)
-    at = put_hundredths(edit out, at, best.cost)
-    at = template.after_cost.put(edit out, at)
-    at = put_hundredths(
-      edit out,
-      at,
-      margins[i].to_int(0, whole) else panic("the margin is earned"),
-    )
-    at = template.after_margin.put(edit out, at)
+
+    quantity_end = put_whole(edit out, at, quantity)
+    cost_start = template.after_quantity.put(edit out, quantity_end)
+    cost_end = put_hundredths(edit out, cost_start, best.cost)
+    margin_end = put_hundredths(edit out, template.after_cost.put(edit out, cost_end), margin)
+    size = template.after_margin.put(edit out, margin_end) - at
+
+    var count: Size = 1
+    if size <= longest_copied and quantity >= 1000 and best.cost >= 100_000 {
+      layout = Layout { size, quantity_end: quantity_end - at, cost_end: cost_end - at }
+      count = repeat_row(edit out[at..], layout, block, margins, i, end)
+    }
+
+    at += count * size
+    i += count
   }
 
   @size = at
+}
+
+const longest_copied = 64
+
+// Where a row and two of its numbers end.
+type Layout { size: Size, quantity_end: Size, cost_end: Size }
+  where 4 <= quantity_end <= size, 7 <= cost_end < size, size <= longest_copied
+
+// Most rows differ from the one before only in the last four digits of the quantity, and the last
+// six of the cost. `out` begins with the row of `start`. This copies it for as long as that's so,
+// and returns how many rows `out` then has.
+simd fn repeat_row(
+  edit out: [u8],
+  layout: Layout,
+  block: Block,
+  margins: [F64; row_size],
+  start: Size,
+  end: Size,
+) -> Size {
+  require start < end <= block.size
+  claim 1 <= result <= end - start
+
+  var model = [u8(0); longest_copied]
+  model.copy_from(out[..longest_copied])
+  Cheapest { process, cost } = block.get(start)
+  round_cost = F64(cost - cost % 1_000_000)
+  last_four = (block.first + start) % 10_000
+  most = min(end - start, 10_000 - last_four)
+  var at = layout.size
+  for count in 1..most {
+    i = start + count
+    if block.processes[i] != process or margins[i] != margins[start] { return count }
+    last_six = (block.costs[i] - round_cost).to_int(0, 999_999) else return count
+
+    edit row = out[at..at + longest_copied]
+    row.copy_from(model)
+    digits.replace_last_four(edit row, layout.quantity_end, last_four + count)
+    digits.replace_last_six(edit row, layout.cost_end, last_six)
+    at += layout.size
+  }
+
+  most
 }
 
 // The quantities up to `last` that sell at one price, with a template for each process.

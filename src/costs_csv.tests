@@ -1,5 +1,4 @@
 import sim
-import ./cost
 import ./job { Process, Sheet, Tool }
 import ./margin { percent_earned }
 import ./quote { Quote }
@@ -69,4 +68,16 @@ test "a margin is exact where the customer's bill is too large for a float" {
 test "a row that's too dear for the narrow lanes is still written" {
   process = Process { ..free_process(), tool: Tool { cost: 1_000_000, life: 50_000_000 } }
   expect_plain_text(job_of([process], 49_999_601, 50_000_600))
+}
+
+test "a row isn't copied past a change in its other digits" {
+  // The quantity passes 10,000, and the cost 10,000.00, 100,000.00 or neither.
+  process = Process { ..free_process(), sheet: Sheet { cost: each(0.1, 0.99, 1, 10.01), parts: 1 } }
+  expect_plain_text(job_of([process], 9800, 10_300))
+  expect_plain_text(job_of([process], 900, 1100))
+}
+
+test "a row is the same on each side of the longest that's copied" {
+  process = Process { ..bracket().processes[2], name: "n".repeat(each(34..42)) }
+  expect_plain_text(job_of([process], 9990, 10_100))
 }

@@ -1,5 +1,5 @@
-// Writes numbers straight into a buffer, four digits at a time. Each function returns where its
-// text ends, and may write a few bytes past that.
+// Writes numbers straight into a buffer, four digits at a time. Each `put_` function returns where
+// its text ends, and may write a few bytes past that.
 
 // The numbers here have at most 12 digits.
 pub type Number = Int where 0 <= it < 1_000_000_000_000
@@ -7,7 +7,7 @@ pub type Number = Int where 0 <= it < 1_000_000_000_000
 // The room that any of these functions needs.
 pub const most_bytes = 16
 
-type Group = Int where 0 <= it < 10_000
+pub type Group = Int where 0 <= it < 10_000
 
 // Each group's four digits, with the first in the lowest byte.
 const groups: [u32; 10_000] = all_groups()
@@ -57,4 +57,19 @@ pub inline fn put_hundredths(edit out: [u8], at: Size, number: Number) -> Size {
   point = put_whole(edit out, at, number / 100)
   out.store_le32(point, ((groups[number % 100] >> 8) & 0xff_ff00) | u32('.'))
   point + 3
+}
+
+// Replaces the last four digits of the whole number that ends at `end`.
+pub inline fn replace_last_four(edit out: [u8], end: Size, digits: Group) {
+  require 4 <= end <= out.size
+
+  out.store_le32(end - 4, groups[digits])
+}
+
+// Replaces the last six digits of a number with two decimal places, and leaves its point.
+pub inline fn replace_last_six(edit out: [u8], end: Size, digits: Int) {
+  require 7 <= end <= out.size, 0 <= digits < 1_000_000
+
+  replace_last_four(edit out, end - 3, digits / 100)
+  out.store_le16(end - 2, u16(groups[digits % 100] >> 16))
 }

@@ -14,3 +14,10 @@ test "so is one on each side of a power of ten" {
   power = 10.pow(each(0..=12))
   for number in power - 1..min(power + 2, 1_000_000_000_000) { expect_same_text(number) }
 }
+
+test "the last digits can be replaced" {
+  var out = copy "123456,123456.78,".bytes
+  replace_last_four(edit out, 6, 90)
+  replace_last_six(edit out, 16, 5001)
+  expect out.utf8() == "120090,120050.01,"
+}
