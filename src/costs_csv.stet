@@ -1,6 +1,5 @@
 // Writes a CSV row for every quantity. There may be many millions, so they're passed on in pieces.
 import csv
-import ./cost { Cheapest }
 import ./digits { put_hundredths, put_whole }
 import ./grid { Grid, grid_size }
 import ./job { Hundredths, Job, whole }
@@ -8,10 +7,10 @@ import ./lanes { Block }
 import ./margin { Price }
 import ./pattern { Patterns, row_size }
 import ./prices { PriceList }
-import ./recipe { Recipe }
+import ./recipe { Divisor, Recipe }
 
 // A file system takes whole pieces of this size the fastest.
-const best_piece_size = 1 << 18
+const best_piece_size = 1 << 17
 
 // Text that's the same in many rows. If it's short, it's copied whole from `padded`.
 type Filler { text: Text, padded: [u8; short_size] }
@@ -76,6 +75,7 @@ fn Buffer.add_rows(edit self, block: Block, start: Size, end: Size, tier: Tier) 
   @bytes.grow_to(@size + (end - start) * tier.most_per_row, 0)
   edit out = @bytes[..]
   margins = block.margins(tier.price)
+  endings = cost_endings(block, margins)
   var at = @size, i = start
   while i < end {
     best = block.get(i)
@@ -92,7 +92,9 @@ fn Buffer.add_rows(edit self, block: Block, start: Size, end: Size, tier: Tier) 
     var count: Size = 1
     if size <= longest_copied and quantity >= 1000 and best.cost >= 100_000 {
       layout = Layout { size, quantity_end: quantity_end - at, cost_end: cost_end - at }
-      count = repeat_row(edit out[at..], layout, block, margins, i, end)
+      last_four = quantity % 10_000
+      later = endings[i + 1..min(end, i + 10_000 - last_four)]
+      count += repeat_row(edit out[at..], layout, last_four + 1, later)
     }
 
     at += count * size
@@ -109,39 +111,44 @@ type Layout { size: Size, quantity_end: Size, cost_end: Size }
   where 4 <= quantity_end <= size, 7 <= cost_end < size, size <= longest_copied
 
 // Most rows differ from the one before only in the last four digits of the quantity, and the last
-// six of the cost. `out` begins with the row of `start`. This copies it for as long as that's so,
-// and returns how many rows `out` then has.
-simd fn repeat_row(
-  edit out: [u8],
-  layout: Layout,
-  block: Block,
-  margins: [F64; row_size],
-  start: Size,
-  end: Size,
-) -> Size {
-  require start < end <= block.size
-  claim 1 <= result <= end - start
+// six of the cost. Those six are a row's ending, or it's `changed` if anything else is different.
+const changed = 1_000_000
+const million = Divisor(1_000_000)
+
+simd fn cost_endings(block: Block, margins: [F64; row_size]) -> [u32; row_size] {
+  var millions = [0.0; row_size], endings = [u32(changed); row_size]
+  for k in 0..row_size { millions[k] = million.round_up(block.costs[k] + 1.0) - 1.0 }
+  for k in 1..row_size {
+    is_like_last = (block.processes[k] == block.processes[k - 1])
+      & (margins[k] == margins[k - 1])
+      & (millions[k] == millions[k - 1])
+    ending = if is_like_last { block.costs[k] - millions[k] * 1e6 } else { F64(changed) }
+    endings[k] = u32(ending.to_int_clamped(0, changed))  // A guard isn't vectorized.
+  }
+
+  endings
+}
+
+// `out` begins with a row. This copies it for each of `endings` up to the first that's `changed`,
+// numbers the copies from `last_four`, and returns how many there are.
+simd fn repeat_row(edit out: [u8], layout: Layout, last_four: Size, endings: [u32]) -> Size {
+  require last_four + endings.size <= 10_000
+  claim result <= endings.size
 
   var model = [u8(0); longest_copied]
   model.copy_from(out[..longest_copied])
-  Cheapest { process, cost } = block.get(start)
-  round_cost = F64(cost - cost % 1_000_000)
-  last_four = (block.first + start) % 10_000
-  most = min(end - start, 10_000 - last_four)
-  var at = layout.size
-  for count in 1..most {
-    i = start + count
-    if block.processes[i] != process or margins[i] != margins[start] { return count }
-    last_six = (block.costs[i] - round_cost).to_int(0, 999_999) else return count
+  var at: Size = layout.size
+  for count, ending in endings {
+    if ending >= changed { return count }
 
     edit row = out[at..at + longest_copied]
     row.copy_from(model)
     digits.replace_last_four(edit row, layout.quantity_end, last_four + count)
-    digits.replace_last_six(edit row, layout.cost_end, last_six)
+    digits.replace_last_six(edit row, layout.cost_end, ending)
     at += layout.size
   }
 
-  most
+  endings.size
 }
 
 // The quantities up to `last` that sell at one price, with a template for each process.
