@@ -28,8 +28,20 @@ fn round_down(quantity: Quantity) -> Quantity {
 
 // Cuts the job's range before each round quantity.
 fn round_stretches(job: Job) -> List<Stretch> {
+  claim result.size >= 1 and result[0].first == job.min_quantity
+  claim result[result.size - 1].last == job.max_quantity
+  claim every at in 1..result.size { result[at].first == result[at - 1].last + 1 }
+  claim every stretch in result { stretch.last <= job.max_quantity }
+
   var stretches = List<Stretch>(), last: Int = job.max_quantity
   while last >= job.min_quantity {
+    invariant job.min_quantity - 1 <= last <= job.max_quantity
+    invariant if stretches.is_empty() {
+      last == job.max_quantity
+    } else {
+      stretches[0].first == last + 1 and stretches[stretches.size - 1].last == job.max_quantity
+    }
+
     first = max(round_down(last), job.min_quantity)
     stretches.insert(0, Stretch { first, last })
     last = first - 1
@@ -46,9 +58,9 @@ spec fn is_safe(job: Job, step: Break) -> Bool {
 // Returns a quote that has a break at every round quantity, each at its lowest price. It's built
 // from the top down, since a price also has to cover the dearest of the larger orders.
 fn full_quote(job: Job, engine: Engine) -> Quote {
-  tested claim result.prices.breaks[0].quantity == job.min_quantity
-  tested claim every step in result.prices.breaks { step.quantity <= job.max_quantity }
-  tested claim if engine is :plain {
+  claim result.prices.breaks[0].quantity == job.min_quantity
+  claim every step in result.prices.breaks { step.quantity <= job.max_quantity }
+  claim if engine is :plain {
     every step in result.prices.breaks { is_safe(job, step) }
   }
 
@@ -56,7 +68,14 @@ fn full_quote(job: Job, engine: Engine) -> Quote {
   found = scan(job, stretches, engine)
   top = stretches.size - 1
   var list = PriceList(Break { quantity: stretches[top].first, price: found[top].price })
-  for at in reverse 0..top { list.add_first(stretches[at].first, found[at].price) }
+  for at in reverse 0..top {
+    invariant list.breaks[0].quantity == stretches[at].first
+    invariant if engine is :plain {
+      every step in list.breaks { is_safe(job, step) }
+    }
+
+    list.add_first(stretches[at].first, found[at].price)
+  }
 
   var zones = Zones(job.min_quantity)
   for findings in found { zones.append(findings.zones) }

@@ -36,6 +36,14 @@ pub fn scan(job: Job, stretches: [Stretch], engine: Engine) -> List<Findings> {
 
 fn plain_scan(job: Job, stretches: [Stretch]) -> List<Findings> {
   require stretches.all(stretch => stretch.last <= job.max_quantity)
+  claim result.size == stretches.size
+  claim every at in 0..stretches.size {
+    every quantity in stretches[at].first..=stretches[at].last {
+      every price: Price {
+        if price >= result[at].price { earns_margin(job, quantity, price) }
+      }
+    }
+  }
 
   stretches.map(stretch => plain_findings(job, stretch.first, stretch.last))
 }
