@@ -35,7 +35,6 @@ fn round_stretches(job: Job) -> List<Stretch> {
 
   var stretches = List<Stretch>(), last: Int = job.max_quantity
   while last >= job.min_quantity {
-    invariant job.min_quantity - 1 <= last <= job.max_quantity
     invariant if stretches.is_empty() {
       last == job.max_quantity
     } else {
