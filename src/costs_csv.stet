@@ -1,13 +1,13 @@
 // Writes a CSV row for every quantity. There may be many millions, so they're passed on in pieces.
 import csv
 import ./digits { put_hundredths, put_whole }
-import ./grid { Grid, grid_size }
+import ./grid
 import ./job { Hundredths, Job, whole }
 import ./lanes { Block }
 import ./margin { Price }
-import ./pattern { Patterns, row_size }
+import ./pattern { row_size }
 import ./prices { PriceList }
-import ./recipe { Divisor, Recipe }
+import ./recipe { Divisor }
 
 // A file system takes whole pieces of this size the fastest.
 const best_piece_size = 1 << 17
@@ -60,12 +60,14 @@ fn cut_at_number(row: Str) -> (Str, Str) {
 }
 
 // The rows that haven't been passed on are `bytes[..size]`.
-type Buffer { bytes: List<u8> = [], size: Size = 0 }
+type Buffer { bytes: List<u8>, size: Size }
 
-fn Buffer.start_with(edit self, bytes: [u8]) {
-  @bytes.grow_to(bytes.size, 0)
-  @bytes[..bytes.size].copy_from(bytes)
-  @size = bytes.size
+fn Buffer.pass_on<E>(edit self, count: Size, add: fn([u8]) fails E) {
+  require count <= @size
+
+  add(@bytes[..count])
+  @size -= count
+  @bytes.copy_items(count, 0, @size)
 }
 
 // Adds the rows of a block from `start` up to `end`, which all sell at the tier's price.
@@ -89,6 +91,7 @@ fn Buffer.add_rows(edit self, block: Block, start: Size, end: Size, tier: Tier) 
     margin_end = put_hundredths(edit out, template.after_cost.put(edit out, cost_end), margin)
     size = template.after_margin.put(edit out, margin_end) - at
 
+    // A row can be copied if its numbers have all the digits that will be replaced.
     var count: Size = 1
     if size <= longest_copied and quantity >= 1000 and best.cost >= 100_000 {
       layout = Layout { size, quantity_end: quantity_end - at, cost_end: cost_end - at }
@@ -151,90 +154,43 @@ simd fn repeat_row(edit out: [u8], layout: Layout, last_four: Size, endings: [u3
   endings.size
 }
 
-// The quantities up to `last` that sell at one price, with a template for each process.
-type Tier { last: Int, price: Price, templates: List<Template>, most_per_row: Size }
+// The rows of the break at `position` in the list, with a template for each process.
+type Tier { position: Size, price: Price, templates: List<Template>, most_per_row: Size }
 
-fn Tier.new(job: Job, list: PriceList, quantity: Int) -> Tier {
-  at = list.tier(quantity)
-  price = list.breaks[at].price
+fn Tier.new(job: Job, list: PriceList, position: Size) -> Tier {
+  price = list.breaks[position].price
   templates = job.processes.map(process => Template(process.name, price))
   longest = templates.map(template => template.after_quantity.text.size).max() else 0
-
-  Tier {
-    last: if list.breaks.get(at + 1) is some(next) { next.quantity - 1 } else { job.max_quantity },
-    price,
-    templates,
-    most_per_row: longest + 3 * (digits.most_bytes + short_size),
-  }
+  Tier { position, price, templates, most_per_row: longest + 3 * (digits.most_bytes + short_size) }
 }
 
-// Costs a job's quantities a block at a time, and writes their rows.
-type Source {
-  job: read Job,
-  list: read PriceList,
-  recipes: List<Recipe>,
-  grid: Grid?,
-  block: Block = Block {},
-  tier: Tier,
-  next: Int,
-}
-
-fn Source.is_done(self) -> Bool { @next > @job.max_quantity }
-
-fn Source.cost_next_block(edit self) {
-  left = @job.max_quantity - @next + 1
-  if edit @grid is some(grid) {
-    start = (@next - @job.min_quantity) % grid_size
-    if start == 0 { grid.fill(@next, min(grid_size, left)) }
-    if grid.is_exact(start + min(row_size, left) - 1) { return grid.copy_row(start, edit @block) }
-  }
-
-  @block.first = @next
-  @block.size = min(row_size, left)
-  @block.fill(@recipes)
-}
-
-// Adds rows until the buffer has `size` bytes, or there are no more.
-fn Source.fill(edit self, edit buffer: Buffer, size: Size) {
-  while buffer.size < size and not @is_done() {
-    @cost_next_block()
-    last = @block.first + @block.size - 1
-    while @next <= last {
-      if @next > @tier.last { @tier = Tier(@job, @list, @next) }
-      end = min(@tier.last, last) + 1
-      buffer.add_rows(@block, @next - @block.first, end - @block.first, @tier)
-      @next = end
-    }
-  }
-}
-
-pub fn write<E>(job: Job, list: PriceList, add: fn([u8]) fails E) {
-  write_in_pieces(job, list, best_piece_size, add)
-}
-
-fn write_in_pieces<E>(job: Job, list: PriceList, piece_size: Size, add: fn([u8]) fails E) {
+// It runs on one core, since writing rows that another core has made takes longer than making them.
+pub fn write<E>(
+  job: Job,
+  list: PriceList,
+  add: fn([u8]) fails E,
+  piece_size: Size = best_piece_size,
+) {
   require piece_size >= 1
 
-  patterns = Patterns.of(job)
-  var source = Source {
-    job,
-    list,
-    recipes: job.processes.map(process => Recipe(process)),
-    grid: if patterns is some(suited) { Grid(suited) } else { none },
-    tier: Tier(job, list, job.min_quantity),
-    next: job.min_quantity,
-  }
+  header = "quantity,process,cost,unit_price,margin_percent\n"
+  var buffer = Buffer { bytes: copy header.bytes, size: header.size }, tier = Tier(job, list, 0)
+  grid.each_block(job, block => {
+    var end: Size = 0
+    for position in tier.position..=list.tier(block.first + block.size - 1) {
+      if position != tier.position { tier = Tier(job, list, position) }
+      start = end
+      end = if list.breaks.get(position + 1) is some(next) {
+        min(next.quantity - block.first, block.size)
+      } else {
+        block.size
+      }
 
-  var buffer = Buffer {}
-  buffer.start_with("quantity,process,cost,unit_price,margin_percent\n")
-  source.fill(edit buffer, piece_size)
-  while not source.is_done() {
-    ready = buffer.size - buffer.size % piece_size
-    add(buffer.bytes[..ready])
-    buffer.bytes.copy_items(ready, 0, buffer.size - ready)
-    buffer.size -= ready
-    source.fill(edit buffer, piece_size)
-  }
+      buffer.add_rows(block, start, end, tier)
+    }
 
-  add(buffer.bytes[..buffer.size])
+    if buffer.size >= piece_size { buffer.pass_on(buffer.size - buffer.size % piece_size, add) }
+  })
+
+  buffer.pass_on(buffer.size, add)
 }

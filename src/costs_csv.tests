@@ -26,7 +26,7 @@ fn plain_text(job: Job, list: PriceList) -> Text {
 fn expect_plain_text(job: Job, piece_size: Size = best_piece_size) {
   list = Quote(job, :plain).prices
   var written = List<u8>()
-  write_in_pieces(job, list, piece_size, piece => written.extend(piece))
+  write(job, list, piece => written.extend(piece), piece_size)
   expect written.utf8() == plain_text(job, list)
 }
 
@@ -81,4 +81,11 @@ test "a row isn't copied past a change in its other digits" {
 test "a row is the same on each side of the longest that's copied" {
   process = Process { ..bracket().processes[2], name: "n".repeat(each(34..42)) }
   expect_plain_text(job_of([process], 9990, 10_100))
+}
+
+test "a break may fall anywhere in a block" {
+  expect_plain_text(Job {
+    ..job_of(bracket().processes, 800 - each(1, 255, 256, 257), 1100),
+    max_breaks: 20,
+  })
 }

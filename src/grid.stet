@@ -4,7 +4,7 @@
 // process's pattern gives the rest. A lane holds a key: the cents above the row's floor, and in its
 // low bits the process. So the least key is the cheapest cost, and a tie goes to the first process.
 import masks
-import ./job { Quantity }
+import ./job { Job, Quantity }
 import ./lanes { Block }
 import ./pattern {
   Pattern, Patterns, Term, ceiling, largest_term, most_processes, row_size, strip_count, strip_size,
@@ -243,6 +243,27 @@ pub simd fn Grid.copy_row(self, start: Size, edit block: Block) {
   keys = @keys[start..start + row_size]
   for k in 0..row_size { block.costs[k] = floor + F64(Int(keys[k]) >> low_bits) }
   for k in 0..row_size { block.processes[k] = Int(keys[k]) % most_processes }
+}
+
+// Costs all of a job's quantities, in the narrowest lanes that hold them, and passes on a block at
+// a time.
+pub fn each_block<E>(job: Job, visit: fn(Block) fails E) {
+  patterns =
+    Patterns.of(job) else return lanes.each_block(job, job.min_quantity, job.max_quantity, visit)
+
+  var grid = Grid(patterns), block = Block {}
+  for first in job.min_quantity..=job.max_quantity by grid_size {
+    grid.fill(first, min(grid_size, job.max_quantity - first + 1))
+    for start in 0..grid.size by row_size {
+      last = min(start + row_size, grid.size) - 1
+      if grid.is_exact(last) {
+        grid.copy_row(start, edit block)
+        visit(block)
+      } else {
+        lanes.each_block(job, first + start, first + last, visit)
+      }
+    }
+  }
 }
 
 // Returns the first place from `start` whose process has no bit in `known`, or else `end`.

@@ -19,7 +19,7 @@ pub data Block {
 const offsets: [F64; lane_count] = [0, 1, 2, 3, 4, 5, 6, 7, 8, 9, 10, 11, 12, 13, 14, 15]
 
 // The last row may run past `size`. Whatever reads a block ignores those lanes.
-pub simd fn Block.fill(edit self, recipes: [Recipe]) {
+simd fn Block.fill(edit self, recipes: [Recipe]) {
   for at in 0..@size by lane_count {
     row_start = F64(@first + at)
     var costs = [F64.infinity(); lane_count], processes = [0; lane_count]

@@ -3,8 +3,8 @@
 // Starts, sheets, tools and cents of machine time are each a quotient that's rounded up. So k parts
 // into a row, each has grown by a number that depends on k alone, and by one more if the remainder
 // for k is above the room that the row's first order left. One set of tables serves every row.
-import ./cost { ticks_per_hour }
 import ./carry { Carry }
+import ./cost { ticks_per_hour }
 import ./job { Job, Process, whole }
 import ./recipe { Recipe, tool_of }
 
