@@ -38,3 +38,49 @@ for quantity in $(seq 99999901 100000000); do
 done > plain
 diff vector plain
 test "$(wc -l < vector)" -eq 100
+
+# Twelve processes, with odd rates, tools that wear out, and two that keep trading places.
+awk 'BEGIN {
+  print "{ \"part\": \"Shop\", \"max_quantity\": 10000000, \"min_margin_percent\": 20, \"processes\": ["
+  for (i = 0; i < 12; i++) {
+    m = i < 11 ? i : 10
+    parts = i < 10 ? 31 + 2 * i : 48 + 12 * (i - 10)
+    printf "%s{ \"name\": \"P%d\", \"hourly_rate\": %.2f, \"setup_minutes\": %d, \"cycle_seconds\": %.2f,",
+      i ? "," : "", i, 80 + 3.07 * m, 10 + 4 * m * m, 90 / (1 + m * m * m / 12)
+    printf "\"scrap_percent\": %.2f, \"sheet\": { \"cost\": %.2f, \"parts\": %d },", 6 - 0.43 * m, 0.75 * parts, parts
+    printf "\"tool\": { \"cost\": %d, \"life\": %d } }\n", 30 + 9 * m * m * m, 200 + 300 * m * m * m
+  }
+  print "] }"
+}' > shop.json
+same_as_plain shop.json
+grep -q 'P10 or P11' vector
+
+# Each of a million rows of its CSV has to be what awk works out. Its floats are exact this far.
+sed 's/: 10000000,/: 1000000,/' shop.json > million.json
+"$PROGRAM" list million.json | awk '/^$/ { n++ } n == 1 && /^[0-9]/ {
+  gsub(/[,.]/, ""); print $1, ($2 == "to" ? $4 : $2) + 0
+}' > prices
+grep name million.json | sed 's/[^0-9.]/ /g' | awk '
+  function up(a, b) { return int((a + b - 1) / b) }
+  function units(x) { return int(x * 100 + 0.5) }
+  function shown(n) { return sprintf("%d.%02d", int(n / 100), n % 100) }
+  FILENAME == "prices" { from[$1] = $2; next }
+  { rate[$1] = units($2); setup[$1] = units($3) * 60; cycle[$1] = units($4); good[$1] = 10000 - units($5)
+    sheet[$1] = units($6); parts[$1] = $7; tool[$1] = units($8); life[$1] = $9 }
+  END {
+    print "quantity,process,cost,unit_price,margin_percent"
+    for (q = 1; q <= 1000000; q++) {
+      if (q in from) price = from[q]
+      for (p = 0; p < 12; p++) {
+        starts = up(q * 10000, good[p])
+        cost = up((setup[p] + starts * cycle[p]) * rate[p], 360000)
+        cost += up(starts, parts[p]) * sheet[p] + up(starts, life[p]) * tool[p]
+        if (p == 0 || cost < least) { least = cost; best = p }
+      }
+      margin = 10000 - up(least * 10000, price * q)
+      if (margin < 2000) exit 1
+      printf "%d,P%d,%s,%s,%s\n", q, best, shown(least), shown(price), shown(margin)
+    }
+  }' prices - > plain
+"$PROGRAM" costs million.json > vector
+cmp vector plain
