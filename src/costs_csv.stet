@@ -175,6 +175,7 @@ pub fn write<E>(
 
   header = "quantity,process,cost,unit_price,margin_percent\n"
   var buffer = Buffer { bytes: copy header.bytes, size: header.size }, tier = Tier(job, list, 0)
+  buffer.bytes.reserve(piece_size + row_size * tier.most_per_row)
   grid.each_block(job, block => {
     var end: Size = 0
     for position in tier.position..=list.tier(block.first + block.size - 1) {
