@@ -8,6 +8,9 @@ SPEC.md is a brief, so these were decided here. Each would change the prices if 
 - May one order be split between processes, or made in a larger batch? No. One process makes exactly the order.
 - Is a whole cent fine enough for a unit price? It's assumed so. A part that costs a fraction of a cent still sells for 0.01.
 
+This one changes only the speed.
+- Must the SIMD loops really "cost every quantity by every process"? It's taken as the method that SPEC.md calls for, so none is skipped. Skipping those that a bound rules out would give the same answers, and that work is most of the time that a large `list` or `order` takes.
+
 ## Rules that must always hold
 1. Every quantity in the quoted range earns at least the minimum margin.
 2. A unit price never rises at a higher break.

@@ -64,7 +64,11 @@ It's JSON, like [examples/bracket.json](examples/bracket.json). Amounts, times a
 The largest order may cost up to 9 billion by its cheapest process. These limits keep the arithmetic exact. [NOTES.md](NOTES.md) says how breaks are chosen.
 
 ## Speed
-On four cores with AVX-512, the example takes 3 ms. Raised to 100 million quantities, its list takes 0.11 s, against 3.9 s with `--plain` on one core, and its CSV takes 35 s.
+On four cores with AVX-512, the example takes under a millisecond. Raised to 100 million quantities, its list takes 7 ms, against 2.3 s with `--plain` on one core. Its 4.5 GB of CSV takes 0.25 s to make, and longer for a disk to take. Each of these needs under 3 MB of memory.
+
+`python3 bench/requote.py ./breaks` times a desk's requote of 100 parts, with about ten processes and up to 100 million quantities each. That takes under 2 s.
+
+Every quantity is costed by every process. The first of each 256 is costed in floats, and the rest in 32-bit lanes, by comparing and adding ([src/grid.stet](src/grid.stet)). Where costs climb too steeply for those lanes, or a job has over 32 processes, it's all done in floats, which is about six times slower.
 
 ## What's proved, and what's only tested
 Proved, for every job:
@@ -75,6 +79,7 @@ Proved, for every job:
 
 Only tested:
 - That the SIMD loops match the plain version to the cent. So without `--plain`, the margin rests on these tests, which use generated jobs, the edges of the limits, and the built program at 100 million quantities.
+- The CSV's costs, margins and text, which are compared with a plain version's.
 - That prices are no higher than they need to be, that the breaks are the best choice, and that there are at most `max_breaks`.
 - The table of cheapest processes, reading the job, and laying out the results, including the list's "Round up" column.
 
