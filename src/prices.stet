@@ -36,9 +36,12 @@ pub fn PriceList.add_first(edit self, quantity: Quantity, needed: Price) {
 pub fn PriceList.keeping(self, kept: [Size]) -> PriceList {
   claim result.breaks[0] == @breaks[0]
   claim every step in result.breaks { @breaks.has(step) }
+  claim if kept.has(0) { result.breaks.size <= kept.size }
 
   var breaks: List<Break> = [@breaks[0]]
   for at in 1..@breaks.size {
+    invariant if kept.has(0) { breaks.size <= kept.count(position => position < at) }
+
     if kept.has(at) { breaks.push(@breaks[at]) }
   }
 

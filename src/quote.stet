@@ -84,6 +84,7 @@ fn full_quote(job: Job, engine: Engine) -> Quote {
 
 pub fn Quote.new(job: Job, engine: Engine) -> Quote {
   claim result.prices.breaks[0].quantity == job.min_quantity
+  claim result.prices.breaks.size <= job.max_breaks
 
   // The vector engine gets this from vector_scan's claim, which is only tested so far.
   claim if engine is :plain {
