@@ -1,5 +1,5 @@
 // The plain version: what one order costs, in exact integers. All amounts are in cents.
-import ./job { Process, Quantity, whole }
+import ./job { Job, Process, Quantity, largest_cost, whole }
 
 // Times are counted in hundredths of a second.
 pub const ticks_per_hour = 360_000
@@ -76,8 +76,16 @@ pub fn cheapest(processes: [Process], quantity: Quantity) -> Cheapest {
   best
 }
 
-// So a job whose largest order is within `largest_cost` has no order that isn't.
 pub proof fn more_never_costs_less(process: Process, smaller: Quantity, larger: Quantity) {
   require smaller <= larger
   claim costing(process, smaller).total <= costing(process, larger).total
+}
+
+// No order in a job's range costs more than `largest_cost`.
+pub proof fn is_within_limit(job: Job, quantity: Quantity) {
+  require quantity <= job.max_quantity
+  claim 0 <= cheapest(job.processes, quantity).cost <= largest_cost
+
+  best = cheapest(job.processes, job.max_quantity)
+  more_never_costs_less(job.processes[best.process], quantity, job.max_quantity)
 }

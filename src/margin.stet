@@ -1,6 +1,6 @@
 // What a quantity has to sell for.
 import ./cost
-import ./job { Hundredths, Job, MarginPercent, Quantity, whole }
+import ./job { Hundredths, Job, MarginPercent, Quantity, largest_cost, whole }
 
 // A unit price in cents.
 pub type Price = Int where it >= 1
@@ -12,9 +12,47 @@ pub spec fn earns_margin(job: Job, quantity: Quantity, price: Int) -> Bool {
   profit * 10_000 >= revenue * job.min_margin_percent.units
 }
 
+// Says that a price earns the margin on every order from `first` to `last`.
+pub spec fn earns_throughout(job: Job, first: Int, last: Int, price: Int) -> Bool {
+  every quantity: Quantity {
+    if first <= quantity <= last { earns_margin(job, quantity, price) }
+  }
+}
+
+// Says that `lowest` does, and so does any higher price, and no lower one.
+pub spec fn is_lowest(job: Job, first: Int, last: Int, lowest: Price) -> Bool {
+  opaque
+  every price: Price {
+    (price >= lowest) == earns_throughout(job, first, last, price)
+  }
+}
+
+pub proof fn lowest_of_none(job: Job, first: Int) { claim is_lowest(job, first, first - 1, 1) }
+
+pub proof fn lowest_of_one(job: Job, quantity: Quantity, cents: Int) {
+  require cents == cost.cheapest(job.processes, quantity).cost, 0 <= cents <= largest_cost
+  claim is_lowest(job, quantity, quantity, lowest_price(cents, quantity, job.min_margin_percent))
+
+  prove every price: Price {
+    earns_throughout(job, quantity, quantity, price) == earns_margin(job, quantity, price)
+  }
+}
+
+pub proof fn lowest_of_both(job: Job, first: Int, next: Int, last: Int, early: Price, late: Price) {
+  require first <= next <= last + 1
+  require is_lowest(job, first, next - 1, early), is_lowest(job, next, last, late)
+  claim is_lowest(job, first, last, max(early, late))
+
+  prove every price: Price {
+    earns_throughout(job, first, last, price)
+      == (earns_throughout(job, first, next - 1, price)
+        and earns_throughout(job, next, last, price))
+  }
+}
+
 // Returns the lowest unit price at which an order that costs `cents` earns the margin.
 pub fn lowest_price(cents: Int, quantity: Quantity, margin: MarginPercent) -> Price {
-  require 0 <= cents <= job.largest_cost
+  require 0 <= cents <= largest_cost
   claim every price: Price {
     (price >= result) == ((price * quantity - cents) * 10_000 >= price * quantity * margin.units)
   }

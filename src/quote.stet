@@ -1,7 +1,7 @@
 // Turns a job into a price list.
 import ./choose
 import ./job { Job, Quantity }
-import ./margin { earns_margin }
+import ./margin { earns_margin, earns_throughout, is_lowest }
 import ./prices { Break, PriceList }
 import ./scan { Engine, Stretch, scan }
 import ./zones { Zone, Zones }
@@ -49,9 +49,10 @@ fn round_stretches(job: Job) -> List<Stretch> {
   stretches
 }
 
-// Says that the break's price would earn the margin on its own quantity and on every larger one.
-spec fn is_safe(job: Job, step: Break) -> Bool {
-  every quantity in step.quantity..=job.max_quantity { earns_margin(job, quantity, step.price) }
+// Says that each price is the lowest that earns the margin on its own quantity and every larger
+// one.
+spec fn has_lowest_prices(job: Job, list: PriceList) -> Bool {
+  every step in list.breaks { is_lowest(job, step.quantity, job.max_quantity, step.price) }
 }
 
 // Returns a quote that has a break at every round quantity, each at its lowest price. It's built
@@ -59,9 +60,7 @@ spec fn is_safe(job: Job, step: Break) -> Bool {
 fn full_quote(job: Job, engine: Engine) -> Quote {
   claim result.prices.breaks[0].quantity == job.min_quantity
   claim every step in result.prices.breaks { step.quantity <= job.max_quantity }
-  claim if engine is :plain {
-    every step in result.prices.breaks { is_safe(job, step) }
-  }
+  claim if engine is :plain { has_lowest_prices(job, result.prices) }
 
   stretches = round_stretches(job)
   found = scan(job, stretches, engine)
@@ -69,8 +68,18 @@ fn full_quote(job: Job, engine: Engine) -> Quote {
   var list = PriceList(Break { quantity: stretches[top].first, price: found[top].price })
   for at in reverse 0..top {
     invariant list.breaks[0].quantity == stretches[at].first
-    invariant if engine is :plain {
-      every step in list.breaks { is_safe(job, step) }
+    invariant if engine is :plain { has_lowest_prices(job, list) }
+
+    spec next = list.breaks[0]
+    proof if engine is :plain {
+      margin.lowest_of_both(
+        job,
+        stretches[at].first,
+        next.quantity,
+        job.max_quantity,
+        found[at].price,
+        next.price,
+      )
     }
 
     list.add_first(stretches[at].first, found[at].price)
@@ -90,6 +99,14 @@ pub fn Quote.new(job: Job, engine: Engine) -> Quote {
   claim if engine is :plain {
     every quantity in job.min_quantity..=job.max_quantity {
       earns_margin(job, quantity, result.prices.unit_price(quantity))
+    }
+  }
+
+  // No price could be a cent lower. Some order from its break up would then miss the margin, since
+  // a later price can't be higher.
+  claim if engine is :plain {
+    every step in result.prices.breaks {
+      step.price == 1 or not earns_throughout(job, step.quantity, job.max_quantity, step.price - 1)
     }
   }
 

@@ -4,7 +4,7 @@ import ./cost
 import ./grid { Grid, grid_size }
 import ./job { Job, Quantity }
 import ./lanes
-import ./margin { Price, earns_margin, lowest_price }
+import ./margin { Price, is_lowest, lowest_price }
 import ./pattern { Patterns, row_size }
 import ./zones { Run, Zone, Zones, is_long }
 
@@ -38,11 +38,7 @@ fn plain_scan(job: Job, stretches: [Stretch]) -> List<Findings> {
   require stretches.all(stretch => stretch.last <= job.max_quantity)
   claim result.size == stretches.size
   claim every at in 0..stretches.size {
-    every quantity in stretches[at].first..=stretches[at].last {
-      every price: Price {
-        if price >= result[at].price { earns_margin(job, quantity, price) }
-      }
-    }
+    is_lowest(job, stretches[at].first, stretches[at].last, result[at].price)
   }
 
   stretches.map(stretch => plain_findings(job, stretch.first, stretch.last))
@@ -50,16 +46,18 @@ fn plain_scan(job: Job, stretches: [Stretch]) -> List<Findings> {
 
 fn plain_findings(job: Job, first: Quantity, last: Quantity) -> Findings {
   require first <= last <= job.max_quantity
-  claim every quantity in first..=last {
-    every price: Price {
-      if price >= result.price { earns_margin(job, quantity, price) }
-    }
-  }
+  claim is_lowest(job, first, last, result.price)
 
   var price: Price = 1, zones = Zones(first)
+  proof margin.lowest_of_none(job, first)
   for quantity in first..last + 1 {
+    invariant is_lowest(job, first, quantity - 1, price)
+
     best = cost.cheapest(job.processes, quantity)
-    price = max(price, lowest_price(best.cost, quantity, job.min_margin_percent))
+    needed = lowest_price(best.cost, quantity, job.min_margin_percent)
+    proof margin.lowest_of_one(job, quantity, best.cost)
+    proof margin.lowest_of_both(job, first, quantity, quantity, price, needed)
+    price = max(price, needed)
     zones.add(Run { first: quantity, last: quantity, process: best.process })
   }
 
