@@ -8,10 +8,52 @@ pub data RoundUp { first: Quantity, to: Break }
 // What the customer pays for an order, in cents.
 spec fn bill(list: PriceList, quantity: Quantity) -> Int { list.unit_price(quantity) * quantity }
 
+// Says that of all orders of `quantity` or more, `best` costs least, and is the smallest that does.
+spec fn is_best_order(list: PriceList, quantity: Quantity, best: Quantity) -> Bool {
+  require quantity >= list.breaks[0].quantity
+
+  best >= quantity and every other: Quantity {
+    if other >= quantity {
+      if other < best {
+        bill(list, other) > bill(list, best)
+      } else {
+        bill(list, other) >= bill(list, best)
+      }
+    }
+  }
+}
+
+// Says that a customer who follows the advice, or has none, makes the best order from anywhere in
+// the tier. The advice starts inside the tier, and names the real bill of a later break.
+pub spec fn is_right(list: PriceList, tier: Size, advice: RoundUp?) -> Bool {
+  require tier < list.breaks.size
+
+  is_in_place = if advice is some(RoundUp { first, to }) {
+    first >= list.breaks[0].quantity
+      and list.tier(first) == tier
+      and to.quantity > first
+      and list.tier(to.quantity) > tier
+      and to.total() == bill(list, to.quantity)
+  } else {
+    true
+  }
+
+  is_in_place and every quantity: Quantity {
+    if quantity >= list.breaks[0].quantity and list.tier(quantity) == tier {
+      if advice is some(RoundUp { first, to }) and quantity >= first {
+        is_best_order(list, quantity, to.quantity)
+      } else {
+        is_best_order(list, quantity, quantity)
+      }
+    }
+  }
+}
+
 // The break to round up to is nearly always the next. But prices of a few cents fall in steps that
 // are large enough for a later one to cost less still.
 pub fn for_tier(list: PriceList, tier: Size) -> RoundUp? {
   require tier < list.breaks.size
+  claim is_right(list, tier, result)
 
   to = list.breaks[tier + 1..].min_by(step => step.total()) else return none
   current = list.breaks[tier]

@@ -21,22 +21,52 @@ fn span(first: Int, last: Int) -> Text {
   if first == last { first.with_commas() } else { "{first.with_commas()} to {last.with_commas()}" }
 }
 
-fn price_table(job: Job, list: PriceList) -> Text {
-  var rows: List<List<Text>> = [["Quantity", "Unit price", "Round up"]]
-  for at, step in list.breaks {
-    last = if list.breaks.get(at + 1) is some(next) { next.quantity - 1 } else { job.max_quantity }
-    var row: List<Text> = [span(step.quantity, last), money(step.price)]
-    if advice.for_tier(list, at) is some(round_up) {
-      RoundUp { first, to } = round_up
-      row.push(
-        "from {first.with_commas()}, order {to.quantity.with_commas()} for {money(to.total())}"
-      )
-    }
+fn round_up_cell(round_up: RoundUp) -> Text {
+  RoundUp { first, to } = round_up
+  "from {first.with_commas()}, order {to.quantity.with_commas()} for {money(to.total())}"
+}
 
-    rows.push(row)
+// Says that a row has a tier's quantities and price, and the right advice or rightly none.
+spec fn shows_tier(row: [Text], job: Job, list: PriceList, tier: Size) -> Bool {
+  require tier < list.breaks.size
+
+  step = list.breaks[tier]
+  end = if tier + 1 < list.breaks.size {
+    list.breaks[tier + 1].quantity
+  } else {
+    job.max_quantity + 1
   }
 
-  unicode.format_table(rows, [:left, :right])
+  has_advice = any round_up: RoundUp {
+    row.size == 3 and row[2] == round_up_cell(round_up) and advice.is_right(list, tier, round_up)
+  }
+
+  (has_advice or (row.size == 2 and advice.is_right(list, tier, none)))
+    and row[0] == span(step.quantity, end - 1)
+    and row[1] == money(step.price)
+}
+
+fn price_row(job: Job, list: PriceList, tier: Size) -> List<Text> {
+  require tier < list.breaks.size
+  claim shows_tier(result, job, list, tier)
+
+  step = list.breaks[tier]
+  last = if list.breaks.get(tier + 1) is some(next) { next.quantity - 1 } else { job.max_quantity }
+  var row: List<Text> = [span(step.quantity, last), money(step.price)]
+  if advice.for_tier(list, tier) is some(round_up) { row.push(round_up_cell(round_up)) }
+  row
+}
+
+fn price_rows(job: Job, list: PriceList) -> List<List<Text>> {
+  claim result.size == list.breaks.size
+  claim every tier, row in result { shows_tier(row, job, list, tier) }
+
+  List.filled_by(list.breaks.size, tier => price_row(job, list, tier))
+}
+
+fn price_table(job: Job, list: PriceList) -> Text {
+  header: List<List<Text>> = [["Quantity", "Unit price", "Round up"]]
+  unicode.format_table(header + price_rows(job, list), [:left, :right])
 }
 
 fn process_table(job: Job, zones: [Zone]) -> Text {
