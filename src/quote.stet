@@ -4,7 +4,7 @@ import ./job { Job, Quantity }
 import ./margin { earns_margin, earns_throughout, is_lowest }
 import ./prices { Break, PriceList }
 import ./scan { Engine, Stretch, scan }
-import ./zones { Zone, Zones }
+import ./zones { Zone, Zones, are_right }
 
 pub data Quote { prices: PriceList, zones: List<Zone> }
 
@@ -61,6 +61,9 @@ fn full_quote(job: Job, engine: Engine) -> Quote {
   claim result.prices.breaks[0].quantity == job.min_quantity
   claim every step in result.prices.breaks { step.quantity <= job.max_quantity }
   claim if engine is :plain { has_lowest_prices(job, result.prices) }
+  claim if engine is :plain {
+    are_right(result.zones, job, job.min_quantity, job.max_quantity)
+  }
 
   stretches = round_stretches(job)
   found = scan(job, stretches, engine)
@@ -86,7 +89,17 @@ fn full_quote(job: Job, engine: Engine) -> Quote {
   }
 
   var zones = Zones(job.min_quantity)
-  for findings in found { zones.append(findings.zones) }
+  for at, findings in found {
+    invariant if engine is :plain {
+      zones.describe(
+        job,
+        job.min_quantity,
+        if at == 0 { job.min_quantity - 1 } else { stretches[at - 1].last },
+      )
+    }
+
+    zones.append(findings.zones)
+  }
 
   Quote { prices: list, zones: zones.list() }
 }
@@ -108,6 +121,11 @@ pub fn Quote.new(job: Job, engine: Engine) -> Quote {
     every step in result.prices.breaks {
       step.price == 1 or not earns_throughout(job, step.quantity, job.max_quantity, step.price - 1)
     }
+  }
+
+  // The zones cover the range, and each names just the processes that its orders are costed by.
+  claim if engine is :plain {
+    are_right(result.zones, job, job.min_quantity, job.max_quantity)
   }
 
   full = full_quote(job, engine)

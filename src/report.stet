@@ -6,7 +6,7 @@ import ./job { Job, Quantity }
 import ./margin { percent_earned }
 import ./prices { PriceList }
 import ./quote { Quote }
-import ./zones { Zone }
+import ./zones { Zone, is_used }
 
 // A total can be too large for a Decimal, so this takes cents.
 fn money(cents: i128) -> Text {
@@ -69,11 +69,34 @@ fn price_table(job: Job, list: PriceList) -> Text {
   unicode.format_table(header + price_rows(job, list), [:left, :right])
 }
 
+// Returns the names to show for a zone, in the job's order.
+fn process_names(job: Job, zone: Zone) -> List<Text> {
+  claim if zone.is_right(job) {
+    every name: Text {
+      result.has(name) == any at, process in job.processes {
+        process.name == name and is_used(job, at, zone.first, zone.last)
+      }
+    }
+  }
+
+  var names = List<Text>()
+  for at, process in job.processes {
+    invariant every name: Text {
+      names.has(name) == any earlier in 0..at {
+        job.processes[earlier].name == name and zone.processes.has(earlier)
+      }
+    }
+
+    if zone.processes.has(at) { names.push(process.name) }
+  }
+
+  names
+}
+
 fn process_table(job: Job, zones: [Zone]) -> Text {
   var rows: List<List<Text>> = [["Quantity", "Cheapest process"]]
   for zone in zones {
-    names = zone.processes.sorted().map(process => job.processes[process].name).join(" or ")
-    rows.push([span(zone.first, zone.last), names])
+    rows.push([span(zone.first, zone.last), process_names(job, zone).join(" or ")])
   }
 
   unicode.format_table(rows, [])

@@ -19,6 +19,11 @@ pub data Stretch { first: Quantity, last: Quantity } where first <= last
 // `price` is the lowest unit price that earns the margin at every quantity that was scanned.
 pub data Findings { price: Price, zones: Zones }
 
+// Says that these are the findings of the job's quantities from `first` to `last`.
+pub spec fn Findings.are_right(self, job: Job, first: Int, last: Int) -> Bool {
+  is_lowest(job, first, last, @price) and @zones.describe(job, first, last)
+}
+
 fn Findings.append(edit self, later: Findings) {
   @price = max(@price, later.price)
   @zones.append(later.zones)
@@ -38,7 +43,7 @@ fn plain_scan(job: Job, stretches: [Stretch]) -> List<Findings> {
   require stretches.all(stretch => stretch.last <= job.max_quantity)
   claim result.size == stretches.size
   claim every at in 0..stretches.size {
-    is_lowest(job, stretches[at].first, stretches[at].last, result[at].price)
+    result[at].are_right(job, stretches[at].first, stretches[at].last)
   }
 
   stretches.map(stretch => plain_findings(job, stretch.first, stretch.last))
@@ -46,12 +51,13 @@ fn plain_scan(job: Job, stretches: [Stretch]) -> List<Findings> {
 
 fn plain_findings(job: Job, first: Quantity, last: Quantity) -> Findings {
   require first <= last <= job.max_quantity
-  claim is_lowest(job, first, last, result.price)
+  claim result.are_right(job, first, last)
 
   var price: Price = 1, zones = Zones(first)
   proof margin.lowest_of_none(job, first)
   for quantity in first..last + 1 {
     invariant is_lowest(job, first, quantity - 1, price)
+    invariant zones.describe(job, first, quantity - 1)
 
     best = cost.cheapest(job.processes, quantity)
     needed = lowest_price(best.cost, quantity, job.min_margin_percent)

@@ -2,12 +2,47 @@
 //
 // Near a crossover, whole sheets can make two processes trade places millions of times. So a long
 // run of one process gets a zone of its own, while short runs in a row share one.
+part proofs/zones
+
+import ./cost
+import ./job { Job, Quantity, largest_quantity }
 
 // Each quantity here is cheapest by one of `processes`, and each of those is cheapest somewhere.
 pub data Zone { first: Int, last: Int, processes: List<Size> }
 
 // Quantities in a row that have the same cheapest process.
 pub data Run { first: Int, last: Int, process: Size }
+
+// Says that some order from `first` to `last` is costed by this process.
+pub spec fn is_used(job: Job, process: Size, first: Int, last: Int) -> Bool {
+  any quantity: Quantity {
+    first <= quantity <= last and cost.cheapest(job.processes, quantity).process == process
+  }
+}
+
+// Says that the zone names the processes that its orders are costed by, and no others.
+pub spec fn Zone.is_right(self, job: Job) -> Bool {
+  opaque
+  @first <= @last and every process: Size {
+    @processes.has(process) == is_used(job, process, @first, @last)
+  }
+}
+
+pub spec fn Run.is_right(self, job: Job) -> Bool {
+  1 <= @first <= @last <= largest_quantity and every quantity: Quantity {
+    if @first <= quantity <= @last { cost.cheapest(job.processes, quantity).process == @process }
+  }
+}
+
+// Says that the zones are right, and go from `first` to `last` with no gap or overlap.
+pub spec fn are_right(zones: [Zone], job: Job, first: Int, last: Int) -> Bool {
+  if zones.is_empty() { return last == first - 1 }
+
+  zones[0].first == first
+    and zones[zones.size - 1].last == last
+    and (every at in 1..zones.size { zones[at].first == zones[at - 1].last + 1 })
+    and every zone in zones { zone.is_right(job) }
+}
 
 // A run is long if its length is at least a quarter of the quantity that it starts at.
 pub fn is_long(first: Int, last: Int) -> Bool { (last - first + 1) * 4 >= first }
@@ -20,18 +55,35 @@ fn is_long_run(first: Int, last: Int, processes: [Size]) -> Bool {
 // range exact, and lets two of these be joined.
 pub type Zones { closed: List<Zone> = [], open: Run }
 
+pub spec fn Zones.first(self) -> Int { @closed.first()?.first else @open.first }
+
+pub spec fn Zones.last(self) -> Int { @open.last }
+
+// Says that these are right for the job's quantities from `first` to `last`. There may be none.
+pub spec fn Zones.describe(self, job: Job, first: Int, last: Int) -> Bool {
+  @first() == first and @last() == last and first - 1 <= last and @fit(job)
+}
+
 // Starts with no quantities. The first one that's added has to be `first`.
-pub fn Zones.new(first: Int) -> Zones { Zones { open: Run { first, last: first - 1, process: 0 } } }
+pub fn Zones.new(first: Int) -> Zones {
+  claim every job: Job { result.describe(job, first, first - 1) }
+
+  Zones { open: Run { first, last: first - 1, process: 0 } }
+}
 
 pub fn Zones.add(edit self, run: Run) {
   require run.first == @open.last + 1
+  claim @last() == run.last
+  claim every job: Job {
+    if (old self).fit(job) and run.is_right(job) { @describe(job, (old self).first(), run.last) }
+  }
 
   if @open.last < @open.first {
     @open = run
   } else if run.process == @open.process {
     @open.last = run.last
   } else {
-    @close(@open.first, @open.last, [@open.process])
+    @close_open()
     @open = run
   }
 }
@@ -41,34 +93,109 @@ pub fn Zones.add(edit self, run: Run) {
 pub fn Zones.add_short_runs(edit self, mixed: Zone, next: Run) {
   require @open.first <= @open.last, mixed.first == @open.last + 1, next.first == mixed.last + 1
   require mixed.processes[0] != @open.process, not is_long(mixed.first, mixed.last)
+  claim every job: Job {
+    if (old self).fit(job) and mixed.is_right(job) and next.is_right(job) {
+      @describe(job, (old self).first(), next.last)
+    }
+  }
 
-  @close(@open.first, @open.last, [@open.process])
+  @close_open()
   @close(mixed.first, mixed.last, mixed.processes)
   @open = next
 }
 
+fn Zones.close_open(edit self) {
+  claim @open == old @open and not @closed.is_empty() and @first() == (old self).first()
+  claim every job: Job {
+    if (old self).fit(job) and @open.first <= @open.last {
+      lead_up_to(@closed, job, @open.last + 1)
+    }
+  }
+
+  prove every job: Job {
+    if @open.is_right(job) { @open.zone().is_right(job) }
+  } by {
+    run_is_zone(@open, job)
+  }
+
+  @close(@open.first, @open.last, [@open.process])
+}
+
+fn Run.zone(self) -> Zone { Zone { first: @first, last: @last, processes: [@process] } }
+
 fn Zones.close(edit self, first: Int, last: Int, processes: [Size]) {
+  spec zone = Zone { first, last, processes }
+  claim @open == old @open and not @closed.is_empty()
+  claim @closed[0] == ((old @closed).first() else zone)
+  claim every job: Job {
+    if are_right(old @closed, job, @first(), zone.first - 1) and zone.is_right(job) {
+      are_right(@closed, job, @first(), zone.last)
+    }
+  }
+
   if @closed.size >= 2 and not is_long_run(first, last, processes) {
     edit previous = @closed[@closed.size - 1]
     if not is_long_run(previous.first, previous.last, previous.processes) {
-      previous.last = last
-      for process in processes { previous.processes.push_unique(process) }
-      return
+      return previous.absorb(first, last, processes)
     }
   }
 
   @closed.push(Zone { first, last, processes: copy processes })
 }
 
+fn Zone.absorb(edit self, first: Int, last: Int, processes: [Size]) {
+  spec next = Zone { first, last, processes }
+  claim @first == old @first and @last == next.last
+  claim every job: Job {
+    if (old self).is_right(job) and next.is_right(job) and next.first == old @last + 1 {
+      @is_right(job)
+    }
+  } by {
+    joined_is_right(old self, next, self, job)
+  }
+
+  @last = last
+  for at, process in processes {
+    invariant every named: Size {
+      @processes.has(named) == ((old @processes).has(named) or processes[..at].has(named))
+    }
+
+    @processes.push_unique(process)
+  }
+}
+
 // Adds the quantities that come straight after these, as if their runs were added one at a time.
 pub fn Zones.append(edit self, later: Zones) {
+  claim every job: Job {
+    if (old self).fit(job) and later.fit(job) and later.first() <= later.last() {
+      @describe(job, (old self).first(), later.last())
+    }
+  }
+
   head = later.closed.first() else return @add(later.open)
   @add(Run { first: head.first, last: head.last, process: head.processes[0] })
-  @close(@open.first, @open.last, [@open.process])
-  for zone in later.closed[1..] { @close(zone.first, zone.last, zone.processes) }
+  @close_open()
+  for at in 1..later.closed.size {
+    invariant not @closed.is_empty()
+    invariant every job: Job {
+      if (old self).fit(job) and later.fit(job) {
+        @first() == (old self).first() and lead_up_to(@closed, job, later.closed[at - 1].last + 1)
+      }
+    }
+
+    zone = later.closed[at]
+    @close(zone.first, zone.last, zone.processes)
+  }
+
   @open = later.open
 }
 
 pub fn Zones.list(self) -> List<Zone> {
-  @closed + [Zone { first: @open.first, last: @open.last, processes: [@open.process] }]
+  claim every job: Job {
+    if @fit(job) and @first() <= @last() { are_right(result, job, @first(), @last()) }
+  } by {
+    if @open.is_right(job) { run_is_zone(@open, job) }
+  }
+
+  @closed + [@open.zone()]
 }
