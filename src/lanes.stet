@@ -1,6 +1,9 @@
 // The SIMD version of the cost module, for costs of any size. Each lane costs one quantity.
+part proofs/lanes
+
 import ./cost { Cheapest }
-import ./job { Job, MarginPercent, Quantity, whole }
+import ./floats { followed, is_near }
+import ./job { Job, MarginPercent, Quantity, largest_cost, largest_quantity, whole }
 import ./margin { Price }
 import ./pattern { row_size }
 import ./recipe { Recipe }
@@ -18,19 +21,94 @@ pub data Block {
 
 const offsets: [F64; lane_count] = [0, 1, 2, 3, 4, 5, 6, 7, 8, 9, 10, 11, 12, 13, 14, 15]
 
-// The last row may run past `size`. Whatever reads a block ignores those lanes.
-simd fn Block.fill(edit self, recipes: [Recipe]) {
-  for at in 0..@size by lane_count {
-    row_start = F64(@first + at)
-    var costs = [F64.infinity(); lane_count], processes = [0; lane_count]
-    for process, recipe in recipes {
-      for k in 0..lane_count {
-        cost = recipe.cost(row_start + offsets[k])
-        processes[k] = if cost < costs[k] { process } else { processes[k] }
-        costs[k] = if cost < costs[k] { cost } else { costs[k] }
-      }
+// Says that a lane has a quantity's cheapest process and its cost, as the plain version finds them.
+pub spec fn is_cheapest(job: Job, quantity: Int, cents: F64, process: Int) -> Bool {
+  opaque
+  if quantity < 1 or quantity > job.max_quantity { return false }
+
+  best = cost.cheapest(job.processes, quantity)
+  cents == F64(best.cost) and 0 <= best.cost <= largest_cost and process == best.process
+}
+
+pub spec fn Block.is_right(self, job: Job) -> Bool {
+  @size >= 1
+    and 1 <= @first
+    and @first + @size - 1 <= job.max_quantity
+    and every at in 0..@size { is_cheapest(job, @first + at, @costs[at], @processes[at]) }
+}
+
+pub spec fn are_recipes(recipes: [Recipe], job: Job) -> Bool {
+  recipes.size == job.processes.size
+    and every at in 0..recipes.size { identical(recipes[at], Recipe(job.processes[at])) }
+}
+
+// Costs `lane_count` quantities. To be the cheapest so far, a cost has to get under the lane's bar.
+// That's half a cent below the last one that did, so a tie goes to the first process.
+inline fn cost_row(
+  job: ProofOnly<Job>,
+  recipes: [Recipe],
+  first: Int,
+) -> ([F64; lane_count], [Int; lane_count]) {
+  proved require are_recipes(recipes, job), 1 <= first <= job.max_quantity
+  claim every k in 0..lane_count {
+    if first + k <= job.max_quantity { is_cheapest(job, first + k, result.0[k], result.1[k]) }
+  }
+
+  var bars = [F64.infinity(); lane_count], processes = [0; lane_count]
+  prove every k in 0..lane_count { is_on_course(job, first + k, 0, bars[k], processes[k]) } by {
+    starts_on_course(job, first + k)
+  }
+
+  for process, recipe in recipes {
+    invariant every k in 0..lane_count {
+      is_on_course(job, first + k, process, bars[k], processes[k])
     }
 
+    for k in 0..lane_count {
+      invariant every j in 0..k {
+        is_on_course(job, first + j, process + 1, bars[j], processes[j])
+      }
+
+      invariant every j in k..lane_count {
+        is_on_course(job, first + j, process, bars[j], processes[j])
+      }
+
+      quantity = F64(first) + offsets[k]
+      proof offset_is_exact(first, k)
+      proof stays_on_course(job, first + k, quantity, process, bars[k], processes[k])
+      cost = recipe.cost(quantity)
+      processes[k] = if cost < bars[k] { process } else { processes[k] }
+      bars[k] = if cost < bars[k] { cost - 0.5 } else { bars[k] }
+    }
+  }
+
+  var costs = [0.0; lane_count]
+  for k in 0..lane_count {
+    invariant every j in 0..k {
+      if first + j <= job.max_quantity { is_cheapest(job, first + j, costs[j], processes[j]) }
+    }
+
+    proof arrives(job, first + k, bars[k], processes[k])
+    costs[k] = bars[k].ceil()
+  }
+
+  (costs, processes)
+}
+
+// The last row may run past `size`. Whatever reads a block ignores those lanes.
+simd fn Block.fill(edit self, job: ProofOnly<Job>, recipes: [Recipe]) {
+  proved require are_recipes(recipes, job),
+    @size >= 1,
+    1 <= @first,
+    @first + @size - 1 <= job.max_quantity
+  claim @is_right(job)
+
+  for at in 0..@size by lane_count {
+    invariant every done in 0..at {
+      is_cheapest(job, @first + done, @costs[done], @processes[done])
+    }
+
+    (costs, processes) = cost_row(job, recipes, @first + at)
     @costs[at..at + lane_count].copy_from(costs)
     @processes[at..at + lane_count].copy_from(processes)
   }
@@ -100,7 +178,7 @@ pub fn each_block<E>(job: Job, first: Quantity, last: Quantity, visit: fn(Block)
   for start in first..=last by block_size {
     block.first = start
     block.size = min(block_size, last - start + 1)
-    block.fill(recipes)
+    block.fill(proof_only(job), recipes)
     visit(block)
   }
 }

@@ -3,8 +3,11 @@
 // Vectors can't divide integers, so a lane holds whole numbers in F64s, which are exact below
 // 2^53. Every part of a cost is at least 0, so one that's too large to be exact stays far above
 // `largest_cost`, and can't be mistaken for the cheapest.
+part proofs/recipe
+
 import ./cost { ticks_per_hour }
-import ./job { Process, Tool, whole }
+import ./floats { Whole, ceil_is, followed, is_near }
+import ./job { PartCount, Process, Quantity, Tool, whole }
 
 // Divides and rounds up, by multiplying. (n - 1/2) / d is at least 1/2d away from a whole number,
 // and for n below 2^51, the two roundings here move it by less than that.

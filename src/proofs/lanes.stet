@@ -1,0 +1,104 @@
+// Why a lane ends up with the cheapest process and its cost.
+part of lanes
+
+// A lane's bar is half a cent under the least cost so far. This says that it's one for `cents`.
+spec fn is_bar(bar: F64, cents: Int) -> Bool {
+  opaque
+  0 <= cents <= largest_cost and -1.0 <= bar <= 1e12 and -0.7 <= bar - F64(cents) <= -0.3
+}
+
+spec fn is_above(bar: F64, cents: Int) -> Bool {
+  opaque
+  0 <= cents <= largest_cost and (bar > 1e12 or (-1.0 <= bar <= 1e12 and bar - F64(cents) >= 0.3))
+}
+
+// Says that a lane which has tried this many processes holds the cheapest, or has yet to meet it.
+spec fn is_on_course(job: Job, quantity: Int, tried: Int, bar: F64, process: Int) -> Bool {
+  opaque
+  if quantity < 1 or quantity > job.max_quantity { return true }
+
+  best = cost.cheapest(job.processes, quantity)
+  if tried <= best.process {
+    is_above(bar, best.cost)
+  } else {
+    process == best.process and is_bar(bar, best.cost)
+  }
+}
+
+type Cents = Int where 0 <= it <= largest_cost
+
+proof fn dearer_is_above(x: F64, dearer: Int, cents: Cents) {
+  require is_near(x, dearer), dearer > cents
+  claim is_above(x - 0.5, cents)
+
+  if dearer <= followed { prove x - 0.5 - F64(cents) >= 0.3 }
+}
+
+proof fn cheapest_gets_under(x: F64, bar: F64, cents: Cents) {
+  require is_near(x, cents), is_above(bar, cents)
+  claim x < bar and is_bar(x - 0.5, cents)
+}
+
+proof fn no_other_gets_under(x: F64, other: Int, bar: F64, cents: Cents) {
+  require is_near(x, other), other >= cents, is_bar(bar, cents)
+  claim not (x < bar)
+
+  if other <= followed { prove x >= bar }
+}
+
+proof fn bar_rounds_up(bar: F64, cents: Cents) {
+  require is_bar(bar, cents)
+  claim bar.ceil() == F64(cents)
+
+  floats.ceil_is(bar, cents)
+}
+
+proof fn starts_on_course(job: Job, quantity: Int) {
+  claim is_on_course(job, quantity, 0, F64.infinity(), 0)
+
+  if 1 <= quantity <= job.max_quantity { cost.is_within_limit(job, quantity) }
+}
+
+proof fn stays_on_course(job: Job, quantity: Int, x: F64, tried: Size, bar: F64, process: Int) {
+  require tried < job.processes.size, 1 <= quantity <= 2 * largest_quantity, x == F64(quantity)
+  require is_on_course(job, quantity, tried, bar, process)
+
+  spec offer = Recipe(job.processes[tried]).cost(x)
+  claim if offer < bar {
+    is_on_course(job, quantity, tried + 1, offer - 0.5, tried)
+  } else {
+    is_on_course(job, quantity, tried + 1, bar, process)
+  }
+
+  if quantity > job.max_quantity { return }
+
+  best = cost.cheapest(job.processes, quantity)
+  total = cost.costing(job.processes[tried], quantity).total
+  cost.is_within_limit(job, quantity)
+  recipe.cost_is_near(job.processes[tried], quantity, x)
+  if tried < best.process {
+    dearer_is_above(offer, total, best.cost)
+  } else if tried == best.process {
+    cheapest_gets_under(offer, bar, best.cost)
+  } else {
+    no_other_gets_under(offer, total, bar, best.cost)
+  }
+}
+
+proof fn arrives(job: Job, quantity: Int, bar: F64, process: Int) {
+  require is_on_course(job, quantity, job.processes.size, bar, process)
+  claim if 1 <= quantity <= job.max_quantity { is_cheapest(job, quantity, bar.ceil(), process) }
+
+  if 1 <= quantity <= job.max_quantity {
+    bar_rounds_up(bar, cost.cheapest(job.processes, quantity).cost)
+  }
+}
+
+proof fn offset_is_exact(first: Int, k: Int) {
+  require 1 <= first <= 2 * largest_quantity, 0 <= k < lane_count
+  claim offsets[k] == F64(k) and F64(first) + offsets[k] == F64(first + k)
+
+  prove identical(offsets[k], F64(k)) by { cases k }
+
+  floats.sum_is_exact(first, k)
+}
