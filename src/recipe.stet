@@ -6,7 +6,7 @@
 part proofs/recipe
 
 import ./cost { ticks_per_hour }
-import ./floats { Whole, ceil_is, followed, is_near }
+import ./floats { Whole, ceil_is, exact_is_near, followed, is_near, settle }
 import ./job { PartCount, Process, Quantity, Tool, whole }
 
 // Divides and rounds up, by multiplying. (n - 1/2) / d is at least 1/2d away from a whole number,
@@ -20,7 +20,7 @@ pub fn Divisor.new(divisor: Int) -> Divisor {
 pub inline fn Divisor.round_up(self, n: F64) -> F64 { ((n - 0.5) * @reciprocal).ceil() }
 
 // Returns how much n can grow before `round_up` does.
-pub inline fn Divisor.room(self, n: F64) -> F64 { @round_up(n).mul_add(@size, -n) }
+pub inline fn Divisor.room(self, n: F64) -> F64 { settle(@round_up(n).mul_add(@size, -n)) }
 
 // No tool costs the same as a free one that never wears out.
 pub fn tool_of(process: Process) -> Tool {
@@ -72,7 +72,24 @@ pub inline fn Recipe.cost(self, quantity: F64) -> F64 {
 }
 
 // The room that an order leaves is what it has paid for and not used, since each of these is
-// rounded up. For a start, a sheet or a tool, it's in 1/whole of a good part.
+// rounded up. For a start, a sheet or a tool, it's in 1/whole of a good part. For the machine, it's
+// in 1/ticks_per_hour of a cent.
+pub spec data Room { start: Int, sheet: Int, tool: Int, machine: Int }
+
+pub spec fn room(process: Process, quantity: Quantity) -> Room {
+  opaque
+  good = whole - process.scrap_percent.units
+  life = tool_of(process).life
+  order = cost.costing(process, quantity)
+  ticks = process.setup_minutes.units * 60 + order.starts * process.cycle_seconds.units
+  Room {
+    start: order.starts * good - quantity * whole,
+    sheet: order.sheets * process.sheet.parts * good - quantity * whole,
+    tool: order.starts.ceil_div(life) * life * good - quantity * whole,
+    machine: order.machine * ticks_per_hour - ticks * process.hourly_rate.units,
+  }
+}
+
 pub inline fn Recipe.start_room(self, quantity: F64) -> F64 {
   @good_share.room(quantity * F64(whole))
 }
@@ -85,7 +102,6 @@ pub inline fn Recipe.tool_room(self, quantity: F64) -> F64 {
   @tool_life.room(@starts(quantity)).mul_add(@good_share.size, @start_room(quantity))
 }
 
-// This is in 1/ticks_per_hour of a cent.
 pub inline fn Recipe.machine_room(self, quantity: F64) -> F64 {
-  hour.room(@starts(quantity).mul_add(@cycle_remainder, @setup_remainder))
+  hour.room(settle(@starts(quantity).mul_add(@cycle_remainder, @setup_remainder)))
 }

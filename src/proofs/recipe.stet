@@ -45,11 +45,6 @@ proof fn remainders_round_up(starts: F64, count: Count, each: Ticks, setup: Tick
   ceil_is((starts.mul_add(F64(each), F64(setup)) - 0.5) * (1.0 / F64(ticks_per_hour)), up)
 }
 
-proof fn exact_is_near(x: F64, n: Int) {
-  require 0 <= n <= followed, x == F64(n)
-  claim is_near(x, n)
-}
-
 proof fn needed_is_near(x: F64, quantity: Quantity) {
   require x == F64(quantity)
   claim is_near(x * F64(whole), quantity * whole)
@@ -144,5 +139,129 @@ pub proof fn cost_is_near(process: Process, quantity: Quantity, x: F64) {
     hour.round_up(float.mul_add(recipe.cycle_remainder, recipe.setup_remainder)),
     (starts * (cycle % ticks_per_hour) + setup % ticks_per_hour).ceil_div(ticks_per_hour),
     cost.costing(process, quantity).total,
+  )
+}
+
+proof fn gap_settles(up: F64, x: F64, count: Whole, size: PartCount, n: Whole, gap: Whole) {
+  require up == F64(count), gap == count * size - n, gap < size
+  require x == F64(n) or (n <= followed and is_near(x, n))
+
+  spec difference = up.mul_add(F64(size), -x)
+  claim settle(difference) == F64(gap)
+
+  prove -1.0 <= x <= 5e14 and -0.1 <= x - F64(n) <= 0.1
+  gap_is_between(up, x, count, size, n, gap)
+  ceil_is(difference - 0.25, gap)
+}
+
+proof fn gap_is_between(up: F64, x: F64, count: Whole, size: PartCount, n: Whole, gap: Whole) {
+  require up == F64(count), gap == count * size - n, gap < size
+  require -1.0 <= x <= 5e14, -0.1 <= x - F64(n) <= 0.1
+
+  spec difference = up.mul_add(F64(size), -x)
+  claim F64(gap - 1) < difference - 0.25 < F64(gap)
+  claim -1.0 <= difference - 0.25 <= 1e15
+}
+
+pub proof fn room_is_exact(x: F64, n: Int, size: PartCount, up: Whole) {
+  require is_near(x, n), n <= followed, (up - 1) * size < n <= up * size
+  claim Divisor(size).room(x) == F64(up * size - n)
+
+  rounds_up(x, n, size, up)
+  gap_settles(Divisor(size).round_up(x), x, up, size, n, up * size - n)
+}
+
+proof fn exact_hours_are_between(x: F64, ticks: Whole, up: Whole) {
+  require x == F64(ticks), (up - 1) * ticks_per_hour < ticks <= up * ticks_per_hour
+  claim F64(up - 1) < (x - 0.5) * (1.0 / F64(ticks_per_hour)) < F64(up)
+}
+
+proof fn hour_room_is_exact(x: F64, ticks: Whole) {
+  require x == F64(ticks)
+
+  spec up = ticks.ceil_div(ticks_per_hour)
+  claim hour.room(x) == F64(up * ticks_per_hour - ticks)
+
+  exact_hours_are_between(x, ticks, up)
+  ceil_is((x - 0.5) * (1.0 / F64(ticks_per_hour)), up)
+  gap_settles(hour.round_up(x), x, up, ticks_per_hour, ticks, up * ticks_per_hour - ticks)
+}
+
+proof fn rooms_in_parts(process: Process, quantity: Quantity) {
+  spec setup = process.setup_minutes.units * 60 * process.hourly_rate.units
+  spec cycle = process.cycle_seconds.units * process.hourly_rate.units
+  spec good = whole - process.scrap_percent.units
+  spec starts = cost.costing(process, quantity).starts
+  spec (parts, life) = (process.sheet.parts, tool_of(process).life)
+  spec left = room(process, quantity)
+  spec ticks = starts * (cycle % ticks_per_hour) + setup % ticks_per_hour
+  claim left.start == starts * good - quantity * whole and 0 <= left.start < good
+  claim left.sheet == (starts.ceil_div(parts) * parts - starts) * good + left.start
+  claim left.tool == (starts.ceil_div(life) * life - starts) * good + left.start
+  claim left.machine == ticks.ceil_div(ticks_per_hour) * ticks_per_hour - ticks
+}
+
+// The rooms that a lane works out are the real ones, or both are far larger than a row.
+pub proof fn rooms_are_near(process: Process, quantity: Quantity, x: F64) {
+  require x == F64(quantity)
+
+  spec recipe = Recipe(process)
+  spec left = room(process, quantity)
+  claim is_near(recipe.start_room(x), left.start)
+  claim is_near(recipe.sheet_room(x), left.sheet)
+  claim is_near(recipe.tool_room(x), left.tool)
+  claim recipe.machine_room(x) == F64(left.machine) and 0 <= left.machine < ticks_per_hour
+
+  good = whole - process.scrap_percent.units
+  (parts, life) = (process.sheet.parts, tool_of(process).life)
+  starts = cost.costing(process, quantity).starts
+  float = recipe.starts(x)
+  counts_are_exact(process, quantity, x)
+  rooms_in_parts(process, quantity)
+
+  needed_is_near(x, quantity)
+  room_is_exact(x * F64(whole), quantity * whole, good, starts)
+  exact_is_near(recipe.start_room(x), left.start)
+  batch_room_is_near(float, starts, parts, good, recipe.start_room(x), left.start)
+  batch_room_is_near(float, starts, life, good, recipe.start_room(x), left.start)
+
+  setup = process.setup_minutes.units * 60 * process.hourly_rate.units % ticks_per_hour
+  cycle = process.cycle_seconds.units * process.hourly_rate.units % ticks_per_hour
+  floats.product_settles(
+    float,
+    F64(cycle),
+    F64(setup),
+    starts,
+    cycle,
+    setup,
+    starts * cycle + setup,
+  )
+  hour_room_is_exact(settle(float.mul_add(F64(cycle), F64(setup))), starts * cycle + setup)
+}
+
+// A batch is a sheet, or the parts that a tool lasts for.
+proof fn batch_room_is_near(
+  x: F64,
+  starts: Count,
+  size: PartCount,
+  good: Count,
+  y: F64,
+  spare: Count,
+) {
+  require x == F64(starts), y == F64(spare)
+
+  spec unused = starts.ceil_div(size) * size - starts
+  claim is_near(Divisor(size).room(x).mul_add(F64(good), y), unused * good + spare)
+
+  exact_is_near(x, starts)
+  room_is_exact(x, starts, size, starts.ceil_div(size))
+  floats.product_is_near(
+    Divisor(size).room(x),
+    F64(good),
+    y,
+    unused,
+    good,
+    spare,
+    unused * good + spare,
   )
 }
