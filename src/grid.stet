@@ -76,7 +76,7 @@ inline fn Heads.fill(edit self, pattern: Pattern, first: Quantity) {
     tool[row] = F32(recipe.tool_room(quantity))
     machine[row] = F32(recipe.machine_room(quantity))
     carried = carry.start(recipe.machine_room(quantity))
-    fraction[row] = if recipe.tool_room(quantity) < tool_reach { 0.0 } else { carried }
+    fraction[row] = if recipe.tool_room(quantity) < F64(tool_reach) { 0.0 } else { carried }
   }
 
   (@cost, @fraction) = (cost, fraction)

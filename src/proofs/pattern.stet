@@ -1,0 +1,177 @@
+// Why one set of tables serves every row.
+part of pattern
+
+// When n grows, the fewest units that cover it grow by a quotient, and by one more if the remainder
+// is above the room that was left.
+proof fn cover_grows(n: Int, more: Int, size: Int, before: Int, after: Int) {
+  require size >= 1, more >= 0
+  require (before - 1) * size < n <= before * size, (after - 1) * size < n + more <= after * size
+  claim after == before + more / size + Int(more % size > before * size - n)
+}
+
+// Covering the starts comes to the same as covering what the order needs.
+proof fn covers_in_turn(needed: Int, good: Int, starts: Int, size: Int, batches: Int) {
+  require good >= 1, size >= 1
+  require (starts - 1) * good < needed <= starts * good,
+    (batches - 1) * size < starts <= batches * size
+  claim (batches - 1) * (good * size) < needed <= batches * (good * size)
+}
+
+// The same goes for what the batches cost. A batch is a sheet, or the parts that a tool lasts for.
+proof fn batches_grow(
+  needed: Int,
+  more: Int,
+  good: Int,
+  starts: Int,
+  later: Int,
+  size: Int,
+  each: Int,
+) {
+  require size >= 1, good >= 1, more >= 0, starts >= 0, later >= 0
+  require (starts - 1) * good < needed <= starts * good,
+    (later - 1) * good < needed + more <= later * good
+
+  spec (before, after) = (starts.ceil_div(size), later.ceil_div(size))
+  spec is_short = more % (good * size) > before * size * good - needed
+  claim after * each
+    == before * each + more / (good * size) * each + (if is_short { each } else { 0 })
+
+  covers_in_turn(needed, good, starts, size, before)
+  covers_in_turn(needed + more, good, later, size, after)
+  cover_grows(needed, more, good * size, before, after)
+  prove after == before + more / (good * size) + Int(is_short)
+}
+
+proof fn purchases_are(process: Process, quantity: Quantity) {
+  spec (order, tool) = (cost.costing(process, quantity), tool_of(process))
+  spec good = whole - process.scrap_percent.units
+  claim order.starts >= 1 and (order.starts - 1) * good < quantity * whole <= order.starts * good
+  claim order.sheets == order.starts.ceil_div(process.sheet.parts)
+  claim order.total - order.machine
+    == order.starts.ceil_div(process.sheet.parts) * process.sheet.cost.units
+      + order.starts.ceil_div(tool.life) * tool.cost.units
+}
+
+proof fn machine_grows(process: Process, quantity: Quantity, at: Size) {
+  require quantity + at <= job.largest_quantity
+
+  spec (before, after) = (cost.costing(process, quantity), cost.costing(process, quantity + at))
+  spec running =
+    (after.starts - before.starts) * (process.cycle_seconds.units * process.hourly_rate.units)
+  spec good = whole - process.scrap_percent.units
+  claim after.starts
+    == before.starts + at * whole / good + Int(at * whole % good > room(process, quantity).start)
+  claim after.machine
+    == before.machine
+      + running / ticks_per_hour
+      + Int(running % ticks_per_hour > room(process, quantity).machine)
+
+  cover_grows(quantity * whole, at * whole, good, before.starts, after.starts)
+  ticks = process.setup_minutes.units * 60 + before.starts * process.cycle_seconds.units
+  cover_grows(
+    ticks * process.hourly_rate.units,
+    running,
+    ticks_per_hour,
+    before.machine,
+    after.machine,
+  )
+}
+
+spec fn bought(process: Process, at: Size) -> Int {
+  opaque
+  good = whole - process.scrap_percent.units
+  tool = tool_of(process)
+  at * whole / (good * process.sheet.parts) * process.sheet.cost.units
+    + at * whole / (good * tool.life) * tool.cost.units
+}
+
+proof fn purchases_grow(process: Process, quantity: Quantity, at: Size) {
+  require quantity + at <= job.largest_quantity
+
+  spec (before, after) = (cost.costing(process, quantity), cost.costing(process, quantity + at))
+  spec (left, added) = (room(process, quantity), growth(process, at))
+  claim after.total - after.machine
+    == before.total
+      - before.machine
+      + bought(process, at)
+      + (if added.sheet > left.sheet { process.sheet.cost.units } else { 0 })
+      + (if added.tool > left.tool { tool_of(process).cost.units } else { 0 })
+
+  good = whole - process.scrap_percent.units
+  tool = tool_of(process)
+  purchases_are(process, quantity)
+  purchases_are(process, quantity + at)
+  batches_grow(
+    quantity * whole,
+    at * whole,
+    good,
+    before.starts,
+    after.starts,
+    process.sheet.parts,
+    process.sheet.cost.units,
+  )
+  batches_grow(
+    quantity * whole,
+    at * whole,
+    good,
+    before.starts,
+    after.starts,
+    tool.life,
+    tool.cost.units,
+  )
+  prove left.sheet
+    == before.starts.ceil_div(process.sheet.parts) * process.sheet.parts * good - quantity * whole
+  prove left.tool == before.starts.ceil_div(tool.life) * tool.life * good - quantity * whole
+  prove added.sheet == at * whole % (good * process.sheet.parts)
+    and added.tool == at * whole % (good * tool.life)
+  unfold bought(process, at)
+}
+
+proof fn running_grows(process: Process, quantity: Quantity, at: Size) {
+  require quantity + at <= job.largest_quantity
+
+  spec (before, after) = (cost.costing(process, quantity), cost.costing(process, quantity + at))
+  spec (left, added) = (room(process, quantity), growth(process, at))
+  claim after.machine - before.machine + bought(process, at)
+    == if added.start > left.start {
+      added.extra_cents + Int(added.extra_machine > left.machine)
+    } else {
+      added.cents + Int(added.machine > left.machine)
+    }
+
+  machine_grows(process, quantity, at)
+  cases added.start > left.start
+}
+
+// An order's cost is that of the first in its row, its growth, and whatever didn't fit in the room.
+pub proof fn cost_grows(process: Process, quantity: Quantity, at: Size) {
+  require quantity + at <= job.largest_quantity
+
+  spec (left, added) = (room(process, quantity), growth(process, at))
+  claim cost.costing(process, quantity + at).total
+    == cost.costing(process, quantity).total
+      + (if added.start > left.start {
+        added.extra_cents + Int(added.extra_machine > left.machine)
+      } else {
+        added.cents + Int(added.machine > left.machine)
+      })
+      + (if added.sheet > left.sheet { process.sheet.cost.units } else { 0 })
+      + (if added.tool > left.tool { tool_of(process).cost.units } else { 0 })
+
+  purchases_grow(process, quantity, at)
+  running_grows(process, quantity, at)
+}
+
+// One more start never costs less.
+pub spec fn Growth.is_in_range(self) -> Bool {
+  0 <= @cents <= @extra_cents
+    and (@cents < @extra_cents or @machine <= @extra_machine)
+    and 0 <= @machine < ticks_per_hour
+    and 0 <= @extra_machine < ticks_per_hour
+    and [@start, @sheet, @tool].all(remainder => 0 <= remainder < row_size * whole)
+}
+
+pub proof fn growth_is_in_range(process: Process, at: Size) {
+  require at < row_size
+  claim growth(process, at).is_in_range()
+}
