@@ -3,19 +3,27 @@
 // A grid is some rows of quantities. The first order of each row is costed in F64s, and the
 // process's pattern gives the rest. A lane holds a key: the cents above the row's floor, and in its
 // low bits the process. So the least key is the cheapest cost, and a tie goes to the first process.
+part proofs/heads
+
 import masks
-import ./job { Job, Quantity }
+import ./carry
+import ./cost { ticks_per_hour }
+import ./floats { is_near, settle, stands_for }
+import ./job { Job, Quantity, largest_cost }
 import ./lanes { Block }
 import ./pattern {
-  Pattern, Patterns, Term, ceiling, largest_term, most_processes, row_size, strip_count, strip_size,
+  Pattern, Patterns, Remainder, Term, ceiling, largest_term, most_processes, row_size, strip_count,
+  strip_size,
 }
+import ./recipe { Room, room }
 
 const row_count = 32
 pub const grid_size = row_count * row_size
 pub type GridSize = Int where 1 <= it <= grid_size
 
 // Each row's first order by one process. `start`, `sheet`, `tool` and `machine` are the room that
-// it leaves. Most rows are smooth: they need no new tool, and their Carry can round them up.
+// it leaves, and a half, which keeps them clear of a remainder that just fits. Most rows are
+// smooth: they need no new tool, and their Carry can round them up.
 type Heads {
   cost: [F64; row_count] = [0.0; row_count],
   fraction: [F64; row_count] = [0.0; row_count],  // 0 if the row is rough
@@ -35,8 +43,14 @@ pub type Grid {
   pub readonly first: Quantity = 1,
   pub readonly size: GridSize = 1,
 }
+  claim @keys.size == grid_size and @heads.size == @patterns.each.size
+  claim @first + @size - 1 <= @patterns.job.max_quantity
+
+pub spec fn Grid.job(self) -> Job { @patterns.job }
 
 pub fn Grid.new(patterns: Patterns) -> Grid {
+  claim result.job() == patterns.job
+
   Grid { heads: List.filled(patterns.each.size, Heads {}), patterns }
 }
 
@@ -50,6 +64,8 @@ fn all_row_offsets() -> [F64; row_count] {
 
 // Costs the quantities from `first` on. The last row may run past `size`, and is ignored there.
 pub fn Grid.fill(edit self, first: Quantity, size: GridSize) {
+  proved require first + size - 1 <= @patterns.job.max_quantity
+
   @first = first
   @size = size
   @fill_heads()
@@ -63,18 +79,46 @@ pub fn Grid.fill(edit self, first: Quantity, size: GridSize) {
 }
 
 // The loop is only vectorized if it fills local arrays.
-inline fn Heads.fill(edit self, pattern: Pattern, first: Quantity) {
-  Pattern { recipe, carry, tool_reach, .. } = pattern
+inline fn Heads.fill(edit self, patterns: Patterns, process: Size, first: Quantity) {
+  require process < patterns.each.size
+  claim every row in 0..row_count {
+    if first + row * row_size <= patterns.job.max_quantity {
+      @has_row(patterns, process, first, row)
+    }
+  }
+
+  Pattern { recipe, carry, tool_reach, .. } = patterns.each[process]
   var cost = [0.0; row_count], fraction = [0.0; row_count]
   var start = [F32(0); row_count], sheet = [F32(0); row_count]
   var tool = [F32(0); row_count], machine = [F32(0); row_count]
   for row in 0..row_count {
+    invariant every done in 0..row {
+      if first + done * row_size <= patterns.job.max_quantity {
+        is_head(
+          patterns,
+          process,
+          first + done * row_size,
+          cost[done],
+          fraction[done],
+          start[done],
+          sheet[done],
+          tool[done],
+          machine[done],
+        )
+      }
+    }
+
     quantity = F64(first) + row_offsets[row]
-    cost[row] = recipe.cost(quantity)
-    start[row] = F32(recipe.start_room(quantity))
-    sheet[row] = F32(recipe.sheet_room(quantity))
-    tool[row] = F32(recipe.tool_room(quantity))
-    machine[row] = F32(recipe.machine_room(quantity))
+    proof if first + row * row_size <= patterns.job.max_quantity {
+      row_offset_is_exact(first, row)
+      head_is_right(patterns, process, first + row * row_size, quantity)
+    }
+
+    cost[row] = settle(recipe.cost(quantity))
+    start[row] = F32(recipe.start_room(quantity) + 0.5)
+    sheet[row] = F32(recipe.sheet_room(quantity) + 0.5)
+    tool[row] = F32(recipe.tool_room(quantity) + 0.5)
+    machine[row] = F32(recipe.machine_room(quantity) + 0.5)
     carried = carry.start(recipe.machine_room(quantity))
     fraction[row] = if recipe.tool_room(quantity) < F64(tool_reach) { 0.0 } else { carried }
   }
@@ -84,26 +128,104 @@ inline fn Heads.fill(edit self, pattern: Pattern, first: Quantity) {
 }
 
 simd fn Grid.fill_heads(edit self) {
+  claim are_heads(@heads, @patterns, @first, @size)
+  claim are_floors(@floors, @patterns.job, @first, @size, @heads.size)
+
   var floors = [F64.infinity(); row_count]
-  for process, pattern in @patterns.each {
+  prove every row in 0..row_count {
+    if row * row_size < @size {
+      is_floor(@patterns.job, @first + row * row_size, 0, floors[row])
+    }
+  } by {
+    floor_starts(@patterns.job, @first + row * row_size)
+  }
+
+  for process in 0..@heads.size {
+    invariant @heads.size == @patterns.each.size
+    invariant are_floors(floors, @patterns.job, @first, @size, process)
+    invariant every done in 0..process {
+      every row in 0..row_count {
+        if row * row_size < @size { @heads[done].has_row(@patterns, done, @first, row) }
+      }
+    }
+
     edit heads = @heads[process]
-    heads.fill(pattern, @first)
+    heads.fill(@patterns, process, @first)
     for row in 0..row_count {
+      invariant every other in 0..row_count {
+        if other * row_size < @size {
+          is_floor(
+            @patterns.job,
+            @first + other * row_size,
+            process + Int(other < row),
+            floors[other],
+          )
+        }
+      }
+
+      proof if row * row_size < @size {
+        floor_falls(@patterns, process, @first, row, heads, floors[row])
+      }
+
       floors[row] = if heads.cost[row] < floors[row] { heads.cost[row] } else { floors[row] }
     }
   }
 
-  cent = F64(1 << @patterns.low_bits)
-  most = F64(ceiling(@patterns.low_bits))
-  for edit heads in @heads {
-    for row in 0..row_count {
-      above = heads.cost[row] - floors[row]
-      base = (if above < most { above } else { most }).mul_add(cent, heads.fraction[row])
-      heads.base[row] = u32(base.to_int_clamped(0, largest_term))  // A guard isn't vectorized.
+  for process in 0..@heads.size {
+    invariant @heads.size == @patterns.each.size
+    invariant every other in 0..@heads.size {
+      every row in 0..row_count {
+        if row * row_size < @size {
+          @heads[other].has_row(@patterns, other, @first, row)
+            and (other >= process
+              or is_base(@patterns, other, @first + row * row_size, @heads[other].base[row]))
+        }
+      }
     }
+
+    @heads[process].set_bases(@patterns, process, @first, @size, floors)
   }
 
   @floors = floors
+}
+
+inline fn Heads.set_bases(
+  edit self,
+  patterns: Patterns,
+  process: Size,
+  first: Quantity,
+  size: GridSize,
+  floors: [F64; row_count],
+) {
+  proved require are_floors(floors, patterns.job, first, size, patterns.each.size)
+  proved require every row in 0..row_count {
+    if row * row_size < size { @has_row(patterns, process, first, row) }
+  }
+
+  claim every row in 0..row_count {
+    if row * row_size < size {
+      @has_row(patterns, process, first, row)
+        and is_base(patterns, process, first + row * row_size, @base[row])
+    }
+  }
+
+  cent = F64(1 << patterns.low_bits)
+  most = F64(ceiling(patterns.low_bits))
+  for row in 0..row_count {
+    invariant every done in 0..row {
+      if done * row_size < size {
+        is_base(patterns, process, first + done * row_size, @base[done])
+      }
+    }
+
+    proof if row * row_size < size {
+      base_is_right(patterns, process, first, row, old self, floors[row])
+    }
+
+    above = @cost[row] - floors[row]
+    base = (if above < most { above } else { most }).mul_add(cent, @fraction[row]) + 0.5
+    @base[row] = u32(base.to_int_clamped(0, largest_term))  // A guard isn't vectorized.
+  }
 }
 
 // Costs one strip of each row by one process, with `handicap` added, and sets lane k to

@@ -120,6 +120,8 @@ fn cut_into_pieces(stretches: [Stretch], per_piece: Quantity) -> List<List<Part>
 // Scans in 32-bit lanes, apart from any row whose costs are too far apart for them.
 fn scan_narrow(job: Job, edit grid: Grid, first: Quantity, last: Quantity) -> Findings {
   require first <= last <= job.max_quantity
+  proved require grid.job() == job
+  claim grid.job() == job
 
   margin = job.min_margin_percent
   var found = Findings { price: 1, zones: Zones(first) }, block = lanes.Block {}
