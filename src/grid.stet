@@ -3,16 +3,17 @@
 // A grid is some rows of quantities. The first order of each row is costed in F64s, and the
 // process's pattern gives the rest. A lane holds a key: the cents above the row's floor, and in its
 // low bits the process. So the least key is the cheapest cost, and a tie goes to the first process.
-part proofs/heads
+part proofs/heads, proofs/lane_sums
 
 import masks
-import ./carry
+import ./carry { nearest_step }
 import ./cost { ticks_per_hour }
 import ./floats { is_near, settle, stands_for }
 import ./job { Job, Quantity, largest_cost }
 import ./lanes { Block }
 import ./pattern {
-  Pattern, Patterns, Remainder, Term, ceiling, largest_term, most_processes, row_size, strip_count,
+  Growth, LowBits, Pattern, Patterns, Remainder, Strip, Term, cost_grows, growth,
+  growth_is_in_range, is_f32, ceiling, largest_term, most_processes, row_size, strip_count,
   strip_size,
 }
 import ./recipe { Room, room }

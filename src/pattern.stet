@@ -8,7 +8,7 @@ part proofs/pattern
 import ./carry { Carry, nearest_step }
 import ./cost { ticks_per_hour }
 import ./job { Job, Process, Quantity, whole }
-import ./recipe { Recipe, room, tool_of }
+import ./recipe { Recipe, Room, room, tool_of }
 
 // A strip is as much of a row as there are registers for.
 pub const strip_size = 64

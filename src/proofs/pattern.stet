@@ -143,20 +143,27 @@ proof fn running_grows(process: Process, quantity: Quantity, at: Size) {
   cases added.start > left.start
 }
 
-// An order's cost is that of the first in its row, its growth, and whatever didn't fit in the room.
+// The growth in cents, with whatever doesn't fit in the room, at these costs for a sheet and a
+// tool.
+pub spec fn Growth.total(self, left: Room, sheet_cost: Int, tool_cost: Int) -> Int {
+  running = if @start > left.start {
+    @extra_cents + Int(@extra_machine > left.machine)
+  } else {
+    @cents + Int(@machine > left.machine)
+  }
+
+  running
+    + (if @sheet > left.sheet { sheet_cost } else { 0 })
+    + (if @tool > left.tool { tool_cost } else { 0 })
+}
+
+// An order's cost is that of the first in its row, and its growth.
 pub proof fn cost_grows(process: Process, quantity: Quantity, at: Size) {
   require quantity + at <= job.largest_quantity
 
-  spec (left, added) = (room(process, quantity), growth(process, at))
-  claim cost.costing(process, quantity + at).total
-    == cost.costing(process, quantity).total
-      + (if added.start > left.start {
-        added.extra_cents + Int(added.extra_machine > left.machine)
-      } else {
-        added.cents + Int(added.machine > left.machine)
-      })
-      + (if added.sheet > left.sheet { process.sheet.cost.units } else { 0 })
-      + (if added.tool > left.tool { tool_of(process).cost.units } else { 0 })
+  spec added = growth(process, at)
+    .total(room(process, quantity), process.sheet.cost.units, tool_of(process).cost.units)
+  claim cost.costing(process, quantity + at).total == cost.costing(process, quantity).total + added
 
   purchases_grow(process, quantity, at)
   running_grows(process, quantity, at)
