@@ -3,7 +3,7 @@
 // A grid is some rows of quantities. The first order of each row is costed in F64s, and the
 // process's pattern gives the rest. A lane holds a key: the cents above the row's floor, and in its
 // low bits the process. So the least key is the cheapest cost, and a tie goes to the first process.
-part proofs/heads, proofs/lane_sums
+part proofs/heads, proofs/lane_sums, proofs/strips
 
 import masks
 import ./carry { nearest_step }
@@ -229,48 +229,170 @@ inline fn Heads.set_bases(
   }
 }
 
-// Costs one strip of each row by one process, with `handicap` added, and sets lane k to
-// `keep(k, lane, cost)`. The cost's low bits mean nothing.
+// Returns the rows in use as two masks: those that are smooth, and those that are rough.
+inline fn Heads.sort_rows(self, size: GridSize, low_bits: LowBits) -> (u32, u32) {
+  claim every row in 0..row_count {
+    has_bit(result.0, row) == (row * row_size < size and not is_rough(@base[row], low_bits))
+      and has_bit(result.1, row) == (row * row_size < size and is_rough(@base[row], low_bits))
+  }
+
+  rough = masks.bitmask_x32(row => (@base[row] & (u32(1 << low_bits) - 1)) == 0)
+  used = u32((1 << size.ceil_div(row_size)) - 1)
+  prove every row in 0..row_count { has_bit(rough, row) == is_rough(@base[row], low_bits) }
+  prove every row in 0..row_count {
+    has_bit(used & rough, row) == (row * row_size < size and has_bit(rough, row))
+      and has_bit(used & ~rough, row) == (row * row_size < size and not has_bit(rough, row))
+  } by {
+    rows_are_sorted(size, rough, row)
+  }
+
+  (used & ~rough, used & rough)
+}
+
+inline fn take_row(edit rows: u32) -> masks.Lane32 {
+  require rows != 0
+  claim has_bit(old rows, result)
+  claim every row in 0..row_count {
+    has_bit(rows, row) == (has_bit(old rows, row) and row != result)
+  } by {
+    lowest_bit_is_taken(old rows, row)
+  }
+
+  proof lowest_bit_is_taken(rows, 0)
+  lowest = rows.trailing_zeros()
+  rows &= rows - 1
+  lowest
+}
+
+// Costs one strip of each row by one process, with `handicap` added, and sets each lane to
+// `keep(lane, cost)`. The cost's low bits mean nothing. Returns the highest lane that it has set.
 inline fn Grid.cost_strip(
   edit self,
   process: Size,
   strip_at: Size,
   handicap: u16,
-  keep: fn(masks.Lane64, u32, u32) -> u32,
-) {
-  require strip_at < strip_count
+  keep: fn(u32, u32) -> u32,
+) -> u32 {
+  require strip_at < strip_count, process < @heads.size
+  claim every at in 0..grid_size {
+    if is_in_strip(at, strip_at, @size) {
+      sum = lane_sum(@heads[process], @patterns.each[process], @patterns.low_bits, at, handicap)
+      @keys[at] == keep((old @keys)[at], sum) and @keys[at] <= result
+    } else {
+      @keys[at] == (old @keys)[at]
+    }
+  }
 
   pattern = @patterns.each[process]
   strip = pattern.strips[strip_at]
   heads = @heads[process]
   edit keys = @keys[..grid_size]
   cent = u32(1 << @patterns.low_bits)
-  rough = masks.bitmask_x32(row => (heads.base[row] & (cent - 1)) == 0)
-  used = u32((1 << @size.ceil_div(row_size)) - 1)
+  var (smooth, rough) = heads.sort_rows(@size, @patterns.low_bits)
+  prove pattern.is_for(@patterns.job.processes[process], @patterns.low_bits)
+  prove pattern.strips.size == strip_count
 
   // What's worked out here stays in registers. What's only copied would be read for each row.
   var cost = [u32(0); strip_size], extra = [Term(0); strip_size]
   var start = [F32(0); strip_size], sheet = [F32(0); strip_size]
   for k in 0..strip_size {
+    invariant every j in 0..k {
+      cost[j] == strip.cost[j] + handicap
+        and extra[j] == max(strip.extra_cost[j], strip.cost[j]) - strip.cost[j]
+        and identical(start[j], F32(strip.start[j]))
+        and identical(sheet[j], F32(strip.sheet[j]))
+    }
+
     cost[k] = strip.cost[k] + handicap
     extra[k] = max(strip.extra_cost[k], strip.cost[k]) - strip.cost[k]
     (start[k], sheet[k]) = (F32(strip.start[k]), F32(strip.sheet[k]))
   }
 
   sheet_cost = pattern.sheet_cost
-  each_row(used & ~rough, row => {
+  var highest = [u32(0); strip_size]
+  while smooth != 0 {
+    invariant every row in 0..row_count {
+      if has_bit(smooth, row) {
+        row * row_size < @size and not is_rough(heads.base[row], @patterns.low_bits)
+      }
+    }
+
+    invariant every at in 0..grid_size {
+      if is_in_strip(at, strip_at, @size)
+          and not has_bit(smooth, at / row_size)
+          and not has_bit(rough, at / row_size) {
+        keys[at]
+            == keep((old @keys)[at], lane_sum(heads, pattern, @patterns.low_bits, at, handicap))
+          and keys[at] <= highest[at % strip_size]
+      } else {
+        keys[at] == (old @keys)[at]
+      }
+    }
+
+    row = take_row(edit smooth)
+    spec from = row * row_size + strip_at * strip_size
     edit kept = keys.chunk(row * strip_count + strip_at, strip_size)
+    spec before = kept
+    spec lower = highest
     for k in 0..strip_size {
+      invariant every j in 0..strip_size {
+        highest[j] >= lower[j]
+          and if j < k {
+            kept[j]
+                == keep(before[j], lane_sum(heads, pattern, @patterns.low_bits, from + j, handicap))
+              and kept[j] <= highest[j]
+          } else {
+            kept[j] == before[j]
+          }
+      }
+
       var sum: u32 = heads.base[row] + cost[k]
       sum = if start[k] > heads.start[row] { sum + extra[k] } else { sum }
       sum = if sheet[k] > heads.sheet[row] { sum + sheet_cost } else { sum }
-      kept[k] = keep(k, kept[k], sum)
+      prove (from + k) / row_size == row
+        and strip_of(from + k) == strip_at
+        and (from + k) % strip_size == k
+      prove sum == lane_sum(heads, pattern, @patterns.low_bits, from + k, handicap)
+      kept[k] = keep(kept[k], sum)
+      highest[k] = max(highest[k], kept[k])
     }
-  })
+  }
 
-  each_row(used & rough, row => {
+  proof no_bit_is_set()
+  while rough != 0 {
+    invariant every row in 0..row_count {
+      if has_bit(rough, row) {
+        row * row_size < @size and is_rough(heads.base[row], @patterns.low_bits)
+      }
+    }
+
+    invariant every at in 0..grid_size {
+      if is_in_strip(at, strip_at, @size) and not has_bit(rough, at / row_size) {
+        keys[at]
+            == keep((old @keys)[at], lane_sum(heads, pattern, @patterns.low_bits, at, handicap))
+          and keys[at] <= highest[at % strip_size]
+      } else {
+        keys[at] == (old @keys)[at]
+      }
+    }
+
+    row = take_row(edit rough)
+    spec from = row * row_size + strip_at * strip_size
     edit kept = keys.chunk(row * strip_count + strip_at, strip_size)
+    spec before = kept
+    spec lower = highest
     for k in 0..strip_size {
+      invariant every j in 0..strip_size {
+        highest[j] >= lower[j]
+          and if j < k {
+            kept[j]
+                == keep(before[j], lane_sum(heads, pattern, @patterns.low_bits, from + j, handicap))
+              and kept[j] <= highest[j]
+          } else {
+            kept[j] == before[j]
+          }
+      }
+
       is_extra = start[k] > heads.start[row]
       machine = if is_extra { strip.extra_machine[k] } else { strip.machine[k] }
       var sum: u32 = heads.base[row] + cost[k]
@@ -278,28 +400,38 @@ inline fn Grid.cost_strip(
       sum = if sheet[k] > heads.sheet[row] { sum + sheet_cost } else { sum }
       sum = if strip.tool[k] > heads.tool[row] { sum + pattern.tool_cost } else { sum }
       sum = if machine > heads.machine[row] { sum + cent } else { sum }
-      kept[k] = keep(k, kept[k], sum)
+      prove (from + k) / row_size == row
+        and strip_of(from + k) == strip_at
+        and (from + k) % strip_size == k
+      prove sum == lane_sum(heads, pattern, @patterns.low_bits, from + k, handicap)
+      kept[k] = keep(kept[k], sum)
+      highest[k] = max(highest[k], kept[k])
     }
-  })
-}
-
-inline fn each_row(rows: u32, visit: fn(masks.Lane32)) {
-  var left = rows
-  while left != 0 {
-    visit(left.trailing_zeros())
-    left &= left - 1
   }
+
+  var most: u32 = 0
+  for k in 0..strip_size {
+    invariant every j in 0..k { highest[j] <= most }
+
+    most = max(most, highest[k])
+  }
+
+  most
 }
 
 simd fn Grid.fill_keys(edit self) {
   cents_only = ~u32((1 << @patterns.low_bits) - 1)
   for strip in 0..strip_count {
-    @cost_strip(0, strip, 0, (_, _, cost) => cost & cents_only)
+    _ = @cost_strip(0, strip, 0, (_, cost) => cost & cents_only)
     for process in 1..@heads.size {
-      @cost_strip(process, strip, 0, (_, key, cost) => min(key, (cost & cents_only) | u32(process)))
+      position = u32(process)
+      _ = @cost_strip(process, strip, 0, (key, cost) => min(key, (cost & cents_only) | position))
     }
   }
 }
+
+// Marks a lane where the leader isn't the cheapest. No real key is this high.
+const beaten = u32.max_value()
 
 // Fills the keys if `leader` is the cheapest process in every lane, and returns whether it is. This
 // is quicker, since the lanes needn't keep track of which of the others costs least.
@@ -308,30 +440,29 @@ simd fn Grid.fill_keys_if_led(edit self, leader: Size) -> Bool {
 
   cent = u16(1 << @patterns.low_bits)
   low = u32(cent - 1)
+  position = u32(leader)
   first_rival = if leader == 0 { 1 } else { 0 }
-  var beaten = [u32(0); strip_size]
   for strip in 0..strip_count {
     // The leader wins a tie with a later process, so those are a cent behind.
-    @cost_strip(first_rival, strip, if leader == 0 { cent } else { 0 }, (_, _, cost) => cost)
+    _ = @cost_strip(first_rival, strip, if leader == 0 { cent } else { 0 }, (_, cost) => cost)
     for rival in first_rival + 1..@heads.size {
       if rival == leader { continue }
-      @cost_strip(
+      _ = @cost_strip(
         rival,
         strip,
         if rival > leader { cent } else { 0 },
-        (_, least, cost) => min(least, cost),
+        (least, cost) => min(least, cost),
       )
     }
 
-    @cost_strip(leader, strip, 0, (k, least, cost) => {
-      beaten[k] = if least <= (cost | low) { 1 } else { beaten[k] }
-      (cost & ~low) | u32(leader)
+    highest = @cost_strip(leader, strip, 0, (least, cost) => {
+      if least <= (cost | low) { beaten } else { (cost & ~low) | position }
     })
+
+    if highest == beaten { return false }
   }
 
-  var any_beaten: u32 = 0
-  for lane in beaten { any_beaten |= lane }
-  any_beaten == 0
+  true
 }
 
 // Says whether the costs in the row of `at` are exact up to there. If not, their keys were too

@@ -1,0 +1,39 @@
+// Which lanes `cost_strip` has set, as it goes through its rows.
+part of grid
+
+spec fn has_bit(rows: u32, row: Int) -> Bool {
+  opaque
+  0 <= row < row_count and ((rows >> row) & 1) == 1
+}
+
+spec fn strip_of(at: Int) -> Int { at / strip_size % strip_count }
+
+// Says that a place is in this strip, and in a row that has some of the grid's quantities.
+spec fn is_in_strip(at: Int, strip: Int, size: Int) -> Bool {
+  strip_of(at) == strip and at / row_size * row_size < size
+}
+
+proof fn lowest_bit_is_taken(rows: u32, row: Int) {
+  require rows != 0, 0 <= row < row_count
+  claim has_bit(rows, rows.trailing_zeros())
+  claim has_bit(rows & (rows - 1), row) == (has_bit(rows, row) and row != rows.trailing_zeros())
+}
+
+proof fn rows_are_sorted(size: GridSize, rough: u32, row: Int) {
+  require 0 <= row < row_count
+
+  spec used = u32((1 << size.ceil_div(row_size)) - 1)
+  claim has_bit(used & rough, row) == (row * row_size < size and has_bit(rough, row))
+  claim has_bit(used & ~rough, row) == (row * row_size < size and not has_bit(rough, row))
+
+  first_bits_are_set(size.ceil_div(row_size), row)
+}
+
+proof fn first_bits_are_set(count: Int, row: Int) {
+  require 0 <= row < row_count, 1 <= count <= row_count
+  claim has_bit(u32((1 << count) - 1), row) == (row < count)
+}
+
+proof fn no_bit_is_set() {
+  claim every row: Int { not has_bit(0, row) }
+}
