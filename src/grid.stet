@@ -3,7 +3,7 @@
 // A grid is some rows of quantities. The first order of each row is costed in F64s, and the
 // process's pattern gives the rest. A lane holds a key: the cents above the row's floor, and in its
 // low bits the process. So the least key is the cheapest cost, and a tie goes to the first process.
-part proofs/heads, proofs/lane_sums, proofs/strips
+part proofs/heads, proofs/lane_sums, proofs/strips, proofs/keys
 
 import masks
 import ./carry { nearest_step }
@@ -420,12 +420,39 @@ inline fn Grid.cost_strip(
 }
 
 simd fn Grid.fill_keys(edit self) {
+  proved require are_heads(@heads, @patterns, @first, @size)
+  claim @is_done_before(strip_count, none)
+
   cents_only = ~u32((1 << @patterns.low_bits) - 1)
   for strip in 0..strip_count {
+    invariant @is_done_before(strip, none)
+
     _ = @cost_strip(0, strip, 0, (_, cost) => cost & cents_only)
+    prove every at in 0..@size {
+      if strip_of(at) == strip { is_least(@keys[at], @patterns, @first, at, 1) }
+    } by {
+      sum_is_right(@heads, @patterns, @first, @size, at, 0, false)
+      least_starts(@sum(0, at, false), @patterns, @first, at)
+    }
+
     for process in 1..@heads.size {
+      invariant @is_done_before(strip, none) and @has_least(strip, process)
+
+      spec before = @keys
       position = u32(process)
       _ = @cost_strip(process, strip, 0, (key, cost) => min(key, (cost & cents_only) | position))
+      prove every at in 0..@size {
+        if strip_of(at) == strip { is_least(@keys[at], @patterns, @first, at, process + 1) }
+      } by {
+        sum_is_right(@heads, @patterns, @first, @size, at, process, false)
+        least_falls(before[at], @sum(process, at, false), @patterns, @first, at, process)
+      }
+    }
+
+    prove every at in 0..@size {
+      if strip_of(at) == strip { is_key(@keys[at], @patterns, @first, at, none) }
+    } by {
+      least_is_key(@keys[at], @patterns, @first, at)
     }
   }
 }
@@ -437,29 +464,80 @@ const beaten = u32.max_value()
 // is quicker, since the lanes needn't keep track of which of the others costs least.
 simd fn Grid.fill_keys_if_led(edit self, leader: Size) -> Bool {
   require leader < @heads.size, @heads.size >= 2
+  proved require are_heads(@heads, @patterns, @first, @size)
+  claim if result { @is_done_before(strip_count, leader) }
 
   cent = u16(1 << @patterns.low_bits)
   low = u32(cent - 1)
   position = u32(leader)
   first_rival = if leader == 0 { 1 } else { 0 }
   for strip in 0..strip_count {
+    invariant @is_done_before(strip, leader)
+
     // The leader wins a tie with a later process, so those are a cent behind.
     _ = @cost_strip(first_rival, strip, if leader == 0 { cent } else { 0 }, (_, cost) => cost)
+    prove every at in 0..@size {
+      if strip_of(at) == strip {
+        shows_rivals(@keys[at], @patterns, @first, at, leader, first_rival + 1)
+      }
+    } by {
+      sum_is_right(@heads, @patterns, @first, @size, at, first_rival, leader == 0)
+      first_rival_shows(@sum(first_rival, at, leader == 0), @patterns, @first, at, leader)
+    }
+
     for rival in first_rival + 1..@heads.size {
-      if rival == leader { continue }
+      invariant @is_done_before(strip, leader) and @shows_rivals(strip, leader, rival)
+
+      if rival == leader {
+        prove every at in 0..@size {
+          if strip_of(at) == strip {
+            shows_rivals(@keys[at], @patterns, @first, at, leader, rival + 1)
+          }
+        } by {
+          leader_is_no_rival(@keys[at], @patterns, @first, at, leader)
+        }
+
+        continue
+      }
+
+      spec before = @keys
       _ = @cost_strip(
         rival,
         strip,
         if rival > leader { cent } else { 0 },
         (least, cost) => min(least, cost),
       )
+      prove every at in 0..@size {
+        if strip_of(at) == strip {
+          shows_rivals(@keys[at], @patterns, @first, at, leader, rival + 1)
+        }
+      } by {
+        sum_is_right(@heads, @patterns, @first, @size, at, rival, rival > leader)
+        next_rival_shows(
+          before[at],
+          @sum(rival, at, rival > leader),
+          @patterns,
+          @first,
+          at,
+          leader,
+          rival,
+        )
+      }
     }
 
+    spec rivals = @keys
     highest = @cost_strip(leader, strip, 0, (least, cost) => {
       if least <= (cost | low) { beaten } else { (cost & ~low) | position }
     })
 
     if highest == beaten { return false }
+
+    prove every at in 0..@size {
+      if strip_of(at) == strip { is_key(@keys[at], @patterns, @first, at, leader) }
+    } by {
+      sum_is_right(@heads, @patterns, @first, @size, at, leader, false)
+      unbeaten_is_key(rivals[at], @sum(leader, at, false), @patterns, @first, at, leader)
+    }
   }
 
   true

@@ -209,7 +209,7 @@ proof fn exact_sum_holds(
   }
 }
 
-pub proof fn lane_is_right(
+proof fn lane_is_right(
   patterns: Patterns,
   process: Size,
   heads: Heads,
