@@ -98,3 +98,13 @@ pub proof fn difference_is_exact(x: F64, y: F64, a: Factor, b: Factor) {
     prove F64(a) - F64(b) == F64(a - b)
   }
 }
+
+pub proof fn addition_is_exact(x: F64, a: Whole, b: Whole) {
+  require x == F64(a)
+  claim x + F64(b) == F64(a + b)
+
+  if a > 0 {
+    prove identical(x, F64(a))
+    sum_is_exact(a, b)
+  }
+}

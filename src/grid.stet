@@ -49,6 +49,33 @@ pub type Grid {
 
 pub spec fn Grid.job(self) -> Job { @patterns.job }
 
+// Says that the grid has been filled.
+pub spec fn Grid.is_right(self) -> Bool {
+  opaque
+  are_floors(@floors, @job(), @first, @size, @heads.size) and @is_done_before(strip_count, @leader)
+}
+
+pub spec fn Grid.process_at(self, at: Int) -> Size {
+  if 0 <= at < grid_size { Int(@keys[at]) % most_processes } else { 0 }
+}
+
+// Says that the grid has the plain version's process and cost for each of these places.
+pub spec fn Grid.knows(self, start: Int, end: Int) -> Bool {
+  every at in start..end { @knows_place(at) }
+}
+
+pub spec fn Grid.knows_place(self, at: Int) -> Bool {
+  opaque
+  if at < 0 or at >= @size { return false }
+
+  best = cost.cheapest(@job().processes, @first + at)
+  floor = best.cost - (Int(@keys[at]) >> @patterns.low_bits)
+  @process_at(at) == best.process
+    and 0 <= floor <= best.cost <= largest_cost
+    and @floors[at / row_size] == F64(floor)
+    and @floors[at / row_size].to_int() == floor
+}
+
 pub fn Grid.new(patterns: Patterns) -> Grid {
   claim result.job() == patterns.job
 
@@ -65,7 +92,8 @@ fn all_row_offsets() -> [F64; row_count] {
 
 // Costs the quantities from `first` on. The last row may run past `size`, and is ignored there.
 pub fn Grid.fill(edit self, first: Quantity, size: GridSize) {
-  proved require first + size - 1 <= @patterns.job.max_quantity
+  proved require first + size - 1 <= @job().max_quantity
+  claim @first == first and @size == size and @is_right()
 
   @first = first
   @size = size
@@ -76,7 +104,13 @@ pub fn Grid.fill(edit self, first: Quantity, size: GridSize) {
 
   @fill_keys()
   @leader = none
-  if @run_end(0, size) == size { @leader = @process(0) }
+  if @run_end(0, size) == size {
+    prove every at in 0..size { is_key(@keys[at], @patterns, first, at, @process_at(0)) } by {
+      key_is_led(@keys[at], @patterns, first, at, @process_at(0))
+    }
+
+    @leader = @process(0)
+  }
 }
 
 // The loop is only vectorized if it fills local arrays.
@@ -547,18 +581,26 @@ simd fn Grid.fill_keys_if_led(edit self, leader: Size) -> Bool {
 // large for the lanes, and mean nothing. More never costs less, so only the last has to be tested.
 pub fn Grid.is_exact(self, at: Size) -> Bool {
   require at < @size
+  claim if @is_right() and result { @knows(at / row_size * row_size, at + 1) } by {
+    prove every place in at / row_size * row_size..at + 1 { @knows_place(place) } by {
+      earlier_key_fits(@keys[place], @keys[at], @patterns, @first, place, at, @leader)
+      fitting_key_is_known(self, place)
+    }
+  }
 
   Int(@keys[at]) >> @patterns.low_bits < ceiling(@patterns.low_bits)
 }
 
 pub fn Grid.process(self, at: Size) -> Size {
   require at < @size
+  claim result == @process_at(at)
 
   Int(@keys[at]) % most_processes
 }
 
 pub fn Grid.cost(self, at: Size) -> Int {
   require at < @size
+  claim if @knows_place(at) { result == cost.cheapest(@job().processes, @first + at).cost }
 
   floor = @floors[at / row_size].to_int() else panic("a cost is whole")
   floor + (Int(@keys[at]) >> @patterns.low_bits)
@@ -567,6 +609,14 @@ pub fn Grid.cost(self, at: Size) -> Int {
 // Puts the row that begins at `start` in a block. It has to be exact.
 pub simd fn Grid.copy_row(self, start: Size, edit block: Block) {
   require start < @size, start % row_size == 0
+  claim block.first == @first + start and block.size == min(row_size, @size - start)
+  claim if @knows(start, start + block.size) { block.is_right(@job()) } by {
+    prove every k in 0..block.size {
+      lanes.is_cheapest(@job(), block.first + k, block.costs[k], block.processes[k])
+    } by {
+      known_is_cheapest(self, start + k)
+    }
+  }
 
   block.first = @first + start
   block.size = min(row_size, @size - start)
@@ -602,25 +652,47 @@ pub fn each_block<E>(job: Job, visit: fn(Block) fails E) {
 simd fn Grid.find_other(self, start: Size, end: Size, known: u32) -> Size {
   require start <= end <= @size
   claim start <= result <= end
+  claim every at in start..result { has_bit(known, @process_at(at)) }
 
   keys = @keys[..end]
   var at = start
   while at + 64 <= end {
+    invariant every done in start..at { has_bit(known, @process_at(done)) }
+
     others = masks.bitmask_x64(k => is_other(keys[at + k], known))
     if others != 0 { return at + masks.first_set_bit(others) }
     at += 64
   }
 
-  while at < end and not is_other(keys[at], known) { at += 1 }
+  while at < end and not is_other(keys[at], known) {
+    invariant every done in start..at { has_bit(known, @process_at(done)) }
+
+    at += 1
+  }
+
   at
 }
 
-inline fn is_other(key: u32, known: u32) -> Bool { ((known >> Int(key & 31)) & 1) == 0 }
+inline fn is_other(key: u32, known: u32) -> Bool {
+  claim result == not has_bit(known, key % most_processes)
+
+  ((known >> Int(key & 31)) & 1) == 0
+}
 
 // Returns where the run of one process that begins at `start` ends, or `end` if it gets that far.
 pub fn Grid.run_end(self, start: Size, end: Size) -> Size {
   require start < end <= @size
   claim start < result <= end
+  claim if @is_right() {
+    every at in start..result { @process_at(at) == @process_at(start) }
+  }
+
+  prove every other: Int {
+    has_bit(u32(1) << @process_at(start), other) == (other == @process_at(start))
+  } by {
+    no_bit_is_set()
+    bit_is_added(0, @process_at(start), other)
+  }
 
   if @leader is not none { end } else { @find_other(start + 1, end, u32(1) << @process(start)) }
 }
@@ -628,6 +700,8 @@ pub fn Grid.run_end(self, start: Size, end: Size) -> Size {
 // Returns where the run that ends at `end` begins, or `start` if it goes back that far.
 pub fn Grid.run_start(self, start: Size, end: Size) -> Size {
   require start < end <= @size
+  claim start <= result < end
+  claim every at in result..end { @process_at(at) == @process_at(end - 1) }
 
   last = @keys[end - 1]
   other = @keys[start..end].find_last_where(key => (key ^ last) % most_processes != 0)
@@ -638,9 +712,27 @@ pub fn Grid.run_start(self, start: Size, end: Size) -> Size {
 // are.
 pub fn Grid.processes(self, start: Size, end: Size) -> List<Size> {
   require start <= end <= @size
+  claim every process: Size {
+    result.has(process) == any at in start..end { @process_at(at) == process }
+  }
 
   var found = List<Size>(), known: u32 = 0, at = start
+  proof no_bit_is_set()
   while at < end {
+    invariant start <= at <= end
+    invariant every process: Size { found.has(process) == has_bit(known, process) }
+    invariant every done in start..at { has_bit(known, @process_at(done)) }
+    invariant every process in found {
+      any done in start..at { @process_at(done) == process }
+    }
+
+    prove every other: Int {
+      has_bit(known | (u32(1) << @process_at(at)), other)
+        == (has_bit(known, other) or other == @process_at(at))
+    } by {
+      bit_is_added(known, @process_at(at), other)
+    }
+
     found.push(@process(at))
     known |= u32(1) << @process(at)
     at = @find_other(at + 1, end, known)

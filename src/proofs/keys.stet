@@ -255,3 +255,82 @@ spec fn Grid.sum(self, process: Size, at: Int, is_behind: Bool) -> u32 {
     if is_behind { u16(1 << @patterns.low_bits) } else { 0 },
   )
 }
+
+proof fn key_is_led(key: u32, patterns: Patterns, first: Quantity, at: Int, leader: Size) {
+  require is_key(key, patterns, first, at, none), key % most_processes == leader
+  claim is_key(key, patterns, first, at, leader)
+}
+
+// More never costs less, so a key that fits its lane vouches for those before it in the row.
+proof fn earlier_key_fits(
+  early: u32,
+  late: u32,
+  patterns: Patterns,
+  first: Quantity,
+  place: Int,
+  at: Int,
+  leader: Size?,
+) {
+  require at / row_size * row_size <= place <= at
+  require is_key(early, patterns, first, place, leader), is_key(late, patterns, first, at, leader)
+  require Int(late) >> patterns.low_bits < ceiling(patterns.low_bits)
+  claim Int(early) >> patterns.low_bits < ceiling(patterns.low_bits)
+
+  prove is_place(patterns, first, place) and is_place(patterns, first, at)
+  prove place / row_size == at / row_size
+
+  best = best_at(patterns, first, at)
+  best_is_least(patterns, first, place, best)
+  cost.more_never_costs_less(patterns.job.processes[best], first + place, first + at)
+  prove above_floor(patterns.job, best, first, place) < ceiling(patterns.low_bits)
+}
+
+proof fn fitting_key_is_known(grid: Grid, at: Int) {
+  require grid.is_right(),
+    0 <= at < grid.size,
+    Int(grid.keys[at]) >> grid.patterns.low_bits < ceiling(grid.patterns.low_bits)
+  claim grid.knows_place(at)
+
+  head = grid.first + at / row_size * row_size
+  prove is_floor(grid.job(), head, grid.heads.size, grid.floors[at / row_size])
+  prove is_key(grid.keys[at], grid.patterns, grid.first, at, grid.leader)
+  cost.is_within_limit(grid.job(), grid.first + at)
+  least = cost.cheapest(grid.job().processes, head).cost
+  prove grid.floors[at / row_size] == F64(least)
+  prove grid.floors[at / row_size].to_int() == least
+}
+
+proof fn known_is_cheapest(grid: Grid, at: Int) {
+  require grid.knows_place(at)
+  claim 0 <= at < grid.size
+    and lanes.is_cheapest(
+      grid.job(),
+      grid.first + at,
+      grid.floors[at / row_size] + F64(Int(grid.keys[at]) >> grid.patterns.low_bits),
+      grid.process_at(at),
+    )
+
+  floor = grid.floors[at / row_size].to_int() else 0
+  floats.addition_is_exact(
+    grid.floors[at / row_size],
+    floor,
+    Int(grid.keys[at]) >> grid.patterns.low_bits,
+  )
+}
+
+pub proof fn knows_processes(grid: Grid, start: Int, end: Int) {
+  require grid.knows(start, end)
+  claim every quantity: Quantity {
+    if grid.first + start <= quantity < grid.first + end {
+      cost.cheapest(grid.job().processes, quantity).process
+        == grid.process_at(quantity - grid.first)
+    }
+  } by {
+    prove grid.knows_place(quantity - grid.first)
+  }
+}
+
+proof fn bit_is_added(known: u32, process: Int, other: Int) {
+  require 0 <= process < most_processes
+  claim has_bit(known | (u32(1) << process), other) == (has_bit(known, other) or other == process)
+}
