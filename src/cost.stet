@@ -89,3 +89,10 @@ pub proof fn is_within_limit(job: Job, quantity: Quantity) {
   best = cheapest(job.processes, job.max_quantity)
   more_never_costs_less(job.processes[best.process], quantity, job.max_quantity)
 }
+
+pub proof fn cheapest_never_falls(processes: [Process], smaller: Quantity, larger: Quantity) {
+  require processes.size >= 1, smaller <= larger
+  claim cheapest(processes, smaller).cost <= cheapest(processes, larger).cost
+
+  more_never_costs_less(processes[cheapest(processes, larger).process], smaller, larger)
+}

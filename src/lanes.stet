@@ -2,9 +2,9 @@
 part proofs/lanes
 
 import ./cost { Cheapest }
-import ./floats { followed, is_near }
-import ./job { Job, MarginPercent, Quantity, largest_cost, largest_quantity, whole }
-import ./margin { Price }
+import ./floats { followed, is_near, settle }
+import ./job { Job, Quantity, largest_cost, largest_quantity, whole }
+import ./margin { Price, is_lowest, lowest_price }
 import ./pattern { row_size }
 import ./recipe { Recipe }
 
@@ -122,40 +122,105 @@ pub fn Block.get(self, at: Size) -> Cheapest {
 
 // Returns the process that's cheapest for the whole block, if there is one, as there usually is.
 pub simd fn Block.only_process(self) -> Size? {
+  claim if result is some(process) {
+    every at in 0..@size { @processes[at] == process }
+  }
+
   process = @processes[0]
   var differences = 0
-  for other in @processes[..@size] { differences |= other ^ process }
+  for at, other in @processes[..@size] {
+    invariant if differences == 0 {
+      every done in 0..at { @processes[done] == process }
+    }
+
+    differences |= other ^ process
+  }
+
   if differences == 0 { process } else { none }
 }
 
-// Returns the lowest unit price that earns the margin on every quantity in the block.
-//
-// This really divides, since the divisor changes from lane to lane. Both operands are whole and
-// below 2^53, so a quotient that isn't whole is never rounded to one that is.
-pub simd fn Block.lowest_price(self, margin: MarginPercent) -> Price {
-  cost_share = F64(whole - margin.units)
-  var highest = [1.0; lane_count]
-  for at in 0..@size by lane_count {
-    row_start = F64(@first + at)
-    left = F64(@size - at)
-    costs = @costs[at..at + lane_count]
-    for k in 0..lane_count {
-      price = costs[k] * F64(whole) / ((row_start + offsets[k]) * cost_share)
-      counted = if offsets[k] < left { price } else { 0.0 }
-      highest[k] = if counted > highest[k] { counted } else { highest[k] }
+// `price` is the lowest that earns the margin from `from` up to the block. Returns the lowest that
+// also does in the block. The lanes only say whether it has to rise, and integers say how far.
+pub fn Block.raise(self, job: Job, from: ProofOnly<Int>, price: Price) -> Price {
+  proved require @is_right(job), from <= @first, is_lowest(job, from, @first - 1, price)
+  claim is_lowest(job, from, @first + @size - 1, result)
+
+  cost_share = whole - job.min_margin_percent.units
+  if @is_paid_for(proof_only(job), price * cost_share) {
+    proof margin.lowest_stays(job, from, @first, @first + @size - 1, price)
+    return price
+  }
+
+  var raised = price
+  for at in 0..@size {
+    invariant is_lowest(job, from, @first + at - 1, raised)
+
+    (quantity, cents) = (@first + at, @get(at).cost)
+    prove is_cheapest(job, quantity, @costs[at], @processes[at])
+    prove cents == cost.cheapest(job.processes, quantity).cost
+    if cents * whole > i128(raised * cost_share) * quantity {
+      needed = lowest_price(cents, quantity, job.min_margin_percent)
+      proof margin.lowest_of_one(job, quantity, cents)
+      proof margin.lowest_of_both(job, from, quantity, quantity, raised, needed)
+      raised = needed
+    } else {
+      proof margin.lowest_stays(job, from, quantity, quantity, raised)
     }
   }
 
-  var price = 1.0
-  for lane in highest {
-    price = if lane > price { lane } else { price }
+  raised
+}
+
+// Says whether every order costs at most `allowance` for each part, in 1/whole of a cent. Its whole
+// cents are taken off first, which leaves numbers that are small enough to compare in floats.
+simd fn Block.is_paid_for(self, job: ProofOnly<Job>, allowance: Int) -> Bool {
+  require allowance >= 0
+  proved require @is_right(job)
+  claim if result {
+    every quantity in @first..@first + @size { is_within(job, quantity, allowance) }
   }
 
-  price.ceil().to_int() else panic("a price is below 2^53")
+  (cents, fraction) = (F64(allowance / whole), F64(allowance % whole))
+  var short = [0; lane_count]
+  for at in 0..@size by lane_count {
+    invariant every done in 0..at {
+      short[done % lane_count] != 0 or is_within(job, @first + done, allowance)
+    }
+
+    left = F64(@size - at)
+    costs = @costs[at..at + lane_count]
+    for k in 0..lane_count {
+      invariant every done in 0..min(at + k, @size) {
+        short[done % lane_count] != 0 or is_within(job, @first + done, allowance)
+      }
+
+      quantity = F64(@first + at) + offsets[k]
+      proof offset_is_exact(@first + at, k)
+      proof if at + k < @size {
+        shortfall_shows(job, @first + at + k, quantity, costs[k], @processes[at + k], allowance)
+      }
+
+      excess = settle(quantity.mul_add(-cents, costs[k]))
+      is_short = excess * F64(whole) > quantity.mul_add(fraction, 0.5)
+      short[k] = if is_short & (offsets[k] < left) { 1 } else { short[k] }
+    }
+  }
+
+  var any_short = 0
+  for at, lane in short {
+    invariant if any_short == 0 {
+      every k in 0..at { short[k] == 0 }
+    }
+
+    any_short |= lane
+  }
+
+  any_short == 0
 }
 
 // Returns the margin on each quantity in the block at one price, in hundredths of a percent and
-// rounded down. The division is exact as above, or else its divisor is above 2^53, and the larger.
+// rounded down. This really divides. Both operands are whole and below 2^53, so a quotient that
+// isn't whole is never rounded to one that is, or else the divisor is above 2^53, and the larger.
 pub simd fn Block.margins(self, price: Price) -> [F64; block_size] {
   var margins = [0.0; block_size]
   for at in 0..@size by lane_count {

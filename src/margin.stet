@@ -50,6 +50,38 @@ pub proof fn lowest_of_both(job: Job, first: Int, next: Int, last: Int, early: P
   }
 }
 
+pub proof fn lowest_stays(job: Job, first: Int, next: Int, last: Int, lowest: Price) {
+  require first <= next <= last + 1
+  require is_lowest(job, first, next - 1, lowest), earns_throughout(job, next, last, lowest)
+  claim is_lowest(job, first, last, lowest)
+
+  prove every price: Price {
+    if price >= lowest { earns_throughout(job, next, last, price) }
+  }
+
+  prove every price: Price {
+    earns_throughout(job, first, last, price)
+      == (earns_throughout(job, first, next - 1, price)
+        and earns_throughout(job, next, last, price))
+  }
+}
+
+// No order needs more than the highest cost would at the lowest quantity.
+pub proof fn covers_the_worst(job: Job, first: Quantity, last: Quantity, price: Price) {
+  spec highest = cost.cheapest(job.processes, last).cost
+
+  require first <= last, 0 <= highest <= largest_cost
+  require price >= lowest_price(highest, first, job.min_margin_percent)
+
+  claim earns_throughout(job, first, last, price)
+
+  prove every quantity: Quantity {
+    if first <= quantity <= last { earns_margin(job, quantity, price) }
+  } by {
+    cost.cheapest_never_falls(job.processes, quantity, last)
+  }
+}
+
 // Returns the lowest unit price at which an order that costs `cents` earns the margin.
 pub fn lowest_price(cents: Int, quantity: Quantity, margin: MarginPercent) -> Price {
   require 0 <= cents <= largest_cost

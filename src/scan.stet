@@ -1,12 +1,12 @@
 // Goes through stretches of quantities, and keeps only what the price list needs to know.
 import parallel
 import ./cost
-import ./grid { Grid, grid_size }
+import ./grid { Grid, grid_size, knows_processes }
 import ./job { Job, Quantity }
 import ./lanes
 import ./margin { Price, is_lowest, lowest_price }
 import ./pattern { Patterns, row_size }
-import ./zones { Run, Zone, Zones, is_long }
+import ./zones { Run, Zone, Zones, is_long, is_used }
 
 // A core takes this many quantities at a time. A shorter range doesn't start any threads.
 const piece_size = 1 << 18
@@ -25,6 +25,19 @@ pub spec fn Findings.are_right(self, job: Job, first: Int, last: Int) -> Bool {
 }
 
 fn Findings.append(edit self, later: Findings) {
+  spec first = (old @zones).first()
+  spec next = later.zones.first()
+  spec last = later.zones.last()
+  claim every job: Job {
+    if (old self).are_right(job, first, next - 1)
+        and later.are_right(job, next, last)
+        and next <= last {
+      @are_right(job, first, last)
+    }
+  } by {
+    margin.lowest_of_both(job, first, next, last, old @price, later.price)
+  }
+
   @price = max(@price, later.price)
   @zones.append(later.zones)
 }
@@ -121,38 +134,70 @@ fn cut_into_pieces(stretches: [Stretch], per_piece: Quantity) -> List<List<Part>
 fn scan_narrow(job: Job, edit grid: Grid, first: Quantity, last: Quantity) -> Findings {
   require first <= last <= job.max_quantity
   proved require grid.job() == job
-  claim grid.job() == job
+  claim grid.job() == job and result.are_right(job, first, last)
 
-  margin = job.min_margin_percent
   var found = Findings { price: 1, zones: Zones(first) }, block = lanes.Block {}
+  proof margin.lowest_of_none(job, first)
   for grid_first in first..=last by grid_size {
+    invariant grid.job() == job and found.are_right(job, first, grid_first - 1)
+
     grid.fill(grid_first, min(grid_size, last - grid_first + 1))
-
-    var zoned: Size = 0
-    for start in 0..grid.size by row_size {
-      end = min(start + row_size, grid.size)
-      if not grid.is_exact(end - 1) {
-        add_runs(edit found.zones, grid, zoned, start)
-        found.append(scan_wide(job, grid.first + start, grid.first + end - 1))
-        zoned = end
-      } else if lowest_price(grid.cost(end - 1), grid.first + start, margin) > found.price {
-        // Nothing in a row needs more than its highest cost would at its lowest quantity.
-        grid.copy_row(start, edit block)
-        found.price = max(found.price, block.lowest_price(margin))
-      }
-    }
-
-    add_runs(edit found.zones, grid, zoned, grid.size)
+    found.add_grid(job, proof_only(first), grid, edit block)
   }
 
   found
 }
 
+fn Findings.add_grid(
+  edit self,
+  job: Job,
+  first: ProofOnly<Int>,
+  grid: Grid,
+  edit block: lanes.Block,
+) {
+  proved require grid.job() == job, grid.is_right(), @are_right(job, first, grid.first - 1)
+  claim @are_right(job, first, grid.first + grid.size - 1)
+
+  var zoned: Size = 0
+  for start in 0..grid.size by row_size {
+    invariant is_lowest(job, first, grid.first + start - 1, @price)
+    invariant zoned <= start
+      and grid.knows(zoned, start)
+      and @zones.describe(job, first, grid.first + zoned - 1)
+
+    end = min(start + row_size, grid.size)
+    (row_first, row_last) = (grid.first + start, grid.first + end - 1)
+    prove (end - 1) / row_size * row_size == start
+    if not grid.is_exact(end - 1) {
+      add_runs(edit @zones, grid, zoned, start)
+      @append(scan_wide(job, row_first, row_last))
+      zoned = end
+    } else if lowest_price(grid.cost(end - 1), row_first, job.min_margin_percent) > @price {
+      grid.copy_row(start, edit block)
+      @price = block.raise(job, first, @price)
+    } else {
+      // Nothing in a row needs more than its highest cost would at its lowest quantity.
+      proof margin.covers_the_worst(job, row_first, row_last, @price)
+      proof margin.lowest_stays(job, first, row_first, row_last, @price)
+    }
+
+    prove grid.knows(zoned, end)
+  }
+
+  add_runs(edit @zones, grid, zoned, grid.size)
+}
+
 fn add_runs(edit zones: Zones, grid: Grid, start: Size, end: Size) {
   require start <= end <= grid.size
+  proved require grid.is_right(), grid.knows(start, end)
+  proved require zones.describe(grid.job(), zones.first(), grid.first + start - 1)
+  claim zones.describe(grid.job(), (old zones).first(), grid.first + end - 1)
 
   var at = start
   while at < end {
+    invariant start <= at <= end
+      and zones.describe(grid.job(), (old zones).first(), grid.first + at - 1)
+
     next = grid.run_end(at, end)
     zones.add(run_of(grid, at, next))
     at = next
@@ -162,33 +207,70 @@ fn add_runs(edit zones: Zones, grid: Grid, start: Size, end: Size) {
     if at < end and not is_long(grid.first + at, grid.first + end - 1) {
       last_run = grid.run_start(at, end)
       if at < last_run {
-        mixed = Zone {
-          first: grid.first + at,
-          last: grid.first + last_run - 1,
-          processes: grid.processes(at, last_run),
-        }
-
-        return zones.add_short_runs(mixed, run_of(grid, last_run, end))
+        return zones.add_short_runs(zone_of(grid, at, last_run), run_of(grid, last_run, end))
       }
     }
   }
 }
 
 fn run_of(grid: Grid, start: Size, end: Size) -> Run {
+  proved require start < end <= grid.size, grid.knows(start, end)
+  proved require every at in start..end { grid.process_at(at) == grid.process_at(start) }
+  claim result.first == grid.first + start and result.last == grid.first + end - 1
+  claim result.is_right(grid.job()) by { knows_processes(grid, start, end) }
+
   Run { first: grid.first + start, last: grid.first + end - 1, process: grid.process(start) }
+}
+
+fn zone_of(grid: Grid, start: Size, end: Size) -> Zone {
+  proved require start < end <= grid.size, grid.knows(start, end)
+  claim result.first == grid.first + start and result.last == grid.first + end - 1
+  claim result.is_right(grid.job())
+
+  proof knows_processes(grid, start, end)
+  prove every at in start..end {
+    is_used(grid.job(), grid.process_at(at), grid.first + start, grid.first + end - 1)
+  } by {
+    prove cost.cheapest(grid.job().processes, grid.first + at).process == grid.process_at(at)
+  }
+
+  Zone {
+    first: grid.first + start,
+    last: grid.first + end - 1,
+    processes: grid.processes(start, end),
+  }
 }
 
 // Scans in 64-bit lanes, which are slower, but hold any cost.
 fn scan_wide(job: Job, first: Quantity, last: Quantity) -> Findings {
   require first <= last <= job.max_quantity
+  claim result.are_right(job, first, last)
 
   var price: Price = 1, zones = Zones(first)
+  from: ProofOnly<Int> = proof_only(first)
+  proof margin.lowest_of_none(job, first)
   lanes.each_block(job, first, last, block => {
-    price = max(price, block.lowest_price(job.min_margin_percent))
+    invariant is_lowest(job, first, zones.last(), price)
+      and zones.describe(job, first, zones.last())
+
+    price = block.raise(job, from, price)
+    prove every quantity in block.first..block.first + block.size {
+      cost.cheapest(job.processes, quantity).process == block.processes[quantity - block.first]
+    } by {
+      prove lanes.is_cheapest(
+        job,
+        quantity,
+        block.costs[quantity - block.first],
+        block.processes[quantity - block.first],
+      )
+    }
+
     if block.only_process() is some(process) {
       zones.add(Run { first: block.first, last: block.first + block.size - 1, process })
     } else {
       for at in 0..block.size {
+        invariant zones.describe(job, first, block.first + at - 1)
+
         zones.add(Run {
           first: block.first + at,
           last: block.first + at,

@@ -102,3 +102,74 @@ proof fn offset_is_exact(first: Int, k: Int) {
 
   floats.sum_is_exact(first, k)
 }
+
+spec fn is_within(job: Job, quantity: Int, allowance: Int) -> Bool {
+  1 <= quantity <= job.max_quantity
+    and cost.cheapest(job.processes, quantity).cost * whole <= allowance * quantity
+}
+
+type Fraction = Int where 0 <= it < whole
+
+proof fn excess_settles(
+  x: F64,
+  y: F64,
+  quantity: Quantity,
+  total: Cents,
+  cents: Cents,
+  excess: Cents,
+) {
+  require x == F64(quantity), y == F64(total), excess == total - quantity * cents
+
+  spec difference = x.mul_add(-F64(cents), y)
+  claim settle(difference) == F64(excess)
+
+  prove F64(excess - 1) < difference - 0.25 < F64(excess)
+  prove -1.0 <= difference - 0.25 <= 1e15
+  floats.ceil_is(difference - 0.25, excess)
+}
+
+proof fn scaling_is_near(x: F64, excess: Cents) {
+  require x == F64(excess)
+
+  spec scaled = x * F64(whole)
+  claim if excess <= 200_000_000 {
+    0.0 <= scaled <= 3e12 and scaled - F64(excess * whole) >= -0.1
+  } else {
+    scaled >= 1.5e12
+  }
+}
+
+proof fn share_is_near(x: F64, quantity: Quantity, fraction: Fraction, share: Int) {
+  require x == F64(quantity), share == quantity * fraction, 0 <= share <= 1_000_000_000_000
+
+  spec allowed = x.mul_add(F64(fraction), 0.5)
+  claim 0.0 <= allowed <= 1.1e12 and allowed - F64(share) <= 0.6
+}
+
+proof fn is_clearly_more(x: F64, y: F64, more: Int, less: Int) {
+  require 0 <= less < more <= followed, 0.0 <= x <= 3e12, 0.0 <= y <= 1.1e12
+  require x - F64(more) >= -0.1, y - F64(less) <= 0.6
+  claim x > y
+}
+
+proof fn shortfall_shows(job: Job, quantity: Int, x: F64, y: F64, process: Int, allowance: Int) {
+  require is_cheapest(job, quantity, y, process),
+    x == F64(quantity),
+    0 <= allowance <= Int.max_value()
+
+  spec settled = settle(x.mul_add(-F64(allowance / whole), y))
+  spec scaled = settled * F64(whole)
+  spec allowed = x.mul_add(F64(allowance % whole), 0.5)
+  claim is_within(job, quantity, allowance) or scaled > allowed
+
+  if is_within(job, quantity, allowance) { return }
+
+  total = cost.cheapest(job.processes, quantity).cost
+  excess = total - quantity * (allowance / whole)
+  share = quantity * (allowance % whole)
+  prove excess * whole > share
+  excess_settles(x, y, quantity, total, allowance / whole, excess)
+  scaling_is_near(settled, excess)
+  share_is_near(x, quantity, allowance % whole, share)
+  if excess <= 200_000_000 { is_clearly_more(scaled, allowed, excess * whole, share) }
+}
