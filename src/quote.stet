@@ -60,10 +60,8 @@ spec fn has_lowest_prices(job: Job, list: PriceList) -> Bool {
 fn full_quote(job: Job, engine: Engine) -> Quote {
   claim result.prices.breaks[0].quantity == job.min_quantity
   claim every step in result.prices.breaks { step.quantity <= job.max_quantity }
-  claim if engine is :plain { has_lowest_prices(job, result.prices) }
-  claim if engine is :plain {
-    are_right(result.zones, job, job.min_quantity, job.max_quantity)
-  }
+  claim has_lowest_prices(job, result.prices)
+  claim are_right(result.zones, job, job.min_quantity, job.max_quantity)
 
   stretches = round_stretches(job)
   found = scan(job, stretches, engine)
@@ -71,32 +69,28 @@ fn full_quote(job: Job, engine: Engine) -> Quote {
   var list = PriceList(Break { quantity: stretches[top].first, price: found[top].price })
   for at in reverse 0..top {
     invariant list.breaks[0].quantity == stretches[at].first
-    invariant if engine is :plain { has_lowest_prices(job, list) }
+    invariant has_lowest_prices(job, list)
 
     spec next = list.breaks[0]
-    proof if engine is :plain {
-      margin.lowest_of_both(
-        job,
-        stretches[at].first,
-        next.quantity,
-        job.max_quantity,
-        found[at].price,
-        next.price,
-      )
-    }
+    proof margin.lowest_of_both(
+      job,
+      stretches[at].first,
+      next.quantity,
+      job.max_quantity,
+      found[at].price,
+      next.price,
+    )
 
     list.add_first(stretches[at].first, found[at].price)
   }
 
   var zones = Zones(job.min_quantity)
   for at, findings in found {
-    invariant if engine is :plain {
-      zones.describe(
-        job,
-        job.min_quantity,
-        if at == 0 { job.min_quantity - 1 } else { stretches[at - 1].last },
-      )
-    }
+    invariant zones.describe(
+      job,
+      job.min_quantity,
+      if at == 0 { job.min_quantity - 1 } else { stretches[at - 1].last },
+    )
 
     zones.append(findings.zones)
   }
@@ -106,27 +100,22 @@ fn full_quote(job: Job, engine: Engine) -> Quote {
 
 pub fn Quote.new(job: Job, engine: Engine) -> Quote {
   claim result.prices.breaks[0].quantity == job.min_quantity
+  claim every step in result.prices.breaks { step.quantity <= job.max_quantity }
   claim result.prices.breaks.size <= job.max_breaks
 
-  // The vector engine gets this from vector_scan's claim, which is only tested so far.
-  claim if engine is :plain {
-    every quantity in job.min_quantity..=job.max_quantity {
-      earns_margin(job, quantity, result.prices.unit_price(quantity))
-    }
+  // Every quantity in the range earns the margin.
+  claim every quantity in job.min_quantity..=job.max_quantity {
+    earns_margin(job, quantity, result.prices.unit_price(quantity))
   }
 
   // No price could be a cent lower. Some order from its break up would then miss the margin, since
   // a later price can't be higher.
-  claim if engine is :plain {
-    every step in result.prices.breaks {
-      step.price == 1 or not earns_throughout(job, step.quantity, job.max_quantity, step.price - 1)
-    }
+  claim every step in result.prices.breaks {
+    step.price == 1 or not earns_throughout(job, step.quantity, job.max_quantity, step.price - 1)
   }
 
   // The zones cover the range, and each names just the processes that its orders are costed by.
-  claim if engine is :plain {
-    are_right(result.zones, job, job.min_quantity, job.max_quantity)
-  }
+  claim are_right(result.zones, job, job.min_quantity, job.max_quantity)
 
   full = full_quote(job, engine)
   kept = choose.best_breaks(full.prices.breaks.map(step => step.price), job.max_breaks)

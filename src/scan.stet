@@ -1,4 +1,6 @@
 // Goes through stretches of quantities, and keeps only what the price list needs to know.
+part proofs/scan
+
 import parallel
 import ./cost
 import ./grid { Grid, grid_size, knows_processes }
@@ -42,9 +44,15 @@ fn Findings.append(edit self, later: Findings) {
   @zones.append(later.zones)
 }
 
+pub spec fn are_findings(found: [Findings], job: Job, stretches: [Stretch]) -> Bool {
+  found.size == stretches.size
+    and every at, stretch in stretches { found[at].are_right(job, stretch.first, stretch.last) }
+}
+
 // Returns the findings of each stretch.
 pub fn scan(job: Job, stretches: [Stretch], engine: Engine) -> List<Findings> {
   require stretches.all(stretch => stretch.last <= job.max_quantity)
+  claim are_findings(result, job, stretches)
 
   match engine {
     :vector => vector_scan(job, stretches, piece_size)
@@ -54,10 +62,7 @@ pub fn scan(job: Job, stretches: [Stretch], engine: Engine) -> List<Findings> {
 
 fn plain_scan(job: Job, stretches: [Stretch]) -> List<Findings> {
   require stretches.all(stretch => stretch.last <= job.max_quantity)
-  claim result.size == stretches.size
-  claim every at in 0..stretches.size {
-    result[at].are_right(job, stretches[at].first, stretches[at].last)
-  }
+  claim are_findings(result, job, stretches)
 
   stretches.map(stretch => plain_findings(job, stretch.first, stretch.last))
 }
@@ -86,21 +91,48 @@ fn plain_findings(job: Job, first: Quantity, last: Quantity) -> Findings {
 // Each parallel loop has to wake the other cores, so there's just one for all the stretches.
 fn vector_scan(job: Job, stretches: [Stretch], per_piece: Quantity) -> List<Findings> {
   require stretches.all(stretch => stretch.last <= job.max_quantity)
+  claim are_findings(result, job, stretches)
+
+  // This adds that the two merge short runs into the same zones, and that neither panics.
   tested claim same as plain_scan
 
   patterns = Patterns.of(job)
   pieces = cut_into_pieces(stretches, per_piece)
-  scanned = parallel.map(pieces, piece => {
-    some(suited) =
-      patterns else return piece.map(part => (part.stretch, scan_wide(job, part.first, part.last)))
-
-    var grid = Grid(suited)
-    piece.map(part => (part.stretch, scan_narrow(job, edit grid, part.first, part.last)))
-  })
+  scanned = parallel.map(pieces, piece => scan_piece(job, patterns, piece))
 
   var found = stretches.map(stretch => Findings { price: 1, zones: Zones(stretch.first) })
-  for piece in scanned {
-    for (stretch, findings) in piece { found[stretch].append(findings) }
+  prove every stretch in stretches { is_lowest(job, stretch.first, stretch.first - 1, 1) } by {
+    margin.lowest_of_none(job, stretch.first)
+  }
+
+  for at, piece in pieces {
+    invariant are_found(found, job, stretches, part_before(pieces, at, 0))
+
+    for place, part in piece {
+      invariant are_found(found, job, stretches, part_before(pieces, at, place))
+
+      found[part.stretch].append(scanned[at][place])
+    }
+  }
+
+  found
+}
+
+fn scan_piece(job: Job, patterns: Patterns?, piece: [Part]) -> List<Findings> {
+  proved require if patterns is some(suited) { suited.job == job }
+  claim result.size == piece.size
+  claim every at, part in piece { result[at].are_right(job, part.first, part.last) }
+
+  some(suited) = patterns else return piece.map(part => scan_wide(job, part.first, part.last))
+
+  var grid = Grid(suited), found = List<Findings>()
+  for at, part in piece {
+    invariant grid.job() == job and found.size == at
+    invariant every done in 0..at {
+      found[done].are_right(job, piece[done].first, piece[done].last)
+    }
+
+    found.push(scan_narrow(job, edit grid, part.first, part.last))
   }
 
   found
@@ -111,17 +143,34 @@ type Part { stretch: Size, first: Quantity, last: Quantity }
 
 // Returns pieces of `per_piece` quantities. A long stretch is in several, and short ones share one.
 fn cut_into_pieces(stretches: [Stretch], per_piece: Quantity) -> List<List<Part>> {
+  // The parts go through the stretches in order, and leave nothing out.
+  claim are_in_order(result, stretches)
+  claim every at in 0..stretches.size {
+    reached(stretches, at, part_before(result, result.size, 0)) == stretches[at].last
+  }
+
   var pieces = List<List<Part>>(), room = 0
   for at, stretch in stretches {
+    invariant are_in_order(pieces, stretches) and room >= 0 and (room == 0 or not pieces.is_empty())
+    invariant stands_at(stretches, part_before(pieces, pieces.size, 0), at, 0)
+
     var first: Int = stretch.first
     while first <= stretch.last {
+      invariant are_in_order(pieces, stretches)
+        and room >= 0
+        and (room == 0 or not pieces.is_empty())
+      invariant stretch.first <= first <= stretch.last + 1
+      invariant stands_at(stretches, part_before(pieces, pieces.size, 0), at, first - stretch.first)
+
+      size = min(if room == 0 { per_piece } else { room }, stretch.last - first + 1)
+      part = Part { stretch: at, first, last: first + size - 1 }
       if room == 0 {
-        pieces.push([])
+        pieces.push([part])
         room = per_piece
+      } else {
+        pieces[pieces.size - 1].push(part)
       }
 
-      size = min(room, stretch.last - first + 1)
-      pieces[pieces.size - 1].push(Part { stretch: at, first, last: first + size - 1 })
       first += size
       room -= size
     }
