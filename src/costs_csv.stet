@@ -1,8 +1,12 @@
 // Writes a CSV row for every quantity. There may be many millions, so they're passed on in pieces.
+part proofs/costs_csv
+
 import csv
-import ./digits { put_hundredths, put_whole }
+import ./cost
+import ./digits { four_digits, hundredths, put_hundredths, put_whole, two_digits }
+import ./floats
 import ./grid
-import ./job { Hundredths, Job, whole }
+import ./job { Hundredths, Job, largest_cost, whole }
 import ./lanes { Block }
 import ./margin { Price }
 import ./pattern { row_size }
@@ -14,6 +18,7 @@ const best_piece_size = 1 << 17
 
 // Text that's the same in many rows. If it's short, it's copied whole from `padded`.
 type Filler { text: Text, padded: [u8; short_size] }
+  claim @text.size > short_size or @padded[..@text.size] == @text.bytes
 
 const short_size = 32
 
@@ -24,6 +29,10 @@ fn Filler.new(text: Str) -> Filler {
 }
 
 inline fn Filler.put(self, edit out: [u8], at: Size) -> Size {
+  claim result == at + @text.size
+    and result <= out.size
+    and out[..result] == (old out)[..at] + @text.bytes
+
   if @text.size <= short_size {
     out[at..at + short_size].copy_from(@padded)
   } else {
@@ -35,6 +44,17 @@ inline fn Filler.put(self, edit out: [u8], at: Size) -> Size {
 
 // What follows each of a row's three numbers, for one process at one price.
 type Template { after_quantity: Filler, after_cost: Filler, after_margin: Filler }
+
+spec fn Template.row(self, quantity: Int, cents: Int, margin: Int) -> [u8] {
+  require quantity >= 0, cents >= 0, margin >= 0
+
+  decimal(quantity)
+    + @after_quantity.text.bytes
+    + hundredths(cents)
+    + @after_cost.text.bytes
+    + hundredths(margin)
+    + @after_margin.text.bytes
+}
 
 // A name may need quotes, and then so do the cells after it. So the text comes from a row that the
 // csv module has written, with a 7 for each number.
@@ -59,6 +79,38 @@ fn cut_at_number(row: Str) -> (Str, Str) {
   (before, after)
 }
 
+// What a block's rows should be. Each has its quantity, the template of the process that the plain
+// version costs it by, and that cost. The margins are taken as they come.
+spec data Rows { job: Job, templates: List<Template>, first: Int, margins: [F64; row_size] }
+
+spec fn Rows.has(self, at: Int) -> Bool {
+  0 <= at < row_size
+    and 1 <= @first
+    and @first + at <= @job.max_quantity
+    and @templates.size == @job.processes.size
+}
+
+spec fn Rows.row(self, at: Int) -> [u8] {
+  if not @has(at) { return [] }
+
+  best = cost.cheapest(@job.processes, @first + at)
+  @templates[best.process].row(@first + at, best.cost, shown_margin(@margins[at]))
+}
+
+spec fn Rows.text(self, start: Int, end: Int) -> [u8] {
+  decreases end - start
+
+  if end <= start { [] } else { @text(start, end - 1) + @row(end - 1) }
+}
+
+spec fn shown_margin(margin: F64) -> Int {
+  opaque
+
+  claim result >= 0
+
+  margin.to_int(0, whole) else 0
+}
+
 // The rows that haven't been passed on are `bytes[..size]`.
 type Buffer { bytes: List<u8>, size: Size }
 
@@ -71,16 +123,39 @@ fn Buffer.pass_on<E>(edit self, count: Size, add: fn([u8]) fails E) {
 }
 
 // Adds the rows of a block from `start` up to `end`, which all sell at the tier's price.
-fn Buffer.add_rows(edit self, block: Block, start: Size, end: Size, tier: Tier) {
-  require start <= end <= block.size
+fn Buffer.add_rows(
+  edit self,
+  job: ProofOnly<Job>,
+  block: Block,
+  start: Size,
+  end: Size,
+  tier: Tier,
+) {
+  require start <= end <= block.size, @size <= @bytes.size
+  proved require block.is_right(job), tier.templates.size == job.processes.size
+  spec rows = Rows {
+    job,
+    templates: tier.templates,
+    first: block.first,
+    margins: block.margins(tier.price),
+  }
+
+  claim @size <= @bytes.size
+    and @bytes[..@size] == (old @bytes)[..old @size] + rows.text(start, end)
 
   @bytes.grow_to(@size + (end - start) * tier.most_per_row, 0)
   edit out = @bytes[..]
   margins = block.margins(tier.price)
-  endings = cost_endings(block, margins)
+  endings = cost_endings(job, block, margins)
   var at = @size, i = start
   while i < end {
+    invariant start <= i <= end and at <= out.size
+    invariant out[..at] == (old @bytes)[..old @size] + rows.text(start, i)
+
+    spec earlier = out[..at]
     best = block.get(i)
+    prove lanes.is_cheapest(job, block.first + i, block.costs[i], block.processes[i])
+    prove best == cost.cheapest(job.processes, block.first + i)
     quantity = block.first + i
     margin = margins[i].to_int(0, whole) else panic("every quantity earns a margin")
     template = tier.templates[best.process]
@@ -90,6 +165,10 @@ fn Buffer.add_rows(edit self, block: Block, start: Size, end: Size, tier: Tier) 
     cost_end = put_hundredths(edit out, cost_start, best.cost)
     margin_end = put_hundredths(edit out, template.after_cost.put(edit out, cost_end), margin)
     size = template.after_margin.put(edit out, margin_end) - at
+    prove margin == shown_margin(margins[i])
+    prove rows.row(i) == template.row(quantity, best.cost, margin)
+    prove out[..at + size] == earlier + rows.row(i)
+    prove out[at..at + size] == rows.row(i)
 
     // A row can be copied if its numbers have all the digits that will be replaced.
     var count: Size = 1
@@ -97,7 +176,11 @@ fn Buffer.add_rows(edit self, block: Block, start: Size, end: Size, tier: Tier) 
       layout = Layout { size, quantity_end: quantity_end - at, cost_end: cost_end - at }
       last_four = quantity % 10_000
       later = endings[i + 1..min(end, i + 10_000 - last_four)]
+      prove layout.fits(template, quantity, best.cost, margin)
       count += repeat_row(edit out[at..], layout, last_four + 1, later)
+      proof copies_are_rows(rows, start, i, layout, later, count - 1)
+      prove out[..at + count * size]
+        == earlier + rows.row(i) + layout.copies(rows.row(i), last_four + 1, later, count - 1)
     }
 
     at += count * size
@@ -111,21 +194,36 @@ const longest_copied = 64
 
 // Where a row and two of its numbers end.
 type Layout { size: Size, quantity_end: Size, cost_end: Size }
-  where 4 <= quantity_end <= size, 7 <= cost_end < size, size <= longest_copied
+  where 4 <= quantity_end <= size, quantity_end + 7 <= cost_end < size, size <= longest_copied
 
 // Most rows differ from the one before only in the last four digits of the quantity, and the last
 // six of the cost. Those six are a row's ending, or it's `changed` if anything else is different.
 const changed = 1_000_000
 const million = Divisor(1_000_000)
 
-simd fn cost_endings(block: Block, margins: [F64; row_size]) -> [u32; row_size] {
+simd fn cost_endings(
+  job: ProofOnly<Job>,
+  block: Block,
+  margins: [F64; row_size],
+) -> [u32; row_size] {
+  proved require block.is_right(job)
+  claim every k in 1..block.size { is_ending(result[k], job, block.first, margins, k) }
+
   var millions = [0.0; row_size], endings = [u32(changed); row_size]
   for k in 0..row_size { millions[k] = million.round_up(block.costs[k] + 1.0) - 1.0 }
   for k in 1..row_size {
+    invariant every j in 1..min(k, block.size) {
+      is_ending(endings[j], job, block.first, margins, j)
+    }
+
     is_like_last = (block.processes[k] == block.processes[k - 1])
       & (margins[k] == margins[k - 1])
       & (millions[k] == millions[k - 1])
-    ending = if is_like_last { block.costs[k] - millions[k] * 1e6 } else { F64(changed) }
+    proof if is_like_last and k < block.size {
+      ending_is_right(block, job, margins, k, millions[k], millions[k - 1])
+    }
+
+    ending = if is_like_last { block.costs[k] - millions[k] * 1e6 + 0.5 } else { F64(changed) }
     endings[k] = u32(ending.to_int_clamped(0, changed))  // A guard isn't vectorized.
   }
 
@@ -136,18 +234,26 @@ simd fn cost_endings(block: Block, margins: [F64; row_size]) -> [u32; row_size] 
 // numbers the copies from `last_four`, and returns how many there are.
 simd fn repeat_row(edit out: [u8], layout: Layout, last_four: Size, endings: [u32]) -> Size {
   require last_four + endings.size <= 10_000
-  claim result <= endings.size
+  claim result <= endings.size and every j in 0..result { endings[j] < changed }
+  spec first = (old out)[..layout.size]
+  claim (result + 1) * layout.size <= out.size
+    and out[..(result + 1) * layout.size]
+      == first + layout.copies(first, last_four, endings, result)
 
   var model = [u8(0); longest_copied]
   model.copy_from(out[..longest_copied])
   var at: Size = layout.size
   for count, ending in endings {
+    invariant at == (count + 1) * layout.size and at <= out.size
+    invariant out[..at] == first + layout.copies(first, last_four, endings, count)
+
     if ending >= changed { return count }
 
     edit row = out[at..at + longest_copied]
     row.copy_from(model)
     digits.replace_last_four(edit row, layout.quantity_end, last_four + count)
     digits.replace_last_six(edit row, layout.cost_end, ending)
+    prove row[..layout.size] == layout.copy_of(first, last_four + count, ending)
     at += layout.size
   }
 
@@ -157,7 +263,17 @@ simd fn repeat_row(edit out: [u8], layout: Layout, last_four: Size, endings: [u3
 // The rows of the break at `position` in the list, with a template for each process.
 type Tier { position: Size, price: Price, templates: List<Template>, most_per_row: Size }
 
+// Says that the tier has its break's price, and that each template has that and its process's name.
+spec fn Tier.is_for(self, job: Job, list: PriceList) -> Bool {
+  @position < list.breaks.size
+    and @price == list.breaks[@position].price
+    and @templates.size == job.processes.size
+    and every at, process in job.processes { @templates[at] == Template(process.name, @price) }
+}
+
 fn Tier.new(job: Job, list: PriceList, position: Size) -> Tier {
+  claim result.position == position and result.is_for(job, list)
+
   price = list.breaks[position].price
   templates = job.processes.map(process => Template(process.name, price))
   longest = templates.map(template => template.after_quantity.text.size).max() else 0
@@ -176,9 +292,14 @@ pub fn write<E>(
   header = "quantity,process,cost,unit_price,margin_percent\n"
   var buffer = Buffer { bytes: copy header.bytes, size: header.size }, tier = Tier(job, list, 0)
   buffer.bytes.reserve(piece_size + row_size * tier.most_per_row)
+  known: ProofOnly<Job> = proof_only(job)
   grid.each_block(job, block => {
+    invariant tier.is_for(job, list)
+
     var end: Size = 0
     for position in tier.position..=list.tier(block.first + block.size - 1) {
+      invariant tier.is_for(job, list)
+
       if position != tier.position { tier = Tier(job, list, position) }
       start = end
       end = if list.breaks.get(position + 1) is some(next) {
@@ -187,7 +308,7 @@ pub fn write<E>(
         block.size
       }
 
-      buffer.add_rows(block, start, end, tier)
+      buffer.add_rows(known, block, start, end, tier)
     }
 
     if buffer.size >= piece_size { buffer.pass_on(buffer.size - buffer.size % piece_size, add) }

@@ -3,7 +3,6 @@ import ./job { Process, Sheet, Tool }
 import ./margin { percent_earned }
 import ./quote { Quote }
 import ./samples { any_job, bracket, free_process, job_of, up_to }
-import ./cost
 
 // The plain version: it costs each quantity in integers, and has the csv module write every cell.
 fn plain_text(job: Job, list: PriceList) -> Text {
