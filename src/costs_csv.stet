@@ -111,8 +111,8 @@ spec fn shown_margin(margin: F64) -> Int {
   margin.to_int(0, whole) else 0
 }
 
-// The rows that haven't been passed on are `bytes[..size]`.
-type Buffer { bytes: List<u8>, size: Size }
+// The rows that haven't been passed on are `bytes[..size]`. `next` is the quantity to add next.
+type Buffer { bytes: List<u8>, size: Size, next: Int }
 
 fn Buffer.pass_on<E>(edit self, count: Size, add: fn([u8]) fails E) {
   require count <= @size
@@ -126,26 +126,27 @@ fn Buffer.pass_on<E>(edit self, count: Size, add: fn([u8]) fails E) {
 fn Buffer.add_rows(
   edit self,
   job: ProofOnly<Job>,
+  list: ProofOnly<PriceList>,
   block: Block,
+  margins: [F64; row_size],
   start: Size,
   end: Size,
   tier: Tier,
 ) {
   require start <= end <= block.size, @size <= @bytes.size
-  proved require block.is_right(job), tier.templates.size == job.processes.size
-  spec rows = Rows {
-    job,
-    templates: tier.templates,
-    first: block.first,
-    margins: block.margins(tier.price),
+  proved require block.is_right(job), tier.is_for(job, list), block.first + start == @next
+  proved require every quantity in block.first + start..block.first + end {
+    quantity >= list.breaks[0].quantity and list.unit_price(quantity) == tier.price
   }
 
+  spec rows = Rows { job, templates: tier.templates, first: block.first, margins }
+
+  claim @next == block.first + end
   claim @size <= @bytes.size
     and @bytes[..@size] == (old @bytes)[..old @size] + rows.text(start, end)
 
   @bytes.grow_to(@size + (end - start) * tier.most_per_row, 0)
   edit out = @bytes[..]
-  margins = block.margins(tier.price)
   endings = cost_endings(job, block, margins)
   var at = @size, i = start
   while i < end {
@@ -188,6 +189,7 @@ fn Buffer.add_rows(
   }
 
   @size = at
+  @next = block.first + end
 }
 
 const longest_copied = 64
@@ -268,7 +270,9 @@ spec fn Tier.is_for(self, job: Job, list: PriceList) -> Bool {
   @position < list.breaks.size
     and @price == list.breaks[@position].price
     and @templates.size == job.processes.size
-    and every at, process in job.processes { @templates[at] == Template(process.name, @price) }
+    and every at, process in job.processes {
+      if Template(process.name, @price) returns made { @templates[at] == made }
+    }
 }
 
 fn Tier.new(job: Job, list: PriceList, position: Size) -> Tier {
@@ -288,17 +292,31 @@ pub fn write<E>(
   piece_size: Size = best_piece_size,
 ) {
   require piece_size >= 1
+  proved require list.breaks[0].quantity == job.min_quantity
 
   header = "quantity,process,cost,unit_price,margin_percent\n"
-  var buffer = Buffer { bytes: copy header.bytes, size: header.size }, tier = Tier(job, list, 0)
+  var buffer = Buffer { bytes: copy header.bytes, size: header.size, next: job.min_quantity }
+
+  var tier = Tier(job, list, 0)
   buffer.bytes.reserve(piece_size + row_size * tier.most_per_row)
-  known: ProofOnly<Job> = proof_only(job)
+  known_job: ProofOnly<Job> = proof_only(job)
+  known_list: ProofOnly<PriceList> = proof_only(list)
   grid.each_block(job, block => {
     invariant tier.is_for(job, list)
+    invariant list.breaks[tier.position].quantity <= buffer.next
+    invariant every later in tier.position + 1..list.breaks.size {
+      list.breaks[later].quantity >= buffer.next
+    }
+
+    if block.first != buffer.next { panic("the blocks come in order") }
 
     var end: Size = 0
     for position in tier.position..=list.tier(block.first + block.size - 1) {
-      invariant tier.is_for(job, list)
+      invariant tier.is_for(job, list) and buffer.next == block.first + end and end <= block.size
+      invariant list.breaks[position].quantity <= buffer.next
+      invariant every later in position + 1..list.breaks.size {
+        list.breaks[later].quantity >= buffer.next
+      }
 
       if position != tier.position { tier = Tier(job, list, position) }
       start = end
@@ -308,11 +326,12 @@ pub fn write<E>(
         block.size
       }
 
-      buffer.add_rows(known, block, start, end, tier)
+      buffer.add_rows(known_job, known_list, block, block.margins(tier.price), start, end, tier)
     }
 
     if buffer.size >= piece_size { buffer.pass_on(buffer.size - buffer.size % piece_size, add) }
   })
 
+  if buffer.next <= job.max_quantity { panic("the blocks cover the range") }
   buffer.pass_on(buffer.size, add)
 }
