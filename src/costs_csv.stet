@@ -11,6 +11,7 @@ import ./lanes { Block }
 import ./margin { Price }
 import ./pattern { row_size }
 import ./prices { PriceList }
+import ./quote { is_safe }
 import ./recipe { Divisor }
 
 // A file system takes whole pieces of this size the fastest.
@@ -292,7 +293,7 @@ pub fn write<E>(
   piece_size: Size = best_piece_size,
 ) {
   require piece_size >= 1
-  proved require list.breaks[0].quantity == job.min_quantity
+  proved require is_safe(job, list)
 
   header = "quantity,process,cost,unit_price,margin_percent\n"
   var buffer = Buffer { bytes: copy header.bytes, size: header.size, next: job.min_quantity }

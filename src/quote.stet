@@ -98,15 +98,19 @@ fn full_quote(job: Job, engine: Engine) -> Quote {
   Quote { prices: list, zones: zones.list() }
 }
 
-pub fn Quote.new(job: Job, engine: Engine) -> Quote {
-  claim result.prices.breaks[0].quantity == job.min_quantity
-  claim every step in result.prices.breaks { step.quantity <= job.max_quantity }
-  claim result.prices.breaks.size <= job.max_breaks
+// Says that the list is for the job's range, and that every quantity in it earns the margin. A list
+// can't be printed unless this is proved of it.
+pub spec fn is_safe(job: Job, list: PriceList) -> Bool {
+  list.breaks[0].quantity == job.min_quantity
+    and (every step in list.breaks { step.quantity <= job.max_quantity })
+    and every quantity in job.min_quantity..=job.max_quantity {
+      earns_margin(job, quantity, list.unit_price(quantity))
+    }
+}
 
-  // Every quantity in the range earns the margin.
-  claim every quantity in job.min_quantity..=job.max_quantity {
-    earns_margin(job, quantity, result.prices.unit_price(quantity))
-  }
+pub fn Quote.new(job: Job, engine: Engine) -> Quote {
+  claim is_safe(job, result.prices)
+  claim result.prices.breaks.size <= job.max_breaks
 
   // No price could be a cent lower. Some order from its break up would then miss the margin, since
   // a later price can't be higher.

@@ -5,8 +5,8 @@ import ./cost
 import ./job { Job, Quantity }
 import ./margin { percent_earned }
 import ./prices { PriceList }
-import ./quote { Quote }
-import ./zones { Zone, is_used }
+import ./quote { Quote, is_safe }
+import ./zones { Zone, are_right, is_used }
 
 // A total can be too large for a Decimal, so this takes cents.
 fn money(cents: i128) -> Text {
@@ -69,13 +69,12 @@ fn price_table(job: Job, list: PriceList) -> Text {
   unicode.format_table(header + price_rows(job, list), [:left, :right])
 }
 
-// Returns the names to show for a zone, in the job's order.
+// Returns the names of the processes that a zone's orders are costed by, in the job's order.
 fn process_names(job: Job, zone: Zone) -> List<Text> {
-  claim if zone.is_right(job) {
-    every name: Text {
-      result.has(name) == any at, process in job.processes {
-        process.name == name and is_used(job, at, zone.first, zone.last)
-      }
+  proved require zone.is_right(job)
+  claim every name: Text {
+    result.has(name) == any at, process in job.processes {
+      process.name == name and is_used(job, at, zone.first, zone.last)
     }
   }
 
@@ -94,6 +93,8 @@ fn process_names(job: Job, zone: Zone) -> List<Text> {
 }
 
 fn process_table(job: Job, zones: [Zone]) -> Text {
+  proved require are_right(zones, job, job.min_quantity, job.max_quantity)
+
   var rows: List<List<Text>> = [["Quantity", "Cheapest process"]]
   for zone in zones {
     rows.push([span(zone.first, zone.last), process_names(job, zone).join(" or ")])
@@ -103,12 +104,17 @@ fn process_table(job: Job, zones: [Zone]) -> Text {
 }
 
 pub fn price_list(job: Job, quote: Quote) -> Text {
+  proved require is_safe(job, quote.prices)
+  proved require are_right(quote.zones, job, job.min_quantity, job.max_quantity)
+
   margin = job.min_margin_percent.text().without_trailing_zeros()
   "{job.part}: prices for a margin of at least {margin}%\n\n"
     + "{price_table(job, quote.prices)}\n{process_table(job, quote.zones)}"
 }
 
 fn cost_table(job: Job, quantity: Quantity, cheapest: Size) -> Text {
+  proved require cheapest == cost.cheapest(job.processes, quantity).process
+
   var rows: List<List<Text>> = [
     ["Process", "Starts", "Sheets", "Tools", "Machine", "Material", "Tooling", "Cost"],
   ]
@@ -130,6 +136,7 @@ fn cost_table(job: Job, quantity: Quantity, cheapest: Size) -> Text {
 // Shows how each process's cost for one order is made up, and what the order sells for.
 pub fn order(job: Job, list: PriceList, quantity: Quantity) -> Text {
   require job.min_quantity <= quantity <= job.max_quantity
+  proved require is_safe(job, list)
 
   best = cost.cheapest(job.processes, quantity)
   price = list.unit_price(quantity)
