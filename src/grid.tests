@@ -1,6 +1,6 @@
 import ./cost
 import ./job { Job, Process, Sheet, Tool }
-import ./samples { any_job, bracket, free_process, job_of }
+import ./samples { any_job, bracket, crowded_job, free_process, job_of }
 
 // Checks every quantity that the grid calls exact, and returns how many of them there are.
 fn exact_count(job: Job) -> Int {
@@ -25,6 +25,11 @@ fn exact_count(job: Job) -> Int {
 }
 
 test "the grid matches the plain version to the cent" (_run: u8) { _ = exact_count(any_job(1100)) }
+
+test "it does with many processes, over several grids" (_run: u8) {
+  set_time_limit(120s)
+  _ = exact_count(crowded_job(3 * grid_size))
+}
 
 test "the example matches at every quantity" { expect exact_count(bracket()) == 50_000 }
 

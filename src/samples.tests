@@ -93,3 +93,54 @@ pub fn any_job(span: Int) -> Job {
     }
   }
 }
+
+// Draws a process that differs from another in one way and by a little, so that the two stay close.
+fn rival_of(process: Process, name: Str) -> Process {
+  var rival = Process { ..process, name }
+  match Sim.below(5) {
+    0 => rival.setup_minutes = Hundredths.units(max(process.setup_minutes.units - up_to(500), 0))
+    1 => rival.cycle_seconds = Hundredths.units(max(process.cycle_seconds.units - up_to(3), 0))
+    2 => rival.tool = Tool {
+      cost: Hundredths.units(any_size(100_000_000)),
+      life: 1 + up_to(30_000),
+    }
+    3 => {
+      // A larger sheet that costs the same for each part.
+      times = 2 + up_to(3)
+      if process.sheet.cost.units <= 1_000_000 and process.sheet.parts <= 1_000_000 {
+        rival.sheet = Sheet { cost: process.sheet.cost * times, parts: process.sheet.parts * times }
+      }
+    }
+    else => {}
+  }
+
+  rival
+}
+
+// Draws a job that quotes from half of `span` to all of it, with up to 34 processes. Many are close
+// rivals, so the lead changes hands, and is tied, inside the range.
+pub fn crowded_job(span: Int) -> Job {
+  loop {
+    var processes = any_job(0).processes
+    count = sim.one_of([2, 5, 8, 12, 31, 32, 34])
+    while processes.size < count {
+      name = "P{processes.size}"
+      added = if Sim.below(4) == 0 {
+        shop_process(name)
+      } else {
+        rival_of(processes[Sim.below(processes.size)], name)
+      }
+
+      processes.insert(Sim.below(processes.size + 1), added)
+    }
+
+    first = 1 + any_size(job.largest_quantity - 1 - span)
+    last = first + span - up_to(span / 2)
+    if cost.cheapest(processes, last).cost > job.largest_cost { continue }
+
+    return Job {
+      ..job_of(processes, first, last),
+      min_margin_percent: Hundredths.units(up_to(9999)),
+    }
+  }
+}

@@ -1,6 +1,6 @@
 import sim
 import ./job { Hundredths, Process, Sheet, Tool }
-import ./samples { any_job, bracket, free_process, job_of, up_to }
+import ./samples { any_job, bracket, crowded_job, free_process, job_of, up_to }
 
 fn expect_same(job: Job, per_piece: Quantity = piece_size) {
   stretches = [Stretch { first: job.min_quantity, last: job.max_quantity }]
@@ -13,6 +13,11 @@ fn price(process: Process, first: Quantity, last: Quantity) -> Price {
 }
 
 test "the vector scan finds what the plain one does" (_run: u8) { expect_same(any_job(1100)) }
+
+test "it does with many processes, over several grids" (_run: u8) {
+  set_time_limit(120s)
+  expect_same(crowded_job(3 * grid_size), sim.one_of([grid_size + 1000, piece_size]))
+}
 
 test "it doesn't matter how the work is shared out" (_run: u8) {
   expect_same(any_job(400), 1 + up_to(100))

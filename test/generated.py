@@ -1,0 +1,187 @@
+#!/usr/bin/env python3
+"""Runs generated jobs through the built program, and checks what it prints against the rules.
+
+The proofs are about the source. This covers the processor's own instructions, and all the text.
+`SEED=n JOBS=n PROGRAM=./breaks test/generated.py` tries other jobs, or more.
+"""
+import json
+import os
+import random
+import re
+import subprocess
+
+GRID = 8192
+PIECE = 1 << 18
+
+
+def any_size(rng, most):
+    return rng.randint(0, min(most, 1 << rng.randint(0, most.bit_length() + 1)))
+
+
+# Until a job is written out, its amounts, times and percentages are in hundredths.
+def shop_process(rng, scale):
+    return {
+        "hourly_rate": rng.randint(0, 15_000),
+        "setup_minutes": rng.randint(0, 30_000),
+        "cycle_seconds": rng.randint(0, 6000) * scale,
+        "scrap_percent": rng.choice([0, rng.randint(0, 600), rng.randint(0, 9000)]),
+        "sheet": {"cost": rng.randint(0, 6000) * scale, "parts": rng.randint(1, 70)},
+        "tool": {"cost": any_size(rng, 10**9), "life": 1 + any_size(rng, 10**6)},
+    }
+
+
+def wild_process(rng):
+    return {
+        "hourly_rate": any_size(rng, 10**7),
+        "setup_minutes": any_size(rng, 10**8),
+        "cycle_seconds": any_size(rng, 10**8),
+        "scrap_percent": rng.randint(0, 9000),
+        "sheet": {"cost": any_size(rng, 10**9), "parts": 1 + any_size(rng, 10**12 - 1)},
+        "tool": {"cost": any_size(rng, 10**9), "life": 1 + any_size(rng, 10**12 - 1)},
+    }
+
+
+def rival_of(rng, process):
+    """The same machine on another size of sheet, with another tool, or with no difference."""
+    each = min(process["sheet"]["cost"] // process["sheet"]["parts"], 10**7)
+    parts = rng.randint(1, 70)
+    return rng.choice([
+        {**process, "sheet": {"cost": each * parts, "parts": parts}},
+        {**process, "tool": {**process["tool"], "life": 1 + any_size(rng, 10**5)}},
+        process,
+    ])
+
+
+def any_job(rng, work):
+    """`work` is about the most quantities times processes."""
+    while True:
+        scale, is_wild = rng.choice([1, 1, 30, 1000]), rng.random() < 0.25
+        processes = []
+        for _ in range(rng.choice([1, 2, 3, 5, 8, 12, 20, 32, 33, 40])):
+            if processes and rng.random() < 0.6:
+                made = rival_of(rng, rng.choice(processes))
+            else:
+                made = wild_process(rng) if is_wild else shop_process(rng, scale)
+            processes.insert(rng.randint(0, len(processes)), made)
+
+        span = max(min(rng.randint(0, work // len(processes)), 4 * PIECE), GRID)
+        first = rng.choice([1, 1 + any_size(rng, 10**8 - 1 - span)])
+        if cheapest(processes, first + span)[0] <= 900_000_000_000:
+            return {
+                "part": "Part",
+                "min_quantity": first,
+                "max_quantity": first + span,
+                "min_margin_percent": rng.choice([0, 2500, 9999, rng.randint(0, 9999)]),
+                "max_breaks": rng.randint(1, 12),
+                "processes": [{"name": f"P{at}", **made} for at, made in enumerate(processes)],
+            }
+
+
+def shown(hundredths):
+    return f"{hundredths // 100}.{hundredths % 100:02}"
+
+
+def job_text(job):
+    amounts = r'("(?:cost|\w+_(?:rate|minutes|seconds|percent))": )(\d+)'
+    return re.sub(amounts, lambda found: found[1] + shown(int(found[2])), json.dumps(job))
+
+
+def run(job, command, *arguments):
+    line = [os.environ["PROGRAM"], command, "-", *arguments]
+    return subprocess.check_output(line, input=job_text(job), text=True)
+
+
+def up(needed, size):
+    return -(-needed // size)
+
+
+def cost(process, quantity):
+    sheet, tool = process["sheet"], process["tool"]
+    starts = up(quantity * 10_000, 10_000 - process["scrap_percent"])
+    time = process["setup_minutes"] * 60 + starts * process["cycle_seconds"]
+    bought = up(starts, sheet["parts"]) * sheet["cost"] + up(starts, tool["life"]) * tool["cost"]
+    return up(time * process["hourly_rate"], 360_000) + bought
+
+
+def cheapest(processes, quantity):
+    return min((cost(process, quantity), at) for at, process in enumerate(processes))
+
+
+def numbers(text):
+    return [int(number) for number in re.findall(r"\d+", re.sub(r"(?<=\d)[,.](?=\d)", "", text))]
+
+
+def read_table(job, table):
+    """Returns each row's quantities and its other cells, and checks that they cover the range."""
+    rows, first = [], job["min_quantity"]
+    for line in table.splitlines()[1:]:
+        span, *cells = re.split(r"  +", line)
+        assert numbers(span)[0] == first, line
+        rows.append((range(first, numbers(span)[-1] + 1), cells))
+        first = rows[-1][0].stop
+    assert first == job["max_quantity"] + 1
+    return rows
+
+
+def check_rules(rng, job):
+    quantities = range(job["min_quantity"], job["max_quantity"] + 1)
+    best = {quantity: cheapest(job["processes"], quantity) for quantity in quantities}
+    _, price_table, process_table = run(job, "list").split("\n\n")
+
+    for span, [names] in read_table(job, process_table):
+        assert numbers(names) == sorted({best[quantity][1] for quantity in span}), (span, names)
+
+    tiers = read_table(job, price_table)
+    assert len(tiers) <= job["max_breaks"]
+    price, advice = {}, {}
+    needed, best_order = 1, None
+    for span, cells in reversed(tiers):
+        [each] = numbers(cells[0])
+        start, order, total = numbers(cells[1]) if cells[1:] else (span.stop, None, None)
+        for quantity in reversed(span):
+            cost_share = 10_000 - job["min_margin_percent"]
+            needed = max(needed, up(best[quantity][0] * 10_000, quantity * cost_share))
+            this_order = (each * quantity, quantity)
+            best_order = min(best_order or this_order, this_order)
+            assert best_order == ((total, order) if quantity >= start else this_order), quantity
+            price[quantity], advice[quantity] = each, best_order
+        assert each == needed, span
+
+    def margin(quantity):
+        return 10_000 - up(best[quantity][0] * 10_000, price[quantity] * quantity)
+
+    rows = run(job, "costs").splitlines()[1:]
+    for quantity, row in zip(quantities, rows, strict=True):
+        cents, process = best[quantity]
+        amounts = map(shown, [cents, price[quantity], margin(quantity)])
+        assert row == ",".join([str(quantity), f"P{process}", *amounts]), row
+
+    for span, _ in tiers:
+        quantity = rng.choice(span)
+        text = run(job, "order", str(quantity))
+        [marked] = [numbers(line) for line in text.splitlines() if line.endswith("cheapest")]
+        assert (marked[-1], marked[0]) == best[quantity], text
+        bill, (total, order) = price[quantity] * quantity, advice[quantity]
+        round_up = [order, total, bill - total] if order != quantity else []
+        expected = [price[quantity], bill, margin(quantity), *round_up]
+        assert numbers(text.split("Price:")[1]) == expected, text
+
+
+def check_against_plain(_, job):
+    assert run(job, "list") == run(job, "list", "--plain")
+
+
+def main():
+    rng, count = random.Random(os.environ.get("SEED", "1")), int(os.environ.get("JOBS", 40))
+    rounds = [(check_rules, 200_000, count), (check_against_plain, 4_000_000, 8 * count)]
+    for check, work, jobs in rounds:
+        for _ in range(jobs):
+            job = any_job(rng, work)
+            try:
+                check(rng, job)
+            except Exception:
+                print("This job failed:", job_text(job))
+                raise
+
+
+main()
