@@ -89,7 +89,6 @@ pub proof fn start_is_exact(carry: Carry, x: F64, room: Remainder) {
   beyond = room * carry.steps + 1
   next_step = beyond.ceil_div(ticks_per_hour)
   float = x.mul_add(F64(carry.steps), 1.0)
-  floats.product_is_near(x, F64(carry.steps), 1.0, room, carry.steps, 1, beyond)
   recipe.rounds_up(float, beyond, ticks_per_hour, next_step)
   recipe.room_is_exact(float, beyond, ticks_per_hour, next_step)
   floats.difference_is_exact(F64(carry.cent), hour.round_up(float), carry.cent, next_step)

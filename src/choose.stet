@@ -34,19 +34,13 @@ pub fn best_breaks(lowest: [Price], max_breaks: BreakCount) -> List<Size> {
 
   var best: Plan? = none
   for round in 0..min(max_breaks, lowest.size) {
-    invariant fits(best, round)
     invariant every entry in plans { fits(entry, round + 1) }
 
     var longer = List<Plan?>.filled(lowest.size, none)
     for at, entry in plans {
-      invariant fits(best, round + 1)
-      invariant every rival in longer { fits(rival, round + 2) }
-
       plan = entry else continue
       var total = plan.overcharge
       for next in at + 1..lowest.size {
-        invariant every rival in longer { fits(rival, round + 2) }
-
         if is_worth_a_break(lowest[at], lowest[next]) and beats(total, longer[next]) {
           longer[next] = Plan { kept: plan.kept + [next], overcharge: total }
         }

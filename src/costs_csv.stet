@@ -215,10 +215,6 @@ simd fn cost_endings(
   var millions = [0.0; row_size], endings = [u32(changed); row_size]
   for k in 0..row_size { millions[k] = million.round_up(block.costs[k] + 1.0) - 1.0 }
   for k in 1..row_size {
-    invariant every j in 1..min(k, block.size) {
-      is_ending(endings[j], job, block.first, margins, j)
-    }
-
     is_like_last = (block.processes[k] == block.processes[k - 1])
       & (margins[k] == margins[k - 1])
       & (millions[k] == millions[k - 1])
@@ -248,7 +244,6 @@ simd fn repeat_row(edit out: [u8], layout: Layout, last_four: Size, endings: [u3
   var at: Size = layout.size
   for count, ending in endings {
     invariant at == (count + 1) * layout.size and at <= out.size
-    invariant out[..at] == first + layout.copies(first, last_four, endings, count)
 
     if ending >= changed { return count }
 
@@ -256,7 +251,6 @@ simd fn repeat_row(edit out: [u8], layout: Layout, last_four: Size, endings: [u3
     row.copy_from(model)
     digits.replace_last_four(edit row, layout.quantity_end, last_four + count)
     digits.replace_last_six(edit row, layout.cost_end, ending)
-    prove row[..layout.size] == layout.copy_of(first, last_four + count, ending)
     at += layout.size
   }
 
@@ -303,7 +297,6 @@ pub fn write<E>(
   known_job: ProofOnly<Job> = proof_only(job)
   known_list: ProofOnly<PriceList> = proof_only(list)
   grid.each_block(job, block => {
-    invariant tier.is_for(job, list)
     invariant list.breaks[tier.position].quantity <= buffer.next
     invariant every later in tier.position + 1..list.breaks.size {
       list.breaks[later].quantity >= buffer.next
@@ -315,9 +308,6 @@ pub fn write<E>(
     for position in tier.position..=list.tier(block.first + block.size - 1) {
       invariant tier.is_for(job, list) and buffer.next == block.first + end and end <= block.size
       invariant list.breaks[position].quantity <= buffer.next
-      invariant every later in position + 1..list.breaks.size {
-        list.breaks[later].quantity >= buffer.next
-      }
 
       if position != tier.position { tier = Tier(job, list, position) }
       start = end

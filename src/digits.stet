@@ -50,7 +50,6 @@ inline fn put_first_group(edit out: [u8], at: Size, group: Group) -> Size {
   claim at < result <= at + 4 and out[..result] == (old out)[..at] + decimal(group)
 
   proof group_is_spelled(group)
-  proof first_group_is_cut(group)
   zeros = Int(group < 10) + Int(group < 100) + Int(group < 1000)
   out.store_le32(at, groups[group] >> (zeros * 8))
   at + 4 - zeros
@@ -65,7 +64,6 @@ pub inline fn put_whole(edit out: [u8], at: Size, number: Number) -> Size {
 
   upper = number / 10_000
   proof ends_with_group(number)
-  proof if upper >= 10_000 { ends_with_group(upper) }
   end = if upper < 10_000 {
     put_first_group(edit out, at, upper)
   } else {

@@ -27,24 +27,13 @@ pub proof fn ceil_is(x: F64, n: Whole) {
   require -1.0 <= x <= 1e15, F64(n - 1) < x < F64(n)
   claim x.ceil() == F64(n)
 
-  ceil_is_whole(x)
   ceil_is_above(x, n)
-  if x.ceil().to_int() is some(whole) {
-    ceil_is_within(x, n, whole)
-    prove whole == n
-  }
-}
-
-proof fn ceil_is_whole(x: F64) {
-  require -1.0 <= x <= 1e15
-  claim x.ceil().to_int() is some(n) and F64(n) == x.ceil() and -1 <= n <= 1 << 50
+  if x.ceil().to_int() is some(whole) { ceil_is_within(x, n, whole) }
 }
 
 proof fn ceil_is_above(x: F64, n: Whole) {
   require -1.0 <= x <= 1e15, F64(n - 1) < x
   claim x.ceil() > F64(n - 1)
-
-  prove x.ceil() >= x
 }
 
 proof fn ceil_is_within(x: F64, n: Whole, whole: Int) {
@@ -71,20 +60,11 @@ type Factor = Int where 0 <= it <= followed
 pub proof fn product_is_near(x: F64, y: F64, z: F64, a: Factor, b: Factor, c: Factor, sum: Int) {
   require x == F64(a), y == F64(b), z == F64(c), sum == a * b + c
   claim is_near(x.mul_add(y, z), sum)
-
-  if sum <= followed {
-    prove -0.1 <= x.mul_add(y, z) - F64(sum) <= 0.1
-  } else {
-    prove 1.5e12 <= x.mul_add(y, z) <= 1e30
-  }
 }
 
 pub proof fn product_settles(x: F64, y: F64, z: F64, a: Factor, b: Factor, c: Factor, sum: Whole) {
   require x == F64(a), y == F64(b), z == F64(c), sum == a * b + c
   claim settle(x.mul_add(y, z)) == F64(sum)
-
-  prove F64(sum - 1) < x.mul_add(y, z) - 0.25 < F64(sum)
-  prove -1.0 <= x.mul_add(y, z) - 0.25 <= 1e15
 
   ceil_is(x.mul_add(y, z) - 0.25, sum)
 }
@@ -93,18 +73,12 @@ pub proof fn difference_is_exact(x: F64, y: F64, a: Factor, b: Factor) {
   require x == F64(a), y == F64(b), a >= b
   claim x - y == F64(a - b)
 
-  if b > 0 {
-    prove identical(x, F64(a)) and identical(y, F64(b))
-    prove F64(a) - F64(b) == F64(a - b)
-  }
+  if b > 0 { prove F64(a) - F64(b) == F64(a - b) }
 }
 
 pub proof fn addition_is_exact(x: F64, a: Whole, b: Whole) {
   require x == F64(a)
   claim x + F64(b) == F64(a + b)
 
-  if a > 0 {
-    prove identical(x, F64(a))
-    sum_is_exact(a, b)
-  }
+  if a > 0 { sum_is_exact(a, b) }
 }

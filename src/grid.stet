@@ -12,9 +12,8 @@ import ./floats { is_near, settle, stands_for }
 import ./job { Job, Quantity, largest_cost }
 import ./lanes { Block }
 import ./pattern {
-  Growth, LowBits, Pattern, Patterns, Remainder, Strip, Term, cost_grows, growth,
-  growth_is_in_range, is_f32, ceiling, largest_term, most_processes, row_size, strip_count,
-  strip_size,
+  Growth, LowBits, Pattern, Patterns, Remainder, Strip, Term, ceiling, cost_grows, growth, is_f32,
+  largest_term, most_processes, row_size, strip_count, strip_size,
 }
 import ./recipe { Room, room }
 
@@ -105,9 +104,7 @@ pub fn Grid.fill(edit self, first: Quantity, size: GridSize) {
   @fill_keys()
   @leader = none
   if @run_end(0, size) == size {
-    prove every at in 0..size { is_key(@keys[at], @patterns, first, at, @process_at(0)) } by {
-      key_is_led(@keys[at], @patterns, first, at, @process_at(0))
-    }
+    prove every at in 0..size { is_key(@keys[at], @patterns, first, at, @process_at(0)) }
 
     @leader = @process(0)
   }
@@ -127,22 +124,6 @@ inline fn Heads.fill(edit self, patterns: Patterns, process: Size, first: Quanti
   var start = [F32(0); row_count], sheet = [F32(0); row_count]
   var tool = [F32(0); row_count], machine = [F32(0); row_count]
   for row in 0..row_count {
-    invariant every done in 0..row {
-      if first + done * row_size <= patterns.job.max_quantity {
-        is_head(
-          patterns,
-          process,
-          first + done * row_size,
-          cost[done],
-          fraction[done],
-          start[done],
-          sheet[done],
-          tool[done],
-          machine[done],
-        )
-      }
-    }
-
     quantity = F64(first) + row_offsets[row]
     proof if first + row * row_size <= patterns.job.max_quantity {
       row_offset_is_exact(first, row)
@@ -176,8 +157,6 @@ simd fn Grid.fill_heads(edit self) {
   }
 
   for process in 0..@heads.size {
-    invariant @heads.size == @patterns.each.size
-    invariant are_floors(floors, @patterns.job, @first, @size, process)
     invariant every done in 0..process {
       every row in 0..row_count {
         if row * row_size < @size { @heads[done].has_row(@patterns, done, @first, row) }
@@ -207,17 +186,6 @@ simd fn Grid.fill_heads(edit self) {
   }
 
   for process in 0..@heads.size {
-    invariant @heads.size == @patterns.each.size
-    invariant every other in 0..@heads.size {
-      every row in 0..row_count {
-        if row * row_size < @size {
-          @heads[other].has_row(@patterns, other, @first, row)
-            and (other >= process
-              or is_base(@patterns, other, @first + row * row_size, @heads[other].base[row]))
-        }
-      }
-    }
-
     @heads[process].set_bases(@patterns, process, @first, @size, floors)
   }
 
@@ -247,12 +215,6 @@ inline fn Heads.set_bases(
   cent = F64(1 << patterns.low_bits)
   most = F64(ceiling(patterns.low_bits))
   for row in 0..row_count {
-    invariant every done in 0..row {
-      if done * row_size < size {
-        is_base(patterns, process, first + done * row_size, @base[done])
-      }
-    }
-
     proof if row * row_size < size {
       base_is_right(patterns, process, first, row, old self, floors[row])
     }
@@ -272,13 +234,6 @@ inline fn Heads.sort_rows(self, size: GridSize, low_bits: LowBits) -> (u32, u32)
 
   rough = masks.bitmask_x32(row => (@base[row] & (u32(1 << low_bits) - 1)) == 0)
   used = u32((1 << size.ceil_div(row_size)) - 1)
-  prove every row in 0..row_count { has_bit(rough, row) == is_rough(@base[row], low_bits) }
-  prove every row in 0..row_count {
-    has_bit(used & rough, row) == (row * row_size < size and has_bit(rough, row))
-      and has_bit(used & ~rough, row) == (row * row_size < size and not has_bit(rough, row))
-  } by {
-    rows_are_sorted(size, rough, row)
-  }
 
   (used & ~rough, used & rough)
 }
@@ -292,7 +247,6 @@ inline fn take_row(edit rows: u32) -> masks.Lane32 {
     lowest_bit_is_taken(old rows, row)
   }
 
-  proof lowest_bit_is_taken(rows, 0)
   lowest = rows.trailing_zeros()
   rows &= rows - 1
   lowest
@@ -323,7 +277,6 @@ inline fn Grid.cost_strip(
   edit keys = @keys[..grid_size]
   cent = u32(1 << @patterns.low_bits)
   var (smooth, rough) = heads.sort_rows(@size, @patterns.low_bits)
-  prove pattern.is_for(@patterns.job.processes[process], @patterns.low_bits)
   prove pattern.strips.size == strip_count
 
   // What's worked out here stays in registers. What's only copied would be read for each row.
@@ -459,8 +412,6 @@ simd fn Grid.fill_keys(edit self) {
 
   cents_only = ~u32((1 << @patterns.low_bits) - 1)
   for strip in 0..strip_count {
-    invariant @is_done_before(strip, none)
-
     _ = @cost_strip(0, strip, 0, (_, cost) => cost & cents_only)
     prove every at in 0..@size {
       if strip_of(at) == strip { is_least(@keys[at], @patterns, @first, at, 1) }
@@ -506,8 +457,6 @@ simd fn Grid.fill_keys_if_led(edit self, leader: Size) -> Bool {
   position = u32(leader)
   first_rival = if leader == 0 { 1 } else { 0 }
   for strip in 0..strip_count {
-    invariant @is_done_before(strip, leader)
-
     // The leader wins a tie with a later process, so those are a cent behind.
     _ = @cost_strip(first_rival, strip, if leader == 0 { cent } else { 0 }, (_, cost) => cost)
     prove every at in 0..@size {
@@ -657,19 +606,12 @@ simd fn Grid.find_other(self, start: Size, end: Size, known: u32) -> Size {
   keys = @keys[..end]
   var at = start
   while at + 64 <= end {
-    invariant every done in start..at { has_bit(known, @process_at(done)) }
-
     others = masks.bitmask_x64(k => is_other(keys[at + k], known))
     if others != 0 { return at + masks.first_set_bit(others) }
     at += 64
   }
 
-  while at < end and not is_other(keys[at], known) {
-    invariant every done in start..at { has_bit(known, @process_at(done)) }
-
-    at += 1
-  }
-
+  while at < end and not is_other(keys[at], known) { at += 1 }
   at
 }
 
@@ -689,9 +631,6 @@ pub fn Grid.run_end(self, start: Size, end: Size) -> Size {
 
   prove every other: Int {
     has_bit(u32(1) << @process_at(start), other) == (other == @process_at(start))
-  } by {
-    no_bit_is_set()
-    bit_is_added(0, @process_at(start), other)
   }
 
   if @leader is not none { end } else { @find_other(start + 1, end, u32(1) << @process(start)) }
@@ -717,20 +656,12 @@ pub fn Grid.processes(self, start: Size, end: Size) -> List<Size> {
   }
 
   var found = List<Size>(), known: u32 = 0, at = start
-  proof no_bit_is_set()
   while at < end {
     invariant start <= at <= end
     invariant every process: Size { found.has(process) == has_bit(known, process) }
     invariant every done in start..at { has_bit(known, @process_at(done)) }
     invariant every process in found {
       any done in start..at { @process_at(done) == process }
-    }
-
-    prove every other: Int {
-      has_bit(known | (u32(1) << @process_at(at)), other)
-        == (has_bit(known, other) or other == @process_at(at))
-    } by {
-      bit_is_added(known, @process_at(at), other)
     }
 
     found.push(@process(at))

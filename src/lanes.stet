@@ -37,7 +37,7 @@ pub spec fn Block.is_right(self, job: Job) -> Bool {
     and every at in 0..@size { is_cheapest(job, @first + at, @costs[at], @processes[at]) }
 }
 
-pub spec fn are_recipes(recipes: [Recipe], job: Job) -> Bool {
+spec fn are_recipes(recipes: [Recipe], job: Job) -> Bool {
   recipes.size == job.processes.size
     and every at in 0..recipes.size { identical(recipes[at], Recipe(job.processes[at])) }
 }
@@ -55,10 +55,6 @@ inline fn cost_row(
   }
 
   var bars = [F64.infinity(); lane_count], processes = [0; lane_count]
-  prove every k in 0..lane_count { is_on_course(job, first + k, 0, bars[k], processes[k]) } by {
-    starts_on_course(job, first + k)
-  }
-
   for process, recipe in recipes {
     invariant every k in 0..lane_count {
       is_on_course(job, first + k, process, bars[k], processes[k])
@@ -67,10 +63,6 @@ inline fn cost_row(
     for k in 0..lane_count {
       invariant every j in 0..k {
         is_on_course(job, first + j, process + 1, bars[j], processes[j])
-      }
-
-      invariant every j in k..lane_count {
-        is_on_course(job, first + j, process, bars[j], processes[j])
       }
 
       quantity = F64(first) + offsets[k]
@@ -84,10 +76,6 @@ inline fn cost_row(
 
   var costs = [0.0; lane_count]
   for k in 0..lane_count {
-    invariant every j in 0..k {
-      if first + j <= job.max_quantity { is_cheapest(job, first + j, costs[j], processes[j]) }
-    }
-
     proof arrives(job, first + k, bars[k], processes[k])
     costs[k] = bars[k].ceil()
   }
@@ -104,10 +92,6 @@ simd fn Block.fill(edit self, job: ProofOnly<Job>, recipes: [Recipe]) {
   claim @is_right(job)
 
   for at in 0..@size by lane_count {
-    invariant every done in 0..at {
-      is_cheapest(job, @first + done, @costs[done], @processes[done])
-    }
-
     (costs, processes) = cost_row(job, recipes, @first + at)
     @costs[at..at + lane_count].copy_from(costs)
     @processes[at..at + lane_count].copy_from(processes)
@@ -128,14 +112,7 @@ pub simd fn Block.only_process(self) -> Size? {
 
   process = @processes[0]
   var differences = 0
-  for at, other in @processes[..@size] {
-    invariant if differences == 0 {
-      every done in 0..at { @processes[done] == process }
-    }
-
-    differences |= other ^ process
-  }
-
+  for other in @processes[..@size] { differences |= other ^ process }
   if differences == 0 { process } else { none }
 }
 
@@ -146,21 +123,16 @@ pub fn Block.raise(self, job: Job, from: ProofOnly<Int>, price: Price) -> Price 
   claim is_lowest(job, from, @first + @size - 1, result)
 
   cost_share = whole - job.min_margin_percent.units
-  if @is_paid_for(proof_only(job), price * cost_share) {
-    proof margin.lowest_stays(job, from, @first, @first + @size - 1, price)
-    return price
-  }
+  if @is_paid_for(proof_only(job), price * cost_share) { return price }
 
   var raised = price
   for at in 0..@size {
     invariant is_lowest(job, from, @first + at - 1, raised)
 
     (quantity, cents) = (@first + at, @get(at).cost)
-    prove is_cheapest(job, quantity, @costs[at], @processes[at])
     prove cents == cost.cheapest(job.processes, quantity).cost
     if cents * whole > i128(raised * cost_share) * quantity {
       needed = lowest_price(cents, quantity, job.min_margin_percent)
-      proof margin.lowest_of_one(job, quantity, cents)
       proof margin.lowest_of_both(job, from, quantity, quantity, raised, needed)
       raised = needed
     } else {
@@ -183,10 +155,6 @@ simd fn Block.is_paid_for(self, job: ProofOnly<Job>, allowance: Int) -> Bool {
   (cents, fraction) = (F64(allowance / whole), F64(allowance % whole))
   var short = [0; lane_count]
   for at in 0..@size by lane_count {
-    invariant every done in 0..at {
-      short[done % lane_count] != 0 or is_within(job, @first + done, allowance)
-    }
-
     left = F64(@size - at)
     costs = @costs[at..at + lane_count]
     for k in 0..lane_count {

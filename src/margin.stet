@@ -27,43 +27,21 @@ pub spec fn is_lowest(job: Job, first: Int, last: Int, lowest: Price) -> Bool {
   }
 }
 
-pub proof fn lowest_of_none(job: Job, first: Int) { claim is_lowest(job, first, first - 1, 1) }
-
 pub proof fn lowest_of_one(job: Job, quantity: Quantity, cents: Int) {
   require cents == cost.cheapest(job.processes, quantity).cost, 0 <= cents <= largest_cost
   claim is_lowest(job, quantity, quantity, lowest_price(cents, quantity, job.min_margin_percent))
-
-  prove every price: Price {
-    earns_throughout(job, quantity, quantity, price) == earns_margin(job, quantity, price)
-  }
 }
 
 pub proof fn lowest_of_both(job: Job, first: Int, next: Int, last: Int, early: Price, late: Price) {
   require first <= next <= last + 1
   require is_lowest(job, first, next - 1, early), is_lowest(job, next, last, late)
   claim is_lowest(job, first, last, max(early, late))
-
-  prove every price: Price {
-    earns_throughout(job, first, last, price)
-      == (earns_throughout(job, first, next - 1, price)
-        and earns_throughout(job, next, last, price))
-  }
 }
 
 pub proof fn lowest_stays(job: Job, first: Int, next: Int, last: Int, lowest: Price) {
   require first <= next <= last + 1
   require is_lowest(job, first, next - 1, lowest), earns_throughout(job, next, last, lowest)
   claim is_lowest(job, first, last, lowest)
-
-  prove every price: Price {
-    if price >= lowest { earns_throughout(job, next, last, price) }
-  }
-
-  prove every price: Price {
-    earns_throughout(job, first, last, price)
-      == (earns_throughout(job, first, next - 1, price)
-        and earns_throughout(job, next, last, price))
-  }
 }
 
 // No order needs more than the highest cost would at the lowest quantity.

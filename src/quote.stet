@@ -69,7 +69,6 @@ fn full_quote(job: Job, engine: Engine) -> Quote {
   var list = PriceList(Break { quantity: stretches[top].first, price: found[top].price })
   for at in reverse 0..top {
     invariant list.breaks[0].quantity == stretches[at].first
-    invariant has_lowest_prices(job, list)
 
     spec next = list.breaks[0]
     proof margin.lowest_of_both(

@@ -80,12 +80,6 @@ fn process_names(job: Job, zone: Zone) -> List<Text> {
 
   var names = List<Text>()
   for at, process in job.processes {
-    invariant every name: Text {
-      names.has(name) == any earlier in 0..at {
-        job.processes[earlier].name == name and zone.processes.has(earlier)
-      }
-    }
-
     if zone.processes.has(at) { names.push(process.name) }
   }
 

@@ -36,8 +36,6 @@ fn Findings.append(edit self, later: Findings) {
         and next <= last {
       @are_right(job, first, last)
     }
-  } by {
-    margin.lowest_of_both(job, first, next, last, old @price, later.price)
   }
 
   @price = max(@price, later.price)
@@ -71,7 +69,6 @@ fn plain_findings(job: Job, first: Quantity, last: Quantity) -> Findings {
   claim result.are_right(job, first, last)
 
   var price: Price = 1, zones = Zones(first)
-  proof margin.lowest_of_none(job, first)
   for quantity in first..last + 1 {
     invariant is_lowest(job, first, quantity - 1, price)
     invariant zones.describe(job, first, quantity - 1)
@@ -79,7 +76,6 @@ fn plain_findings(job: Job, first: Quantity, last: Quantity) -> Findings {
     best = cost.cheapest(job.processes, quantity)
     needed = lowest_price(best.cost, quantity, job.min_margin_percent)
     proof margin.lowest_of_one(job, quantity, best.cost)
-    proof margin.lowest_of_both(job, first, quantity, quantity, price, needed)
     price = max(price, needed)
     zones.add(Run { first: quantity, last: quantity, process: best.process })
   }
@@ -106,13 +102,7 @@ fn scan_in_pieces(job: Job, stretches: [Stretch], per_piece: Quantity) -> List<F
   scanned = parallel.map(pieces, piece => scan_piece(job, patterns, piece))
 
   var found = stretches.map(stretch => Findings { price: 1, zones: Zones(stretch.first) })
-  prove every stretch in stretches { is_lowest(job, stretch.first, stretch.first - 1, 1) } by {
-    margin.lowest_of_none(job, stretch.first)
-  }
-
   for at, piece in pieces {
-    invariant are_found(found, job, stretches, part_before(pieces, at, 0))
-
     for place, part in piece {
       invariant are_found(found, job, stretches, part_before(pieces, at, place))
 
@@ -133,9 +123,6 @@ fn scan_piece(job: Job, patterns: Patterns?, piece: [Part]) -> List<Findings> {
   var grid = Grid(suited), found = List<Findings>()
   for at, part in piece {
     invariant grid.job() == job and found.size == at
-    invariant every done in 0..at {
-      found[done].are_right(job, piece[done].first, piece[done].last)
-    }
 
     found.push(scan_narrow(job, edit grid, part.first, part.last))
   }
@@ -156,15 +143,11 @@ fn cut_into_pieces(stretches: [Stretch], per_piece: Quantity) -> List<List<Part>
 
   var pieces = List<List<Part>>(), room = 0
   for at, stretch in stretches {
-    invariant are_in_order(pieces, stretches) and room >= 0 and (room == 0 or not pieces.is_empty())
-    invariant stands_at(stretches, part_before(pieces, pieces.size, 0), at, 0)
-
     var first: Int = stretch.first
     while first <= stretch.last {
       invariant are_in_order(pieces, stretches)
         and room >= 0
         and (room == 0 or not pieces.is_empty())
-      invariant stretch.first <= first <= stretch.last + 1
       invariant stands_at(stretches, part_before(pieces, pieces.size, 0), at, first - stretch.first)
 
       size = min(if room == 0 { per_piece } else { room }, stretch.last - first + 1)
@@ -191,10 +174,7 @@ fn scan_narrow(job: Job, edit grid: Grid, first: Quantity, last: Quantity) -> Fi
   claim grid.job() == job and result.are_right(job, first, last)
 
   var found = Findings { price: 1, zones: Zones(first) }, block = lanes.Block {}
-  proof margin.lowest_of_none(job, first)
   for grid_first in first..=last by grid_size {
-    invariant grid.job() == job and found.are_right(job, first, grid_first - 1)
-
     grid.fill(grid_first, min(grid_size, last - grid_first + 1))
     found.add_grid(job, proof_only(first), grid, edit block)
   }
@@ -234,8 +214,6 @@ fn Findings.add_grid(
       proof margin.covers_the_worst(job, row_first, row_last, @price)
       proof margin.lowest_stays(job, first, row_first, row_last, @price)
     }
-
-    prove grid.knows(zoned, end)
   }
 
   add_runs(edit @zones, grid, zoned, grid.size)
@@ -282,11 +260,6 @@ fn zone_of(grid: Grid, start: Size, end: Size) -> Zone {
   claim result.is_right(grid.job())
 
   proof knows_processes(grid, start, end)
-  prove every at in start..end {
-    is_used(grid.job(), grid.process_at(at), grid.first + start, grid.first + end - 1)
-  } by {
-    prove cost.cheapest(grid.job().processes, grid.first + at).process == grid.process_at(at)
-  }
 
   Zone {
     first: grid.first + start,
@@ -302,7 +275,6 @@ fn scan_wide(job: Job, first: Quantity, last: Quantity) -> Findings {
 
   var price: Price = 1, zones = Zones(first)
   from: ProofOnly<Int> = proof_only(first)
-  proof margin.lowest_of_none(job, first)
   lanes.each_block(job, first, last, block => {
     invariant is_lowest(job, first, zones.last(), price)
       and zones.describe(job, first, zones.last())
@@ -310,13 +282,6 @@ fn scan_wide(job: Job, first: Quantity, last: Quantity) -> Findings {
     price = block.raise(job, from, price)
     prove every quantity in block.first..block.first + block.size {
       cost.cheapest(job.processes, quantity).process == block.processes[quantity - block.first]
-    } by {
-      prove lanes.is_cheapest(
-        job,
-        quantity,
-        block.costs[quantity - block.first],
-        block.processes[quantity - block.first],
-      )
     }
 
     if block.only_process() is some(process) {

@@ -114,8 +114,6 @@ fn Zones.close_open(edit self) {
 
   prove every job: Job {
     if @open.is_right(job) { @open.zone().is_right(job) }
-  } by {
-    run_is_zone(@open, job)
   }
 
   @close(@open.first, @open.last, [@open.process])
@@ -155,13 +153,7 @@ fn Zone.absorb(edit self, first: Int, last: Int, processes: [Size]) {
   }
 
   @last = last
-  for at, process in processes {
-    invariant every named: Size {
-      @processes.has(named) == ((old @processes).has(named) or processes[..at].has(named))
-    }
-
-    @processes.push_unique(process)
-  }
+  for process in processes { @processes.push_unique(process) }
 }
 
 // Adds the quantities that come straight after these, as if their runs were added one at a time.
@@ -193,8 +185,6 @@ pub fn Zones.append(edit self, later: Zones) {
 pub fn Zones.list(self) -> List<Zone> {
   claim every job: Job {
     if @fit(job) and @first() <= @last() { are_right(result, job, @first(), @last()) }
-  } by {
-    if @open.is_right(job) { run_is_zone(@open, job) }
   }
 
   @closed + [@open.zone()]

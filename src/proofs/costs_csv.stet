@@ -22,8 +22,6 @@ proof fn millions_are_exact(x: F64, cents: Cents) {
   require x == F64(cents)
   claim million.round_up(x + 1.0) - 1.0 == F64(cents / 1_000_000)
 
-  floats.addition_is_exact(x, cents, 1)
-  floats.exact_is_near(x + 1.0, cents + 1)
   recipe.rounds_up(x + 1.0, cents + 1, 1_000_000, cents / 1_000_000 + 1)
   floats.difference_is_exact(million.round_up(x + 1.0), 1.0, cents / 1_000_000 + 1, 1)
 }
@@ -57,7 +55,6 @@ proof fn ending_is_right(block: Block, job: Job, margins: [F64; row_size], k: In
   millions_are_exact(block.costs[k - 1], before.cost)
   millions_are_exact(block.costs[k], best.cost)
   last_six_are_exact(block.costs[k], x, best.cost, best.cost / 1_000_000, best.cost % 1_000_000)
-  prove shown_margin(margins[k]) == shown_margin(margins[k - 1])
 }
 
 spec fn Layout.copy_of(self, row: [u8], four: Int, six: Int) -> [u8] {
@@ -107,13 +104,9 @@ proof fn copy_is_row(
     == template.row(later, dearer, margin)
 
   digits.ends_with_group(quantity)
-  digits.ends_with_group(later)
   digits.ends_with_group(cents / 100)
-  digits.ends_with_group(dearer / 100)
   prove digits.before_last_four(later) == digits.before_last_four(quantity)
   prove digits.before_last_four(dearer / 100) == digits.before_last_four(cents / 100)
-  prove dearer % 1_000_000 / 100 == dearer / 100 % 10_000
-    and dearer % 1_000_000 % 100 == dearer % 100
 
   head = digits.before_last_four(quantity)
   middle = template.after_quantity.text.bytes + digits.before_last_four(cents / 100)

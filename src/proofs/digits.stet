@@ -31,29 +31,11 @@ proof fn group_is_spelled(group: Group) {
   claim spells(groups[group], group)
 
   prove has_every_group
-  prove spells_all(groups)
 }
 
 pub proof fn ends_with_group(number: Int) {
   require number >= 1000
   claim decimal(number) == before_last_four(number) + four_digits(number % 10_000)
 
-  prove decimal(number) == decimal(number / 10) + [digit(number)]
-  prove decimal(number / 10) == decimal(number / 100) + [digit(number / 10)]
   prove decimal(number / 100) == decimal(number / 1000) + [digit(number / 100)]
-  prove decimal(number / 1000) == before_last_four(number) + [digit(number / 1000)]
-}
-
-proof fn first_group_is_cut(group: Group) {
-  claim decimal(group)
-    == four_digits(group)[Int(group < 10) + Int(group < 100) + Int(group < 1000)..]
-
-  if group >= 1000 {
-    ends_with_group(group)
-  } else if group >= 100 {
-    prove decimal(group) == decimal(group / 10) + [digit(group)]
-    prove decimal(group / 10) == decimal(group / 100) + [digit(group / 10)]
-  } else if group >= 10 {
-    prove decimal(group) == decimal(group / 10) + [digit(group)]
-  }
 }

@@ -116,20 +116,11 @@ proof fn compares_when_close(x: F64, left: Small, remainder: Remainder) {
   claim if remainder <= left { F32(remainder) < F32(x + 0.5) }
 }
 
-proof fn compares_when_far(x: F64, remainder: Remainder) {
-  require 2.59e6 <= x <= 1e30
-  claim F32(remainder) < F32(x + 0.5)
-}
-
 proof fn compares_rightly(x: F64, left: Int, remainder: Remainder) {
   require is_near(x, left)
   claim (F32(remainder) > F32(x + 0.5)) == (remainder > left)
 
-  if left <= 2_600_000 {
-    compares_when_close(x, left, remainder)
-  } else {
-    compares_when_far(x, remainder)
-  }
+  if left <= 2_600_000 { compares_when_close(x, left, remainder) }
 }
 
 proof fn near_is_limit(x: F64, left: Int) {
@@ -149,9 +140,6 @@ proof fn reaches_tool(x: F64, left: Int, reach: Remainder) {
 proof fn whole_is_fraction(x: F64, fraction: Int, pattern: Pattern, left: Room) {
   require is_fraction(fraction, pattern, left), x == F64(fraction)
   claim is_float_fraction(x, pattern, left)
-
-  prove 0 <= fraction < 1 << 16
-  prove x.to_int() == fraction
 }
 
 proof fn head_is_right(patterns: Patterns, process: Size, quantity: Quantity, x: F64) {
@@ -179,7 +167,6 @@ proof fn head_is_right(patterns: Patterns, process: Size, quantity: Quantity, x:
 
   made = patterns.job.processes[process]
   left = room(made, quantity)
-  prove pattern.is_for(made, patterns.low_bits)
   prove identical(lanes, recipe.Recipe(made))
   recipe.cost_is_near(made, quantity, x)
   floats.near_settles(lanes.cost(x), cost.costing(made, quantity).total)
@@ -201,8 +188,6 @@ proof fn head_is_right(patterns: Patterns, process: Size, quantity: Quantity, x:
 proof fn row_offset_is_exact(first: Quantity, row: Int) {
   require 0 <= row < row_count
   claim F64(first) + row_offsets[row] == F64(first + row * row_size)
-
-  prove identical(row_offsets[row], F64(row * row_size)) by { cases row }
 
   floats.sum_is_exact(first, row * row_size)
 }
@@ -235,7 +220,6 @@ proof fn floor_falls(
     if heads.cost[row] < floor { heads.cost[row] } else { floor },
   )
 
-  prove process < patterns.each.size and 1 <= quantity <= patterns.job.max_quantity
   total = cost.costing(patterns.job.processes[process], quantity).total
   best = cost.cheapest(patterns.job.processes, quantity)
   prove stands_for(heads.cost[row], total) and total >= best.cost
@@ -248,18 +232,12 @@ proof fn above_is_exact(x: F64, floor: F64, total: Int, least: Cents, most: Cent
   require stands_for(x, total), floor == F64(least), total >= least, most <= largest_term
   claim (if x - floor < F64(most) { x - floor } else { F64(most) }) == F64(min(total - least, most))
 
-  if total <= floats.followed {
-    floats.difference_is_exact(x, floor, total, least)
-  } else {
-    prove x - floor >= 1e10
-  }
+  if total <= floats.followed { floats.difference_is_exact(x, floor, total, least) }
 }
 
 proof fn base_is_exact(x: F64, y: F64, above: Cents, cent: Cents, fraction: Cents, base: Term) {
   require x == F64(above), y == F64(fraction), base == above * cent + fraction
   claim (x.mul_add(F64(cent), y) + 0.5).to_int_clamped(0, largest_term) == base
-
-  prove F64(Int(base)) <= x.mul_add(F64(cent), y) + 0.5 < F64(base + 1)
 }
 
 proof fn base_is_right(
@@ -281,7 +259,6 @@ proof fn base_is_right(
   spec base = above.mul_add(F64(1 << patterns.low_bits), heads.fraction[row])
   claim is_base(patterns, process, quantity, (base + 0.5).to_int_clamped(0, largest_term))
 
-  prove process < patterns.each.size and 1 <= quantity <= patterns.job.max_quantity
   (made, pattern) = (patterns.job.processes[process], patterns.each[process])
   total = cost.costing(made, quantity).total
   least = cost.cheapest(patterns.job.processes, quantity).cost
@@ -292,9 +269,7 @@ proof fn base_is_right(
   fraction = heads.fraction[row].to_int() else 0
   prove is_fraction(fraction, pattern, room(made, quantity)) and 0 <= fraction < cent
   cents = min(total - least, most)
-  prove cents * cent + fraction <= largest_term and cents * cent == cents << patterns.low_bits by {
-    cases patterns.low_bits
-  }
+  prove cents * cent + fraction <= largest_term and cents * cent == cents << patterns.low_bits
 
   base_is_exact(above, heads.fraction[row], cents, cent, fraction, u32(cents * cent + fraction))
 }

@@ -104,7 +104,6 @@ proof fn sum_is_right(
     Int(is_behind),
   )
 
-  prove heads[process].has_row(patterns, process, first, at / row_size)
   lane_is_right(patterns, process, heads[process], first, at, Int(is_behind), handicap)
 }
 
@@ -125,26 +124,22 @@ proof fn key_has_parts(lane: u32, low_bits: LowBits, process: u32) {
   require process < most_processes
 
   spec key = keyed(lane, low_bits, process)
-  claim Int(key) >> low_bits == Int(lane) >> low_bits by { cases low_bits }
-  claim key % most_processes == process and key % (1 << low_bits) == process by { cases low_bits }
+  claim Int(key) >> low_bits == Int(lane) >> low_bits
+  claim key % most_processes == process and key % (1 << low_bits) == process
 }
 
 proof fn keys_compare(a: u32, b: u32, low_bits: LowBits) {
   spec (a_cents, b_cents) = (Int(a) >> low_bits, Int(b) >> low_bits)
   claim (a <= b)
-      == (a_cents < b_cents
-        or (a_cents == b_cents and a % (1 << low_bits) <= b % (1 << low_bits))) by {
-    cases low_bits
-  }
+    == (a_cents < b_cents or (a_cents == b_cents and a % (1 << low_bits) <= b % (1 << low_bits)))
 
-  claim (a <= (b | u32((1 << low_bits) - 1))) == (a_cents <= b_cents) by { cases low_bits }
+  claim (a <= (b | u32((1 << low_bits) - 1))) == (a_cents <= b_cents)
 }
 
 proof fn least_starts(sum: u32, patterns: Patterns, first: Quantity, at: Int) {
   require is_sum(sum, patterns, first, at, 0, 0)
   claim is_least(sum & ~u32((1 << patterns.low_bits) - 1), patterns, first, at, 1)
 
-  best_is_least(patterns, first, at, 0)
   key_has_parts(sum, patterns.low_bits, 0)
 }
 
@@ -171,8 +166,6 @@ proof fn least_falls(
 proof fn least_is_key(key: u32, patterns: Patterns, first: Quantity, at: Int) {
   require is_least(key, patterns, first, at, patterns.each.size)
   claim is_key(key, patterns, first, at, none)
-
-  best_is_least(patterns, first, at, 0)
 }
 
 proof fn first_rival_shows(sum: u32, patterns: Patterns, first: Quantity, at: Int, leader: Size) {
@@ -256,11 +249,6 @@ spec fn Grid.sum(self, process: Size, at: Int, is_behind: Bool) -> u32 {
   )
 }
 
-proof fn key_is_led(key: u32, patterns: Patterns, first: Quantity, at: Int, leader: Size) {
-  require is_key(key, patterns, first, at, none), key % most_processes == leader
-  claim is_key(key, patterns, first, at, leader)
-}
-
 // More never costs less, so a key that fits its lane vouches for those before it in the row.
 proof fn earlier_key_fits(
   early: u32,
@@ -280,9 +268,7 @@ proof fn earlier_key_fits(
   prove place / row_size == at / row_size
 
   best = best_at(patterns, first, at)
-  best_is_least(patterns, first, place, best)
   cost.more_never_costs_less(patterns.job.processes[best], first + place, first + at)
-  prove above_floor(patterns.job, best, first, place) < ceiling(patterns.low_bits)
 }
 
 proof fn fitting_key_is_known(grid: Grid, at: Int) {
@@ -297,7 +283,6 @@ proof fn fitting_key_is_known(grid: Grid, at: Int) {
   cost.is_within_limit(grid.job(), grid.first + at)
   least = cost.cheapest(grid.job().processes, head).cost
   prove grid.floors[at / row_size] == F64(least)
-  prove grid.floors[at / row_size].to_int() == least
 }
 
 proof fn known_is_cheapest(grid: Grid, at: Int) {
@@ -328,9 +313,4 @@ pub proof fn knows_processes(grid: Grid, start: Int, end: Int) {
   } by {
     prove grid.knows_place(quantity - grid.first)
   }
-}
-
-proof fn bit_is_added(known: u32, process: Int, other: Int) {
-  require 0 <= process < most_processes
-  claim has_bit(known | (u32(1) << process), other) == (has_bit(known, other) or other == process)
 }

@@ -67,22 +67,14 @@ proof fn terms_add_up(
       + (whole << low_bits)
 
   spec carried = Int(base.bits + cost.bits >= 1 << low_bits)
-  claim holds(
-    sum,
-    base.cents + cost.cents + sheet.cents + tool.cents + whole + carried,
-    low_bits,
-  ) by {
-    cases low_bits
-  }
+  claim holds(sum, base.cents + cost.cents + sheet.cents + tool.cents + whole + carried, low_bits)
 }
 
 // One more start never makes a term smaller, unless both are too large for a lane.
 proof fn extra_is_more(cost: Amount, extra: Amount, low_bits: LowBits) {
   require cost.bits < 1 << low_bits, extra.bits < 1 << low_bits
   require cost.cents < extra.cents or (cost.cents == extra.cents and cost.bits <= extra.bits)
-  claim cost.term(low_bits) <= extra.term(low_bits) or cost.cents >= ceiling(low_bits) by {
-    cases low_bits
-  }
+  claim cost.term(low_bits) <= extra.term(low_bits) or cost.cents >= ceiling(low_bits)
 }
 
 proof fn low_bits_are(base: u32, amount: Amount, low_bits: LowBits) {
@@ -117,17 +109,6 @@ proof fn comparisons_are_right(
   claim (strip.tool[k] > heads.tool[row]) == (added.tool > left.tool)
   claim (strip.machine[k] > heads.machine[row]) == (added.machine > left.machine)
   claim (strip.extra_machine[k] > heads.machine[row]) == (added.extra_machine > left.machine)
-
-  limit_compares(F32(strip.start[k]), heads.start[row], added.start, left.start)
-  limit_compares(F32(strip.sheet[k]), heads.sheet[row], added.sheet, left.sheet)
-  limit_compares(strip.tool[k], heads.tool[row], added.tool, left.tool)
-  limit_compares(strip.machine[k], heads.machine[row], added.machine, left.machine)
-  limit_compares(strip.extra_machine[k], heads.machine[row], added.extra_machine, left.machine)
-}
-
-proof fn limit_compares(x: F32, limit: F32, remainder: Int, left: Int) {
-  require is_f32(x, remainder), is_limit(limit, left)
-  claim (x > limit) == (remainder > left)
 }
 
 // The same sum in integers. A smooth row leaves the tool out, and carries its last cent.
@@ -185,6 +166,8 @@ proof fn exact_sum_holds(
   cost = Amount { cents: added.cents, bits: nearest_step(steps, added.machine) }
   extra = Amount { cents: added.extra_cents, bits: nearest_step(steps, added.extra_machine) }
   extra_is_more(cost, extra, low_bits)
+
+  // In a smooth row, the carry out of the low bits is the cent that a rough row compares for.
   if base.bits != 0 {
     carry.carries_rightly(pattern.carry, left.machine, added.machine)
     carry.carries_rightly(pattern.carry, left.machine, added.extra_machine)
@@ -195,13 +178,7 @@ proof fn exact_sum_holds(
   new_sheet = Amount { cents: if added.sheet > left.sheet { sheet } else { 0 }, bits: 0 }
   new_tool = Amount { cents: if added.tool > left.tool { tool } else { 0 }, bits: 0 }
   whole = behind + Int(base.bits == 0 and machine > left.machine)
-  prove (whole << low_bits)
-      == (behind << low_bits)
-        + (if base.bits == 0 and machine > left.machine { 1 << low_bits } else { 0 }) by {
-    cases low_bits
-  }
 
-  prove Amount { cents: 0, bits: 0 }.term(low_bits) == 0 by { cases low_bits }
   if is_extra and cost.term(low_bits) <= extra.term(low_bits) {
     terms_add_up(base, extra, new_sheet, new_tool, whole, low_bits, sum)
   } else {
@@ -234,14 +211,10 @@ proof fn lane_is_right(
   (head, offset) = (first + row * row_size, at % row_size)
   (left, added) = (room(made, head), growth(made, offset))
   (sheet, tool) = (made.sheet.cost.units, recipe.tool_of(made).cost.units)
-  growth_is_in_range(made, offset)
   cost_grows(made, head, offset)
 
   strip = pattern.strips[at / strip_size % strip_count]
   prove pattern.is_for(made, low_bits)
-  prove offset / strip_size == at / strip_size % strip_count
-    and offset % strip_size == at % strip_size
-  prove strip.holds(at % strip_size, added, pattern.carry.steps, low_bits)
   comparisons_are_right(
     strip,
     at % strip_size,

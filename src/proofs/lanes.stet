@@ -30,8 +30,6 @@ type Cents = Int where 0 <= it <= largest_cost
 proof fn dearer_is_above(x: F64, dearer: Int, cents: Cents) {
   require is_near(x, dearer), dearer > cents
   claim is_above(x - 0.5, cents)
-
-  if dearer <= followed { prove x - 0.5 - F64(cents) >= 0.3 }
 }
 
 proof fn cheapest_gets_under(x: F64, bar: F64, cents: Cents) {
@@ -42,8 +40,6 @@ proof fn cheapest_gets_under(x: F64, bar: F64, cents: Cents) {
 proof fn no_other_gets_under(x: F64, other: Int, bar: F64, cents: Cents) {
   require is_near(x, other), other >= cents, is_bar(bar, cents)
   claim not (x < bar)
-
-  if other <= followed { prove x >= bar }
 }
 
 proof fn bar_rounds_up(bar: F64, cents: Cents) {
@@ -51,12 +47,6 @@ proof fn bar_rounds_up(bar: F64, cents: Cents) {
   claim bar.ceil() == F64(cents)
 
   floats.ceil_is(bar, cents)
-}
-
-proof fn starts_on_course(job: Job, quantity: Int) {
-  claim is_on_course(job, quantity, 0, F64.infinity(), 0)
-
-  if 1 <= quantity <= job.max_quantity { cost.is_within_limit(job, quantity) }
 }
 
 proof fn stays_on_course(job: Job, quantity: Int, x: F64, tried: Size, bar: F64, process: Int) {
@@ -98,8 +88,6 @@ proof fn offset_is_exact(first: Int, k: Int) {
   require 1 <= first <= 2 * largest_quantity, 0 <= k < lane_count
   claim offsets[k] == F64(k) and F64(first) + offsets[k] == F64(first + k)
 
-  prove identical(offsets[k], F64(k)) by { cases k }
-
   floats.sum_is_exact(first, k)
 }
 
@@ -123,8 +111,6 @@ proof fn excess_settles(
   spec difference = x.mul_add(-F64(cents), y)
   claim settle(difference) == F64(excess)
 
-  prove F64(excess - 1) < difference - 0.25 < F64(excess)
-  prove -1.0 <= difference - 0.25 <= 1e15
   floats.ceil_is(difference - 0.25, excess)
 }
 

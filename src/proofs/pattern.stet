@@ -9,14 +9,6 @@ proof fn cover_grows(n: Int, more: Int, size: Int, before: Int, after: Int) {
   claim after == before + more / size + Int(more % size > before * size - n)
 }
 
-// Covering the starts comes to the same as covering what the order needs.
-proof fn covers_in_turn(needed: Int, good: Int, starts: Int, size: Int, batches: Int) {
-  require good >= 1, size >= 1
-  require (starts - 1) * good < needed <= starts * good,
-    (batches - 1) * size < starts <= batches * size
-  claim (batches - 1) * (good * size) < needed <= batches * (good * size)
-}
-
 // The same goes for what the batches cost. A batch is a sheet, or the parts that a tool lasts for.
 proof fn batches_grow(
   needed: Int,
@@ -36,10 +28,7 @@ proof fn batches_grow(
   claim after * each
     == before * each + more / (good * size) * each + (if is_short { each } else { 0 })
 
-  covers_in_turn(needed, good, starts, size, before)
-  covers_in_turn(needed + more, good, later, size, after)
   cover_grows(needed, more, good * size, before, after)
-  prove after == before + more / (good * size) + Int(is_short)
 }
 
 proof fn purchases_are(process: Process, quantity: Quantity) {
@@ -67,14 +56,6 @@ proof fn machine_grows(process: Process, quantity: Quantity, at: Size) {
       + Int(running % ticks_per_hour > room(process, quantity).machine)
 
   cover_grows(quantity * whole, at * whole, good, before.starts, after.starts)
-  ticks = process.setup_minutes.units * 60 + before.starts * process.cycle_seconds.units
-  cover_grows(
-    ticks * process.hourly_rate.units,
-    running,
-    ticks_per_hour,
-    before.machine,
-    after.machine,
-  )
 }
 
 spec fn bought(process: Process, at: Size) -> Int {
@@ -119,12 +100,6 @@ proof fn purchases_grow(process: Process, quantity: Quantity, at: Size) {
     tool.life,
     tool.cost.units,
   )
-  prove left.sheet
-    == before.starts.ceil_div(process.sheet.parts) * process.sheet.parts * good - quantity * whole
-  prove left.tool == before.starts.ceil_div(tool.life) * tool.life * good - quantity * whole
-  prove added.sheet == at * whole % (good * process.sheet.parts)
-    and added.tool == at * whole % (good * tool.life)
-  unfold bought(process, at)
 }
 
 proof fn running_grows(process: Process, quantity: Quantity, at: Size) {

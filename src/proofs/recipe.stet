@@ -5,17 +5,10 @@ type Count = Int where 0 <= it <= 1_000_000_000
 type Cents = Int where 0 <= it <= 200_000_000_000
 type Ticks = Int where 0 <= it < ticks_per_hour
 
-proof fn quotient_is_between(x: F64, n: Int, size: PartCount, up: Whole) {
-  require 0 <= n <= followed, -1.0 <= x <= 3e12, -0.1 <= x - F64(n) <= 0.1
-  require (up - 1) * size < n <= up * size
-  claim F64(up - 1) < (x - 0.5) * (1.0 / F64(size)) < F64(up)
-}
-
 pub proof fn rounds_up(x: F64, n: Int, size: PartCount, up: Whole) {
   require is_near(x, n), n <= followed, (up - 1) * size < n <= up * size
   claim Divisor(size).round_up(x) == F64(up)
 
-  quotient_is_between(x, n, size, up)
   ceil_is((x - 0.5) * (1.0 / F64(size)), up)
 }
 
@@ -90,7 +83,6 @@ proof fn counts_are_exact(process: Process, quantity: Quantity, x: F64) {
   claim recipe.sheet_parts.round_up(recipe.starts(x)) == F64(starts.ceil_div(process.sheet.parts))
   claim recipe.tool_life.round_up(recipe.starts(x)) == F64(starts.ceil_div(tool_of(process).life))
 
-  needed_is_near(x, quantity)
   rounds_up(x * F64(whole), quantity * whole, whole - process.scrap_percent.units, starts)
   exact_is_near(recipe.starts(x), starts)
   rounds_up(recipe.starts(x), starts, process.sheet.parts, starts.ceil_div(process.sheet.parts))
@@ -149,7 +141,6 @@ proof fn gap_settles(up: F64, x: F64, count: Whole, size: PartCount, n: Whole, g
   spec difference = up.mul_add(F64(size), -x)
   claim settle(difference) == F64(gap)
 
-  prove -1.0 <= x <= 5e14 and -0.1 <= x - F64(n) <= 0.1
   gap_is_between(up, x, count, size, n, gap)
   ceil_is(difference - 0.25, gap)
 }
@@ -171,18 +162,12 @@ pub proof fn room_is_exact(x: F64, n: Int, size: PartCount, up: Whole) {
   gap_settles(Divisor(size).round_up(x), x, up, size, n, up * size - n)
 }
 
-proof fn exact_hours_are_between(x: F64, ticks: Whole, up: Whole) {
-  require x == F64(ticks), (up - 1) * ticks_per_hour < ticks <= up * ticks_per_hour
-  claim F64(up - 1) < (x - 0.5) * (1.0 / F64(ticks_per_hour)) < F64(up)
-}
-
 proof fn hour_room_is_exact(x: F64, ticks: Whole) {
   require x == F64(ticks)
 
   spec up = ticks.ceil_div(ticks_per_hour)
   claim hour.room(x) == F64(up * ticks_per_hour - ticks)
 
-  exact_hours_are_between(x, ticks, up)
   ceil_is((x - 0.5) * (1.0 / F64(ticks_per_hour)), up)
   gap_settles(hour.round_up(x), x, up, ticks_per_hour, ticks, up * ticks_per_hour - ticks)
 }
@@ -253,7 +238,6 @@ proof fn batch_room_is_near(
   spec unused = starts.ceil_div(size) * size - starts
   claim is_near(Divisor(size).room(x).mul_add(F64(good), y), unused * good + spare)
 
-  exact_is_near(x, starts)
   room_is_exact(x, starts, size, starts.ceil_div(size))
   floats.product_is_near(
     Divisor(size).room(x),

@@ -19,21 +19,6 @@ proof fn lowest_bit_is_taken(rows: u32, row: Int) {
   claim has_bit(rows & (rows - 1), row) == (has_bit(rows, row) and row != rows.trailing_zeros())
 }
 
-proof fn rows_are_sorted(size: GridSize, rough: u32, row: Int) {
-  require 0 <= row < row_count
-
-  spec used = u32((1 << size.ceil_div(row_size)) - 1)
-  claim has_bit(used & rough, row) == (row * row_size < size and has_bit(rough, row))
-  claim has_bit(used & ~rough, row) == (row * row_size < size and not has_bit(rough, row))
-
-  first_bits_are_set(size.ceil_div(row_size), row)
-}
-
-proof fn first_bits_are_set(count: Int, row: Int) {
-  require 0 <= row < row_count, 1 <= count <= row_count
-  claim has_bit(u32((1 << count) - 1), row) == (row < count)
-}
-
 proof fn no_bit_is_set() {
   claim every row: Int { not has_bit(0, row) }
 }

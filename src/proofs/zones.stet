@@ -16,16 +16,6 @@ pub spec fn Zones.fit(self, job: Job) -> Bool {
   is_empty or (lead_up_to(@closed, job, @open.first) and @open.is_right(job))
 }
 
-proof fn run_is_zone(run: Run, job: Job) {
-  require run.is_right(job)
-  claim run.zone().is_right(job)
-
-  prove cost.cheapest(job.processes, run.first).process == run.process
-  prove every process: Size {
-    (process == run.process) == is_used(job, process, run.first, run.last)
-  }
-}
-
 proof fn joined_is_right(early: Zone, late: Zone, both: Zone, job: Job) {
   require early.is_right(job), late.is_right(job)
   require both.first == early.first, late.first == early.last + 1, both.last == late.last
@@ -34,10 +24,4 @@ proof fn joined_is_right(early: Zone, late: Zone, both: Zone, job: Job) {
   }
 
   claim both.is_right(job)
-
-  prove every process: Size {
-    is_used(job, process, both.first, both.last)
-      == (is_used(job, process, early.first, early.last)
-        or is_used(job, process, late.first, late.last))
-  }
 }
