@@ -296,6 +296,7 @@ inline fn Grid.cost_strip(
   }
 
   sheet_cost = pattern.sheet_cost
+  spec sums = Sums { heads, pattern, low_bits: @patterns.low_bits, handicap }
   var highest = [u32(0); strip_size]
   while smooth != 0 {
     invariant every row in 0..row_count {
@@ -308,9 +309,7 @@ inline fn Grid.cost_strip(
       if is_in_strip(at, strip_at, @size)
           and not has_bit(smooth, at / row_size)
           and not has_bit(rough, at / row_size) {
-        keys[at]
-            == keep((old @keys)[at], lane_sum(heads, pattern, @patterns.low_bits, at, handicap))
-          and keys[at] <= highest[at % strip_size]
+        keys[at] == keep((old @keys)[at], sums.at(at)) and keys[at] <= highest[at % strip_size]
       } else {
         keys[at] == (old @keys)[at]
       }
@@ -325,9 +324,7 @@ inline fn Grid.cost_strip(
       invariant every j in 0..strip_size {
         highest[j] >= lower[j]
           and if j < k {
-            kept[j]
-                == keep(before[j], lane_sum(heads, pattern, @patterns.low_bits, from + j, handicap))
-              and kept[j] <= highest[j]
+            kept[j] == keep(before[j], sums.at(from + j)) and kept[j] <= highest[j]
           } else {
             kept[j] == before[j]
           }
@@ -336,10 +333,8 @@ inline fn Grid.cost_strip(
       var sum: u32 = heads.base[row] + cost[k]
       sum = if start[k] > heads.start[row] { sum + extra[k] } else { sum }
       sum = if sheet[k] > heads.sheet[row] { sum + sheet_cost } else { sum }
-      prove (from + k) / row_size == row
-        and strip_of(from + k) == strip_at
-        and (from + k) % strip_size == k
-      prove sum == lane_sum(heads, pattern, @patterns.low_bits, from + k, handicap)
+      proof place_is_found(row, strip_at, k)
+      prove sum == sums.at(from + k)
       kept[k] = keep(kept[k], sum)
       highest[k] = max(highest[k], kept[k])
     }
@@ -355,9 +350,7 @@ inline fn Grid.cost_strip(
 
     invariant every at in 0..grid_size {
       if is_in_strip(at, strip_at, @size) and not has_bit(rough, at / row_size) {
-        keys[at]
-            == keep((old @keys)[at], lane_sum(heads, pattern, @patterns.low_bits, at, handicap))
-          and keys[at] <= highest[at % strip_size]
+        keys[at] == keep((old @keys)[at], sums.at(at)) and keys[at] <= highest[at % strip_size]
       } else {
         keys[at] == (old @keys)[at]
       }
@@ -372,9 +365,7 @@ inline fn Grid.cost_strip(
       invariant every j in 0..strip_size {
         highest[j] >= lower[j]
           and if j < k {
-            kept[j]
-                == keep(before[j], lane_sum(heads, pattern, @patterns.low_bits, from + j, handicap))
-              and kept[j] <= highest[j]
+            kept[j] == keep(before[j], sums.at(from + j)) and kept[j] <= highest[j]
           } else {
             kept[j] == before[j]
           }
@@ -387,10 +378,8 @@ inline fn Grid.cost_strip(
       sum = if sheet[k] > heads.sheet[row] { sum + sheet_cost } else { sum }
       sum = if strip.tool[k] > heads.tool[row] { sum + pattern.tool_cost } else { sum }
       sum = if machine > heads.machine[row] { sum + cent } else { sum }
-      prove (from + k) / row_size == row
-        and strip_of(from + k) == strip_at
-        and (from + k) % strip_size == k
-      prove sum == lane_sum(heads, pattern, @patterns.low_bits, from + k, handicap)
+      proof place_is_found(row, strip_at, k)
+      prove sum == sums.at(from + k)
       kept[k] = keep(kept[k], sum)
       highest[k] = max(highest[k], kept[k])
     }

@@ -152,8 +152,3 @@ pub spec fn Growth.is_in_range(self) -> Bool {
     and 0 <= @extra_machine < ticks_per_hour
     and [@start, @sheet, @tool].all(remainder => 0 <= remainder < row_size * whole)
 }
-
-pub proof fn growth_is_in_range(process: Process, at: Size) {
-  require at < row_size
-  claim growth(process, at).is_in_range()
-}

@@ -13,6 +13,18 @@ spec fn is_in_strip(at: Int, strip: Int, size: Int) -> Bool {
   strip_of(at) == strip and at / row_size * row_size < size
 }
 
+// What one call of `cost_strip` should add up at each place.
+spec data Sums { heads: Heads, pattern: Pattern, low_bits: LowBits, handicap: u16 }
+
+spec fn Sums.at(self, at: Int) -> u32 { lane_sum(@heads, @pattern, @low_bits, at, @handicap) }
+
+proof fn place_is_found(row: Int, strip: Int, k: Int) {
+  require row >= 0, 0 <= strip < strip_count, 0 <= k < strip_size
+
+  spec at = row * row_size + strip * strip_size + k
+  claim at / row_size == row and strip_of(at) == strip and at % strip_size == k
+}
+
 proof fn lowest_bit_is_taken(rows: u32, row: Int) {
   require rows != 0, 0 <= row < row_count
   claim has_bit(rows, rows.trailing_zeros())
