@@ -71,16 +71,28 @@ On four cores with AVX-512, the example takes under a millisecond. Raised to 100
 Every quantity is costed by every process. The first of each 256 is costed in floats, and the rest in 32-bit lanes, by comparing and adding ([src/grid.stet](src/grid.stet)). Where costs climb too steeply for those lanes, or a job has over 32 processes, it's all done in floats, which is about six times slower.
 
 ## What's proved, and what's only tested
-Proved, for every job:
-- In the plain version, an order is charged for the fewest whole sheets and tools that cover it and its scrap, and is costed by its cheapest process.
-- With `--plain`, every quantity in the range earns at least the minimum margin.
-- A unit price never rises at a higher break, with or without `--plain`.
-- An order is told to round up exactly when a larger one costs less, and is pointed to the one that costs least.
+Proved for every job, with or without `--plain`:
+- An order is charged for the fewest whole sheets and tools that cover it and its scrap, and is costed by its cheapest process. A tie goes to the first.
+- The SIMD loops give the plain version's process and its cost, to the cent, wherever their answer is used.
+- Every quantity in the range earns at least the minimum margin. `list`, `order` and `costs` can only print prices that this is proved of.
+- A unit price never rises at a higher break.
+- No break's price could be a cent lower, unless it's 0.01. Its own quantity or a larger one would then miss the margin.
+- There are at most `max_breaks` rows.
+- An order is told to round up exactly when a larger one costs less, and is pointed to the one that costs least. That holds for `order`, and for every quantity in each row of the list's "Round up" column.
+- The ranges in the table of processes cover the quoted range. The names that are found for each are just those of the processes that its quantities are costed by.
+- Each row that's made for the CSV has its quantity and its cost, digit for digit, with the text for that quantity's process and price.
+
+The proofs are about runs that finish. That a run never stops with a panic is only tested.
 
 Only tested:
-- That the SIMD loops match the plain version to the cent. So without `--plain`, the margin rests on these tests, which use generated jobs, the edges of the limits, and the built program at 100 million quantities.
-- The CSV's costs, margins and text, which are compared with a plain version's.
-- That prices are no higher than they need to be, that the breaks are the best choice, and that there are at most `max_breaks`.
-- The table of cheapest processes, reading the job, and laying out the results, including the list's "Round up" column.
+- That the breaks fall on round quantities, take at least 2% off, and are the best choice. A list with too few breaks would keep every proof.
+- Which short runs share a row in the table of processes, and that `--plain` gives the same rows.
+- The margins that `order` and the CSV show.
+- In the CSV, turning a name and a price into text, the header, and passing the rows on to be written.
+- Reading the job, and for `list` and `order`, formatting the numbers and laying out the tables and sentences.
 
-The ranges above are checked when a job is read.
+The tests use generated jobs, some with up to 34 processes over three grids of 8,192 quantities, and the edges of the limits. Scripts run the built program at 100 million quantities, and on generated jobs of up to 40 processes and a million quantities. They compare it with `--plain`, and on shorter ranges with the rules worked out again in Python.
+
+Checked at run time: the ranges above, when a job is read, and that the CSV's rows are made in order with none left out.
+
+The main claims are on `Quote.new` in [src/quote.stet](src/quote.stet), and `stet prove --list-claims` lists the rest. The lemmas are mostly in [src/proofs](src/proofs).
