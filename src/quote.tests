@@ -1,5 +1,5 @@
 import ./cost
-import ./job { Process, Tool }
+import ./job { Hundredths, Process, Tool }
 import ./samples { any_job, free_process, job_of }
 
 // Works the margin out from the customer's bill, with none of the pricing code.
@@ -68,4 +68,22 @@ test "each zone names just the processes that are cheapest in it" (engine: Engin
   }
 
   expect next == job.max_quantity + 1
+}
+
+test "a process that takes over once and for all has its own zone, however short" {
+  // Each machine is 12 seconds faster than the last, and takes longer to set up.
+  setups: List<Int> = [0, 200, 440, 720, 1040]
+  machines = List.filled_by(setups.size, at => {
+    Process {
+      ..free_process(),
+      name: "P{at}",
+      hourly_rate: 60,
+      setup_minutes: Hundredths.units(setups[at] * 100),
+      cycle_seconds: Hundredths.units(6000 - at * 1200),
+    }
+  })
+
+  zones = Quote(job_of(machines, 1, 5000), each(Engine.all)).zones
+  expect zones.map(zone => (zone.first, zone.last))
+    == [(1, 1000), (1001, 1200), (1201, 1400), (1401, 1600), (1601, 5000)]
 }
