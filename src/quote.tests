@@ -1,6 +1,7 @@
 import ./cost
 import ./job { Hundredths, Process, Tool }
-import ./samples { any_job, free_process, job_of }
+import ./samples { any_job, free_process, job_of, ladder_job }
+import ./zones { Run }
 
 // Works the margin out from the customer's bill, with none of the pricing code.
 fn is_profitable(job: Job, quantity: Quantity, price: Int) -> Bool {
@@ -86,4 +87,51 @@ test "a process that takes over once and for all has its own zone, however short
   zones = Quote(job_of(machines, 1, 5000), each(Engine.all)).zones
   expect zones.map(zone => (zone.first, zone.last))
     == [(1, 1000), (1001, 1200), (1201, 1400), (1401, 1600), (1601, 5000)]
+}
+
+fn runs_of(job: Job) -> List<Run> {
+  var runs = List<Run>()
+  for quantity in job.min_quantity..=job.max_quantity {
+    process = cost.cheapest(job.processes, quantity).process
+    if edit runs.last() is some(run) and run.process == process {
+      run.last = quantity
+    } else {
+      runs.push(Run { first: quantity, last: quantity, process })
+    }
+  }
+
+  runs
+}
+
+// Says whether the change to `runs[at]` is between two short runs, and a process leads on both
+// sides of it, at least once in a short run, with only short runs in between.
+fn is_trading(runs: [Run], at: Size) -> Bool {
+  is_short = List.filled_by(runs.size, i => {
+    0 < i < runs.size - 1 and (runs[i].last - runs[i].first + 1) * 4 < runs[i].first
+  })
+
+  if not is_short[at - 1] or not is_short[at] { return false }
+
+  left = is_short[..at].find_last(false) else panic("the first run isn't short")
+  right = at + (is_short[at..].find(false) else panic("the last run isn't short"))
+  share_a_process(runs[left..at], runs[at..right])
+    or share_a_process(runs[left + 1..at], runs[at..=right])
+}
+
+fn share_a_process(earlier: [Run], later: [Run]) -> Bool {
+  earlier.any(early => later.any(late => late.process == early.process))
+}
+
+test "a change of process is shown unless processes are trading places there" (
+  engine: Engine,
+  _run: u8,
+) {
+  job = ladder_job(600)
+  runs = runs_of(job)
+  var shown: List<Int> = [job.min_quantity]
+  for at in 1..runs.size {
+    if not is_trading(runs, at) { shown.push(runs[at].first) }
+  }
+
+  expect Quote(job, engine).zones.map(zone => zone.first) == shown
 }

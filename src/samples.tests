@@ -144,3 +144,28 @@ pub fn crowded_job(span: Int) -> Job {
     }
   }
 }
+
+// Draws a job whose machines are each faster than the last and slower to set up, so that they take
+// over in turn within `span` quantities. Some use sheets of their own, and trade places as they do.
+pub fn ladder_job(span: Int) -> Job {
+  first = 1 + up_to(sim.one_of([span, 100_000]))
+  count = sim.one_of([3, 5, 8, 34])
+  var processes = List<Process>(), crossover = first, setup = 0
+  for step in 0..count {
+    parts = sim.one_of([1, 1, 1 + up_to(12), 1 + up_to(span / 10)])
+    process = Process {
+      ..free_process(),
+      name: "P{step}",
+      hourly_rate: 60,
+      setup_minutes: Hundredths.units(setup),
+      cycle_seconds: Hundredths.units((count - step) * 60),
+      sheet: Sheet { cost: Hundredths.units(parts), parts },
+    }
+
+    processes.insert(Sim.below(step + 1), process)
+    crossover += up_to(2 * span / count)
+    setup += crossover
+  }
+
+  job_of(processes, first, first + span)
+}
