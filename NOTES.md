@@ -25,6 +25,7 @@ This one changes only the speed.
 - The first break is `min_quantity`. The others fall on round quantities: whole numbers that are 1, 1.2, 1.5, 2, 2.5, 3, 4, 5, 6 or 8 times a power of ten.
 - A break's price is the lowest that earns the margin on its own quantity and on every larger one in the range. So a tool that wears out late in the range can hold up the prices before it.
 - The breaks are those that overcharge least, as a share of the lowest safe price, added up over the round quantities. Each takes at least 2% off, so there may be fewer than `max_breaks`.
-- Where processes trade places in short runs, the list shows one row that names them all. A run is short if its length is under a quarter of the quantity that it starts at. The range's first and last runs always get their own rows.
+- Where processes trade places in short runs, the list shows one row that names them all. They trade places when one loses the lead and gets it back, with only short runs in between, and at least one of its own two runs is short. Every other change of process starts a new row.
+- A run is short if its length is under a quarter of the quantity that it starts at. The range's first and last runs never count as short.
 - Rounding up isn't advised if the larger order would only cost the same. If two larger orders tie for the least, the smaller is advised.
 - `order` refuses a quantity outside the quoted range. A margin that's shown is rounded down.

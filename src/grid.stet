@@ -636,6 +636,16 @@ pub fn Grid.run_start(self, start: Size, end: Size) -> Size {
   start + (other else -1) + 1
 }
 
+// Returns where the process at `start` stops being the cheapest for the last time before `end`.
+pub fn Grid.last_run_end(self, start: Size, end: Size) -> Size {
+  require start < end <= @size
+  claim start < result <= end
+
+  first = @keys[start]
+  last = @keys[start..end].find_last_where(key => (key ^ first) % most_processes == 0)
+  start + (last else panic("it's the cheapest at `start`")) + 1
+}
+
 // Returns the processes that are cheapest from `start` up to `end`, in the order that they first
 // are.
 pub fn Grid.processes(self, start: Size, end: Size) -> List<Size> {

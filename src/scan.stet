@@ -234,12 +234,15 @@ fn add_runs(edit zones: Zones, grid: Grid, start: Size, end: Size) {
     zones.add(run_of(grid, at, next))
     at = next
 
-    // Rivals may trade places every few parts. Once the runs that are left must be short, only the
-    // last of them is needed by itself.
+    // Rivals may trade places every few parts. Once the runs that are left must be short, they're
+    // added together, as far as the next process keeps coming back. The last may go on past `end`.
     if at < end and not is_long(grid.first + at, grid.first + end - 1) {
       last_run = grid.run_start(at, end)
       if at < last_run {
-        return zones.add_short_runs(zone_of(grid, at, last_run), run_of(grid, last_run, end))
+        traded = grid.last_run_end(at, last_run)
+        after = grid.run_end(traded, end)
+        zones.add_short_runs(zone_of(grid, at, traded), run_of(grid, traded, after))
+        at = after
       }
     }
   }

@@ -1,6 +1,6 @@
 import sim
 import ./job { Hundredths, Process, Sheet, Tool }
-import ./samples { any_job, bracket, crowded_job, free_process, job_of, up_to }
+import ./samples { any_job, bracket, crowded_job, free_process, job_of, ladder_job, up_to }
 
 fn expect_same(job: Job, per_piece: Quantity = piece_size) {
   stretches = [Stretch { first: job.min_quantity, last: job.max_quantity }]
@@ -17,6 +17,10 @@ test "the vector scan finds what the plain one does" (_run: u8) { expect_same(an
 test "it does with many processes, over several grids" (_run: u8) {
   set_time_limit(120s)
   expect_same(crowded_job(3 * grid_size), sim.one_of([grid_size + 1000, piece_size]))
+}
+
+test "it does where machines take over in turn, however the work is shared out" (_run: u8) {
+  expect_same(ladder_job(600), 1 + up_to(700))
 }
 
 test "it doesn't matter how the work is shared out" (_run: u8) {

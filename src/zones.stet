@@ -1,7 +1,8 @@
 // Where each process is the cheapest.
 //
-// Near a crossover, whole sheets can make two processes trade places millions of times. So a long
-// run of one process gets a zone of its own, while short runs in a row share one.
+// Near a crossover, whole sheets can make two processes trade places millions of times. So short
+// runs share a zone, from where a process loses the lead to where it gets it back. Any other run
+// gets a zone of its own.
 part proofs/zones
 
 import ./cost
@@ -89,7 +90,8 @@ pub fn Zones.add(edit self, run: Run) {
 }
 
 // Adds all the runs in `mixed` at once, and then `next`. The process has to change at each end of
-// `mixed`, so that its runs are whole, and none of them can be long.
+// `mixed`, so that its runs are whole, and none of them can be long. Its first and last runs have
+// to be of the same process, so that they all belong in one zone.
 pub fn Zones.add_short_runs(edit self, mixed: Zone, next: Run) {
   require @open.first <= @open.last, mixed.first == @open.last + 1, next.first == mixed.last + 1
   require mixed.processes[0] != @open.process, not is_long(mixed.first, mixed.last)
@@ -131,14 +133,54 @@ fn Zones.close(edit self, first: Int, last: Int, processes: [Size]) {
     }
   }
 
-  if @closed.size >= 2 and not is_long_run(first, last, processes) {
-    edit previous = @closed[@closed.size - 1]
-    if not is_long_run(previous.first, previous.last, previous.processes) {
-      return previous.absorb(first, last, processes)
+  is_short = not is_long_run(first, last, processes)
+  if merge_traded(edit @closed, processes, is_short) and is_short {
+    @closed[@closed.size - 1].absorb(first, last, processes)
+  } else {
+    @closed.push(Zone { first, last, processes: copy processes })
+  }
+}
+
+// `processes` lead next. If one has led lately, this merges the short runs from there on into one
+// zone, and returns true.
+fn merge_traded(edit closed: List<Zone>, processes: [Size], is_short: Bool) -> Bool {
+  claim closed.first() == (old closed).first()
+  claim if result { closed.size >= 2 }
+  claim every job: Job {
+    every last: Int {
+      if not closed.is_empty() and are_right(old closed, job, closed[0].first, last) {
+        are_right(closed, job, closed[0].first, last)
+      }
     }
   }
 
-  @closed.push(Zone { first, last, processes: copy processes })
+  from = traded_from(closed, processes, is_short)
+  if from == closed.size { return false }
+
+  while closed.size > from + 1 {
+    later = closed.remove(closed.size - 1)
+    closed[closed.size - 1].absorb(later.first, later.last, later.processes)
+  }
+
+  true
+}
+
+// Returns the position of the first zone to merge, or the number of zones if there's none. A long
+// run or the first is never merged, but it counts if its process comes back in a short run.
+fn traded_from(closed: [Zone], processes: [Size], is_short: Bool) -> Size {
+  claim min(1, closed.size) <= result <= closed.size
+
+  var from = closed.size
+  for at, zone in reverse closed {
+    has_led = zone.processes.any(process => processes.has(process))
+    if at == 0 or is_long_run(zone.first, zone.last, zone.processes) {
+      return if has_led and is_short { at + 1 } else { from }
+    }
+
+    if has_led { from = at }
+  }
+
+  from
 }
 
 fn Zone.absorb(edit self, first: Int, last: Int, processes: [Size]) {
@@ -187,5 +229,7 @@ pub fn Zones.list(self) -> List<Zone> {
     if @fit(job) and @first() <= @last() { are_right(result, job, @first(), @last()) }
   }
 
-  @closed + [@open.zone()]
+  var closed = copy @closed
+  _ = merge_traded(edit closed, [@open.process], is_short: false)
+  closed + [@open.zone()]
 }

@@ -23,13 +23,15 @@ test "clean changes in a narrow range are exact" {
   expect shown(1000, "0") == "1000-1000 [0]"
   expect shown(1000, "1100") == "1000-1001 [1], 1002-1003 [0]"
   expect shown(1000, "001122") == "1000-1001 [0], 1002-1003 [1], 1004-1005 [2]"
+  expect shown(1000, "0121234345")
+    == "1000-1000 [0], 1001-1004 [1, 2], 1005-1008 [3, 4], 1009-1009 [5]"
 }
 
 test "endless changes take only a few zones" {
   expect zones_of(1, List.filled_by(20_000, i => Size(i % 2))).list().size == 6
 }
 
-type Process = Int where 0 <= it <= 2
+type Process = Int where 0 <= it <= 5
 
 test "joining two parts is the same as adding all in one" (first: u8, runs: List<(Process, u8)>) {
   processes = runs.flat_map(((process, length)) => List<Size>.filled(1 + length % 12, process))
