@@ -43,6 +43,15 @@ test "there are processes, and their names tell them apart" {
   expect parse(empty) fails json.Error { .. }
 }
 
+test "a name isn't made different by a space at its end, its case or how an accent was typed" {
+  refused = "two processes have the same name"
+  expect refusal("Turret punch", each("Laser ", " Laser", `Laser\u00a0`, "laser")) == refused
+
+  accented = bracket.replace("Laser", `Fr\u00e4se`).replace("Turret punch", `Fra\u0308se`)
+  expect parse(accented) fails json.Error { .. }
+  expect refusal("Turret punch", each("Laser 2", "Läser")) == "accepted"
+}
+
 test "only the cheapest process has to stay under the largest cost" {
   largest = bracket.replace("50000,", "100000000,")
   expect parse(largest.replace("95.00", "100000")).max_quantity == 100_000_000
