@@ -53,7 +53,7 @@ It's JSON, like [examples/bracket.json](examples/bracket.json). Amounts, times a
 | `min_margin_percent` | The least profit, as a share of the price | 0 to 99.99 |
 | `max_breaks` | The most rows in the list, 6 by default | 1 or more |
 | `processes` | The ways to make the part, each with the fields below | 1 or more |
-| `name` | The process's name, different for each | |
+| `name` | The process's name. Each has to differ by more than its case or a space at one end | |
 | `hourly_rate` | The cost of an hour of setup or running | 0 to 100,000 |
 | `setup_minutes` | Setup time for each order | 0 to 1 million |
 | `cycle_seconds` | Running time for each part started | 0 to 1 million |

@@ -2,6 +2,7 @@
 //
 // The upper limits here keep the arithmetic exact. They aren't business rules.
 import json { Json }
+import unicode
 import ./cost
 
 pub const largest_quantity = 100_000_000
@@ -59,7 +60,7 @@ pub data Job is Json {
     "an order of max_quantity would cost over 9 billion"
 
 fn has_distinct_names(processes: [Process]) -> Bool {
-  Set.of(processes.map(process => process.name)).size == processes.size
+  Set.of(processes.map(process => unicode.name_key(process.name))).size == processes.size
 }
 
 // Unknown fields are refused, since a misspelled "tool" would otherwise be costed as free.
