@@ -74,7 +74,7 @@ Every quantity is costed by every process. The first of each 256 is costed in fl
 Proved for every job, with or without `--plain`:
 - An order is charged for the fewest whole sheets and tools that cover it and its scrap, and is costed by its cheapest process. A tie goes to the first.
 - The SIMD loops give the plain version's process and its cost, to the cent, wherever their answer is used.
-- Every quantity in the range earns at least the minimum margin. `list`, `order` and `costs` can only print prices that this is proved of.
+- Every quantity in the range earns at least the minimum margin. That's proved of the prices that `list`, `order` and `costs` go on to format.
 - A unit price never rises at a higher break.
 - No break's price could be a cent lower, unless it's 0.01. Its own quantity or a larger one would then miss the margin.
 - There are at most `max_breaks` rows.
@@ -82,14 +82,16 @@ Proved for every job, with or without `--plain`:
 - The ranges in the table of processes cover the quoted range. The names that are found for each are just those of the processes that its quantities are costed by.
 - Each row that's made for the CSV has its quantity and its cost, digit for digit, with the text for that quantity's process and price.
 
+It's also proved that `--plain` never runs the SIMD scan, so it's a real check on it.
+
 The proofs are about runs that finish. That a run never stops with a panic is only tested.
 
 Only tested:
 - That the breaks fall on round quantities, take at least 2% off, and are the best choice. A list with too few breaks would keep every proof.
 - Which short runs share a row in the table of processes, and that `--plain` gives the same rows.
-- The margins that `order` and the CSV show.
+- The margins that `order` and the CSV show, and in `order`, the bill and the saving.
 - In the CSV, turning a name and a price into text, the header, and passing the rows on to be written.
-- Reading the job, and for `list` and `order`, formatting the numbers and laying out the tables and sentences.
+- Reading the job, and for `list` and `order`, formatting the numbers, and putting the rows and sentences together with none left out.
 
 The tests use generated jobs, some with up to 34 processes over three grids of 8,192 quantities, and the edges of the limits. Scripts run the built program at 100 million quantities, and on generated jobs of up to 40 processes and a million quantities. They compare it with `--plain`, and on shorter ranges with the rules worked out again in Python.
 

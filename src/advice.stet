@@ -6,7 +6,9 @@ import ./prices { Break, PriceList }
 pub data RoundUp { first: Quantity, to: Break }
 
 // What the customer pays for an order, in cents.
-spec fn bill(list: PriceList, quantity: Quantity) -> Int { list.unit_price(quantity) * quantity }
+pub spec fn bill(list: PriceList, quantity: Quantity) -> Int {
+  list.unit_price(quantity) * quantity
+}
 
 // Says that of all orders of `quantity` or more, `best` costs least, and is the smallest that does.
 spec fn is_best_order(list: PriceList, quantity: Quantity, best: Quantity) -> Bool {

@@ -6,6 +6,7 @@ import system
 import ./job { Job, Quantity }
 import ./quote { Quote }
 import ./report
+import ./scan
 import ./costs_csv
 
 // Turns the costs of making a part into a short price list. JOB is a JSON file, or - for standard
@@ -29,6 +30,9 @@ fn read_job(file: cli.FileOrDash) -> Job {
 }
 
 fn print_list(job: Job, options: ListOptions) {
+  // Both engines print the same list, so no test could tell if --plain checked nothing.
+  claim if options.plain { scan.vector_scan never called }
+
   quote = Quote(job, if options.plain { :plain } else { :vector })
   io.with_stdout(add => add(report.price_list(job, quote)))
 }

@@ -1,10 +1,10 @@
 // Lays results out for people to read.
 import unicode
-import ./advice { RoundUp }
+import ./advice { RoundUp, bill }
 import ./cost
 import ./job { Job, Quantity }
-import ./margin { percent_earned }
-import ./prices { PriceList }
+import ./margin { Price, earns_margin, percent_earned }
+import ./prices { Break, PriceList }
 import ./quote { Quote, is_safe }
 import ./zones { Zone, are_right, is_used }
 
@@ -58,6 +58,7 @@ fn price_row(job: Job, list: PriceList, tier: Size) -> List<Text> {
 }
 
 fn price_rows(job: Job, list: PriceList) -> List<List<Text>> {
+  proved require is_safe(job, list)
   claim result.size == list.breaks.size
   claim every tier, row in result { shows_tier(row, job, list, tier) }
 
@@ -65,6 +66,8 @@ fn price_rows(job: Job, list: PriceList) -> List<List<Text>> {
 }
 
 fn price_table(job: Job, list: PriceList) -> Text {
+  proved require is_safe(job, list)
+
   header: List<List<Text>> = [["Quantity", "Unit price", "Round up"]]
   unicode.format_table(header + price_rows(job, list), [:left, :right])
 }
@@ -127,22 +130,46 @@ fn cost_table(job: Job, quantity: Quantity, cheapest: Size) -> Text {
   unicode.format_table(rows, [:left, :right, :right, :right, :right, :right, :right, :right])
 }
 
+fn price_line(job: Job, quantity: Quantity, price: Price) -> Text {
+  proved require earns_margin(job, quantity, price)
+
+  total = i128(price) * quantity
+  percent = percent_earned(total, cost.cheapest(job.processes, quantity).cost)
+  "Price: {money(price)} each, {money(total)} in all, for a margin of {percent}%\n"
+}
+
+fn round_up_line(list: PriceList, quantity: Quantity, to: Break) -> Text {
+  require quantity >= list.breaks[0].quantity
+  proved require to.quantity > quantity, to.total() == bill(list, to.quantity)
+  proved require bill(list, to.quantity) < bill(list, quantity)
+  proved require every larger: Quantity {
+    if larger >= quantity { bill(list, larger) >= bill(list, to.quantity) }
+  }
+
+  saved = i128(list.unit_price(quantity)) * quantity - to.total()
+  "Round up: {to.quantity.with_commas()} come to {money(to.total())}, "
+    + "which is {money(saved)} less\n"
+}
+
 // Shows how each process's cost for one order is made up, and what the order sells for.
 pub fn order(job: Job, list: PriceList, quantity: Quantity) -> Text {
   require job.min_quantity <= quantity <= job.max_quantity
   proved require is_safe(job, list)
 
-  best = cost.cheapest(job.processes, quantity)
-  price = list.unit_price(quantity)
-  total = i128(price) * quantity
-  var text = "{job.part}: an order of {quantity.with_commas()}\n\n"
-  text.add(cost_table(job, quantity, best.process))
-  text.add("\nPrice: {money(price)} each, {money(total)} in all, ")
-  text.add("for a margin of {percent_earned(total, best.cost)}%\n")
-  if advice.for_order(list, quantity) is some(to) {
-    text.add("Round up: {to.quantity.with_commas()} come to {money(to.total())}, ")
-    text.add("which is {money(total - to.total())} less\n")
+  // The lines are about this order, and the advice is left out only if no larger order costs less.
+  claim before price_line(_, priced, price) {
+    priced == quantity and price == list.unit_price(quantity)
   }
+
+  claim before round_up_line(_, advised, _) { advised == quantity }
+  claim round_up_line called or every larger: Quantity {
+    if larger >= quantity { bill(list, larger) >= bill(list, quantity) }
+  }
+
+  var text = "{job.part}: an order of {quantity.with_commas()}\n\n"
+  text.add(cost_table(job, quantity, cost.cheapest(job.processes, quantity).process))
+  text.add("\n{price_line(job, quantity, list.unit_price(quantity))}")
+  if advice.for_order(list, quantity) is some(to) { text.add(round_up_line(list, quantity, to)) }
 
   text
 }
