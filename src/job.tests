@@ -14,6 +14,11 @@ test "the example is read exactly" {
   expect job.processes[2].tool == Tool { cost: 5200, life: 250_000 }
 }
 
+test "the range starts at 1 and the list has up to 6 rows, unless the job says otherwise" {
+  job = parse(bracket.replace(`"min_quantity": 1,`, "").replace(`"max_breaks": 7,`, ""))
+  expect job.min_quantity == 1 and job.max_breaks == 6
+}
+
 test "a number that makes no sense is refused by name" {
   expect refusal("3.5", "95") == `"processes[1].scrap_percent": must be 0 to 90`
   expect refusal("3.5", "3.555").contains("at most 2 digits after the point")

@@ -4,6 +4,7 @@
 The proofs are about the source. This covers the processor's own instructions, and all the text.
 `SEED=n JOBS=n PROGRAM=./breaks test/generated.py` tries other jobs, or more.
 """
+import functools
 import json
 import os
 import random
@@ -12,6 +13,7 @@ import subprocess
 
 GRID = 8192
 PIECE = 1 << 18
+ROUND = {n * 10**power // 10 for n in [10, 12, 15, 20, 25, 30, 40, 50, 60, 80] for power in range(9)}
 
 
 def any_size(rng, most):
@@ -123,6 +125,33 @@ def read_table(job, table):
     return rows
 
 
+def check_choice(job, breaks, lowest):
+    """Checks that no other breaks overcharge less, or as little with fewer rows."""
+    first = job["min_quantity"]
+    allowed = [first, *sorted(n for n in ROUND if first < n <= job["max_quantity"])]
+    end = job["max_quantity"] + 1
+
+    def overcharge(start, stop):
+        sold = [lowest[n] for n in allowed if start <= n < stop]
+        return sum((lowest[start] - price) * 10**6 // price for price in sold)
+
+    def may_follow(start, later):
+        return later > start and lowest[later] * 100 <= lowest[start] * 98
+
+    @functools.cache
+    def best(start, rows):
+        choices = [(overcharge(start, end), 1)]
+        for later in allowed:
+            if rows > 1 and may_follow(start, later):
+                rest, count = best(later, rows - 1)
+                choices.append((overcharge(start, later) + rest, count + 1))
+        return min(choices)
+
+    assert set(breaks) <= set(allowed) and all(map(may_follow, breaks, breaks[1:])), breaks
+    total = sum(map(overcharge, breaks, [*breaks[1:], end]))
+    assert (total, len(breaks)) == best(first, job["max_breaks"]), breaks
+
+
 def check_rules(rng, job):
     quantities = range(job["min_quantity"], job["max_quantity"] + 1)
     best = {quantity: cheapest(job["processes"], quantity) for quantity in quantities}
@@ -133,7 +162,7 @@ def check_rules(rng, job):
 
     tiers = read_table(job, price_table)
     assert len(tiers) <= job["max_breaks"]
-    price, advice = {}, {}
+    price, advice, lowest = {}, {}, {}
     needed, best_order = 1, None
     for span, cells in reversed(tiers):
         [each] = numbers(cells[0])
@@ -144,8 +173,9 @@ def check_rules(rng, job):
             this_order = (each * quantity, quantity)
             best_order = min(best_order or this_order, this_order)
             assert best_order == ((total, order) if quantity >= start else this_order), quantity
-            price[quantity], advice[quantity] = each, best_order
+            price[quantity], advice[quantity], lowest[quantity] = each, best_order, needed
         assert each == needed, span
+    check_choice(job, [span.start for span, _ in tiers], lowest)
 
     def margin(quantity):
         return 10_000 - up(best[quantity][0] * 10_000, price[quantity] * quantity)
