@@ -7,6 +7,10 @@ SPEC.md is a brief, so these were decided here. Each would change the prices if 
 - Does an order pay for a whole tool, even if it uses little of its life? Yes, and likewise for a sheet. Nothing left over is credited.
 - May one order be split between processes, or made in a larger batch? No. One process makes exactly the order.
 - Is a whole cent fine enough for a unit price? It's assumed so. A part that costs a fraction of a cent still sells for 0.01.
+- May a break fall on a quantity that isn't round? No. So a range with no round quantity in it, such as 8,001 to 9,999, gets one price, however far its costs fall.
+
+This one changes only how the CSV looks.
+- Will the CSV be opened in Excel? It's assumed to go to other programs too, so it has no byte-order mark. Without one, Excel shows a name such as Fräse wrongly.
 
 This one changes only the speed.
 - Must the SIMD loops really "cost every quantity by every process"? It's taken as the method that SPEC.md calls for, so none is skipped. Skipping those that a bound rules out would give the same answers, and that work is most of the time that a large `list` or `order` takes.

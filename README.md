@@ -41,7 +41,7 @@
     1,Laser,65.45,87.27,25.00
     2,Laser,67.30,87.27,61.44
 
-`list --plain` makes the list without SIMD, in plain integers. A job named `-` is read from standard input. The exit code is 1 if the job, the order or the output is at fault, and 2 for a wrong command line.
+`list --plain` makes the list without SIMD, in plain integers. A job named `-` is read from standard input. The exit code is 1 if the job, the order or the output is at fault, and 2 for a wrong command line. A pipe that's closed early, as by `head`, ends it quietly with 141.
 
 ## The job file
 It's JSON, like [examples/bracket.json](examples/bracket.json). Amounts, times and percentages may have two decimal places. An unknown field is refused.
