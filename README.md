@@ -61,7 +61,7 @@ It's JSON, like [examples/bracket.json](examples/bracket.json). Amounts, times a
 | `sheet` | A sheet's `cost`, and the `parts` that it holds | 0 to 10 million, and 1 to 10^12 |
 | `tool` | A tool's `cost`, and its `life` in parts started. Leave it out if there's none | The same |
 
-The largest order may cost up to 9 billion by its cheapest process. These limits keep the arithmetic exact. [NOTES.md](NOTES.md) says how breaks are chosen.
+The largest order may cost up to 9 billion by its cheapest process. These limits keep the arithmetic exact. Prices are whole cents, so a part that costs a fraction of a cent still sells for 0.01. [NOTES.md](NOTES.md) says how breaks are chosen.
 
 ## Speed
 On four cores with AVX-512, the example takes under a millisecond. Raised to 100 million quantities, its list takes 7 ms, against 2.3 s with `--plain` on one core. Its 4.5 GB of CSV takes 0.25 s to make, and longer for a disk to take. Each of these needs under 3 MB of memory.
