@@ -24,6 +24,10 @@ pub type Quantity = Int where 1 <= it <= largest_quantity
 pub type PartCount = Int where 1 <= it <= 1_000_000_000_000
 pub type BreakCount = Int where it >= 1
 
+pub type BreakQuantities = List<Quantity>
+  where 1 <= it.size <= 100, "must list 1 to 100 quantities",
+    every at in 1..it.size { it[at - 1] < it[at] }, "must be strictly rising"
+
 pub type Name = Text where is_name(it), "must be one line of text, and not blank"
 
 fn is_name(text: Str) -> Bool {
@@ -45,19 +49,28 @@ pub data Process is Json {
   tool: Tool? = none,
 }
 
-pub data Job is Json {
+pub data Job {
   part: Name,
   min_quantity: Quantity = 1,
   max_quantity: Quantity,
   min_margin_percent: MarginPercent,
   max_breaks: BreakCount = 6,
+  break_quantities: BreakQuantities? = none,
   processes: List<Process>,
 }
   where min_quantity <= max_quantity, "min_quantity is above max_quantity",
+    are_within(break_quantities, min_quantity, max_quantity),
+    "break_quantities must all be from min_quantity to max_quantity",
     processes.size >= 1, "there must be at least one process",
     has_distinct_names(processes), "two processes have the same name",
     cost.cheapest(processes, max_quantity).cost <= largest_cost,
     "an order of max_quantity would cost over 9 billion"
+
+Job is Json { null_is_none = false }
+
+fn are_within(quantities: BreakQuantities?, first: Quantity, last: Quantity) -> Bool {
+  if quantities is some(named) { named.all(quantity => first <= quantity <= last) } else { true }
+}
 
 fn has_distinct_names(processes: [Process]) -> Bool {
   Set.of(processes.map(process => unicode.name_key(process.name))).size == processes.size

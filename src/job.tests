@@ -40,6 +40,29 @@ test "the range runs upward" {
     == "min_quantity is above max_quantity"
 }
 
+// Returns the message for the example from 10 up, with this text for the customer's quantities.
+fn named_refusal(value: Str) -> Text {
+  refusal(`"min_quantity": 1`, `"min_quantity": 10, "break_quantities": ` + value)
+}
+
+fn rising(count: Size) -> Text { "{List.filled_by(count, at => 10 + at)}" }
+
+test "a customer may name 1 to 100 quantities, up to each end of the range" {
+  expect named_refusal(each("[10]", "[50000]", "[10, 11, 50000]")) == "accepted"
+  expect named_refusal(rising(100)) == "accepted"
+  expect named_refusal(rising(each(0, 101))) == `"break_quantities": must list 1 to 100 quantities`
+}
+
+test "any other break_quantities are refused by name" {
+  expect named_refusal(each("[20, 20]", "[20, 40, 30]"))
+    == `"break_quantities": must be strictly rising`
+  expect named_refusal(each("[9, 20]", "[20, 50001]"))
+    == "break_quantities must all be from min_quantity to max_quantity"
+
+  odd = each("[0]", "[-20]", "[100000001]", "[20.5]", `["20"]`, "[null]", "[[20]]", "20", "null")
+  expect named_refusal(odd).contains("break_quantities")
+}
+
 test "there are processes, and their names tell them apart" {
   expect refusal("Laser", "Turret punch") == "two processes have the same name"
   expect refusal("Laser", each(" ", `a\nb`, `\u001b[2J`)).contains("must be one line of text")

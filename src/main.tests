@@ -1,6 +1,6 @@
 // These tests run the real main on a simulated machine.
 import server/scenarios { CommandResult, run_command }
-import ./samples { bracket_json }
+import ./samples { bracket_json, bracket_with }
 
 fn with_tool(scene: fn()) {
   scenarios.run(main, autostart: false, files: [("bracket.json", bracket_json)], scene)
@@ -30,6 +30,33 @@ test "the example's price list" with scenarios {
   with_tool(() => {
     expect run_command("list bracket.json") == CommandResult { stdout: expected }
     expect run_command("list bracket.json --plain") == CommandResult { stdout: expected }
+  })
+}
+
+test "the list has a row for each of the customer's quantities" with scenarios {
+  named = bracket_with(`"break_quantities": [5, 75, 500, 8500, 10000]`).replace(": 7,", ": 3,")
+  expected = """
+    Mounting bracket: prices for a margin of at least 25%
+
+    Quantity          Unit price  Round up
+    1 to 4                 87.27  from 2, order 5 for 97.15
+    5 to 74                19.43  from 18, order 75 for 333.75
+    75 to 499               4.45  from 317, order 500 for 1,410.00
+    500 to 8,499            2.82  from 5,607, order 8,500 for 15,810.00
+    8,500 to 9,999          1.86  from 9,302, order 10,000 for 17,300.00
+    10,000 to 50,000        1.73
+
+    Quantity         Cheapest process
+    1 to 188         Laser
+    189 to 204       Laser or Turret punch
+    205 to 6,093     Turret punch
+    6,094 to 6,158   Turret punch or Stamping die
+    6,159 to 50,000  Stamping die
+
+    """
+  with_tool(() => {
+    expect run_command("list -", input: named) == CommandResult { stdout: expected }
+    expect run_command("list - --plain", input: named) == CommandResult { stdout: expected }
   })
 }
 

@@ -26,12 +26,18 @@ fn round_down(quantity: Quantity) -> Quantity {
   number * scale
 }
 
+// Says that the stretches go through the job's range in order, and leave nothing out.
+spec fn cover_range(stretches: [Stretch], job: Job) -> Bool {
+  stretches.size >= 1
+    and stretches[0].first == job.min_quantity
+    and stretches[stretches.size - 1].last == job.max_quantity
+    and (every at in 1..stretches.size { stretches[at].first == stretches[at - 1].last + 1 })
+    and every stretch in stretches { stretch.last <= job.max_quantity }
+}
+
 // Cuts the job's range before each round quantity.
 fn round_stretches(job: Job) -> List<Stretch> {
-  claim result.size >= 1 and result[0].first == job.min_quantity
-  claim result[result.size - 1].last == job.max_quantity
-  claim every at in 1..result.size { result[at].first == result[at - 1].last + 1 }
-  claim every stretch in result { stretch.last <= job.max_quantity }
+  claim cover_range(result, job)
 
   var stretches = List<Stretch>(), last: Int = job.max_quantity
   while last >= job.min_quantity {
@@ -49,21 +55,29 @@ fn round_stretches(job: Job) -> List<Stretch> {
   stretches
 }
 
+// Cuts the job's range before each of `starts`, which rise from its first quantity.
+fn stretches_from(job: Job, starts: [Quantity]) -> List<Stretch> {
+  List.filled_by(starts.size, at => {
+    last = if starts.get(at + 1) is some(next) { next - 1 } else { job.max_quantity }
+    Stretch { first: starts[at], last }
+  })
+}
+
 // Says that each price is the lowest that earns the margin on its own quantity and every larger
 // one.
 spec fn has_lowest_prices(job: Job, list: PriceList) -> Bool {
   every step in list.breaks { is_lowest(job, step.quantity, job.max_quantity, step.price) }
 }
 
-// Returns a quote that has a break at every round quantity, each at its lowest price. It's built
-// from the top down, since a price also has to cover the dearest of the larger orders.
-fn full_quote(job: Job, engine: Engine) -> Quote {
+// Returns a quote that has a row for every stretch, each at its lowest price. It's built from the
+// top down, since a price also has to cover the dearest of the larger orders.
+fn full_quote(job: Job, stretches: [Stretch], engine: Engine) -> Quote {
+  proved require cover_range(stretches, job)
   claim result.prices.breaks[0].quantity == job.min_quantity
   claim every step in result.prices.breaks { step.quantity <= job.max_quantity }
   claim has_lowest_prices(job, result.prices)
   claim are_right(result.zones, job, job.min_quantity, job.max_quantity)
 
-  stretches = round_stretches(job)
   found = scan(job, stretches, engine)
   top = stretches.size - 1
   var list = PriceList(Break { quantity: stretches[top].first, price: found[top].price })
@@ -109,7 +123,16 @@ pub spec fn is_safe(job: Job, list: PriceList) -> Bool {
 
 pub fn Quote.new(job: Job, engine: Engine) -> Quote {
   claim is_safe(job, result.prices)
-  claim result.prices.breaks.size <= job.max_breaks
+
+  // Rows start just where the customer asked, or else there are no more than the job allows.
+  claim if job.break_quantities is some(named) {
+    every quantity: Quantity {
+      result.prices.breaks.any(step => step.quantity == quantity)
+        == (quantity == job.min_quantity or named.has(quantity))
+    }
+  } else {
+    result.prices.breaks.size <= job.max_breaks
+  }
 
   // No price could be a cent lower. Some order from its break up would then miss the margin, since
   // a later price can't be higher.
@@ -120,7 +143,13 @@ pub fn Quote.new(job: Job, engine: Engine) -> Quote {
   // The zones cover the range, and each names just the processes that its orders are costed by.
   claim are_right(result.zones, job, job.min_quantity, job.max_quantity)
 
-  full = full_quote(job, engine)
+  if job.break_quantities is some(named) {
+    var starts: List<Quantity> = copy named
+    if starts[0] != job.min_quantity { starts.insert(0, job.min_quantity) }
+    return full_quote(job, stretches_from(job, starts), engine)
+  }
+
+  full = full_quote(job, round_stretches(job), engine)
   kept = choose.best_breaks(full.prices.breaks.map(step => step.price), job.max_breaks)
   Quote { prices: full.prices.keeping(kept), zones: full.zones }
 }

@@ -1,6 +1,6 @@
 import ./cost
 import ./job { Hundredths, Process, Tool }
-import ./samples { any_job, free_process, job_of, ladder_job }
+import ./samples { any_job, free_process, job_of, ladder_job, with_named_breaks }
 import ./zones { Run }
 
 // Works the margin out from the customer's bill, with none of the pricing code.
@@ -12,8 +12,12 @@ fn is_profitable(job: Job, quantity: Quantity, price: Int) -> Bool {
   })
 }
 
+fn round_prices(job: Job, engine: Engine) -> PriceList {
+  full_quote(job, round_stretches(job), engine).prices
+}
+
 test "breaks fall on the first quantity and on round ones" {
-  list = full_quote(job_of([free_process()], 7, 150), :vector).prices
+  list = round_prices(job_of([free_process()], 7, 150), :vector)
   expect list.breaks.map(step => step.quantity)
     == [7, 8, 10, 12, 15, 20, 25, 30, 40, 50, 60, 80, 100, 120, 150]
   expect round_down(99_999_999) == 80_000_000 and round_down(100_000_000) == 100_000_000
@@ -24,7 +28,7 @@ test "each price earns the margin from its break up, and a cent less wouldn't" (
   _run: u8,
 ) {
   job = any_job(300)
-  for step in full_quote(job, engine).prices.breaks {
+  for step in round_prices(job, engine).breaks {
     var is_lowest = step.price == 1
     for quantity in step.quantity..=job.max_quantity {
       expect is_profitable(job, quantity, step.price)
@@ -37,7 +41,7 @@ test "each price earns the margin from its break up, and a cent less wouldn't" (
 
 test "a second tool, needed just past a break, is priced into the breaks before it" {
   process = Process { ..free_process(), tool: Tool { cost: 750, life: 1000 } }
-  list = full_quote(job_of([process], 500, 1200), each(Engine.all)).prices
+  list = round_prices(job_of([process], 500, 1200), each(Engine.all))
 
   // 1,000 parts could sell for 1.00 each, but 1,001 need 2.00.
   expect list.breaks.map(step => (step.quantity, step.price))
@@ -52,6 +56,42 @@ test "the short list earns the margin everywhere, and its prices fall" (engine: 
   for quantity in job.min_quantity..=job.max_quantity {
     expect is_profitable(job, quantity, list.unit_price(quantity))
   }
+}
+
+test "rows start at the first quantity and the customer's, even at the same price" {
+  job = Job {
+    ..job_of([free_process()], 7, 150),
+    max_breaks: 1,
+    break_quantities: each([9, 10, 150], [7, 9, 10, 150]),
+  }
+
+  expect Quote(job, each(Engine.all)).prices.breaks.map(step => (step.quantity, step.price))
+    == [(7, 1), (9, 1), (10, 1), (150, 1)]
+}
+
+test "a customer's row has the lowest price that the row and the next allow" (
+  engine: Engine,
+  _run: u8,
+) {
+  job = with_named_breaks(any_job(300))
+  var next_price = 1, end = job.max_quantity + 1
+  for step in reverse Quote(job, engine).prices.breaks {
+    var is_lowest = step.price == next_price
+    for quantity in step.quantity..end {
+      expect is_profitable(job, quantity, step.price)
+      if not is_profitable(job, quantity, step.price - 1) { is_lowest = true }
+    }
+
+    expect is_lowest and step.price >= next_price
+    (next_price, end) = (step.price, step.quantity)
+  }
+
+  expect end == job.min_quantity
+}
+
+test "the customer's quantities don't change the table of processes" (engine: Engine, _run: u8) {
+  job = ladder_job(600)
+  expect Quote(with_named_breaks(job), engine).zones == Quote(job, engine).zones
 }
 
 test "each zone names just the processes that are cheapest in it" (engine: Engine, _run: u8) {

@@ -1,9 +1,14 @@
 // Jobs and processes that the tests share.
 import sim
 import ./cost
-import ./job { Hundredths, Job, Process, Sheet, Tool }
+import ./job { Hundredths, Job, Process, Quantity, Sheet, Tool }
 
 pub const bracket_json: Str = embed "../examples/bracket.json"
+
+// Returns the example's text with more fields.
+pub fn bracket_with(fields: Str) -> Text {
+  bracket_json.replace(`"processes"`, "{fields}, " + `"processes"`)
+}
 
 pub fn bracket() -> Job {
   job.parse(bracket_json) catch e { panic("the example is valid: {e}") }
@@ -92,6 +97,16 @@ pub fn any_job(span: Int) -> Job {
       max_breaks: 1 + Sim.below(8),
     }
   }
+}
+
+// Draws the quantities that a customer names, which may be at either end of the range.
+pub fn with_named_breaks(job: Job) -> Job {
+  var named = Set<Quantity>()
+  for _ in 0..=up_to(99) {
+    named.add(job.min_quantity + up_to(job.max_quantity - job.min_quantity))
+  }
+
+  Job { ..job, break_quantities: named.keys().sorted() }
 }
 
 // Draws a process that differs from another in one way and by a little, so that the two stay close.
