@@ -4,7 +4,7 @@ part proofs/lanes
 import ./cost { Cheapest }
 import ./floats { followed, is_near, settle }
 import ./job { Job, Quantity, largest_cost, largest_quantity, whole }
-import ./margin { Price, is_lowest, lowest_price }
+import ./margin { Charge, Price, is_lowest, lowest_price }
 import ./pattern { row_size }
 import ./recipe { Recipe }
 
@@ -118,58 +118,69 @@ pub simd fn Block.only_process(self) -> Size? {
 
 // `price` is the lowest that earns the margin from `from` up to the block. Returns the lowest that
 // also does in the block. The lanes only say whether it has to rise, and integers say how far.
-pub fn Block.raise(self, job: Job, from: ProofOnly<Int>, price: Price) -> Price {
-  proved require @is_right(job), from <= @first, is_lowest(job, from, @first - 1, price)
-  claim is_lowest(job, from, @first + @size - 1, result)
+pub fn Block.raise(self, job: Job, from: ProofOnly<Int>, charged: Charge, price: Price) -> Price {
+  proved require @is_right(job), from <= @first, is_lowest(job, from, @first - 1, charged, price)
+  claim is_lowest(job, from, @first + @size - 1, charged, result)
 
   cost_share = whole - job.min_margin_percent.units
-  if @is_paid_for(proof_only(job), price * cost_share) { return price }
+  credit = charged * cost_share
+  if @is_paid_for(proof_only(job), credit, price * cost_share) { return price }
 
   var raised = price
   for at in 0..@size {
-    invariant is_lowest(job, from, @first + at - 1, raised)
+    invariant is_lowest(job, from, @first + at - 1, charged, raised)
 
     (quantity, cents) = (@first + at, @get(at).cost)
     prove cents == cost.cheapest(job.processes, quantity).cost
-    if cents * whole > i128(raised * cost_share) * quantity {
-      needed = lowest_price(cents, quantity, job.min_margin_percent)
-      proof margin.lowest_of_both(job, from, quantity, quantity, raised, needed)
+    if cents * whole - credit > i128(raised * cost_share) * quantity {
+      needed = lowest_price(cents, quantity, charged, job.min_margin_percent)
+      proof margin.lowest_of_both(job, from, quantity, quantity, charged, raised, needed)
       raised = needed
     } else {
-      proof margin.lowest_stays(job, from, quantity, quantity, raised)
+      proof margin.lowest_stays(job, from, quantity, quantity, charged, raised)
     }
   }
 
   raised
 }
 
-// Says whether every order costs at most `allowance` for each part, in 1/whole of a cent. Its whole
-// cents are taken off first, which leaves numbers that are small enough to compare in floats.
-simd fn Block.is_paid_for(self, job: ProofOnly<Job>, allowance: Int) -> Bool {
-  require allowance >= 0
+// Says whether every order costs at most `credit`, and `allowance` for each part, in 1/whole of a
+// cent. Their whole cents are taken off first, which leaves numbers that are small enough to
+// compare in floats.
+simd fn Block.is_paid_for(self, job: ProofOnly<Job>, credit: Int, allowance: Int) -> Bool {
+  require credit >= 0, allowance >= 0
   proved require @is_right(job)
   claim if result {
-    every quantity in @first..@first + @size { is_within(job, quantity, allowance) }
+    every quantity in @first..@first + @size { is_within(job, quantity, credit, allowance) }
   }
 
   (cents, fraction) = (F64(allowance / whole), F64(allowance % whole))
+  (credit_cents, spare) = (F64(credit / whole), F64(credit % whole) + 0.5)
   var short = [0; lane_count]
   for at in 0..@size by lane_count {
     left = F64(@size - at)
     costs = @costs[at..at + lane_count]
     for k in 0..lane_count {
       invariant every done in 0..min(at + k, @size) {
-        short[done % lane_count] != 0 or is_within(job, @first + done, allowance)
+        short[done % lane_count] != 0 or is_within(job, @first + done, credit, allowance)
       }
 
       quantity = F64(@first + at) + offsets[k]
       proof offset_is_exact(@first + at, k)
       proof if at + k < @size {
-        shortfall_shows(job, @first + at + k, quantity, costs[k], @processes[at + k], allowance)
+        shortfall_shows(
+          job,
+          @first + at + k,
+          quantity,
+          costs[k],
+          @processes[at + k],
+          credit,
+          allowance,
+        )
       }
 
-      excess = settle(quantity.mul_add(-cents, costs[k]))
-      is_short = excess * F64(whole) > quantity.mul_add(fraction, 0.5)
+      excess = settle(quantity.mul_add(-cents, costs[k] - credit_cents))
+      is_short = excess * F64(whole) > quantity.mul_add(fraction, spare)
       short[k] = if is_short & (offsets[k] < left) { 1 } else { short[k] }
     }
   }

@@ -66,7 +66,9 @@ fn stretches_from(job: Job, starts: [Quantity]) -> List<Stretch> {
 // Says that each price is the lowest that earns the margin on its own quantity and every larger
 // one.
 spec fn has_lowest_prices(job: Job, list: PriceList) -> Bool {
-  every step in list.breaks { is_lowest(job, step.quantity, job.max_quantity, step.price) }
+  every step in list.breaks {
+    is_lowest(job, step.quantity, job.max_quantity, 0, step.price)
+  }
 }
 
 // Returns a quote that has a row for every stretch, each at its lowest price. It's built from the
@@ -90,6 +92,7 @@ fn full_quote(job: Job, stretches: [Stretch], engine: Engine) -> Quote {
       stretches[at].first,
       next.quantity,
       job.max_quantity,
+      0,
       found[at].price,
       next.price,
     )
@@ -117,7 +120,7 @@ pub spec fn is_safe(job: Job, list: PriceList) -> Bool {
   list.breaks[0].quantity == job.min_quantity
     and (every step in list.breaks { step.quantity <= job.max_quantity })
     and every quantity in job.min_quantity..=job.max_quantity {
-      earns_margin(job, quantity, list.unit_price(quantity))
+      earns_margin(job, quantity, 0, list.unit_price(quantity))
     }
 }
 
@@ -137,7 +140,7 @@ pub fn Quote.new(job: Job, engine: Engine) -> Quote {
   // No price could be a cent lower. Some order from its break up would then miss the margin, since
   // a later price can't be higher.
   claim every step in result.prices.breaks {
-    step.price == 1 or not earns_throughout(job, step.quantity, job.max_quantity, step.price - 1)
+    step.price == 1 or not earns_throughout(job, step.quantity, job.max_quantity, 0, step.price - 1)
   }
 
   // The zones cover the range, and each names just the processes that its orders are costed by.

@@ -131,7 +131,7 @@ fn cost_table(job: Job, quantity: Quantity, cheapest: Size) -> Text {
 }
 
 fn price_line(job: Job, quantity: Quantity, price: Price) -> Text {
-  proved require earns_margin(job, quantity, price)
+  proved require earns_margin(job, quantity, 0, price)
 
   total = i128(price) * quantity
   percent = percent_earned(total, cost.cheapest(job.processes, quantity).cost)

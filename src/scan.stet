@@ -6,7 +6,7 @@ import ./cost
 import ./grid { Grid, grid_size, knows_processes }
 import ./job { Job, Quantity }
 import ./lanes
-import ./margin { Price, is_lowest, lowest_price }
+import ./margin { Charge, Price, is_lowest, lowest_price }
 import ./pattern { Patterns, row_size }
 import ./zones { Run, Zone, Zones, is_long, is_used }
 
@@ -15,15 +15,15 @@ const piece_size = 1 << 18
 
 pub type Engine = vector | plain
 
-// Quantities in a row that share a price.
-pub data Stretch { first: Quantity, last: Quantity } where first <= last
+// Quantities in a row that share a price, and what each order is charged on top of it.
+pub data Stretch { first: Quantity, last: Quantity, charged: Charge = 0 } where first <= last
 
 // `price` is the lowest unit price that earns the margin at every quantity that was scanned.
 pub data Findings { price: Price, zones: Zones }
 
 // Says that these are the findings of the job's quantities from `first` to `last`.
-pub spec fn Findings.are_right(self, job: Job, first: Int, last: Int) -> Bool {
-  is_lowest(job, first, last, @price) and @zones.describe(job, first, last)
+pub spec fn Findings.are_right(self, job: Job, first: Int, last: Int, charged: Charge) -> Bool {
+  is_lowest(job, first, last, charged, @price) and @zones.describe(job, first, last)
 }
 
 fn Findings.append(edit self, later: Findings) {
@@ -31,10 +31,12 @@ fn Findings.append(edit self, later: Findings) {
   spec next = later.zones.first()
   spec last = later.zones.last()
   claim every job: Job {
-    if (old self).are_right(job, first, next - 1)
-        and later.are_right(job, next, last)
-        and next <= last {
-      @are_right(job, first, last)
+    every charged: Charge {
+      if (old self).are_right(job, first, next - 1, charged)
+          and later.are_right(job, next, last, charged)
+          and next <= last {
+        @are_right(job, first, last, charged)
+      }
     }
   }
 
@@ -43,8 +45,9 @@ fn Findings.append(edit self, later: Findings) {
 }
 
 spec fn are_findings(found: [Findings], job: Job, stretches: [Stretch]) -> Bool {
-  found.size == stretches.size
-    and every at, stretch in stretches { found[at].are_right(job, stretch.first, stretch.last) }
+  found.size == stretches.size and every at, stretch in stretches {
+    found[at].are_right(job, stretch.first, stretch.last, stretch.charged)
+  }
 }
 
 // Returns the findings of each stretch.
@@ -61,21 +64,21 @@ fn plain_scan(job: Job, stretches: [Stretch]) -> List<Findings> {
   require stretches.all(stretch => stretch.last <= job.max_quantity)
   claim are_findings(result, job, stretches)
 
-  stretches.map(stretch => plain_findings(job, stretch.first, stretch.last))
+  stretches.map(stretch => plain_findings(job, stretch.first, stretch.last, stretch.charged))
 }
 
-fn plain_findings(job: Job, first: Quantity, last: Quantity) -> Findings {
+fn plain_findings(job: Job, first: Quantity, last: Quantity, charged: Charge) -> Findings {
   require first <= last <= job.max_quantity
-  claim result.are_right(job, first, last)
+  claim result.are_right(job, first, last, charged)
 
   var price: Price = 1, zones = Zones(first)
   for quantity in first..last + 1 {
-    invariant is_lowest(job, first, quantity - 1, price)
+    invariant is_lowest(job, first, quantity - 1, charged, price)
     invariant zones.describe(job, first, quantity - 1)
 
     best = cost.cheapest(job.processes, quantity)
-    needed = lowest_price(best.cost, quantity, job.min_margin_percent)
-    proof margin.lowest_of_one(job, quantity, best.cost)
+    needed = lowest_price(best.cost, quantity, charged, job.min_margin_percent)
+    proof margin.lowest_of_one(job, quantity, charged, best.cost)
     price = max(price, needed)
     zones.add(Run { first: quantity, last: quantity, process: best.process })
   }
@@ -116,22 +119,25 @@ fn scan_in_pieces(job: Job, stretches: [Stretch], per_piece: Quantity) -> List<F
 fn scan_piece(job: Job, patterns: Patterns?, piece: [Part]) -> List<Findings> {
   proved require if patterns is some(suited) { suited.job == job }
   claim result.size == piece.size
-  claim every at, part in piece { result[at].are_right(job, part.first, part.last) }
+  claim every at, part in piece {
+    result[at].are_right(job, part.first, part.last, part.charged)
+  }
 
-  some(suited) = patterns else return piece.map(part => scan_wide(job, part.first, part.last))
+  some(suited) =
+    patterns else return piece.map(part => scan_wide(job, part.first, part.last, part.charged))
 
   var grid = Grid(suited), found = List<Findings>()
   for at, part in piece {
     invariant grid.job() == job and found.size == at
 
-    found.push(scan_narrow(job, edit grid, part.first, part.last))
+    found.push(scan_narrow(job, edit grid, part.first, part.last, part.charged))
   }
 
   found
 }
 
 // Some or all of the stretch at position `stretch`.
-type Part { stretch: Size, first: Quantity, last: Quantity }
+type Part { stretch: Size, first: Quantity, last: Quantity, charged: Charge }
 
 // Returns pieces of `per_piece` quantities. A long stretch is in several, and short ones share one.
 fn cut_into_pieces(stretches: [Stretch], per_piece: Quantity) -> List<List<Part>> {
@@ -151,7 +157,7 @@ fn cut_into_pieces(stretches: [Stretch], per_piece: Quantity) -> List<List<Part>
       invariant stands_at(stretches, part_before(pieces, pieces.size, 0), at, first - stretch.first)
 
       size = min(if room == 0 { per_piece } else { room }, stretch.last - first + 1)
-      part = Part { stretch: at, first, last: first + size - 1 }
+      part = Part { stretch: at, first, last: first + size - 1, charged: stretch.charged }
       if room == 0 {
         pieces.push([part])
         room = per_piece
@@ -168,15 +174,21 @@ fn cut_into_pieces(stretches: [Stretch], per_piece: Quantity) -> List<List<Part>
 }
 
 // Scans in 32-bit lanes, apart from any row whose costs are too far apart for them.
-fn scan_narrow(job: Job, edit grid: Grid, first: Quantity, last: Quantity) -> Findings {
+fn scan_narrow(
+  job: Job,
+  edit grid: Grid,
+  first: Quantity,
+  last: Quantity,
+  charged: Charge,
+) -> Findings {
   require first <= last <= job.max_quantity
   proved require grid.job() == job
-  claim grid.job() == job and result.are_right(job, first, last)
+  claim grid.job() == job and result.are_right(job, first, last, charged)
 
   var found = Findings { price: 1, zones: Zones(first) }, block = lanes.Block {}
   for grid_first in first..=last by grid_size {
     grid.fill(grid_first, min(grid_size, last - grid_first + 1))
-    found.add_grid(job, proof_only(first), grid, edit block)
+    found.add_grid(job, proof_only(first), charged, grid, edit block)
   }
 
   found
@@ -186,15 +198,16 @@ fn Findings.add_grid(
   edit self,
   job: Job,
   first: ProofOnly<Int>,
+  charged: Charge,
   grid: Grid,
   edit block: lanes.Block,
 ) {
-  proved require grid.job() == job, grid.is_right(), @are_right(job, first, grid.first - 1)
-  claim @are_right(job, first, grid.first + grid.size - 1)
+  proved require grid.job() == job, grid.is_right(), @are_right(job, first, grid.first - 1, charged)
+  claim @are_right(job, first, grid.first + grid.size - 1, charged)
 
   var zoned: Size = 0
   for start in 0..grid.size by row_size {
-    invariant is_lowest(job, first, grid.first + start - 1, @price)
+    invariant is_lowest(job, first, grid.first + start - 1, charged, @price)
     invariant zoned <= start
       and grid.knows(zoned, start)
       and @zones.describe(job, first, grid.first + zoned - 1)
@@ -204,15 +217,16 @@ fn Findings.add_grid(
     prove (end - 1) / row_size * row_size == start
     if not grid.is_exact(end - 1) {
       add_runs(edit @zones, grid, zoned, start)
-      @append(scan_wide(job, row_first, row_last))
+      @append(scan_wide(job, row_first, row_last, charged))
       zoned = end
-    } else if lowest_price(grid.cost(end - 1), row_first, job.min_margin_percent) > @price {
+    } else if lowest_price(grid.cost(end - 1), row_first, charged, job.min_margin_percent)
+        > @price {
       grid.copy_row(start, edit block)
-      @price = block.raise(job, first, @price)
+      @price = block.raise(job, first, charged, @price)
     } else {
       // Nothing in a row needs more than its highest cost would at its lowest quantity.
-      proof margin.covers_the_worst(job, row_first, row_last, @price)
-      proof margin.lowest_stays(job, first, row_first, row_last, @price)
+      proof margin.covers_the_worst(job, row_first, row_last, charged, @price)
+      proof margin.lowest_stays(job, first, row_first, row_last, charged, @price)
     }
   }
 
@@ -272,17 +286,17 @@ fn zone_of(grid: Grid, start: Size, end: Size) -> Zone {
 }
 
 // Scans in 64-bit lanes, which are slower, but hold any cost.
-fn scan_wide(job: Job, first: Quantity, last: Quantity) -> Findings {
+fn scan_wide(job: Job, first: Quantity, last: Quantity, charged: Charge) -> Findings {
   require first <= last <= job.max_quantity
-  claim result.are_right(job, first, last)
+  claim result.are_right(job, first, last, charged)
 
   var price: Price = 1, zones = Zones(first)
   from: ProofOnly<Int> = proof_only(first)
   lanes.each_block(job, first, last, block => {
-    invariant is_lowest(job, first, zones.last(), price)
+    invariant is_lowest(job, first, zones.last(), charged, price)
       and zones.describe(job, first, zones.last())
 
-    price = block.raise(job, from, price)
+    price = block.raise(job, from, charged, price)
     prove every quantity in block.first..block.first + block.size {
       cost.cheapest(job.processes, quantity).process == block.processes[quantity - block.first]
     }

@@ -2,17 +2,27 @@ import sim
 import ./job { Hundredths, Process, Sheet, Tool }
 import ./samples { any_job, bracket, crowded_job, free_process, job_of, ladder_job, up_to }
 
-fn expect_same(job: Job, per_piece: Quantity = piece_size) {
-  stretches = [Stretch { first: job.min_quantity, last: job.max_quantity }]
+// The dearest setup and tool, at a margin of 99.99%.
+const most_charged = 1_666_666_666_666_667 + 10_000_000_000_000
+
+fn expect_same(job: Job, per_piece: Quantity = piece_size, charged: Charge = 0) {
+  stretches = [Stretch { first: job.min_quantity, last: job.max_quantity, charged }]
   expect vector_scan(job, stretches, per_piece) == plain_scan(job, stretches)
 }
 
-fn price(process: Process, first: Quantity, last: Quantity) -> Price {
+fn price(process: Process, first: Quantity, last: Quantity, charged: Charge = 0) -> Price {
   job = job_of([process], 1, max(last, 2000))
-  vector_scan(job, [Stretch { first, last }], piece_size)[0].price
+  vector_scan(job, [Stretch { first, last, charged }], piece_size)[0].price
 }
 
 test "the vector scan finds what the plain one does" (_run: u8) { expect_same(any_job(1100)) }
+
+test "it does where a charge pays for some of each order, or all" (_run: u8) {
+  job = any_job(1100)
+  first_cost = cost.cheapest(job.processes, job.min_quantity).cost
+  first_bill = lowest_price(first_cost, 1, 0, job.min_margin_percent)
+  expect_same(job, 1 + up_to(1100), up_to(min(2 * first_bill, most_charged)))
+}
 
 test "it does with many processes, over several grids" (_run: u8) {
   set_time_limit(120s)
@@ -32,7 +42,7 @@ test "stretches keep their own findings, whichever pieces they share" (_run: u8)
   var stretches = List<Stretch>(), first: Int = job.min_quantity
   while first <= job.max_quantity {
     last = min(first + up_to(150), job.max_quantity)
-    stretches.push(Stretch { first, last })
+    stretches.push(Stretch { first, last, charged: up_to(20_000) })
     first = last + 1
   }
 
@@ -56,9 +66,26 @@ test "a price that comes out exact isn't rounded up, and one a hair above is" {
   expect price(above, 99_999_000, 100_000_000) == 10_001
 }
 
+test "a charge that just pays for the setup leaves the price exact, and a cent less doesn't" {
+  // Each part costs 0.75, and the setup 1.00.
+  process = Process {
+    ..free_process(),
+    hourly_rate: 60,
+    setup_minutes: 1,
+    sheet: Sheet { cost: 0.75, parts: 1 },
+  }
+
+  first = each(1, 99_999_000)
+  expect price(process, first, first + 1000, 134) == 100
+  expect price(process, first, first + 1000, 133) == 101
+}
+
 test "the highest price that a job can need is exact" {
   process = Process { ..free_process(), hourly_rate: 100_000, setup_minutes: 999_999.99 }
-  expect_same(Job { ..job_of([process], each(1, 3, 7), 20), min_margin_percent: 99.99 })
+  expect_same(
+    Job { ..job_of([process], each(1, 3, 7), 20), min_margin_percent: 99.99 },
+    charged: each(0, 1, most_charged),
+  )
 }
 
 test "a row that's too dear for the narrow lanes is scanned in the wide ones" {

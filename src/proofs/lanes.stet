@@ -91,9 +91,9 @@ proof fn offset_is_exact(first: Int, k: Int) {
   floats.sum_is_exact(first, k)
 }
 
-spec fn is_within(job: Job, quantity: Int, allowance: Int) -> Bool {
+spec fn is_within(job: Job, quantity: Int, credit: Int, allowance: Int) -> Bool {
   1 <= quantity <= job.max_quantity
-    and cost.cheapest(job.processes, quantity).cost * whole <= allowance * quantity
+    and cost.cheapest(job.processes, quantity).cost * whole <= credit + allowance * quantity
 }
 
 type Fraction = Int where 0 <= it < whole
@@ -125,10 +125,16 @@ proof fn scaling_is_near(x: F64, excess: Cents) {
   }
 }
 
-proof fn share_is_near(x: F64, quantity: Quantity, fraction: Fraction, share: Int) {
-  require x == F64(quantity), share == quantity * fraction, 0 <= share <= 1_000_000_000_000
+proof fn share_is_near(
+  x: F64,
+  quantity: Quantity,
+  fraction: Fraction,
+  spare: Fraction,
+  share: Int,
+) {
+  require x == F64(quantity), share == quantity * fraction + spare, 0 <= share <= 1_000_000_000_000
 
-  spec allowed = x.mul_add(F64(fraction), 0.5)
+  spec allowed = x.mul_add(F64(fraction), F64(spare) + 0.5)
   claim 0.0 <= allowed <= 1.1e12 and allowed - F64(share) <= 0.6
 }
 
@@ -138,24 +144,35 @@ proof fn is_clearly_more(x: F64, y: F64, more: Int, less: Int) {
   claim x > y
 }
 
-proof fn shortfall_shows(job: Job, quantity: Int, x: F64, y: F64, process: Int, allowance: Int) {
+proof fn shortfall_shows(
+  job: Job,
+  quantity: Int,
+  x: F64,
+  y: F64,
+  process: Int,
+  credit: Int,
+  allowance: Int,
+) {
   require is_cheapest(job, quantity, y, process),
     x == F64(quantity),
+    0 <= credit <= Int.max_value(),
     0 <= allowance <= Int.max_value()
 
-  spec settled = settle(x.mul_add(-F64(allowance / whole), y))
+  spec unpaid = y - F64(credit / whole)
+  spec settled = settle(x.mul_add(-F64(allowance / whole), unpaid))
   spec scaled = settled * F64(whole)
-  spec allowed = x.mul_add(F64(allowance % whole), 0.5)
-  claim is_within(job, quantity, allowance) or scaled > allowed
+  spec allowed = x.mul_add(F64(allowance % whole), F64(credit % whole) + 0.5)
+  claim is_within(job, quantity, credit, allowance) or scaled > allowed
 
-  if is_within(job, quantity, allowance) { return }
+  if is_within(job, quantity, credit, allowance) { return }
 
   total = cost.cheapest(job.processes, quantity).cost
-  excess = total - quantity * (allowance / whole)
-  share = quantity * (allowance % whole)
+  excess = total - credit / whole - quantity * (allowance / whole)
+  share = quantity * (allowance % whole) + credit % whole
   prove excess * whole > share
-  excess_settles(x, y, quantity, total, allowance / whole, excess)
+  floats.difference_is_exact(y, F64(credit / whole), total, credit / whole)
+  excess_settles(x, unpaid, quantity, total - credit / whole, allowance / whole, excess)
   scaling_is_near(settled, excess)
-  share_is_near(x, quantity, allowance % whole, share)
+  share_is_near(x, quantity, allowance % whole, credit % whole, share)
   if excess <= 200_000_000 { is_clearly_more(scaled, allowed, excess * whole, share) }
 }
