@@ -7,7 +7,8 @@ pub data RoundUp { first: Quantity, to: Break }
 
 // What the customer pays for an order, in cents.
 pub spec fn bill(list: PriceList, quantity: Quantity) -> Int {
-  list.unit_price(quantity) * quantity
+  step = list.break_for(quantity)
+  step.price * quantity + step.charges.setup + step.charges.tooling
 }
 
 // Says that of all orders of `quantity` or more, `best` costs least, and is the smallest that does.
@@ -51,15 +52,15 @@ pub spec fn is_right(list: PriceList, tier: Size, advice: RoundUp?) -> Bool {
   }
 }
 
-// The break to round up to is nearly always the next. But prices of a few cents fall in steps that
-// are large enough for a later one to cost less still.
+// The break to round up to is nearly always the next. But a later one may cost less still, if its
+// charges are lower, or if prices of a few cents fall in large steps.
 pub fn for_tier(list: PriceList, tier: Size) -> RoundUp? {
   require tier < list.breaks.size
   claim is_right(list, tier, result)
 
   to = list.breaks[tier + 1..].min_by(step => step.total()) else return none
   current = list.breaks[tier]
-  first = max(to.total() / current.price + 1, current.quantity)
+  first = max((to.total() - current.charges.total()) / current.price + 1, current.quantity)
   if first >= list.breaks[tier + 1].quantity { return none }
 
   RoundUp { first: Int(first), to }

@@ -1,4 +1,5 @@
 import sim
+import ./charges { Charges }
 import ./samples { up_to }
 
 fn list_of(breaks: [(Int, Int)]) -> PriceList {
@@ -25,18 +26,38 @@ test "the best order may be past the next break" {
   expect for_tier(list, 1) == RoundUp { first: 100, to: Break { quantity: 120, price: 1 } }
 }
 
+test "a later row's charges can outweigh its discount" {
+  var list = PriceList(Break { quantity: 100, price: 50, charges: Charges { tooling: 4900 } })
+  list.add_first(1, 100)
+  expect for_tier(list, 0) is none  // 99 and 100 both come to 99.00.
+}
+
+test "a row's charges alone can be more than a larger order at the same price" {
+  to = Break { quantity: 100, price: 50 }
+  var list = PriceList(to)
+  list.add_first(1, 50, Charges { setup: each(4951, 5000, 5001, 90_000) })
+  expect for_tier(list, 0) == RoundUp { first: 1, to }
+}
+
+fn paid(list: PriceList, quantity: Quantity) -> Int {
+  step = list.breaks[list.tier(quantity)]
+  quantity * step.price + step.charges.setup + step.charges.tooling
+}
+
+fn any_charges(most: Int) -> Charges { Charges { setup: up_to(most), tooling: up_to(most) } }
+
 test "the advice matches trying every larger order" (_run: u8) {
-  var breaks: List<(Int, Int)> = [(60, 1 + up_to(20))]
+  most = each(0, 500)
+  var list = PriceList(Break { quantity: 60, price: 1 + up_to(20), charges: any_charges(most) })
   for _ in 0..Sim.below(5) {
-    breaks.insert(0, (breaks[0].0 - 1 - up_to(12), breaks[0].1 + up_to(9)))
+    next = list.breaks[0]
+    list.add_first(next.quantity - 1 - up_to(12), next.price + up_to(9), any_charges(most))
   }
 
-  list = list_of(breaks)
-
-  for quantity in breaks[0].0..=70 {
+  for quantity in list.breaks[0].quantity..=70 {
     var best = quantity
     for larger in quantity..=70 {
-      if larger * list.unit_price(larger) < best * list.unit_price(best) { best = larger }
+      if paid(list, larger) < paid(list, best) { best = larger }
     }
 
     expect (for_order(list, quantity)?.quantity else quantity) == best

@@ -1,12 +1,18 @@
 // A price list, and what it charges.
+import ./charges { Charges }
 import ./job { Quantity }
 import ./margin { Price }
 
 // `price` is charged for each part of an order of `quantity` or more, up to the next break.
-pub data Break { quantity: Quantity, price: Price }
+pub data Break { quantity: Quantity, price: Price, charges: Charges = Charges {} }
 
-// What an order of exactly this quantity comes to, in cents.
-pub fn Break.total(self) -> i128 { i128(@price) * @quantity }
+// What an order comes to at this break's price and charges, in cents.
+pub fn Break.total_for(self, quantity: Quantity) -> i128 {
+  i128(@price) * quantity + @charges.total()
+}
+
+// What an order of exactly the break's quantity comes to.
+pub fn Break.total(self) -> i128 { @total_for(@quantity) }
 
 pub type PriceList { pub readonly breaks: List<Break> }
   claim @breaks.size >= 1
@@ -25,11 +31,17 @@ pub fn PriceList.new(only: Break) -> PriceList {
 }
 
 // Adds a break for smaller orders, at the price that they need or the next break's, if that's more.
-pub fn PriceList.add_first(edit self, quantity: Quantity, needed: Price) {
+pub fn PriceList.add_first(
+  edit self,
+  quantity: Quantity,
+  needed: Price,
+  charges: Charges = Charges {},
+) {
   require quantity < @breaks[0].quantity
-  claim @breaks == [Break { quantity, price: max(needed, old @breaks[0].price) }] + old @breaks
+  claim @breaks
+    == [Break { quantity, price: max(needed, old @breaks[0].price), charges }] + old @breaks
 
-  @breaks.insert(0, Break { quantity, price: max(needed, @breaks[0].price) })
+  @breaks.insert(0, Break { quantity, price: max(needed, @breaks[0].price), charges })
 }
 
 // Returns the list with only its first break and those at the positions in `kept`.
@@ -57,10 +69,16 @@ pub fn PriceList.tier(self, quantity: Quantity) -> Size {
   @breaks.find_last_where(step => step.quantity <= quantity) else panic("the first break applies")
 }
 
+pub fn PriceList.break_for(self, quantity: Quantity) -> Break {
+  require quantity >= @breaks[0].quantity
+
+  @breaks[@tier(quantity)]
+}
+
 pub fn PriceList.unit_price(self, quantity: Quantity) -> Price {
   require quantity >= @breaks[0].quantity
 
-  @breaks[@tier(quantity)].price
+  @break_for(quantity).price
 }
 
 pub proof fn more_never_costs_more_each(list: PriceList, smaller: Quantity, larger: Quantity) {
@@ -73,6 +91,12 @@ test "a break applies from its own quantity, and is never below a later one" {
   list.add_first(10, 40)
   list.add_first(1, 90)
   expect [1, 9, 10, 99, 100, 5000].map(n => list.unit_price(n)) == [90, 90, 50, 50, 50, 50]
+}
+
+test "an order pays its own row's charges, once" {
+  var list = PriceList(Break { quantity: 100, price: 50, charges: Charges { tooling: 900 } })
+  list.add_first(1, 90, Charges { setup: 7, tooling: 30 })
+  expect [1, 99, 100].map(n => list.break_for(n).total_for(n)) == [127, 8947, 5900]
 }
 
 test "the first break is always kept" {
