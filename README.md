@@ -53,6 +53,7 @@ It's JSON, like [examples/bracket.json](examples/bracket.json). Amounts, times a
 | `min_margin_percent` | The least profit, as a share of the price | 0 to 99.99 |
 | `max_breaks` | The most rows in the list if the program chooses the breaks, 6 by default | 1 or more |
 | `break_quantities` | The customer's own quantities. Rows then start at `min_quantity`, at each of these, and nowhere else | 1 to 100 of them, strictly rising, in the quoted range |
+| `separate_charges` | Whether setup and tooling are charged apart from the unit price | `true`, or `false` by default |
 | `processes` | The ways to make the part, each with the fields below | 1 or more |
 | `name` | The process's name. Each has to differ by more than its case or a space at one end | |
 | `hourly_rate` | The cost of an hour of setup or running | 0 to 100,000 |

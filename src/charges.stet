@@ -1,7 +1,41 @@
 // Setup and tooling, when they're shown apart from the unit price.
+import ./cost { just_covers, ticks_per_hour }
+import ./job { Job, MarginPercent, Process, Quantity, whole }
 import ./margin { Charge }
 
 // Every order in a row pays each of these once.
 pub data Charges { setup: Charge = 0, tooling: Charge = 0 }
 
 pub fn Charges.total(self) -> Charge { @setup + @tooling }
+
+// Each charge is an exact cost, raised to the margin and then rounded up. So the setup doesn't come
+// from `cost.costing`, which has already rounded it.
+fn for_process(process: Process, margin: MarginPercent) -> Charges {
+  claim never panics
+  claim just_covers(
+    result.setup,
+    60 * 100 * (10_000 - margin.units),
+    process.setup_minutes.units * process.hourly_rate.units * 10_000,
+  )
+  claim if process.tool is some(tool) {
+    just_covers(result.tooling, 10_000 - margin.units, tool.cost.units * 10_000)
+  } else {
+    result.tooling == 0
+  }
+
+  cost_share = whole - margin.units
+  setup = i128(process.setup_minutes.units * 60) * process.hourly_rate.units * whole
+  divisor = ticks_per_hour * cost_share
+  tool = process.tool?.cost.units else 0
+  Charges {
+    setup: Int((setup + (divisor - 1)) / divisor),
+    tooling: (tool * whole).ceil_div(cost_share),
+  }
+}
+
+// Returns the charges of the row that starts at `first`.
+pub fn for_row(job: Job, first: Quantity) -> Charges {
+  if not job.separate_charges { return Charges {} }
+
+  for_process(job.processes[cost.cheapest(job.processes, first).process], job.min_margin_percent)
+}

@@ -18,7 +18,7 @@ pub data Costing {
 pub data Cheapest { process: Size, cost: Int }
 
 // Says that `count` is the fewest whole units of size `each` that cover `needed`.
-spec fn just_covers(count: Int, each: Int, needed: Int) -> Bool {
+pub spec fn just_covers(count: Int, each: Int, needed: Int) -> Bool {
   (count - 1) * each < needed <= count * each
 }
 

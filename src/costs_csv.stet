@@ -8,9 +8,8 @@ import ./floats
 import ./grid
 import ./job { Hundredths, Job, largest_cost, whole }
 import ./lanes { Block }
-import ./margin { Price }
 import ./pattern { row_size }
-import ./prices { PriceList }
+import ./prices { Break, PriceList }
 import ./quote { is_safe }
 import ./recipe { Divisor }
 
@@ -43,7 +42,7 @@ inline fn Filler.put(self, edit out: [u8], at: Size) -> Size {
   at + @text.size
 }
 
-// What follows each of a row's three numbers, for one process at one price.
+// What follows each of a row's three numbers, for one process at one break.
 type Template { after_quantity: Filler, after_cost: Filler, after_margin: Filler }
 
 spec fn Template.row(self, quantity: Int, cents: Int, margin: Int) -> [u8] {
@@ -59,19 +58,34 @@ spec fn Template.row(self, quantity: Int, cents: Int, margin: Int) -> [u8] {
 
 // A name may need quotes, and then so do the cells after it. So the text comes from a row that the
 // csv module has written, with a 7 for each number.
-fn Template.new(name: Str, price: Price) -> Template {
+fn Template.new(name: Str, amounts: [Int]) -> Template {
   var writer = csv.Writer.for_people(',', line_ending: :lf)
-  price_text = Hundredths.units(price).text()
-  for cell in ["7", name, "7", "7", "7"] { writer.write_cell(cell) }
+  for cell in ["7", name, "7", "7"] { writer.write_cell(cell) }
+  for _ in amounts { writer.write_cell("7") }
   row = writer.take_text()
-  (to_margin, after_margin) = cut_at_number(row)
-  (to_price, after_price) = cut_at_number(to_margin)
-  (to_cost, after_cost) = cut_at_number(to_price)
 
+  var (rest, after_margin) = cut_at_number(row)
+  var after_cost = ""
+  for cents in reverse amounts {
+    (before, after) = cut_at_number(rest)
+    after_cost = "{Hundredths.units(cents).text()}{after}{after_cost}"
+    rest = before
+  }
+
+  (to_cost, gap) = cut_at_number(rest)
   Template {
     after_quantity: Filler(to_cost.strip_prefix("7") else panic("a number needs no quotes")),
-    after_cost: Filler("{after_cost}{price_text}{after_price}"),
+    after_cost: Filler("{gap}{after_cost}"),
     after_margin: Filler(after_margin),
+  }
+}
+
+// Returns the amounts that a break's rows show between the cost and the margin.
+fn amounts_of(job: Job, step: Break) -> List<Int> {
+  if job.separate_charges {
+    [step.price, step.charges.setup, step.charges.tooling]
+  } else {
+    [step.price]
   }
 }
 
@@ -123,7 +137,7 @@ fn Buffer.pass_on<E>(edit self, count: Size, add: fn([u8]) fails E) {
   @bytes.copy_items(count, 0, @size)
 }
 
-// Adds the rows of a block from `start` up to `end`, which all sell at the tier's price.
+// Adds the rows of a block from `start` up to `end`, which all sell at the tier's break.
 fn Buffer.add_rows(
   edit self,
   job: ProofOnly<Job>,
@@ -137,7 +151,7 @@ fn Buffer.add_rows(
   require start <= end <= block.size, @size <= @bytes.size
   proved require block.is_right(job), tier.is_for(job, list), block.first + start == @next
   proved require every quantity in block.first + start..block.first + end {
-    quantity >= list.breaks[0].quantity and list.unit_price(quantity) == tier.price
+    quantity >= list.breaks[0].quantity and list.break_for(quantity) == tier.step
   }
 
   spec rows = Rows { job, templates: tier.templates, first: block.first, margins }
@@ -258,25 +272,26 @@ simd fn repeat_row(edit out: [u8], layout: Layout, last_four: Size, endings: [u3
 }
 
 // The rows of the break at `position` in the list, with a template for each process.
-type Tier { position: Size, price: Price, templates: List<Template>, most_per_row: Size }
+type Tier { position: Size, step: Break, templates: List<Template>, most_per_row: Size }
 
-// Says that the tier has its break's price, and that each template has that and its process's name.
+// Says that the tier has its break, and that each template has its amounts and its process's name.
 spec fn Tier.is_for(self, job: Job, list: PriceList) -> Bool {
   @position < list.breaks.size
-    and @price == list.breaks[@position].price
+    and @step == list.breaks[@position]
     and @templates.size == job.processes.size
     and every at, process in job.processes {
-      if Template(process.name, @price) returns made { @templates[at] == made }
+      if Template(process.name, amounts_of(job, @step)) returns made { @templates[at] == made }
     }
 }
 
 fn Tier.new(job: Job, list: PriceList, position: Size) -> Tier {
   claim result.position == position and result.is_for(job, list)
 
-  price = list.breaks[position].price
-  templates = job.processes.map(process => Template(process.name, price))
-  longest = templates.map(template => template.after_quantity.text.size).max() else 0
-  Tier { position, price, templates, most_per_row: longest + 3 * (digits.most_bytes + short_size) }
+  step = list.breaks[position]
+  templates = job.processes.map(process => Template(process.name, amounts_of(job, step)))
+  longest =
+    templates.map(made => made.after_quantity.text.size + made.after_cost.text.size).max() else 0
+  Tier { position, step, templates, most_per_row: longest + 3 * (digits.most_bytes + short_size) }
 }
 
 // It runs on one core, since writing rows that another core has made takes longer than making them.
@@ -289,7 +304,8 @@ pub fn write<E>(
   require piece_size >= 1
   proved require is_safe(job, list)
 
-  header = "quantity,process,cost,unit_price,margin_percent\n"
+  charge_titles = if job.separate_charges { "setup_charge,tooling_charge," } else { "" }
+  header = "quantity,process,cost,unit_price,{charge_titles}margin_percent\n"
   var buffer = Buffer { bytes: copy header.bytes, size: header.size, next: job.min_quantity }
 
   var tier = Tier(job, list, 0)
@@ -317,7 +333,8 @@ pub fn write<E>(
         block.size
       }
 
-      buffer.add_rows(known_job, known_list, block, block.margins(tier.price), start, end, tier)
+      margins = block.margins(tier.step.charges.total(), tier.step.price)
+      buffer.add_rows(known_job, known_list, block, margins, start, end, tier)
     }
 
     if buffer.size >= piece_size { buffer.pass_on(buffer.size - buffer.size % piece_size, add) }

@@ -2,20 +2,36 @@ import sim
 import ./job { Process, Sheet, Tool }
 import ./margin { percent_earned }
 import ./quote { Quote }
-import ./samples { any_job, bracket, free_process, job_of, up_to }
+import ./samples { any_job, any_request, bracket, free_process, job_of, up_to }
 
 // The plain version: it costs each quantity in integers, and has the csv module write every cell.
 fn plain_text(job: Job, list: PriceList) -> Text {
   var writer = csv.Writer.for_people(',', line_ending: :lf)
-  writer.write_row(["quantity", "process", "cost", "unit_price", "margin_percent"])
+  writer.write_row(
+    if job.separate_charges {
+      [
+        "quantity", "process", "cost", "unit_price", "setup_charge", "tooling_charge",
+        "margin_percent",
+      ]
+    } else {
+      ["quantity", "process", "cost", "unit_price", "margin_percent"]
+    }
+  )
+
   for quantity in job.min_quantity..=job.max_quantity {
     best = cost.cheapest(job.processes, quantity)
-    price = list.unit_price(quantity)
+    Break { price, charges, .. } = list.break_for(quantity)
     writer.write_cell("{quantity}")
     writer.write_cell(job.processes[best.process].name)
     writer.write_cell(Hundredths.units(best.cost).text())
     writer.write_cell(Hundredths.units(price).text())
-    writer.write_cell(percent_earned(i128(price) * quantity, best.cost).text())
+    if job.separate_charges {
+      writer.write_cell(Hundredths.units(charges.setup).text())
+      writer.write_cell(Hundredths.units(charges.tooling).text())
+    }
+
+    total = i128(price) * quantity + charges.setup + charges.tooling
+    writer.write_cell(percent_earned(total, best.cost).text())
     writer.end_row()
   }
 
@@ -33,8 +49,12 @@ test "the rows are the plain version's, in pieces of any size" (_run: u8) {
   expect_plain_text(any_job(600), 1 + up_to(sim.one_of([50, 20_000])))
 }
 
+test "they are with the customer's quantities and separate charges too" (_run: u8) {
+  expect_plain_text(any_request(600), 1 + up_to(sim.one_of([50, 20_000])))
+}
+
 test "the example's rows are the plain version's" {
-  expect_plain_text(Job { ..bracket(), max_quantity: 20_000 })
+  expect_plain_text(Job { ..bracket(), max_quantity: 20_000, separate_charges: each(false, true) })
 }
 
 test "a name is quoted or marked as the csv module would, whatever its length" {
@@ -52,7 +72,8 @@ test "a name is quoted or marked as the csv module would, whatever its length" {
     "n,".repeat(900),
   )
   odd = Process { ..bracket().processes[1], name }
-  expect_plain_text(job_of([bracket().processes[0], odd], 150, 250))
+  job = job_of([bracket().processes[0], odd], 150, 250)
+  expect_plain_text(Job { ..job, separate_charges: each(false, true) })
 }
 
 test "the largest and smallest numbers are written whole" {
@@ -63,6 +84,24 @@ test "the largest and smallest numbers are written whole" {
 test "a margin is exact where the customer's bill is too large for a float" {
   process = Process { ..free_process(), hourly_rate: 100_000, setup_minutes: 999_999.99 }
   expect_plain_text(Job { ..job_of([process], 1, 300), min_margin_percent: 99.99, max_breaks: 1 })
+}
+
+test "the largest price and charges fit in a row, even in quotes" {
+  process = Process {
+    name: each("a", "a@b.c"),
+    hourly_rate: 100_000,
+    setup_minutes: 1_000_000,
+    cycle_seconds: 1_000_000,
+    scrap_percent: 0,
+    sheet: Sheet { cost: 10_000_000, parts: 1 },
+    tool: Tool { cost: 10_000_000, life: 1 },
+  }
+
+  expect_plain_text(Job {
+    ..job_of([process], 1, 150),
+    min_margin_percent: 99.99,
+    separate_charges: true,
+  })
 }
 
 test "a row that's too dear for the narrow lanes is still written" {

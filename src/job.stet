@@ -56,6 +56,7 @@ pub data Job {
   min_margin_percent: MarginPercent,
   max_breaks: BreakCount = 6,
   break_quantities: BreakQuantities? = none,
+  separate_charges: Bool = false,
   processes: List<Process>,
 }
   where min_quantity <= max_quantity, "min_quantity is above max_quantity",

@@ -63,6 +63,12 @@ test "any other break_quantities are refused by name" {
   expect named_refusal(odd).contains("break_quantities")
 }
 
+test "charges aren't separate unless the job says true" {
+  expect not parse(bracket).separate_charges
+  value = each("1", `"true"`, "null")
+  expect refusal(": 7,", `: 7, "separate_charges": ` + "{value},").contains("separate_charges")
+}
+
 test "there are processes, and their names tell them apart" {
   expect refusal("Laser", "Turret punch") == "two processes have the same name"
   expect refusal("Laser", each(" ", `a\nb`, `\u001b[2J`)).contains("must be one line of text")

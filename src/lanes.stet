@@ -197,15 +197,16 @@ simd fn Block.is_paid_for(self, job: ProofOnly<Job>, credit: Int, allowance: Int
   any_short == 0
 }
 
-// Returns the margin on each quantity in the block at one price, in hundredths of a percent and
-// rounded down. This really divides. Both operands are whole and below 2^53, so a quotient that
-// isn't whole is never rounded to one that is, or else the divisor is above 2^53, and the larger.
-pub simd fn Block.margins(self, price: Price) -> [F64; block_size] {
+// Returns the margin on each quantity in the block at one price and charge, in hundredths of a
+// percent and rounded down. This really divides. Both operands are whole and below 2^53, so a
+// quotient that isn't whole is never rounded to one that is, or else the divisor is above 2^53, and
+// the larger.
+pub simd fn Block.margins(self, charged: Charge, price: Price) -> [F64; block_size] {
   var margins = [0.0; block_size]
   for at in 0..@size by lane_count {
     row_start = F64(@first + at)
     for k in 0..lane_count {
-      revenue = F64(price) * (row_start + offsets[k])
+      revenue = F64(price).mul_add(row_start + offsets[k], F64(charged))
       margins[at + k] = F64(whole) - (@costs[at + k] * F64(whole) / revenue).ceil()
     }
   }

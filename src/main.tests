@@ -1,6 +1,24 @@
 // These tests run the real main on a simulated machine.
 import server/scenarios { CommandResult, run_command }
-import ./samples { bracket_json, bracket_with }
+import ./samples { bracket_json, bracket_with, request_json }
+
+const spacer_json = """
+  \{"part": "Spacer", "max_quantity": 300, "min_margin_percent": 20,
+   "break_quantities": [101, 250, 300], "separate_charges": true,
+   "processes": [
+     \{"name": "Mill", "hourly_rate": 60, "setup_minutes": 30, "cycle_seconds": 30,
+      "scrap_percent": 0, "sheet": \{"cost": 0.5, "parts": 1}, "tool": \{"cost": 50, "life": 100}}]}
+  """
+
+const shim_json = """
+  \{"part": "Shim", "max_quantity": 6, "min_margin_percent": 30,
+   "break_quantities": [1, 4], "separate_charges": true,
+   "processes": [
+     \{"name": "Saw", "hourly_rate": 50, "setup_minutes": 5, "cycle_seconds": 360,
+      "scrap_percent": 0, "sheet": \{"cost": 3, "parts": 2}},
+     \{"name": "Punch", "hourly_rate": 60, "setup_minutes": 10, "cycle_seconds": 30,
+      "scrap_percent": 0, "sheet": \{"cost": 3, "parts": 2}, "tool": \{"cost": 10, "life": 1000}}]}
+  """
 
 fn with_tool(scene: fn()) {
   scenarios.run(main, autostart: false, files: [("bracket.json", bracket_json)], scene)
@@ -57,6 +75,88 @@ test "the list has a row for each of the customer's quantities" with scenarios {
   with_tool(() => {
     expect run_command("list -", input: named) == CommandResult { stdout: expected }
     expect run_command("list - --plain", input: named) == CommandResult { stdout: expected }
+  })
+}
+
+test "separate charges get columns of their own, at the same breaks" with scenarios {
+  separate = bracket_with(`"separate_charges": true`)
+  expected = """
+    Mounting bracket: prices for a margin of at least 25%
+
+    Quantity          Unit price   Setup   Tooling  Round up
+    1 to 2                 55.60   31.67      0.00  from 2, order 3 for 92.21
+    3 to 7                 20.18   31.67      0.00  from 4, order 8 for 104.55
+    8 to 19                 9.11   31.67      0.00  from 12, order 20 for 134.07
+    20 to 79                5.12   31.67      0.00  from 65, order 80 for 361.27
+    80 to 799               4.12   31.67      0.00  from 494, order 800 for 2,064.01
+    800 to 14,999           2.18  133.34    186.67  from 10,066, order 15,000 for 22,263.34
+    15,000 to 50,000        0.99  480.00  6,933.34
+
+    Quantity         Cheapest process
+    1 to 188         Laser
+    189 to 204       Laser or Turret punch
+    205 to 6,093     Turret punch
+    6,094 to 6,158   Turret punch or Stamping die
+    6,159 to 50,000  Stamping die
+
+    """
+  with_tool(() => {
+    expect run_command("list -", input: separate) == CommandResult { stdout: expected }
+    expect run_command("list - --plain", input: separate) == CommandResult { stdout: expected }
+  })
+}
+
+test "further tools are paid for through the unit price" with scenarios {
+  expected = """
+    Spacer: prices for a margin of at least 20%
+
+    Quantity    Unit price  Setup  Tooling  Round up
+    1 to 100          1.88  37.50    62.50
+    101 to 249        1.88  37.50    62.50  from 233, order 250 for 537.50
+    250 to 299        1.75  37.50    62.50  from 287, order 300 for 601.00
+    300               1.67  37.50    62.50
+
+    Quantity  Cheapest process
+    1 to 300  Mill
+
+    """
+  with_tool(() => {
+    expect run_command("list -", input: spacer_json) == CommandResult { stdout: expected }
+    expect run_command("list - --plain", input: spacer_json) == CommandResult { stdout: expected }
+  })
+}
+
+test "an order pays its row's charges, whichever process makes it" with scenarios {
+  expected = """
+    Mounting bracket: an order of 450
+
+    Process       Starts  Sheets  Tools  Machine  Material   Tooling      Cost
+    Laser            460      10      0   873.48    380.00      0.00  1,253.48
+    Turret punch     467      12      1   390.58    456.00    140.00    986.58  cheapest
+    Stamping die     455       9      1   382.75    342.00  5,200.00  5,924.75
+
+    Price: 4.06 each, plus 31.67 setup and 0.00 tooling, 1,858.67 in all, for a margin of 46.92%
+    Round up: 500 come to 1,425.01, which is 433.66 less
+
+    """
+  with_tool(() => {
+    expect run_command("order - 450", input: request_json()) == CommandResult { stdout: expected }
+  })
+}
+
+test "costs shows the charges, and the margin on the total" with scenarios {
+  expected = """
+    quantity,process,cost,unit_price,setup_charge,tooling_charge,margin_percent
+    1,Saw,12.17,11.43,5.96,0.00,30.01
+    2,Saw,17.17,11.43,5.96,0.00,40.42
+    3,Saw,25.17,11.43,5.96,0.00,37.46
+    4,Punch,28.00,3.29,14.29,14.29,32.91
+    5,Punch,31.50,3.29,14.29,14.29,30.04
+    6,Punch,32.00,3.29,14.29,14.29,33.77
+
+    """
+  with_tool(() => {
+    expect run_command("costs -", input: shim_json) == CommandResult { stdout: expected }
   })
 }
 

@@ -69,6 +69,11 @@ pub fn PriceList.tier(self, quantity: Quantity) -> Size {
   @breaks.find_last_where(step => step.quantity <= quantity) else panic("the first break applies")
 }
 
+// Returns the last quantity that a break applies to, in a range that ends at `max_quantity`.
+pub fn PriceList.last_of(self, tier: Size, max_quantity: Quantity) -> Int {
+  if @breaks.get(tier + 1) is some(next) { next.quantity - 1 } else { max_quantity }
+}
+
 pub fn PriceList.break_for(self, quantity: Quantity) -> Break {
   require quantity >= @breaks[0].quantity
 

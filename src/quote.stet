@@ -1,4 +1,5 @@
 // Turns a job into a price list.
+import ./charges { Charges }
 import ./choose
 import ./job { Job, Quantity }
 import ./margin { earns_margin, earns_throughout, is_lowest }
@@ -55,24 +56,38 @@ fn round_stretches(job: Job) -> List<Stretch> {
   stretches
 }
 
-// Cuts the job's range before each of `starts`, which rise from its first quantity.
+// Cuts the job's range before each of `starts`, which rise from its first quantity, and gives each
+// stretch its charges.
 fn stretches_from(job: Job, starts: [Quantity]) -> List<Stretch> {
   List.filled_by(starts.size, at => {
     last = if starts.get(at + 1) is some(next) { next - 1 } else { job.max_quantity }
-    Stretch { first: starts[at], last }
+    Stretch { first: starts[at], last, charges: charges.for_row(job, starts[at]) }
   })
 }
 
 // Says that each price is the lowest that earns the margin on its own quantity and every larger
-// one.
+// one, with no charges.
 spec fn has_lowest_prices(job: Job, list: PriceList) -> Bool {
   every step in list.breaks {
     is_lowest(job, step.quantity, job.max_quantity, 0, step.price)
   }
 }
 
+// Says that a row's price earns the margin throughout the row, with the row's charges. A cent less
+// wouldn't, or else would be nothing, or below the next row's price.
+spec fn is_priced_right(job: Job, list: PriceList, tier: Size) -> Bool {
+  require tier < list.breaks.size
+
+  step = list.breaks[tier]
+  last = list.last_of(tier, job.max_quantity)
+  charged = step.charges.setup + step.charges.tooling
+  earns_throughout(job, step.quantity, last, charged, step.price)
+    and (step.price == (list.breaks.get(tier + 1)?.price else 1)
+      or not earns_throughout(job, step.quantity, last, charged, step.price - 1))
+}
+
 // Returns a quote that has a row for every stretch, each at its lowest price. It's built from the
-// top down, since a price also has to cover the dearest of the larger orders.
+// top down, since a price can't be below the next one.
 fn full_quote(job: Job, stretches: [Stretch], engine: Engine) -> Quote {
   proved require cover_range(stretches, job)
   claim result.prices.breaks[0].quantity == job.min_quantity
@@ -82,22 +97,16 @@ fn full_quote(job: Job, stretches: [Stretch], engine: Engine) -> Quote {
 
   found = scan(job, stretches, engine)
   top = stretches.size - 1
-  var list = PriceList(Break { quantity: stretches[top].first, price: found[top].price })
+  var list = PriceList(Break {
+    quantity: stretches[top].first,
+    price: found[top].price,
+    charges: stretches[top].charges,
+  })
+
   for at in reverse 0..top {
     invariant list.breaks[0].quantity == stretches[at].first
 
-    spec next = list.breaks[0]
-    proof margin.lowest_of_both(
-      job,
-      stretches[at].first,
-      next.quantity,
-      job.max_quantity,
-      0,
-      found[at].price,
-      next.price,
-    )
-
-    list.add_first(stretches[at].first, found[at].price)
+    list.add_first(stretches[at].first, found[at].price, stretches[at].charges)
   }
 
   var zones = Zones(job.min_quantity)
@@ -114,13 +123,22 @@ fn full_quote(job: Job, stretches: [Stretch], engine: Engine) -> Quote {
   Quote { prices: list, zones: zones.list() }
 }
 
-// Says that the list is for the job's range, and that every quantity in it earns the margin. A list
-// can't be printed unless this is proved of it.
+// Returns a quote at the breaks that the program chooses, with no charges.
+fn chosen_quote(job: Job, engine: Engine) -> Quote {
+  full = full_quote(job, round_stretches(job), engine)
+  kept = choose.best_breaks(full.prices.breaks.map(step => step.price), job.max_breaks)
+  Quote { prices: full.prices.keeping(kept), zones: full.zones }
+}
+
+// Says that the list is for the job's range, that it has no charges unless they'll be shown, and
+// that every quantity earns the margin. A list can't be printed unless this is proved of it.
 pub spec fn is_safe(job: Job, list: PriceList) -> Bool {
   list.breaks[0].quantity == job.min_quantity
     and (every step in list.breaks { step.quantity <= job.max_quantity })
+    and (job.separate_charges or every step in list.breaks { step.charges == Charges {} })
     and every quantity in job.min_quantity..=job.max_quantity {
-      earns_margin(job, quantity, 0, list.unit_price(quantity))
+      step = list.break_for(quantity)
+      earns_margin(job, quantity, step.charges.setup + step.charges.tooling, step.price)
     }
 }
 
@@ -137,9 +155,11 @@ pub fn Quote.new(job: Job, engine: Engine) -> Quote {
     result.prices.breaks.size <= job.max_breaks
   }
 
-  // No price could be a cent lower. Some order from its break up would then miss the margin, since
-  // a later price can't be higher.
-  claim every step in result.prices.breaks {
+  claim every step in result.prices.breaks { step.charges == charges.for_row(job, step.quantity) }
+  claim every tier in 0..result.prices.breaks.size { is_priced_right(job, result.prices, tier) }
+
+  // Without charges, a cent less would miss the margin on some order from the break up.
+  claim job.separate_charges or every step in result.prices.breaks {
     step.price == 1 or not earns_throughout(job, step.quantity, job.max_quantity, 0, step.price - 1)
   }
 
@@ -152,7 +172,9 @@ pub fn Quote.new(job: Job, engine: Engine) -> Quote {
     return full_quote(job, stretches_from(job, starts), engine)
   }
 
-  full = full_quote(job, round_stretches(job), engine)
-  kept = choose.best_breaks(full.prices.breaks.map(step => step.price), job.max_breaks)
-  Quote { prices: full.prices.keeping(kept), zones: full.zones }
+  chosen = chosen_quote(job, engine)
+  if not job.separate_charges { return chosen }
+
+  // The charges depend on where the rows start, so their prices take a second scan.
+  full_quote(job, stretches_from(job, chosen.prices.breaks.map(step => step.quantity)), engine)
 }

@@ -1,11 +1,11 @@
 import ./cost
 import ./job { Hundredths, Process, Tool }
-import ./samples { any_job, free_process, job_of, ladder_job, with_named_breaks }
+import ./samples { any_job, any_request, free_process, job_of, ladder_job, with_named_breaks }
 import ./zones { Run }
 
 // Works the margin out from the customer's bill, with none of the pricing code.
-fn is_profitable(job: Job, quantity: Quantity, price: Int) -> Bool {
-  revenue = i128(price) * quantity
+fn is_profitable(job: Job, quantity: Quantity, price: Int, charged: Int = 0) -> Bool {
+  revenue = i128(price) * quantity + charged
   job.processes.any(process => {
     profit = revenue - cost.costing(process, quantity).total
     profit * 10_000 >= revenue * job.min_margin_percent.units
@@ -69,17 +69,23 @@ test "rows start at the first quantity and the customer's, even at the same pric
     == [(7, 1), (9, 1), (10, 1), (150, 1)]
 }
 
-test "a customer's row has the lowest price that the row and the next allow" (
+test "a row has the lowest price that its quantities, its charges and the next row allow" (
   engine: Engine,
   _run: u8,
 ) {
-  job = with_named_breaks(any_job(300))
+  job = Job { ..with_named_breaks(any_job(300)), separate_charges: each(false, true) }
+  expect_lowest_rows(job, engine)
+  expect_lowest_rows(Job { ..job, break_quantities: none }, engine)
+}
+
+fn expect_lowest_rows(job: Job, engine: Engine) {
   var next_price = 1, end = job.max_quantity + 1
   for step in reverse Quote(job, engine).prices.breaks {
+    charged = step.charges.setup + step.charges.tooling
     var is_lowest = step.price == next_price
     for quantity in step.quantity..end {
-      expect is_profitable(job, quantity, step.price)
-      if not is_profitable(job, quantity, step.price - 1) { is_lowest = true }
+      expect is_profitable(job, quantity, step.price, charged)
+      if not is_profitable(job, quantity, step.price - 1, charged) { is_lowest = true }
     }
 
     expect is_lowest and step.price >= next_price
@@ -87,6 +93,15 @@ test "a customer's row has the lowest price that the row and the next allow" (
   }
 
   expect end == job.min_quantity
+}
+
+test "separate charges leave the breaks where they were" (_run: u8) {
+  job = any_request(300)
+  starts = [false, true].map(separate_charges => {
+    Quote(Job { ..job, separate_charges }, :vector).prices.breaks.map(step => step.quantity)
+  })
+
+  expect starts[0] == starts[1]
 }
 
 test "the customer's quantities don't change the table of processes" (engine: Engine, _run: u8) {

@@ -3,7 +3,7 @@ import unicode
 import ./advice { RoundUp, bill }
 import ./cost
 import ./job { Job, Quantity }
-import ./margin { Price, earns_margin, percent_earned }
+import ./margin { earns_margin, percent_earned }
 import ./prices { Break, PriceList }
 import ./quote { Quote, is_safe }
 import ./zones { Zone, are_right, is_used }
@@ -26,7 +26,8 @@ fn round_up_cell(round_up: RoundUp) -> Text {
   "from {first.with_commas()}, order {to.quantity.with_commas()} for {money(to.total())}"
 }
 
-// Says that a row has a tier's quantities and price, and the right advice or rightly none.
+// Says that a row has a tier's quantities, price and any charges, and the right advice or rightly
+// none.
 spec fn shows_tier(row: [Text], job: Job, list: PriceList, tier: Size) -> Bool {
   require tier < list.breaks.size
 
@@ -37,13 +38,44 @@ spec fn shows_tier(row: [Text], job: Job, list: PriceList, tier: Size) -> Bool {
     job.max_quantity + 1
   }
 
+  ends_with_advice(row, if job.separate_charges { 4 } else { 2 }, list, tier)
+    and row[0] == span(step.quantity, end - 1)
+    and shows_amounts(row, step, job.separate_charges)
+}
+
+// Says that a row has `count` cells, and then the right advice or rightly none.
+spec fn ends_with_advice(row: [Text], count: Size, list: PriceList, tier: Size) -> Bool {
+  require tier < list.breaks.size
+
   has_advice = any round_up: RoundUp {
-    row.size == 3 and row[2] == round_up_cell(round_up) and advice.is_right(list, tier, round_up)
+    row.size == count + 1
+      and row[count] == round_up_cell(round_up)
+      and advice.is_right(list, tier, round_up)
   }
 
-  (has_advice or (row.size == 2 and advice.is_right(list, tier, none)))
-    and row[0] == span(step.quantity, end - 1)
-    and row[1] == money(step.price)
+  has_advice or (row.size == count and advice.is_right(list, tier, none))
+}
+
+// Says that the price follows a row's first cell, and then the charges if they're shown.
+spec fn shows_amounts(row: [Text], step: Break, shows_charges: Bool) -> Bool {
+  row.get(1) == money(step.price)
+    and if shows_charges {
+      row.get(2) == money(step.charges.setup) and row.get(3) == money(step.charges.tooling)
+    } else {
+      true
+    }
+}
+
+fn amount_titles(shows_charges: Bool) -> List<Text> {
+  if shows_charges { ["Unit price", "Setup", "Tooling"] } else { ["Unit price"] }
+}
+
+fn amount_cells(step: Break, shows_charges: Bool) -> List<Text> {
+  if shows_charges {
+    [money(step.price), money(step.charges.setup), money(step.charges.tooling)]
+  } else {
+    [money(step.price)]
+  }
 }
 
 fn price_row(job: Job, list: PriceList, tier: Size) -> List<Text> {
@@ -51,8 +83,8 @@ fn price_row(job: Job, list: PriceList, tier: Size) -> List<Text> {
   claim shows_tier(result, job, list, tier)
 
   step = list.breaks[tier]
-  last = if list.breaks.get(tier + 1) is some(next) { next.quantity - 1 } else { job.max_quantity }
-  var row: List<Text> = [span(step.quantity, last), money(step.price)]
+  var row: List<Text> = [span(step.quantity, list.last_of(tier, job.max_quantity))]
+  row.append(amount_cells(step, job.separate_charges))
   if advice.for_tier(list, tier) is some(round_up) { row.push(round_up_cell(round_up)) }
   row
 }
@@ -68,8 +100,10 @@ fn price_rows(job: Job, list: PriceList) -> List<List<Text>> {
 fn price_table(job: Job, list: PriceList) -> Text {
   proved require is_safe(job, list)
 
-  header: List<List<Text>> = [["Quantity", "Unit price", "Round up"]]
-  unicode.format_table(header + price_rows(job, list), [:left, :right])
+  amounts = amount_titles(job.separate_charges)
+  header: List<List<Text>> = [["Quantity"] + amounts + ["Round up"]]
+  alignments = [unicode.Align.left] + List.filled(amounts.size, unicode.Align.right)
+  unicode.format_table(header + price_rows(job, list), alignments)
 }
 
 // Returns the names of the processes that a zone's orders are costed by, in the job's order.
@@ -130,12 +164,17 @@ fn cost_table(job: Job, quantity: Quantity, cheapest: Size) -> Text {
   unicode.format_table(rows, [:left, :right, :right, :right, :right, :right, :right, :right])
 }
 
-fn price_line(job: Job, quantity: Quantity, price: Price) -> Text {
-  proved require earns_margin(job, quantity, 0, price)
+fn price_line(job: Job, quantity: Quantity, step: Break) -> Text {
+  proved require earns_margin(job, quantity, step.charges.total(), step.price)
 
-  total = i128(price) * quantity
+  var text = "Price: {money(step.price)} each, "
+  if job.separate_charges {
+    text.add("plus {money(step.charges.setup)} setup and {money(step.charges.tooling)} tooling, ")
+  }
+
+  total = step.total_for(quantity)
   percent = percent_earned(total, cost.cheapest(job.processes, quantity).cost)
-  "Price: {money(price)} each, {money(total)} in all, for a margin of {percent}%\n"
+  "{text}{money(total)} in all, for a margin of {percent}%\n"
 }
 
 fn round_up_line(list: PriceList, quantity: Quantity, to: Break) -> Text {
@@ -146,7 +185,7 @@ fn round_up_line(list: PriceList, quantity: Quantity, to: Break) -> Text {
     if larger >= quantity { bill(list, larger) >= bill(list, to.quantity) }
   }
 
-  saved = i128(list.unit_price(quantity)) * quantity - to.total()
+  saved = list.break_for(quantity).total_for(quantity) - to.total()
   "Round up: {to.quantity.with_commas()} come to {money(to.total())}, "
     + "which is {money(saved)} less\n"
 }
@@ -157,8 +196,8 @@ pub fn order(job: Job, list: PriceList, quantity: Quantity) -> Text {
   proved require is_safe(job, list)
 
   // The lines are about this order, and the advice is left out only if no larger order costs less.
-  claim before price_line(_, priced, price) {
-    priced == quantity and price == list.unit_price(quantity)
+  claim before price_line(_, priced, step) {
+    priced == quantity and step == list.break_for(quantity)
   }
 
   claim before round_up_line(_, advised, _) { advised == quantity }
@@ -168,7 +207,7 @@ pub fn order(job: Job, list: PriceList, quantity: Quantity) -> Text {
 
   var text = "{job.part}: an order of {quantity.with_commas()}\n\n"
   text.add(cost_table(job, quantity, cost.cheapest(job.processes, quantity).process))
-  text.add("\n{price_line(job, quantity, list.unit_price(quantity))}")
+  text.add("\n{price_line(job, quantity, list.break_for(quantity))}")
   if advice.for_order(list, quantity) is some(to) { text.add(round_up_line(list, quantity, to)) }
 
   text

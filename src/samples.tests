@@ -10,6 +10,12 @@ pub fn bracket_with(fields: Str) -> Text {
   bracket_json.replace(`"processes"`, "{fields}, " + `"processes"`)
 }
 
+// The example, as a customer asks for it.
+pub fn request_json() -> Text {
+  bracket_with(`"break_quantities": [25, 100, 500, 2500, 10000], "separate_charges": true`)
+    .replace(`"min_quantity": 1`, `"min_quantity": 25`)
+}
+
 pub fn bracket() -> Job {
   job.parse(bracket_json) catch e { panic("the example is valid: {e}") }
 }
@@ -107,6 +113,12 @@ pub fn with_named_breaks(job: Job) -> Job {
   }
 
   Job { ..job, break_quantities: named.keys().sorted() }
+}
+
+// Draws a job like `any_job`, with or without the customer's quantities and separate charges.
+pub fn any_request(span: Int) -> Job {
+  job = Job { ..any_job(span), separate_charges: Sim.below(2) == 0 }
+  if Sim.below(2) == 0 { job } else { with_named_breaks(job) }
 }
 
 // Draws a process that differs from another in one way and by a little, so that the two stay close.

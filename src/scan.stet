@@ -2,6 +2,7 @@
 part proofs/scan
 
 import parallel
+import ./charges { Charges }
 import ./cost
 import ./grid { Grid, grid_size, knows_processes }
 import ./job { Job, Quantity }
@@ -16,7 +17,8 @@ const piece_size = 1 << 18
 pub type Engine = vector | plain
 
 // Quantities in a row that share a price, and what each order is charged on top of it.
-pub data Stretch { first: Quantity, last: Quantity, charged: Charge = 0 } where first <= last
+pub data Stretch { first: Quantity, last: Quantity, charges: Charges = Charges {} }
+  where first <= last
 
 // `price` is the lowest unit price that earns the margin at every quantity that was scanned.
 pub data Findings { price: Price, zones: Zones }
@@ -46,7 +48,7 @@ fn Findings.append(edit self, later: Findings) {
 
 spec fn are_findings(found: [Findings], job: Job, stretches: [Stretch]) -> Bool {
   found.size == stretches.size and every at, stretch in stretches {
-    found[at].are_right(job, stretch.first, stretch.last, stretch.charged)
+    found[at].are_right(job, stretch.first, stretch.last, stretch.charges.total())
   }
 }
 
@@ -64,7 +66,9 @@ fn plain_scan(job: Job, stretches: [Stretch]) -> List<Findings> {
   require stretches.all(stretch => stretch.last <= job.max_quantity)
   claim are_findings(result, job, stretches)
 
-  stretches.map(stretch => plain_findings(job, stretch.first, stretch.last, stretch.charged))
+  stretches.map(
+    stretch => plain_findings(job, stretch.first, stretch.last, stretch.charges.total())
+  )
 }
 
 fn plain_findings(job: Job, first: Quantity, last: Quantity, charged: Charge) -> Findings {
@@ -157,7 +161,7 @@ fn cut_into_pieces(stretches: [Stretch], per_piece: Quantity) -> List<List<Part>
       invariant stands_at(stretches, part_before(pieces, pieces.size, 0), at, first - stretch.first)
 
       size = min(if room == 0 { per_piece } else { room }, stretch.last - first + 1)
-      part = Part { stretch: at, first, last: first + size - 1, charged: stretch.charged }
+      part = Part { stretch: at, first, last: first + size - 1, charged: stretch.charges.total() }
       if room == 0 {
         pieces.push([part])
         room = per_piece

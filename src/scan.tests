@@ -6,13 +6,23 @@ import ./samples { any_job, bracket, crowded_job, free_process, job_of, ladder_j
 const most_charged = 1_666_666_666_666_667 + 10_000_000_000_000
 
 fn expect_same(job: Job, per_piece: Quantity = piece_size, charged: Charge = 0) {
-  stretches = [Stretch { first: job.min_quantity, last: job.max_quantity, charged }]
+  stretches = [
+    Stretch {
+      first: job.min_quantity,
+      last: job.max_quantity,
+      charges: Charges { setup: charged },
+    },
+  ]
   expect vector_scan(job, stretches, per_piece) == plain_scan(job, stretches)
 }
 
 fn price(process: Process, first: Quantity, last: Quantity, charged: Charge = 0) -> Price {
   job = job_of([process], 1, max(last, 2000))
-  vector_scan(job, [Stretch { first, last, charged }], piece_size)[0].price
+  vector_scan(
+    job,
+    [Stretch { first, last, charges: Charges { setup: charged } }],
+    piece_size,
+  )[0].price
 }
 
 test "the vector scan finds what the plain one does" (_run: u8) { expect_same(any_job(1100)) }
@@ -42,7 +52,12 @@ test "stretches keep their own findings, whichever pieces they share" (_run: u8)
   var stretches = List<Stretch>(), first: Int = job.min_quantity
   while first <= job.max_quantity {
     last = min(first + up_to(150), job.max_quantity)
-    stretches.push(Stretch { first, last, charged: up_to(20_000) })
+    stretches.push(Stretch {
+      first,
+      last,
+      charges: Charges { setup: up_to(9000), tooling: up_to(9000) },
+    })
+
     first = last + 1
   }
 

@@ -35,7 +35,7 @@ spec fn Part.follows(self, latest: Part?, stretches: [Stretch]) -> Bool {
   opaque
   @stretch < stretches.size
     and stretches[@stretch].first <= @first <= @last <= stretches[@stretch].last
-    and @charged == stretches[@stretch].charged
+    and @charged == stretches[@stretch].charges.total()
     and stands_at(stretches, latest, @stretch, @first - stretches[@stretch].first)
 }
 
@@ -48,6 +48,6 @@ spec fn are_in_order(pieces: [List<Part>], stretches: [Stretch]) -> Bool {
 
 spec fn are_found(found: [Findings], job: Job, stretches: [Stretch], latest: Part?) -> Bool {
   found.size == stretches.size and every at, stretch in stretches {
-    found[at].are_right(job, stretch.first, reached(stretches, at, latest), stretch.charged)
+    found[at].are_right(job, stretch.first, reached(stretches, at, latest), stretch.charges.total())
   }
 }
