@@ -41,6 +41,20 @@
     1,Laser,65.45,87.27,25.00
     2,Laser,67.30,87.27,61.44
 
+`quote` prints the copy to send to a customer, which shows no cost, margin or process. [examples/request.json](examples/request.json) is the same part at the customer's own quantities, with setup and tooling shown apart:
+
+    $ ./breaks quote examples/request.json
+    Mounting bracket: quotation
+
+    Quantity  Unit price   Setup   Tooling      Total  Holds up to  Round up
+          25        4.63   31.67      0.00     147.42           99  from 88, order 100 for 437.67
+         100        4.06   31.67      0.00     437.67          499  from 344, order 500 for 1,425.01
+         500        2.21  133.34    186.67   1,425.01        2,499  from 2,444, order 2,500 for 5,720.01
+       2,500        2.16  133.34    186.67   5,720.01        9,999  from 7,868, order 10,000 for 17,313.34
+      10,000        0.99  480.00  6,933.34  17,313.34       50,000
+
+An order's total is its quantity times its row's unit price, plus the row's two charges, once. Margins and advice go by that total. With separate charges, `list` and `order` show them too, and `costs` has `setup_charge` and `tooling_charge` after `unit_price`.
+
 `list --plain` makes the list without SIMD, in plain integers. A job named `-` is read from standard input. The exit code is 1 if the job, the order or the output is at fault, and 2 for a wrong command line. A pipe that's closed early, as by `head`, ends it quietly with 141.
 
 ## The job file

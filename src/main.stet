@@ -15,6 +15,7 @@ data Options { command: Command }
 
 type Command =
   | list(job: cli.FileOrDash, ListOptions)          // print the price list
+  | quote(job: cli.FileOrDash)                      // print a quotation to send to the customer
   | order(job: cli.FileOrDash, quantity: Quantity)  // show how one order is costed and priced
   | costs(job: cli.FileOrDash)                      // write every quantity's cost and price as CSV
 
@@ -37,6 +38,10 @@ fn print_list(job: Job, options: ListOptions) {
   io.with_stdout(add => add(report.price_list(job, quote)))
 }
 
+fn print_quotation(job: Job) {
+  io.with_stdout(add => add(report.quotation(job, Quote(job, :vector).prices)))
+}
+
 fn print_order(job: Job, quantity: Quantity) {
   // The list makes no promise about the margin outside its range.
   if quantity < job.min_quantity or quantity > job.max_quantity {
@@ -55,6 +60,7 @@ fn print_costs(job: Job) {
 fn run(command: Command) {
   match command {
     :list(file, options) => print_list(read_job(file), options)
+    :quote(file) => print_quotation(read_job(file))
     :order(file, quantity) => print_order(read_job(file), quantity)
     :costs(file) => print_costs(read_job(file))
   }

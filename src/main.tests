@@ -140,7 +140,7 @@ test "an order pays its row's charges, whichever process makes it" with scenario
 
     """
   with_tool(() => {
-    expect run_command("order - 450", input: request_json()) == CommandResult { stdout: expected }
+    expect run_command("order - 450", input: request_json) == CommandResult { stdout: expected }
   })
 }
 
@@ -157,6 +157,78 @@ test "costs shows the charges, and the margin on the total" with scenarios {
     """
   with_tool(() => {
     expect run_command("costs -", input: shim_json) == CommandResult { stdout: expected }
+  })
+}
+
+test "a quotation has a line for each row of the list" with scenarios {
+  expected = """
+    Mounting bracket: quotation
+
+    Quantity  Unit price      Total  Holds up to  Round up
+           1       87.27      87.27            2  from 2, order 3 for 92.19
+           3       30.73      92.19            7  from 4, order 8 for 104.56
+           8       13.07     104.56           19  from 11, order 20 for 134.20
+          20        6.71     134.20           79  from 54, order 80 for 356.00
+          80        4.45     356.00          799  from 463, order 800 for 2,056.00
+         800        2.57   2,056.00       14,999  from 8,639, order 15,000 for 22,200.00
+      15,000        1.48  22,200.00       50,000
+
+    """
+  with_tool(() => {
+    expect run_command("quote bracket.json") == CommandResult { stdout: expected }
+  })
+}
+
+test "a quotation shows separate charges, even at 0.00" with scenarios {
+  expected = """
+    Mounting bracket: quotation
+
+    Quantity  Unit price   Setup   Tooling      Total  Holds up to  Round up
+          25        4.63   31.67      0.00     147.42           99  from 88, order 100 for 437.67
+         100        4.06   31.67      0.00     437.67          499  from 344, order 500 for 1,425.01
+         500        2.21  133.34    186.67   1,425.01        2,499  from 2,444, order 2,500 for 5,720.01
+       2,500        2.16  133.34    186.67   5,720.01        9,999  from 7,868, order 10,000 for 17,313.34
+      10,000        0.99  480.00  6,933.34  17,313.34       50,000
+
+    """
+  with_tool(() => {
+    expect run_command("quote -", input: request_json) == CommandResult { stdout: expected }
+  })
+}
+
+test "a quotation is the same for other costs, margin and process at the same prices"
+    with scenarios {
+  // Everything costs half as much, and sells for twice the markup.
+  other = spacer_json
+    .replace("Mill", "Lathe")
+    .replace(`"min_margin_percent": 20`, `"min_margin_percent": 60`)
+    .replace(`"hourly_rate": 60`, `"hourly_rate": 30`)
+    .replace(`"cost": 0.5`, `"cost": 0.25`)
+    .replace(`"cost": 50`, `"cost": 25`)
+  with_tool(() => {
+    sent = run_command("quote -", input: spacer_json)
+    expect sent.exit_code == 0 and run_command("quote -", input: other) == sent
+  })
+}
+
+test "every command refuses a break outside the range" with scenarios {
+  beyond =
+    spacer_json.replace("[101, 250, 300]", "[100, 301]").replace(`, "separate_charges": true`, "")
+  with_tool(() => {
+    for command in ["quote -", "list -", "order - 1", "costs -"] {
+      expect run_command(command, input: beyond) == CommandResult {
+        exit_code: 1,
+        stderr: "breaks: break_quantities must all be from min_quantity to max_quantity\n",
+      }
+    }
+  })
+}
+
+test "quote fails as list does" with scenarios {
+  with_tool(() => {
+    expect run_command("quote x") == run_command("list x")
+    expect run_command("quote -", input: "[") == run_command("list -", input: "[")
+    expect run_command("quote").exit_code == 2
   })
 }
 

@@ -143,6 +143,47 @@ pub fn price_list(job: Job, quote: Quote) -> Text {
     + "{price_table(job, quote.prices)}\n{process_table(job, quote.zones)}"
 }
 
+fn quotation_row(
+  list: PriceList,
+  tier: Size,
+  max_quantity: Quantity,
+  shows_charges: Bool,
+) -> List<Text> {
+  require tier < list.breaks.size
+
+  step = list.breaks[tier]
+  var row: List<Text> = [step.quantity.with_commas()]
+  row.append(amount_cells(step, shows_charges))
+  row.push(money(step.total()))
+  row.push(list.last_of(tier, max_quantity).with_commas())
+  if advice.for_tier(list, tier) is some(round_up) { row.push(round_up_cell(round_up)) }
+  row
+}
+
+// This goes to the customer, so it isn't given the job, which has the costs and the margin.
+fn quotation_table(list: PriceList, max_quantity: Quantity, shows_charges: Bool) -> Text {
+  numbers = ["Quantity"] + amount_titles(shows_charges) + ["Total", "Holds up to"]
+  header: List<List<Text>> = [numbers + ["Round up"]]
+  rows =
+    List.filled_by(list.breaks.size, tier => quotation_row(list, tier, max_quantity, shows_charges))
+  unicode.format_table(header + rows, List.filled(numbers.size, unicode.Align.right))
+}
+
+// Returns the copy of the price list that's sent to the customer.
+pub fn quotation(job: Job, list: PriceList) -> Text {
+  proved require is_safe(job, list)
+
+  "{job.part}: quotation\n\n{quotation_table(list, job.max_quantity, job.separate_charges)}"
+}
+
+// A quotation depends on nothing else in a job, so it can't show a cost, a margin or a process.
+pub proof fn quotation_shows_only_prices(one: Job, other: Job, list: PriceList) {
+  require is_safe(one, list), is_safe(other, list)
+  require one.part == other.part, one.max_quantity == other.max_quantity
+  require one.separate_charges == other.separate_charges
+  claim quotation(one, list) == quotation(other, list)
+}
+
 fn cost_table(job: Job, quantity: Quantity, cheapest: Size) -> Text {
   proved require cheapest == cost.cheapest(job.processes, quantity).process
 

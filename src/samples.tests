@@ -4,16 +4,11 @@ import ./cost
 import ./job { Hundredths, Job, Process, Quantity, Sheet, Tool }
 
 pub const bracket_json: Str = embed "../examples/bracket.json"
+pub const request_json: Str = embed "../examples/request.json"
 
 // Returns the example's text with more fields.
 pub fn bracket_with(fields: Str) -> Text {
   bracket_json.replace(`"processes"`, "{fields}, " + `"processes"`)
-}
-
-// The example, as a customer asks for it.
-pub fn request_json() -> Text {
-  bracket_with(`"break_quantities": [25, 100, 500, 2500, 10000], "separate_charges": true`)
-    .replace(`"min_quantity": 1`, `"min_quantity": 25`)
 }
 
 pub fn bracket() -> Job {
