@@ -79,6 +79,18 @@ def any_job(rng, work):
             }
 
 
+def any_request(rng, work):
+    """A job with the customer's quantities, separate charges or both."""
+    job = any_job(rng, work)
+    first, span = job["min_quantity"], job["max_quantity"] - job["min_quantity"]
+    is_named, job["separate_charges"] = rng.choice([(True, False), (True, True), (False, True)])
+    if is_named:
+        offsets = [rng.choice([any_size(rng, span), rng.randint(0, span)]) for _ in range(98)]
+        named = rng.sample([0, span, *offsets], rng.choice([1, 3, 8, 100]))
+        job["break_quantities"] = sorted({first + offset for offset in named})
+    return job
+
+
 def shown(hundredths):
     return f"{hundredths // 100}.{hundredths % 100:02}"
 
@@ -107,6 +119,16 @@ def cost(process, quantity):
 
 def cheapest(processes, quantity):
     return min((cost(process, quantity), at) for at, process in enumerate(processes))
+
+
+def charges(job, first):
+    """Returns the charges that are shown for the row that starts at `first`."""
+    if not job.get("separate_charges"):
+        return []
+    process = job["processes"][cheapest(job["processes"], first)[1]]
+    cost_share = 10_000 - job["min_margin_percent"]
+    setup = process["setup_minutes"] * process["hourly_rate"]
+    return [up(setup * 10_000, 6000 * cost_share), up(process["tool"]["cost"] * 10_000, cost_share)]
 
 
 def numbers(text):
@@ -161,39 +183,55 @@ def check_rules(rng, job):
         assert numbers(names) == sorted({best[quantity][1] for quantity in span}), (span, names)
 
     tiers = read_table(job, price_table)
-    assert len(tiers) <= job["max_breaks"]
-    price, advice, lowest = {}, {}, {}
+    breaks = [span.start for span, _ in tiers]
+    amounts, bill, advice, lowest, quoted = {}, {}, {}, {}, []
     needed, best_order = 1, None
     for span, cells in reversed(tiers):
-        [each] = numbers(cells[0])
-        start, order, total = numbers(cells[1]) if cells[1:] else (span.stop, None, None)
+        charged = charges(job, span.start)
+        each, *listed = numbers(" ".join(cells[: 1 + len(charged)]))
+        assert listed == charged, span
+        round_up = numbers(" ".join(cells[1 + len(charged) :]))
+        start, order, total = round_up or (span.stop, None, None)
         for quantity in reversed(span):
-            cost_share = 10_000 - job["min_margin_percent"]
-            needed = max(needed, up(best[quantity][0] * 10_000, quantity * cost_share))
-            this_order = (each * quantity, quantity)
+            least_total = up(best[quantity][0] * 10_000, 10_000 - job["min_margin_percent"])
+            needed = max(needed, up(least_total - sum(charged), quantity))
+            amounts[quantity], bill[quantity] = [each, *charged], each * quantity + sum(charged)
+            this_order = (bill[quantity], quantity)
             best_order = min(best_order or this_order, this_order)
             assert best_order == ((total, order) if quantity >= start else this_order), quantity
-            price[quantity], advice[quantity], lowest[quantity] = each, best_order, needed
+            advice[quantity], lowest[quantity] = best_order, needed
         assert each == needed, span
-    check_choice(job, [span.start for span, _ in tiers], lowest)
+        quoted.insert(0, [span.start, each, *charged, bill[span.start], span[-1], *round_up])
+
+    if "break_quantities" in job:
+        assert breaks == sorted({job["min_quantity"], *job["break_quantities"]})
+    elif job.get("separate_charges"):
+        _, together, _ = run({**job, "separate_charges": False}, "list").split("\n\n")
+        assert breaks == [span.start for span, _ in read_table(job, together)]
+    else:
+        assert len(tiers) <= job["max_breaks"]
+        check_choice(job, breaks, lowest)
+
+    title, blank, _, *lines = run(job, "quote").splitlines()
+    assert (title, blank) == ("Part: quotation", "") and list(map(numbers, lines)) == quoted, lines
 
     def margin(quantity):
-        return 10_000 - up(best[quantity][0] * 10_000, price[quantity] * quantity)
+        return 10_000 - up(best[quantity][0] * 10_000, bill[quantity])
 
     rows = run(job, "costs").splitlines()[1:]
     for quantity, row in zip(quantities, rows, strict=True):
         cents, process = best[quantity]
-        amounts = map(shown, [cents, price[quantity], margin(quantity)])
-        assert row == ",".join([str(quantity), f"P{process}", *amounts]), row
+        cells = map(shown, [cents, *amounts[quantity], margin(quantity)])
+        assert row == ",".join([str(quantity), f"P{process}", *cells]), row
 
     for span, _ in tiers:
         quantity = rng.choice(span)
         text = run(job, "order", str(quantity))
         [marked] = [numbers(line) for line in text.splitlines() if line.endswith("cheapest")]
         assert (marked[-1], marked[0]) == best[quantity], text
-        bill, (total, order) = price[quantity] * quantity, advice[quantity]
-        round_up = [order, total, bill - total] if order != quantity else []
-        expected = [price[quantity], bill, margin(quantity), *round_up]
+        total, order = advice[quantity]
+        round_up = [order, total, bill[quantity] - total] if order != quantity else []
+        expected = [*amounts[quantity], bill[quantity], margin(quantity), *round_up]
         assert numbers(text.split("Price:")[1]) == expected, text
 
 
@@ -203,10 +241,15 @@ def check_against_plain(_, job):
 
 def main():
     rng, count = random.Random(os.environ.get("SEED", "1")), int(os.environ.get("JOBS", 40))
-    rounds = [(check_rules, 200_000, count), (check_against_plain, 4_000_000, 8 * count)]
-    for check, work, jobs in rounds:
+    rounds = [
+        (check_rules, any_job, 200_000, count),
+        (check_against_plain, any_job, 4_000_000, 8 * count),
+        (check_rules, any_request, 100_000, count),
+        (check_against_plain, any_request, 2_000_000, 4 * count),
+    ]
+    for check, draw, work, jobs in rounds:
         for _ in range(jobs):
-            job = any_job(rng, work)
+            job = draw(rng, work)
             try:
                 check(rng, job)
             except Exception:

@@ -14,6 +14,17 @@ same_as_plain largest.json
 grep -q '^6,159 to 100,000,000  Stamping die$' vector
 "$PROGRAM" order largest.json 100000000 | grep -q '^Price: 1.06 each'
 
+# With separate charges, at the program's breaks and then at the most that a customer may name.
+sed 's/"processes"/"separate_charges": true, &/' largest.json > separate.json
+same_as_plain separate.json
+named=$(seq -s, 1000000 1000000 100000000)
+sed "s/\"processes\"/\"break_quantities\": [$named], &/" separate.json > named.json
+same_as_plain named.json
+"$PROGRAM" quote named.json > quotation
+test "$(wc -l < quotation)" -eq $((3 + 101))
+total=$(awk 'END { print $5 }' quotation)
+"$PROGRAM" order named.json 100000000 | grep -qF "tooling, $total in all"
+
 # These two trade places every few parts, all the way up. The list still has to be short.
 cat > rivals.json <<'JOB'
 {
