@@ -3,8 +3,11 @@ import ./cost { just_covers, ticks_per_hour }
 import ./job { Job, MarginPercent, Process, Quantity, whole }
 import ./margin { Charge }
 
+// In cents. The dearest setup that a job allows comes to less than this, at the highest margin.
+pub type OneCharge = Int where 0 <= it <= 2_000_000_000_000_000
+
 // Every order in a row pays each of these once.
-pub data Charges { setup: Charge = 0, tooling: Charge = 0 }
+pub data Charges { setup: OneCharge = 0, tooling: OneCharge = 0 }
 
 pub fn Charges.total(self) -> Charge { @setup + @tooling }
 

@@ -69,6 +69,24 @@ pub proof fn lowest_stays(
   claim is_lowest(job, first, last, charged, lowest)
 }
 
+pub proof fn lowest_is_tight(job: Job, first: Int, last: Int, price: Price) {
+  require earns_throughout(job, first, last, 0, price)
+  require price == 1 or not earns_throughout(job, first, last, 0, price - 1)
+  claim is_lowest(job, first, last, 0, price)
+}
+
+pub proof fn lowest_extends(job: Job, first: Int, next: Int, last: Int, early: Price, late: Price) {
+  require first <= next <= last + 1, early >= late, is_lowest(job, next, last, 0, late)
+  require earns_throughout(job, first, next - 1, 0, early)
+  require early == late or not earns_throughout(job, first, next - 1, 0, early - 1)
+  claim is_lowest(job, first, last, 0, early)
+
+  prove earns_throughout(job, next, last, 0, early)
+  prove early == 1 or not earns_throughout(job, first, last, 0, early - 1)
+
+  lowest_is_tight(job, first, last, early)
+}
+
 // No order needs more than the highest cost would at the lowest quantity.
 pub proof fn covers_the_worst(
   job: Job,

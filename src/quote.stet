@@ -1,10 +1,12 @@
 // Turns a job into a price list.
+part proofs/quote
+
 import ./charges { Charges }
 import ./choose
 import ./job { Job, Quantity }
-import ./margin { earns_margin, earns_throughout, is_lowest }
+import ./margin { Price, earns_margin, earns_throughout, is_lowest }
 import ./prices { Break, PriceList }
-import ./scan { Engine, Stretch, scan }
+import ./scan { Engine, Findings, Stretch, scan }
 import ./zones { Zone, Zones, are_right }
 
 pub data Quote { prices: PriceList, zones: List<Zone> }
@@ -39,6 +41,7 @@ spec fn cover_range(stretches: [Stretch], job: Job) -> Bool {
 // Cuts the job's range before each round quantity.
 fn round_stretches(job: Job) -> List<Stretch> {
   claim cover_range(result, job)
+  claim every stretch in result { stretch.charges == Charges {} }
 
   var stretches = List<Stretch>(), last: Int = job.max_quantity
   while last >= job.min_quantity {
@@ -59,6 +62,13 @@ fn round_stretches(job: Job) -> List<Stretch> {
 // Cuts the job's range before each of `starts`, which rise from its first quantity, and gives each
 // stretch its charges.
 fn stretches_from(job: Job, starts: [Quantity]) -> List<Stretch> {
+  claim result.size == starts.size
+  claim every at, stretch in result {
+    stretch.first == starts[at] and stretch.charges == charges.for_row(job, starts[at])
+  }
+
+  claim if starts.first() == job.min_quantity { cover_range(result, job) }
+
   List.filled_by(starts.size, at => {
     last = if starts.get(at + 1) is some(next) { next - 1 } else { job.max_quantity }
     Stretch { first: starts[at], last, charges: charges.for_row(job, starts[at]) }
@@ -76,6 +86,8 @@ spec fn has_lowest_prices(job: Job, list: PriceList) -> Bool {
 // Says that a row's price earns the margin throughout the row, with the row's charges. A cent less
 // wouldn't, or else would be nothing, or below the next row's price.
 spec fn is_priced_right(job: Job, list: PriceList, tier: Size) -> Bool {
+  opaque
+
   require tier < list.breaks.size
 
   step = list.breaks[tier]
@@ -86,16 +98,24 @@ spec fn is_priced_right(job: Job, list: PriceList, tier: Size) -> Bool {
       or not earns_throughout(job, step.quantity, last, charged, step.price - 1))
 }
 
-// Returns a quote that has a row for every stretch, each at its lowest price. It's built from the
-// top down, since a price can't be below the next one.
-fn full_quote(job: Job, stretches: [Stretch], engine: Engine) -> Quote {
-  proved require cover_range(stretches, job)
-  claim result.prices.breaks[0].quantity == job.min_quantity
-  claim every step in result.prices.breaks { step.quantity <= job.max_quantity }
-  claim has_lowest_prices(job, result.prices)
-  claim are_right(result.zones, job, job.min_quantity, job.max_quantity)
+spec fn are_priced_right(job: Job, list: PriceList) -> Bool {
+  every tier in 0..list.breaks.size { is_priced_right(job, list, tier) }
+}
 
-  found = scan(job, stretches, engine)
+spec fn spans_range(job: Job, list: PriceList) -> Bool {
+  list.breaks[0].quantity == job.min_quantity
+    and every step in list.breaks { step.quantity <= job.max_quantity }
+}
+
+spec fn has_no_charges(list: PriceList) -> Bool {
+  every step in list.breaks { step.charges == Charges {} }
+}
+
+// The list is built from the top down, since a price can't be below the next one.
+fn list_of(stretches: [Stretch], found: [Findings]) -> PriceList {
+  require stretches.size >= 1, found.size == stretches.size
+  claim has_rows(result, stretches) and has_found_prices(result, found)
+
   top = stretches.size - 1
   var list = PriceList(Break {
     quantity: stretches[top].first,
@@ -104,9 +124,26 @@ fn full_quote(job: Job, stretches: [Stretch], engine: Engine) -> Quote {
   })
 
   for at in reverse 0..top {
-    invariant list.breaks[0].quantity == stretches[at].first
+    invariant has_rows(list, stretches[at..]) and has_found_prices(list, found[at..])
 
     list.add_first(stretches[at].first, found[at].price, stretches[at].charges)
+  }
+
+  list
+}
+
+// Returns a quote that has a row for every stretch, each at its lowest price.
+fn full_quote(job: Job, stretches: [Stretch], engine: Engine) -> Quote {
+  proved require cover_range(stretches, job)
+  claim has_rows(result.prices, stretches)
+  claim spans_range(job, result.prices) and are_priced_right(job, result.prices)
+  claim are_right(result.zones, job, job.min_quantity, job.max_quantity)
+  claim if engine is :plain { scan.vector_scan never called }
+
+  found = scan(job, stretches, engine)
+  list = list_of(stretches, found)
+  prove every tier in 0..list.breaks.size { is_priced_right(job, list, tier) } by {
+    found_row_is_right(job, list, tier, found[tier].price)
   }
 
   var zones = Zones(job.min_quantity)
@@ -123,19 +160,47 @@ fn full_quote(job: Job, stretches: [Stretch], engine: Engine) -> Quote {
   Quote { prices: list, zones: zones.list() }
 }
 
+// Returns a quote whose rows begin at `starts`, with any separate charges.
+fn quote_from(job: Job, starts: [Quantity], engine: Engine) -> Quote {
+  proved require starts.first() == job.min_quantity
+  claim result.prices.breaks.size == starts.size
+  claim every at, step in result.prices.breaks { step.quantity == starts[at] }
+  claim every step in result.prices.breaks { step.charges == charges.for_row(job, step.quantity) }
+  claim spans_range(job, result.prices) and are_priced_right(job, result.prices)
+  claim are_right(result.zones, job, job.min_quantity, job.max_quantity)
+  claim if engine is :plain { scan.vector_scan never called }
+
+  full_quote(job, stretches_from(job, starts), engine)
+}
+
 // Returns a quote at the breaks that the program chooses, with no charges.
 fn chosen_quote(job: Job, engine: Engine) -> Quote {
+  claim result.prices.breaks.size <= job.max_breaks and has_no_charges(result.prices)
+  claim spans_range(job, result.prices) and are_priced_right(job, result.prices)
+  claim are_right(result.zones, job, job.min_quantity, job.max_quantity)
+  claim if engine is :plain { scan.vector_scan never called }
+
   full = full_quote(job, round_stretches(job), engine)
+  prove every tier, step in full.prices.breaks {
+    is_lowest(job, step.quantity, job.max_quantity, 0, step.price)
+  } by {
+    right_rows_are_lowest(job, full.prices, tier)
+  }
+
   kept = choose.best_breaks(full.prices.breaks.map(step => step.price), job.max_breaks)
-  Quote { prices: full.prices.keeping(kept), zones: full.zones }
+  list = full.prices.keeping(kept)
+  prove every tier in 0..list.breaks.size { is_priced_right(job, list, tier) } by {
+    lowest_row_is_right(job, list, tier)
+  }
+
+  Quote { prices: list, zones: full.zones }
 }
 
 // Says that the list is for the job's range, that it has no charges unless they'll be shown, and
 // that every quantity earns the margin. A list can't be printed unless this is proved of it.
 pub spec fn is_safe(job: Job, list: PriceList) -> Bool {
-  list.breaks[0].quantity == job.min_quantity
-    and (every step in list.breaks { step.quantity <= job.max_quantity })
-    and (job.separate_charges or every step in list.breaks { step.charges == Charges {} })
+  spans_range(job, list)
+    and (job.separate_charges or has_no_charges(list))
     and every quantity in job.min_quantity..=job.max_quantity {
       step = list.break_for(quantity)
       earns_margin(job, quantity, step.charges.setup + step.charges.tooling, step.price)
@@ -143,7 +208,14 @@ pub spec fn is_safe(job: Job, list: PriceList) -> Bool {
 }
 
 pub fn Quote.new(job: Job, engine: Engine) -> Quote {
-  claim is_safe(job, result.prices)
+  claim is_safe(job, result.prices) by {
+    prove every quantity in job.min_quantity..=job.max_quantity {
+      step = result.prices.break_for(quantity)
+      earns_margin(job, quantity, step.charges.setup + step.charges.tooling, step.price)
+    } by {
+      right_rows_earn_margin(job, result.prices, quantity)
+    }
+  }
 
   // Rows start just where the customer asked, or else there are no more than the job allows.
   claim if job.break_quantities is some(named) {
@@ -156,25 +228,34 @@ pub fn Quote.new(job: Job, engine: Engine) -> Quote {
   }
 
   claim every step in result.prices.breaks { step.charges == charges.for_row(job, step.quantity) }
-  claim every tier in 0..result.prices.breaks.size { is_priced_right(job, result.prices, tier) }
+  claim are_priced_right(job, result.prices)
 
   // Without charges, a cent less would miss the margin on some order from the break up.
   claim job.separate_charges or every step in result.prices.breaks {
     step.price == 1 or not earns_throughout(job, step.quantity, job.max_quantity, 0, step.price - 1)
+  } by {
+    if not job.separate_charges {
+      prove every tier, step in result.prices.breaks {
+        is_lowest(job, step.quantity, job.max_quantity, 0, step.price)
+      } by {
+        right_rows_are_lowest(job, result.prices, tier)
+      }
+    }
   }
 
   // The zones cover the range, and each names just the processes that its orders are costed by.
   claim are_right(result.zones, job, job.min_quantity, job.max_quantity)
+  claim if engine is :plain { scan.vector_scan never called }
 
   if job.break_quantities is some(named) {
     var starts: List<Quantity> = copy named
     if starts[0] != job.min_quantity { starts.insert(0, job.min_quantity) }
-    return full_quote(job, stretches_from(job, starts), engine)
+    return quote_from(job, starts, engine)
   }
 
   chosen = chosen_quote(job, engine)
   if not job.separate_charges { return chosen }
 
   // The charges depend on where the rows start, so their prices take a second scan.
-  full_quote(job, stretches_from(job, chosen.prices.breaks.map(step => step.quantity)), engine)
+  quote_from(job, chosen.prices.breaks.map(step => step.quantity), engine)
 }
