@@ -11,20 +11,21 @@ pub data Charges { setup: OneCharge = 0, tooling: OneCharge = 0 }
 
 pub fn Charges.total(self) -> Charge { @setup + @tooling }
 
-// Each charge is an exact cost, raised to the margin and then rounded up. So the setup doesn't come
-// from `cost.costing`, which has already rounded it.
+// Says that each charge is the process's exact cost, raised to the margin and then rounded up.
+spec fn Charges.are_for(self, process: Process, margin: MarginPercent) -> Bool {
+  setup_cost = process.setup_minutes.units * process.hourly_rate.units  // in 6,000ths of a cent
+  just_covers(@setup, 6000 * (10_000 - margin.units), setup_cost * 10_000)
+    and if process.tool is some(tool) {
+      just_covers(@tooling, 10_000 - margin.units, tool.cost.units * 10_000)
+    } else {
+      @tooling == 0
+    }
+}
+
+// The setup doesn't come from `cost.costing`, which has already rounded it.
 fn for_process(process: Process, margin: MarginPercent) -> Charges {
   claim never panics
-  claim just_covers(
-    result.setup,
-    60 * 100 * (10_000 - margin.units),
-    process.setup_minutes.units * process.hourly_rate.units * 10_000,
-  )
-  claim if process.tool is some(tool) {
-    just_covers(result.tooling, 10_000 - margin.units, tool.cost.units * 10_000)
-  } else {
-    result.tooling == 0
-  }
+  claim result.are_for(process, margin)
 
   cost_share = whole - margin.units
   setup = i128(process.setup_minutes.units * 60) * process.hourly_rate.units * whole
@@ -38,6 +39,15 @@ fn for_process(process: Process, margin: MarginPercent) -> Charges {
 
 // Returns the charges of the row that starts at `first`.
 pub fn for_row(job: Job, first: Quantity) -> Charges {
+  claim if job.separate_charges {
+    result.are_for(
+      job.processes[cost.cheapest(job.processes, first).process],
+      job.min_margin_percent,
+    )
+  } else {
+    result == Charges {}
+  }
+
   if not job.separate_charges { return Charges {} }
 
   for_process(job.processes[cost.cheapest(job.processes, first).process], job.min_margin_percent)

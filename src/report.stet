@@ -143,6 +143,28 @@ pub fn price_list(job: Job, quote: Quote) -> Text {
     + "{price_table(job, quote.prices)}\n{process_table(job, quote.zones)}"
 }
 
+// Says that a row has a tier's first quantity, its price and any charges, the bill for that
+// quantity, its last quantity, and the right advice or rightly none.
+spec fn quotes_tier(
+  row: [Text],
+  list: PriceList,
+  tier: Size,
+  max_quantity: Quantity,
+  shows_charges: Bool,
+) -> Bool {
+  require tier < list.breaks.size
+
+  step = list.breaks[tier]
+  last = if tier + 1 < list.breaks.size { list.breaks[tier + 1].quantity - 1 } else { max_quantity }
+  count = if shows_charges { 6 } else { 4 }
+  ends_with_advice(row, count, list, tier)
+    and row[0] == step.quantity.with_commas()
+    and shows_amounts(row, step, shows_charges)
+    and step.total() == bill(list, step.quantity)
+    and row[count - 2] == money(step.total())
+    and row[count - 1] == last.with_commas()
+}
+
 fn quotation_row(
   list: PriceList,
   tier: Size,
@@ -150,6 +172,7 @@ fn quotation_row(
   shows_charges: Bool,
 ) -> List<Text> {
   require tier < list.breaks.size
+  claim quotes_tier(result, list, tier, max_quantity, shows_charges)
 
   step = list.breaks[tier]
   var row: List<Text> = [step.quantity.with_commas()]
@@ -160,18 +183,31 @@ fn quotation_row(
   row
 }
 
+fn quotation_rows(
+  list: PriceList,
+  max_quantity: Quantity,
+  shows_charges: Bool,
+) -> List<List<Text>> {
+  claim result.size == list.breaks.size
+  claim every tier, row in result { quotes_tier(row, list, tier, max_quantity, shows_charges) }
+
+  List.filled_by(list.breaks.size, tier => quotation_row(list, tier, max_quantity, shows_charges))
+}
+
 // This goes to the customer, so it isn't given the job, which has the costs and the margin.
 fn quotation_table(list: PriceList, max_quantity: Quantity, shows_charges: Bool) -> Text {
   numbers = ["Quantity"] + amount_titles(shows_charges) + ["Total", "Holds up to"]
   header: List<List<Text>> = [numbers + ["Round up"]]
-  rows =
-    List.filled_by(list.breaks.size, tier => quotation_row(list, tier, max_quantity, shows_charges))
+  rows = quotation_rows(list, max_quantity, shows_charges)
   unicode.format_table(header + rows, List.filled(numbers.size, unicode.Align.right))
 }
 
 // Returns the copy of the price list that's sent to the customer.
 pub fn quotation(job: Job, list: PriceList) -> Text {
   proved require is_safe(job, list)
+  claim before quotation_rows(shown, last, shows_charges) {
+    shown == list and last == job.max_quantity and shows_charges == job.separate_charges
+  }
 
   "{job.part}: quotation\n\n{quotation_table(list, job.max_quantity, job.separate_charges)}"
 }
