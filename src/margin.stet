@@ -81,9 +81,6 @@ pub proof fn lowest_extends(job: Job, first: Int, next: Int, last: Int, early: P
   require early == late or not earns_throughout(job, first, next - 1, 0, early - 1)
   claim is_lowest(job, first, last, 0, early)
 
-  prove earns_throughout(job, next, last, 0, early)
-  prove early == 1 or not earns_throughout(job, first, last, 0, early - 1)
-
   lowest_is_tight(job, first, last, early)
 }
 

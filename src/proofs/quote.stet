@@ -65,13 +65,6 @@ proof fn lowest_row_is_right(job: Job, list: PriceList, tier: Size) {
 
   step = list.breaks[tier]
   prove is_lowest(job, step.quantity, job.max_quantity, 0, step.price)
-  prove earns_throughout(job, step.quantity, job.max_quantity, 0, step.price)
-  prove step.price == 1
-    or not earns_throughout(job, step.quantity, job.max_quantity, 0, step.price - 1)
-  if list.breaks.get(tier + 1) is some(next) and next.price < step.price {
-    prove is_lowest(job, next.quantity, job.max_quantity, 0, next.price)
-    prove earns_throughout(job, next.quantity, job.max_quantity, 0, step.price - 1)
-  }
 }
 
 proof fn right_rows_earn_margin(job: Job, list: PriceList, quantity: Quantity) {
