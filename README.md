@@ -82,6 +82,8 @@ The largest order may cost up to 9 billion by its cheapest process. These limits
 ## Speed
 On four cores with AVX-512, the example takes under a millisecond. Raised to 100 million quantities, its list takes 7 ms, against 2.3 s with `--plain` on one core. Its 4.5 GB of CSV takes 0.25 s to make, and longer for a disk to take. Each of these needs under 3 MB of memory.
 
+A list at the customer's quantities takes the same time. Separate charges at the program's own breaks take about twice as long, since the range is scanned once to choose the breaks, and again to price them.
+
 `python3 bench/requote.py ./breaks` times a desk's requote of 100 parts, with about ten processes and up to 100 million quantities each. That takes under 2 s.
 
 Every quantity is costed by every process. The first of each 256 is costed in floats, and the rest in 32-bit lanes, by comparing and adding ([src/grid.stet](src/grid.stet)). Where costs climb too steeply for those lanes, or a job has over 32 processes, it's all done in floats, which is about six times slower.
@@ -90,24 +92,28 @@ Every quantity is costed by every process. The first of each 256 is costed in fl
 Proved for every job, with or without `--plain`:
 - An order is charged for the fewest whole sheets and tools that cover it and its scrap, and is costed by its cheapest process. A tie goes to the first.
 - The SIMD loops give the plain version's process and its cost, to the cent, wherever their answer is used.
-- Every quantity in the range earns at least the minimum margin. That's proved of the prices that `list`, `order` and `costs` go on to format.
+- Every quantity in the range earns at least the minimum margin on its total. That's proved of the prices and charges that all four commands go on to format.
 - A unit price never rises at a higher break.
-- No break's price could be a cent lower, unless it's 0.01. Its own quantity or a larger one would then miss the margin.
-- There are at most `max_breaks` rows.
-- An order is told to round up exactly when a larger one costs less, and is pointed to the one that costs least. That holds for `order`, and for every quantity in each row of the list's "Round up" column.
+- No row's price could be a cent lower, unless it's 0.01 or the next row's. A quantity in the row would then miss the margin.
+- With `break_quantities`, rows start at `min_quantity`, at each of those, and nowhere else. Without them, there are at most `max_breaks` rows.
+- A row's separate charges are the setup and one tool of the process that's cheapest at its first quantity, each raised to the margin and rounded up once. Without `separate_charges`, there are none.
+- An order is told to round up exactly when a larger one's total is less, and is pointed to the one with the least. That holds for `order`, and for every quantity in each row of the "Round up" column in `list` and `quote`.
+- Each row that's made for a quotation has its break's quantities, price, charges and total.
+- A quotation depends only on the part's name, the range, the price list and whether charges are shown. So two jobs that agree on those give the same one, whatever their costs, margins and processes.
 - The ranges in the table of processes cover the quoted range. The names that are found for each are just those of the processes that its quantities are costed by.
-- Each row that's made for the CSV has its quantity and its cost, digit for digit, with the text for that quantity's process and price.
+- Each row that's made for the CSV has its quantity and its cost, digit for digit, with the text for that quantity's process, price and charges.
 
 It's also proved that `--plain` never runs the SIMD scan, so it's a real check on it.
 
 The proofs are about runs that finish. That a run never stops with a panic is only tested.
 
 Only tested:
-- That the breaks fall on round quantities, take at least 2% off, and are the best choice. A list with too few breaks would keep every proof.
+- That the breaks that the program chooses fall on round quantities, take at least 2% off, are the best choice, and aren't moved by separate charges. A list with too few breaks would keep every proof.
+- That the four commands print the same amounts for an order.
 - Which short runs share a row in the table of processes, and that `--plain` gives the same rows.
 - The margins that `order` and the CSV show, and in `order`, the bill and the saving.
-- In the CSV, turning a name and a price into text, the header, and passing the rows on to be written.
-- Reading the job, and for `list` and `order`, formatting the numbers, and putting the rows and sentences together with none left out.
+- In the CSV, turning a name, a price and its charges into text, the header, and passing the rows on to be written.
+- Reading the job, and for `list`, `quote` and `order`, formatting the numbers, and putting the rows and sentences together with none left out.
 
 The tests use generated jobs, some with up to 34 processes over three grids of 8,192 quantities, and the edges of the limits. Scripts run the built program at 100 million quantities, and on generated jobs of up to 40 processes and a million quantities. They compare it with `--plain`, and on shorter ranges with the rules worked out again in Python.
 
