@@ -1,7 +1,7 @@
 # Notes
 
 ## Open questions
-- Is `"break_quantities": null` the same as leaving the field out? The ticket refuses anything but a list of quantities, so it's refused, although `"tool": null` means no tool.
+- Should the desk be able to hold an agreed price that misses the minimum margin, or that makes a unit price rise at a higher break? The ticket doesn't name rules 1 and 2, and lets neither the agreed price nor another row's price move. So such a job is refused.
 
 ## Rules that must always hold
 1. Every quantity in the quoted range earns at least the minimum margin on its total. That's its quantity times its row's unit price, plus the row's two charges, once.
@@ -12,6 +12,7 @@
 6. The process that's shown for a quantity is the one that it was costed by.
 7. `list`, `order`, `costs` and `quote` agree to the cent on what an order comes to.
 8. A quotation never shows a cost, a margin or a process. Two jobs with the same part name, range, prices and charges at the same breaks, shown the same way, give the same quotation.
+9. No command shows a row that has an agreed price at any other unit price.
 
 ## Other rules
 - Margin is a share of the price: at 25%, a cost of 75.00 sells for 100.00.
@@ -25,7 +26,10 @@
 - The breaks that it chooses are those that overcharge least, as a share of the lowest safe price, added up over the round quantities. Each takes at least 2% off, so there may be fewer than `max_breaks`.
 - `separate_charges` doesn't move the breaks. They're chosen by the prices without charges, so with charges a break may take less than 2% off, or nothing.
 - A row's separate charges come from the process that's cheapest at its first quantity. Setup is its setup time at its hourly rate, and tooling is one of its tools, or 0.00. Each is that exact cost raised to the minimum margin, and rounded up to the cent once.
-- A row's unit price is the lowest whole cent, at least 0.01 and at least the next row's, at which every quantity in the row earns the margin. So it pays for any further tools, and a tool that wears out late in the range can hold up the prices before it.
+- Without agreed prices, a row's unit price is the lowest whole cent, at least 0.01 and at least the next row's, at which every quantity in the row earns the margin. So it pays for any further tools, and a tool that wears out late in the range can hold up the prices before it.
+- An agreed price changes only its own row's unit price. The other rows keep the prices that they'd have without it, and breaks and separate charges don't move.
+- Agreed prices that would break rule 1 or 2 are refused by every command, even by `order` for a quantity in another row. So each has to be at least the price that its row would have had, and at most the price of the row before, agreed or not. The message gives the first entry that isn't, and the limit that it passes.
+- `"break_quantities": null` and `"agreed_prices": null` are refused, although `"tool": null` means no tool.
 - Where processes trade places in short runs, the list shows one row that names them all. They trade places when one loses the lead and gets it back, with only short runs in between, and at least one of its own two runs is short. Every other change of process starts a new row.
 - A run is short if its length is under a quarter of the quantity that it starts at. The range's first and last runs never count as short.
 - Rounding up isn't advised if the larger order's total would only be the same. If two larger orders tie for the least, the smaller is advised.
