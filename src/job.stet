@@ -28,6 +28,16 @@ pub type BreakQuantities = List<Quantity>
   where 1 <= it.size <= 100, "must list 1 to 100 quantities",
     every at in 1..it.size { it[at - 1] < it[at] }, "must be strictly rising"
 
+pub type UnitPrice = Hundredths where 0.01 <= it <= 10_000_000
+
+// The unit price of every order in the row that starts at `quantity`.
+pub data AgreedPrice is Json { quantity: Quantity, unit_price: UnitPrice }
+
+pub type AgreedPrices = List<AgreedPrice>
+  where 1 <= it.size <= 101, "must list 1 to 101 entries",
+    every at in 1..it.size { it[at - 1].quantity < it[at].quantity },
+    "must have strictly rising quantities"
+
 pub type Name = Text where is_name(it), "must be one line of text, and not blank"
 
 fn is_name(text: Str) -> Bool {
@@ -56,12 +66,17 @@ pub data Job {
   min_margin_percent: MarginPercent,
   max_breaks: BreakCount = 6,
   break_quantities: BreakQuantities? = none,
+  agreed_prices: AgreedPrices? = none,
   separate_charges: Bool = false,
   processes: List<Process>,
 }
   where min_quantity <= max_quantity, "min_quantity is above max_quantity",
     are_within(break_quantities, min_quantity, max_quantity),
     "break_quantities must all be from min_quantity to max_quantity",
+    agreed_prices is none or break_quantities is not none,
+    "agreed_prices needs break_quantities, so add those or remove agreed_prices",
+    are_at_breaks(agreed_prices, min_quantity, break_quantities),
+    "each quantity in agreed_prices must be min_quantity or one of break_quantities",
     processes.size >= 1, "there must be at least one process",
     has_distinct_names(processes), "two processes have the same name",
     cost.cheapest(processes, max_quantity).cost <= largest_cost,
@@ -71,6 +86,12 @@ Job is Json { null_is_none = false }
 
 fn are_within(quantities: BreakQuantities?, first: Quantity, last: Quantity) -> Bool {
   if quantities is some(named) { named.all(quantity => first <= quantity <= last) } else { true }
+}
+
+fn are_at_breaks(prices: AgreedPrices?, first: Quantity, quantities: BreakQuantities?) -> Bool {
+  some(agreed) = prices else return true
+  some(named) = quantities else return false
+  agreed.all(entry => entry.quantity == first or named.has(entry.quantity))
 }
 
 fn has_distinct_names(processes: [Process]) -> Bool {

@@ -63,6 +63,57 @@ test "any other break_quantities are refused by name" {
   expect named_refusal(odd).contains("break_quantities")
 }
 
+// Returns the message for the example from 9 up, with breaks at 10 to 109, and this text for the
+// agreed prices.
+fn agreed_refusal(value: Str) -> Text {
+  fields = `"min_quantity": 9, "break_quantities": ` + rising(100) + `, "agreed_prices": ` + value
+  refusal(`"min_quantity": 1`, fields)
+}
+
+fn entries(quantities: [Int], price: Str = "2.95") -> Text {
+  listed = quantities.map(quantity => `{"quantity": ` + "{quantity}" + `, "unit_price": ` + price)
+  "[{listed.join("}, ")}}]"
+}
+
+test "1 to 101 prices may be agreed, each from 0.01 to 10 million" {
+  expect agreed_refusal(entries([each(9, 10, 109)], each("0.01", "8", "10000000"))) == "accepted"
+  expect agreed_refusal(entries([10], each(`"2.95"`, "2.950"))) == "accepted"
+  expect agreed_refusal(entries(List.filled_by(101, at => 9 + at))) == "accepted"
+  expect agreed_refusal(each("[]", entries(List.filled_by(102, at => 9 + at))))
+    == `"agreed_prices": must list 1 to 101 entries`
+  expect agreed_refusal(entries([10], each("0", "-1", "10000000.01")))
+    == `"agreed_prices[0].unit_price": must be 0.01 to 10000000`
+}
+
+test "agreed prices go with the customer's quantities, in rising order" {
+  expect refusal(": 7,", `: 7, "agreed_prices": ` + "{entries([1])},")
+    == "agreed_prices needs break_quantities, so add those or remove agreed_prices"
+  expect agreed_refusal(entries([each(1, 8), 10]))
+    == "each quantity in agreed_prices must be min_quantity or one of break_quantities"
+  expect agreed_refusal(entries([10, each(110, 50_000, 50_001)]))
+    == "each quantity in agreed_prices must be min_quantity or one of break_quantities"
+  expect agreed_refusal(entries([10, 30, each(20, 30)]))
+    == `"agreed_prices": must have strictly rising quantities`
+}
+
+test "any other agreed_prices are refused by name" {
+  odd = each(
+    "null",
+    "2.95",
+    "[null]",
+    "[[10, 2.95]]",
+    `{"quantity": 10, "unit_price": 2.95}`,
+    `[{"quantity": 10}]`,
+    `[{"unit_price": 2.95}]`,
+    `[{"quantity": 10.5, "unit_price": 2.95}]`,
+    `[{"quantity": 10, "unit_price": 2.95, "note": "a"}]`,
+    `[{"quantity": 10, "unit_price": 2.95, "unit_price": 3}]`,
+  )
+  expect agreed_refusal(odd).contains("agreed_prices")
+  expect agreed_refusal(entries([10], each("2.955", `"cheap"`, "null", "1e30")))
+    .contains("agreed_prices[0].unit_price")
+}
+
 test "charges aren't separate unless the job says true" {
   expect not parse(bracket).separate_charges
   value = each("1", `"true"`, "null")
