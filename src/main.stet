@@ -45,6 +45,9 @@ fn print_quotation(job: Job) {
 fn print_order(job: Job, quantity: Quantity) {
   // The list makes no promise about the margin outside its range.
   if quantity < job.min_quantity or quantity > job.max_quantity {
+    // A fault in the job comes first, and it takes a quote to find one in its agreed prices.
+    if job.agreed_prices is not none { _ = Quote(job, :vector) }
+
     fail error.other(
       "{quantity} is outside the quoted range, {job.min_quantity} to {job.max_quantity}"
     )

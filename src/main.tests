@@ -20,6 +20,20 @@ const shim_json = """
       "scrap_percent": 0, "sheet": \{"cost": 3, "parts": 2}, "tool": \{"cost": 10, "life": 1000}}]}
   """
 
+// Without agreed prices, its rows are at 38.75, 2.00 and 1.44.
+const plain_spacer_json = """
+  \{"part": "Spacer", "max_quantity": 300, "min_margin_percent": 20, "break_quantities": [50, 200],
+   "processes": [
+     \{"name": "Mill", "hourly_rate": 60, "setup_minutes": 30, "cycle_seconds": 30,
+      "scrap_percent": 0, "sheet": \{"cost": 0.5, "parts": 1}}]}
+  """
+
+fn with_agreed(job_json: Str, agreed: [(Int, Str)]) -> Text {
+  entries =
+    agreed.map(((quantity, price)) => "\{\"quantity\": {quantity}, \"unit_price\": {price}}")
+  job_json.replace(`"processes"`, "\"agreed_prices\": [{entries.join(", ")}], \"processes\"")
+}
+
 fn with_tool(scene: fn()) {
   scenarios.run(main, autostart: false, files: [("bracket.json", bracket_json)], scene)
 }
@@ -221,6 +235,161 @@ test "every command refuses a break outside the range" with scenarios {
         stderr: "breaks: break_quantities must all be from min_quantity to max_quantity\n",
       }
     }
+  })
+}
+
+test "a quotation holds an agreed price, and its total and advice follow" with scenarios {
+  together = request_json.replace(`"separate_charges": true,`, "")
+  input = with_agreed(together, [(500, "2.95")])
+  expected = """
+    Mounting bracket: quotation
+
+    Quantity  Unit price      Total  Holds up to  Round up
+          25        5.86     146.50           99  from 75, order 100 for 438.00
+         100        4.38     438.00          499  from 337, order 500 for 1,475.00
+         500        2.95   1,475.00        2,499  from 1,916, order 2,500 for 5,650.00
+       2,500        2.26   5,650.00        9,999  from 7,655, order 10,000 for 17,300.00
+      10,000        1.73  17,300.00       50,000
+
+    """
+  with_tool(() => {
+    expect run_command("quote -", input) == CommandResult { stdout: expected }
+  })
+}
+
+test "agreed prices leave the charges and the other rows' prices as they were" with scenarios {
+  input = with_agreed(request_json, [(100, "4.25"), (500, "2.4")])
+  expected = """
+    Mounting bracket: prices for a margin of at least 25%
+
+    Quantity          Unit price   Setup   Tooling  Round up
+    25 to 99                4.63   31.67      0.00  from 92, order 100 for 456.67
+    100 to 499              4.25   31.67      0.00  from 351, order 500 for 1,520.01
+    500 to 2,499            2.40  133.34    186.67  from 2,251, order 2,500 for 5,720.01
+    2,500 to 9,999          2.16  133.34    186.67  from 7,868, order 10,000 for 17,313.34
+    10,000 to 50,000        0.99  480.00  6,933.34
+
+    Quantity         Cheapest process
+    25 to 188        Laser
+    189 to 204       Laser or Turret punch
+    205 to 6,093     Turret punch
+    6,094 to 6,158   Turret punch or Stamping die
+    6,159 to 50,000  Stamping die
+
+    """
+  with_tool(() => {
+    expect run_command("list -", input) == CommandResult { stdout: expected }
+    expect run_command("list - --plain", input) == CommandResult { stdout: expected }
+  })
+}
+
+test "an order anywhere in a row pays its agreed price" with scenarios {
+  input = with_agreed(request_json, [(100, "4.25"), (500, "2.4")])
+  expected = """
+    Mounting bracket: an order of 2,300
+
+    Process       Starts  Sheets  Tools   Machine  Material   Tooling      Cost
+    Laser          2,347      49      0  4,359.19  1,862.00      0.00  6,221.19
+    Turret punch   2,384      57      1  1,583.38  2,166.00    140.00  3,889.38  cheapest
+    Stamping die   2,324      42      1    476.20  1,596.00  5,200.00  7,272.20
+
+    Price: 2.40 each, plus 133.34 setup and 186.67 tooling, 5,840.01 in all, for a margin of 33.40%
+    Round up: 2,500 come to 5,720.01, which is 120.00 less
+
+    """
+  with_tool(() => {
+    expect run_command("order - 2300", input) == CommandResult { stdout: expected }
+  })
+}
+
+test "costs shows the margin at a price that's agreed for the first row" with scenarios {
+  input = """
+    \{"part": "Shim", "min_quantity": 2, "max_quantity": 6, "min_margin_percent": 20,
+     "break_quantities": [5], "agreed_prices": [\{"quantity": 2, "unit_price": 8}],
+     "processes": [
+       \{"name": "Saw", "hourly_rate": 60, "setup_minutes": 6, "cycle_seconds": 60,
+        "scrap_percent": 0, "sheet": \{"cost": 3, "parts": 2}}]}
+    """
+  expected = """
+    quantity,process,cost,unit_price,margin_percent
+    2,Saw,11.00,8.00,31.25
+    3,Saw,15.00,8.00,37.50
+    4,Saw,16.00,8.00,50.00
+    5,Saw,20.00,5.00,20.00
+    6,Saw,21.00,5.00,30.00
+
+    """
+  with_tool(() => {
+    expect run_command("costs -", input) == CommandResult { stdout: expected }
+  })
+}
+
+test "an agreed price may equal the price of the row before" with scenarios {
+  input = with_agreed(plain_spacer_json, [(200, "2")])
+  expected = """
+    Spacer: prices for a margin of at least 20%
+
+    Quantity    Unit price  Round up
+    1 to 49          38.75  from 3, order 50 for 100.00
+    50 to 199         2.00
+    200 to 300        2.00
+
+    Quantity  Cheapest process
+    1 to 300  Mill
+
+    """
+  with_tool(() => {
+    expect run_command("list - --plain", input) == CommandResult { stdout: expected }
+  })
+}
+
+// There's an order in each row, and one outside the range.
+fn expect_refused(input: Str, message: Str) {
+  for command in [
+    "list -", "list - --plain", "quote -", "order - 50", "order - 1", "order - 300", "order - 301",
+    "costs -",
+  ] {
+    expect run_command(command, input)
+      == CommandResult { exit_code: 1, stderr: "breaks: {message}\n" }
+  }
+}
+
+test "every command refuses agreed prices that aren't at the customer's breaks, in order"
+    with scenarios {
+  unnamed = plain_spacer_json.replace(` "break_quantities": [50, 200],`, "")
+  with_tool(() => {
+    expect_refused(
+      with_agreed(plain_spacer_json, [(60, "2.5")]),
+      "each quantity in agreed_prices must be min_quantity or one of break_quantities",
+    )
+    expect_refused(
+      with_agreed(unnamed, [(1, "40")]),
+      "agreed_prices needs break_quantities, so add those or remove agreed_prices",
+    )
+    expect_refused(
+      with_agreed(plain_spacer_json, [(50, "2.5"), (50, "2.6")]),
+      `"agreed_prices": must have strictly rising quantities`,
+    )
+  })
+}
+
+test "every command refuses an agreed price that misses the margin" with scenarios {
+  with_tool(() => {
+    expect_refused(
+      with_agreed(plain_spacer_json, [(50, "1.99")]),
+      "agreed_prices: the price at 50 is too low to keep the minimum margin, with no rise at a "
+        + "later break. Raise it to at least 2.00, or remove it",
+    )
+  })
+}
+
+test "every command refuses an agreed price that's above the row before" with scenarios {
+  with_tool(() => {
+    expect_refused(
+      with_agreed(plain_spacer_json, [(200, "2.01")]),
+      "agreed_prices: the price at 200 is above the one at 50, and a unit price never rises. "
+        + "Lower it to at most 2.00, or agree a higher price at 50",
+    )
   })
 }
 

@@ -44,6 +44,14 @@ pub fn PriceList.add_first(
   @breaks.insert(0, Break { quantity, price: max(needed, @breaks[0].price), charges })
 }
 
+// Raises one break's price, as far as the price of the break before it.
+pub fn PriceList.raise(edit self, tier: Size, price: Price) {
+  require tier < @breaks.size, price >= @breaks[tier].price
+  require tier == 0 or price <= @breaks[tier - 1].price
+
+  @breaks[tier].price = price
+}
+
 // Returns the list with only its first break and those at the positions in `kept`.
 pub fn PriceList.keeping(self, kept: [Size]) -> PriceList {
   claim result.breaks[0] == @breaks[0]

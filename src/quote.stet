@@ -1,6 +1,7 @@
 // Turns a job into a price list.
 part proofs/quote
 
+import ./agreed
 import ./charges { Charges }
 import ./choose
 import ./job { Job, Quantity }
@@ -207,7 +208,8 @@ pub spec fn is_safe(job: Job, list: PriceList) -> Bool {
     }
 }
 
-pub fn Quote.new(job: Job, engine: Engine) -> Quote {
+// Returns the quote that the job would have without any agreed prices.
+fn lowest_quote(job: Job, engine: Engine) -> Quote {
   claim is_safe(job, result.prices) by {
     prove every quantity in job.min_quantity..=job.max_quantity {
       step = result.prices.break_for(quantity)
@@ -258,4 +260,10 @@ pub fn Quote.new(job: Job, engine: Engine) -> Quote {
 
   // The charges depend on where the rows start, so their prices take a second scan.
   quote_from(job, chosen.prices.breaks.map(step => step.quantity), engine)
+}
+
+// Fails if the job's agreed prices can't be held.
+pub fn Quote.new(job: Job, engine: Engine) -> Quote {
+  lowest = lowest_quote(job, engine)
+  Quote { prices: agreed.hold(job, lowest.prices), zones: lowest.zones }
 }
