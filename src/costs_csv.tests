@@ -1,5 +1,5 @@
 import sim
-import ./job { Process, Sheet, Tool }
+import ./job { AgreedPrice, Process, Sheet, Tool }
 import ./margin { percent_earned }
 import ./quote { Quote }
 import ./samples { any_job, any_request, bracket, free_process, job_of, up_to }
@@ -84,6 +84,17 @@ test "the largest and smallest numbers are written whole" {
 test "a margin is exact where the customer's bill is too large for a float" {
   process = Process { ..free_process(), hourly_rate: 100_000, setup_minutes: 999_999.99 }
   expect_plain_text(Job { ..job_of([process], 1, 300), min_margin_percent: 99.99, max_breaks: 1 })
+}
+
+test "a margin is exact at the highest price that can be agreed, on the largest orders" {
+  process = Process { ..free_process(), sheet: Sheet { cost: each(0, 0.01, 90), parts: 1 } }
+  expect_plain_text(Job {
+    ..job_of([process], 99_999_700, 100_000_000),
+    break_quantities: [99_999_990],
+    agreed_prices: [
+      AgreedPrice { quantity: 99_999_700, unit_price: each(9_999_999.99, 10_000_000) },
+    ],
+  })
 }
 
 test "the largest price and charges fit in a row, even in quotes" {

@@ -1,0 +1,93 @@
+import sim
+import ./cost
+import ./job { AgreedPrice, Process, Tool }
+import ./quote { Quote }
+import ./samples { any_job, free_process, job_of, up_to, with_named_breaks }
+import ./scan { Engine }
+
+fn agreeing(job: Job, cents: [(Int, Int)]) -> Job {
+  entries =
+    cents.map(((quantity, price)) => AgreedPrice { quantity, unit_price: Hundredths.units(price) })
+  Job { ..job, agreed_prices: entries }
+}
+
+// Without agreed prices, the rows at 500, 800 and 1,000 sell for 2.00, and the one at 1,200 for
+// 1.67. A second tool is needed at 1,001.
+fn prices_with(cents: [(Int, Int)]) -> List<Price> {
+  process = Process { ..free_process(), tool: Tool { cost: 750, life: 1000 } }
+  job = Job { ..job_of([process], 500, 1200), break_quantities: [800, 1000, 1200] }
+  Quote(agreeing(job, cents), each(Engine.all)).prices.breaks.map(step => step.price)
+}
+
+test "an agreed price may be the lowest, or as high as the row before" {
+  expect prices_with([(1200, 167)]) == [200, 200, 200, 167]
+  expect prices_with([(1200, 200)]) == [200, 200, 200, 200]
+  expect prices_with([(500, 1_000_000_000)]) == [1_000_000_000, 200, 200, 167]
+}
+
+test "an agreed price has to earn the margin throughout its row, and not just at its start" {
+  expect prices_with([(1000, 199)]) fails Refusal.too_low(1000, 200)
+}
+
+test "an agreed price that earns the margin still can't be below the next row's" {
+  // From 800 to 999, 1.25 would earn it.
+  expect prices_with([(800, 199)]) fails Refusal.too_low(800, 200)
+  expect prices_with([(800, 150), (1000, 150)]) fails Refusal.too_low(800, 200)
+}
+
+test "a higher price needs the rows before it to be agreed too, and never lifts them" {
+  expect prices_with([(500, 300), (800, 250), (1000, 250)]) == [300, 250, 250, 167]
+  expect prices_with([(500, 300), (1000, 250)]) fails Refusal.too_high(1000, Break {
+    quantity: 800,
+    price: 200,
+    ..,
+  })
+
+  expect prices_with([(500, 300), (800, 301)]) fails Refusal.too_high(800, Break {
+    quantity: 500,
+    price: 300,
+    ..,
+  })
+}
+
+// Says whether a list that was typed over by hand keeps the margin, and never rises.
+fn keeps_rules(job: Job, rows: [Break]) -> Bool {
+  var end = job.max_quantity + 1, next_price = 1
+  for row in reverse rows {
+    if row.price < next_price { return false }
+    for quantity in row.quantity..end {
+      revenue = i128(row.price) * quantity + row.charges.setup + row.charges.tooling
+      profit = revenue - cost.cheapest(job.processes, quantity).cost
+      if profit * 10_000 < revenue * job.min_margin_percent.units { return false }
+    }
+
+    (end, next_price) = (row.quantity, row.price)
+  }
+
+  true
+}
+
+test "agreed prices are typed over the list, and refused only if that breaks a rule" (
+  engine: Engine,
+  _run: u8,
+) {
+  job = Job { ..with_named_breaks(any_job(300)), separate_charges: Sim.below(2) == 0 }
+  without = Quote(job, engine)
+
+  var rows = copy without.prices.breaks, cents = List<(Int, Int)>()
+  for _ in 0..=up_to(4) {
+    at = up_to(rows.size - 1)
+    near = rows[sim.one_of([at, max(at - 1, 0)])].price + sim.one_of([0, 0, 0, -1, 1, up_to(500)])
+    if cents.any(entry => entry.0 == rows[at].quantity) { continue }
+
+    rows[at].price = near.clamp(1, 1_000_000_000)
+    cents.push((rows[at].quantity, rows[at].price))
+  }
+
+  held = Quote(agreeing(job, cents.sorted()), engine) catch _ {
+    expect not keeps_rules(job, rows)
+    return
+  }
+
+  expect keeps_rules(job, rows) and held.prices.breaks == rows and held.zones == without.zones
+}
