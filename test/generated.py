@@ -91,12 +91,29 @@ def any_request(rng, work):
     return job
 
 
+def any_agreement(rng, work):
+    """A request with agreed prices, each from its row's lowest to the price of the row before."""
+    while True:
+        job = any_request(rng, work)
+        if "break_quantities" not in job:
+            continue
+        agreed, most, share = [], 10**9, rng.choice([0.2, 0.7, 1])
+        for line in run(job, "quote").splitlines()[3:]:
+            quantity, price = numbers(line)[:2]
+            if price <= most and rng.random() < share:
+                price = rng.choice([most, most, price + any_size(rng, most - price)])
+                agreed.append({"quantity": quantity, "unit_price": price})
+            most = min(most, price)
+        if agreed:
+            return {**job, "agreed_prices": agreed}
+
+
 def shown(hundredths):
     return f"{hundredths // 100}.{hundredths % 100:02}"
 
 
 def job_text(job):
-    amounts = r'("(?:cost|\w+_(?:rate|minutes|seconds|percent))": )(\d+)'
+    amounts = r'("(?:cost|unit_price|\w+_(?:rate|minutes|seconds|percent))": )(\d+)'
     return re.sub(amounts, lambda found: found[1] + shown(int(found[2])), json.dumps(job))
 
 
@@ -184,6 +201,7 @@ def check_rules(rng, job):
 
     tiers = read_table(job, price_table)
     breaks = [span.start for span, _ in tiers]
+    agreed = {entry["quantity"]: entry["unit_price"] for entry in job.get("agreed_prices", [])}
     amounts, bill, advice, lowest, quoted = {}, {}, {}, {}, []
     needed, best_order = 1, None
     for span, cells in reversed(tiers):
@@ -200,7 +218,7 @@ def check_rules(rng, job):
             best_order = min(best_order or this_order, this_order)
             assert best_order == ((total, order) if quantity >= start else this_order), quantity
             advice[quantity], lowest[quantity] = best_order, needed
-        assert each == needed, span
+        assert each == agreed.get(span.start, needed), span
         quoted.insert(0, [span.start, each, *charged, bill[span.start], span[-1], *round_up])
 
     if "break_quantities" in job:
@@ -246,6 +264,8 @@ def main():
         (check_against_plain, any_job, 4_000_000, 8 * count),
         (check_rules, any_request, 100_000, count),
         (check_against_plain, any_request, 2_000_000, 4 * count),
+        (check_rules, any_agreement, 50_000, count // 2),
+        (check_against_plain, any_agreement, 1_000_000, count // 2),
     ]
     for check, draw, work, jobs in rounds:
         for _ in range(jobs):

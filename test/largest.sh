@@ -25,6 +25,15 @@ test "$(wc -l < quotation)" -eq $((3 + 101))
 total=$(awk 'END { print $5 }' quotation)
 "$PROGRAM" order named.json 100000000 | grep -qF "tooling, $total in all"
 
+# The highest price is agreed for each of those 101 rows.
+entries=$(printf '{"quantity": %s, "unit_price": 10000000},' 1 $(seq 1000000 1000000 100000000))
+sed "s/\"processes\"/\"agreed_prices\": [${entries%,}], &/" named.json > agreed.json
+same_as_plain agreed.json
+test "$("$PROGRAM" quote agreed.json | grep -c ' 10,000,000.00 ')" -eq 101
+"$PROGRAM" order agreed.json 100000000 |
+  grep -qF ' 1,000,000,000,007,413.34 in all, for a margin of 99.99%'
+"$PROGRAM" costs agreed.json | tail -1 | grep -q '^100000000,.*,10000000.00,480.00,6933.34,99.99$'
+
 # These two trade places every few parts, all the way up. The list still has to be short.
 cat > rivals.json <<'JOB'
 {
