@@ -48,6 +48,10 @@ pub fn PriceList.add_first(
 pub fn PriceList.raise(edit self, tier: Size, price: Price) {
   require tier < @breaks.size, price >= @breaks[tier].price
   require tier == 0 or price <= @breaks[tier - 1].price
+  claim @breaks.size == old @breaks.size
+  claim every at, step in old @breaks {
+    @breaks[at] == if at == tier { Break { ..step, price } } else { step }
+  }
 
   @breaks[tier].price = price
 }

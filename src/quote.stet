@@ -197,20 +197,17 @@ fn chosen_quote(job: Job, engine: Engine) -> Quote {
   Quote { prices: list, zones: full.zones }
 }
 
-// Says that the list is for the job's range, that it has no charges unless they'll be shown, and
-// that every quantity earns the margin. A list can't be printed unless this is proved of it.
-pub spec fn is_safe(job: Job, list: PriceList) -> Bool {
-  spans_range(job, list)
-    and (job.separate_charges or has_no_charges(list))
-    and every quantity in job.min_quantity..=job.max_quantity {
-      step = list.break_for(quantity)
-      earns_margin(job, quantity, step.charges.setup + step.charges.tooling, step.price)
-    }
+spec fn keeps_margin(job: Job, list: PriceList) -> Bool {
+  spans_range(job, list) and every quantity in job.min_quantity..=job.max_quantity {
+    step = list.break_for(quantity)
+    earns_margin(job, quantity, step.charges.setup + step.charges.tooling, step.price)
+  }
 }
 
 // Returns the quote that the job would have without any agreed prices.
 fn lowest_quote(job: Job, engine: Engine) -> Quote {
-  claim is_safe(job, result.prices) by {
+  claim job.separate_charges or has_no_charges(result.prices)
+  claim keeps_margin(job, result.prices) by {
     prove every quantity in job.min_quantity..=job.max_quantity {
       step = result.prices.break_for(quantity)
       earns_margin(job, quantity, step.charges.setup + step.charges.tooling, step.price)
@@ -262,8 +259,47 @@ fn lowest_quote(job: Job, engine: Engine) -> Quote {
   quote_from(job, chosen.prices.breaks.map(step => step.quantity), engine)
 }
 
+// Says that the list is for the job's range, that every quantity earns the margin, that it has no
+// charges unless they'll be shown, and that it has every agreed price. A list can't be printed
+// unless this is proved of it.
+pub spec fn is_safe(job: Job, list: PriceList) -> Bool {
+  keeps_margin(job, list)
+    and (job.separate_charges or has_no_charges(list))
+    and agreed.are_held(job, list)
+}
+
 // Fails if the job's agreed prices can't be held.
 pub fn Quote.new(job: Job, engine: Engine) -> Quote {
+  claim if succeeds { is_safe(job, result.prices) }
+  claim if succeeds {
+    are_right(result.zones, job, job.min_quantity, job.max_quantity)
+  }
+
+  // Agreed prices change nothing else, so the rest of the quote is as `lowest_quote` claims.
+  claim if succeeds {
+    agreed.are_typed_over(job, lowest_quote(job, engine).prices, result.prices)
+  }
+
+  claim if job.agreed_prices is none { succeeds and result == lowest_quote(job, engine) }
+
+  // They're refused only if they'd miss the margin, or make a price rise, which no PriceList can.
+  claim if fails {
+    every list: PriceList {
+      not (agreed.are_typed_over(job, lowest_quote(job, engine).prices, list)
+        and keeps_margin(job, list))
+    }
+  }
+
+  claim if engine is :plain { scan.vector_scan never called }
+
   lowest = lowest_quote(job, engine)
+  prove every list: PriceList {
+    if agreed.are_typed_over(job, lowest.prices, list) {
+      keeps_margin(job, list) == agreed.is_no_cheaper(list, lowest.prices)
+    }
+  } by {
+    margin_needs_lowest(job, lowest.prices, list)
+  }
+
   Quote { prices: agreed.hold(job, lowest.prices), zones: lowest.zones }
 }

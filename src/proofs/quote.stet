@@ -77,3 +77,51 @@ proof fn right_rows_earn_margin(job: Job, list: PriceList, quantity: Quantity) {
 
   prove is_priced_right(job, list, list.tier(quantity))
 }
+
+// Says that two lists differ only in their prices.
+spec fn have_same_rows(one: PriceList, other: PriceList) -> Bool {
+  one.breaks.size == other.breaks.size and every at, step in one.breaks {
+    other.breaks[at].quantity == step.quantity and other.breaks[at].charges == step.charges
+  }
+}
+
+// A list keeps the margin exactly when none of its prices is below the lowest.
+proof fn margin_needs_lowest(job: Job, lowest: PriceList, list: PriceList) {
+  require keeps_margin(job, lowest), are_priced_right(job, lowest), have_same_rows(lowest, list)
+  claim keeps_margin(job, list) == agreed.is_no_cheaper(list, lowest)
+
+  if keeps_margin(job, list) {
+    prove every tier, step in lowest.breaks { list.breaks[tier].price >= step.price } by {
+      row_is_no_cheaper(job, lowest, list, tier)
+    }
+  }
+
+  if agreed.is_no_cheaper(list, lowest) {
+    prove every quantity in job.min_quantity..=job.max_quantity {
+      step = list.break_for(quantity)
+      earns_margin(job, quantity, step.charges.setup + step.charges.tooling, step.price)
+    } by {
+      prove list.tier(quantity) == lowest.tier(quantity)
+    }
+  }
+}
+
+proof fn row_is_no_cheaper(job: Job, lowest: PriceList, list: PriceList, tier: Size) {
+  require are_priced_right(job, lowest), have_same_rows(lowest, list), keeps_margin(job, list)
+  require tier < lowest.breaks.size
+  decreases lowest.breaks.size - tier
+  claim list.breaks[tier].price >= lowest.breaks[tier].price
+
+  prove is_priced_right(job, lowest, tier)
+
+  if tier + 1 < lowest.breaks.size { row_is_no_cheaper(job, lowest, list, tier + 1) }
+
+  step = list.breaks[tier]
+  prove earns_throughout(
+    job,
+    step.quantity,
+    list.last_of(tier, job.max_quantity),
+    step.charges.total(),
+    step.price,
+  )
+}
