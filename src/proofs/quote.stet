@@ -112,8 +112,6 @@ proof fn row_is_no_cheaper(job: Job, lowest: PriceList, list: PriceList, tier: S
   decreases lowest.breaks.size - tier
   claim list.breaks[tier].price >= lowest.breaks[tier].price
 
-  prove is_priced_right(job, lowest, tier)
-
   if tier + 1 < lowest.breaks.size { row_is_no_cheaper(job, lowest, list, tier + 1) }
 
   step = list.breaks[tier]
