@@ -55,6 +55,10 @@
 
 An order's total is its quantity times its row's unit price, plus the row's two charges, once. Margins and advice go by that total. With separate charges, `list` and `order` show them too, and `costs` has `setup_charge` and `tooling_charge` after `unit_price`.
 
+To hold a price that was agreed with the customer, add `"agreed_prices": [{"quantity": 500, "unit_price": 2.40}]` to that job. Every order in the row that starts at 500 then pays 2.40 each, and totals, margins and advice follow. The other rows keep their prices, and nothing marks the row. If an agreed price would miss the minimum margin, or make a unit price rise at a higher break, every command refuses the job. At 2.20, they say:
+
+    breaks: agreed_prices: the price at 500 is too low to keep the minimum margin, with no rise at a later break. Raise it to at least 2.21, or remove it
+
 `list --plain` makes the list without SIMD, in plain integers. A job named `-` is read from standard input. The exit code is 1 if the job, the order or the output is at fault, and 2 for a wrong command line. A pipe that's closed early, as by `head`, ends it quietly with 141.
 
 ## The job file
@@ -67,6 +71,7 @@ It's JSON, like [examples/bracket.json](examples/bracket.json). Amounts, times a
 | `min_margin_percent` | The least profit, as a share of the price | 0 to 99.99 |
 | `max_breaks` | The most rows in the list if the program chooses the breaks, 6 by default | 1 or more |
 | `break_quantities` | The customer's own quantities. Rows then start at `min_quantity`, at each of these, and nowhere else | 1 to 100 of them, strictly rising, in the quoted range |
+| `agreed_prices` | Prices to hold, in a job that has `break_quantities`. Each has a `quantity`, which is `min_quantity` or one of those, and that row's `unit_price` | 1 to 101 of them, by strictly rising quantity, each from 0.01 to 10 million |
 | `separate_charges` | Whether setup and tooling are charged apart from the unit price | `true`, or `false` by default |
 | `processes` | The ways to make the part, each with the fields below | 1 or more |
 | `name` | The process's name. Each has to differ by more than its case or a space at one end | |
@@ -82,7 +87,7 @@ The largest order may cost up to 9 billion by its cheapest process. These limits
 ## Speed
 On four cores with AVX-512, the example takes under a millisecond. Raised to 100 million quantities, its list takes 7 ms, against 2.3 s with `--plain` on one core. Its 4.5 GB of CSV takes 0.25 s to make, and longer for a disk to take. Each of these needs under 3 MB of memory.
 
-A list at the customer's quantities takes the same time. Separate charges at the program's own breaks take about twice as long, since the range is scanned once to choose the breaks, and again to price them.
+A list at the customer's quantities takes the same time, with or without agreed prices. Separate charges at the program's own breaks take about twice as long, since the range is scanned once to choose the breaks, and again to price them.
 
 `python3 bench/requote.py ./breaks` times a desk's requote of 100 parts, with about ten processes and up to 100 million quantities each. That takes under 2 s.
 
@@ -94,7 +99,9 @@ Proved for every job, with or without `--plain`:
 - The SIMD loops give the plain version's process and its cost, to the cent, wherever their answer is used.
 - Every quantity in the range earns at least the minimum margin on its total. That's proved of the prices and charges that all four commands go on to format.
 - A unit price never rises at a higher break.
-- No row's price could be a cent lower, unless it's 0.01 or the next row's. A quantity in the row would then miss the margin.
+- Without agreed prices, no row's price could be a cent lower, unless it's 0.01 or the next row's. A quantity in the row would then miss the margin.
+- A row that has an agreed price has just that price, in the list that all four commands go on to format. The other rows keep those lowest prices, and the breaks and charges stay as they are.
+- Once a job has been read, its agreed prices are refused exactly when they'd miss the margin on some quantity, or make a unit price rise at a higher break.
 - With `break_quantities`, rows start at `min_quantity`, at each of those, and nowhere else. Without them, there are at most `max_breaks` rows.
 - A row's separate charges are the setup and one tool of the process that's cheapest at its first quantity, each raised to the margin and rounded up once. Without `separate_charges`, there are none.
 - An order is told to round up exactly when a larger one's total is less, and is pointed to the one with the least. That holds for `order`, and for every quantity in each row of the "Round up" column in `list` and `quote`.
@@ -110,6 +117,7 @@ The proofs are about runs that finish. That a run never stops with a panic is on
 Only tested:
 - That the breaks that the program chooses fall on round quantities, take at least 2% off, are the best choice, and aren't moved by separate charges. A list with too few breaks would keep every proof.
 - That the four commands print the same amounts for an order.
+- That a refusal of agreed prices names the right entry and limit, exits with 1, and prints nothing on standard output.
 - Which short runs share a row in the table of processes, and that `--plain` gives the same rows.
 - The margins that `order` and the CSV show, and in `order`, the bill and the saving.
 - In the CSV, turning a name, a price and its charges into text, the header, and passing the rows on to be written.
@@ -119,4 +127,4 @@ The tests use generated jobs, some with up to 34 processes over three grids of 8
 
 Checked at run time: the ranges above, when a job is read, and that the CSV's rows are made in order with none left out.
 
-The main claims are on `Quote.new` in [src/quote.stet](src/quote.stet), and `stet prove --list-claims` lists the rest. The lemmas are mostly in [src/proofs](src/proofs).
+The main claims are on `Quote.new` and `lowest_quote` in [src/quote.stet](src/quote.stet), and `stet prove --list-claims` lists the rest. The lemmas are mostly in [src/proofs](src/proofs).
