@@ -94,34 +94,42 @@ A list at the customer's quantities takes the same time, with or without agreed 
 Every quantity is costed by every process. The first of each 256 is costed in floats, and the rest in 32-bit lanes, by comparing and adding ([src/grid.stet](src/grid.stet)). Where costs climb too steeply for those lanes, or a job has over 32 processes, it's all done in floats, which is about six times slower.
 
 ## What's proved, and what's only tested
-Proved for every job, with or without `--plain`:
-- An order is charged for the fewest whole sheets and tools that cover it and its scrap, and is costed by its cheapest process. A tie goes to the first.
-- The SIMD loops give the plain version's process and its cost, to the cent, wherever their answer is used.
-- Every quantity in the range earns at least the minimum margin on its total. That's proved of the prices and charges that all four commands go on to format.
+The proofs are about the figures that the program works out. **The text that it prints from them is only tested,** apart from the CSV's quantities and costs. That includes the wording, the headings, the formatting of numbers, that no line is left out, and that each command prints the right report from the right price list.
+
+Proved for every job that's accepted, with or without `--plain`:
+
+Costs
+- An order's cost counts the fewest whole sheets and tools that cover it and its scrap.
+- Each order is costed by its cheapest process. A tie goes to the first.
+- The SIMD loops give the same process and cost as the plain version, to the cent. `--plain` never runs the SIMD scan, so it's a real check on that scan.
+- The table of processes covers the quoted range. Each of its rows has just the processes that are cheapest somewhere in that row.
+- Each row of the CSV has the right quantity and cost, digit for digit. Its other cells come from that quantity's process and its row of the price list.
+
+Prices
+- Every quantity in the range earns at least the minimum margin on its total, in all four commands.
 - A unit price never rises at a higher break.
-- Without agreed prices, no row's price could be a cent lower, unless it's 0.01 or the next row's. A quantity in the row would then miss the margin.
-- A row that has an agreed price has just that price, in the list that all four commands go on to format. The other rows keep those lowest prices, and the breaks and charges stay as they are.
-- Once a job has been read, its agreed prices are refused exactly when they'd miss the margin on some quantity, or make a unit price rise at a higher break.
+- Unless it was agreed, a row's price is as low as it can be. A cent less would miss the margin somewhere in the row, or fall below 0.01 or the next row's lowest price.
 - With `break_quantities`, rows start at `min_quantity`, at each of those, and nowhere else. Without them, there are at most `max_breaks` rows.
-- A row's separate charges are the setup and one tool of the process that's cheapest at its first quantity, each raised to the margin and rounded up once. Without `separate_charges`, there are none.
-- An order is told to round up exactly when a larger one's total is less, and is pointed to the one with the least. That holds for `order`, and for every quantity in each row of the "Round up" column in `list` and `quote`.
-- Each row that's made for a quotation has its break's quantities, price, charges and total.
-- A quotation depends only on the part's name, the range, the price list and whether charges are shown. So two jobs that agree on those give the same one, whatever their costs, margins and processes.
-- The ranges in the table of processes cover the quoted range. The names that are found for each are just those of the processes that its quantities are costed by.
-- Each row that's made for the CSV has its quantity and its cost, digit for digit, with the text for that quantity's process, price and charges.
+- A row's separate charges are the setup and one tool of the process that's cheapest at its first quantity. Each is raised to the margin, and rounded up once. Without `separate_charges`, there are none.
 
-It's also proved that `--plain` never runs the SIMD scan, so it's a real check on it.
+Agreed prices
+- A row that has an agreed price has just that price, in all four commands. The other rows' prices, the breaks and the charges don't change.
+- Agreed prices that are correctly entered are refused exactly when they'd miss the margin on some quantity, or make a unit price rise at a higher break.
 
-The proofs are about runs that finish. That a run never stops with a panic is only tested.
+Advice and quotations
+- A customer is told to round up exactly when a larger order's total is less, and is pointed to the order with the least. That holds for `order`, and for the "Round up" column in `list` and `quote`.
+- Each row of a quotation has the price list's quantities, price and charges, and the right total.
+- A quotation depends only on the part's name, the range, the price list and whether charges are shown. That keeps costs, margins and processes off it, but doesn't stop a customer from working them out. One who knows what a tool costs can get the margin from its charge.
 
-Only tested:
+Also only tested:
+- Reading the job, and refusing one that's wrongly entered.
+- That a run never stops with a panic. The proofs are about runs that finish.
 - That the breaks that the program chooses fall on round quantities, take at least 2% off, are the best choice, and aren't moved by separate charges. A list with too few breaks would keep every proof.
 - That the four commands print the same amounts for an order.
 - That a refusal of agreed prices names the right entry and limit, exits with 1, and prints nothing on standard output.
 - Which short runs share a row in the table of processes, and that `--plain` gives the same rows.
-- The margins that `order` and the CSV show, and in `order`, the bill and the saving.
-- In the CSV, turning a name, a price and its charges into text, the header, and passing the rows on to be written.
-- Reading the job, and for `list`, `quote` and `order`, formatting the numbers, and putting the rows and sentences together with none left out.
+- The margins that `order` and the CSV show, and in `order`, the table of costs, the total and the saving.
+- That the CSV's name, price and charges are spelled out correctly, each in its own column.
 
 The tests use generated jobs, some with up to 34 processes over three grids of 8,192 quantities, and the edges of the limits. Scripts run the built program at 100 million quantities, and on generated jobs of up to 40 processes and a million quantities. They compare it with `--plain`, and on shorter ranges with the rules worked out again in Python.
 
