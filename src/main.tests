@@ -28,6 +28,16 @@ const plain_spacer_json = """
       "scrap_percent": 0, "sheet": \{"cost": 0.5, "parts": 1}}]}
   """
 
+// The lathe is cheapest from 1,081.
+const pin_json = """
+  \{"part": "Pin", "max_quantity": 5000, "min_margin_percent": 25, "separate_charges": true,
+   "processes": [
+     \{"name": "Mill", "hourly_rate": 60, "setup_minutes": 60, "cycle_seconds": 60,
+      "scrap_percent": 0, "sheet": \{"cost": 2, "parts": 1}},
+     \{"name": "Lathe", "hourly_rate": 60, "setup_minutes": 600, "cycle_seconds": 30,
+      "scrap_percent": 0, "sheet": \{"cost": 2, "parts": 1}}]}
+  """
+
 fn with_agreed(job_json: Str, agreed: [(Int, Str)]) -> Text {
   entries =
     agreed.map(((quantity, price)) => "\{\"quantity\": {quantity}, \"unit_price\": {price}}")
@@ -92,19 +102,19 @@ test "the list has a row for each of the customer's quantities" with scenarios {
   })
 }
 
-test "separate charges get columns of their own, at the same breaks" with scenarios {
+test "separate charges get columns of their own, and breaks that suit them" with scenarios {
   separate = bracket_with(`"separate_charges": true`)
   expected = """
     Mounting bracket: prices for a margin of at least 25%
 
-    Quantity          Unit price   Setup   Tooling  Round up
-    1 to 2                 55.60   31.67      0.00  from 2, order 3 for 92.21
-    3 to 7                 20.18   31.67      0.00  from 4, order 8 for 104.55
-    8 to 19                 9.11   31.67      0.00  from 12, order 20 for 134.07
-    20 to 79                5.12   31.67      0.00  from 65, order 80 for 361.27
-    80 to 799               4.12   31.67      0.00  from 494, order 800 for 2,064.01
-    800 to 14,999           2.18  133.34    186.67  from 10,066, order 15,000 for 22,263.34
-    15,000 to 50,000        0.99  480.00  6,933.34
+    Quantity         Unit price   Setup   Tooling  Round up
+    1 to 2                55.60   31.67      0.00  from 2, order 3 for 92.21
+    3 to 4                20.18   31.67      0.00  from 4, order 5 for 97.12
+    5 to 9                13.09   31.67      0.00  from 6, order 10 for 109.47
+    10 to 24               7.78   31.67      0.00  from 15, order 25 for 147.42
+    25 to 249              4.63   31.67      0.00  from 186, order 250 for 892.51
+    250 to 7,999           2.29  133.34    186.67  from 6,557, order 8,000 for 15,333.34
+    8,000 to 50,000        0.99  480.00  6,933.34
 
     Quantity         Cheapest process
     1 to 188         Laser
@@ -117,6 +127,74 @@ test "separate charges get columns of their own, at the same breaks" with scenar
   with_tool(() => {
     expect run_command("list -", input: separate) == CommandResult { stdout: expected }
     expect run_command("list - --plain", input: separate) == CommandResult { stdout: expected }
+  })
+}
+
+test "with separate charges, three rows go to the three processes" with scenarios {
+  input = bracket_with(`"separate_charges": true`)
+    .replace(`"min_quantity": 1`, `"min_quantity": 25`)
+    .replace(": 50000", ": 20000")
+    .replace(": 7,", ": 3,")
+  expected = """
+    Mounting bracket: prices for a margin of at least 25%
+
+    Quantity         Unit price   Setup   Tooling  Round up
+    25 to 249              4.63   31.67      0.00  from 186, order 250 for 892.51
+    250 to 7,999           2.29  133.34    186.67  from 6,557, order 8,000 for 15,333.34
+    8,000 to 20,000        0.99  480.00  6,933.34
+
+    Quantity         Cheapest process
+    25 to 188        Laser
+    189 to 204       Laser or Turret punch
+    205 to 6,093     Turret punch
+    6,094 to 6,158   Turret punch or Stamping die
+    6,159 to 20,000  Stamping die
+
+    """
+  with_tool(() => {
+    expect run_command("list - --plain", input) == CommandResult { stdout: expected }
+  })
+}
+
+test "with separate charges, no row is repeated, and the faster process gets one" with scenarios {
+  quotation = """
+    Pin: quotation
+
+    Quantity  Unit price   Setup  Tooling     Total  Holds up to  Round up
+           1        4.00   80.00     0.00     84.00        1,199  from 1,183, order 1,200 for 4,808.00
+       1,200        3.34  800.00     0.00  4,808.00        5,000
+
+    """
+  order = """
+    Pin: an order of 5,000
+
+    Process  Starts  Sheets  Tools   Machine   Material  Tooling       Cost
+    Mill      5,000   5,000      0  5,060.00  10,000.00     0.00  15,060.00
+    Lathe     5,000   5,000      0  3,100.00  10,000.00     0.00  13,100.00  cheapest
+
+    Price: 3.34 each, plus 800.00 setup and 0.00 tooling, 17,500.00 in all, for a margin of 25.14%
+
+    """
+  with_tool(() => {
+    expect run_command("quote -", input: pin_json) == CommandResult { stdout: quotation }
+    expect run_command("order - 5000", input: pin_json) == CommandResult { stdout: order }
+  })
+}
+
+test "a list has one row if separate charges leave nothing to take off" with scenarios {
+  input = pin_json.replace(": 5000", ": 1000")
+  expected = """
+    Pin: prices for a margin of at least 25%
+
+    Quantity    Unit price  Setup  Tooling  Round up
+    1 to 1,000        4.00  80.00     0.00
+
+    Quantity    Cheapest process
+    1 to 1,000  Mill
+
+    """
+  with_tool(() => {
+    expect run_command("list -", input) == CommandResult { stdout: expected }
   })
 }
 
