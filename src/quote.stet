@@ -112,6 +112,14 @@ spec fn has_no_charges(list: PriceList) -> Bool {
   every step in list.breaks { step.charges == Charges {} }
 }
 
+// Says that every break takes at least 2% off the unit price.
+spec fn has_no_wasted_break(list: PriceList) -> Bool {
+  every tier in 1..list.breaks.size {
+    before = list.breaks[tier - 1].price
+    (before - list.breaks[tier].price) * 50 >= before
+  }
+}
+
 // The list is built from the top down, since a price can't be below the next one.
 fn list_of(stretches: [Stretch], found: [Findings]) -> PriceList {
   require stretches.size >= 1, found.size == stretches.size
@@ -281,6 +289,7 @@ pub fn Quote.new(job: Job, engine: Engine) -> Quote {
   }
 
   claim if job.agreed_prices is none { succeeds and result == lowest_quote(job, engine) }
+  claim if job.break_quantities is none { succeeds and has_no_wasted_break(result.prices) }
 
   // They're refused only if they'd miss the margin, or make a price rise, which no PriceList can.
   claim if fails {

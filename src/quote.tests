@@ -1,6 +1,8 @@
 import ./cost
 import ./job { Hundredths, Process, Tool }
-import ./samples { any_job, any_request, free_process, job_of, ladder_job, with_named_breaks }
+import ./samples {
+  any_job, any_request, free_process, job_of, ladder_job, penny_job, with_named_breaks,
+}
 import ./zones { Run }
 
 // Works the margin out from the customer's bill, with none of the pricing code.
@@ -93,6 +95,47 @@ fn expect_lowest_rows(job: Job, engine: Engine) {
   }
 
   expect end == job.min_quantity
+}
+
+// Returns the total overcharge of a list, or none if one of its breaks takes off less than 2%.
+fn score(job: Job, list: PriceList, rounds: [Quantity]) -> i128? {
+  for at in 1..list.breaks.size {
+    before = list.breaks[at - 1].price
+    if (before - list.breaks[at].price) * 50 < before { return none }
+  }
+
+  rounds.sum(quantity => {
+    cents = cost.cheapest(job.processes, quantity).cost
+    least = max((cents * 10_000).ceil_div(10_000 - job.min_margin_percent.units), 1)
+    list.break_for(quantity).total_for(quantity) * 1_000_000 / least - 1_000_000
+  })
+}
+
+// Prices every choice of breaks as if a customer had named it, and compares the best with the
+// program's own.
+fn expect_best_choice(job: Job, engine: Engine) {
+  rounds = round_stretches(job).map(stretch => stretch.first)
+  var choices = List<((i128, Size, List<Quantity>), PriceList)>()
+  for bits in 1..1 << rounds.size by 2 {
+    named = rounds.filter(quantity => ((bits >> rounds.count(other => other < quantity)) & 1) == 1)
+    if named.size > job.max_breaks { continue }
+
+    list = Quote(Job { ..job, break_quantities: named }, :plain).prices
+    if score(job, list, rounds) is some(total) { choices.push(((total, named.size, named), list)) }
+  }
+
+  best = choices.min_by(choice => choice.0) else panic("one row is always a choice")
+  expect Quote(job, engine).prices.breaks == best.1.breaks
+}
+
+test "with separate charges, no other choice of breaks does better" (engine: Engine, _run: u8) {
+  job = any_job(60)
+  max_quantity = min(job.max_quantity, job.min_quantity * 5 + 3)
+  expect_best_choice(Job { ..job, max_quantity, separate_charges: true }, engine)
+}
+
+test "on a tie, fewer rows win, and then the earlier break" (engine: Engine, _run: u8) {
+  expect_best_choice(Job { ..penny_job(), separate_charges: true }, engine)
 }
 
 test "separate charges leave the breaks where they were" (_run: u8) {

@@ -100,6 +100,21 @@ pub fn any_job(span: Int) -> Job {
   }
 }
 
+// Draws a short job in which everything costs a few cents, so that choices of breaks often tie.
+pub fn penny_job() -> Job {
+  processes = List.filled_by(1 + Sim.below(3), at => {
+    Process {
+      ..free_process(),
+      name: "P{at}",
+      hourly_rate: 0.6,
+      setup_minutes: Hundredths.units(Sim.below(4) * 100),
+      sheet: Sheet { cost: Hundredths.units(sim.one_of([0, 6, 12, 24, 60])), parts: 1 + up_to(6) },
+    }
+  })
+
+  Job { ..job_of(processes, 1, 1 + Sim.below(8)), min_margin_percent: 0, max_breaks: 2 + up_to(2) }
+}
+
 // Draws the quantities that a customer names, which may be at either end of the range.
 pub fn with_named_breaks(job: Job) -> Job {
   var named = Set<Quantity>()
