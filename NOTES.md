@@ -13,6 +13,7 @@
 7. `list`, `order`, `costs` and `quote` agree to the cent on what an order comes to.
 8. A quotation never shows a cost, a margin or a process. Two jobs with the same part name, range, prices and charges at the same breaks, shown the same way, give the same quotation.
 9. No command shows a row that has an agreed price at any other unit price.
+10. Every break that the program chooses takes at least 2% off the unit price, with or without separate charges.
 
 ## Other rules
 - Margin is a share of the price: at 25%, a cost of 75.00 sells for 100.00.
@@ -23,8 +24,9 @@
 - Setup and running time share one hourly rate. Their cost is rounded up to the cent once for each order.
 - The first break is `min_quantity`. If the job has `break_quantities`, the others are just those, however many `max_breaks` allows, and rows at the same price stay separate.
 - Breaks that the program chooses fall on round quantities: whole numbers that are 1, 1.2, 1.5, 2, 2.5, 3, 4, 5, 6 or 8 times a power of ten. So a range with none in it, such as 8,001 to 9,999, gets one price.
-- The breaks that it chooses are those that overcharge least, as a share of the lowest safe price, added up over the round quantities. Each takes at least 2% off, so there may be fewer than `max_breaks`.
-- `separate_charges` doesn't move the breaks. They're chosen by the prices without charges, so with charges a break may take less than 2% off, or nothing.
+- Of the lists that keep rule 10, it takes the one that overcharges least, added up over `min_quantity` and the larger round quantities in the range. So there may be fewer rows than `max_breaks`, and on a tie, fewer rows win.
+- Without separate charges, an order's overcharge is how far its unit price is above the lowest safe price, as a share of that price.
+- With them, it's how far its total is above the least total that earns the margin (whole cents, at least 0.01), as a share of that total, rounded down to a millionth. If lists of the same length tie, the one whose first differing break is smaller wins.
 - A row's separate charges come from the process that's cheapest at its first quantity. Setup is its setup time at its hourly rate, and tooling is one of its tools, or 0.00. Each is that exact cost raised to the minimum margin, and rounded up to the cent once.
 - Without agreed prices, a row's unit price is the lowest whole cent, at least 0.01 and at least the next row's, at which every quantity in the row earns the margin. So it pays for any further tools, and a tool that wears out late in the range can hold up the prices before it.
 - An agreed price changes only its own row's unit price. The other rows keep the prices that they'd have without it, and breaks and separate charges don't move.

@@ -1,7 +1,9 @@
 // Chooses the few breaks that are worth keeping. Any choice is safe, so this only affects how
 // competitive the list is.
-import ./job { BreakCount }
-import ./margin { Price }
+import ./cost
+import ./job { BreakCount, Job, Quantity }
+import ./margin { Price, lowest_price }
+import ./prices { Break, PriceList }
 
 // A break has to take at least this percentage off the price before it.
 const least_discount = 2
@@ -14,8 +16,8 @@ spec fn fits(entry: Plan?, most: Int) -> Bool {
   if entry is some(plan) { plan.kept.has(0) and plan.kept.size <= most } else { true }
 }
 
-// Returns how far `charged` is above the lowest price, in millionths of that price.
-fn overcharge(charged: Price, lowest: Price) -> i128 { i128(charged - lowest) * 1_000_000 / lowest }
+// Returns how far `charged` is above the lowest amount, in millionths of that amount.
+fn overcharge(charged: i128, lowest: Price) -> i128 { (charged - lowest) * 1_000_000 / lowest }
 
 fn is_worth_a_break(before: Price, after: Price) -> Bool {
   i128(after) * 100 <= i128(before) * (100 - least_discount)
@@ -59,4 +61,64 @@ pub fn best_breaks(lowest: [Price], max_breaks: BreakCount) -> List<Size> {
 
 fn beats(total: i128, rival: Plan?) -> Bool {
   if rival is some(plan) { total < plan.overcharge } else { true }
+}
+
+// A list for the range from some round quantity up, and its overcharge at those that it covers.
+type Tail { list: PriceList, overcharge: i128 }
+
+// Returns the list with separate charges whose totals overcharge least, out of `rows.possible`. On
+// a tie, fewer rows win, and then the list whose first differing break is smaller.
+pub fn best_charged_list(job: Job, rows: [List<Break>]) -> PriceList {
+  top = rows.size - 1
+  overcharges = row_overcharges(job, rows)
+
+  // tails[first] has the best tails of the current length that start there, one for each place
+  // where their first row can end. They're in that order, which settles ties.
+  var tails: List<List<Tail>> = List.filled_by(rows.size, first => {
+    [Tail { list: PriceList(rows[top][first]), overcharge: overcharges[top][first] }]
+  })
+
+  var best = tails[0][0]
+  for _ in 1..min(job.max_breaks, rows.size) {
+    var longer = List.filled(rows.size, List<Tail>())
+    for last in 0..top {
+      for first, row in rows[last] {
+        var tail = best_after(row.price, tails[last + 1]) else continue
+        tail.list.add_first(row.quantity, row.price, row.charges)
+        tail.overcharge += overcharges[last][first]
+        longer[first].push(tail)
+      }
+    }
+
+    tails = longer
+    for tail in tails[0] {
+      if tail.overcharge < best.overcharge { best = tail }
+    }
+  }
+
+  best.list
+}
+
+// Returns the first of the best tails that may follow a row at `price`.
+fn best_after(price: Price, tails: [Tail]) -> Tail? {
+  tails
+    .filter(tail => is_worth_a_break(price, tail.list.breaks[0].price))
+    .min_by(tail => tail.overcharge)
+}
+
+// Returns each row's overcharge, added up over its round quantities.
+fn row_overcharges(job: Job, rows: [List<Break>]) -> List<List<i128>> {
+  rounds = rows[rows.size - 1].map(row => (row.quantity, least_total(job, row.quantity)))
+  rows.map(ending => {
+    List.filled_by(ending.size, first => {
+      rounds[first..ending.size].sum(
+        ((quantity, least)) => overcharge(ending[first].total_for(quantity), least)
+      )
+    })
+  })
+}
+
+// Returns the least total at which an order earns the margin, which is its price as a single lot.
+fn least_total(job: Job, quantity: Quantity) -> Price {
+  lowest_price(cost.cheapest(job.processes, quantity).cost, 1, 0, job.min_margin_percent)
 }

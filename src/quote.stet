@@ -7,6 +7,7 @@ import ./choose
 import ./job { Job, Quantity }
 import ./margin { Price, earns_margin, earns_throughout, is_lowest }
 import ./prices { Break, PriceList }
+import ./rows
 import ./scan { Engine, Findings, Stretch, scan }
 import ./zones { Zone, Zones, are_right }
 
@@ -182,9 +183,10 @@ fn quote_from(job: Job, starts: [Quantity], engine: Engine) -> Quote {
   full_quote(job, stretches_from(job, starts), engine)
 }
 
-// Returns a quote at the breaks that the program chooses, with no charges.
+// Returns a quote at the breaks that the program chooses.
 fn chosen_quote(job: Job, engine: Engine) -> Quote {
-  claim result.prices.breaks.size <= job.max_breaks and has_no_charges(result.prices)
+  claim result.prices.breaks.size <= job.max_breaks and has_no_wasted_break(result.prices)
+  claim every step in result.prices.breaks { step.charges == charges.for_row(job, step.quantity) }
   claim spans_range(job, result.prices) and are_priced_right(job, result.prices)
   claim are_right(result.zones, job, job.min_quantity, job.max_quantity)
   claim if engine is :plain { scan.vector_scan never called }
@@ -194,6 +196,11 @@ fn chosen_quote(job: Job, engine: Engine) -> Quote {
     is_lowest(job, step.quantity, job.max_quantity, 0, step.price)
   } by {
     right_rows_are_lowest(job, full.prices, tier)
+  }
+
+  if job.separate_charges {
+    list = choose.best_charged_list(job, rows.possible(job, full.prices, engine))
+    return Quote { prices: list, zones: full.zones }
   }
 
   kept = choose.best_breaks(full.prices.breaks.map(step => step.price), job.max_breaks)
@@ -260,11 +267,7 @@ fn lowest_quote(job: Job, engine: Engine) -> Quote {
     return quote_from(job, starts, engine)
   }
 
-  chosen = chosen_quote(job, engine)
-  if not job.separate_charges { return chosen }
-
-  // The charges depend on where the rows start, so their prices take a second scan.
-  quote_from(job, chosen.prices.breaks.map(step => step.quantity), engine)
+  chosen_quote(job, engine)
 }
 
 // Says that the list is for the job's range, that every quantity earns the margin, that it has no

@@ -1,8 +1,6 @@
 import ./cost
 import ./job { Hundredths, Process, Tool }
-import ./samples {
-  any_job, any_request, free_process, job_of, ladder_job, penny_job, with_named_breaks,
-}
+import ./samples { any_job, free_process, job_of, ladder_job, penny_job, with_named_breaks }
 import ./zones { Run }
 
 // Works the margin out from the customer's bill, with none of the pricing code.
@@ -138,8 +136,8 @@ test "on a tie, fewer rows win, and then the earlier break" (engine: Engine, _ru
   expect_best_choice(Job { ..penny_job(), separate_charges: true }, engine)
 }
 
-test "separate charges leave the breaks where they were" (_run: u8) {
-  job = any_request(300)
+test "separate charges leave a customer's breaks where they were" (_run: u8) {
+  job = with_named_breaks(any_job(300))
   starts = [false, true].map(separate_charges => {
     Quote(Job { ..job, separate_charges }, :vector).prices.breaks.map(step => step.quantity)
   })

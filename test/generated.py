@@ -91,6 +91,10 @@ def any_request(rng, work):
     return job
 
 
+def any_charged_job(rng, work):
+    return {**any_job(rng, work), "separate_charges": True}
+
+
 def any_agreement(rng, work):
     """A request with agreed prices, each from its row's lowest to the price of the row before."""
     while True:
@@ -164,11 +168,14 @@ def read_table(job, table):
     return rows
 
 
+def allowed_breaks(job):
+    first = job["min_quantity"]
+    return [first, *sorted(n for n in ROUND if first < n <= job["max_quantity"])]
+
+
 def check_choice(job, breaks, lowest):
     """Checks that no other breaks overcharge less, or as little with fewer rows."""
-    first = job["min_quantity"]
-    allowed = [first, *sorted(n for n in ROUND if first < n <= job["max_quantity"])]
-    end = job["max_quantity"] + 1
+    first, allowed, end = job["min_quantity"], allowed_breaks(job), job["max_quantity"] + 1
 
     def overcharge(start, stop):
         sold = [lowest[n] for n in allowed if start <= n < stop]
@@ -191,6 +198,39 @@ def check_choice(job, breaks, lowest):
     assert (total, len(breaks)) == best(first, job["max_breaks"]), breaks
 
 
+def best_charged_breaks(job, least):
+    """Returns the breaks of a job with separate charges. `least` has each order's least total."""
+    allowed, end = allowed_breaks(job), job["max_quantity"] + 1
+    stops = [*allowed[1:], end]
+
+    @functools.cache
+    def needs(charged):
+        spans = map(range, allowed, stops)
+        return {span.stop: max(up(least[n] - charged, n) for n in span) for span in spans}
+
+    # A row that's held up to the next one's price takes nothing off, so that's left out.
+    @functools.cache
+    def row(start, stop):
+        charged = sum(charges(job, start))
+        each = max(1, *(needs(charged)[n] for n in stops if start < n <= stop))
+        sold = [n for n in allowed if start <= n < stop]
+        return each, sum((each * n + charged - least[n]) * 10**6 // least[n] for n in sold)
+
+    @functools.cache
+    def choices(start, rows):
+        """Returns a price and the best list for each place where the first row may stop."""
+        found = [(row(start, end)[0], (row(start, end)[1], 1, [start]))]
+        for stop in (n for n in allowed if n > start and rows > 1):
+            each, overcharge = row(start, stop)
+            rests = [rest for price, rest in choices(stop, rows - 1) if price * 100 <= each * 98]
+            if rests:
+                total, count, breaks = min(rests)
+                found.append((each, (overcharge + total, count + 1, [start, *breaks])))
+        return found
+
+    return min(choice for _, choice in choices(allowed[0], job["max_breaks"]))[2]
+
+
 def check_rules(rng, job):
     quantities = range(job["min_quantity"], job["max_quantity"] + 1)
     best = {quantity: cheapest(job["processes"], quantity) for quantity in quantities}
@@ -202,6 +242,8 @@ def check_rules(rng, job):
     tiers = read_table(job, price_table)
     breaks = [span.start for span, _ in tiers]
     agreed = {entry["quantity"]: entry["unit_price"] for entry in job.get("agreed_prices", [])}
+    cost_share = 10_000 - job["min_margin_percent"]
+    least = {quantity: max(up(best[quantity][0] * 10_000, cost_share), 1) for quantity in best}
     amounts, bill, advice, lowest, quoted = {}, {}, {}, {}, []
     needed, best_order = 1, None
     for span, cells in reversed(tiers):
@@ -211,8 +253,7 @@ def check_rules(rng, job):
         round_up = numbers(" ".join(cells[1 + len(charged) :]))
         start, order, total = round_up or (span.stop, None, None)
         for quantity in reversed(span):
-            least_total = up(best[quantity][0] * 10_000, 10_000 - job["min_margin_percent"])
-            needed = max(needed, up(least_total - sum(charged), quantity))
+            needed = max(needed, up(least[quantity] - sum(charged), quantity))
             amounts[quantity], bill[quantity] = [each, *charged], each * quantity + sum(charged)
             this_order = (bill[quantity], quantity)
             best_order = min(best_order or this_order, this_order)
@@ -224,8 +265,7 @@ def check_rules(rng, job):
     if "break_quantities" in job:
         assert breaks == sorted({job["min_quantity"], *job["break_quantities"]})
     elif job.get("separate_charges"):
-        _, together, _ = run({**job, "separate_charges": False}, "list").split("\n\n")
-        assert breaks == [span.start for span, _ in read_table(job, together)]
+        assert breaks == best_charged_breaks(job, least), breaks
     else:
         assert len(tiers) <= job["max_breaks"]
         check_choice(job, breaks, lowest)
@@ -266,6 +306,7 @@ def main():
         (check_against_plain, any_request, 2_000_000, 4 * count),
         (check_rules, any_agreement, 50_000, count // 2),
         (check_against_plain, any_agreement, 1_000_000, count // 2),
+        (check_rules, any_charged_job, 50_000, count),
     ]
     for check, draw, work, jobs in rounds:
         for _ in range(jobs):
