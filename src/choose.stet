@@ -2,8 +2,10 @@
 // competitive the list is.
 import ./cost
 import ./job { BreakCount, Job, Quantity }
-import ./margin { Price, lowest_price }
+import ./margin { Price, is_lowest, lowest_price }
 import ./prices { Break, PriceList }
+import ./rows
+import ./scan { Engine }
 
 // A break has to take at least this percentage off the price before it.
 const least_discount = 2
@@ -11,9 +13,33 @@ const least_discount = 2
 // The breaks chosen so far, and the overcharge at the round quantities that they've passed.
 type Plan { kept: List<Size>, overcharge: i128 }
 
-// Says that the plan, if there is one, keeps the first break and has at most `most` in all.
-spec fn fits(entry: Plan?, most: Int) -> Bool {
-  if entry is some(plan) { plan.kept.has(0) and plan.kept.size <= most } else { true }
+spec fn takes_enough_off(before: Price, after: Price) -> Bool { (before - after) * 50 >= before }
+
+// Says that every break takes at least 2% off the unit price.
+pub spec fn has_no_wasted_break(list: PriceList) -> Bool {
+  every tier in 1..list.breaks.size {
+    takes_enough_off(list.breaks[tier - 1].price, list.breaks[tier].price)
+  }
+}
+
+// Says that each of these positions takes at least 2% off all those before it.
+spec fn are_worth_keeping(lowest: [Price], kept: [Size]) -> Bool {
+  every later in kept {
+    later < lowest.size and every earlier in kept {
+      if earlier < later { takes_enough_off(lowest[earlier], lowest[later]) }
+    }
+  }
+}
+
+// Says that the plan, if there is one, keeps the first break and has at most `most` in all, and
+// that the last of them is `last`.
+spec fn fits(entry: Plan?, lowest: [Price], most: Int, last: Size) -> Bool {
+  some(plan) = entry else return true
+  plan.kept.has(0)
+    and plan.kept.size <= most
+    and plan.kept.has(last)
+    and (every at in plan.kept { at <= last })
+    and are_worth_keeping(lowest, plan.kept)
 }
 
 // Returns how far `charged` is above the lowest amount, in millionths of that amount.
@@ -28,7 +54,7 @@ fn is_worth_a_break(before: Price, after: Price) -> Bool {
 // from 10 to 100 count as much as those from 1,000 to 10,000. On a tie, fewer breaks win.
 pub fn best_breaks(lowest: [Price], max_breaks: BreakCount) -> List<Size> {
   require lowest.size >= 1
-  claim result.has(0) and result.size <= max_breaks
+  claim result.has(0) and result.size <= max_breaks and are_worth_keeping(lowest, result)
 
   // plans[at] is the best plan of the current length whose last break is `at`.
   var plans = List<Plan?>.filled(lowest.size, none)
@@ -36,7 +62,7 @@ pub fn best_breaks(lowest: [Price], max_breaks: BreakCount) -> List<Size> {
 
   var best: Plan? = none
   for round in 0..min(max_breaks, lowest.size) {
-    invariant every entry in plans { fits(entry, round + 1) }
+    invariant every at, entry in plans { fits(entry, lowest, round + 1, at) }
 
     var longer = List<Plan?>.filled(lowest.size, none)
     for at, entry in plans {
@@ -66,23 +92,55 @@ fn beats(total: i128, rival: Plan?) -> Bool {
 // A list for the range from some round quantity up, and its overcharge at those that it covers.
 type Tail { list: PriceList, overcharge: i128 }
 
-// Returns the list with separate charges whose totals overcharge least, out of `rows.possible`. On
-// a tie, fewer rows win, and then the list whose first differing break is smaller.
-pub fn best_charged_list(job: Job, rows: [List<Break>]) -> PriceList {
-  top = rows.size - 1
-  overcharges = row_overcharges(job, rows)
+// Says that the list goes from `first` to the end of the job's range in at most `most` rows, and
+// that each is priced right and takes at least 2% off.
+spec fn is_allowed(job: Job, list: PriceList, first: Quantity, most: Int) -> Bool {
+  list.breaks[0].quantity == first
+    and list.breaks.size <= most
+    and has_no_wasted_break(list)
+    and every tier, row in list.breaks {
+      row.quantity <= job.max_quantity
+        and rows.is_right(job, row, list.last_of(tier, job.max_quantity))
+    }
+}
+
+spec fn are_allowed(job: Job, tails: [List<Tail>], uncharged: PriceList, most: Int) -> Bool {
+  tails.size == uncharged.breaks.size and every at, step in uncharged.breaks {
+    every tail in tails[at] { is_allowed(job, tail.list, step.quantity, most) }
+  }
+}
+
+// `uncharged` has a row for each round quantity, at its lowest price without charges. Returns the
+// list with separate charges whose totals overcharge least. On a tie, fewer rows win, and then the
+// list whose first differing break is smaller.
+pub fn best_charged_list(job: Job, uncharged: PriceList, engine: Engine) -> PriceList {
+  proved require every step in uncharged.breaks {
+    step.quantity <= job.max_quantity
+      and is_lowest(job, step.quantity, job.max_quantity, 0, step.price)
+  }
+
+  claim is_allowed(job, result, uncharged.breaks[0].quantity, job.max_breaks)
+
+  possible = rows.possible(job, uncharged, engine)
+  top = possible.size - 1
+  overcharges = row_overcharges(job, possible)
 
   // tails[first] has the best tails of the current length that start there, one for each place
   // where their first row can end. They're in that order, which settles ties.
-  var tails: List<List<Tail>> = List.filled_by(rows.size, first => {
-    [Tail { list: PriceList(rows[top][first]), overcharge: overcharges[top][first] }]
+  var tails: List<List<Tail>> = List.filled_by(possible.size, first => {
+    [Tail { list: PriceList(possible[top][first]), overcharge: overcharges[top][first] }]
   })
 
   var best = tails[0][0]
-  for _ in 1..min(job.max_breaks, rows.size) {
-    var longer = List.filled(rows.size, List<Tail>())
+  for length in 1..min(job.max_breaks, possible.size) {
+    invariant are_allowed(job, tails, uncharged, length)
+    invariant is_allowed(job, best.list, uncharged.breaks[0].quantity, job.max_breaks)
+
+    var longer = List.filled(possible.size, List<Tail>())
     for last in 0..top {
-      for first, row in rows[last] {
+      for first, row in possible[last] {
+        invariant are_allowed(job, longer, uncharged, length + 1)
+
         var tail = best_after(row.price, tails[last + 1]) else continue
         tail.list.add_first(row.quantity, row.price, row.charges)
         tail.overcharge += overcharges[last][first]
@@ -101,15 +159,19 @@ pub fn best_charged_list(job: Job, rows: [List<Break>]) -> PriceList {
 
 // Returns the first of the best tails that may follow a row at `price`.
 fn best_after(price: Price, tails: [Tail]) -> Tail? {
+  claim if result is some(tail) {
+    tails.has(tail) and takes_enough_off(price, tail.list.breaks[0].price)
+  }
+
   tails
     .filter(tail => is_worth_a_break(price, tail.list.breaks[0].price))
     .min_by(tail => tail.overcharge)
 }
 
 // Returns each row's overcharge, added up over its round quantities.
-fn row_overcharges(job: Job, rows: [List<Break>]) -> List<List<i128>> {
-  rounds = rows[rows.size - 1].map(row => (row.quantity, least_total(job, row.quantity)))
-  rows.map(ending => {
+fn row_overcharges(job: Job, possible: [List<Break>]) -> List<List<i128>> {
+  rounds = possible[possible.size - 1].map(row => (row.quantity, least_total(job, row.quantity)))
+  possible.map(ending => {
     List.filled_by(ending.size, first => {
       rounds[first..ending.size].sum(
         ((quantity, least)) => overcharge(ending[first].total_for(quantity), least)

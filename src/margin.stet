@@ -84,6 +84,15 @@ pub proof fn lowest_extends(job: Job, first: Int, next: Int, last: Int, early: P
   lowest_is_tight(job, first, last, early)
 }
 
+// A price that earns the margin still does with higher charges.
+pub proof fn charges_only_help(job: Job, first: Int, last: Int, charged: Charge, price: Price) {
+  claim every lower: Charge {
+    if lower <= charged and earns_throughout(job, first, last, lower, price) {
+      earns_throughout(job, first, last, charged, price)
+    }
+  }
+}
+
 // No order needs more than the highest cost would at the lowest quantity.
 pub proof fn covers_the_worst(
   job: Job,

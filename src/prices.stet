@@ -61,6 +61,9 @@ pub fn PriceList.keeping(self, kept: [Size]) -> PriceList {
   claim result.breaks[0] == @breaks[0]
   claim every step in result.breaks { @breaks.has(step) }
   claim if kept.has(0) { result.breaks.size <= kept.size }
+  claim every step in result.breaks {
+    any at in 0..@breaks.size { step == @breaks[at] and (at == 0 or kept.has(at)) }
+  }
 
   var breaks: List<Break> = [@breaks[0]]
   for at in 1..@breaks.size {

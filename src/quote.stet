@@ -3,11 +3,10 @@ part proofs/quote
 
 import ./agreed
 import ./charges { Charges }
-import ./choose
+import ./choose { has_no_wasted_break }
 import ./job { Job, Quantity }
 import ./margin { Price, earns_margin, earns_throughout, is_lowest }
 import ./prices { Break, PriceList }
-import ./rows
 import ./scan { Engine, Findings, Stretch, scan }
 import ./zones { Zone, Zones, are_right }
 
@@ -113,14 +112,6 @@ spec fn has_no_charges(list: PriceList) -> Bool {
   every step in list.breaks { step.charges == Charges {} }
 }
 
-// Says that every break takes at least 2% off the unit price.
-spec fn has_no_wasted_break(list: PriceList) -> Bool {
-  every tier in 1..list.breaks.size {
-    before = list.breaks[tier - 1].price
-    (before - list.breaks[tier].price) * 50 >= before
-  }
-}
-
 // The list is built from the top down, since a price can't be below the next one.
 fn list_of(stretches: [Stretch], found: [Findings]) -> PriceList {
   require stretches.size >= 1, found.size == stretches.size
@@ -199,7 +190,11 @@ fn chosen_quote(job: Job, engine: Engine) -> Quote {
   }
 
   if job.separate_charges {
-    list = choose.best_charged_list(job, rows.possible(job, full.prices, engine))
+    list = choose.best_charged_list(job, full.prices, engine)
+    prove every tier, step in list.breaks { is_priced_right(job, list, tier) } by {
+      found_row_is_right(job, list, tier, step.price)
+    }
+
     return Quote { prices: list, zones: full.zones }
   }
 
@@ -231,14 +226,15 @@ fn lowest_quote(job: Job, engine: Engine) -> Quote {
     }
   }
 
-  // Rows start just where the customer asked, or else there are no more than the job allows.
+  // Rows start just where the customer asked, or else there are no more than the job allows, and
+  // each takes at least 2% off.
   claim if job.break_quantities is some(named) {
     every quantity: Quantity {
       result.prices.breaks.any(step => step.quantity == quantity)
         == (quantity == job.min_quantity or named.has(quantity))
     }
   } else {
-    result.prices.breaks.size <= job.max_breaks
+    result.prices.breaks.size <= job.max_breaks and has_no_wasted_break(result.prices)
   }
 
   claim every step in result.prices.breaks { step.charges == charges.for_row(job, step.quantity) }
