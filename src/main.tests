@@ -461,6 +461,24 @@ test "every command refuses an agreed price that misses the margin" with scenari
   })
 }
 
+test "a refusal names the later row that holds a price up" with scenarios {
+  clip = """
+    \{"part": "Clip", "min_quantity": 100, "max_quantity": 10001, "min_margin_percent": 25,
+     "separate_charges": true, "break_quantities": [1000, 5000, 10001],
+     "processes": [
+       \{"name": "Die", "hourly_rate": 60, "setup_minutes": 60, "cycle_seconds": 1,
+        "scrap_percent": 0, "sheet": \{"cost": 10, "parts": 100},
+        "tool": \{"cost": 5000, "life": 10000}}]}
+    """
+  with_tool(() => {
+    expect_refused(
+      with_agreed(clip, [(1000, "0.17")]),
+      "agreed_prices: the price at 1000 is too low to keep the minimum margin, with no rise at a "
+        + "later break. Raise it to at least 0.83, or remove it. The row at 10001 needs that price",
+    )
+  })
+}
+
 test "every command refuses an agreed price that's above the row before" with scenarios {
   with_tool(() => {
     expect_refused(
