@@ -91,3 +91,30 @@ test "agreed prices are typed over the list, and refused only if that breaks a r
 
   expect keeps_rules(job, rows) and held.prices.breaks == rows and held.zones == without.zones
 }
+
+// Returns the message that refuses one agreed price, if it's refused.
+fn refusal_of(job: Job, quantity: Quantity, cents: Int) -> Text? {
+  _ = Quote(agreeing(job, [(quantity, cents)]), :vector) catch e { return "{e}" }
+  none
+}
+
+fn word_after(message: Str, words: Str) -> Str? {
+  (try message.cut_text(words).1).cut(' ').0.trim_suffix(",")
+}
+
+test "a price that's too low is put down to the last row that can't do with less" (_run: u8) {
+  job = Job { ..with_named_breaks(any_job(300)), separate_charges: Sim.below(2) == 0 }
+  rows = Quote(job, :vector).prices.breaks
+  agreed = rows[up_to(rows.size - 1)]
+  if agreed.price == 1 { return }
+
+  short = agreed.price - 1
+  message = refusal_of(job, agreed.quantity, min(short, 1_000_000_000)) else panic("it was held")
+  named = word_after(message, "The row at ")
+  expect named != "{agreed.quantity}"
+
+  blamed = named else "{agreed.quantity}"
+  at = rows.find_where(row => "{row.quantity}" == blamed) else panic("there's no such row")
+  cheaper = rows.map(row => Break { ..row, price: min(row.price, short) })
+  expect not keeps_rules(job, cheaper[at..]) and keeps_rules(job, cheaper[at + 1..])
+}
