@@ -31,6 +31,7 @@
 - Without agreed prices, a row's unit price is the lowest whole cent, at least 0.01 and at least the next row's, at which every quantity in the row earns the margin. So it pays for any further tools, and a tool that wears out late in the range can hold up the prices before it.
 - An agreed price changes only its own row's unit price. The other rows keep the prices that they'd have without it, and breaks and separate charges don't move.
 - Agreed prices that would break rule 1 or 2 are refused by every command, even by `order` for a quantity in another row. So each has to be at least the price that its row would have had, and at most the price of the row before, agreed or not. The message gives the first entry that isn't, and the limit that it passes.
+- If an agreed price is too low, and later rows have that limit as their lowest price too, the message names the last of them as needing it. Its quantity is written without commas.
 - `"break_quantities": null` and `"agreed_prices": null` are refused, although `"tool": null` means no tool.
 - An amount, such as an agreed price, may be written in quotes, or with zeros after its second decimal place.
 - Where processes trade places in short runs, the list shows one row that names them all. They trade places when one loses the lead and gets it back, with only short runs in between, and at least one of its own two runs is short. Every other change of process starts a new row.

@@ -3,17 +3,20 @@ import ./job { Hundredths, Job, Quantity }
 import ./margin { Price }
 import ./prices { Break, PriceList }
 
-// Why the price that was agreed at `quantity` can't be held.
+// Why the price that was agreed at `quantity` can't be held. `needed_at` is where the last row
+// whose lowest price is `least` starts, if that's a later row.
 pub type Refusal =
-  | too_low(quantity: Quantity, least: Price)
+  | too_low(quantity: Quantity, least: Price, needed_at: Quantity?)
   | too_high(quantity: Quantity, before: Break)
 
 pub Refusal is Shown {
   fn text(self) -> Text {
     match self {
-      :too_low(quantity, least) =>
-        "agreed_prices: the price at {quantity} is too low to keep the minimum margin, with no "
-          + "rise at a later break. Raise it to at least {Hundredths.units(least)}, or remove it"
+      :too_low(
+        quantity, least, needed_at,
+      ) => "agreed_prices: the price at {quantity} is too low to keep the minimum margin, with no "
+        + "rise at a later break. Raise it to at least {Hundredths.units(least)}, or remove it"
+        + if needed_at is some(later) { ". The row at {later} needs that price" } else { "" }
       :too_high(quantity, before) =>
         "agreed_prices: the price at {quantity} is above the one at {before.quantity}, and a unit "
           + "price never rises. Lower it to at most {Hundredths.units(before.price)}, "
@@ -93,7 +96,11 @@ pub fn hold(job: Job, lowest: PriceList) -> PriceList {
 
     (tier, price) = (lowest.tier(entry.quantity), entry.unit_price.units)
     least = lowest.breaks[tier].price
-    if price < least { fail Refusal.too_low(entry.quantity, least) }
+    if price < least {
+      needed_at = lowest.breaks[tier + 1..].last_where(step => step.price == least)?.quantity
+      fail Refusal.too_low(entry.quantity, least, needed_at)
+    }
+
     if tier > 0 and price > list.breaks[tier - 1].price {
       fail Refusal.too_high(entry.quantity, list.breaks[tier - 1])
     }

@@ -26,13 +26,13 @@ test "an agreed price may be the lowest, or as high as the row before" {
 }
 
 test "an agreed price has to earn the margin throughout its row, and not just at its start" {
-  expect prices_with([(1000, 199)]) fails Refusal.too_low(1000, 200)
+  expect prices_with([(1000, 199)]) fails Refusal.too_low(1000, 200, none)
 }
 
 test "an agreed price that earns the margin still can't be below the next row's" {
   // From 800 to 999, 1.25 would earn it.
-  expect prices_with([(800, 199)]) fails Refusal.too_low(800, 200)
-  expect prices_with([(800, 150), (1000, 150)]) fails Refusal.too_low(800, 200)
+  expect prices_with([(800, 199)]) fails Refusal.too_low(800, 200, some(1000))
+  expect prices_with([(800, 150), (1000, 150)]) fails Refusal.too_low(800, 200, some(1000))
 }
 
 test "a higher price needs the rows before it to be agreed too, and never lifts them" {
