@@ -451,6 +451,23 @@ test "every command refuses agreed prices that aren't at the customer's breaks, 
   })
 }
 
+test "every command says what to do about a decimal comma, or a list that's null" with scenarios {
+  with_tool(() => {
+    expect_refused(
+      with_agreed(request_json, [(500, `"2,40"`)]),
+      `"agreed_prices[0].unit_price": must use a decimal point and no commas`,
+    )
+    expect_refused(
+      request_json.replace(`"processes"`, `"agreed_prices": null, "processes"`),
+      `"agreed_prices": is null, so fill it in or remove it`,
+    )
+    expect_refused(
+      bracket_with(`"break_quantities": null`),
+      `"break_quantities": is null, so fill it in or remove it`,
+    )
+  })
+}
+
 test "every command refuses an agreed price that misses the margin" with scenarios {
   with_tool(() => {
     expect_refused(
