@@ -1,10 +1,12 @@
 const bracket: [u8] = embed "../examples/bracket.json"
 
-// Returns the message for the example job with one edit in it.
-fn refusal(before: Str, after: Str) -> Text {
-  _ = parse(bracket.replace(before, after)) catch e { return "{e}" }
+fn outcome(text: [u8]) -> Text {
+  _ = parse(text) catch e { return "{e}" }
   "accepted"
 }
+
+// Returns the message for the example job with one edit in it.
+fn refusal(before: Str, after: Str) -> Text { outcome(bracket.replace(before, after)) }
 
 test "the example is read exactly" {
   job = parse(bracket)
@@ -28,6 +30,35 @@ test "a number that makes no sense is refused by name" {
   expect refusal("95.00", "-1").contains("processes[0].hourly_rate")
   expect refusal(": 50000", ": 100000001").contains("max_quantity")
   expect refusal(": 7,", ": 0,").contains("max_breaks")
+}
+
+// The fields come from the Job type, so a new amount is covered as soon as this job has one.
+test "a comma gets advice in every field that takes a quoted number, and in no other" {
+  job = Job {
+    ..parse(bracket),
+    break_quantities: [500],
+    agreed_prices: [AgreedPrice { quantity: 500, unit_price: 2.4 }],
+  }
+
+  lines = json.pretty(json.encode(job)).lines()
+  at = each(0..lines.size)
+  (name, some(value)) = lines[at].cut(':') else return
+  if value.ends_with("[") or value.ends_with("\{") { return }
+
+  before = lines[..at].join("\n") + name + ":"
+  after = (if value.ends_with(",") { "," } else { "" }) + lines[at + 1..].join("\n")
+  is_amount = not value.has('"') and outcome(before + `"2.40"` + after) == "accepted"
+
+  typed = each(`"2,40"`, `"1,000"`, `"1.000,50"`, `",5"`, `"€ 2,40"`, `"2\u002c40"`)
+  message = outcome(before + typed + after)
+  if is_amount {
+    field = outcome(before + "true" + after).cut(':').0
+    expect message == "{field}: must use a decimal point and no commas"
+  } else {
+    expect not message.contains("comma")
+  }
+
+  expect not outcome(before + each(`"cheap"`, `["2,40"]`, "null") + after).contains("comma")
 }
 
 test "a misspelled field isn't costed as free" {
