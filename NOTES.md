@@ -32,8 +32,9 @@
 - An agreed price changes only its own row's unit price. The other rows keep the prices that they'd have without it, and breaks and separate charges don't move.
 - Agreed prices that would break rule 1 or 2 are refused by every command, even by `order` for a quantity in another row. So each has to be at least the price that its row would have had, and at most the price of the row before, agreed or not. The message gives the first entry that isn't, and the limit that it passes.
 - If an agreed price is too low, and later rows have that limit as their lowest price too, the message names the last of them as needing it. Its quantity is written without commas.
-- `"break_quantities": null` and `"agreed_prices": null` are refused, although `"tool": null` means no tool.
+- `"break_quantities": null` and `"agreed_prices": null` are refused, with advice to fill the field in or remove it, although `"tool": null` means no tool.
 - An amount, such as an agreed price, may be written in quotes, or with zeros after its second decimal place.
+- A quoted amount, time or percentage that has a comma is refused by name, with advice to use a decimal point and no commas. Without the quotes it isn't JSON, and the message gives only its place in the file.
 - Where processes trade places in short runs, the list shows one row that names them all. They trade places when one loses the lead and gets it back, with only short runs in between, and at least one of its own two runs is short. Every other change of process starts a new row.
 - A run is short if its length is under a quarter of the quantity that it starts at. The range's first and last runs never count as short.
 - Rounding up isn't advised if the larger order's total would only be the same. If two larger orders tie for the least, the smaller is advised.

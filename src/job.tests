@@ -61,6 +61,17 @@ test "a comma gets advice in every field that takes a quoted number, and in no o
   expect not outcome(before + each(`"cheap"`, `["2,40"]`, "null") + after).contains("comma")
 }
 
+test "advice is about the value that was refused, wherever it's written" {
+  text =
+    concat([each("", "\u{feff}"), bracket.replace("95.00", each(`"95,00"`, "\n\t " + `"9,5"`))])
+  expect outcome(text) == `"processes[0].hourly_rate": must use a decimal point and no commas`
+
+  expect refusal("95.00", `95, "hourly_rate": "9,5"`) == `"processes[0].hourly_rate": appears twice`
+  expect named_refusal(`[20], "break_quantities": null`) == `"break_quantities": appears twice`
+  expect named_refusal("[null]") == `"break_quantities[0]": is null`
+  expect refusal(": 7,", `: 7, "cost": "9,5",`).contains("isn't allowed here")
+}
+
 test "a misspelled field isn't costed as free" {
   expect refusal(`"tool"`, `"tol"`).contains("tol isn't allowed here")
 }
