@@ -496,6 +496,33 @@ test "a refusal names the later row that holds a price up" with scenarios {
   })
 }
 
+test "a refusal doesn't ask for a price over 10 million" with scenarios {
+  hull = """
+    \{"part": "Hull", "max_quantity": 5, "min_margin_percent": 25, "break_quantities": [2],
+     "processes": [
+       \{"name": "Yard", "hourly_rate": 0, "setup_minutes": 0, "cycle_seconds": 0,
+        "scrap_percent": 0, "sheet": \{"cost": 9000000, "parts": 1}}]}
+    """
+  too_low = "is too low to keep the minimum margin, with no rise at a later break."
+  hopeless = "The least price is over 10 million, so no agreed price is high enough: remove it"
+  with_tool(() => {
+    expect_refused(
+      with_agreed(hull, [(1, "10000000")]),
+      "agreed_prices: the price at 1 {too_low} {hopeless}. The row at 2 needs that price",
+    )
+
+    // These need just over 10 million, and exactly that.
+    expect_refused(
+      with_agreed(hull.replace("9000000", "7500000.01"), [(2, "5")]),
+      "agreed_prices: the price at 2 {too_low} {hopeless}",
+    )
+    expect_refused(
+      with_agreed(hull.replace("9000000", "7500000"), [(2, "5")]),
+      "agreed_prices: the price at 2 {too_low} Raise it to at least 10000000.00, or remove it",
+    )
+  })
+}
+
 test "every command refuses an agreed price that's above the row before" with scenarios {
   with_tool(() => {
     expect_refused(
