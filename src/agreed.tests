@@ -1,8 +1,9 @@
+import json
 import sim
 import ./cost
-import ./job { AgreedPrice, Process, Tool }
+import ./job { AgreedPrice, Process, Sheet, Tool, UnitPrice }
 import ./quote { Quote }
-import ./samples { any_job, free_process, job_of, up_to, with_named_breaks }
+import ./samples { any_job, free_process, job_of, shop_process, up_to, with_named_breaks }
 import ./scan { Engine }
 
 fn agreeing(job: Job, cents: [(Int, Int)]) -> Job {
@@ -117,4 +118,29 @@ test "a price that's too low is put down to the last row that can't do with less
   at = rows.find_where(row => "{row.quantity}" == blamed) else panic("there's no such row")
   cheaper = rows.map(row => Break { ..row, price: min(row.price, short) })
   expect not keeps_rules(job, cheaper[at..]) and keeps_rules(job, cheaper[at + 1..])
+}
+
+// Draws a job whose prices may be on either side of 10 million.
+fn dear_job() -> Job {
+  sheet = Sheet { cost: Hundredths.units(up_to(1_000_000_000)), parts: 1 + up_to(3) }
+  Job {
+    ..job_of([Process { ..shop_process("Yard"), scrap_percent: 0, sheet }], 1, 1 + up_to(20)),
+    min_margin_percent: Hundredths.units(up_to(9999)),
+  }
+}
+
+test "a refusal gives a price that's then held, unless none would be" (_run: u8) {
+  drawn = if Sim.below(2) == 0 { dear_job() } else { any_job(300) }
+  job = Job { ..with_named_breaks(drawn), separate_charges: Sim.below(2) == 0 }
+  rows = Quote(job, :vector).prices.breaks
+  quantity = rows[up_to(rows.size - 1)].quantity
+  message = refusal_of(job, quantity, each(1, 1_000_000_000)) else return
+
+  if (word_after(message, "at least ") else word_after(message, "at most ")) is some(advised) {
+    expect json.try_decode<UnitPrice>(advised) is some(price)
+      and refusal_of(job, quantity, price.units) is none
+  } else {
+    expect message.contains("no agreed price is high enough")
+    expect refusal_of(job, quantity, 1_000_000_000) == message
+  }
 }
