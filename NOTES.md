@@ -32,6 +32,7 @@
 - An agreed price changes only its own row's unit price. The other rows keep the prices that they'd have without it, and breaks and separate charges don't move.
 - Agreed prices that would break rule 1 or 2 are refused by every command, even by `order` for a quantity in another row. So each has to be at least the price that its row would have had, and at most the price of the row before, agreed or not. The message gives the first entry that isn't, and the limit that it passes.
 - If an agreed price is too low, and later rows have that limit as their lowest price too, the message names the last of them as needing it. Its quantity is written without commas.
+- If that limit is over 10 million, the message gives no price. It says that no agreed price is high enough, and to remove it, and still names a later row that needs it.
 - `"break_quantities": null` and `"agreed_prices": null` are refused, with advice to fill the field in or remove it, although `"tool": null` means no tool.
 - An amount, such as an agreed price, may be written in quotes, or with zeros after its second decimal place.
 - A quoted amount, time or percentage that has a comma is refused by name, with advice to use a decimal point and no commas. Without the quotes it isn't JSON, and the message gives only its place in the file.

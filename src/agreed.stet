@@ -1,5 +1,5 @@
 // Prices that were agreed with a customer, in place of the lowest ones.
-import ./job { Hundredths, Job, Quantity }
+import ./job { Hundredths, Job, Quantity, UnitPrice }
 import ./margin { Price }
 import ./prices { Break, PriceList }
 
@@ -12,11 +12,17 @@ pub type Refusal =
 pub Refusal is Shown {
   fn text(self) -> Text {
     match self {
-      :too_low(
-        quantity, least, needed_at,
-      ) => "agreed_prices: the price at {quantity} is too low to keep the minimum margin, with no "
-        + "rise at a later break. Raise it to at least {Hundredths.units(least)}, or remove it"
-        + if needed_at is some(later) { ". The row at {later} needs that price" } else { "" }
+      :too_low(quantity, least, needed_at) => {
+        advice = if UnitPrice.of(Hundredths.units(least)) is some(price) {
+          "Raise it to at least {price}, or remove it"
+        } else {
+          "The least price is over 10 million, so no agreed price is high enough: remove it"
+        }
+
+        cause = if needed_at is some(later) { ". The row at {later} needs that price" } else { "" }
+        "agreed_prices: the price at {quantity} is too low to keep the minimum margin, with no "
+          + "rise at a later break. {advice}{cause}"
+      }
       :too_high(quantity, before) =>
         "agreed_prices: the price at {quantity} is above the one at {before.quantity}, and a unit "
           + "price never rises. Lower it to at most {Hundredths.units(before.price)}, "
