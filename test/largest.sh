@@ -34,6 +34,21 @@ test "$("$PROGRAM" quote agreed.json | grep -c ' 10,000,000.00 ')" -eq 101
   grep -qF ' 1,000,000,000,007,413.34 in all, for a margin of 99.99%'
 "$PROGRAM" costs agreed.json | tail -1 | grep -q '^100000000,.*,10000000.00,480.00,6933.34,99.99$'
 
+# One sheet makes every order, so every round quantity is worth a break. That's the longest
+# search for breaks with separate charges.
+cat > sheet.json <<'JOB'
+{
+  "part": "Sheet", "max_quantity": 100000000, "min_margin_percent": 99.99, "max_breaks": 100,
+  "separate_charges": true,
+  "processes": [
+    { "name": "Etch", "hourly_rate": 60, "setup_minutes": 5, "cycle_seconds": 0,
+      "scrap_percent": 0, "sheet": { "cost": 10000000, "parts": 100000000 } }
+  ]
+}
+JOB
+same_as_plain sheet.json
+test "$("$PROGRAM" quote sheet.json | wc -l)" -eq $((3 + 78))
+
 # These two trade places every few parts, all the way up. The list still has to be short.
 cat > rivals.json <<'JOB'
 {
