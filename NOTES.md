@@ -1,7 +1,7 @@
 # Notes
 
 ## Open questions
-- Should the desk be able to hold an agreed price that misses the minimum margin, or that makes a unit price rise at a higher break? The ticket doesn't name rules 1 and 2, and lets neither the agreed price nor another row's price move. So such a job is refused.
+None.
 
 ## Rules that must always hold
 1. Every quantity in the quoted range earns at least the minimum margin on its total. That's its quantity times its row's unit price, plus the row's two charges, once.

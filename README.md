@@ -53,16 +53,18 @@
        2,500        2.16  133.34    186.67   5,720.01        9,999  from 7,868, order 10,000 for 17,313.34
       10,000        0.99  480.00  6,933.34  17,313.34       50,000
 
-An order's total is its quantity times its row's unit price, plus the row's two charges, once. Margins and advice go by that total. With separate charges, `list` and `order` show them too, and `costs` has `setup_charge` and `tooling_charge` after `unit_price`.
+An order's total is its quantity times its row's unit price, plus the row's two charges, once. Margins and advice go by that total. With separate charges, `list` and `order` show them too, and `costs` has `setup_charge` and `tooling_charge` after `unit_price`. If the program chooses the breaks, it goes by those totals too, so separate charges can move them.
 
 To hold a price that was agreed with the customer, add `"agreed_prices": [{"quantity": 500, "unit_price": 2.40}]` to that job. Every order in the row that starts at 500 then pays 2.40 each, and totals, margins and advice follow. The other rows keep their prices, and nothing marks the row. If an agreed price would miss the minimum margin, or make a unit price rise at a higher break, every command refuses the job. At 2.20, they say:
 
     breaks: agreed_prices: the price at 500 is too low to keep the minimum margin, with no rise at a later break. Raise it to at least 2.21, or remove it
 
+If a later row needs that price, the message names it. If the price would be over 10 million, the message says that no agreed price is high enough.
+
 `list --plain` makes the list without SIMD, in plain integers. A job named `-` is read from standard input. The exit code is 1 if the job, the order or the output is at fault, and 2 for a wrong command line. A pipe that's closed early, as by `head`, ends it quietly with 141.
 
 ## The job file
-It's JSON, like [examples/bracket.json](examples/bracket.json). Amounts, times and percentages may have two decimal places. An unknown field is refused.
+It's JSON, like [examples/bracket.json](examples/bracket.json). Amounts, times and percentages may have two decimal places, and are written with a decimal point and no commas. An unknown field is refused.
 
 | Field | Meaning | Range |
 |-|-|-|
@@ -84,10 +86,16 @@ It's JSON, like [examples/bracket.json](examples/bracket.json). Amounts, times a
 
 The largest order may cost up to 9 billion by its cheapest process. These limits keep the arithmetic exact. Prices are whole cents, so a part that costs a fraction of a cent still sells for 0.01. [NOTES.md](NOTES.md) says how breaks are chosen.
 
-## Speed
-On four cores with AVX-512, the example takes under a millisecond. Raised to 100 million quantities, its list takes 7 ms, against 2.3 s with `--plain` on one core. Its 4.5 GB of CSV takes 0.25 s to make, and longer for a disk to take. Each of these needs under 3 MB of memory.
+## Limits to watch for
+- A range that ends just past a tool's life can raise every unit price.
+- A row's charges come from its first quantity, so a customer's last quantity just short of a change of process leaves larger orders dear.
+- Separate charges come on top of an agreed price.
+- Only the 10 million limit catches an agreed price that's too high in the first row.
 
-A list at the customer's quantities takes the same time, with or without agreed prices. Separate charges at the program's own breaks take about twice as long, since the range is scanned once to choose the breaks, and again to price them.
+## Speed
+On four cores with AVX-512, the example takes under a millisecond. Raised to 100 million quantities, its list takes 7 ms, against 2.3 s with `--plain` on one core. Its 4.5 GB of CSV takes 0.25 s to make, and longer for a disk to take. Each of these needs under 4 MB of memory.
+
+A list at the customer's quantities takes the same time, with or without agreed prices. Separate charges at the program's own breaks take about twice as long, or 15 ms for the example at 100 million quantities. The range is scanned once without charges, and again with each set of charges that could change a row's price. The slowest job that was tried, with 80 processes that take over in turn, took five times as long. A list with a row for every round quantity needs 11 MB.
 
 `python3 bench/requote.py ./breaks` times a desk's requote of 100 parts, with about ten processes and up to 100 million quantities each. That takes under 2 s.
 
@@ -109,7 +117,7 @@ Prices
 - Every quantity in the range earns at least the minimum margin on its total, in all four commands.
 - A unit price never rises at a higher break.
 - Unless it was agreed, a row's price is as low as it can be. A cent less would miss the margin somewhere in the row, or fall below 0.01 or the next row's lowest price.
-- With `break_quantities`, rows start at `min_quantity`, at each of those, and nowhere else. Without them, there are at most `max_breaks` rows.
+- With `break_quantities`, rows start at `min_quantity`, at each of those, and nowhere else. Without them, there are at most `max_breaks` rows, and every break takes at least 2% off the unit price, with or without separate charges.
 - A row's separate charges are the setup and one tool of the process that's cheapest at its first quantity. Each is raised to the margin, and rounded up once. Without `separate_charges`, there are none.
 
 Agreed prices
@@ -122,11 +130,11 @@ Advice and quotations
 - A quotation depends only on the part's name, the range, the price list and whether charges are shown. That keeps costs, margins and processes off it, but doesn't stop a customer from working them out. One who knows what a tool costs can get the margin from its charge.
 
 Also only tested:
-- Reading the job, and refusing one that's wrongly entered.
+- Reading the job, and refusing one that's wrongly entered, including the advice about a comma or a null.
 - That a run never stops with a panic. The proofs are about runs that finish.
-- That the breaks that the program chooses fall on round quantities, take at least 2% off, are the best choice, and aren't moved by separate charges. A list with too few breaks would keep every proof.
+- That the breaks that the program chooses fall on round quantities, and are the best choice, with ties settled as NOTES.md says. A list with too few breaks would keep every proof.
 - That the four commands print the same amounts for an order.
-- That a refusal of agreed prices names the right entry and limit, exits with 1, and prints nothing on standard output.
+- That a refusal of agreed prices names the right entry, limit and later row, advises only a price that can be entered, exits with 1, and prints nothing on standard output.
 - Which short runs share a row in the table of processes, and that `--plain` gives the same rows.
 - The margins that `order` and the CSV show, and in `order`, the table of costs, the total and the saving.
 - That the CSV's name, price and charges are spelled out correctly, each in its own column.

@@ -1,4 +1,5 @@
 # Reviews
+The owner has decided all the points below. Points 8, 11 and 12 (for quoted amounts) were mended, and the rest stand as they work today.
 
 ## 2027-01-09, after agreed prices (0b0484e)
 **No bug was found.**
