@@ -1,8 +1,5 @@
 # Notes
 
-## Open questions
-None.
-
 ## Rules that must always hold
 1. Every quantity in the quoted range earns at least the minimum margin on its total. That's its quantity times its row's unit price, plus the row's two charges, once.
 2. A unit price never rises at a higher break.
@@ -13,31 +10,16 @@ None.
 7. `list`, `order`, `costs` and `quote` agree to the cent on what an order comes to.
 8. A quotation never shows a cost, a margin or a process. Two jobs with the same part name, range, prices and charges at the same breaks, shown the same way, give the same quotation.
 9. No command shows a row that has an agreed price at any other unit price.
-10. Every break that the program chooses takes at least 2% off the unit price, with or without separate charges.
+10. Every break that the program chooses takes at least 2% off the unit price.
 
 ## Other rules
-- Margin is a share of the price: at 25%, a cost of 75.00 sells for 100.00.
-- Scrap is a share of the parts started: at 20%, 100 good parts take 125 starts. Scrapped parts use time, material and tool life.
-- An order pays for whole tools and sheets, and nothing left over is credited.
-- One process makes exactly the order. It isn't split, or made in a larger batch.
-- If two processes cost the same, the one that's listed first is chosen.
-- Setup and running time share one hourly rate. Their cost is rounded up to the cent once for each order.
-- The first break is `min_quantity`. If the job has `break_quantities`, the others are just those, however many `max_breaks` allows, and rows at the same price stay separate.
+- One process makes exactly the order, which isn't split or made in a larger batch. Scrapped parts use time, material and tool life, and nothing that's left over is credited. Setup and running time are costed together, and rounded up to the cent once.
 - Breaks that the program chooses fall on round quantities: whole numbers that are 1, 1.2, 1.5, 2, 2.5, 3, 4, 5, 6 or 8 times a power of ten. So a range with none in it, such as 8,001 to 9,999, gets one price.
-- Of the lists that keep rule 10, it takes the one that overcharges least, added up over `min_quantity` and the larger round quantities in the range. So there may be fewer rows than `max_breaks`, and on a tie, fewer rows win.
-- Without separate charges, an order's overcharge is how far its unit price is above the lowest safe price, as a share of that price.
-- With them, it's how far its total is above the least total that earns the margin (whole cents, at least 0.01), as a share of that total, rounded down to a millionth. If lists of the same length tie, the one whose first differing break is smaller wins.
-- A row's separate charges come from the process that's cheapest at its first quantity. Setup is its setup time at its hourly rate, and tooling is one of its tools, or 0.00. Each is that exact cost raised to the minimum margin, and rounded up to the cent once.
-- Without agreed prices, a row's unit price is the lowest whole cent, at least 0.01 and at least the next row's, at which every quantity in the row earns the margin. So it pays for any further tools, and a tool that wears out late in the range can hold up the prices before it.
-- An agreed price changes only its own row's unit price. The other rows keep the prices that they'd have without it, and breaks and separate charges don't move.
-- Agreed prices that would break rule 1 or 2 are refused by every command, even by `order` for a quantity in another row. So each has to be at least the price that its row would have had, and at most the price of the row before, agreed or not. The message gives the first entry that isn't, and the limit that it passes.
-- If an agreed price is too low, and later rows have that limit as their lowest price too, the message names the last of them as needing it. Its quantity is written without commas.
-- If that limit is over 10 million, the message gives no price. It says that no agreed price is high enough, and to remove it, and still names a later row that needs it.
-- `"break_quantities": null` and `"agreed_prices": null` are refused, with advice to fill the field in or remove it, although `"tool": null` means no tool.
-- An amount, such as an agreed price, may be written in quotes, or with zeros after its second decimal place.
-- A quoted amount, time or percentage that has a comma is refused by name, with advice to use a decimal point and no commas. Without the quotes it isn't JSON, and the message gives only its place in the file.
-- Where processes trade places in short runs, the list shows one row that names them all. They trade places when one loses the lead and gets it back, with only short runs in between, and at least one of its own two runs is short. Every other change of process starts a new row.
-- A run is short if its length is under a quarter of the quantity that it starts at. The range's first and last runs never count as short.
-- Rounding up isn't advised if the larger order's total would only be the same. If two larger orders tie for the least, the smaller is advised.
-- `order` refuses a quantity outside the quoted range. A margin that's shown is rounded down.
-- The CSV has no byte-order mark, so Excel shows a name such as Fräse wrongly.
+- Of the lists that keep rule 10, the program takes the one that overcharges least, added up over `min_quantity` and the larger round quantities in the range. So there may be fewer rows than `max_breaks`. An order's overcharge is how far its total is above its least total, as a share of that, rounded down to a millionth. Without separate charges, the least total is at the lowest unit price that earns the margin on that order and every larger one. With them, it's the least that earns the margin on that order alone, in whole cents and at least 0.01. On a tie, fewer rows win, and then, with separate charges, the list whose first differing break is smaller.
+- Rows at the customer's own quantities stay separate even if they have the same price.
+- An agreed price has to be at least the price that its row would have had, and at most the price of the row before, agreed or not. Otherwise every command refuses the job, even `order` for a quantity in another row, and gives the first such entry and the limit that it passes. If the price is too low and later rows have the same lowest price, the message names the last of them, without commas, as needing it. If the limit is over 10 million, the message doesn't give it, but says that no agreed price is high enough, and to remove it.
+- An amount, a time or a percentage may be written in quotes, or with zeros after its second decimal place. Two mistakes are refused by name, with a correction: such a number in quotes with a comma ("use a decimal point and no commas"), and a `null` for `break_quantities` or `agreed_prices` ("fill it in or remove it"). A `null` for `tool` means no tool.
+- Where processes trade places in short runs, the table of processes has one line that names them all. They trade places when one loses the lead and gets it back, with only short runs in between, and at least one of its own two runs is short. A run is short if its length is under a quarter of the quantity that it starts at, unless it's the range's first or last. Every other change of process starts a new line.
+- If two larger orders tie for the least total, the customer is advised to round up to the smaller.
+- `order` refuses a quantity outside the quoted range.
+- A margin that's shown is rounded down.

@@ -91,6 +91,7 @@ The largest order may cost up to 9 billion by its cheapest process. These limits
 - A row's charges come from its first quantity, so a customer's last quantity just short of a change of process leaves larger orders dear.
 - Separate charges come on top of an agreed price.
 - Only the 10 million limit catches an agreed price that's too high in the first row.
+- The CSV has no byte-order mark, so Excel shows a name such as Fräse wrongly.
 
 ## Speed
 On four cores with AVX-512, the example takes under a millisecond. Raised to 100 million quantities, its list takes 7 ms, against 2.3 s with `--plain` on one core. Its 4.5 GB of CSV takes 0.25 s to make, and longer for a disk to take. Each of these needs under 4 MB of memory.
