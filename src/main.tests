@@ -1,6 +1,8 @@
 // These tests run the real main on a simulated machine.
 import server/scenarios { CommandResult, run_command }
-import ./samples { bracket_json, bracket_with, request_json }
+import ./job_text {
+  bracket_json, request_json, with_agreed, with_field, with_fields, without_field,
+}
 
 const spacer_json = """
   \{"part": "Spacer", "max_quantity": 300, "min_margin_percent": 20,
@@ -38,12 +40,6 @@ const pin_json = """
       "scrap_percent": 0, "sheet": \{"cost": 2, "parts": 1}}]}
   """
 
-fn with_agreed(job_json: Str, agreed: [(Int, Str)]) -> Text {
-  entries =
-    agreed.map(((quantity, price)) => "\{\"quantity\": {quantity}, \"unit_price\": {price}}")
-  job_json.replace(`"processes"`, "\"agreed_prices\": [{entries.join(", ")}], \"processes\"")
-}
-
 fn with_tool(scene: fn()) {
   scenarios.run(main, autostart: false, files: [("bracket.json", bracket_json)], scene)
 }
@@ -76,7 +72,10 @@ test "the example's price list" with scenarios {
 }
 
 test "the list has a row for each of the customer's quantities" with scenarios {
-  named = bracket_with(`"break_quantities": [5, 75, 500, 8500, 10000]`).replace(": 7,", ": 3,")
+  named = with_fields(bracket_json, [
+    ("break_quantities", "[5, 75, 500, 8500, 10000]"),
+    ("max_breaks", "3"),
+  ])
   expected = """
     Mounting bracket: prices for a margin of at least 25%
 
@@ -103,7 +102,7 @@ test "the list has a row for each of the customer's quantities" with scenarios {
 }
 
 test "separate charges get columns of their own, and breaks that suit them" with scenarios {
-  separate = bracket_with(`"separate_charges": true`)
+  separate = with_field(bracket_json, "separate_charges", "true")
   expected = """
     Mounting bracket: prices for a margin of at least 25%
 
@@ -131,10 +130,12 @@ test "separate charges get columns of their own, and breaks that suit them" with
 }
 
 test "with separate charges, three rows go to the three processes" with scenarios {
-  input = bracket_with(`"separate_charges": true`)
-    .replace(`"min_quantity": 1`, `"min_quantity": 25`)
-    .replace(": 50000", ": 20000")
-    .replace(": 7,", ": 3,")
+  input = with_fields(bracket_json, [
+    ("separate_charges", "true"),
+    ("min_quantity", "25"),
+    ("max_quantity", "20000"),
+    ("max_breaks", "3"),
+  ])
   expected = """
     Mounting bracket: prices for a margin of at least 25%
 
@@ -182,7 +183,7 @@ test "with separate charges, no row is repeated, and the faster process gets one
 }
 
 test "a list has one row if separate charges leave nothing to take off" with scenarios {
-  input = pin_json.replace(": 5000", ": 1000")
+  input = with_field(pin_json, "max_quantity", "1000")
   expected = """
     Pin: prices for a margin of at least 25%
 
@@ -291,12 +292,13 @@ test "a quotation shows separate charges, even at 0.00" with scenarios {
 test "a quotation is the same for other costs, margin and process at the same prices"
     with scenarios {
   // Everything costs half as much, and sells for twice the markup.
-  other = spacer_json
-    .replace("Mill", "Lathe")
-    .replace(`"min_margin_percent": 20`, `"min_margin_percent": 60`)
-    .replace(`"hourly_rate": 60`, `"hourly_rate": 30`)
-    .replace(`"cost": 0.5`, `"cost": 0.25`)
-    .replace(`"cost": 50`, `"cost": 25`)
+  other = with_fields(spacer_json, [
+    ("min_margin_percent", "60"),
+    ("processes[0].name", `"Lathe"`),
+    ("processes[0].hourly_rate", "30"),
+    ("processes[0].sheet.cost", "0.25"),
+    ("processes[0].tool.cost", "25"),
+  ])
   with_tool(() => {
     sent = run_command("quote -", input: spacer_json)
     expect sent.exit_code == 0 and run_command("quote -", input: other) == sent
@@ -305,7 +307,7 @@ test "a quotation is the same for other costs, margin and process at the same pr
 
 test "every command refuses a break outside the range" with scenarios {
   beyond =
-    spacer_json.replace("[101, 250, 300]", "[100, 301]").replace(`, "separate_charges": true`, "")
+    with_field(without_field(spacer_json, "separate_charges"), "break_quantities", "[100, 301]")
   with_tool(() => {
     for command in ["quote -", "list -", "order - 1", "costs -"] {
       expect run_command(command, input: beyond) == CommandResult {
@@ -317,7 +319,7 @@ test "every command refuses a break outside the range" with scenarios {
 }
 
 test "a quotation holds an agreed price, and its total and advice follow" with scenarios {
-  together = request_json.replace(`"separate_charges": true,`, "")
+  together = without_field(request_json, "separate_charges")
   input = with_agreed(together, [(500, "2.95")])
   expected = """
     Mounting bracket: quotation
@@ -434,7 +436,7 @@ fn expect_refused(input: Str, message: Str) {
 
 test "every command refuses agreed prices that aren't at the customer's breaks, in order"
     with scenarios {
-  unnamed = plain_spacer_json.replace(` "break_quantities": [50, 200],`, "")
+  unnamed = without_field(plain_spacer_json, "break_quantities")
   with_tool(() => {
     expect_refused(
       with_agreed(plain_spacer_json, [(60, "2.5")]),
@@ -458,11 +460,11 @@ test "every command says what to do about a decimal comma, or a list that's null
       `"agreed_prices[0].unit_price": must use a decimal point and no commas`,
     )
     expect_refused(
-      request_json.replace(`"processes"`, `"agreed_prices": null, "processes"`),
+      with_field(request_json, "agreed_prices", "null"),
       `"agreed_prices": is null, so fill it in or remove it`,
     )
     expect_refused(
-      bracket_with(`"break_quantities": null`),
+      with_field(bracket_json, "break_quantities", "null"),
       `"break_quantities": is null, so fill it in or remove it`,
     )
   })
@@ -513,11 +515,11 @@ test "a refusal doesn't ask for a price over 10 million" with scenarios {
 
     // These need just over 10 million, and exactly that.
     expect_refused(
-      with_agreed(hull.replace("9000000", "7500000.01"), [(2, "5")]),
+      with_agreed(with_field(hull, "processes[0].sheet.cost", "7500000.01"), [(2, "5")]),
       "agreed_prices: the price at 2 {too_low} {hopeless}",
     )
     expect_refused(
-      with_agreed(hull.replace("9000000", "7500000"), [(2, "5")]),
+      with_agreed(with_field(hull, "processes[0].sheet.cost", "7500000"), [(2, "5")]),
       "agreed_prices: the price at 2 {too_low} Raise it to at least 10000000.00, or remove it",
     )
   })
@@ -561,7 +563,7 @@ test "an order shows each process's cost, and the price" with scenarios {
 }
 
 test "an order outside the range gets no price" with scenarios {
-  from_ten = bracket_json.replace(`"min_quantity": 1`, `"min_quantity": 10`)
+  from_ten = with_field(bracket_json, "min_quantity", "10")
   with_tool(() => {
     for quantity in [9, 50_001] {
       expect run_command("order - {quantity}", input: from_ten) == CommandResult {
@@ -578,8 +580,7 @@ test "an order outside the range gets no price" with scenarios {
 }
 
 test "costs has a row for each quantity, and shows the jump at a new sheet" with scenarios {
-  narrow =
-    bracket_json.replace(`"min_quantity": 1`, `"min_quantity": 46`).replace(": 50000", ": 48")
+  narrow = with_fields(bracket_json, [("min_quantity", "46"), ("max_quantity", "48")])
   expected = """
     quantity,process,cost,unit_price,margin_percent
     46,Laser,148.57,5.29,38.94

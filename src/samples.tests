@@ -2,14 +2,7 @@
 import sim
 import ./cost
 import ./job { Hundredths, Job, Process, Quantity, Sheet, Tool }
-
-pub const bracket_json: Str = embed "../examples/bracket.json"
-pub const request_json: Str = embed "../examples/request.json"
-
-// Returns the example's text with more fields.
-pub fn bracket_with(fields: Str) -> Text {
-  bracket_json.replace(`"processes"`, "{fields}, " + `"processes"`)
-}
+import ./job_text { bracket_json }
 
 pub fn bracket() -> Job {
   job.parse(bracket_json) catch e { panic("the example is valid: {e}") }
