@@ -4,6 +4,32 @@ import json
 pub const bracket_json: Str = embed "../examples/bracket.json"
 pub const request_json: Str = embed "../examples/request.json"
 
+// Without agreed prices, its rows are at 38.75, 2.00 and 1.44.
+pub const spacer_json = """
+  \{"part": "Spacer", "max_quantity": 300, "min_margin_percent": 20, "break_quantities": [50, 200],
+   "processes": [
+     \{"name": "Mill", "hourly_rate": 60, "setup_minutes": 30, "cycle_seconds": 30,
+      "scrap_percent": 0, "sheet": \{"cost": 0.5, "parts": 1}}]}
+  """
+
+pub const tooled_spacer_json = """
+  \{"part": "Spacer", "max_quantity": 300, "min_margin_percent": 20,
+   "break_quantities": [101, 250, 300], "separate_charges": true,
+   "processes": [
+     \{"name": "Mill", "hourly_rate": 60, "setup_minutes": 30, "cycle_seconds": 30,
+      "scrap_percent": 0, "sheet": \{"cost": 0.5, "parts": 1}, "tool": \{"cost": 50, "life": 100}}]}
+  """
+
+// The lathe is cheapest from 1,081.
+pub const pin_json = """
+  \{"part": "Pin", "max_quantity": 5000, "min_margin_percent": 25, "separate_charges": true,
+   "processes": [
+     \{"name": "Mill", "hourly_rate": 60, "setup_minutes": 60, "cycle_seconds": 60,
+      "scrap_percent": 0, "sheet": \{"cost": 2, "parts": 1}},
+     \{"name": "Lathe", "hourly_rate": 60, "setup_minutes": 600, "cycle_seconds": 30,
+      "scrap_percent": 0, "sheet": \{"cost": 2, "parts": 1}}]}
+  """
+
 // Returns a job's text with a field set or added. `path` is spelled as in a refusal, such as
 // "processes[1].tool.life". `value` goes in just as it's written, so it needn't be valid.
 pub fn with_field(text: Str, path: Str, value: Str) -> Text {
