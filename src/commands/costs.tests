@@ -17,6 +17,29 @@ test "costs has a line for each quantity, and shows the jump at a new sheet" wit
   })
 }
 
+test "costs names the first of two processes that tie, in quotes if it has a comma" with scenarios {
+  input = """
+    \{"part": "Shim", "max_quantity": 5, "min_margin_percent": 20, "max_breaks": 2,
+     "processes": [
+       \{"name": "Saw, large", "hourly_rate": 60, "setup_minutes": 6, "cycle_seconds": 60,
+        "scrap_percent": 20, "sheet": \{"cost": 3, "parts": 2}, "tool": \{"cost": 2, "life": 4}},
+       \{"name": "Twin", "hourly_rate": 60, "setup_minutes": 6, "cycle_seconds": 60,
+        "scrap_percent": 20, "sheet": \{"cost": 3, "parts": 2}, "tool": \{"cost": 2, "life": 4}}]}
+    """
+  expected = """
+    quantity,process,cost,unit_price,margin_percent
+    1,"Saw, large",13.00,16.25,20.00
+    2,"Saw, large",17.00,16.25,47.69
+    3,"Saw, large",18.00,7.50,20.00
+    4,"Saw, large",24.00,7.50,20.00
+    5,"Saw, large",29.00,7.50,22.66
+
+    """
+  with_tool(() => {
+    expect run_command("costs -", input) == CommandResult { stdout: expected }
+  })
+}
+
 const shim_json = """
   \{"part": "Shim", "max_quantity": 6, "min_margin_percent": 30,
    "break_quantities": [1, 4], "separate_charges": true,

@@ -3,7 +3,7 @@
 import server/scenarios { CommandResult, run_command }
 import ../job_text {
   bracket_json, pin_json, request_json, spacer_json, tooled_spacer_json, with_agreed, with_field,
-  with_fields,
+  with_fields, without_field,
 }
 import ../main { with_tool }
 
@@ -31,6 +31,52 @@ test "the example's price list" with scenarios {
   with_tool(() => {
     expect run_command("list bracket.json") == CommandResult { stdout: expected }
     expect run_command("list bracket.json --plain") == CommandResult { stdout: expected }
+  })
+}
+
+test "a list has up to six rows, unless the job says otherwise" with scenarios {
+  input = with_field(without_field(bracket_json, "max_breaks"), "max_quantity", "1000")
+  expected = """
+    Mounting bracket: prices for a margin of at least 25%
+
+    Quantity      Unit price  Round up
+    1 to 2             87.27  from 2, order 3 for 92.19
+    3 to 7             30.73  from 4, order 8 for 104.56
+    8 to 19            13.07  from 11, order 20 for 134.20
+    20 to 79            6.71  from 54, order 80 for 356.00
+    80 to 399           4.45  from 273, order 400 for 1,212.00
+    400 to 1,000        3.03
+
+    Quantity      Cheapest process
+    1 to 188      Laser
+    189 to 204    Laser or Turret punch
+    205 to 1,000  Turret punch
+
+    """
+  with_tool(() => {
+    expect run_command("list -", input) == CommandResult { stdout: expected }
+  })
+}
+
+test "a range with no round quantity in it gets one price" with scenarios {
+  input = with_fields(bracket_json, [
+    ("min_quantity", "8001"),
+    ("max_quantity", "9999"),
+    ("min_margin_percent", "22.5"),
+  ])
+
+  expected = """
+    Mounting bracket: prices for a margin of at least 22.5%
+
+    Quantity        Unit price  Round up
+    8,001 to 9,999        1.86
+
+    Quantity        Cheapest process
+    8,001 to 9,999  Stamping die
+
+    """
+  with_tool(() => {
+    expect run_command("list -", input) == CommandResult { stdout: expected }
   })
 }
 

@@ -1,6 +1,8 @@
 // `breaks order`: how one order is costed and priced.
 import server/scenarios { CommandResult, run_command }
-import ../job_text { bracket_json, pin_json, request_json, with_agreed, with_field }
+import ../job_text {
+  bracket_json, pin_json, request_json, spacer_json, with_agreed, with_field, with_fields,
+}
 import ../main { with_tool }
 
 test "an order shows each process's cost, and the price" with scenarios {
@@ -75,6 +77,29 @@ test "an order anywhere in a row pays its agreed price" with scenarios {
   })
 }
 
+test "an order is rounded up past the next row, if that row's agreed price is dear" with scenarios {
+  washer = with_fields(spacer_json, [
+    ("part", `"Washer"`),
+    ("min_quantity", "10"),
+    ("max_quantity", "200"),
+    ("break_quantities", "[50, 100]"),
+  ])
+  input = with_agreed(washer, [(10, "5"), (50, "4")])
+  expected = """
+    Washer: an order of 40
+
+    Process  Starts  Sheets  Tools  Machine  Material  Tooling   Cost
+    Mill         40      40      0    50.00     20.00     0.00  70.00  cheapest
+
+    Price: 5.00 each, 200.00 in all, for a margin of 65.00%
+    Round up: 100 come to 163.00, which is 37.00 less
+
+    """
+  with_tool(() => {
+    expect run_command("order - 40", input) == CommandResult { stdout: expected }
+  })
+}
+
 test "an order outside the range gets no price" with scenarios {
   from_ten = with_field(bracket_json, "min_quantity", "10")
   with_tool(() => {
@@ -89,5 +114,17 @@ test "an order outside the range gets no price" with scenarios {
       result = run_command("order - {quantity}", input: from_ten)
       expect result.stdout.contains("Price:") and not result.stdout.contains("Round up")
     }
+  })
+}
+
+test "an order outside the range is refused for that, only if the job has no fault" with scenarios {
+  too_high = with_agreed(spacer_json, [(200, "2.01")])
+  with_tool(() => {
+    expect run_command("order - 301", input: spacer_json) == CommandResult {
+      exit_code: 1,
+      stderr: "breaks: 301 is outside the quoted range, 1 to 300\n",
+    }
+
+    expect run_command("order - 301", input: too_high).stderr.contains("Lower it")
   })
 }

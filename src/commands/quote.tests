@@ -55,6 +55,27 @@ test "with separate charges, no row is repeated, and the faster process gets one
   })
 }
 
+test "rounding up isn't advised if the larger order's total is only the same" with scenarios {
+  input = """
+    \{"part": "Tag", "max_quantity": 5, "min_margin_percent": 20, "max_breaks": 2,
+     "separate_charges": true,
+     "processes": [
+       \{"name": "Etch", "hourly_rate": 60, "setup_minutes": 30, "cycle_seconds": 0,
+        "scrap_percent": 0, "sheet": \{"cost": 60, "parts": 4}}]}
+    """
+  expected = """
+    Tag: quotation
+
+    Quantity  Unit price  Setup  Tooling   Total  Holds up to  Round up
+           1       75.00  37.50     0.00  112.50            1
+           2       37.50  37.50     0.00  112.50            5
+
+    """
+  with_tool(() => {
+    expect run_command("quote -", input) == CommandResult { stdout: expected }
+  })
+}
+
 test "a quotation holds an agreed price, and its total and advice follow" with scenarios {
   together = without_field(request_json, "separate_charges")
   input = with_agreed(together, [(500, "2.95")])

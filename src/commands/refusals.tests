@@ -17,6 +17,21 @@ fn expect_refused(input: Str, message: Str) {
   }
 }
 
+test "every command refuses two names that differ only by case and a space" with scenarios {
+  processes = """
+    [\{"name": "Mill", "hourly_rate": 60, "setup_minutes": 30, "cycle_seconds": 30,
+      "scrap_percent": 0, "sheet": \{"cost": 0.5, "parts": 1}},
+     \{"name": "mill ", "hourly_rate": 60, "setup_minutes": 20, "cycle_seconds": 40,
+      "scrap_percent": 0, "sheet": \{"cost": 0.5, "parts": 1}}]
+    """
+  with_tool(() => {
+    expect_refused(
+      with_field(spacer_json, "processes", processes),
+      "two processes have the same name",
+    )
+  })
+}
+
 test "every command refuses a break outside the range" with scenarios {
   beyond = with_field(
     without_field(tooled_spacer_json, "separate_charges"),
