@@ -1,7 +1,7 @@
 import json
 import sim
-import ./cost
 import ./job { AgreedPrice, Process, Sheet, Tool, UnitPrice }
+import ./margin { is_profitable }
 import ./quote { Quote }
 import ./samples { any_job, free_process, job_of, shop_process, up_to, with_named_breaks }
 import ./scan { Engine }
@@ -56,10 +56,10 @@ fn keeps_rules(job: Job, rows: [Break]) -> Bool {
   var end = job.max_quantity + 1, next_price = 1
   for row in reverse rows {
     if row.price < next_price { return false }
+
+    charged = row.charges.setup + row.charges.tooling
     for quantity in row.quantity..end {
-      revenue = i128(row.price) * quantity + row.charges.setup + row.charges.tooling
-      profit = revenue - cost.cheapest(job.processes, quantity).cost
-      if profit * 10_000 < revenue * job.min_margin_percent.units { return false }
+      if not is_profitable(job, quantity, row.price, charged) { return false }
     }
 
     (end, next_price) = (row.quantity, row.price)

@@ -1,5 +1,6 @@
 import sim
-import ./samples { up_to }
+import ./quote { Quote }
+import ./samples { any_job, penny_job, up_to }
 
 // Returns the total overcharge of a choice, or none if one of its breaks takes off less than 2%.
 fn score(lowest: [Price], kept: [Size]) -> Int? {
@@ -41,4 +42,47 @@ test "breaks go where the price falls" {
 test "a break that takes off less than 2% is left out" {
   expect best_breaks([1000, 1000, 981], Int.max_value()) == [0]
   expect best_breaks([1000, 1000, 980], Int.max_value()) == [0, 2]
+}
+
+// Returns the total overcharge of a list, or none if one of its breaks takes off less than 2%.
+fn charged_score(job: Job, list: PriceList, rounds: [Quantity]) -> i128? {
+  for at in 1..list.breaks.size {
+    before = list.breaks[at - 1].price
+    if (before - list.breaks[at].price) * 50 < before { return none }
+  }
+
+  rounds.sum(quantity => {
+    cents = cost.cheapest(job.processes, quantity).cost
+    least = max((cents * 10_000).ceil_div(10_000 - job.min_margin_percent.units), 1)
+    list.break_for(quantity).total_for(quantity) * 1_000_000 / least - 1_000_000
+  })
+}
+
+// Prices every choice of breaks as if a customer had named it, and compares the best with the
+// program's own.
+fn expect_best_choice(job: Job, engine: Engine) {
+  rounds = quote.round_stretches(job).map(stretch => stretch.first)
+  var choices = List<((i128, Size, List<Quantity>), PriceList)>()
+  for bits in 1..1 << rounds.size by 2 {
+    named = rounds.filter(quantity => ((bits >> rounds.count(other => other < quantity)) & 1) == 1)
+    if named.size > job.max_breaks { continue }
+
+    list = Quote(Job { ..job, break_quantities: named }, :plain).prices
+    if charged_score(job, list, rounds) is some(total) {
+      choices.push(((total, named.size, named), list))
+    }
+  }
+
+  best = choices.min_by(choice => choice.0) else panic("one row is always a choice")
+  expect Quote(job, engine).prices.breaks == best.1.breaks
+}
+
+test "with separate charges, no other choice of breaks does better" (engine: Engine, _run: u8) {
+  job = any_job(60)
+  max_quantity = min(job.max_quantity, job.min_quantity * 5 + 3)
+  expect_best_choice(Job { ..job, max_quantity, separate_charges: true }, engine)
+}
+
+test "on a tie, fewer rows win, and then the earlier break" (engine: Engine, _run: u8) {
+  expect_best_choice(Job { ..penny_job(), separate_charges: true }, engine)
 }

@@ -40,7 +40,7 @@ spec fn cover_range(stretches: [Stretch], job: Job) -> Bool {
 }
 
 // Cuts the job's range before each round quantity.
-fn round_stretches(job: Job) -> List<Stretch> {
+pub fn round_stretches(job: Job) -> List<Stretch> {
   claim cover_range(result, job)
   claim every stretch in result { stretch.charges == Charges {} }
 
