@@ -20,7 +20,8 @@ test "the lanes match the plain version to the cent" (_run: u8) { expect_plain_c
 test "the example matches at every quantity" { expect_plain_costs(bracket()) }
 
 test "a range may end anywhere in a row or a block" {
-  expect_plain_costs(job_of(bracket().processes, 3, 2 + each(1, 15, 16, 17, 511, 512, 513, 1024)))
+  edge = each(lane_count, block_size, 2 * block_size, 4 * block_size)
+  expect_plain_costs(job_of(bracket().processes, 3, 2 + each(1, edge - 1, edge, edge + 1)))
 }
 
 test "the most starts, with the largest remainders, are still exact" {
