@@ -4,6 +4,7 @@
 The proofs are about the source. This covers the processor's own instructions, and all the text.
 `SEED=n JOBS=n PROGRAM=./breaks test/generated.py` tries other jobs, or more.
 """
+import collections
 import functools
 import json
 import os
@@ -231,66 +232,126 @@ def best_charged_breaks(job, least):
     return min(choice for _, choice in choices(allowed[0], job["max_breaks"]))[2]
 
 
-def check_rules(rng, job):
-    quantities = range(job["min_quantity"], job["max_quantity"] + 1)
-    best = {quantity: cheapest(job["processes"], quantity) for quantity in quantities}
-    _, price_table, process_table = run(job, "list").split("\n\n")
+# A row of the printed list. `amounts` is its unit price and then any charges. `round_up` is empty,
+# or has the quantity where the advice starts, the order to round up to, and that order's total.
+Row = collections.namedtuple("Row", "span amounts round_up")
 
+
+def read_rows(job, price_table):
+    rows, count = [], 3 if job.get("separate_charges") else 1
+    for span, cells in read_table(job, price_table):
+        rows.append(Row(span, numbers(" ".join(cells[:count])), numbers(" ".join(cells[count:]))))
+    return rows
+
+
+def bill(row, quantity):
+    each, *charged = row.amounts
+    return each * quantity + sum(charged)
+
+
+def margin(row, quantity, cents):
+    return 10_000 - up(cents * 10_000, bill(row, quantity))
+
+
+def lowest_prices(job, rows, least):
+    """Returns the lowest unit price that earns the margin from each quantity up."""
+    lowest, needed = {}, 1
+    for row in reversed(rows):
+        charged = sum(charges(job, row.span.start))
+        for quantity in reversed(row.span):
+            needed = max(needed, up(least[quantity] - charged, quantity))
+            lowest[quantity] = needed
+    return lowest
+
+
+def best_orders(rows):
+    """Returns the total and the size of the order that costs least, from each quantity up."""
+    orders, best = {}, None
+    for row in reversed(rows):
+        for quantity in reversed(row.span):
+            this_order = (bill(row, quantity), quantity)
+            orders[quantity] = best = min(best or this_order, this_order)
+    return orders
+
+
+def check_processes(job, process_table, best):
     for span, [names] in read_table(job, process_table):
         assert numbers(names) == sorted({best[quantity][1] for quantity in span}), (span, names)
 
-    tiers = read_table(job, price_table)
-    breaks = [span.start for span, _ in tiers]
-    agreed = {entry["quantity"]: entry["unit_price"] for entry in job.get("agreed_prices", [])}
-    cost_share = 10_000 - job["min_margin_percent"]
-    least = {quantity: max(up(best[quantity][0] * 10_000, cost_share), 1) for quantity in best}
-    amounts, bill, advice, lowest, quoted = {}, {}, {}, {}, []
-    needed, best_order = 1, None
-    for span, cells in reversed(tiers):
-        charged = charges(job, span.start)
-        each, *listed = numbers(" ".join(cells[: 1 + len(charged)]))
-        assert listed == charged, span
-        round_up = numbers(" ".join(cells[1 + len(charged) :]))
-        start, order, total = round_up or (span.stop, None, None)
-        for quantity in reversed(span):
-            needed = max(needed, up(least[quantity] - sum(charged), quantity))
-            amounts[quantity], bill[quantity] = [each, *charged], each * quantity + sum(charged)
-            this_order = (bill[quantity], quantity)
-            best_order = min(best_order or this_order, this_order)
-            assert best_order == ((total, order) if quantity >= start else this_order), quantity
-            advice[quantity], lowest[quantity] = best_order, needed
-        assert each == agreed.get(span.start, needed), span
-        quoted.insert(0, [span.start, each, *charged, bill[span.start], span[-1], *round_up])
 
+def check_amounts(job, rows, lowest):
+    agreed = {entry["quantity"]: entry["unit_price"] for entry in job.get("agreed_prices", [])}
+    for row in rows:
+        first = row.span.start
+        assert row.amounts == [agreed.get(first, lowest[first]), *charges(job, first)], row
+
+
+def check_breaks(job, rows, least, lowest):
+    breaks = [row.span.start for row in rows]
     if "break_quantities" in job:
         assert breaks == sorted({job["min_quantity"], *job["break_quantities"]})
     elif job.get("separate_charges"):
         assert breaks == best_charged_breaks(job, least), breaks
     else:
-        assert len(tiers) <= job["max_breaks"]
+        assert len(rows) <= job["max_breaks"]
         check_choice(job, breaks, lowest)
 
+
+def check_advice(rows, orders):
+    for row in rows:
+        start, order, total = row.round_up or (row.span.stop, None, None)
+        for quantity in row.span:
+            advised = (total, order) if quantity >= start else (bill(row, quantity), quantity)
+            assert advised == orders[quantity], quantity
+
+
+def check_quote(job, rows):
+    expected = [
+        [row.span.start, *row.amounts, bill(row, row.span.start), row.span[-1], *row.round_up]
+        for row in rows
+    ]
     title, blank, _, *lines = run(job, "quote").splitlines()
-    assert (title, blank) == ("Part: quotation", "") and list(map(numbers, lines)) == quoted, lines
+    assert (title, blank) == ("Part: quotation", "") and list(map(numbers, lines)) == expected, lines
 
-    def margin(quantity):
-        return 10_000 - up(best[quantity][0] * 10_000, bill[quantity])
 
-    rows = run(job, "costs").splitlines()[1:]
-    for quantity, row in zip(quantities, rows, strict=True):
+def check_costs(job, rows, best):
+    sold = [(row, quantity) for row in rows for quantity in row.span]
+    for (row, quantity), line in zip(sold, run(job, "costs").splitlines()[1:], strict=True):
         cents, process = best[quantity]
-        cells = map(shown, [cents, *amounts[quantity], margin(quantity)])
-        assert row == ",".join([str(quantity), f"P{process}", *cells]), row
+        cells = map(shown, [cents, *row.amounts, margin(row, quantity, cents)])
+        assert line == ",".join([str(quantity), f"P{process}", *cells]), line
 
-    for span, _ in tiers:
-        quantity = rng.choice(span)
-        text = run(job, "order", str(quantity))
-        [marked] = [numbers(line) for line in text.splitlines() if line.endswith("cheapest")]
-        assert (marked[-1], marked[0]) == best[quantity], text
-        total, order = advice[quantity]
-        round_up = [order, total, bill[quantity] - total] if order != quantity else []
-        expected = [*amounts[quantity], bill[quantity], margin(quantity), *round_up]
-        assert numbers(text.split("Price:")[1]) == expected, text
+
+def check_order(job, row, quantity, best, orders):
+    text = run(job, "order", str(quantity))
+    [marked] = [numbers(line) for line in text.splitlines() if line.endswith("cheapest")]
+    assert (marked[-1], marked[0]) == best[quantity], text
+
+    paid, (total, order) = bill(row, quantity), orders[quantity]
+    round_up = [order, total, paid - total] if order != quantity else []
+    expected = [*row.amounts, paid, margin(row, quantity, best[quantity][0]), *round_up]
+    assert numbers(text.split("Price:")[1]) == expected, text
+
+
+def check_rules(rng, job):
+    """Checks `list` against the rules, and then the other commands against its rows."""
+    quantities = range(job["min_quantity"], job["max_quantity"] + 1)
+    best = {quantity: cheapest(job["processes"], quantity) for quantity in quantities}
+    cost_share = 10_000 - job["min_margin_percent"]
+    least = {quantity: max(up(best[quantity][0] * 10_000, cost_share), 1) for quantity in best}
+
+    _, price_table, process_table = run(job, "list").split("\n\n")
+    rows = read_rows(job, price_table)
+    lowest, orders = lowest_prices(job, rows, least), best_orders(rows)
+    check_processes(job, process_table, best)
+    check_amounts(job, rows, lowest)
+    check_breaks(job, rows, least, lowest)
+    check_advice(rows, orders)
+
+    check_quote(job, rows)
+    check_costs(job, rows, best)
+    for row in rows:
+        check_order(job, row, rng.choice(row.span), best, orders)
 
 
 def check_against_plain(_, job):
