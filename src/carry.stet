@@ -1,9 +1,9 @@
 // Lets a plain addition round machine time up to the cent, by carrying out of a lane's low bits.
 //
-// An order takes one more cent if its remainder is above its row's room. Both are in 360,000ths of
-// a cent, which don't fit in the low bits, so they're measured in coarser steps. That gives the
+// An order takes one more cent if its remainder is above its block's room. Both are in 360,000ths
+// of a cent, which don't fit in the low bits, so they're measured in coarser steps. That gives the
 // same answer unless the room falls between a remainder and the step that it was rounded to. The
-// steps are chosen to make this rare, and a row where it could happen is costed the long way.
+// steps are chosen to make this rare, and a block where it could happen is costed the long way.
 import ./cost { ticks_per_hour }
 import ./floats
 import ./recipe { hour }

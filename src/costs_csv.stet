@@ -8,7 +8,7 @@ import ./floats
 import ./grid
 import ./job { Hundredths, Job, largest_cost, whole }
 import ./lanes { Block }
-import ./pattern { row_size }
+import ./pattern { block_size }
 import ./prices { Break, PriceList }
 import ./quote { is_safe }
 import ./recipe { Divisor }
@@ -96,10 +96,10 @@ fn cut_at_number(row: Str) -> (Str, Str) {
 
 // What a block's rows should be. Each has its quantity, the template of the process that the plain
 // version costs it by, and that cost. The margins are taken as they come.
-spec data Rows { job: Job, templates: List<Template>, first: Int, margins: [F64; row_size] }
+spec data Rows { job: Job, templates: List<Template>, first: Int, margins: [F64; block_size] }
 
 spec fn Rows.has(self, at: Int) -> Bool {
-  0 <= at < row_size
+  0 <= at < block_size
     and 1 <= @first
     and @first + at <= @job.max_quantity
     and @templates.size == @job.processes.size
@@ -143,7 +143,7 @@ fn Buffer.add_rows(
   job: ProofOnly<Job>,
   list: ProofOnly<PriceList>,
   block: Block,
-  margins: [F64; row_size],
+  margins: [F64; block_size],
   start: Size,
   end: Size,
   tier: Tier,
@@ -221,14 +221,14 @@ const million = Divisor(1_000_000)
 simd fn cost_endings(
   job: ProofOnly<Job>,
   block: Block,
-  margins: [F64; row_size],
-) -> [u32; row_size] {
+  margins: [F64; block_size],
+) -> [u32; block_size] {
   proved require block.is_right(job)
   claim every k in 1..block.size { is_ending(result[k], job, block.first, margins, k) }
 
-  var millions = [0.0; row_size], endings = [u32(changed); row_size]
-  for k in 0..row_size { millions[k] = million.round_up(block.costs[k] + 1.0) - 1.0 }
-  for k in 1..row_size {
+  var millions = [0.0; block_size], endings = [u32(changed); block_size]
+  for k in 0..block_size { millions[k] = million.round_up(block.costs[k] + 1.0) - 1.0 }
+  for k in 1..block_size {
     is_like_last = (block.processes[k] == block.processes[k - 1])
       & (margins[k] == margins[k - 1])
       & (millions[k] == millions[k - 1])
@@ -309,7 +309,7 @@ pub fn write<E>(
   var buffer = Buffer { bytes: copy header.bytes, size: header.size, next: job.min_quantity }
 
   var tier = Tier(job, list, 0)
-  buffer.bytes.reserve(piece_size + row_size * tier.most_per_row)
+  buffer.bytes.reserve(piece_size + block_size * tier.most_per_row)
   known_job: ProofOnly<Job> = proof_only(job)
   known_list: ProofOnly<PriceList> = proof_only(list)
   grid.each_block(job, block => {

@@ -115,7 +115,7 @@ test "the largest price and charges fit in a row, even in quotes" {
   })
 }
 
-test "a row that's too dear for the narrow lanes is still written" {
+test "a block that's too dear for the narrow lanes is still written" {
   process = Process { ..free_process(), tool: Tool { cost: 1_000_000, life: 50_000_000 } }
   expect_plain_text(job_of([process], 49_999_601, 50_000_600))
 }

@@ -1,8 +1,9 @@
 // Costs every quantity by every process in 32-bit lanes, with no multiplying or dividing.
 //
-// A grid is some rows of quantities. The first order of each row is costed in F64s, and the
-// process's pattern gives the rest. A lane holds a key: the cents above the row's floor, and in its
-// low bits the process. So the least key is the cheapest cost, and a tie goes to the first process.
+// A grid is some blocks of quantities. The first order of each block is costed in F64s, and the
+// process's pattern gives the rest. A lane holds a key: the cents above the block's floor, and in
+// its low bits the process. So the least key is the cheapest cost, and a tie goes to the first
+// process.
 part proofs/heads, proofs/lane_sums, proofs/strips, proofs/keys
 
 import masks
@@ -13,30 +14,30 @@ import ./job { Job, Quantity, largest_cost }
 import ./lanes { Block }
 import ./pattern {
   Growth, LowBits, Pattern, Patterns, Remainder, Strip, Term, ceiling, cost_grows, growth, is_f32,
-  largest_term, most_processes, row_size, strip_count, strip_size,
+  largest_term, most_processes, block_size, strip_count, strip_size,
 }
 import ./recipe { Room, room }
 
-const row_count = 32
-pub const grid_size = row_count * row_size
+const block_count = 32
+pub const grid_size = block_count * block_size
 pub type GridSize = Int where 1 <= it <= grid_size
 
-// Each row's first order by one process. `start`, `sheet`, `tool` and `machine` are the room that
-// it leaves, and a half, which keeps them clear of a remainder that just fits. Most rows are
+// Each block's first order by one process. `start`, `sheet`, `tool` and `machine` are the room that
+// it leaves, and a half, which keeps them clear of a remainder that just fits. Most blocks are
 // smooth: they need no new tool, and their Carry can round them up.
 type Heads {
-  cost: [F64; row_count] = [0.0; row_count],
-  fraction: [F64; row_count] = [0.0; row_count],  // 0 if the row is rough
-  base: [Term; row_count] = [0; row_count],       // the cost above the floor, and the fraction
-  start: [F32; row_count] = [0.0; row_count],
-  sheet: [F32; row_count] = [0.0; row_count],
-  tool: [F32; row_count] = [0.0; row_count],
-  machine: [F32; row_count] = [0.0; row_count],
+  cost: [F64; block_count] = [0.0; block_count],
+  fraction: [F64; block_count] = [0.0; block_count],  // 0 if the block is rough
+  base: [Term; block_count] = [0; block_count],       // the cost above the floor, and the fraction
+  start: [F32; block_count] = [0.0; block_count],
+  sheet: [F32; block_count] = [0.0; block_count],
+  tool: [F32; block_count] = [0.0; block_count],
+  machine: [F32; block_count] = [0.0; block_count],
 }
 
 pub type Grid {
   keys: List<u32> = List.filled(grid_size, 0),
-  floors: [F64; row_count] = [0.0; row_count],  // the cheapest cost of each row's first order
+  floors: [F64; block_count] = [0.0; block_count],  // the cheapest cost of each block's first order
   heads: List<Heads>,
   patterns: read Patterns,
   leader: Size? = none,  // the process that's cheapest for the whole grid, if one is
@@ -71,8 +72,8 @@ pub spec fn Grid.knows_place(self, at: Int) -> Bool {
   floor = best.cost - (Int(@keys[at]) >> @patterns.low_bits)
   @process_at(at) == best.process
     and 0 <= floor <= best.cost <= largest_cost
-    and @floors[at / row_size] == F64(floor)
-    and @floors[at / row_size].to_int() == floor
+    and @floors[at / block_size] == F64(floor)
+    and @floors[at / block_size].to_int() == floor
 }
 
 pub fn Grid.new(patterns: Patterns) -> Grid {
@@ -81,15 +82,15 @@ pub fn Grid.new(patterns: Patterns) -> Grid {
   Grid { heads: List.filled(patterns.each.size, Heads {}), patterns }
 }
 
-const row_offsets: [F64; row_count] = all_row_offsets()
+const block_offsets: [F64; block_count] = all_block_offsets()
 
-fn all_row_offsets() -> [F64; row_count] {
-  var offsets = [0.0; row_count]
-  for row in 0..row_count { offsets[row] = F64(row * row_size) }
+fn all_block_offsets() -> [F64; block_count] {
+  var offsets = [0.0; block_count]
+  for block in 0..block_count { offsets[block] = F64(block * block_size) }
   offsets
 }
 
-// Costs the quantities from `first` on. The last row may run past `size`, and is ignored there.
+// Costs the quantities from `first` on. The last block may run past `size`, and is ignored there.
 pub fn Grid.fill(edit self, first: Quantity, size: GridSize) {
   proved require first + size - 1 <= @job().max_quantity
   claim @first == first and @size == size and @is_right()
@@ -98,7 +99,7 @@ pub fn Grid.fill(edit self, first: Quantity, size: GridSize) {
   @size = size
   @fill_heads()
 
-  // One process is usually the cheapest for many grids in a row.
+  // One process is usually the cheapest for many consecutive grids.
   if @heads.size >= 2 and @leader is some(leader) and @fill_keys_if_led(leader) { return }
 
   @fill_keys()
@@ -113,30 +114,30 @@ pub fn Grid.fill(edit self, first: Quantity, size: GridSize) {
 // The loop is only vectorized if it fills local arrays.
 inline fn Heads.fill(edit self, patterns: Patterns, process: Size, first: Quantity) {
   require process < patterns.each.size
-  claim every row in 0..row_count {
-    if first + row * row_size <= patterns.job.max_quantity {
-      @has_row(patterns, process, first, row)
+  claim every block in 0..block_count {
+    if first + block * block_size <= patterns.job.max_quantity {
+      @has_block(patterns, process, first, block)
     }
   }
 
   Pattern { recipe, carry, tool_reach, .. } = patterns.each[process]
-  var cost = [0.0; row_count], fraction = [0.0; row_count]
-  var start = [F32(0); row_count], sheet = [F32(0); row_count]
-  var tool = [F32(0); row_count], machine = [F32(0); row_count]
-  for row in 0..row_count {
-    quantity = F64(first) + row_offsets[row]
-    proof if first + row * row_size <= patterns.job.max_quantity {
-      row_offset_is_exact(first, row)
-      head_is_right(patterns, process, first + row * row_size, quantity)
+  var cost = [0.0; block_count], fraction = [0.0; block_count]
+  var start = [F32(0); block_count], sheet = [F32(0); block_count]
+  var tool = [F32(0); block_count], machine = [F32(0); block_count]
+  for block in 0..block_count {
+    quantity = F64(first) + block_offsets[block]
+    proof if first + block * block_size <= patterns.job.max_quantity {
+      block_offset_is_exact(first, block)
+      head_is_right(patterns, process, first + block * block_size, quantity)
     }
 
-    cost[row] = settle(recipe.cost(quantity))
-    start[row] = F32(recipe.start_room(quantity) + 0.5)
-    sheet[row] = F32(recipe.sheet_room(quantity) + 0.5)
-    tool[row] = F32(recipe.tool_room(quantity) + 0.5)
-    machine[row] = F32(recipe.machine_room(quantity) + 0.5)
+    cost[block] = settle(recipe.cost(quantity))
+    start[block] = F32(recipe.start_room(quantity) + 0.5)
+    sheet[block] = F32(recipe.sheet_room(quantity) + 0.5)
+    tool[block] = F32(recipe.tool_room(quantity) + 0.5)
+    machine[block] = F32(recipe.machine_room(quantity) + 0.5)
     carried = carry.start(recipe.machine_room(quantity))
-    fraction[row] = if recipe.tool_room(quantity) < F64(tool_reach) { 0.0 } else { carried }
+    fraction[block] = if recipe.tool_room(quantity) < F64(tool_reach) { 0.0 } else { carried }
   }
 
   (@cost, @fraction) = (cost, fraction)
@@ -147,41 +148,45 @@ simd fn Grid.fill_heads(edit self) {
   claim are_heads(@heads, @patterns, @first, @size)
   claim are_floors(@floors, @patterns.job, @first, @size, @heads.size)
 
-  var floors = [F64.infinity(); row_count]
-  prove every row in 0..row_count {
-    if row * row_size < @size {
-      is_floor(@patterns.job, @first + row * row_size, 0, floors[row])
+  var floors = [F64.infinity(); block_count]
+  prove every block in 0..block_count {
+    if block * block_size < @size {
+      is_floor(@patterns.job, @first + block * block_size, 0, floors[block])
     }
   } by {
-    floor_starts(@patterns.job, @first + row * row_size)
+    floor_starts(@patterns.job, @first + block * block_size)
   }
 
   for process in 0..@heads.size {
     invariant every done in 0..process {
-      every row in 0..row_count {
-        if row * row_size < @size { @heads[done].has_row(@patterns, done, @first, row) }
+      every block in 0..block_count {
+        if block * block_size < @size { @heads[done].has_block(@patterns, done, @first, block) }
       }
     }
 
     edit heads = @heads[process]
     heads.fill(@patterns, process, @first)
-    for row in 0..row_count {
-      invariant every other in 0..row_count {
-        if other * row_size < @size {
+    for block in 0..block_count {
+      invariant every other in 0..block_count {
+        if other * block_size < @size {
           is_floor(
             @patterns.job,
-            @first + other * row_size,
-            process + Int(other < row),
+            @first + other * block_size,
+            process + Int(other < block),
             floors[other],
           )
         }
       }
 
-      proof if row * row_size < @size {
-        floor_falls(@patterns, process, @first, row, heads, floors[row])
+      proof if block * block_size < @size {
+        floor_falls(@patterns, process, @first, block, heads, floors[block])
       }
 
-      floors[row] = if heads.cost[row] < floors[row] { heads.cost[row] } else { floors[row] }
+      floors[block] = if heads.cost[block] < floors[block] {
+        heads.cost[block]
+      } else {
+        floors[block]
+      }
     }
   }
 
@@ -198,61 +203,62 @@ inline fn Heads.set_bases(
   process: Size,
   first: Quantity,
   size: GridSize,
-  floors: [F64; row_count],
+  floors: [F64; block_count],
 ) {
   proved require are_floors(floors, patterns.job, first, size, patterns.each.size)
-  proved require every row in 0..row_count {
-    if row * row_size < size { @has_row(patterns, process, first, row) }
+  proved require every block in 0..block_count {
+    if block * block_size < size { @has_block(patterns, process, first, block) }
   }
 
-  claim every row in 0..row_count {
-    if row * row_size < size {
-      @has_row(patterns, process, first, row)
-        and is_base(patterns, process, first + row * row_size, @base[row])
+  claim every block in 0..block_count {
+    if block * block_size < size {
+      @has_block(patterns, process, first, block)
+        and is_base(patterns, process, first + block * block_size, @base[block])
     }
   }
 
   cent = F64(1 << patterns.low_bits)
   most = F64(ceiling(patterns.low_bits))
-  for row in 0..row_count {
-    proof if row * row_size < size {
-      base_is_right(patterns, process, first, row, old self, floors[row])
+  for block in 0..block_count {
+    proof if block * block_size < size {
+      base_is_right(patterns, process, first, block, old self, floors[block])
     }
 
-    above = @cost[row] - floors[row]
-    base = (if above < most { above } else { most }).mul_add(cent, @fraction[row]) + 0.5
-    @base[row] = u32(base.to_int_clamped(0, largest_term))  // A guard isn't vectorized.
+    above = @cost[block] - floors[block]
+    base = (if above < most { above } else { most }).mul_add(cent, @fraction[block]) + 0.5
+    @base[block] = u32(base.to_int_clamped(0, largest_term))  // A guard isn't vectorized.
   }
 }
 
-// Returns the rows in use as two masks: those that are smooth, and those that are rough.
-inline fn Heads.sort_rows(self, size: GridSize, low_bits: LowBits) -> (u32, u32) {
-  claim every row in 0..row_count {
-    has_bit(result.0, row) == (row * row_size < size and not is_rough(@base[row], low_bits))
-      and has_bit(result.1, row) == (row * row_size < size and is_rough(@base[row], low_bits))
+// Returns the blocks in use as two masks: those that are smooth, and those that are rough.
+inline fn Heads.sort_blocks(self, size: GridSize, low_bits: LowBits) -> (u32, u32) {
+  claim every block in 0..block_count {
+    has_bit(result.0, block) == (block * block_size < size and not is_rough(@base[block], low_bits))
+      and has_bit(result.1, block)
+        == (block * block_size < size and is_rough(@base[block], low_bits))
   }
 
-  rough = masks.bitmask_x32(row => (@base[row] & (u32(1 << low_bits) - 1)) == 0)
-  used = u32((1 << size.ceil_div(row_size)) - 1)
+  rough = masks.bitmask_x32(block => (@base[block] & (u32(1 << low_bits) - 1)) == 0)
+  used = u32((1 << size.ceil_div(block_size)) - 1)
 
   (used & ~rough, used & rough)
 }
 
-inline fn take_row(edit rows: u32) -> masks.Lane32 {
-  require rows != 0
-  claim has_bit(old rows, result)
-  claim every row in 0..row_count {
-    has_bit(rows, row) == (has_bit(old rows, row) and row != result)
+inline fn take_block(edit blocks: u32) -> masks.Lane32 {
+  require blocks != 0
+  claim has_bit(old blocks, result)
+  claim every block in 0..block_count {
+    has_bit(blocks, block) == (has_bit(old blocks, block) and block != result)
   } by {
-    lowest_bit_is_taken(old rows, row)
+    lowest_bit_is_taken(old blocks, block)
   }
 
-  lowest = rows.trailing_zeros()
-  rows &= rows - 1
+  lowest = blocks.trailing_zeros()
+  blocks &= blocks - 1
   lowest
 }
 
-// Costs one strip of each row by one process, with `handicap` added, and sets each lane to
+// Costs one strip of each block by one process, with `handicap` added, and sets each lane to
 // `keep(lane, cost)`. The cost's low bits mean nothing. Returns the highest lane that it has set.
 inline fn Grid.cost_strip(
   edit self,
@@ -276,10 +282,10 @@ inline fn Grid.cost_strip(
   heads = @heads[process]
   edit keys = @keys[..grid_size]
   cent = u32(1 << @patterns.low_bits)
-  var (smooth, rough) = heads.sort_rows(@size, @patterns.low_bits)
+  var (smooth, rough) = heads.sort_blocks(@size, @patterns.low_bits)
   prove pattern.strips.size == strip_count
 
-  // What's worked out here stays in registers. What's only copied would be read for each row.
+  // What's worked out here stays in registers. What's only copied would be read for each block.
   var cost = [u32(0); strip_size], extra = [Term(0); strip_size]
   var start = [F32(0); strip_size], sheet = [F32(0); strip_size]
   for k in 0..strip_size {
@@ -299,25 +305,25 @@ inline fn Grid.cost_strip(
   spec sums = Sums { heads, pattern, low_bits: @patterns.low_bits, handicap }
   var highest = [u32(0); strip_size]
   while smooth != 0 {
-    invariant every row in 0..row_count {
-      if has_bit(smooth, row) {
-        row * row_size < @size and not is_rough(heads.base[row], @patterns.low_bits)
+    invariant every block in 0..block_count {
+      if has_bit(smooth, block) {
+        block * block_size < @size and not is_rough(heads.base[block], @patterns.low_bits)
       }
     }
 
     invariant every at in 0..grid_size {
       if is_in_strip(at, strip_at, @size)
-          and not has_bit(smooth, at / row_size)
-          and not has_bit(rough, at / row_size) {
+          and not has_bit(smooth, at / block_size)
+          and not has_bit(rough, at / block_size) {
         keys[at] == keep((old @keys)[at], sums.at(at)) and keys[at] <= highest[at % strip_size]
       } else {
         keys[at] == (old @keys)[at]
       }
     }
 
-    row = take_row(edit smooth)
-    spec from = row * row_size + strip_at * strip_size
-    edit kept = keys.chunk(row * strip_count + strip_at, strip_size)
+    block = take_block(edit smooth)
+    spec from = block * block_size + strip_at * strip_size
+    edit kept = keys.chunk(block * strip_count + strip_at, strip_size)
     spec before = kept
     spec lower = highest
     for k in 0..strip_size {
@@ -330,10 +336,10 @@ inline fn Grid.cost_strip(
           }
       }
 
-      var sum: u32 = heads.base[row] + cost[k]
-      sum = if start[k] > heads.start[row] { sum + extra[k] } else { sum }
-      sum = if sheet[k] > heads.sheet[row] { sum + sheet_cost } else { sum }
-      proof place_is_found(row, strip_at, k)
+      var sum: u32 = heads.base[block] + cost[k]
+      sum = if start[k] > heads.start[block] { sum + extra[k] } else { sum }
+      sum = if sheet[k] > heads.sheet[block] { sum + sheet_cost } else { sum }
+      proof place_is_found(block, strip_at, k)
       prove sum == sums.at(from + k)
       kept[k] = keep(kept[k], sum)
       highest[k] = max(highest[k], kept[k])
@@ -342,23 +348,23 @@ inline fn Grid.cost_strip(
 
   proof no_bit_is_set()
   while rough != 0 {
-    invariant every row in 0..row_count {
-      if has_bit(rough, row) {
-        row * row_size < @size and is_rough(heads.base[row], @patterns.low_bits)
+    invariant every block in 0..block_count {
+      if has_bit(rough, block) {
+        block * block_size < @size and is_rough(heads.base[block], @patterns.low_bits)
       }
     }
 
     invariant every at in 0..grid_size {
-      if is_in_strip(at, strip_at, @size) and not has_bit(rough, at / row_size) {
+      if is_in_strip(at, strip_at, @size) and not has_bit(rough, at / block_size) {
         keys[at] == keep((old @keys)[at], sums.at(at)) and keys[at] <= highest[at % strip_size]
       } else {
         keys[at] == (old @keys)[at]
       }
     }
 
-    row = take_row(edit rough)
-    spec from = row * row_size + strip_at * strip_size
-    edit kept = keys.chunk(row * strip_count + strip_at, strip_size)
+    block = take_block(edit rough)
+    spec from = block * block_size + strip_at * strip_size
+    edit kept = keys.chunk(block * strip_count + strip_at, strip_size)
     spec before = kept
     spec lower = highest
     for k in 0..strip_size {
@@ -371,14 +377,14 @@ inline fn Grid.cost_strip(
           }
       }
 
-      is_extra = start[k] > heads.start[row]
+      is_extra = start[k] > heads.start[block]
       machine = if is_extra { strip.extra_machine[k] } else { strip.machine[k] }
-      var sum: u32 = heads.base[row] + cost[k]
+      var sum: u32 = heads.base[block] + cost[k]
       sum = if is_extra { sum + extra[k] } else { sum }
-      sum = if sheet[k] > heads.sheet[row] { sum + sheet_cost } else { sum }
-      sum = if strip.tool[k] > heads.tool[row] { sum + pattern.tool_cost } else { sum }
-      sum = if machine > heads.machine[row] { sum + cent } else { sum }
-      proof place_is_found(row, strip_at, k)
+      sum = if sheet[k] > heads.sheet[block] { sum + sheet_cost } else { sum }
+      sum = if strip.tool[k] > heads.tool[block] { sum + pattern.tool_cost } else { sum }
+      sum = if machine > heads.machine[block] { sum + cent } else { sum }
+      proof place_is_found(block, strip_at, k)
       prove sum == sums.at(from + k)
       kept[k] = keep(kept[k], sum)
       highest[k] = max(highest[k], kept[k])
@@ -515,12 +521,12 @@ simd fn Grid.fill_keys_if_led(edit self, leader: Size) -> Bool {
   true
 }
 
-// Says whether the costs in the row of `at` are exact up to there. If not, their keys were too
+// Says whether the costs in the block of `at` are exact up to there. If not, their keys were too
 // large for the lanes, and mean nothing. More never costs less, so only the last has to be tested.
 pub fn Grid.is_exact(self, at: Size) -> Bool {
   require at < @size
-  claim if @is_right() and result { @knows(at / row_size * row_size, at + 1) } by {
-    prove every place in at / row_size * row_size..at + 1 { @knows_place(place) } by {
+  claim if @is_right() and result { @knows(at / block_size * block_size, at + 1) } by {
+    prove every place in at / block_size * block_size..at + 1 { @knows_place(place) } by {
       earlier_key_fits(@keys[place], @keys[at], @patterns, @first, place, at, @leader)
       fitting_key_is_known(self, place)
     }
@@ -540,14 +546,14 @@ pub fn Grid.cost(self, at: Size) -> Int {
   require at < @size
   claim if @knows_place(at) { result == cost.cheapest(@job().processes, @first + at).cost }
 
-  floor = @floors[at / row_size].to_int() else panic("a cost is whole")
+  floor = @floors[at / block_size].to_int() else panic("a cost is whole")
   floor + (Int(@keys[at]) >> @patterns.low_bits)
 }
 
-// Puts the row that begins at `start` in a block. It has to be exact.
-pub simd fn Grid.copy_row(self, start: Size, edit block: Block) {
-  require start < @size, start % row_size == 0
-  claim block.first == @first + start and block.size == min(row_size, @size - start)
+// Unpacks the keys of the block that begins at `start`. It has to be exact.
+pub simd fn Grid.copy_block(self, start: Size, edit block: Block) {
+  require start < @size, start % block_size == 0
+  claim block.first == @first + start and block.size == min(block_size, @size - start)
   claim if @knows(start, start + block.size) { block.is_right(@job()) } by {
     prove every k in 0..block.size {
       lanes.is_cheapest(@job(), block.first + k, block.costs[k], block.processes[k])
@@ -557,12 +563,12 @@ pub simd fn Grid.copy_row(self, start: Size, edit block: Block) {
   }
 
   block.first = @first + start
-  block.size = min(row_size, @size - start)
-  floor = @floors[start / row_size]
+  block.size = min(block_size, @size - start)
+  floor = @floors[start / block_size]
   low_bits = @patterns.low_bits
-  keys = @keys[start..start + row_size]
-  for k in 0..row_size { block.costs[k] = floor + F64(Int(keys[k]) >> low_bits) }
-  for k in 0..row_size { block.processes[k] = Int(keys[k]) % most_processes }
+  keys = @keys[start..start + block_size]
+  for k in 0..block_size { block.costs[k] = floor + F64(Int(keys[k]) >> low_bits) }
+  for k in 0..block_size { block.processes[k] = Int(keys[k]) % most_processes }
 }
 
 // Costs all of a job's quantities, in the narrowest lanes that hold them, and passes on a block at
@@ -574,10 +580,10 @@ pub fn each_block<E>(job: Job, visit: fn(Block) fails E) {
   var grid = Grid(patterns), block = Block {}
   for first in job.min_quantity..=job.max_quantity by grid_size {
     grid.fill(first, min(grid_size, job.max_quantity - first + 1))
-    for start in 0..grid.size by row_size {
-      last = min(start + row_size, grid.size) - 1
+    for start in 0..grid.size by block_size {
+      last = min(start + block_size, grid.size) - 1
       if grid.is_exact(last) {
-        grid.copy_row(start, edit block)
+        grid.copy_block(start, edit block)
         visit(block)
       } else {
         lanes.each_block(job, first + start, first + last, visit)

@@ -10,13 +10,13 @@ fn exact_count(job: Job) -> Int {
     grid.fill(first, min(grid_size, job.max_quantity - first + 1))
     var block = Block {}
     for at in 0..grid.size {
-      if at % row_size == 0 { grid.copy_row(at, edit block) }
+      if at % block_size == 0 { grid.copy_block(at, edit block) }
       if not grid.is_exact(at) { continue }
 
       best = cost.cheapest(job.processes, first + at)
       expect (grid.process(at), grid.cost(at)) == (best.process, best.cost)
       expect block.get(first + at - block.first) == best
-      expect at % row_size == 0 or grid.is_exact(at - 1)
+      expect at % block_size == 0 or grid.is_exact(at - 1)
       count += 1
     }
   }
@@ -33,8 +33,8 @@ test "it does with many processes, over several grids" (_run: u8) {
 
 test "the example matches at every quantity" { expect exact_count(bracket()) == 50_000 }
 
-test "a range may end anywhere in a row or a grid" {
-  size = each(1, row_size - 1, row_size, row_size + 1, grid_size, grid_size + 1)
+test "a range may end anywhere in a block or a grid" {
+  size = each(1, block_size - 1, block_size, block_size + 1, grid_size, grid_size + 1)
   expect exact_count(job_of(bracket().processes, 3, 2 + size)) == size
 }
 
@@ -66,9 +66,9 @@ test "a process too dear for its lane is never taken for the cheapest" {
   expect exact_count(job_of([dear, at_the_limit], 99_999_001, 100_000_000)) == 1000
 }
 
-test "a row isn't exact after a tool that's too dear for its lane, but the next one is" {
+test "a block isn't exact after a tool that's too dear for its lane, but the next one is" {
   process = Process { ..free_process(), tool: Tool { cost: 1_000_000, life: 50_000_000 } }
-  expect exact_count(job_of([process], 49_999_901, 50_000_900)) == 1000 - (row_size - 100)
+  expect exact_count(job_of([process], 49_999_901, 50_000_900)) == 1000 - (block_size - 100)
 }
 
 test "a tie goes to the first process, however many there are" {
@@ -81,11 +81,11 @@ test "a tie goes to the first process, however many there are" {
   expect exact_count(job_of(processes, 1, 20)) == 20
 }
 
-test "rows are rough where a tool wears out, or where a cent is too close to call" {
+test "blocks are rough where a tool wears out, or where a cent is too close to call" {
   process = Process {
     ..free_process(),
     hourly_rate: 123.47,
-    cycle_seconds: 18.07,  // which leaves about one row in 11 too close to call
+    cycle_seconds: 18.07,  // which leaves about one block in 11 too close to call
     scrap_percent: 40,
     tool: each(none, Tool { cost: 5, life: 3000 }),
   }
@@ -94,7 +94,7 @@ test "rows are rough where a tool wears out, or where a cent is too close to cal
   patterns = Patterns.of(job) else panic("it suits a grid")
   var grid = Grid(patterns)
   grid.fill(1, grid_size)
-  expect 0 < grid.heads[0].fraction.count(fraction => fraction == 0.0) < row_count / 2
+  expect 0 < grid.heads[0].fraction.count(fraction => fraction == 0.0) < block_count / 2
   expect exact_count(job) == job.max_quantity
 }
 

@@ -5,13 +5,12 @@ import ./cost { Cheapest }
 import ./floats { followed, is_near, settle }
 import ./job { Job, Quantity, largest_cost, largest_quantity, whole }
 import ./margin { Charge, Price, is_lowest, lowest_price }
-import ./pattern { row_size }
+import ./pattern { block_size }
 import ./recipe { Recipe }
 
 const lane_count = 16
-const block_size = row_size
 
-// The cheapest cost and process of `size` quantities in a row. It's as long as a row of a grid.
+// The cheapest cost and process of `size` consecutive quantities.
 pub data Block {
   first: Int = 1,
   size: Size = 0,
@@ -44,7 +43,7 @@ spec fn are_recipes(recipes: [Recipe], job: Job) -> Bool {
 
 // Costs `lane_count` quantities. To be the cheapest so far, a cost has to get under the lane's bar.
 // That's half a cent below the last one that did, so a tie goes to the first process.
-inline fn cost_row(
+inline fn cost_lanes(
   job: ProofOnly<Job>,
   recipes: [Recipe],
   first: Int,
@@ -83,7 +82,7 @@ inline fn cost_row(
   (costs, processes)
 }
 
-// The last row may run past `size`. Whatever reads a block ignores those lanes.
+// The last lanes may run past `size`. Whatever reads a block ignores them.
 simd fn Block.fill(edit self, job: ProofOnly<Job>, recipes: [Recipe]) {
   proved require are_recipes(recipes, job),
     @size >= 1,
@@ -92,7 +91,7 @@ simd fn Block.fill(edit self, job: ProofOnly<Job>, recipes: [Recipe]) {
   claim @is_right(job)
 
   for at in 0..@size by lane_count {
-    (costs, processes) = cost_row(job, recipes, @first + at)
+    (costs, processes) = cost_lanes(job, recipes, @first + at)
     @costs[at..at + lane_count].copy_from(costs)
     @processes[at..at + lane_count].copy_from(processes)
   }
@@ -204,9 +203,9 @@ simd fn Block.is_paid_for(self, job: ProofOnly<Job>, credit: Int, allowance: Int
 pub simd fn Block.margins(self, charged: Charge, price: Price) -> [F64; block_size] {
   var margins = [0.0; block_size]
   for at in 0..@size by lane_count {
-    row_start = F64(@first + at)
+    first_lane = F64(@first + at)
     for k in 0..lane_count {
-      revenue = F64(price).mul_add(row_start + offsets[k], F64(charged))
+      revenue = F64(price).mul_add(first_lane + offsets[k], F64(charged))
       margins[at + k] = F64(whole) - (@costs[at + k] * F64(whole) / revenue).ceil()
     }
   }

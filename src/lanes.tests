@@ -19,7 +19,7 @@ test "the lanes match the plain version to the cent" (_run: u8) { expect_plain_c
 
 test "the example matches at every quantity" { expect_plain_costs(bracket()) }
 
-test "a range may end anywhere in a row or a block" {
+test "a range may end anywhere in the lanes or in a block" {
   edge = each(lane_count, block_size, 2 * block_size, 4 * block_size)
   expect_plain_costs(job_of(bracket().processes, 3, 2 + each(1, edge - 1, edge, edge + 1)))
 }

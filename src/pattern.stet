@@ -1,8 +1,9 @@
-// How a process's cost grows along a row of quantities, as tables for 32-bit lanes.
+// How a process's cost grows along a block of quantities, as tables for 32-bit lanes.
 //
 // Starts, sheets, tools and cents of machine time are each a quotient that's rounded up. So k parts
-// into a row, each has grown by a number that depends on k alone, and by one more if the remainder
-// for k is above the room that the row's first order left. One set of tables serves every row.
+// into a block, each has grown by a number that depends on k alone, and by one more if the
+// remainder for k is above the room that the block's first order left. One set of tables serves
+// every block.
 part proofs/pattern
 
 import ./carry { Carry, nearest_step }
@@ -10,10 +11,12 @@ import ./cost { ticks_per_hour }
 import ./job { Job, Process, Quantity, whole }
 import ./recipe { Recipe, Room, room, tool_of }
 
-// A strip is as much of a row as there are registers for.
+// A strip is as much of a block as there are registers for.
 pub const strip_size = 64
 pub const strip_count = 4
-pub const row_size = strip_size * strip_count
+
+// A block is the consecutive quantities that are costed from one first order.
+pub const block_size = strip_size * strip_count
 
 // A lane holds cents above some low bits. Those hold a fraction of a cent while a cost is added up,
 // and then the process's position.
@@ -30,8 +33,8 @@ pub fn ceiling(low_bits: LowBits) -> Int { (largest_term >> low_bits) - 1 }
 
 fn term(cents: Int, low_bits: LowBits) -> Term { u32(min(cents, ceiling(low_bits)) << low_bits) }
 
-// No remainder is more than the parts in a row need.
-pub type Remainder = Int where 0 <= it < row_size * whole
+// No remainder is more than the parts in a block need.
+pub type Remainder = Int where 0 <= it < block_size * whole
 
 // `start`, `sheet`, `tool` and `machine` are the remainders, in the units of a recipe's Room.
 // They're below 2^24, so as F32s they compare exactly with any room. An order that needs one more
@@ -103,7 +106,7 @@ pub spec fn Strip.holds(self, k: Int, added: Growth, steps: Int, low_bits: LowBi
 
 pub spec fn is_f32(x: F32, n: Int) -> Bool {
   opaque
-  0 <= n < row_size * whole and identical(x, F32(n))
+  0 <= n < block_size * whole and identical(x, F32(n))
 }
 
 pub spec fn Pattern.is_for(self, process: Process, low_bits: LowBits) -> Bool {
@@ -113,7 +116,7 @@ pub spec fn Pattern.is_for(self, process: Process, low_bits: LowBits) -> Bool {
     and @sheet_cost == min(process.sheet.cost.units, ceiling(low_bits)) << low_bits
     and @tool_cost == min(tool_of(process).cost.units, ceiling(low_bits)) << low_bits
     and @strips.size == strip_count
-    and every at in 0..row_size {
+    and every at in 0..block_size {
       added = growth(process, at)
       @strips[at / strip_size].holds(at % strip_size, added, @carry.steps, low_bits)
         and @carry.allows(added.machine)
@@ -134,7 +137,7 @@ fn Pattern.new(process: Process, low_bits: LowBits) -> Pattern {
   var strips = List.filled(strip_count, Strip {}), tool_reach = 0
   var carry = Carry(cycle % ticks_per_hour, 1 << low_bits)
   spec steps = carry.steps
-  for at in 0..row_size {
+  for at in 0..block_size {
     invariant strips.size == strip_count and carry.cent == 1 << low_bits and carry.steps == steps
     invariant every done in 0..at {
       strips[done / strip_size].holds(done % strip_size, growth(process, done), steps, low_bits)
@@ -194,10 +197,10 @@ pub fn Patterns.of(job: Job) -> Patterns? {
 
   if job.processes.size > most_processes { return none }
 
-  // Leave room for a row to cost a few times the average, as one that takes a new tool may.
+  // Leave room for a block to cost a few times the average, as one that takes a new tool may.
   unit_cost = cost.cheapest(job.processes, job.max_quantity).cost / job.max_quantity
   var low_bits: LowBits = 12
-  while ceiling(low_bits) < 4 * row_size * unit_cost { low_bits = try LowBits.of(low_bits - 1) }
+  while ceiling(low_bits) < 4 * block_size * unit_cost { low_bits = try LowBits.of(low_bits - 1) }
 
   Patterns {
     job: proof_only(job),

@@ -8,7 +8,7 @@ import ./grid { Grid, grid_size, knows_processes }
 import ./job { Job, Quantity }
 import ./lanes
 import ./margin { Charge, Price, is_lowest, lowest_price }
-import ./pattern { Patterns, row_size }
+import ./pattern { Patterns, block_size }
 import ./zones { Run, Zone, Zones, is_long, is_used }
 
 // A core takes this many quantities at a time. A shorter range doesn't start any threads.
@@ -16,7 +16,7 @@ const piece_size = 1 << 18
 
 pub type Engine = vector | plain
 
-// Quantities in a row that share a price, and what each order is charged on top of it.
+// Consecutive quantities that share a price, and what each order is charged on top of it.
 pub data Stretch { first: Quantity, last: Quantity, charges: Charges = Charges {} }
   where first <= last
 
@@ -177,7 +177,7 @@ fn cut_into_pieces(stretches: [Stretch], per_piece: Quantity) -> List<List<Part>
   pieces
 }
 
-// Scans in 32-bit lanes, apart from any row whose costs are too far apart for them.
+// Scans in 32-bit lanes, apart from any block whose costs are too far apart for them.
 fn scan_narrow(
   job: Job,
   edit grid: Grid,
@@ -210,27 +210,27 @@ fn Findings.add_grid(
   claim @are_right(job, first, grid.first + grid.size - 1, charged)
 
   var zoned: Size = 0
-  for start in 0..grid.size by row_size {
+  for start in 0..grid.size by block_size {
     invariant is_lowest(job, first, grid.first + start - 1, charged, @price)
     invariant zoned <= start
       and grid.knows(zoned, start)
       and @zones.describe(job, first, grid.first + zoned - 1)
 
-    end = min(start + row_size, grid.size)
-    (row_first, row_last) = (grid.first + start, grid.first + end - 1)
-    prove (end - 1) / row_size * row_size == start
+    end = min(start + block_size, grid.size)
+    (block_first, block_last) = (grid.first + start, grid.first + end - 1)
+    prove (end - 1) / block_size * block_size == start
     if not grid.is_exact(end - 1) {
       add_runs(edit @zones, grid, zoned, start)
-      @append(scan_wide(job, row_first, row_last, charged))
+      @append(scan_wide(job, block_first, block_last, charged))
       zoned = end
-    } else if lowest_price(grid.cost(end - 1), row_first, charged, job.min_margin_percent)
+    } else if lowest_price(grid.cost(end - 1), block_first, charged, job.min_margin_percent)
         > @price {
-      grid.copy_row(start, edit block)
+      grid.copy_block(start, edit block)
       @price = block.raise(job, first, charged, @price)
     } else {
-      // Nothing in a row needs more than its highest cost would at its lowest quantity.
-      proof margin.covers_the_worst(job, row_first, row_last, charged, @price)
-      proof margin.lowest_stays(job, first, row_first, row_last, charged, @price)
+      // Nothing in a block needs more than its highest cost would at its lowest quantity.
+      proof margin.covers_the_worst(job, block_first, block_last, charged, @price)
+      proof margin.lowest_stays(job, first, block_first, block_last, charged, @price)
     }
   }
 

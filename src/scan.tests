@@ -103,7 +103,7 @@ test "the highest price that a job can need is exact" {
   )
 }
 
-test "a row that's too dear for the narrow lanes is scanned in the wide ones" {
+test "a block that's too dear for the narrow lanes is scanned in the wide ones" {
   worn = Process { ..free_process(), tool: Tool { cost: 1_000_000, life: 50_000_000 } }
   rival = Process { ..worn, name: "Rival", tool: Tool { cost: 1_500_000, life: 50_000_040 } }
   expect_same(job_of([worn, rival], 50_000_000 - each(0, 100, 255, 600), 50_000_900))

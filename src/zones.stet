@@ -11,7 +11,7 @@ import ./job { Job, Quantity, largest_quantity }
 // Each quantity here is cheapest by one of `processes`, and each of those is cheapest somewhere.
 pub data Zone { first: Int, last: Int, processes: List<Size> }
 
-// Quantities in a row that have the same cheapest process.
+// Consecutive quantities that have the same cheapest process.
 pub data Run { first: Int, last: Int, process: Size }
 
 // Says that some order from `first` to `last` is costed by this process.

@@ -19,7 +19,7 @@ fn shown(first: Int, digits: Str) -> Text {
   zones.map(zone => "{zone.first}-{zone.last} {zone.processes}").join(", ")
 }
 
-test "short runs in a row share a zone, and a long run has its own" {
+test "consecutive short runs share a zone, and a long run has its own" {
   expect shown(20, "0000010110111111112102222")
     == "20-24 [0], 25-29 [1, 0], 30-37 [1], 38-40 [2, 1, 0], 41-44 [2]"
 }

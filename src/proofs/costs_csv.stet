@@ -2,10 +2,10 @@
 part of costs_csv
 
 // Says that a row differs from the one before only as its ending says, unless that's `changed`.
-spec fn is_ending(ending: u32, job: Job, first: Int, margins: [F64; row_size], k: Int) -> Bool {
+spec fn is_ending(ending: u32, job: Job, first: Int, margins: [F64; block_size], k: Int) -> Bool {
   opaque
   if ending >= changed { return true }
-  if k < 1 or k >= row_size or first < 1 or first + k > job.max_quantity { return false }
+  if k < 1 or k >= block_size or first < 1 or first + k > job.max_quantity { return false }
 
   before = cost.cheapest(job.processes, first + k - 1)
   best = cost.cheapest(job.processes, first + k)
@@ -34,7 +34,14 @@ proof fn last_six_are_exact(x: F64, y: F64, cents: Cents, millions: Int, rest: I
   prove F64(rest) <= x - y * 1e6 + 0.5 < F64(rest + 1)
 }
 
-proof fn ending_is_right(block: Block, job: Job, margins: [F64; row_size], k: Int, x: F64, y: F64) {
+proof fn ending_is_right(
+  block: Block,
+  job: Job,
+  margins: [F64; block_size],
+  k: Int,
+  x: F64,
+  y: F64,
+) {
   require block.is_right(job), 1 <= k < block.size
   require identical(x, million.round_up(block.costs[k] + 1.0) - 1.0)
   require identical(y, million.round_up(block.costs[k - 1] + 1.0) - 1.0)

@@ -15,7 +15,7 @@ spec fn are_limits(left: Room, start: F32, sheet: F32, tool: F32, machine: F32) 
     and is_limit(machine, left.machine)
 }
 
-// Says that a row is marked as rough, or else is smooth and starts with these low bits.
+// Says that a block is marked as rough, or else is smooth and starts with these low bits.
 spec fn is_fraction(fraction: Int, pattern: Pattern, left: Room) -> Bool {
   opaque
   0 <= fraction < pattern.carry.cent
@@ -30,7 +30,7 @@ spec fn is_float_fraction(x: F64, pattern: Pattern, left: Room) -> Bool {
   x.to_int() is some(fraction) and x == F64(fraction) and is_fraction(fraction, pattern, left)
 }
 
-// Says that these are a row's heads by one process, all but its base.
+// Says that these are a block's heads by one process, all but its base.
 spec fn is_head(
   patterns: Patterns,
   process: Size,
@@ -53,19 +53,19 @@ spec fn is_head(
     and are_limits(room(made, quantity), start, sheet, tool, machine)
 }
 
-spec fn Heads.has_row(self, patterns: Patterns, process: Size, first: Int, row: Int) -> Bool {
-  require 0 <= row < row_count
+spec fn Heads.has_block(self, patterns: Patterns, process: Size, first: Int, block: Int) -> Bool {
+  require 0 <= block < block_count
 
   is_head(
     patterns,
     process,
-    first + row * row_size,
-    @cost[row],
-    @fraction[row],
-    @start[row],
-    @sheet[row],
-    @tool[row],
-    @machine[row],
+    first + block * block_size,
+    @cost[block],
+    @fraction[block],
+    @start[block],
+    @sheet[block],
+    @tool[block],
+    @machine[block],
   )
 }
 
@@ -93,18 +93,26 @@ spec fn is_floor(job: Job, quantity: Int, tried: Int, floor: F64) -> Bool {
 
 spec fn are_heads(heads: [Heads], patterns: Patterns, first: Int, size: Int) -> Bool {
   every process in 0..heads.size {
-    every row in 0..row_count {
-      if row * row_size < size {
-        heads[process].has_row(patterns, process, first, row)
-          and is_base(patterns, process, first + row * row_size, heads[process].base[row])
+    every block in 0..block_count {
+      if block * block_size < size {
+        heads[process].has_block(patterns, process, first, block)
+          and is_base(patterns, process, first + block * block_size, heads[process].base[block])
       }
     }
   }
 }
 
-spec fn are_floors(floors: [F64; row_count], job: Job, first: Int, size: Int, tried: Int) -> Bool {
-  every row in 0..row_count {
-    if row * row_size < size { is_floor(job, first + row * row_size, tried, floors[row]) }
+spec fn are_floors(
+  floors: [F64; block_count],
+  job: Job,
+  first: Int,
+  size: Int,
+  tried: Int,
+) -> Bool {
+  every block in 0..block_count {
+    if block * block_size < size {
+      is_floor(job, first + block * block_size, tried, floors[block])
+    }
   }
 }
 
@@ -185,11 +193,11 @@ proof fn head_is_right(patterns: Patterns, process: Size, quantity: Quantity, x:
   }
 }
 
-proof fn row_offset_is_exact(first: Quantity, row: Int) {
-  require 0 <= row < row_count
-  claim F64(first) + row_offsets[row] == F64(first + row * row_size)
+proof fn block_offset_is_exact(first: Quantity, block: Int) {
+  require 0 <= block < block_count
+  claim F64(first) + block_offsets[block] == F64(first + block * block_size)
 
-  floats.sum_is_exact(first, row * row_size)
+  floats.sum_is_exact(first, block * block_size)
 }
 
 proof fn floor_starts(job: Job, quantity: Quantity) {
@@ -203,13 +211,13 @@ proof fn floor_falls(
   patterns: Patterns,
   process: Size,
   first: Int,
-  row: Int,
+  block: Int,
   heads: Heads,
   floor: F64,
 ) {
-  require 0 <= row < row_count, heads.has_row(patterns, process, first, row)
+  require 0 <= block < block_count, heads.has_block(patterns, process, first, block)
 
-  spec quantity = first + row * row_size
+  spec quantity = first + block * block_size
 
   require is_floor(patterns.job, quantity, process, floor)
 
@@ -217,13 +225,13 @@ proof fn floor_falls(
     patterns.job,
     quantity,
     process + 1,
-    if heads.cost[row] < floor { heads.cost[row] } else { floor },
+    if heads.cost[block] < floor { heads.cost[block] } else { floor },
   )
 
   total = cost.costing(patterns.job.processes[process], quantity).total
   best = cost.cheapest(patterns.job.processes, quantity)
-  prove stands_for(heads.cost[row], total) and total >= best.cost
-  prove heads.cost[row] >= F64(best.cost)
+  prove stands_for(heads.cost[block], total) and total >= best.cost
+  prove heads.cost[block] >= F64(best.cost)
 }
 
 type Cents = Int where 0 <= it <= largest_cost
@@ -244,32 +252,37 @@ proof fn base_is_right(
   patterns: Patterns,
   process: Size,
   first: Int,
-  row: Int,
+  block: Int,
   heads: Heads,
   floor: F64,
 ) {
-  require 0 <= row < row_count, heads.has_row(patterns, process, first, row)
+  require 0 <= block < block_count, heads.has_block(patterns, process, first, block)
 
-  spec quantity = first + row * row_size
+  spec quantity = first + block * block_size
 
   require is_floor(patterns.job, quantity, patterns.each.size, floor)
 
   spec most = ceiling(patterns.low_bits)
-  spec above = if heads.cost[row] - floor < F64(most) { heads.cost[row] - floor } else { F64(most) }
-  spec base = above.mul_add(F64(1 << patterns.low_bits), heads.fraction[row])
+  spec above = if heads.cost[block] - floor < F64(most) {
+    heads.cost[block] - floor
+  } else {
+    F64(most)
+  }
+
+  spec base = above.mul_add(F64(1 << patterns.low_bits), heads.fraction[block])
   claim is_base(patterns, process, quantity, (base + 0.5).to_int_clamped(0, largest_term))
 
   (made, pattern) = (patterns.job.processes[process], patterns.each[process])
   total = cost.costing(made, quantity).total
   least = cost.cheapest(patterns.job.processes, quantity).cost
-  above_is_exact(heads.cost[row], floor, total, least, most)
-  prove is_float_fraction(heads.fraction[row], pattern, room(made, quantity))
+  above_is_exact(heads.cost[block], floor, total, least, most)
+  prove is_float_fraction(heads.fraction[block], pattern, room(made, quantity))
   prove pattern.is_for(made, patterns.low_bits)
   cent = 1 << patterns.low_bits
-  fraction = heads.fraction[row].to_int() else 0
+  fraction = heads.fraction[block].to_int() else 0
   prove is_fraction(fraction, pattern, room(made, quantity)) and 0 <= fraction < cent
   cents = min(total - least, most)
   prove cents * cent + fraction <= largest_term and cents * cent == cents << patterns.low_bits
 
-  base_is_exact(above, heads.fraction[row], cents, cent, fraction, u32(cents * cent + fraction))
+  base_is_exact(above, heads.fraction[block], cents, cent, fraction, u32(cents * cent + fraction))
 }

@@ -249,7 +249,7 @@ spec fn Grid.sum(self, process: Size, at: Int, is_behind: Bool) -> u32 {
   )
 }
 
-// More never costs less, so a key that fits its lane vouches for those before it in the row.
+// More never costs less, so a key that fits its lane vouches for those before it in the block.
 proof fn earlier_key_fits(
   early: u32,
   late: u32,
@@ -259,13 +259,13 @@ proof fn earlier_key_fits(
   at: Int,
   leader: Size?,
 ) {
-  require at / row_size * row_size <= place <= at
+  require at / block_size * block_size <= place <= at
   require is_key(early, patterns, first, place, leader), is_key(late, patterns, first, at, leader)
   require Int(late) >> patterns.low_bits < ceiling(patterns.low_bits)
   claim Int(early) >> patterns.low_bits < ceiling(patterns.low_bits)
 
   prove is_place(patterns, first, place) and is_place(patterns, first, at)
-  prove place / row_size == at / row_size
+  prove place / block_size == at / block_size
 
   best = best_at(patterns, first, at)
   cost.more_never_costs_less(patterns.job.processes[best], first + place, first + at)
@@ -277,12 +277,12 @@ proof fn fitting_key_is_known(grid: Grid, at: Int) {
     Int(grid.keys[at]) >> grid.patterns.low_bits < ceiling(grid.patterns.low_bits)
   claim grid.knows_place(at)
 
-  head = grid.first + at / row_size * row_size
-  prove is_floor(grid.job(), head, grid.heads.size, grid.floors[at / row_size])
+  head = grid.first + at / block_size * block_size
+  prove is_floor(grid.job(), head, grid.heads.size, grid.floors[at / block_size])
   prove is_key(grid.keys[at], grid.patterns, grid.first, at, grid.leader)
   cost.is_within_limit(grid.job(), grid.first + at)
   least = cost.cheapest(grid.job().processes, head).cost
-  prove grid.floors[at / row_size] == F64(least)
+  prove grid.floors[at / block_size] == F64(least)
 }
 
 proof fn known_is_cheapest(grid: Grid, at: Int) {
@@ -291,13 +291,13 @@ proof fn known_is_cheapest(grid: Grid, at: Int) {
     and lanes.is_cheapest(
       grid.job(),
       grid.first + at,
-      grid.floors[at / row_size] + F64(Int(grid.keys[at]) >> grid.patterns.low_bits),
+      grid.floors[at / block_size] + F64(Int(grid.keys[at]) >> grid.patterns.low_bits),
       grid.process_at(at),
     )
 
-  floor = grid.floors[at / row_size].to_int() else 0
+  floor = grid.floors[at / block_size].to_int() else 0
   floats.addition_is_exact(
-    grid.floors[at / row_size],
+    grid.floors[at / block_size],
     floor,
     Int(grid.keys[at]) >> grid.patterns.low_bits,
   )

@@ -6,19 +6,20 @@ spec fn lane_sum(heads: Heads, pattern: Pattern, low_bits: LowBits, at: Int, han
   opaque
   if at < 0 or at >= grid_size or pattern.strips.size != strip_count { return 0 }
 
-  (row, strip, k) = (at / row_size, pattern.strips[at / strip_size % strip_count], at % strip_size)
-  is_extra = F32(strip.start[k]) > heads.start[row]
+  (block, strip, k) =
+    (at / block_size, pattern.strips[at / strip_size % strip_count], at % strip_size)
+  is_extra = F32(strip.start[k]) > heads.start[block]
   machine = if is_extra { strip.extra_machine[k] } else { strip.machine[k] }
   cost = if is_extra { max(strip.extra_cost[k], strip.cost[k]) } else { strip.cost[k] }
-  sheet = if F32(strip.sheet[k]) > heads.sheet[row] { pattern.sheet_cost } else { 0 }
-  tool = if strip.tool[k] > heads.tool[row] { pattern.tool_cost } else { 0 }
-  cent = if machine > heads.machine[row] { 1 << low_bits } else { 0 }
+  sheet = if F32(strip.sheet[k]) > heads.sheet[block] { pattern.sheet_cost } else { 0 }
+  tool = if strip.tool[k] > heads.tool[block] { pattern.tool_cost } else { 0 }
+  cent = if machine > heads.machine[block] { 1 << low_bits } else { 0 }
   u32(
-    heads.base[row]
+    heads.base[block]
       + cost
       + handicap
       + sheet
-      + if is_rough(heads.base[row], low_bits) { tool + cent } else { 0 }
+      + if is_rough(heads.base[block], low_bits) { tool + cent } else { 0 }
   )
 }
 
@@ -29,12 +30,12 @@ spec fn holds(lane: u32, cents: Int, low_bits: LowBits) -> Bool {
   min(Int(lane) >> low_bits, ceiling(low_bits)) == min(cents, ceiling(low_bits))
 }
 
-// What the order at one place in a grid costs by one process, above its row's floor.
+// What the order at one place in a grid costs by one process, above its block's floor.
 spec fn above_floor(job: Job, process: Size, first: Quantity, at: Size) -> Int {
   require process < job.processes.size, first + at <= job.max_quantity
 
   cost.costing(job.processes[process], first + at).total
-    - cost.cheapest(job.processes, first + at / row_size * row_size).cost
+    - cost.cheapest(job.processes, first + at / block_size * block_size).cost
 }
 
 // An amount in cents, and the low bits that go with it.
@@ -97,21 +98,27 @@ proof fn comparisons_are_right(
   low_bits: LowBits,
   left: Room,
   heads: Heads,
-  row: Int,
+  block: Int,
 ) {
   require 0 <= k < strip_size,
-    0 <= row < row_count,
+    0 <= block < block_count,
     strip.holds(k, added, steps, low_bits),
     added.is_in_range()
-  require are_limits(left, heads.start[row], heads.sheet[row], heads.tool[row], heads.machine[row])
-  claim (F32(strip.start[k]) > heads.start[row]) == (added.start > left.start)
-  claim (F32(strip.sheet[k]) > heads.sheet[row]) == (added.sheet > left.sheet)
-  claim (strip.tool[k] > heads.tool[row]) == (added.tool > left.tool)
-  claim (strip.machine[k] > heads.machine[row]) == (added.machine > left.machine)
-  claim (strip.extra_machine[k] > heads.machine[row]) == (added.extra_machine > left.machine)
+  require are_limits(
+    left,
+    heads.start[block],
+    heads.sheet[block],
+    heads.tool[block],
+    heads.machine[block],
+  )
+  claim (F32(strip.start[k]) > heads.start[block]) == (added.start > left.start)
+  claim (F32(strip.sheet[k]) > heads.sheet[block]) == (added.sheet > left.sheet)
+  claim (strip.tool[k] > heads.tool[block]) == (added.tool > left.tool)
+  claim (strip.machine[k] > heads.machine[block]) == (added.machine > left.machine)
+  claim (strip.extra_machine[k] > heads.machine[block]) == (added.extra_machine > left.machine)
 }
 
-// The same sum in integers. A smooth row leaves the tool out, and carries its last cent.
+// The same sum in integers. A smooth block leaves the tool out, and carries its last cent.
 spec fn exact_sum(
   pattern: Pattern,
   added: Growth,
@@ -167,7 +174,7 @@ proof fn exact_sum_holds(
   extra = Amount { cents: added.extra_cents, bits: nearest_step(steps, added.extra_machine) }
   extra_is_more(cost, extra, low_bits)
 
-  // In a smooth row, the carry out of the low bits is the cent that a rough row compares for.
+  // In a smooth block, the carry out of the low bits is the cent that a rough block compares for.
   if base.bits != 0 {
     carry.carries_rightly(pattern.carry, left.machine, added.machine)
     carry.carries_rightly(pattern.carry, left.machine, added.extra_machine)
@@ -198,17 +205,17 @@ proof fn lane_is_right(
   require process < patterns.each.size, at < grid_size, first + at <= patterns.job.max_quantity
   require 0 <= behind <= 1, handicap == behind << patterns.low_bits
 
-  spec row = at / row_size
+  spec block = at / block_size
 
-  require heads.has_row(patterns, process, first, row),
-    is_base(patterns, process, first + row * row_size, heads.base[row])
+  require heads.has_block(patterns, process, first, block),
+    is_base(patterns, process, first + block * block_size, heads.base[block])
 
   spec sum = lane_sum(heads, patterns.each[process], patterns.low_bits, at, handicap)
   claim holds(sum, above_floor(patterns.job, process, first, at) + behind, patterns.low_bits)
 
   (made, pattern, low_bits) =
     (patterns.job.processes[process], patterns.each[process], patterns.low_bits)
-  (head, offset) = (first + row * row_size, at % row_size)
+  (head, offset) = (first + block * block_size, at % block_size)
   (left, added) = (room(made, head), growth(made, offset))
   (sheet, tool) = (made.sheet.cost.units, recipe.tool_of(made).cost.units)
   cost_grows(made, head, offset)
@@ -223,14 +230,14 @@ proof fn lane_is_right(
     low_bits,
     left,
     heads,
-    row,
+    block,
   )
 
   cents = cost.costing(made, head).total - cost.cheapest(patterns.job.processes, head).cost
-  bits = heads.base[row] - (min(cents, ceiling(low_bits)) << low_bits)
+  bits = heads.base[block] - (min(cents, ceiling(low_bits)) << low_bits)
   prove cents >= 0 and is_fraction(bits, pattern, left)
   base = Amount { cents, bits }
-  low_bits_are(heads.base[row], base, low_bits)
+  low_bits_are(heads.base[block], base, low_bits)
   prove sum == exact_sum(pattern, added, left, base, sheet, tool, low_bits) + handicap
   exact_sum_holds(pattern, added, left, base, sheet, tool, low_bits, behind, sum)
 }

@@ -1,4 +1,4 @@
-// Why one set of tables serves every row.
+// Why one set of tables serves every block.
 part of pattern
 
 // When n grows, the fewest units that cover it grow by a quotient, and by one more if the remainder
@@ -132,7 +132,7 @@ pub spec fn Growth.total(self, left: Room, sheet_cost: Int, tool_cost: Int) -> I
     + (if @tool > left.tool { tool_cost } else { 0 })
 }
 
-// An order's cost is that of the first in its row, and its growth.
+// An order's cost is that of the first in its block, and its growth.
 pub proof fn cost_grows(process: Process, quantity: Quantity, at: Size) {
   require quantity + at <= job.largest_quantity
 
@@ -150,5 +150,5 @@ pub spec fn Growth.is_in_range(self) -> Bool {
     and (@cents < @extra_cents or @machine <= @extra_machine)
     and 0 <= @machine < ticks_per_hour
     and 0 <= @extra_machine < ticks_per_hour
-    and [@start, @sheet, @tool].all(remainder => 0 <= remainder < row_size * whole)
+    and [@start, @sheet, @tool].all(remainder => 0 <= remainder < block_size * whole)
 }

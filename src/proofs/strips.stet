@@ -1,16 +1,16 @@
-// Which lanes `cost_strip` has set, as it goes through its rows.
+// Which lanes `cost_strip` has set, as it goes through its blocks.
 part of grid
 
-spec fn has_bit(rows: u32, row: Int) -> Bool {
+spec fn has_bit(blocks: u32, block: Int) -> Bool {
   opaque
-  0 <= row < row_count and ((rows >> row) & 1) == 1
+  0 <= block < block_count and ((blocks >> block) & 1) == 1
 }
 
 spec fn strip_of(at: Int) -> Int { at / strip_size % strip_count }
 
-// Says that a place is in this strip, and in a row that has some of the grid's quantities.
+// Says that a place is in this strip, and in a block that has some of the grid's quantities.
 spec fn is_in_strip(at: Int, strip: Int, size: Int) -> Bool {
-  strip_of(at) == strip and at / row_size * row_size < size
+  strip_of(at) == strip and at / block_size * block_size < size
 }
 
 // What one call of `cost_strip` should add up at each place.
@@ -18,19 +18,20 @@ spec data Sums { heads: Heads, pattern: Pattern, low_bits: LowBits, handicap: u1
 
 spec fn Sums.at(self, at: Int) -> u32 { lane_sum(@heads, @pattern, @low_bits, at, @handicap) }
 
-proof fn place_is_found(row: Int, strip: Int, k: Int) {
-  require row >= 0, 0 <= strip < strip_count, 0 <= k < strip_size
+proof fn place_is_found(block: Int, strip: Int, k: Int) {
+  require block >= 0, 0 <= strip < strip_count, 0 <= k < strip_size
 
-  spec at = row * row_size + strip * strip_size + k
-  claim at / row_size == row and strip_of(at) == strip and at % strip_size == k
+  spec at = block * block_size + strip * strip_size + k
+  claim at / block_size == block and strip_of(at) == strip and at % strip_size == k
 }
 
-proof fn lowest_bit_is_taken(rows: u32, row: Int) {
-  require rows != 0, 0 <= row < row_count
-  claim has_bit(rows, rows.trailing_zeros())
-  claim has_bit(rows & (rows - 1), row) == (has_bit(rows, row) and row != rows.trailing_zeros())
+proof fn lowest_bit_is_taken(blocks: u32, block: Int) {
+  require blocks != 0, 0 <= block < block_count
+  claim has_bit(blocks, blocks.trailing_zeros())
+  claim has_bit(blocks & (blocks - 1), block)
+    == (has_bit(blocks, block) and block != blocks.trailing_zeros())
 }
 
 proof fn no_bit_is_set() {
-  claim every row: Int { not has_bit(0, row) }
+  claim every block: Int { not has_bit(0, block) }
 }
