@@ -1,4 +1,4 @@
-// Writes a CSV row for every quantity. There may be many millions, so they're passed on in pieces.
+// Writes a CSV line for every quantity. There may be many millions, so they're passed on in pieces.
 part proofs/costs_csv
 
 import csv
@@ -16,7 +16,7 @@ import ./recipe { Divisor }
 // A file system takes whole pieces of this size the fastest.
 const best_piece_size = 1 << 17
 
-// Text that's the same in many rows. If it's short, it's copied whole from `padded`.
+// Text that's the same in many lines. If it's short, it's copied whole from `padded`.
 type Filler { text: Text, padded: [u8; short_size] }
   claim @text.size > short_size or @padded[..@text.size] == @text.bytes
 
@@ -42,10 +42,10 @@ inline fn Filler.put(self, edit out: [u8], at: Size) -> Size {
   at + @text.size
 }
 
-// What follows each of a row's three numbers, for one process at one break.
+// What follows each of a line's three numbers, for one process at one break.
 type Template { after_quantity: Filler, after_cost: Filler, after_margin: Filler }
 
-spec fn Template.row(self, quantity: Int, cents: Int, margin: Int) -> [u8] {
+spec fn Template.line(self, quantity: Int, cents: Int, margin: Int) -> [u8] {
   require quantity >= 0, cents >= 0, margin >= 0
 
   decimal(quantity)
@@ -56,15 +56,15 @@ spec fn Template.row(self, quantity: Int, cents: Int, margin: Int) -> [u8] {
     + @after_margin.text.bytes
 }
 
-// A name may need quotes, and then so do the cells after it. So the text comes from a row that the
+// A name may need quotes, and then so do the cells after it. So the text comes from a line that the
 // csv module has written, with a 7 for each number.
 fn Template.new(name: Str, amounts: [Int]) -> Template {
   var writer = csv.Writer.for_people(',', line_ending: :lf)
   for cell in ["7", name, "7", "7"] { writer.write_cell(cell) }
   for _ in amounts { writer.write_cell("7") }
-  row = writer.take_text()
+  line = writer.take_text()
 
-  var (rest, after_margin) = cut_at_number(row)
+  var (rest, after_margin) = cut_at_number(line)
   var after_cost = ""
   for cents in reverse amounts {
     (before, after) = cut_at_number(rest)
@@ -80,7 +80,7 @@ fn Template.new(name: Str, amounts: [Int]) -> Template {
   }
 }
 
-// Returns the amounts that a break's rows show between the cost and the margin.
+// Returns the amounts that a break's lines show between the cost and the margin.
 fn amounts_of(job: Job, step: Break) -> List<Int> {
   if job.separate_charges {
     [step.price, step.charges.setup, step.charges.tooling]
@@ -89,33 +89,33 @@ fn amounts_of(job: Job, step: Break) -> List<Int> {
   }
 }
 
-fn cut_at_number(row: Str) -> (Str, Str) {
-  (before, some(after)) = row.cut_last('7') else panic("the row has a cell for each number")
+fn cut_at_number(line: Str) -> (Str, Str) {
+  (before, some(after)) = line.cut_last('7') else panic("the line has a cell for each number")
   (before, after)
 }
 
-// What a block's rows should be. Each has its quantity, the template of the process that the plain
+// What a block's lines should be. Each has its quantity, the template of the process that the plain
 // version costs it by, and that cost. The margins are taken as they come.
-spec data Rows { job: Job, templates: List<Template>, first: Int, margins: [F64; block_size] }
+spec data Lines { job: Job, templates: List<Template>, first: Int, margins: [F64; block_size] }
 
-spec fn Rows.has(self, at: Int) -> Bool {
+spec fn Lines.has(self, at: Int) -> Bool {
   0 <= at < block_size
     and 1 <= @first
     and @first + at <= @job.max_quantity
     and @templates.size == @job.processes.size
 }
 
-spec fn Rows.row(self, at: Int) -> [u8] {
+spec fn Lines.line(self, at: Int) -> [u8] {
   if not @has(at) { return [] }
 
   best = cost.cheapest(@job.processes, @first + at)
-  @templates[best.process].row(@first + at, best.cost, shown_margin(@margins[at]))
+  @templates[best.process].line(@first + at, best.cost, shown_margin(@margins[at]))
 }
 
-spec fn Rows.text(self, start: Int, end: Int) -> [u8] {
+spec fn Lines.text(self, start: Int, end: Int) -> [u8] {
   decreases end - start
 
-  if end <= start { [] } else { @text(start, end - 1) + @row(end - 1) }
+  if end <= start { [] } else { @text(start, end - 1) + @line(end - 1) }
 }
 
 spec fn shown_margin(margin: F64) -> Int {
@@ -126,7 +126,7 @@ spec fn shown_margin(margin: F64) -> Int {
   margin.to_int(0, whole) else 0
 }
 
-// The rows that haven't been passed on are `bytes[..size]`. `next` is the quantity to add next.
+// The lines that haven't been passed on are `bytes[..size]`. `next` is the quantity to add next.
 type Buffer { bytes: List<u8>, size: Size, next: Int }
 
 fn Buffer.pass_on<E>(edit self, count: Size, add: fn([u8]) fails E) {
@@ -137,8 +137,8 @@ fn Buffer.pass_on<E>(edit self, count: Size, add: fn([u8]) fails E) {
   @bytes.copy_items(count, 0, @size)
 }
 
-// Adds the rows of a block from `start` up to `end`, which all sell at the tier's break.
-fn Buffer.add_rows(
+// Adds the lines of a block from `start` up to `end`, which all sell at the tier's break.
+fn Buffer.add_lines(
   edit self,
   job: ProofOnly<Job>,
   list: ProofOnly<PriceList>,
@@ -154,19 +154,19 @@ fn Buffer.add_rows(
     quantity >= list.breaks[0].quantity and list.break_for(quantity) == tier.step
   }
 
-  spec rows = Rows { job, templates: tier.templates, first: block.first, margins }
+  spec lines = Lines { job, templates: tier.templates, first: block.first, margins }
 
   claim @next == block.first + end
   claim @size <= @bytes.size
-    and @bytes[..@size] == (old @bytes)[..old @size] + rows.text(start, end)
+    and @bytes[..@size] == (old @bytes)[..old @size] + lines.text(start, end)
 
-  @bytes.grow_to(@size + (end - start) * tier.most_per_row, 0)
+  @bytes.grow_to(@size + (end - start) * tier.most_per_line, 0)
   edit out = @bytes[..]
   endings = cost_endings(job, block, margins)
   var at = @size, i = start
   while i < end {
     invariant start <= i <= end and at <= out.size
-    invariant out[..at] == (old @bytes)[..old @size] + rows.text(start, i)
+    invariant out[..at] == (old @bytes)[..old @size] + lines.text(start, i)
 
     spec earlier = out[..at]
     best = block.get(i)
@@ -182,21 +182,21 @@ fn Buffer.add_rows(
     margin_end = put_hundredths(edit out, template.after_cost.put(edit out, cost_end), margin)
     size = template.after_margin.put(edit out, margin_end) - at
     prove margin == shown_margin(margins[i])
-    prove rows.row(i) == template.row(quantity, best.cost, margin)
-    prove out[..at + size] == earlier + rows.row(i)
-    prove out[at..at + size] == rows.row(i)
+    prove lines.line(i) == template.line(quantity, best.cost, margin)
+    prove out[..at + size] == earlier + lines.line(i)
+    prove out[at..at + size] == lines.line(i)
 
-    // A row can be copied if its numbers have all the digits that will be replaced.
+    // A line can be copied if its numbers have all the digits that will be replaced.
     var count: Size = 1
     if size <= longest_copied and quantity >= 1000 and best.cost >= 100_000 {
       layout = Layout { size, quantity_end: quantity_end - at, cost_end: cost_end - at }
       last_four = quantity % 10_000
       later = endings[i + 1..min(end, i + 10_000 - last_four)]
       prove layout.fits(template, quantity, best.cost, margin)
-      count += repeat_row(edit out[at..], layout, last_four + 1, later)
-      proof copies_are_rows(rows, start, i, layout, later, count - 1)
+      count += repeat_line(edit out[at..], layout, last_four + 1, later)
+      proof copies_are_lines(lines, start, i, layout, later, count - 1)
       prove out[..at + count * size]
-        == earlier + rows.row(i) + layout.copies(rows.row(i), last_four + 1, later, count - 1)
+        == earlier + lines.line(i) + layout.copies(lines.line(i), last_four + 1, later, count - 1)
     }
 
     at += count * size
@@ -209,12 +209,12 @@ fn Buffer.add_rows(
 
 const longest_copied = 64
 
-// Where a row and two of its numbers end.
+// Where a line and two of its numbers end.
 type Layout { size: Size, quantity_end: Size, cost_end: Size }
   where 4 <= quantity_end <= size, quantity_end + 7 <= cost_end < size, size <= longest_copied
 
-// Most rows differ from the one before only in the last four digits of the quantity, and the last
-// six of the cost. Those six are a row's ending, or it's `changed` if anything else is different.
+// Most lines differ from the one before only in the last four digits of the quantity, and the last
+// six of the cost. Those six are a line's ending, or it's `changed` if anything else is different.
 const changed = 1_000_000
 const million = Divisor(1_000_000)
 
@@ -243,9 +243,9 @@ simd fn cost_endings(
   endings
 }
 
-// `out` begins with a row. This copies it for each of `endings` up to the first that's `changed`,
+// `out` begins with a line. This copies it for each of `endings` up to the first that's `changed`,
 // numbers the copies from `last_four`, and returns how many there are.
-simd fn repeat_row(edit out: [u8], layout: Layout, last_four: Size, endings: [u32]) -> Size {
+simd fn repeat_line(edit out: [u8], layout: Layout, last_four: Size, endings: [u32]) -> Size {
   require last_four + endings.size <= 10_000
   claim result <= endings.size and every j in 0..result { endings[j] < changed }
   spec first = (old out)[..layout.size]
@@ -261,18 +261,18 @@ simd fn repeat_row(edit out: [u8], layout: Layout, last_four: Size, endings: [u3
 
     if ending >= changed { return count }
 
-    edit row = out[at..at + longest_copied]
-    row.copy_from(model)
-    digits.replace_last_four(edit row, layout.quantity_end, last_four + count)
-    digits.replace_last_six(edit row, layout.cost_end, ending)
+    edit line = out[at..at + longest_copied]
+    line.copy_from(model)
+    digits.replace_last_four(edit line, layout.quantity_end, last_four + count)
+    digits.replace_last_six(edit line, layout.cost_end, ending)
     at += layout.size
   }
 
   endings.size
 }
 
-// The rows of the break at `position` in the list, with a template for each process.
-type Tier { position: Size, step: Break, templates: List<Template>, most_per_row: Size }
+// The lines of the break at `position` in the list, with a template for each process.
+type Tier { position: Size, step: Break, templates: List<Template>, most_per_line: Size }
 
 // Says that the tier has its break, and that each template has its amounts and its process's name.
 spec fn Tier.is_for(self, job: Job, list: PriceList) -> Bool {
@@ -291,10 +291,10 @@ fn Tier.new(job: Job, list: PriceList, position: Size) -> Tier {
   templates = job.processes.map(process => Template(process.name, amounts_of(job, step)))
   longest =
     templates.map(made => made.after_quantity.text.size + made.after_cost.text.size).max() else 0
-  Tier { position, step, templates, most_per_row: longest + 3 * (digits.most_bytes + short_size) }
+  Tier { position, step, templates, most_per_line: longest + 3 * (digits.most_bytes + short_size) }
 }
 
-// It runs on one core, since writing rows that another core has made takes longer than making them.
+// It runs on one core, since writing another core's lines takes longer than making them.
 pub fn write<E>(
   job: Job,
   list: PriceList,
@@ -309,7 +309,7 @@ pub fn write<E>(
   var buffer = Buffer { bytes: copy header.bytes, size: header.size, next: job.min_quantity }
 
   var tier = Tier(job, list, 0)
-  buffer.bytes.reserve(piece_size + block_size * tier.most_per_row)
+  buffer.bytes.reserve(piece_size + block_size * tier.most_per_line)
   known_job: ProofOnly<Job> = proof_only(job)
   known_list: ProofOnly<PriceList> = proof_only(list)
   grid.each_block(job, block => {
@@ -334,7 +334,7 @@ pub fn write<E>(
       }
 
       margins = block.margins(tier.step.charges.total(), tier.step.price)
-      buffer.add_rows(known_job, known_list, block, margins, start, end, tier)
+      buffer.add_lines(known_job, known_list, block, margins, start, end, tier)
     }
 
     if buffer.size >= piece_size { buffer.pass_on(buffer.size - buffer.size % piece_size, add) }

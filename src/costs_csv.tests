@@ -45,7 +45,7 @@ fn expect_plain_text(job: Job, piece_size: Size = best_piece_size) {
   expect written.utf8() == plain_text(job, list)
 }
 
-test "the rows are the plain version's, in pieces of any size" (_run: u8) {
+test "the lines are the plain version's, in pieces of any size" (_run: u8) {
   expect_plain_text(any_job(600), 1 + up_to(sim.one_of([50, 20_000])))
 }
 
@@ -53,7 +53,7 @@ test "they are with the customer's quantities and separate charges too" (_run: u
   expect_plain_text(any_request(600), 1 + up_to(sim.one_of([50, 20_000])))
 }
 
-test "the example's rows are the plain version's" {
+test "the example's lines are the plain version's" {
   expect_plain_text(Job { ..bracket(), max_quantity: 20_000, separate_charges: each(false, true) })
 }
 
@@ -97,7 +97,7 @@ test "a margin is exact at the highest price that can be agreed, on the largest 
   })
 }
 
-test "the largest price and charges fit in a row, even in quotes" {
+test "the largest price and charges fit in a line, even in quotes" {
   process = Process {
     name: each("a", "a@b.c"),
     hourly_rate: 100_000,
@@ -120,14 +120,14 @@ test "a block that's too dear for the narrow lanes is still written" {
   expect_plain_text(job_of([process], 49_999_601, 50_000_600))
 }
 
-test "a row isn't copied past a change in its other digits" {
+test "a line isn't copied past a change in its other digits" {
   // The quantity passes 10,000, and the cost 10,000.00, 100,000.00 or neither.
   process = Process { ..free_process(), sheet: Sheet { cost: each(0.1, 0.99, 1, 10.01), parts: 1 } }
   expect_plain_text(job_of([process], 9800, 10_300))
   expect_plain_text(job_of([process], 900, 1100))
 }
 
-test "a row is the same on each side of the longest that's copied" {
+test "a line is the same on each side of the longest that's copied" {
   process = Process { ..bracket().processes[2], name: "n".repeat(each(34..42)) }
   expect_plain_text(job_of([process], 9990, 10_100))
 }

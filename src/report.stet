@@ -26,9 +26,9 @@ fn round_up_cell(round_up: RoundUp) -> Text {
   "from {first.with_commas()}, order {to.quantity.with_commas()} for {money(to.total())}"
 }
 
-// Says that a row has a tier's quantities, price and any charges, and the right advice or rightly
+// Says that a line has a tier's quantities, price and any charges, and the right advice or rightly
 // none.
-spec fn shows_tier(row: [Text], job: Job, list: PriceList, tier: Size) -> Bool {
+spec fn shows_tier(cells: [Text], job: Job, list: PriceList, tier: Size) -> Bool {
   require tier < list.breaks.size
 
   step = list.breaks[tier]
@@ -38,29 +38,29 @@ spec fn shows_tier(row: [Text], job: Job, list: PriceList, tier: Size) -> Bool {
     job.max_quantity + 1
   }
 
-  ends_with_advice(row, if job.separate_charges { 4 } else { 2 }, list, tier)
-    and row[0] == span(step.quantity, end - 1)
-    and shows_amounts(row, step, job.separate_charges)
+  ends_with_advice(cells, if job.separate_charges { 4 } else { 2 }, list, tier)
+    and cells[0] == span(step.quantity, end - 1)
+    and shows_amounts(cells, step, job.separate_charges)
 }
 
-// Says that a row has `count` cells, and then the right advice or rightly none.
-spec fn ends_with_advice(row: [Text], count: Size, list: PriceList, tier: Size) -> Bool {
+// Says that a line has `count` cells, and then the right advice or rightly none.
+spec fn ends_with_advice(cells: [Text], count: Size, list: PriceList, tier: Size) -> Bool {
   require tier < list.breaks.size
 
   has_advice = any round_up: RoundUp {
-    row.size == count + 1
-      and row[count] == round_up_cell(round_up)
+    cells.size == count + 1
+      and cells[count] == round_up_cell(round_up)
       and advice.is_right(list, tier, round_up)
   }
 
-  has_advice or (row.size == count and advice.is_right(list, tier, none))
+  has_advice or (cells.size == count and advice.is_right(list, tier, none))
 }
 
-// Says that the price follows a row's first cell, and then the charges if they're shown.
-spec fn shows_amounts(row: [Text], step: Break, shows_charges: Bool) -> Bool {
-  row.get(1) == money(step.price)
+// Says that the price follows a line's first cell, and then the charges if they're shown.
+spec fn shows_amounts(cells: [Text], step: Break, shows_charges: Bool) -> Bool {
+  cells.get(1) == money(step.price)
     and if shows_charges {
-      row.get(2) == money(step.charges.setup) and row.get(3) == money(step.charges.tooling)
+      cells.get(2) == money(step.charges.setup) and cells.get(3) == money(step.charges.tooling)
     } else {
       true
     }
@@ -78,23 +78,23 @@ fn amount_cells(step: Break, shows_charges: Bool) -> List<Text> {
   }
 }
 
-fn price_row(job: Job, list: PriceList, tier: Size) -> List<Text> {
+fn list_line(job: Job, list: PriceList, tier: Size) -> List<Text> {
   require tier < list.breaks.size
   claim shows_tier(result, job, list, tier)
 
   step = list.breaks[tier]
-  var row: List<Text> = [span(step.quantity, list.last_of(tier, job.max_quantity))]
-  row.append(amount_cells(step, job.separate_charges))
-  if advice.for_tier(list, tier) is some(round_up) { row.push(round_up_cell(round_up)) }
-  row
+  var cells: List<Text> = [span(step.quantity, list.last_of(tier, job.max_quantity))]
+  cells.append(amount_cells(step, job.separate_charges))
+  if advice.for_tier(list, tier) is some(round_up) { cells.push(round_up_cell(round_up)) }
+  cells
 }
 
-fn price_rows(job: Job, list: PriceList) -> List<List<Text>> {
+fn list_lines(job: Job, list: PriceList) -> List<List<Text>> {
   proved require is_safe(job, list)
   claim result.size == list.breaks.size
-  claim every tier, row in result { shows_tier(row, job, list, tier) }
+  claim every tier, cells in result { shows_tier(cells, job, list, tier) }
 
-  List.filled_by(list.breaks.size, tier => price_row(job, list, tier))
+  List.filled_by(list.breaks.size, tier => list_line(job, list, tier))
 }
 
 fn price_table(job: Job, list: PriceList) -> Text {
@@ -103,7 +103,7 @@ fn price_table(job: Job, list: PriceList) -> Text {
   amounts = amount_titles(job.separate_charges)
   header: List<List<Text>> = [["Quantity"] + amounts + ["Round up"]]
   alignments = [unicode.Align.left] + List.filled(amounts.size, unicode.Align.right)
-  unicode.format_table(header + price_rows(job, list), alignments)
+  unicode.format_table(header + list_lines(job, list), alignments)
 }
 
 // Returns the names of the processes that a zone's orders are costed by, in the job's order.
@@ -126,12 +126,12 @@ fn process_names(job: Job, zone: Zone) -> List<Text> {
 fn process_table(job: Job, zones: [Zone]) -> Text {
   proved require are_right(zones, job, job.min_quantity, job.max_quantity)
 
-  var rows: List<List<Text>> = [["Quantity", "Cheapest process"]]
+  var lines: List<List<Text>> = [["Quantity", "Cheapest process"]]
   for zone in zones {
-    rows.push([span(zone.first, zone.last), process_names(job, zone).join(" or ")])
+    lines.push([span(zone.first, zone.last), process_names(job, zone).join(" or ")])
   }
 
-  unicode.format_table(rows, [])
+  unicode.format_table(lines, [])
 }
 
 pub fn price_list(job: Job, quote: Quote) -> Text {
@@ -143,10 +143,10 @@ pub fn price_list(job: Job, quote: Quote) -> Text {
     + "{price_table(job, quote.prices)}\n{process_table(job, quote.zones)}"
 }
 
-// Says that a row has a tier's first quantity, its price and any charges, the bill for that
+// Says that a line has a tier's first quantity, its price and any charges, the bill for that
 // quantity, its last quantity, and the right advice or rightly none.
 spec fn quotes_tier(
-  row: [Text],
+  cells: [Text],
   list: PriceList,
   tier: Size,
   max_quantity: Quantity,
@@ -157,15 +157,15 @@ spec fn quotes_tier(
   step = list.breaks[tier]
   last = if tier + 1 < list.breaks.size { list.breaks[tier + 1].quantity - 1 } else { max_quantity }
   count = if shows_charges { 6 } else { 4 }
-  ends_with_advice(row, count, list, tier)
-    and row[0] == step.quantity.with_commas()
-    and shows_amounts(row, step, shows_charges)
+  ends_with_advice(cells, count, list, tier)
+    and cells[0] == step.quantity.with_commas()
+    and shows_amounts(cells, step, shows_charges)
     and step.total() == bill(list, step.quantity)
-    and row[count - 2] == money(step.total())
-    and row[count - 1] == last.with_commas()
+    and cells[count - 2] == money(step.total())
+    and cells[count - 1] == last.with_commas()
 }
 
-fn quotation_row(
+fn quotation_line(
   list: PriceList,
   tier: Size,
   max_quantity: Quantity,
@@ -175,37 +175,37 @@ fn quotation_row(
   claim quotes_tier(result, list, tier, max_quantity, shows_charges)
 
   step = list.breaks[tier]
-  var row: List<Text> = [step.quantity.with_commas()]
-  row.append(amount_cells(step, shows_charges))
-  row.push(money(step.total()))
-  row.push(list.last_of(tier, max_quantity).with_commas())
-  if advice.for_tier(list, tier) is some(round_up) { row.push(round_up_cell(round_up)) }
-  row
+  var cells: List<Text> = [step.quantity.with_commas()]
+  cells.append(amount_cells(step, shows_charges))
+  cells.push(money(step.total()))
+  cells.push(list.last_of(tier, max_quantity).with_commas())
+  if advice.for_tier(list, tier) is some(round_up) { cells.push(round_up_cell(round_up)) }
+  cells
 }
 
-fn quotation_rows(
+fn quotation_lines(
   list: PriceList,
   max_quantity: Quantity,
   shows_charges: Bool,
 ) -> List<List<Text>> {
   claim result.size == list.breaks.size
-  claim every tier, row in result { quotes_tier(row, list, tier, max_quantity, shows_charges) }
+  claim every tier, cells in result { quotes_tier(cells, list, tier, max_quantity, shows_charges) }
 
-  List.filled_by(list.breaks.size, tier => quotation_row(list, tier, max_quantity, shows_charges))
+  List.filled_by(list.breaks.size, tier => quotation_line(list, tier, max_quantity, shows_charges))
 }
 
 // This goes to the customer, so it isn't given the job, which has the costs and the margin.
 fn quotation_table(list: PriceList, max_quantity: Quantity, shows_charges: Bool) -> Text {
   numbers = ["Quantity"] + amount_titles(shows_charges) + ["Total", "Holds up to"]
   header: List<List<Text>> = [numbers + ["Round up"]]
-  rows = quotation_rows(list, max_quantity, shows_charges)
-  unicode.format_table(header + rows, List.filled(numbers.size, unicode.Align.right))
+  lines = quotation_lines(list, max_quantity, shows_charges)
+  unicode.format_table(header + lines, List.filled(numbers.size, unicode.Align.right))
 }
 
 // Returns the copy of the price list that's sent to the customer.
 pub fn quotation(job: Job, list: PriceList) -> Text {
   proved require is_safe(job, list)
-  claim before quotation_rows(shown, last, shows_charges) {
+  claim before quotation_lines(shown, last, shows_charges) {
     shown == list and last == job.max_quantity and shows_charges == job.separate_charges
   }
 
@@ -223,22 +223,22 @@ pub proof fn quotation_shows_only_prices(one: Job, other: Job, list: PriceList) 
 fn cost_table(job: Job, quantity: Quantity, cheapest: Size) -> Text {
   proved require cheapest == cost.cheapest(job.processes, quantity).process
 
-  var rows: List<List<Text>> = [
+  var lines: List<List<Text>> = [
     ["Process", "Starts", "Sheets", "Tools", "Machine", "Material", "Tooling", "Cost"],
   ]
   for at, process in job.processes {
     costing = cost.costing(process, quantity)
-    var row: List<Text> = [process.name]
-    for count in [costing.starts, costing.sheets, costing.tools] { row.push(count.with_commas()) }
+    var cells: List<Text> = [process.name]
+    for count in [costing.starts, costing.sheets, costing.tools] { cells.push(count.with_commas()) }
     for cents in [costing.machine, costing.material, costing.tooling, costing.total] {
-      row.push(money(cents))
+      cells.push(money(cents))
     }
 
-    if at == cheapest { row.push("cheapest") }
-    rows.push(row)
+    if at == cheapest { cells.push("cheapest") }
+    lines.push(cells)
   }
 
-  unicode.format_table(rows, [:left, :right, :right, :right, :right, :right, :right, :right])
+  unicode.format_table(lines, [:left, :right, :right, :right, :right, :right, :right, :right])
 }
 
 fn price_line(job: Job, quantity: Quantity, step: Break) -> Text {

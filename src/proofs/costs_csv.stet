@@ -1,7 +1,7 @@
-// Why a row that's copied, with only its last digits replaced, is the row that would be written.
+// Why a line that's copied, with only its last digits replaced, is the line that would be written.
 part of costs_csv
 
-// Says that a row differs from the one before only as its ending says, unless that's `changed`.
+// Says that a line differs from the one before only as its ending says, unless that's `changed`.
 spec fn is_ending(ending: u32, job: Job, first: Int, margins: [F64; block_size], k: Int) -> Bool {
   opaque
   if ending >= changed { return true }
@@ -64,38 +64,38 @@ proof fn ending_is_right(
   last_six_are_exact(block.costs[k], x, best.cost, best.cost / 1_000_000, best.cost % 1_000_000)
 }
 
-spec fn Layout.copy_of(self, row: [u8], four: Int, six: Int) -> [u8] {
-  require row.size == @size
+spec fn Layout.copy_of(self, line: [u8], four: Int, six: Int) -> [u8] {
+  require line.size == @size
   claim result.size == @size
 
-  row[..@quantity_end - 4]
+  line[..@quantity_end - 4]
     + four_digits(four)
-    + row[@quantity_end..@cost_end - 7]
+    + line[@quantity_end..@cost_end - 7]
     + four_digits(six / 100)
-    + [row[@cost_end - 3]]
+    + [line[@cost_end - 3]]
     + two_digits(six % 100)
-    + row[@cost_end..]
+    + line[@cost_end..]
 }
 
-spec fn Layout.copies(self, row: [u8], last_four: Int, endings: [u32], count: Int) -> [u8] {
-  require row.size == @size, 0 <= count <= endings.size
+spec fn Layout.copies(self, line: [u8], last_four: Int, endings: [u32], count: Int) -> [u8] {
+  require line.size == @size, 0 <= count <= endings.size
   claim result.size == count * @size
 
   if count == 0 { return [] }
-  @copies(row, last_four, endings, count - 1)
-    + @copy_of(row, last_four + count - 1, endings[count - 1])
+  @copies(line, last_four, endings, count - 1)
+    + @copy_of(line, last_four + count - 1, endings[count - 1])
 }
 
 spec fn Layout.fits(self, template: Template, quantity: Int, cents: Int, margin: Int) -> Bool {
   quantity >= 1000
     and cents >= 100_000
     and margin >= 0
-    and @size == template.row(quantity, cents, margin).size
+    and @size == template.line(quantity, cents, margin).size
     and @quantity_end == decimal(quantity).size
     and @cost_end == @quantity_end + template.after_quantity.text.size + hundredths(cents).size
 }
 
-proof fn copy_is_row(
+proof fn copy_is_line(
   layout: Layout,
   template: Template,
   quantity: Int,
@@ -107,8 +107,8 @@ proof fn copy_is_row(
   require layout.fits(template, quantity, cents, margin)
   require later >= quantity, later / 10_000 == quantity / 10_000
   require dearer >= cents, dearer / 1_000_000 == cents / 1_000_000
-  claim layout.copy_of(template.row(quantity, cents, margin), later % 10_000, dearer % 1_000_000)
-    == template.row(later, dearer, margin)
+  claim layout.copy_of(template.line(quantity, cents, margin), later % 10_000, dearer % 1_000_000)
+    == template.line(later, dearer, margin)
 
   digits.ends_with_group(quantity)
   digits.ends_with_group(cents / 100)
@@ -118,7 +118,7 @@ proof fn copy_is_row(
   head = digits.before_last_four(quantity)
   middle = template.after_quantity.text.bytes + digits.before_last_four(cents / 100)
   tail = template.after_cost.text.bytes + hundredths(margin) + template.after_margin.text.bytes
-  prove template.row(quantity, cents, margin)
+  prove template.line(quantity, cents, margin)
     == head
       + four_digits(quantity % 10_000)
       + middle
@@ -126,7 +126,7 @@ proof fn copy_is_row(
       + ['.']
       + two_digits(cents % 100)
       + tail
-  prove template.row(later, dearer, margin)
+  prove template.line(later, dearer, margin)
     == head
       + four_digits(later % 10_000)
       + middle
@@ -171,29 +171,29 @@ proof fn copy_replaces(
       + tail
 }
 
-proof fn copies_are_rows(
-  rows: Rows,
+proof fn copies_are_lines(
+  lines: Lines,
   start: Int,
   i: Int,
   layout: Layout,
   endings: [u32],
   count: Int,
 ) {
-  require 0 <= start <= i, 0 <= count <= endings.size, rows.has(i), rows.has(i + count)
+  require 0 <= start <= i, 0 <= count <= endings.size, lines.has(i), lines.has(i + count)
 
-  spec quantity = rows.first + i
-  spec best = cost.cheapest(rows.job.processes, quantity)
-  spec last = cost.cheapest(rows.job.processes, quantity + count)
+  spec quantity = lines.first + i
+  spec best = cost.cheapest(lines.job.processes, quantity)
+  spec last = cost.cheapest(lines.job.processes, quantity + count)
 
   require layout.fits(
-    rows.templates[best.process],
+    lines.templates[best.process],
     quantity,
     best.cost,
-    shown_margin(rows.margins[i]),
+    shown_margin(lines.margins[i]),
   )
   require quantity % 10_000 + count < 10_000
   require every j in 0..count {
-    endings[j] < changed and is_ending(endings[j], rows.job, rows.first, rows.margins, i + 1 + j)
+    endings[j] < changed and is_ending(endings[j], lines.job, lines.first, lines.margins, i + 1 + j)
   }
 
   decreases count
@@ -201,25 +201,26 @@ proof fn copies_are_rows(
   claim last.process == best.process
     and last.cost >= best.cost
     and last.cost / 1_000_000 == best.cost / 1_000_000
-  claim shown_margin(rows.margins[i + count]) == shown_margin(rows.margins[i])
-  claim rows.text(start, i + 1 + count)
-    == rows.text(start, i + 1) + layout.copies(rows.row(i), quantity % 10_000 + 1, endings, count)
+  claim shown_margin(lines.margins[i + count]) == shown_margin(lines.margins[i])
+  claim lines.text(start, i + 1 + count)
+    == lines.text(start, i + 1)
+      + layout.copies(lines.line(i), quantity % 10_000 + 1, endings, count)
 
   if count == 0 { return }
 
-  copies_are_rows(rows, start, i, layout, endings, count - 1)
-  prove is_ending(endings[count - 1], rows.job, rows.first, rows.margins, i + count)
+  copies_are_lines(lines, start, i, layout, endings, count - 1)
+  prove is_ending(endings[count - 1], lines.job, lines.first, lines.margins, i + count)
   prove last.process == best.process and endings[count - 1] == last.cost % 1_000_000
-  copy_is_row(
+  copy_is_line(
     layout,
-    rows.templates[best.process],
+    lines.templates[best.process],
     quantity,
     best.cost,
-    shown_margin(rows.margins[i]),
+    shown_margin(lines.margins[i]),
     quantity + count,
     last.cost,
   )
   prove (quantity + count) % 10_000 == quantity % 10_000 + count
-  prove rows.row(i + count)
-    == layout.copy_of(rows.row(i), quantity % 10_000 + count, endings[count - 1])
+  prove lines.line(i + count)
+    == layout.copy_of(lines.line(i), quantity % 10_000 + count, endings[count - 1])
 }
