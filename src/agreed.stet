@@ -1,13 +1,13 @@
 // Prices that were agreed with a customer, in place of the lowest ones.
 import ./job { Hundredths, Job, Quantity, UnitPrice }
 import ./margin { Price }
-import ./prices { Break, PriceList }
+import ./prices { Row, PriceList }
 
 // Why the price that was agreed at `quantity` can't be held. `needed_at` is where the last row
 // whose lowest price is `least` starts, if that's a later row.
 pub type Refusal =
   | too_low(quantity: Quantity, least: Price, needed_at: Quantity?)
-  | too_high(quantity: Quantity, before: Break)
+  | too_high(quantity: Quantity, before: Row)
 
 pub Refusal is Shown {
   fn text(self) -> Text {
@@ -35,8 +35,8 @@ pub Refusal is Shown {
 pub spec fn are_held(job: Job, list: PriceList) -> Bool {
   some(entries) = job.agreed_prices else return true
   every entry in entries {
-    any step in list.breaks {
-      step.quantity == entry.quantity and step.price == entry.unit_price.units
+    any row in list.rows {
+      row.quantity == entry.quantity and row.price == entry.unit_price.units
     }
   }
 }
@@ -47,24 +47,22 @@ pub spec fn has_price_at(job: Job, quantity: Quantity) -> Bool {
 
 // Says that `list` is `lowest` with the agreed prices in their rows, and no other change.
 pub spec fn are_typed_over(job: Job, lowest: PriceList, list: PriceList) -> Bool {
-  are_held(job, list)
-    and list.breaks.size == lowest.breaks.size
-    and every at, step in lowest.breaks {
-      list.breaks[at].quantity == step.quantity
-        and list.breaks[at].charges == step.charges
-        and (has_price_at(job, step.quantity) or list.breaks[at].price == step.price)
-    }
+  are_held(job, list) and list.rows.size == lowest.rows.size and every at, row in lowest.rows {
+    list.rows[at].quantity == row.quantity
+      and list.rows[at].charges == row.charges
+      and (has_price_at(job, row.quantity) or list.rows[at].price == row.price)
+  }
 }
 
 // Says that no row of `list` is cheaper than in `lowest`.
 pub spec fn is_no_cheaper(list: PriceList, lowest: PriceList) -> Bool {
-  list.breaks.size == lowest.breaks.size
-    and every at, step in lowest.breaks { list.breaks[at].price >= step.price }
+  list.rows.size == lowest.rows.size
+    and every at, row in lowest.rows { list.rows[at].price >= row.price }
 }
 
 spec fn have_rows(job: Job, list: PriceList) -> Bool {
   some(entries) = job.agreed_prices else return true
-  every entry in entries { list.breaks.any(step => step.quantity == entry.quantity) }
+  every entry in entries { list.rows.any(row => row.quantity == entry.quantity) }
 }
 
 // Returns `lowest`, the job's list at its lowest prices, with the agreed ones in their rows. Those
@@ -88,30 +86,30 @@ pub fn hold(job: Job, lowest: PriceList) -> PriceList {
   var list = lowest
   for done, entry in entries {
     invariant is_no_cheaper(list, lowest)
-    invariant every at, step in lowest.breaks {
-      list.breaks[at].quantity == step.quantity
-        and list.breaks[at].charges == step.charges
-        and (list.breaks[at].price == step.price
-          or any i in 0..done { entries[i].quantity == step.quantity })
+    invariant every at, row in lowest.rows {
+      list.rows[at].quantity == row.quantity
+        and list.rows[at].charges == row.charges
+        and (list.rows[at].price == row.price
+          or any i in 0..done { entries[i].quantity == row.quantity })
         and every i in 0..done {
-          if entries[i].quantity == step.quantity {
-            list.breaks[at].price == entries[i].unit_price.units
+          if entries[i].quantity == row.quantity {
+            list.rows[at].price == entries[i].unit_price.units
           }
         }
     }
 
-    (tier, price) = (lowest.tier(entry.quantity), entry.unit_price.units)
-    least = lowest.breaks[tier].price
+    (position, price) = (lowest.position_of(entry.quantity), entry.unit_price.units)
+    least = lowest.rows[position].price
     if price < least {
-      needed_at = lowest.breaks[tier + 1..].last_where(step => step.price == least)?.quantity
+      needed_at = lowest.rows[position + 1..].last_where(row => row.price == least)?.quantity
       fail Refusal.too_low(entry.quantity, least, needed_at)
     }
 
-    if tier > 0 and price > list.breaks[tier - 1].price {
-      fail Refusal.too_high(entry.quantity, list.breaks[tier - 1])
+    if position > 0 and price > list.rows[position - 1].price {
+      fail Refusal.too_high(entry.quantity, list.rows[position - 1])
     }
 
-    list.raise(tier, price)
+    list.raise(position, price)
   }
 
   list

@@ -17,7 +17,7 @@ fn agreeing(job: Job, cents: [(Int, Int)]) -> Job {
 fn prices_with(cents: [(Int, Int)]) -> List<Price> {
   process = Process { ..free_process(), tool: Tool { cost: 750, life: 1000 } }
   job = Job { ..job_of([process], 500, 1200), break_quantities: [800, 1000, 1200] }
-  Quote(agreeing(job, cents), each(Engine.all)).prices.breaks.map(step => step.price)
+  Quote(agreeing(job, cents), each(Engine.all)).prices.rows.map(row => row.price)
 }
 
 test "an agreed price may be the lowest, or as high as the row before" {
@@ -38,13 +38,13 @@ test "an agreed price that earns the margin still can't be below the next row's"
 
 test "a higher price needs the rows before it to be agreed too, and never lifts them" {
   expect prices_with([(500, 300), (800, 250), (1000, 250)]) == [300, 250, 250, 167]
-  expect prices_with([(500, 300), (1000, 250)]) fails Refusal.too_high(1000, Break {
+  expect prices_with([(500, 300), (1000, 250)]) fails Refusal.too_high(1000, Row {
     quantity: 800,
     price: 200,
     ..,
   })
 
-  expect prices_with([(500, 300), (800, 301)]) fails Refusal.too_high(800, Break {
+  expect prices_with([(500, 300), (800, 301)]) fails Refusal.too_high(800, Row {
     quantity: 500,
     price: 300,
     ..,
@@ -52,7 +52,7 @@ test "a higher price needs the rows before it to be agreed too, and never lifts 
 }
 
 // Says whether a list that was typed over by hand keeps the margin, and never rises.
-fn keeps_rules(job: Job, rows: [Break]) -> Bool {
+fn keeps_rules(job: Job, rows: [Row]) -> Bool {
   var end = job.max_quantity + 1, next_price = 1
   for row in reverse rows {
     if row.price < next_price { return false }
@@ -75,7 +75,7 @@ test "agreed prices are typed over the list, and refused only if that breaks a r
   job = Job { ..with_named_breaks(any_job(300)), separate_charges: Sim.below(2) == 0 }
   without = Quote(job, engine)
 
-  var rows = copy without.prices.breaks, cents = List<(Int, Int)>()
+  var rows = copy without.prices.rows, cents = List<(Int, Int)>()
   for _ in 0..=up_to(4) {
     at = up_to(rows.size - 1)
     near = rows[sim.one_of([at, max(at - 1, 0)])].price + sim.one_of([0, 0, 0, -1, 1, up_to(500)])
@@ -90,7 +90,7 @@ test "agreed prices are typed over the list, and refused only if that breaks a r
     return
   }
 
-  expect keeps_rules(job, rows) and held.prices.breaks == rows and held.zones == without.zones
+  expect keeps_rules(job, rows) and held.prices.rows == rows and held.zones == without.zones
 }
 
 // Returns the message that refuses one agreed price, if it's refused.
@@ -105,7 +105,7 @@ fn word_after(message: Str, words: Str) -> Str? {
 
 test "a price that's too low is put down to the last row that can't do with less" (_run: u8) {
   job = Job { ..with_named_breaks(any_job(300)), separate_charges: Sim.below(2) == 0 }
-  rows = Quote(job, :vector).prices.breaks
+  rows = Quote(job, :vector).prices.rows
   agreed = rows[up_to(rows.size - 1)]
   if agreed.price == 1 { return }
 
@@ -116,7 +116,7 @@ test "a price that's too low is put down to the last row that can't do with less
 
   blamed = named else "{agreed.quantity}"
   at = rows.find_where(row => "{row.quantity}" == blamed) else panic("there's no such row")
-  cheaper = rows.map(row => Break { ..row, price: min(row.price, short) })
+  cheaper = rows.map(row => Row { ..row, price: min(row.price, short) })
   expect not keeps_rules(job, cheaper[at..]) and keeps_rules(job, cheaper[at + 1..])
 }
 
@@ -132,7 +132,7 @@ fn dear_job() -> Job {
 test "a refusal gives a price that's then held, unless none would be" (_run: u8) {
   drawn = if Sim.below(2) == 0 { dear_job() } else { any_job(300) }
   job = Job { ..with_named_breaks(drawn), separate_charges: Sim.below(2) == 0 }
-  rows = Quote(job, :vector).prices.breaks
+  rows = Quote(job, :vector).prices.rows
   quantity = rows[up_to(rows.size - 1)].quantity
   message = refusal_of(job, quantity, each(1, 1_000_000_000)) else return
 

@@ -3,7 +3,7 @@
 import ./cost
 import ./job { BreakCount, Job, Quantity }
 import ./margin { Price, is_lowest, lowest_price }
-import ./prices { Break, PriceList }
+import ./prices { Row, PriceList }
 import ./rows
 import ./scan { Engine }
 
@@ -17,8 +17,8 @@ spec fn takes_enough_off(before: Price, after: Price) -> Bool { (before - after)
 
 // Says that every break takes at least 2% off the unit price.
 pub spec fn has_no_wasted_break(list: PriceList) -> Bool {
-  every tier in 1..list.breaks.size {
-    takes_enough_off(list.breaks[tier - 1].price, list.breaks[tier].price)
+  every position in 1..list.rows.size {
+    takes_enough_off(list.rows[position - 1].price, list.rows[position].price)
   }
 }
 
@@ -95,18 +95,18 @@ type Tail { list: PriceList, overcharge: i128 }
 // Says that the list goes from `first` to the end of the job's range in at most `most` rows, and
 // that each is priced right and takes at least 2% off.
 spec fn is_allowed(job: Job, list: PriceList, first: Quantity, most: Int) -> Bool {
-  list.breaks[0].quantity == first
-    and list.breaks.size <= most
+  list.rows[0].quantity == first
+    and list.rows.size <= most
     and has_no_wasted_break(list)
-    and every tier, row in list.breaks {
+    and every position, row in list.rows {
       row.quantity <= job.max_quantity
-        and rows.is_right(job, row, list.last_of(tier, job.max_quantity))
+        and rows.is_right(job, row, list.last_of(position, job.max_quantity))
     }
 }
 
 spec fn are_allowed(job: Job, tails: [List<Tail>], uncharged: PriceList, most: Int) -> Bool {
-  tails.size == uncharged.breaks.size and every at, step in uncharged.breaks {
-    every tail in tails[at] { is_allowed(job, tail.list, step.quantity, most) }
+  tails.size == uncharged.rows.size and every at, row in uncharged.rows {
+    every tail in tails[at] { is_allowed(job, tail.list, row.quantity, most) }
   }
 }
 
@@ -114,12 +114,12 @@ spec fn are_allowed(job: Job, tails: [List<Tail>], uncharged: PriceList, most: I
 // list with separate charges whose totals overcharge least. On a tie, fewer rows win, and then the
 // list whose first differing break is smaller.
 pub fn best_charged_list(job: Job, uncharged: PriceList, engine: Engine) -> PriceList {
-  proved require every step in uncharged.breaks {
-    step.quantity <= job.max_quantity
-      and is_lowest(job, step.quantity, job.max_quantity, 0, step.price)
+  proved require every row in uncharged.rows {
+    row.quantity <= job.max_quantity
+      and is_lowest(job, row.quantity, job.max_quantity, 0, row.price)
   }
 
-  claim is_allowed(job, result, uncharged.breaks[0].quantity, job.max_breaks)
+  claim is_allowed(job, result, uncharged.rows[0].quantity, job.max_breaks)
 
   possible = rows.possible(job, uncharged, engine)
   top = possible.size - 1
@@ -134,7 +134,7 @@ pub fn best_charged_list(job: Job, uncharged: PriceList, engine: Engine) -> Pric
   var best = tails[0][0]
   for length in 1..min(job.max_breaks, possible.size) {
     invariant are_allowed(job, tails, uncharged, length)
-    invariant is_allowed(job, best.list, uncharged.breaks[0].quantity, job.max_breaks)
+    invariant is_allowed(job, best.list, uncharged.rows[0].quantity, job.max_breaks)
 
     var longer = List.filled(possible.size, List<Tail>())
     for last in 0..top {
@@ -160,16 +160,16 @@ pub fn best_charged_list(job: Job, uncharged: PriceList, engine: Engine) -> Pric
 // Returns the first of the best tails that may follow a row at `price`.
 fn best_after(price: Price, tails: [Tail]) -> Tail? {
   claim if result is some(tail) {
-    tails.has(tail) and takes_enough_off(price, tail.list.breaks[0].price)
+    tails.has(tail) and takes_enough_off(price, tail.list.rows[0].price)
   }
 
   tails
-    .filter(tail => is_worth_a_break(price, tail.list.breaks[0].price))
+    .filter(tail => is_worth_a_break(price, tail.list.rows[0].price))
     .min_by(tail => tail.overcharge)
 }
 
 // Returns each row's overcharge, added up over its round quantities.
-fn row_overcharges(job: Job, possible: [List<Break>]) -> List<List<i128>> {
+fn row_overcharges(job: Job, possible: [List<Row>]) -> List<List<i128>> {
   rounds = possible[possible.size - 1].map(row => (row.quantity, least_total(job, row.quantity)))
   possible.map(ending => {
     List.filled_by(ending.size, first => {

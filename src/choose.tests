@@ -46,15 +46,15 @@ test "a break that takes off less than 2% is left out" {
 
 // Returns the total overcharge of a list, or none if one of its breaks takes off less than 2%.
 fn charged_score(job: Job, list: PriceList, rounds: [Quantity]) -> i128? {
-  for at in 1..list.breaks.size {
-    before = list.breaks[at - 1].price
-    if (before - list.breaks[at].price) * 50 < before { return none }
+  for at in 1..list.rows.size {
+    before = list.rows[at - 1].price
+    if (before - list.rows[at].price) * 50 < before { return none }
   }
 
   rounds.sum(quantity => {
     cents = cost.cheapest(job.processes, quantity).cost
     least = max((cents * 10_000).ceil_div(10_000 - job.min_margin_percent.units), 1)
-    list.break_for(quantity).total_for(quantity) * 1_000_000 / least - 1_000_000
+    list.row_for(quantity).total_for(quantity) * 1_000_000 / least - 1_000_000
   })
 }
 
@@ -74,7 +74,7 @@ fn expect_best_choice(job: Job, engine: Engine) {
   }
 
   best = choices.min_by(choice => choice.0) else panic("one row is always a choice")
-  expect Quote(job, engine).prices.breaks == best.1.breaks
+  expect Quote(job, engine).prices.rows == best.1.rows
 }
 
 test "with separate charges, no other choice of breaks does better" (engine: Engine, _run: u8) {

@@ -9,7 +9,7 @@ import ./grid
 import ./job { Hundredths, Job, largest_cost, whole }
 import ./lanes { Block }
 import ./pattern { block_size }
-import ./prices { Break, PriceList }
+import ./prices { Row, PriceList }
 import ./quote { is_safe }
 import ./recipe { Divisor }
 
@@ -42,7 +42,7 @@ inline fn Filler.put(self, edit out: [u8], at: Size) -> Size {
   at + @text.size
 }
 
-// What follows each of a line's three numbers, for one process at one break.
+// What follows each of a line's three numbers, for one process in one row of the price list.
 type Template { after_quantity: Filler, after_cost: Filler, after_margin: Filler }
 
 spec fn Template.line(self, quantity: Int, cents: Int, margin: Int) -> [u8] {
@@ -80,12 +80,12 @@ fn Template.new(name: Str, amounts: [Int]) -> Template {
   }
 }
 
-// Returns the amounts that a break's lines show between the cost and the margin.
-fn amounts_of(job: Job, step: Break) -> List<Int> {
+// Returns the amounts that a row's lines show between the cost and the margin.
+fn amounts_of(job: Job, row: Row) -> List<Int> {
   if job.separate_charges {
-    [step.price, step.charges.setup, step.charges.tooling]
+    [row.price, row.charges.setup, row.charges.tooling]
   } else {
-    [step.price]
+    [row.price]
   }
 }
 
@@ -137,7 +137,7 @@ fn Buffer.pass_on<E>(edit self, count: Size, add: fn([u8]) fails E) {
   @bytes.copy_items(count, 0, @size)
 }
 
-// Adds the lines of a block from `start` up to `end`, which all sell at the tier's break.
+// Adds the lines of a block from `start` up to `end`, which are all in the section's row.
 fn Buffer.add_lines(
   edit self,
   job: ProofOnly<Job>,
@@ -146,21 +146,21 @@ fn Buffer.add_lines(
   margins: [F64; block_size],
   start: Size,
   end: Size,
-  tier: Tier,
+  section: Section,
 ) {
   require start <= end <= block.size, @size <= @bytes.size
-  proved require block.is_right(job), tier.is_for(job, list), block.first + start == @next
+  proved require block.is_right(job), section.is_for(job, list), block.first + start == @next
   proved require every quantity in block.first + start..block.first + end {
-    quantity >= list.breaks[0].quantity and list.break_for(quantity) == tier.step
+    quantity >= list.rows[0].quantity and list.row_for(quantity) == section.row
   }
 
-  spec lines = Lines { job, templates: tier.templates, first: block.first, margins }
+  spec lines = Lines { job, templates: section.templates, first: block.first, margins }
 
   claim @next == block.first + end
   claim @size <= @bytes.size
     and @bytes[..@size] == (old @bytes)[..old @size] + lines.text(start, end)
 
-  @bytes.grow_to(@size + (end - start) * tier.most_per_line, 0)
+  @bytes.grow_to(@size + (end - start) * section.most_per_line, 0)
   edit out = @bytes[..]
   endings = cost_endings(job, block, margins)
   var at = @size, i = start
@@ -174,7 +174,7 @@ fn Buffer.add_lines(
     prove best == cost.cheapest(job.processes, block.first + i)
     quantity = block.first + i
     margin = margins[i].to_int(0, whole) else panic("every quantity earns a margin")
-    template = tier.templates[best.process]
+    template = section.templates[best.process]
 
     quantity_end = put_whole(edit out, at, quantity)
     cost_start = template.after_quantity.put(edit out, quantity_end)
@@ -271,27 +271,32 @@ simd fn repeat_line(edit out: [u8], layout: Layout, last_four: Size, endings: [u
   endings.size
 }
 
-// The lines of the break at `position` in the list, with a template for each process.
-type Tier { position: Size, step: Break, templates: List<Template>, most_per_line: Size }
+// The lines that sell at the price list's row at `position`, with a template for each process.
+type Section { position: Size, row: Row, templates: List<Template>, most_per_line: Size }
 
-// Says that the tier has its break, and that each template has its amounts and its process's name.
-spec fn Tier.is_for(self, job: Job, list: PriceList) -> Bool {
-  @position < list.breaks.size
-    and @step == list.breaks[@position]
+// Says that the section has its row, and each template has its amounts and its process's name.
+spec fn Section.is_for(self, job: Job, list: PriceList) -> Bool {
+  @position < list.rows.size
+    and @row == list.rows[@position]
     and @templates.size == job.processes.size
     and every at, process in job.processes {
-      if Template(process.name, amounts_of(job, @step)) returns made { @templates[at] == made }
+      if Template(process.name, amounts_of(job, @row)) returns made { @templates[at] == made }
     }
 }
 
-fn Tier.new(job: Job, list: PriceList, position: Size) -> Tier {
+fn Section.new(job: Job, list: PriceList, position: Size) -> Section {
   claim result.position == position and result.is_for(job, list)
 
-  step = list.breaks[position]
-  templates = job.processes.map(process => Template(process.name, amounts_of(job, step)))
+  row = list.rows[position]
+  templates = job.processes.map(process => Template(process.name, amounts_of(job, row)))
   longest =
     templates.map(made => made.after_quantity.text.size + made.after_cost.text.size).max() else 0
-  Tier { position, step, templates, most_per_line: longest + 3 * (digits.most_bytes + short_size) }
+  Section {
+    position,
+    row,
+    templates,
+    most_per_line: longest + 3 * (digits.most_bytes + short_size),
+  }
 }
 
 // It runs on one core, since writing another core's lines takes longer than making them.
@@ -308,33 +313,33 @@ pub fn write<E>(
   header = "quantity,process,cost,unit_price,{charge_titles}margin_percent\n"
   var buffer = Buffer { bytes: copy header.bytes, size: header.size, next: job.min_quantity }
 
-  var tier = Tier(job, list, 0)
-  buffer.bytes.reserve(piece_size + block_size * tier.most_per_line)
+  var section = Section(job, list, 0)
+  buffer.bytes.reserve(piece_size + block_size * section.most_per_line)
   known_job: ProofOnly<Job> = proof_only(job)
   known_list: ProofOnly<PriceList> = proof_only(list)
   grid.each_block(job, block => {
-    invariant list.breaks[tier.position].quantity <= buffer.next
-    invariant every later in tier.position + 1..list.breaks.size {
-      list.breaks[later].quantity >= buffer.next
+    invariant list.rows[section.position].quantity <= buffer.next
+    invariant every later in section.position + 1..list.rows.size {
+      list.rows[later].quantity >= buffer.next
     }
 
     if block.first != buffer.next { panic("the blocks come in order") }
 
     var end: Size = 0
-    for position in tier.position..=list.tier(block.first + block.size - 1) {
-      invariant tier.is_for(job, list) and buffer.next == block.first + end and end <= block.size
-      invariant list.breaks[position].quantity <= buffer.next
+    for position in section.position..=list.position_of(block.first + block.size - 1) {
+      invariant section.is_for(job, list) and buffer.next == block.first + end and end <= block.size
+      invariant list.rows[position].quantity <= buffer.next
 
-      if position != tier.position { tier = Tier(job, list, position) }
+      if position != section.position { section = Section(job, list, position) }
       start = end
-      end = if list.breaks.get(position + 1) is some(next) {
+      end = if list.rows.get(position + 1) is some(next) {
         min(next.quantity - block.first, block.size)
       } else {
         block.size
       }
 
-      margins = block.margins(tier.step.charges.total(), tier.step.price)
-      buffer.add_lines(known_job, known_list, block, margins, start, end, tier)
+      margins = block.margins(section.row.charges.total(), section.row.price)
+      buffer.add_lines(known_job, known_list, block, margins, start, end, section)
     }
 
     if buffer.size >= piece_size { buffer.pass_on(buffer.size - buffer.size % piece_size, add) }

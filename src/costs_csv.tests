@@ -20,7 +20,7 @@ fn plain_text(job: Job, list: PriceList) -> Text {
 
   for quantity in job.min_quantity..=job.max_quantity {
     best = cost.cheapest(job.processes, quantity)
-    Break { price, charges, .. } = list.break_for(quantity)
+    Row { price, charges, .. } = list.row_for(quantity)
     writer.write_cell("{quantity}")
     writer.write_cell(job.processes[best.process].name)
     writer.write_cell(Hundredths.units(best.cost).text())

@@ -6,7 +6,7 @@ import ./charges { Charges }
 import ./choose { has_no_wasted_break }
 import ./job { Job, Quantity }
 import ./margin { Price, earns_margin, earns_throughout, is_lowest }
-import ./prices { Break, PriceList }
+import ./prices { Row, PriceList }
 import ./scan { Engine, Findings, Stretch, scan }
 import ./zones { Zone, Zones, are_right }
 
@@ -79,37 +79,35 @@ fn stretches_from(job: Job, starts: [Quantity]) -> List<Stretch> {
 // Says that each price is the lowest that earns the margin on its own quantity and every larger
 // one, with no charges.
 spec fn has_lowest_prices(job: Job, list: PriceList) -> Bool {
-  every step in list.breaks {
-    is_lowest(job, step.quantity, job.max_quantity, 0, step.price)
-  }
+  every row in list.rows { is_lowest(job, row.quantity, job.max_quantity, 0, row.price) }
 }
 
 // Says that a row's price earns the margin throughout the row, with the row's charges. A cent less
 // wouldn't, or else would be nothing, or below the next row's price.
-spec fn is_priced_right(job: Job, list: PriceList, tier: Size) -> Bool {
+spec fn is_priced_right(job: Job, list: PriceList, position: Size) -> Bool {
   opaque
 
-  require tier < list.breaks.size
+  require position < list.rows.size
 
-  step = list.breaks[tier]
-  last = list.last_of(tier, job.max_quantity)
-  charged = step.charges.setup + step.charges.tooling
-  earns_throughout(job, step.quantity, last, charged, step.price)
-    and (step.price == (list.breaks.get(tier + 1)?.price else 1)
-      or not earns_throughout(job, step.quantity, last, charged, step.price - 1))
+  row = list.rows[position]
+  last = list.last_of(position, job.max_quantity)
+  charged = row.charges.setup + row.charges.tooling
+  earns_throughout(job, row.quantity, last, charged, row.price)
+    and (row.price == (list.rows.get(position + 1)?.price else 1)
+      or not earns_throughout(job, row.quantity, last, charged, row.price - 1))
 }
 
 spec fn are_priced_right(job: Job, list: PriceList) -> Bool {
-  every tier in 0..list.breaks.size { is_priced_right(job, list, tier) }
+  every position in 0..list.rows.size { is_priced_right(job, list, position) }
 }
 
 spec fn spans_range(job: Job, list: PriceList) -> Bool {
-  list.breaks[0].quantity == job.min_quantity
-    and every step in list.breaks { step.quantity <= job.max_quantity }
+  list.rows[0].quantity == job.min_quantity
+    and every row in list.rows { row.quantity <= job.max_quantity }
 }
 
 spec fn has_no_charges(list: PriceList) -> Bool {
-  every step in list.breaks { step.charges == Charges {} }
+  every row in list.rows { row.charges == Charges {} }
 }
 
 // The list is built from the top down, since a price can't be below the next one.
@@ -118,7 +116,7 @@ fn list_of(stretches: [Stretch], found: [Findings]) -> PriceList {
   claim has_rows(result, stretches) and has_found_prices(result, found)
 
   top = stretches.size - 1
-  var list = PriceList(Break {
+  var list = PriceList(Row {
     quantity: stretches[top].first,
     price: found[top].price,
     charges: stretches[top].charges,
@@ -143,8 +141,8 @@ fn full_quote(job: Job, stretches: [Stretch], engine: Engine) -> Quote {
 
   found = scan(job, stretches, engine)
   list = list_of(stretches, found)
-  prove every tier in 0..list.breaks.size { is_priced_right(job, list, tier) } by {
-    found_row_is_right(job, list, tier, found[tier].price)
+  prove every position in 0..list.rows.size { is_priced_right(job, list, position) } by {
+    found_row_is_right(job, list, position, found[position].price)
   }
 
   var zones = Zones(job.min_quantity)
@@ -164,9 +162,9 @@ fn full_quote(job: Job, stretches: [Stretch], engine: Engine) -> Quote {
 // Returns a quote whose rows begin at `starts`, with any separate charges.
 fn quote_from(job: Job, starts: [Quantity], engine: Engine) -> Quote {
   proved require starts.first() == job.min_quantity
-  claim result.prices.breaks.size == starts.size
-  claim every at, step in result.prices.breaks { step.quantity == starts[at] }
-  claim every step in result.prices.breaks { step.charges == charges.for_row(job, step.quantity) }
+  claim result.prices.rows.size == starts.size
+  claim every at, row in result.prices.rows { row.quantity == starts[at] }
+  claim every row in result.prices.rows { row.charges == charges.for_row(job, row.quantity) }
   claim spans_range(job, result.prices) and are_priced_right(job, result.prices)
   claim are_right(result.zones, job, job.min_quantity, job.max_quantity)
   claim if engine is :plain { scan.vector_scan never called }
@@ -176,32 +174,32 @@ fn quote_from(job: Job, starts: [Quantity], engine: Engine) -> Quote {
 
 // Returns a quote at the breaks that the program chooses.
 fn chosen_quote(job: Job, engine: Engine) -> Quote {
-  claim result.prices.breaks.size <= job.max_breaks and has_no_wasted_break(result.prices)
-  claim every step in result.prices.breaks { step.charges == charges.for_row(job, step.quantity) }
+  claim result.prices.rows.size <= job.max_breaks and has_no_wasted_break(result.prices)
+  claim every row in result.prices.rows { row.charges == charges.for_row(job, row.quantity) }
   claim spans_range(job, result.prices) and are_priced_right(job, result.prices)
   claim are_right(result.zones, job, job.min_quantity, job.max_quantity)
   claim if engine is :plain { scan.vector_scan never called }
 
   full = full_quote(job, round_stretches(job), engine)
-  prove every tier, step in full.prices.breaks {
-    is_lowest(job, step.quantity, job.max_quantity, 0, step.price)
+  prove every position, row in full.prices.rows {
+    is_lowest(job, row.quantity, job.max_quantity, 0, row.price)
   } by {
-    right_rows_are_lowest(job, full.prices, tier)
+    right_rows_are_lowest(job, full.prices, position)
   }
 
   if job.separate_charges {
     list = choose.best_charged_list(job, full.prices, engine)
-    prove every tier, step in list.breaks { is_priced_right(job, list, tier) } by {
-      found_row_is_right(job, list, tier, step.price)
+    prove every position, row in list.rows { is_priced_right(job, list, position) } by {
+      found_row_is_right(job, list, position, row.price)
     }
 
     return Quote { prices: list, zones: full.zones }
   }
 
-  kept = choose.best_breaks(full.prices.breaks.map(step => step.price), job.max_breaks)
+  kept = choose.best_breaks(full.prices.rows.map(row => row.price), job.max_breaks)
   list = full.prices.keeping(kept)
-  prove every tier in 0..list.breaks.size { is_priced_right(job, list, tier) } by {
-    lowest_row_is_right(job, list, tier)
+  prove every position in 0..list.rows.size { is_priced_right(job, list, position) } by {
+    lowest_row_is_right(job, list, position)
   }
 
   Quote { prices: list, zones: full.zones }
@@ -209,8 +207,8 @@ fn chosen_quote(job: Job, engine: Engine) -> Quote {
 
 spec fn keeps_margin(job: Job, list: PriceList) -> Bool {
   spans_range(job, list) and every quantity in job.min_quantity..=job.max_quantity {
-    step = list.break_for(quantity)
-    earns_margin(job, quantity, step.charges.setup + step.charges.tooling, step.price)
+    row = list.row_for(quantity)
+    earns_margin(job, quantity, row.charges.setup + row.charges.tooling, row.price)
   }
 }
 
@@ -219,8 +217,8 @@ fn lowest_quote(job: Job, engine: Engine) -> Quote {
   claim job.separate_charges or has_no_charges(result.prices)
   claim keeps_margin(job, result.prices) by {
     prove every quantity in job.min_quantity..=job.max_quantity {
-      step = result.prices.break_for(quantity)
-      earns_margin(job, quantity, step.charges.setup + step.charges.tooling, step.price)
+      row = result.prices.row_for(quantity)
+      earns_margin(job, quantity, row.charges.setup + row.charges.tooling, row.price)
     } by {
       right_rows_earn_margin(job, result.prices, quantity)
     }
@@ -230,25 +228,25 @@ fn lowest_quote(job: Job, engine: Engine) -> Quote {
   // each takes at least 2% off.
   claim if job.break_quantities is some(named) {
     every quantity: Quantity {
-      result.prices.breaks.any(step => step.quantity == quantity)
+      result.prices.rows.any(row => row.quantity == quantity)
         == (quantity == job.min_quantity or named.has(quantity))
     }
   } else {
-    result.prices.breaks.size <= job.max_breaks and has_no_wasted_break(result.prices)
+    result.prices.rows.size <= job.max_breaks and has_no_wasted_break(result.prices)
   }
 
-  claim every step in result.prices.breaks { step.charges == charges.for_row(job, step.quantity) }
+  claim every row in result.prices.rows { row.charges == charges.for_row(job, row.quantity) }
   claim are_priced_right(job, result.prices)
 
   // Without charges, a cent less would miss the margin on some order from the break up.
-  claim job.separate_charges or every step in result.prices.breaks {
-    step.price == 1 or not earns_throughout(job, step.quantity, job.max_quantity, 0, step.price - 1)
+  claim job.separate_charges or every row in result.prices.rows {
+    row.price == 1 or not earns_throughout(job, row.quantity, job.max_quantity, 0, row.price - 1)
   } by {
     if not job.separate_charges {
-      prove every tier, step in result.prices.breaks {
-        is_lowest(job, step.quantity, job.max_quantity, 0, step.price)
+      prove every position, row in result.prices.rows {
+        is_lowest(job, row.quantity, job.max_quantity, 0, row.price)
       } by {
-        right_rows_are_lowest(job, result.prices, tier)
+        right_rows_are_lowest(job, result.prices, position)
       }
     }
   }

@@ -8,7 +8,7 @@ fn round_prices(job: Job, engine: Engine) -> PriceList {
 
 test "breaks fall on the first quantity and on round ones" {
   list = round_prices(job_of([free_process()], 7, 150), :vector)
-  expect list.breaks.map(step => step.quantity)
+  expect list.rows.map(row => row.quantity)
     == [7, 8, 10, 12, 15, 20, 25, 30, 40, 50, 60, 80, 100, 120, 150]
   expect round_down(99_999_999) == 80_000_000 and round_down(100_000_000) == 100_000_000
 }
@@ -18,11 +18,11 @@ test "each price earns the margin from its break up, and a cent less wouldn't" (
   _run: u8,
 ) {
   job = any_job(300)
-  for step in round_prices(job, engine).breaks {
-    var is_lowest = step.price == 1
-    for quantity in step.quantity..=job.max_quantity {
-      expect is_profitable(job, quantity, step.price)
-      if not is_profitable(job, quantity, step.price - 1) { is_lowest = true }
+  for row in round_prices(job, engine).rows {
+    var is_lowest = row.price == 1
+    for quantity in row.quantity..=job.max_quantity {
+      expect is_profitable(job, quantity, row.price)
+      if not is_profitable(job, quantity, row.price - 1) { is_lowest = true }
     }
 
     expect is_lowest
@@ -34,15 +34,15 @@ test "a second tool, needed just past a break, is priced into the breaks before 
   list = round_prices(job_of([process], 500, 1200), each(Engine.all))
 
   // 1,000 parts could sell for 1.00 each, but 1,001 need 2.00.
-  expect list.breaks.map(step => (step.quantity, step.price))
+  expect list.rows.map(row => (row.quantity, row.price))
     == [(500, 200), (600, 200), (800, 200), (1000, 200), (1200, 167)]
 }
 
 test "the short list earns the margin everywhere, and its prices fall" (engine: Engine, _run: u8) {
   job = any_job(300)
   list = Quote(job, engine).prices
-  expect list.breaks.size <= job.max_breaks
-  for at in 1..list.breaks.size { expect list.breaks[at].price < list.breaks[at - 1].price }
+  expect list.rows.size <= job.max_breaks
+  for at in 1..list.rows.size { expect list.rows[at].price < list.rows[at - 1].price }
   for quantity in job.min_quantity..=job.max_quantity {
     expect is_profitable(job, quantity, list.unit_price(quantity))
   }
@@ -55,7 +55,7 @@ test "rows start at the first quantity and the customer's, even at the same pric
     break_quantities: each([9, 10, 150], [7, 9, 10, 150]),
   }
 
-  expect Quote(job, each(Engine.all)).prices.breaks.map(step => (step.quantity, step.price))
+  expect Quote(job, each(Engine.all)).prices.rows.map(row => (row.quantity, row.price))
     == [(7, 1), (9, 1), (10, 1), (150, 1)]
 }
 
@@ -70,16 +70,16 @@ test "a row has the lowest price that its quantities, its charges and the next r
 
 fn expect_lowest_rows(job: Job, engine: Engine) {
   var next_price = 1, end = job.max_quantity + 1
-  for step in reverse Quote(job, engine).prices.breaks {
-    charged = step.charges.setup + step.charges.tooling
-    var is_lowest = step.price == next_price
-    for quantity in step.quantity..end {
-      expect is_profitable(job, quantity, step.price, charged)
-      if not is_profitable(job, quantity, step.price - 1, charged) { is_lowest = true }
+  for row in reverse Quote(job, engine).prices.rows {
+    charged = row.charges.setup + row.charges.tooling
+    var is_lowest = row.price == next_price
+    for quantity in row.quantity..end {
+      expect is_profitable(job, quantity, row.price, charged)
+      if not is_profitable(job, quantity, row.price - 1, charged) { is_lowest = true }
     }
 
-    expect is_lowest and step.price >= next_price
-    (next_price, end) = (step.price, step.quantity)
+    expect is_lowest and row.price >= next_price
+    (next_price, end) = (row.price, row.quantity)
   }
 
   expect end == job.min_quantity
@@ -88,7 +88,7 @@ fn expect_lowest_rows(job: Job, engine: Engine) {
 test "separate charges leave a customer's breaks where they were" (_run: u8) {
   job = with_named_breaks(any_job(300))
   starts = [false, true].map(separate_charges => {
-    Quote(Job { ..job, separate_charges }, :vector).prices.breaks.map(step => step.quantity)
+    Quote(Job { ..job, separate_charges }, :vector).prices.rows.map(row => row.quantity)
   })
 
   expect starts[0] == starts[1]

@@ -4,7 +4,7 @@ import ./advice { RoundUp, bill }
 import ./cost
 import ./job { Job, Quantity }
 import ./margin { earns_margin, percent_earned }
-import ./prices { Break, PriceList }
+import ./prices { Row, PriceList }
 import ./quote { Quote, is_safe }
 import ./zones { Zone, are_right, is_used }
 
@@ -26,41 +26,41 @@ fn round_up_cell(round_up: RoundUp) -> Text {
   "from {first.with_commas()}, order {to.quantity.with_commas()} for {money(to.total())}"
 }
 
-// Says that a line has a tier's quantities, price and any charges, and the right advice or rightly
+// Says that a line has a row's quantities, price and any charges, and the right advice or rightly
 // none.
-spec fn shows_tier(cells: [Text], job: Job, list: PriceList, tier: Size) -> Bool {
-  require tier < list.breaks.size
+spec fn shows_row(cells: [Text], job: Job, list: PriceList, position: Size) -> Bool {
+  require position < list.rows.size
 
-  step = list.breaks[tier]
-  end = if tier + 1 < list.breaks.size {
-    list.breaks[tier + 1].quantity
+  row = list.rows[position]
+  end = if position + 1 < list.rows.size {
+    list.rows[position + 1].quantity
   } else {
     job.max_quantity + 1
   }
 
-  ends_with_advice(cells, if job.separate_charges { 4 } else { 2 }, list, tier)
-    and cells[0] == span(step.quantity, end - 1)
-    and shows_amounts(cells, step, job.separate_charges)
+  ends_with_advice(cells, if job.separate_charges { 4 } else { 2 }, list, position)
+    and cells[0] == span(row.quantity, end - 1)
+    and shows_amounts(cells, row, job.separate_charges)
 }
 
 // Says that a line has `count` cells, and then the right advice or rightly none.
-spec fn ends_with_advice(cells: [Text], count: Size, list: PriceList, tier: Size) -> Bool {
-  require tier < list.breaks.size
+spec fn ends_with_advice(cells: [Text], count: Size, list: PriceList, position: Size) -> Bool {
+  require position < list.rows.size
 
   has_advice = any round_up: RoundUp {
     cells.size == count + 1
       and cells[count] == round_up_cell(round_up)
-      and advice.is_right(list, tier, round_up)
+      and advice.is_right(list, position, round_up)
   }
 
-  has_advice or (cells.size == count and advice.is_right(list, tier, none))
+  has_advice or (cells.size == count and advice.is_right(list, position, none))
 }
 
 // Says that the price follows a line's first cell, and then the charges if they're shown.
-spec fn shows_amounts(cells: [Text], step: Break, shows_charges: Bool) -> Bool {
-  cells.get(1) == money(step.price)
+spec fn shows_amounts(cells: [Text], row: Row, shows_charges: Bool) -> Bool {
+  cells.get(1) == money(row.price)
     and if shows_charges {
-      cells.get(2) == money(step.charges.setup) and cells.get(3) == money(step.charges.tooling)
+      cells.get(2) == money(row.charges.setup) and cells.get(3) == money(row.charges.tooling)
     } else {
       true
     }
@@ -70,31 +70,31 @@ fn amount_titles(shows_charges: Bool) -> List<Text> {
   if shows_charges { ["Unit price", "Setup", "Tooling"] } else { ["Unit price"] }
 }
 
-fn amount_cells(step: Break, shows_charges: Bool) -> List<Text> {
+fn amount_cells(row: Row, shows_charges: Bool) -> List<Text> {
   if shows_charges {
-    [money(step.price), money(step.charges.setup), money(step.charges.tooling)]
+    [money(row.price), money(row.charges.setup), money(row.charges.tooling)]
   } else {
-    [money(step.price)]
+    [money(row.price)]
   }
 }
 
-fn list_line(job: Job, list: PriceList, tier: Size) -> List<Text> {
-  require tier < list.breaks.size
-  claim shows_tier(result, job, list, tier)
+fn list_line(job: Job, list: PriceList, position: Size) -> List<Text> {
+  require position < list.rows.size
+  claim shows_row(result, job, list, position)
 
-  step = list.breaks[tier]
-  var cells: List<Text> = [span(step.quantity, list.last_of(tier, job.max_quantity))]
-  cells.append(amount_cells(step, job.separate_charges))
-  if advice.for_tier(list, tier) is some(round_up) { cells.push(round_up_cell(round_up)) }
+  row = list.rows[position]
+  var cells: List<Text> = [span(row.quantity, list.last_of(position, job.max_quantity))]
+  cells.append(amount_cells(row, job.separate_charges))
+  if advice.for_row(list, position) is some(round_up) { cells.push(round_up_cell(round_up)) }
   cells
 }
 
 fn list_lines(job: Job, list: PriceList) -> List<List<Text>> {
   proved require is_safe(job, list)
-  claim result.size == list.breaks.size
-  claim every tier, cells in result { shows_tier(cells, job, list, tier) }
+  claim result.size == list.rows.size
+  claim every position, cells in result { shows_row(cells, job, list, position) }
 
-  List.filled_by(list.breaks.size, tier => list_line(job, list, tier))
+  List.filled_by(list.rows.size, position => list_line(job, list, position))
 }
 
 fn price_table(job: Job, list: PriceList) -> Text {
@@ -143,43 +143,48 @@ pub fn price_list(job: Job, quote: Quote) -> Text {
     + "{price_table(job, quote.prices)}\n{process_table(job, quote.zones)}"
 }
 
-// Says that a line has a tier's first quantity, its price and any charges, the bill for that
+// Says that a line has a row's first quantity, its price and any charges, the bill for that
 // quantity, its last quantity, and the right advice or rightly none.
-spec fn quotes_tier(
+spec fn quotes_row(
   cells: [Text],
   list: PriceList,
-  tier: Size,
+  position: Size,
   max_quantity: Quantity,
   shows_charges: Bool,
 ) -> Bool {
-  require tier < list.breaks.size
+  require position < list.rows.size
 
-  step = list.breaks[tier]
-  last = if tier + 1 < list.breaks.size { list.breaks[tier + 1].quantity - 1 } else { max_quantity }
+  row = list.rows[position]
+  last = if position + 1 < list.rows.size {
+    list.rows[position + 1].quantity - 1
+  } else {
+    max_quantity
+  }
+
   count = if shows_charges { 6 } else { 4 }
-  ends_with_advice(cells, count, list, tier)
-    and cells[0] == step.quantity.with_commas()
-    and shows_amounts(cells, step, shows_charges)
-    and step.total() == bill(list, step.quantity)
-    and cells[count - 2] == money(step.total())
+  ends_with_advice(cells, count, list, position)
+    and cells[0] == row.quantity.with_commas()
+    and shows_amounts(cells, row, shows_charges)
+    and row.total() == bill(list, row.quantity)
+    and cells[count - 2] == money(row.total())
     and cells[count - 1] == last.with_commas()
 }
 
 fn quotation_line(
   list: PriceList,
-  tier: Size,
+  position: Size,
   max_quantity: Quantity,
   shows_charges: Bool,
 ) -> List<Text> {
-  require tier < list.breaks.size
-  claim quotes_tier(result, list, tier, max_quantity, shows_charges)
+  require position < list.rows.size
+  claim quotes_row(result, list, position, max_quantity, shows_charges)
 
-  step = list.breaks[tier]
-  var cells: List<Text> = [step.quantity.with_commas()]
-  cells.append(amount_cells(step, shows_charges))
-  cells.push(money(step.total()))
-  cells.push(list.last_of(tier, max_quantity).with_commas())
-  if advice.for_tier(list, tier) is some(round_up) { cells.push(round_up_cell(round_up)) }
+  row = list.rows[position]
+  var cells: List<Text> = [row.quantity.with_commas()]
+  cells.append(amount_cells(row, shows_charges))
+  cells.push(money(row.total()))
+  cells.push(list.last_of(position, max_quantity).with_commas())
+  if advice.for_row(list, position) is some(round_up) { cells.push(round_up_cell(round_up)) }
   cells
 }
 
@@ -188,10 +193,15 @@ fn quotation_lines(
   max_quantity: Quantity,
   shows_charges: Bool,
 ) -> List<List<Text>> {
-  claim result.size == list.breaks.size
-  claim every tier, cells in result { quotes_tier(cells, list, tier, max_quantity, shows_charges) }
+  claim result.size == list.rows.size
+  claim every position, cells in result {
+    quotes_row(cells, list, position, max_quantity, shows_charges)
+  }
 
-  List.filled_by(list.breaks.size, tier => quotation_line(list, tier, max_quantity, shows_charges))
+  List.filled_by(
+    list.rows.size,
+    position => quotation_line(list, position, max_quantity, shows_charges),
+  )
 }
 
 // This goes to the customer, so it isn't given the job, which has the costs and the margin.
@@ -241,28 +251,28 @@ fn cost_table(job: Job, quantity: Quantity, cheapest: Size) -> Text {
   unicode.format_table(lines, [:left, :right, :right, :right, :right, :right, :right, :right])
 }
 
-fn price_line(job: Job, quantity: Quantity, step: Break) -> Text {
-  proved require earns_margin(job, quantity, step.charges.total(), step.price)
+fn price_line(job: Job, quantity: Quantity, row: Row) -> Text {
+  proved require earns_margin(job, quantity, row.charges.total(), row.price)
 
-  var text = "Price: {money(step.price)} each, "
+  var text = "Price: {money(row.price)} each, "
   if job.separate_charges {
-    text.add("plus {money(step.charges.setup)} setup and {money(step.charges.tooling)} tooling, ")
+    text.add("plus {money(row.charges.setup)} setup and {money(row.charges.tooling)} tooling, ")
   }
 
-  total = step.total_for(quantity)
+  total = row.total_for(quantity)
   percent = percent_earned(total, cost.cheapest(job.processes, quantity).cost)
   "{text}{money(total)} in all, for a margin of {percent}%\n"
 }
 
-fn round_up_line(list: PriceList, quantity: Quantity, to: Break) -> Text {
-  require quantity >= list.breaks[0].quantity
+fn round_up_line(list: PriceList, quantity: Quantity, to: Row) -> Text {
+  require quantity >= list.rows[0].quantity
   proved require to.quantity > quantity, to.total() == bill(list, to.quantity)
   proved require bill(list, to.quantity) < bill(list, quantity)
   proved require every larger: Quantity {
     if larger >= quantity { bill(list, larger) >= bill(list, to.quantity) }
   }
 
-  saved = list.break_for(quantity).total_for(quantity) - to.total()
+  saved = list.row_for(quantity).total_for(quantity) - to.total()
   "Round up: {to.quantity.with_commas()} come to {money(to.total())}, "
     + "which is {money(saved)} less\n"
 }
@@ -273,9 +283,7 @@ pub fn order(job: Job, list: PriceList, quantity: Quantity) -> Text {
   proved require is_safe(job, list)
 
   // The lines are about this order, and the advice is left out only if no larger order costs less.
-  claim before price_line(_, priced, step) {
-    priced == quantity and step == list.break_for(quantity)
-  }
+  claim before price_line(_, priced, row) { priced == quantity and row == list.row_for(quantity) }
 
   claim before round_up_line(_, advised, _) { advised == quantity }
   claim round_up_line called or every larger: Quantity {
@@ -284,7 +292,7 @@ pub fn order(job: Job, list: PriceList, quantity: Quantity) -> Text {
 
   var text = "{job.part}: an order of {quantity.with_commas()}\n\n"
   text.add(cost_table(job, quantity, cost.cheapest(job.processes, quantity).process))
-  text.add("\n{price_line(job, quantity, list.break_for(quantity))}")
+  text.add("\n{price_line(job, quantity, list.row_for(quantity))}")
   if advice.for_order(list, quantity) is some(to) { text.add(round_up_line(list, quantity, to)) }
 
   text

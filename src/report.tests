@@ -30,7 +30,7 @@ fn expect_best_orders(job: Job) {
       }
 
       orders = List.filled_by(job.max_quantity - quantity + 1, extra => quantity + extra)
-      expect orders.map(order => (list.break_for(order).total_for(order), order)).min() == paid
+      expect orders.map(order => (list.row_for(order).total_for(order), order)).min() == paid
     }
   }
 

@@ -3,19 +3,19 @@
 import ./charges
 import ./job { Job, Quantity }
 import ./margin { Charge, Price, is_lowest }
-import ./prices { Break, PriceList }
+import ./prices { Row, PriceList }
 import ./scan { Engine, Stretch, scan }
 
 // Says that a row that ends at `last` has the right charges, and the lowest price that they allow.
-pub spec fn is_right(job: Job, row: Break, last: Int) -> Bool {
+pub spec fn is_right(job: Job, row: Row, last: Int) -> Bool {
   row.charges == charges.for_row(job, row.quantity)
     and is_lowest(job, row.quantity, last, row.charges.total(), row.price)
 }
 
 // Says that there's a row from each of the first `count` breaks, up to where the next one starts.
-pub spec fn are_right(job: Job, rows: [Break], uncharged: PriceList, count: Int) -> Bool {
-  rows.size == count and count <= uncharged.breaks.size and every at, row in rows {
-    row.quantity == uncharged.breaks[at].quantity
+pub spec fn are_right(job: Job, rows: [Row], uncharged: PriceList, count: Int) -> Bool {
+  rows.size == count and count <= uncharged.rows.size and every at, row in rows {
+    row.quantity == uncharged.rows[at].quantity
       and is_right(job, row, uncharged.last_of(count - 1, job.max_quantity))
   }
 }
@@ -23,22 +23,22 @@ pub spec fn are_right(job: Job, rows: [Break], uncharged: PriceList, count: Int)
 // `uncharged` has a row for each round quantity, at its lowest price without charges. Returns every
 // row that joins some of those, at the lowest price that its own quantities and charges allow. The
 // one at [last][first] goes from the start of row `first` to the end of row `last`.
-pub fn possible(job: Job, uncharged: PriceList, engine: Engine) -> List<List<Break>> {
-  proved require every step in uncharged.breaks {
-    step.quantity <= job.max_quantity
-      and is_lowest(job, step.quantity, job.max_quantity, 0, step.price)
+pub fn possible(job: Job, uncharged: PriceList, engine: Engine) -> List<List<Row>> {
+  proved require every round in uncharged.rows {
+    round.quantity <= job.max_quantity
+      and is_lowest(job, round.quantity, job.max_quantity, 0, round.price)
   }
 
-  claim result.size == uncharged.breaks.size
+  claim result.size == uncharged.rows.size
   claim every last, ending in result { are_right(job, ending, uncharged, last + 1) }
 
-  var rows = List<List<Break>>(), open = List<Break>()
-  for at, step in uncharged.breaks {
+  var rows = List<List<Row>>(), open = List<Row>()
+  for at, round in uncharged.rows {
     invariant rows.size == at and are_right(job, open, uncharged, at)
     invariant every last, ending in rows { are_right(job, ending, uncharged, last + 1) }
 
-    open.push(Break { ..step, price: 1, charges: charges.for_row(job, step.quantity) })
-    open = extended(job, open, step, uncharged.last_of(at, job.max_quantity), engine)
+    open.push(Row { ..round, price: 1, charges: charges.for_row(job, round.quantity) })
+    open = extended(job, open, round, uncharged.last_of(at, job.max_quantity), engine)
     rows.push(open)
   }
 
@@ -46,7 +46,7 @@ pub fn possible(job: Job, uncharged: PriceList, engine: Engine) -> List<List<Bre
 }
 
 // Takes rows that end just before `next`, a break without charges, and has them end at `last`.
-fn extended(job: Job, rows: [Break], next: Break, last: Quantity, engine: Engine) -> List<Break> {
+fn extended(job: Job, rows: [Row], next: Row, last: Quantity, engine: Engine) -> List<Row> {
   proved require next.quantity <= last <= job.max_quantity,
     is_lowest(job, next.quantity, job.max_quantity, 0, next.price),
     every row in rows {
@@ -58,7 +58,7 @@ fn extended(job: Job, rows: [Break], next: Break, last: Quantity, engine: Engine
     row.quantity == rows[at].quantity and is_right(job, row, last)
   }
 
-  var longer = List<Break>(), scanned = Map<Charge, Price>()
+  var longer = List<Row>(), scanned = Map<Charge, Price>()
   for at, row in rows {
     invariant longer.size == at
     invariant every done, long in longer {
@@ -86,7 +86,7 @@ fn extended(job: Job, rows: [Break], next: Break, last: Quantity, engine: Engine
     stretch = Stretch { first: next.quantity, last, charges: row.charges }
     needed = scanned.get_or_insert_by(charged, () => scan(job, [stretch], engine)[0].price)
     proof margin.lowest_of_both(job, row.quantity, next.quantity, last, charged, row.price, needed)
-    longer.push(Break { ..row, price: max(row.price, needed) })
+    longer.push(Row { ..row, price: max(row.price, needed) })
   }
 
   longer

@@ -3,68 +3,66 @@ part of quote
 
 // Says that the list has a row for each stretch, with that stretch's charges.
 spec fn has_rows(list: PriceList, stretches: [Stretch]) -> Bool {
-  list.breaks.size == stretches.size and every at, stretch in stretches {
-    list.breaks[at].quantity == stretch.first and list.breaks[at].charges == stretch.charges
+  list.rows.size == stretches.size and every at, stretch in stretches {
+    list.rows[at].quantity == stretch.first and list.rows[at].charges == stretch.charges
   }
 }
 
 // Says that each row has the price that was found for it, or the next row's if that's more.
 spec fn has_found_prices(list: PriceList, found: [Findings]) -> Bool {
-  list.breaks.size == found.size and every at, findings in found {
-    list.breaks[at].price == max(findings.price, list.breaks.get(at + 1)?.price else 1)
+  list.rows.size == found.size and every at, findings in found {
+    list.rows[at].price == max(findings.price, list.rows.get(at + 1)?.price else 1)
   }
 }
 
-proof fn found_row_is_right(job: Job, list: PriceList, tier: Size, found: Price) {
-  require tier < list.breaks.size
+proof fn found_row_is_right(job: Job, list: PriceList, position: Size, found: Price) {
+  require position < list.rows.size
 
-  spec step = list.breaks[tier]
+  spec row = list.rows[position]
 
   require is_lowest(
     job,
-    step.quantity,
-    list.last_of(tier, job.max_quantity),
-    step.charges.total(),
+    row.quantity,
+    list.last_of(position, job.max_quantity),
+    row.charges.total(),
     found,
   )
-  require step.price == max(found, list.breaks.get(tier + 1)?.price else 1)
+  require row.price == max(found, list.rows.get(position + 1)?.price else 1)
 
-  claim is_priced_right(job, list, tier)
+  claim is_priced_right(job, list, position)
 }
 
 // Without charges, a row that's priced right has the lowest price from its break up.
-proof fn right_rows_are_lowest(job: Job, list: PriceList, tier: Size) {
-  require tier < list.breaks.size,
+proof fn right_rows_are_lowest(job: Job, list: PriceList, position: Size) {
+  require position < list.rows.size,
     spans_range(job, list),
     has_no_charges(list),
     are_priced_right(job, list)
-  decreases list.breaks.size - tier
+  decreases list.rows.size - position
 
-  spec step = list.breaks[tier]
-  claim is_lowest(job, step.quantity, job.max_quantity, 0, step.price)
+  spec row = list.rows[position]
+  claim is_lowest(job, row.quantity, job.max_quantity, 0, row.price)
 
-  prove is_priced_right(job, list, tier)
-  if tier + 1 == list.breaks.size {
-    margin.lowest_is_tight(job, step.quantity, job.max_quantity, step.price)
+  prove is_priced_right(job, list, position)
+  if position + 1 == list.rows.size {
+    margin.lowest_is_tight(job, row.quantity, job.max_quantity, row.price)
   } else {
-    next = list.breaks[tier + 1]
-    right_rows_are_lowest(job, list, tier + 1)
-    margin.lowest_extends(
-      job, step.quantity, next.quantity, job.max_quantity, step.price, next.price,
-    )
+    next = list.rows[position + 1]
+    right_rows_are_lowest(job, list, position + 1)
+    margin.lowest_extends(job, row.quantity, next.quantity, job.max_quantity, row.price, next.price)
   }
 }
 
 // And the other way round, which still holds when some breaks have been left out.
-proof fn lowest_row_is_right(job: Job, list: PriceList, tier: Size) {
-  require tier < list.breaks.size,
+proof fn lowest_row_is_right(job: Job, list: PriceList, position: Size) {
+  require position < list.rows.size,
     spans_range(job, list),
     has_no_charges(list),
     has_lowest_prices(job, list)
-  claim is_priced_right(job, list, tier)
+  claim is_priced_right(job, list, position)
 
-  step = list.breaks[tier]
-  prove is_lowest(job, step.quantity, job.max_quantity, 0, step.price)
+  row = list.rows[position]
+  prove is_lowest(job, row.quantity, job.max_quantity, 0, row.price)
 }
 
 proof fn right_rows_earn_margin(job: Job, list: PriceList, quantity: Quantity) {
@@ -72,16 +70,16 @@ proof fn right_rows_earn_margin(job: Job, list: PriceList, quantity: Quantity) {
     are_priced_right(job, list),
     job.min_quantity <= quantity <= job.max_quantity
 
-  spec step = list.break_for(quantity)
-  claim earns_margin(job, quantity, step.charges.setup + step.charges.tooling, step.price)
+  spec row = list.row_for(quantity)
+  claim earns_margin(job, quantity, row.charges.setup + row.charges.tooling, row.price)
 
-  prove is_priced_right(job, list, list.tier(quantity))
+  prove is_priced_right(job, list, list.position_of(quantity))
 }
 
 // Says that two lists differ only in their prices.
 spec fn have_same_rows(one: PriceList, other: PriceList) -> Bool {
-  one.breaks.size == other.breaks.size and every at, step in one.breaks {
-    other.breaks[at].quantity == step.quantity and other.breaks[at].charges == step.charges
+  one.rows.size == other.rows.size and every at, row in one.rows {
+    other.rows[at].quantity == row.quantity and other.rows[at].charges == row.charges
   }
 }
 
@@ -91,35 +89,35 @@ proof fn margin_needs_lowest(job: Job, lowest: PriceList, list: PriceList) {
   claim keeps_margin(job, list) == agreed.is_no_cheaper(list, lowest)
 
   if keeps_margin(job, list) {
-    prove every tier, step in lowest.breaks { list.breaks[tier].price >= step.price } by {
-      row_is_no_cheaper(job, lowest, list, tier)
+    prove every position, row in lowest.rows { list.rows[position].price >= row.price } by {
+      row_is_no_cheaper(job, lowest, list, position)
     }
   }
 
   if agreed.is_no_cheaper(list, lowest) {
     prove every quantity in job.min_quantity..=job.max_quantity {
-      step = list.break_for(quantity)
-      earns_margin(job, quantity, step.charges.setup + step.charges.tooling, step.price)
+      row = list.row_for(quantity)
+      earns_margin(job, quantity, row.charges.setup + row.charges.tooling, row.price)
     } by {
-      prove list.tier(quantity) == lowest.tier(quantity)
+      prove list.position_of(quantity) == lowest.position_of(quantity)
     }
   }
 }
 
-proof fn row_is_no_cheaper(job: Job, lowest: PriceList, list: PriceList, tier: Size) {
+proof fn row_is_no_cheaper(job: Job, lowest: PriceList, list: PriceList, position: Size) {
   require are_priced_right(job, lowest), have_same_rows(lowest, list), keeps_margin(job, list)
-  require tier < lowest.breaks.size
-  decreases lowest.breaks.size - tier
-  claim list.breaks[tier].price >= lowest.breaks[tier].price
+  require position < lowest.rows.size
+  decreases lowest.rows.size - position
+  claim list.rows[position].price >= lowest.rows[position].price
 
-  if tier + 1 < lowest.breaks.size { row_is_no_cheaper(job, lowest, list, tier + 1) }
+  if position + 1 < lowest.rows.size { row_is_no_cheaper(job, lowest, list, position + 1) }
 
-  step = list.breaks[tier]
+  row = list.rows[position]
   prove earns_throughout(
     job,
-    step.quantity,
-    list.last_of(tier, job.max_quantity),
-    step.charges.total(),
-    step.price,
+    row.quantity,
+    list.last_of(position, job.max_quantity),
+    row.charges.total(),
+    row.price,
   )
 }
