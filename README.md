@@ -144,4 +144,4 @@ The tests use generated jobs, some with up to 34 processes over three grids of 8
 
 Checked at run time: the ranges above, when a job is read, and that the CSV's rows are made in order with none left out.
 
-The main claims are on `Quote.new` and `lowest_quote` in [src/quote.stet](src/quote.stet), and `stet prove --list-claims` lists the rest. The lemmas are mostly in [src/proofs](src/proofs).
+The main claims are on `Pricing.new` and `lowest_pricing` in [src/pricing.stet](src/pricing.stet), and `stet prove --list-claims` lists the rest. The lemmas are mostly in [src/proofs](src/proofs).

@@ -2,7 +2,7 @@ import json
 import sim
 import ./job { AgreedPrice, Process, Sheet, Tool, UnitPrice }
 import ./margin { is_profitable }
-import ./quote { Quote }
+import ./pricing { Pricing }
 import ./samples { any_job, free_process, job_of, shop_process, up_to, with_named_breaks }
 import ./scan { Engine }
 
@@ -17,7 +17,7 @@ fn agreeing(job: Job, cents: [(Int, Int)]) -> Job {
 fn prices_with(cents: [(Int, Int)]) -> List<Price> {
   process = Process { ..free_process(), tool: Tool { cost: 750, life: 1000 } }
   job = Job { ..job_of([process], 500, 1200), break_quantities: [800, 1000, 1200] }
-  Quote(agreeing(job, cents), each(Engine.all)).prices.rows.map(row => row.price)
+  Pricing(agreeing(job, cents), each(Engine.all)).prices.rows.map(row => row.price)
 }
 
 test "an agreed price may be the lowest, or as high as the row before" {
@@ -73,7 +73,7 @@ test "agreed prices are typed over the list, and refused only if that breaks a r
   _run: u8,
 ) {
   job = Job { ..with_named_breaks(any_job(300)), separate_charges: Sim.below(2) == 0 }
-  without = Quote(job, engine)
+  without = Pricing(job, engine)
 
   var rows = copy without.prices.rows, cents = List<(Int, Int)>()
   for _ in 0..=up_to(4) {
@@ -85,7 +85,7 @@ test "agreed prices are typed over the list, and refused only if that breaks a r
     cents.push((rows[at].quantity, rows[at].price))
   }
 
-  held = Quote(agreeing(job, cents.sorted()), engine) catch _ {
+  held = Pricing(agreeing(job, cents.sorted()), engine) catch _ {
     expect not keeps_rules(job, rows)
     return
   }
@@ -95,7 +95,7 @@ test "agreed prices are typed over the list, and refused only if that breaks a r
 
 // Returns the message that refuses one agreed price, if it's refused.
 fn refusal_of(job: Job, quantity: Quantity, cents: Int) -> Text? {
-  _ = Quote(agreeing(job, [(quantity, cents)]), :vector) catch e { return "{e}" }
+  _ = Pricing(agreeing(job, [(quantity, cents)]), :vector) catch e { return "{e}" }
   none
 }
 
@@ -105,7 +105,7 @@ fn word_after(message: Str, words: Str) -> Str? {
 
 test "a price that's too low is put down to the last row that can't do with less" (_run: u8) {
   job = Job { ..with_named_breaks(any_job(300)), separate_charges: Sim.below(2) == 0 }
-  rows = Quote(job, :vector).prices.rows
+  rows = Pricing(job, :vector).prices.rows
   agreed = rows[up_to(rows.size - 1)]
   if agreed.price == 1 { return }
 
@@ -132,7 +132,7 @@ fn dear_job() -> Job {
 test "a refusal gives a price that's then held, unless none would be" (_run: u8) {
   drawn = if Sim.below(2) == 0 { dear_job() } else { any_job(300) }
   job = Job { ..with_named_breaks(drawn), separate_charges: Sim.below(2) == 0 }
-  rows = Quote(job, :vector).prices.rows
+  rows = Pricing(job, :vector).prices.rows
   quantity = rows[up_to(rows.size - 1)].quantity
   message = refusal_of(job, quantity, each(1, 1_000_000_000)) else return
 

@@ -1,5 +1,5 @@
 import sim
-import ./quote { Quote }
+import ./pricing { Pricing }
 import ./samples { any_job, penny_job, up_to }
 
 // Returns the total overcharge of a choice, or none if one of its breaks takes off less than 2%.
@@ -61,20 +61,20 @@ fn charged_score(job: Job, list: PriceList, rounds: [Quantity]) -> i128? {
 // Prices every choice of breaks as if a customer had named it, and compares the best with the
 // program's own.
 fn expect_best_choice(job: Job, engine: Engine) {
-  rounds = quote.round_stretches(job).map(stretch => stretch.first)
+  rounds = pricing.round_stretches(job).map(stretch => stretch.first)
   var choices = List<((i128, Size, List<Quantity>), PriceList)>()
   for bits in 1..1 << rounds.size by 2 {
     named = rounds.filter(quantity => ((bits >> rounds.count(other => other < quantity)) & 1) == 1)
     if named.size > job.max_breaks { continue }
 
-    list = Quote(Job { ..job, break_quantities: named }, :plain).prices
+    list = Pricing(Job { ..job, break_quantities: named }, :plain).prices
     if charged_score(job, list, rounds) is some(total) {
       choices.push(((total, named.size, named), list))
     }
   }
 
   best = choices.min_by(choice => choice.0) else panic("one row is always a choice")
-  expect Quote(job, engine).prices.rows == best.1.rows
+  expect Pricing(job, engine).prices.rows == best.1.rows
 }
 
 test "with separate charges, no other choice of breaks does better" (engine: Engine, _run: u8) {

@@ -10,7 +10,7 @@ import ./job { Hundredths, Job, largest_cost, whole }
 import ./lanes { Block }
 import ./pattern { block_size }
 import ./prices { Row, PriceList }
-import ./quote { is_safe }
+import ./pricing { is_safe }
 import ./recipe { Divisor }
 
 // A file system takes whole pieces of this size the fastest.

@@ -1,7 +1,7 @@
 import sim
 import ./job { AgreedPrice, Process, Sheet, Tool }
 import ./margin { percent_earned }
-import ./quote { Quote }
+import ./pricing { Pricing }
 import ./samples { any_job, any_request, bracket, free_process, job_of, up_to }
 
 // The plain version: it costs each quantity in integers, and has the csv module write every cell.
@@ -39,7 +39,7 @@ fn plain_text(job: Job, list: PriceList) -> Text {
 }
 
 fn expect_plain_text(job: Job, piece_size: Size = best_piece_size) {
-  list = Quote(job, :plain).prices
+  list = Pricing(job, :plain).prices
   var written = List<u8>()
   write(job, list, piece => written.extend(piece), piece_size)
   expect written.utf8() == plain_text(job, list)

@@ -4,7 +4,7 @@ import error
 import io
 import system
 import ./job { Job, Quantity }
-import ./quote { Quote }
+import ./pricing { Pricing }
 import ./report
 import ./scan
 import ./costs_csv
@@ -34,30 +34,30 @@ fn print_list(job: Job, options: ListOptions) {
   // Both engines print the same list, so no test could tell if --plain checked nothing.
   claim if options.plain { scan.vector_scan never called }
 
-  quote = Quote(job, if options.plain { :plain } else { :vector })
-  io.with_stdout(add => add(report.price_list(job, quote)))
+  pricing = Pricing(job, if options.plain { :plain } else { :vector })
+  io.with_stdout(add => add(report.price_list(job, pricing)))
 }
 
 fn print_quotation(job: Job) {
-  io.with_stdout(add => add(report.quotation(job, Quote(job, :vector).prices)))
+  io.with_stdout(add => add(report.quotation(job, Pricing(job, :vector).prices)))
 }
 
 fn print_order(job: Job, quantity: Quantity) {
   // The list makes no promise about the margin outside its range.
   if quantity < job.min_quantity or quantity > job.max_quantity {
-    // A fault in the job comes first, and it takes a quote to find one in its agreed prices.
-    if job.agreed_prices is not none { _ = Quote(job, :vector) }
+    // A fault in the job comes first, and only pricing it finds one in its agreed prices.
+    if job.agreed_prices is not none { _ = Pricing(job, :vector) }
 
     fail error.other(
       "{quantity} is outside the quoted range, {job.min_quantity} to {job.max_quantity}"
     )
   }
 
-  io.with_stdout(add => add(report.order(job, Quote(job, :vector).prices, quantity)))
+  io.with_stdout(add => add(report.order(job, Pricing(job, :vector).prices, quantity)))
 }
 
 fn print_costs(job: Job) {
-  io.with_stdout(add => costs_csv.write(job, Quote(job, :vector).prices, add))
+  io.with_stdout(add => costs_csv.write(job, Pricing(job, :vector).prices, add))
 }
 
 fn run(command: Command) {

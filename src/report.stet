@@ -5,7 +5,7 @@ import ./cost
 import ./job { Job, Quantity }
 import ./margin { earns_margin, percent_earned }
 import ./prices { Row, PriceList }
-import ./quote { Quote, is_safe }
+import ./pricing { Pricing, is_safe }
 import ./zones { Zone, are_right, is_used }
 
 // A total can be too large for a Decimal, so this takes cents.
@@ -134,13 +134,13 @@ fn process_table(job: Job, zones: [Zone]) -> Text {
   unicode.format_table(lines, [])
 }
 
-pub fn price_list(job: Job, quote: Quote) -> Text {
-  proved require is_safe(job, quote.prices)
-  proved require are_right(quote.zones, job, job.min_quantity, job.max_quantity)
+pub fn price_list(job: Job, pricing: Pricing) -> Text {
+  proved require is_safe(job, pricing.prices)
+  proved require are_right(pricing.zones, job, job.min_quantity, job.max_quantity)
 
   margin = job.min_margin_percent.text().without_trailing_zeros()
   "{job.part}: prices for a margin of at least {margin}%\n\n"
-    + "{price_table(job, quote.prices)}\n{process_table(job, quote.zones)}"
+    + "{price_table(job, pricing.prices)}\n{process_table(job, pricing.zones)}"
 }
 
 // Says that a line has a row's first quantity, its price and any charges, the bill for that

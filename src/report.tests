@@ -11,7 +11,7 @@ test "a customer who reads the list pays the least that any order so large could
 }
 
 fn expect_best_orders(job: Job) {
-  list = Quote(job, :plain).prices
+  list = Pricing(job, :plain).prices
   table = price_table(job, list)
 
   var next: Int = job.min_quantity

@@ -1,5 +1,5 @@
 import ./job { Hundredths, Process }
-import ./quote { Quote }
+import ./pricing { Pricing }
 import ./samples { any_job, free_process, job_of, ladder_job, with_named_breaks }
 import ./scan { Engine }
 
@@ -50,13 +50,13 @@ test "joining two parts is the same as adding all in one" (first: u8, runs: List
 
 test "the customer's quantities don't change the table of processes" (engine: Engine, _run: u8) {
   job = ladder_job(600)
-  expect Quote(with_named_breaks(job), engine).zones == Quote(job, engine).zones
+  expect Pricing(with_named_breaks(job), engine).zones == Pricing(job, engine).zones
 }
 
 test "each zone names just the processes that are cheapest in it" (engine: Engine, _run: u8) {
   job = any_job(600)
   var next: Int = job.min_quantity
-  for zone in Quote(job, engine).zones {
+  for zone in Pricing(job, engine).zones {
     expect zone.first == next and zone.last >= zone.first
     var cheapest = Set<Size>()
     for quantity in zone.first..=zone.last {
@@ -83,7 +83,7 @@ test "a process that takes over once and for all has its own zone, however short
     }
   })
 
-  zones = Quote(job_of(machines, 1, 5000), each(Engine.all)).zones
+  zones = Pricing(job_of(machines, 1, 5000), each(Engine.all)).zones
   expect zones.map(zone => (zone.first, zone.last))
     == [(1, 1000), (1001, 1200), (1201, 1400), (1401, 1600), (1601, 5000)]
 }
@@ -132,5 +132,5 @@ test "a change of process is shown unless processes are trading places there" (
     if not is_trading(runs, at) { shown.push(runs[at].first) }
   }
 
-  expect Quote(job, engine).zones.map(zone => zone.first) == shown
+  expect Pricing(job, engine).zones.map(zone => zone.first) == shown
 }

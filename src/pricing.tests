@@ -3,7 +3,7 @@ import ./margin { is_profitable }
 import ./samples { any_job, free_process, job_of, with_named_breaks }
 
 fn round_prices(job: Job, engine: Engine) -> PriceList {
-  full_quote(job, round_stretches(job), engine).prices
+  full_pricing(job, round_stretches(job), engine).prices
 }
 
 test "breaks fall on the first quantity and on round ones" {
@@ -40,7 +40,7 @@ test "a second tool, needed just past a break, is priced into the breaks before 
 
 test "the short list earns the margin everywhere, and its prices fall" (engine: Engine, _run: u8) {
   job = any_job(300)
-  list = Quote(job, engine).prices
+  list = Pricing(job, engine).prices
   expect list.rows.size <= job.max_breaks
   for at in 1..list.rows.size { expect list.rows[at].price < list.rows[at - 1].price }
   for quantity in job.min_quantity..=job.max_quantity {
@@ -55,7 +55,7 @@ test "rows start at the first quantity and the customer's, even at the same pric
     break_quantities: each([9, 10, 150], [7, 9, 10, 150]),
   }
 
-  expect Quote(job, each(Engine.all)).prices.rows.map(row => (row.quantity, row.price))
+  expect Pricing(job, each(Engine.all)).prices.rows.map(row => (row.quantity, row.price))
     == [(7, 1), (9, 1), (10, 1), (150, 1)]
 }
 
@@ -70,7 +70,7 @@ test "a row has the lowest price that its quantities, its charges and the next r
 
 fn expect_lowest_rows(job: Job, engine: Engine) {
   var next_price = 1, end = job.max_quantity + 1
-  for row in reverse Quote(job, engine).prices.rows {
+  for row in reverse Pricing(job, engine).prices.rows {
     charged = row.charges.setup + row.charges.tooling
     var is_lowest = row.price == next_price
     for quantity in row.quantity..end {
@@ -88,7 +88,7 @@ fn expect_lowest_rows(job: Job, engine: Engine) {
 test "separate charges leave a customer's breaks where they were" (_run: u8) {
   job = with_named_breaks(any_job(300))
   starts = [false, true].map(separate_charges => {
-    Quote(Job { ..job, separate_charges }, :vector).prices.rows.map(row => row.quantity)
+    Pricing(Job { ..job, separate_charges }, :vector).prices.rows.map(row => row.quantity)
   })
 
   expect starts[0] == starts[1]

@@ -1,5 +1,5 @@
 // Turns a job into a price list.
-part proofs/quote
+part proofs/pricing
 
 import ./agreed
 import ./charges { Charges }
@@ -10,7 +10,8 @@ import ./prices { Row, PriceList }
 import ./scan { Engine, Findings, Stretch, scan }
 import ./zones { Zone, Zones, are_right }
 
-pub data Quote { prices: PriceList, zones: List<Zone> }
+// What every command prints from: the price list, and where each process is the cheapest.
+pub data Pricing { prices: PriceList, zones: List<Zone> }
 
 // Breaks fall on these numbers times a power of ten. Each is about a quarter more than the last.
 const round_numbers = [10, 12, 15, 20, 25, 30, 40, 50, 60, 80]
@@ -131,8 +132,8 @@ fn list_of(stretches: [Stretch], found: [Findings]) -> PriceList {
   list
 }
 
-// Returns a quote that has a row for every stretch, each at its lowest price.
-fn full_quote(job: Job, stretches: [Stretch], engine: Engine) -> Quote {
+// Returns a pricing that has a row for every stretch, each at its lowest price.
+fn full_pricing(job: Job, stretches: [Stretch], engine: Engine) -> Pricing {
   proved require cover_range(stretches, job)
   claim has_rows(result.prices, stretches)
   claim spans_range(job, result.prices) and are_priced_right(job, result.prices)
@@ -156,11 +157,11 @@ fn full_quote(job: Job, stretches: [Stretch], engine: Engine) -> Quote {
     zones.append(findings.zones)
   }
 
-  Quote { prices: list, zones: zones.list() }
+  Pricing { prices: list, zones: zones.list() }
 }
 
-// Returns a quote whose rows begin at `starts`, with any separate charges.
-fn quote_from(job: Job, starts: [Quantity], engine: Engine) -> Quote {
+// Returns a pricing whose rows begin at `starts`, with any separate charges.
+fn pricing_from(job: Job, starts: [Quantity], engine: Engine) -> Pricing {
   proved require starts.first() == job.min_quantity
   claim result.prices.rows.size == starts.size
   claim every at, row in result.prices.rows { row.quantity == starts[at] }
@@ -169,18 +170,18 @@ fn quote_from(job: Job, starts: [Quantity], engine: Engine) -> Quote {
   claim are_right(result.zones, job, job.min_quantity, job.max_quantity)
   claim if engine is :plain { scan.vector_scan never called }
 
-  full_quote(job, stretches_from(job, starts), engine)
+  full_pricing(job, stretches_from(job, starts), engine)
 }
 
-// Returns a quote at the breaks that the program chooses.
-fn chosen_quote(job: Job, engine: Engine) -> Quote {
+// Returns a pricing at the breaks that the program chooses.
+fn chosen_pricing(job: Job, engine: Engine) -> Pricing {
   claim result.prices.rows.size <= job.max_breaks and has_no_wasted_break(result.prices)
   claim every row in result.prices.rows { row.charges == charges.for_row(job, row.quantity) }
   claim spans_range(job, result.prices) and are_priced_right(job, result.prices)
   claim are_right(result.zones, job, job.min_quantity, job.max_quantity)
   claim if engine is :plain { scan.vector_scan never called }
 
-  full = full_quote(job, round_stretches(job), engine)
+  full = full_pricing(job, round_stretches(job), engine)
   prove every position, row in full.prices.rows {
     is_lowest(job, row.quantity, job.max_quantity, 0, row.price)
   } by {
@@ -193,7 +194,7 @@ fn chosen_quote(job: Job, engine: Engine) -> Quote {
       found_row_is_right(job, list, position, row.price)
     }
 
-    return Quote { prices: list, zones: full.zones }
+    return Pricing { prices: list, zones: full.zones }
   }
 
   kept = choose.best_breaks(full.prices.rows.map(row => row.price), job.max_breaks)
@@ -202,7 +203,7 @@ fn chosen_quote(job: Job, engine: Engine) -> Quote {
     lowest_row_is_right(job, list, position)
   }
 
-  Quote { prices: list, zones: full.zones }
+  Pricing { prices: list, zones: full.zones }
 }
 
 spec fn keeps_margin(job: Job, list: PriceList) -> Bool {
@@ -212,8 +213,8 @@ spec fn keeps_margin(job: Job, list: PriceList) -> Bool {
   }
 }
 
-// Returns the quote that the job would have without any agreed prices.
-fn lowest_quote(job: Job, engine: Engine) -> Quote {
+// Returns the pricing that the job would have without any agreed prices.
+fn lowest_pricing(job: Job, engine: Engine) -> Pricing {
   claim job.separate_charges or has_no_charges(result.prices)
   claim keeps_margin(job, result.prices) by {
     prove every quantity in job.min_quantity..=job.max_quantity {
@@ -258,10 +259,10 @@ fn lowest_quote(job: Job, engine: Engine) -> Quote {
   if job.break_quantities is some(named) {
     var starts: List<Quantity> = copy named
     if starts[0] != job.min_quantity { starts.insert(0, job.min_quantity) }
-    return quote_from(job, starts, engine)
+    return pricing_from(job, starts, engine)
   }
 
-  chosen_quote(job, engine)
+  chosen_pricing(job, engine)
 }
 
 // Says that the list is for the job's range, that every quantity earns the margin, that it has no
@@ -274,31 +275,31 @@ pub spec fn is_safe(job: Job, list: PriceList) -> Bool {
 }
 
 // Fails if the job's agreed prices can't be held.
-pub fn Quote.new(job: Job, engine: Engine) -> Quote {
+pub fn Pricing.new(job: Job, engine: Engine) -> Pricing {
   claim if succeeds { is_safe(job, result.prices) }
   claim if succeeds {
     are_right(result.zones, job, job.min_quantity, job.max_quantity)
   }
 
-  // Agreed prices change nothing else, so the rest of the quote is as `lowest_quote` claims.
+  // Agreed prices change nothing else, so the rest of the pricing is as `lowest_pricing` claims.
   claim if succeeds {
-    agreed.are_typed_over(job, lowest_quote(job, engine).prices, result.prices)
+    agreed.are_typed_over(job, lowest_pricing(job, engine).prices, result.prices)
   }
 
-  claim if job.agreed_prices is none { succeeds and result == lowest_quote(job, engine) }
+  claim if job.agreed_prices is none { succeeds and result == lowest_pricing(job, engine) }
   claim if job.break_quantities is none { succeeds and has_no_wasted_break(result.prices) }
 
   // They're refused only if they'd miss the margin, or make a price rise, which no PriceList can.
   claim if fails {
     every list: PriceList {
-      not (agreed.are_typed_over(job, lowest_quote(job, engine).prices, list)
+      not (agreed.are_typed_over(job, lowest_pricing(job, engine).prices, list)
         and keeps_margin(job, list))
     }
   }
 
   claim if engine is :plain { scan.vector_scan never called }
 
-  lowest = lowest_quote(job, engine)
+  lowest = lowest_pricing(job, engine)
   prove every list: PriceList {
     if agreed.are_typed_over(job, lowest.prices, list) {
       keeps_margin(job, list) == agreed.is_no_cheaper(list, lowest.prices)
@@ -307,5 +308,5 @@ pub fn Quote.new(job: Job, engine: Engine) -> Quote {
     margin_needs_lowest(job, lowest.prices, list)
   }
 
-  Quote { prices: agreed.hold(job, lowest.prices), zones: lowest.zones }
+  Pricing { prices: agreed.hold(job, lowest.prices), zones: lowest.zones }
 }

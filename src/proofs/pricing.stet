@@ -1,5 +1,5 @@
 // Why a list's prices are right, given the lowest price of each stretch.
-part of quote
+part of pricing
 
 // Says that the list has a row for each stretch, with that stretch's charges.
 spec fn has_rows(list: PriceList, stretches: [Stretch]) -> Bool {
