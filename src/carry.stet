@@ -8,20 +8,21 @@ import ./cost { ticks_per_hour }
 import ./floats
 import ./recipe { hour }
 
-pub type Remainder = Int where 0 <= it < ticks_per_hour
+// Machine time that's left over from whole cents, in 1/ticks_per_hour of a cent.
+pub type CentRemainder = Int where 0 <= it < ticks_per_hour
 
 // `cent` is the lowest bit of the cents, and a cent has `steps` steps. `above` and `below` are the
 // furthest that any remainder has been from its step, in 1/ticks_per_hour of a step.
 pub type Carry {
   pub readonly cent: Int,
   pub readonly steps: Int,
-  above: Remainder = 0,
-  below: Remainder = 0,
+  above: CentRemainder = 0,
+  below: CentRemainder = 0,
 } where 1 <= steps < cent <= 1 << 16
 
 // The remainders will be multiples of `per_start`, less whole cents. They lie nearest to the steps
 // if those are the denominator of a convergent of per_start / ticks_per_hour.
-pub fn Carry.new(per_start: Remainder, cent: Int) -> Carry {
+pub fn Carry.new(per_start: CentRemainder, cent: Int) -> Carry {
   claim result.cent == cent
 
   var steps = 1, fewer = 0, dividend = ticks_per_hour, divisor: Int = per_start
@@ -47,10 +48,10 @@ pub spec fn Carry.allows(self, remainder: Int) -> Bool {
 }
 
 // Returns the low bits that stand for a remainder, and notes how far off they are.
-pub fn Carry.fraction(edit self, remainder: Remainder) -> u32 {
+pub fn Carry.fraction(edit self, remainder: CentRemainder) -> u32 {
   claim @cent == old @cent and @steps == old @steps
   claim result == nearest_step(@steps, remainder) and @allows(remainder)
-  claim every other: Remainder {
+  claim every other: CentRemainder {
     if (old self).allows(other) { @allows(other) }
   }
 
@@ -71,7 +72,7 @@ pub inline fn Carry.start(self, room: F64) -> F64 {
 }
 
 // What `start` returns, in integers.
-pub spec fn Carry.start_bits(self, room: Remainder) -> Int {
+pub spec fn Carry.start_bits(self, room: CentRemainder) -> Int {
   opaque
 
   claim 0 <= result < @cent
@@ -82,7 +83,7 @@ pub spec fn Carry.start_bits(self, room: Remainder) -> Int {
   if @below <= to_next_step < ticks_per_hour - @above { @cent - next_step } else { 0 }
 }
 
-pub proof fn start_is_exact(carry: Carry, x: F64, room: Remainder) {
+pub proof fn start_is_exact(carry: Carry, x: F64, room: CentRemainder) {
   require x == F64(room)
   claim carry.start(x) == F64(carry.start_bits(room))
 
@@ -95,7 +96,7 @@ pub proof fn start_is_exact(carry: Carry, x: F64, room: Remainder) {
 }
 
 // Unless the start is 0, a fraction carries just when its remainder is above the room.
-pub proof fn carries_rightly(carry: Carry, room: Remainder, remainder: Remainder) {
+pub proof fn carries_rightly(carry: Carry, room: CentRemainder, remainder: CentRemainder) {
   require carry.allows(remainder), carry.start_bits(room) != 0
   claim (carry.start_bits(room) + nearest_step(carry.steps, remainder) >= carry.cent)
     == (remainder > room)

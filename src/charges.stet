@@ -1,6 +1,6 @@
 // Setup and tooling, when they're shown apart from the unit price.
 import ./cost { just_covers, ticks_per_hour }
-import ./job { Job, MarginPercent, Process, Quantity, whole }
+import ./job { Job, MarginPercent, Process, Quantity, hundred_percent }
 import ./margin { Charge }
 
 // In cents. The dearest setup that a job allows comes to less than this, at the highest margin.
@@ -27,13 +27,13 @@ fn for_process(process: Process, margin: MarginPercent) -> Charges {
   claim never panics
   claim result.are_for(process, margin)
 
-  cost_share = whole - margin.units
-  setup = i128(process.setup_minutes.units * 60) * process.hourly_rate.units * whole
+  cost_share = hundred_percent - margin.units
+  setup = i128(process.setup_minutes.units * 60) * process.hourly_rate.units * hundred_percent
   divisor = ticks_per_hour * cost_share
   tool = process.tool?.cost.units else 0
   Charges {
     setup: Int((setup + (divisor - 1)) / divisor),
-    tooling: (tool * whole).ceil_div(cost_share),
+    tooling: (tool * hundred_percent).ceil_div(cost_share),
   }
 }
 

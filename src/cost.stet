@@ -1,5 +1,5 @@
 // The plain version: what one order costs, in exact integers. All amounts are in cents.
-import ./job { Job, Process, Quantity, largest_cost, whole }
+import ./job { Job, Process, Quantity, largest_cost, hundred_percent }
 
 // Times are counted in hundredths of a second.
 pub const ticks_per_hour = 360_000
@@ -45,7 +45,7 @@ pub fn costing(process: Process, quantity: Quantity) -> Costing {
   // Scrap never leaves an order short of material.
   claim result.sheets * process.sheet.parts >= result.starts >= quantity
 
-  starts = (quantity * whole).ceil_div(whole - process.scrap_percent.units)
+  starts = (quantity * hundred_percent).ceil_div(hundred_percent - process.scrap_percent.units)
   sheets = starts.ceil_div(process.sheet.parts)
   ticks = process.setup_minutes.units * 60 + starts * process.cycle_seconds.units
   machine = Int((i128(ticks) * process.hourly_rate.units + (ticks_per_hour - 1)) / ticks_per_hour)

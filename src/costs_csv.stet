@@ -6,7 +6,7 @@ import ./cost
 import ./digits { four_digits, hundredths, put_hundredths, put_whole, two_digits }
 import ./floats
 import ./grid
-import ./job { Hundredths, Job, largest_cost, whole }
+import ./job { Hundredths, Job, largest_cost, hundred_percent }
 import ./lanes { Block }
 import ./pattern { block_size }
 import ./prices { Row, PriceList }
@@ -123,7 +123,7 @@ spec fn shown_margin(margin: F64) -> Int {
 
   claim result >= 0
 
-  margin.to_int(0, whole) else 0
+  margin.to_int(0, hundred_percent) else 0
 }
 
 // The lines that haven't been passed on are `bytes[..size]`. `next` is the quantity to add next.
@@ -173,7 +173,7 @@ fn Buffer.add_lines(
     prove lanes.is_cheapest(job, block.first + i, block.costs[i], block.processes[i])
     prove best == cost.cheapest(job.processes, block.first + i)
     quantity = block.first + i
-    margin = margins[i].to_int(0, whole) else panic("every quantity earns a margin")
+    margin = margins[i].to_int(0, hundred_percent) else panic("every quantity earns a margin")
     template = section.templates[best.process]
 
     quantity_end = put_whole(edit out, at, quantity)

@@ -7,11 +7,12 @@ import ./cost
 
 pub const largest_quantity = 100_000_000
 
-// In cents. A cost times `whole` has to stay below 2^53, where the SIMD loops' floats are exact.
+// In cents. A cost times `hundred_percent` has to stay below 2^53, where the SIMD loops' floats are
+// exact.
 pub const largest_cost = 900_000_000_000
 
 // 100%, in the hundredths of a percent that a percentage's `units` counts.
-pub const whole = 10_000
+pub const hundred_percent = 10_000
 
 pub type Hundredths = Decimal(2)
 pub type Money = Hundredths where 0 <= it <= 10_000_000

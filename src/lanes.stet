@@ -3,7 +3,7 @@ part proofs/lanes
 
 import ./cost { Cheapest }
 import ./floats { followed, is_near, settle }
-import ./job { Job, Quantity, largest_cost, largest_quantity, whole }
+import ./job { Job, Quantity, largest_cost, largest_quantity, hundred_percent }
 import ./margin { Charge, Price, is_lowest, lowest_price }
 import ./pattern { block_size }
 import ./recipe { Recipe }
@@ -121,7 +121,7 @@ pub fn Block.raise(self, job: Job, from: ProofOnly<Int>, charged: Charge, price:
   proved require @is_right(job), from <= @first, is_lowest(job, from, @first - 1, charged, price)
   claim is_lowest(job, from, @first + @size - 1, charged, result)
 
-  cost_share = whole - job.min_margin_percent.units
+  cost_share = hundred_percent - job.min_margin_percent.units
   credit = charged * cost_share
   if @is_paid_for(proof_only(job), credit, price * cost_share) { return price }
 
@@ -131,7 +131,7 @@ pub fn Block.raise(self, job: Job, from: ProofOnly<Int>, charged: Charge, price:
 
     (quantity, cents) = (@first + at, @get(at).cost)
     prove cents == cost.cheapest(job.processes, quantity).cost
-    if cents * whole - credit > i128(raised * cost_share) * quantity {
+    if cents * hundred_percent - credit > i128(raised * cost_share) * quantity {
       needed = lowest_price(cents, quantity, charged, job.min_margin_percent)
       proof margin.lowest_of_both(job, from, quantity, quantity, charged, raised, needed)
       raised = needed
@@ -143,7 +143,7 @@ pub fn Block.raise(self, job: Job, from: ProofOnly<Int>, charged: Charge, price:
   raised
 }
 
-// Says whether every order costs at most `credit`, and `allowance` for each part, in 1/whole of a
+// Says whether every order costs at most `credit`, and `allowance` for each part, in 10,000ths of a
 // cent. Their whole cents are taken off first, which leaves numbers that are small enough to
 // compare in floats.
 simd fn Block.is_paid_for(self, job: ProofOnly<Job>, credit: Int, allowance: Int) -> Bool {
@@ -153,8 +153,8 @@ simd fn Block.is_paid_for(self, job: ProofOnly<Job>, credit: Int, allowance: Int
     every quantity in @first..@first + @size { is_within(job, quantity, credit, allowance) }
   }
 
-  (cents, fraction) = (F64(allowance / whole), F64(allowance % whole))
-  (credit_cents, spare) = (F64(credit / whole), F64(credit % whole) + 0.5)
+  (cents, fraction) = (F64(allowance / hundred_percent), F64(allowance % hundred_percent))
+  (credit_cents, spare) = (F64(credit / hundred_percent), F64(credit % hundred_percent) + 0.5)
   var short = [0; lane_count]
   for at in 0..@size by lane_count {
     left = F64(@size - at)
@@ -179,7 +179,7 @@ simd fn Block.is_paid_for(self, job: ProofOnly<Job>, credit: Int, allowance: Int
       }
 
       excess = settle(quantity.mul_add(-cents, costs[k] - credit_cents))
-      is_short = excess * F64(whole) > quantity.mul_add(fraction, spare)
+      is_short = excess * F64(hundred_percent) > quantity.mul_add(fraction, spare)
       short[k] = if is_short & (offsets[k] < left) { 1 } else { short[k] }
     }
   }
@@ -206,7 +206,8 @@ pub simd fn Block.margins(self, charged: Charge, price: Price) -> [F64; block_si
     first_lane = F64(@first + at)
     for k in 0..lane_count {
       revenue = F64(price).mul_add(first_lane + offsets[k], F64(charged))
-      margins[at + k] = F64(whole) - (@costs[at + k] * F64(whole) / revenue).ceil()
+      margins[at + k] =
+        F64(hundred_percent) - (@costs[at + k] * F64(hundred_percent) / revenue).ceil()
     }
   }
 

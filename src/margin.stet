@@ -1,6 +1,6 @@
 // What a quantity has to sell for.
 import ./cost
-import ./job { Hundredths, Job, MarginPercent, Quantity, largest_cost, whole }
+import ./job { Hundredths, Job, MarginPercent, Quantity, largest_cost, hundred_percent }
 
 // A unit price in cents.
 pub type Price = Int where it >= 1
@@ -128,15 +128,15 @@ pub fn lowest_price(
     (price >= result) == ((revenue - cents) * 10_000 >= revenue * margin.units)
   }
 
-  cost_share = whole - margin.units
-  max((cents * whole - charged * cost_share).ceil_div(quantity * cost_share), 1)
+  cost_share = hundred_percent - margin.units
+  max((cents * hundred_percent - charged * cost_share).ceil_div(quantity * cost_share), 1)
 }
 
 // Returns the margin on an order as a percentage. It's rounded down, so it never flatters.
 pub fn percent_earned(revenue: i128, cents: Int) -> Hundredths {
   require revenue >= 1
 
-  Hundredths.units(Int(((revenue - cents) * whole).floor_div(revenue)))
+  Hundredths.units(Int(((revenue - cents) * hundred_percent).floor_div(revenue)))
 }
 
 expect percent_earned(300, 100) == 66.66 and percent_earned(100, 75) == 25

@@ -8,7 +8,7 @@ part proofs/pattern
 
 import ./carry { Carry, nearest_step }
 import ./cost { ticks_per_hour }
-import ./job { Job, Process, Quantity, whole }
+import ./job { Job, Process, Quantity, hundred_percent }
 import ./recipe { Recipe, Room, room, tool_of }
 
 // A strip is as much of a block as there are registers for.
@@ -34,7 +34,7 @@ pub fn ceiling(low_bits: LowBits) -> Int { (largest_term >> low_bits) - 1 }
 fn term(cents: Int, low_bits: LowBits) -> Term { u32(min(cents, ceiling(low_bits)) << low_bits) }
 
 // No remainder is more than the parts in a block need.
-pub type Remainder = Int where 0 <= it < block_size * whole
+pub type Remainder = Int where 0 <= it < block_size * hundred_percent
 
 // `start`, `sheet`, `tool` and `machine` are the remainders, in the units of a recipe's Room.
 // They're below 2^24, so as F32s they compare exactly with any room. An order that needs one more
@@ -71,10 +71,10 @@ pub spec data Growth {
 
 pub spec fn growth(process: Process, at: Size) -> Growth {
   opaque
-  good = whole - process.scrap_percent.units
+  good = hundred_percent - process.scrap_percent.units
   tool = tool_of(process)
   cycle = process.cycle_seconds.units * process.hourly_rate.units
-  needed = at * whole
+  needed = at * hundred_percent
   bought = needed / (good * process.sheet.parts) * process.sheet.cost.units
     + needed / (good * tool.life) * tool.cost.units
   running = needed / good * cycle
@@ -106,7 +106,7 @@ pub spec fn Strip.holds(self, k: Int, added: Growth, steps: Int, low_bits: LowBi
 
 pub spec fn is_f32(x: F32, n: Int) -> Bool {
   opaque
-  0 <= n < block_size * whole and identical(x, F32(n))
+  0 <= n < block_size * hundred_percent and identical(x, F32(n))
 }
 
 pub spec fn Pattern.is_for(self, process: Process, low_bits: LowBits) -> Bool {
@@ -128,7 +128,7 @@ pub spec fn Pattern.is_for(self, process: Process, low_bits: LowBits) -> Bool {
 fn Pattern.new(process: Process, low_bits: LowBits) -> Pattern {
   claim result.is_for(process, low_bits)
 
-  good = whole - process.scrap_percent.units
+  good = hundred_percent - process.scrap_percent.units
   tool = tool_of(process)
   per_sheet = good * process.sheet.parts
   per_tool = good * tool.life
@@ -152,7 +152,7 @@ fn Pattern.new(process: Process, low_bits: LowBits) -> Pattern {
         and added.tool <= tool_reach
     }
 
-    needed = at * whole
+    needed = at * hundred_percent
     bought = needed / per_sheet * process.sheet.cost.units + needed / per_tool * tool.cost.units
     running = needed / good * cycle
     longer = running + cycle

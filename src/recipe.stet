@@ -7,7 +7,7 @@ part proofs/recipe
 
 import ./cost { ticks_per_hour }
 import ./floats { Whole, ceil_is, exact_is_near, followed, is_near, settle }
-import ./job { PartCount, Process, Quantity, Tool, whole }
+import ./job { PartCount, Process, Quantity, Tool, hundred_percent }
 
 // Divides and rounds up, by multiplying. (n - 1/2) / d is at least 1/2d away from a whole number,
 // and for n below 2^51, the two roundings here move it by less than that.
@@ -47,7 +47,7 @@ pub fn Recipe.new(process: Process) -> Recipe {
   tool = tool_of(process)
 
   Recipe {
-    good_share: Divisor(whole - process.scrap_percent.units),
+    good_share: Divisor(hundred_percent - process.scrap_percent.units),
     sheet_parts: Divisor(process.sheet.parts),
     sheet_cents: F64(process.sheet.cost.units),
     tool_life: Divisor(tool.life),
@@ -61,7 +61,9 @@ pub fn Recipe.new(process: Process) -> Recipe {
 
 pub const hour = Divisor(ticks_per_hour)
 
-inline fn Recipe.starts(self, quantity: F64) -> F64 { @good_share.round_up(quantity * F64(whole)) }
+inline fn Recipe.starts(self, quantity: F64) -> F64 {
+  @good_share.round_up(quantity * F64(hundred_percent))
+}
 
 pub inline fn Recipe.cost(self, quantity: F64) -> F64 {
   starts = @starts(quantity)
@@ -72,26 +74,26 @@ pub inline fn Recipe.cost(self, quantity: F64) -> F64 {
 }
 
 // The room that an order leaves is what it has paid for and not used, since each of these is
-// rounded up. For a start, a sheet or a tool, it's in 1/whole of a good part. For the machine, it's
-// in 1/ticks_per_hour of a cent.
+// rounded up. For a start, a sheet or a tool, it's in 10,000ths of a good part. For the machine,
+// it's in 1/ticks_per_hour of a cent.
 pub spec data Room { start: Int, sheet: Int, tool: Int, machine: Int }
 
 pub spec fn room(process: Process, quantity: Quantity) -> Room {
   opaque
-  good = whole - process.scrap_percent.units
+  good = hundred_percent - process.scrap_percent.units
   life = tool_of(process).life
   order = cost.costing(process, quantity)
   ticks = process.setup_minutes.units * 60 + order.starts * process.cycle_seconds.units
   Room {
-    start: order.starts * good - quantity * whole,
-    sheet: order.sheets * process.sheet.parts * good - quantity * whole,
-    tool: order.starts.ceil_div(life) * life * good - quantity * whole,
+    start: order.starts * good - quantity * hundred_percent,
+    sheet: order.sheets * process.sheet.parts * good - quantity * hundred_percent,
+    tool: order.starts.ceil_div(life) * life * good - quantity * hundred_percent,
     machine: order.machine * ticks_per_hour - ticks * process.hourly_rate.units,
   }
 }
 
 pub inline fn Recipe.start_room(self, quantity: F64) -> F64 {
-  @good_share.room(quantity * F64(whole))
+  @good_share.room(quantity * F64(hundred_percent))
 }
 
 pub inline fn Recipe.sheet_room(self, quantity: F64) -> F64 {

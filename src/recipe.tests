@@ -14,14 +14,14 @@ test "the room is what's been paid for, less what's used" (_run: u8) {
   job = any_job(0)
   quantity = job.min_quantity
   for process in job.processes {
-    good = whole - process.scrap_percent.units
+    good = hundred_percent - process.scrap_percent.units
     costing = cost.costing(process, quantity)
     life = tool_of(process).life
     ticks = process.setup_minutes.units * 60 + costing.starts * process.cycle_seconds.units
     paid = i128(costing.machine) * ticks_per_hour
 
     recipe = Recipe(process)
-    needed = quantity * whole
+    needed = quantity * hundred_percent
     expect recipe.start_room(F64(quantity)) == F64(costing.starts * good - needed)
     expect recipe.sheet_room(F64(quantity))
       == F64(costing.sheets * process.sheet.parts * good - needed)

@@ -83,7 +83,7 @@ proof fn low_bits_are(base: u32, amount: Amount, low_bits: LowBits) {
   claim is_rough(base, low_bits) == (amount.bits == 0) by { cases low_bits }
 }
 
-proof fn steps_are_in_order(steps: Int, lower: carry.Remainder, higher: carry.Remainder) {
+proof fn steps_are_in_order(steps: Int, lower: carry.CentRemainder, higher: carry.CentRemainder) {
   require steps >= 1
   claim 0 <= nearest_step(steps, lower) <= steps and 0 <= nearest_step(steps, higher) <= steps
   claim if lower <= higher { nearest_step(steps, lower) <= nearest_step(steps, higher) }

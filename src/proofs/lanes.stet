@@ -93,10 +93,11 @@ proof fn offset_is_exact(first: Int, k: Int) {
 
 spec fn is_within(job: Job, quantity: Int, credit: Int, allowance: Int) -> Bool {
   1 <= quantity <= job.max_quantity
-    and cost.cheapest(job.processes, quantity).cost * whole <= credit + allowance * quantity
+    and cost.cheapest(job.processes, quantity).cost * hundred_percent
+      <= credit + allowance * quantity
 }
 
-type Fraction = Int where 0 <= it < whole
+type Fraction = Int where 0 <= it < hundred_percent
 
 proof fn excess_settles(
   x: F64,
@@ -117,9 +118,9 @@ proof fn excess_settles(
 proof fn scaling_is_near(x: F64, excess: Cents) {
   require x == F64(excess)
 
-  spec scaled = x * F64(whole)
+  spec scaled = x * F64(hundred_percent)
   claim if excess <= 200_000_000 {
-    0.0 <= scaled <= 3e12 and scaled - F64(excess * whole) >= -0.1
+    0.0 <= scaled <= 3e12 and scaled - F64(excess * hundred_percent) >= -0.1
   } else {
     scaled >= 1.5e12
   }
@@ -158,21 +159,30 @@ proof fn shortfall_shows(
     0 <= credit <= Int.max_value(),
     0 <= allowance <= Int.max_value()
 
-  spec unpaid = y - F64(credit / whole)
-  spec settled = settle(x.mul_add(-F64(allowance / whole), unpaid))
-  spec scaled = settled * F64(whole)
-  spec allowed = x.mul_add(F64(allowance % whole), F64(credit % whole) + 0.5)
+  spec unpaid = y - F64(credit / hundred_percent)
+  spec settled = settle(x.mul_add(-F64(allowance / hundred_percent), unpaid))
+  spec scaled = settled * F64(hundred_percent)
+  spec allowed = x.mul_add(F64(allowance % hundred_percent), F64(credit % hundred_percent) + 0.5)
   claim is_within(job, quantity, credit, allowance) or scaled > allowed
 
   if is_within(job, quantity, credit, allowance) { return }
 
   total = cost.cheapest(job.processes, quantity).cost
-  excess = total - credit / whole - quantity * (allowance / whole)
-  share = quantity * (allowance % whole) + credit % whole
-  prove excess * whole > share
-  floats.difference_is_exact(y, F64(credit / whole), total, credit / whole)
-  excess_settles(x, unpaid, quantity, total - credit / whole, allowance / whole, excess)
+  excess = total - credit / hundred_percent - quantity * (allowance / hundred_percent)
+  share = quantity * (allowance % hundred_percent) + credit % hundred_percent
+  prove excess * hundred_percent > share
+  floats.difference_is_exact(y, F64(credit / hundred_percent), total, credit / hundred_percent)
+  excess_settles(
+    x,
+    unpaid,
+    quantity,
+    total - credit / hundred_percent,
+    allowance / hundred_percent,
+    excess,
+  )
   scaling_is_near(settled, excess)
-  share_is_near(x, quantity, allowance % whole, credit % whole, share)
-  if excess <= 200_000_000 { is_clearly_more(scaled, allowed, excess * whole, share) }
+  share_is_near(x, quantity, allowance % hundred_percent, credit % hundred_percent, share)
+  if excess <= 200_000_000 {
+    is_clearly_more(scaled, allowed, excess * hundred_percent, share)
+  }
 }

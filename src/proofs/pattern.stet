@@ -33,8 +33,9 @@ proof fn batches_grow(
 
 proof fn purchases_are(process: Process, quantity: Quantity) {
   spec (order, tool) = (cost.costing(process, quantity), tool_of(process))
-  spec good = whole - process.scrap_percent.units
-  claim order.starts >= 1 and (order.starts - 1) * good < quantity * whole <= order.starts * good
+  spec good = hundred_percent - process.scrap_percent.units
+  claim order.starts >= 1
+    and (order.starts - 1) * good < quantity * hundred_percent <= order.starts * good
   claim order.sheets == order.starts.ceil_div(process.sheet.parts)
   claim order.total - order.machine
     == order.starts.ceil_div(process.sheet.parts) * process.sheet.cost.units
@@ -47,23 +48,25 @@ proof fn machine_grows(process: Process, quantity: Quantity, at: Size) {
   spec (before, after) = (cost.costing(process, quantity), cost.costing(process, quantity + at))
   spec running =
     (after.starts - before.starts) * (process.cycle_seconds.units * process.hourly_rate.units)
-  spec good = whole - process.scrap_percent.units
+  spec good = hundred_percent - process.scrap_percent.units
   claim after.starts
-    == before.starts + at * whole / good + Int(at * whole % good > room(process, quantity).start)
+    == before.starts
+      + at * hundred_percent / good
+      + Int(at * hundred_percent % good > room(process, quantity).start)
   claim after.machine
     == before.machine
       + running / ticks_per_hour
       + Int(running % ticks_per_hour > room(process, quantity).machine)
 
-  cover_grows(quantity * whole, at * whole, good, before.starts, after.starts)
+  cover_grows(quantity * hundred_percent, at * hundred_percent, good, before.starts, after.starts)
 }
 
 spec fn bought(process: Process, at: Size) -> Int {
   opaque
-  good = whole - process.scrap_percent.units
+  good = hundred_percent - process.scrap_percent.units
   tool = tool_of(process)
-  at * whole / (good * process.sheet.parts) * process.sheet.cost.units
-    + at * whole / (good * tool.life) * tool.cost.units
+  at * hundred_percent / (good * process.sheet.parts) * process.sheet.cost.units
+    + at * hundred_percent / (good * tool.life) * tool.cost.units
 }
 
 proof fn purchases_grow(process: Process, quantity: Quantity, at: Size) {
@@ -78,13 +81,13 @@ proof fn purchases_grow(process: Process, quantity: Quantity, at: Size) {
       + (if added.sheet > left.sheet { process.sheet.cost.units } else { 0 })
       + (if added.tool > left.tool { tool_of(process).cost.units } else { 0 })
 
-  good = whole - process.scrap_percent.units
+  good = hundred_percent - process.scrap_percent.units
   tool = tool_of(process)
   purchases_are(process, quantity)
   purchases_are(process, quantity + at)
   batches_grow(
-    quantity * whole,
-    at * whole,
+    quantity * hundred_percent,
+    at * hundred_percent,
     good,
     before.starts,
     after.starts,
@@ -92,8 +95,8 @@ proof fn purchases_grow(process: Process, quantity: Quantity, at: Size) {
     process.sheet.cost.units,
   )
   batches_grow(
-    quantity * whole,
-    at * whole,
+    quantity * hundred_percent,
+    at * hundred_percent,
     good,
     before.starts,
     after.starts,
@@ -150,5 +153,5 @@ pub spec fn Growth.is_in_range(self) -> Bool {
     and (@cents < @extra_cents or @machine <= @extra_machine)
     and 0 <= @machine < ticks_per_hour
     and 0 <= @extra_machine < ticks_per_hour
-    and [@start, @sheet, @tool].all(remainder => 0 <= remainder < block_size * whole)
+    and [@start, @sheet, @tool].all(remainder => 0 <= remainder < block_size * hundred_percent)
 }

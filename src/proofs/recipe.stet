@@ -40,7 +40,7 @@ proof fn remainders_round_up(starts: F64, count: Count, each: Ticks, setup: Tick
 
 proof fn needed_is_near(x: F64, quantity: Quantity) {
   require x == F64(quantity)
-  claim is_near(x * F64(whole), quantity * whole)
+  claim is_near(x * F64(hundred_percent), quantity * hundred_percent)
 }
 
 // A count, as a float and as a number, and what each one costs.
@@ -83,7 +83,12 @@ proof fn counts_are_exact(process: Process, quantity: Quantity, x: F64) {
   claim recipe.sheet_parts.round_up(recipe.starts(x)) == F64(starts.ceil_div(process.sheet.parts))
   claim recipe.tool_life.round_up(recipe.starts(x)) == F64(starts.ceil_div(tool_of(process).life))
 
-  rounds_up(x * F64(whole), quantity * whole, whole - process.scrap_percent.units, starts)
+  rounds_up(
+    x * F64(hundred_percent),
+    quantity * hundred_percent,
+    hundred_percent - process.scrap_percent.units,
+    starts,
+  )
   exact_is_near(recipe.starts(x), starts)
   rounds_up(recipe.starts(x), starts, process.sheet.parts, starts.ceil_div(process.sheet.parts))
   rounds_up(recipe.starts(x), starts, tool_of(process).life, starts.ceil_div(tool_of(process).life))
@@ -175,12 +180,12 @@ proof fn hour_room_is_exact(x: F64, ticks: Whole) {
 proof fn rooms_in_parts(process: Process, quantity: Quantity) {
   spec setup = process.setup_minutes.units * 60 * process.hourly_rate.units
   spec cycle = process.cycle_seconds.units * process.hourly_rate.units
-  spec good = whole - process.scrap_percent.units
+  spec good = hundred_percent - process.scrap_percent.units
   spec starts = cost.costing(process, quantity).starts
   spec (parts, life) = (process.sheet.parts, tool_of(process).life)
   spec left = room(process, quantity)
   spec ticks = starts * (cycle % ticks_per_hour) + setup % ticks_per_hour
-  claim left.start == starts * good - quantity * whole and 0 <= left.start < good
+  claim left.start == starts * good - quantity * hundred_percent and 0 <= left.start < good
   claim left.sheet == (starts.ceil_div(parts) * parts - starts) * good + left.start
   claim left.tool == (starts.ceil_div(life) * life - starts) * good + left.start
   claim left.machine == ticks.ceil_div(ticks_per_hour) * ticks_per_hour - ticks
@@ -197,7 +202,7 @@ pub proof fn rooms_are_near(process: Process, quantity: Quantity, x: F64) {
   claim is_near(recipe.tool_room(x), left.tool)
   claim recipe.machine_room(x) == F64(left.machine) and 0 <= left.machine < ticks_per_hour
 
-  good = whole - process.scrap_percent.units
+  good = hundred_percent - process.scrap_percent.units
   (parts, life) = (process.sheet.parts, tool_of(process).life)
   starts = cost.costing(process, quantity).starts
   float = recipe.starts(x)
@@ -205,7 +210,7 @@ pub proof fn rooms_are_near(process: Process, quantity: Quantity, x: F64) {
   rooms_in_parts(process, quantity)
 
   needed_is_near(x, quantity)
-  room_is_exact(x * F64(whole), quantity * whole, good, starts)
+  room_is_exact(x * F64(hundred_percent), quantity * hundred_percent, good, starts)
   exact_is_near(recipe.start_room(x), left.start)
   batch_room_is_near(float, starts, parts, good, recipe.start_room(x), left.start)
   batch_room_is_near(float, starts, life, good, recipe.start_room(x), left.start)
