@@ -1,6 +1,7 @@
 import sim
 import ./pricing { Pricing }
 import ./samples { any_job, penny_job, up_to }
+import ./stretches
 
 // Returns the total overcharge of a choice, or none if one of its breaks takes off less than 2%.
 fn score(lowest: [Price], kept: [Size]) -> Int? {
@@ -61,7 +62,7 @@ fn charged_score(job: Job, list: PriceList, rounds: [Quantity]) -> i128? {
 // Prices every choice of breaks as if a customer had named it, and compares the best with the
 // program's own.
 fn expect_best_choice(job: Job, engine: Engine) {
-  rounds = pricing.round_stretches(job).map(stretch => stretch.first)
+  rounds = stretches.at_round_quantities(job).map(stretch => stretch.first)
   var choices = List<((i128, Size, List<Quantity>), PriceList)>()
   for bits in 1..1 << rounds.size by 2 {
     named = rounds.filter(quantity => ((bits >> rounds.count(other => other < quantity)) & 1) == 1)

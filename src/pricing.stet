@@ -8,74 +8,11 @@ import ./job { Job, Quantity }
 import ./margin { Price, earns_margin, earns_throughout, is_lowest }
 import ./prices { Row, PriceList }
 import ./scan { Engine, Findings, Stretch, scan }
+import ./stretches { cover_range }
 import ./zones { Zone, Zones, are_right }
 
 // What every command prints from: the price list, and where each process is the cheapest.
 pub data Pricing { prices: PriceList, zones: List<Zone> }
-
-// Breaks fall on these numbers times a power of ten. Each is about a quarter more than the last.
-const round_numbers = [10, 12, 15, 20, 25, 30, 40, 50, 60, 80]
-
-// Returns the largest round quantity that isn't above `quantity`.
-fn round_down(quantity: Quantity) -> Quantity {
-  claim result <= quantity
-
-  // Below 10, the numbers that aren't whole are left out, and so 7 and 9 aren't round.
-  if quantity < 10 {
-    return if quantity is 7 | 9 { quantity - 1 } else { quantity }
-  }
-
-  var scale = 1
-  while quantity >= scale * 100 { scale *= 10 }
-  number = round_numbers.last_where(n => n * scale <= quantity) else panic("10 is low enough")
-  number * scale
-}
-
-// Says that the stretches go through the job's range in order, and leave nothing out.
-spec fn cover_range(stretches: [Stretch], job: Job) -> Bool {
-  stretches.size >= 1
-    and stretches[0].first == job.min_quantity
-    and stretches[stretches.size - 1].last == job.max_quantity
-    and (every at in 1..stretches.size { stretches[at].first == stretches[at - 1].last + 1 })
-    and every stretch in stretches { stretch.last <= job.max_quantity }
-}
-
-// Cuts the job's range before each round quantity.
-pub fn round_stretches(job: Job) -> List<Stretch> {
-  claim cover_range(result, job)
-  claim every stretch in result { stretch.charges == Charges {} }
-
-  var stretches = List<Stretch>(), last: Int = job.max_quantity
-  while last >= job.min_quantity {
-    invariant if stretches.is_empty() {
-      last == job.max_quantity
-    } else {
-      stretches[0].first == last + 1 and stretches[stretches.size - 1].last == job.max_quantity
-    }
-
-    first = max(round_down(last), job.min_quantity)
-    stretches.insert(0, Stretch { first, last })
-    last = first - 1
-  }
-
-  stretches
-}
-
-// Cuts the job's range before each of `starts`, which rise from its first quantity, and gives each
-// stretch its charges.
-fn stretches_from(job: Job, starts: [Quantity]) -> List<Stretch> {
-  claim result.size == starts.size
-  claim every at, stretch in result {
-    stretch.first == starts[at] and stretch.charges == charges.for_row(job, starts[at])
-  }
-
-  claim if starts.first() == job.min_quantity { cover_range(result, job) }
-
-  List.filled_by(starts.size, at => {
-    last = if starts.get(at + 1) is some(next) { next - 1 } else { job.max_quantity }
-    Stretch { first: starts[at], last, charges: charges.for_row(job, starts[at]) }
-  })
-}
 
 // Says that each price is the lowest that earns the margin on its own quantity and every larger
 // one, with no charges.
@@ -160,19 +97,6 @@ fn full_pricing(job: Job, stretches: [Stretch], engine: Engine) -> Pricing {
   Pricing { prices: list, zones: zones.list() }
 }
 
-// Returns a pricing whose rows begin at `starts`, with any separate charges.
-fn pricing_from(job: Job, starts: [Quantity], engine: Engine) -> Pricing {
-  proved require starts.first() == job.min_quantity
-  claim result.prices.rows.size == starts.size
-  claim every at, row in result.prices.rows { row.quantity == starts[at] }
-  claim every row in result.prices.rows { row.charges == charges.for_row(job, row.quantity) }
-  claim spans_range(job, result.prices) and are_priced_right(job, result.prices)
-  claim are_right(result.zones, job, job.min_quantity, job.max_quantity)
-  claim if engine is :plain { scan.vector_scan never called }
-
-  full_pricing(job, stretches_from(job, starts), engine)
-}
-
 // Returns a pricing at the breaks that the program chooses.
 fn chosen_pricing(job: Job, engine: Engine) -> Pricing {
   claim result.prices.rows.size <= job.max_breaks and has_no_wasted_break(result.prices)
@@ -181,7 +105,7 @@ fn chosen_pricing(job: Job, engine: Engine) -> Pricing {
   claim are_right(result.zones, job, job.min_quantity, job.max_quantity)
   claim if engine is :plain { scan.vector_scan never called }
 
-  full = full_pricing(job, round_stretches(job), engine)
+  full = full_pricing(job, stretches.at_round_quantities(job), engine)
   prove every position, row in full.prices.rows {
     is_lowest(job, row.quantity, job.max_quantity, 0, row.price)
   } by {
@@ -259,7 +183,7 @@ fn lowest_pricing(job: Job, engine: Engine) -> Pricing {
   if job.break_quantities is some(named) {
     var starts: List<Quantity> = copy named
     if starts[0] != job.min_quantity { starts.insert(0, job.min_quantity) }
-    return pricing_from(job, starts, engine)
+    return full_pricing(job, stretches.starting_at(job, starts), engine)
   }
 
   chosen_pricing(job, engine)

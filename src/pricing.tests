@@ -3,14 +3,7 @@ import ./margin { is_profitable }
 import ./samples { any_job, free_process, job_of, with_named_breaks }
 
 fn round_prices(job: Job, engine: Engine) -> PriceList {
-  full_pricing(job, round_stretches(job), engine).prices
-}
-
-test "breaks fall on the first quantity and on round ones" {
-  list = round_prices(job_of([free_process()], 7, 150), :vector)
-  expect list.rows.map(row => row.quantity)
-    == [7, 8, 10, 12, 15, 20, 25, 30, 40, 50, 60, 80, 100, 120, 150]
-  expect round_down(99_999_999) == 80_000_000 and round_down(100_000_000) == 100_000_000
+  full_pricing(job, stretches.at_round_quantities(job), engine).prices
 }
 
 test "each price earns the margin from its break up, and a cent less wouldn't" (
