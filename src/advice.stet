@@ -1,6 +1,6 @@
 // When a customer pays less by ordering more.
 import ./job { Quantity }
-import ./prices { Row, PriceList }
+import ./prices { PriceList, Row }
 
 // Orders from `first` to the end of their row cost more than one of `to.quantity` does.
 pub data RoundUp { first: Quantity, to: Row }

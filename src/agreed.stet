@@ -1,7 +1,7 @@
 // Prices that were agreed with a customer, in place of the lowest ones.
 import ./job { Hundredths, Job, Quantity, UnitPrice }
 import ./margin { Price }
-import ./prices { Row, PriceList }
+import ./prices { PriceList, Row }
 
 // Why the price that was agreed at `quantity` can't be held. `needed_at` is where the last row
 // whose lowest price is `least` starts, if that's a later row.

@@ -2,9 +2,10 @@
 // competitive the list is.
 import ./cost
 import ./job { BreakCount, Job, Quantity }
-import ./margin { Price, is_lowest, lowest_price }
-import ./prices { Row, PriceList }
+import ./margin { Price, lowest_price }
+import ./prices { PriceList, Row }
 import ./rows
+import ./rules { has_lowest_prices, spans_range }
 import ./scan { Engine }
 
 // A break has to take at least this percentage off the price before it.
@@ -114,11 +115,7 @@ spec fn are_allowed(job: Job, tails: [List<Tail>], uncharged: PriceList, most: I
 // list with separate charges whose totals overcharge least. On a tie, fewer rows win, and then the
 // list whose first differing break is smaller.
 pub fn best_charged_list(job: Job, uncharged: PriceList, engine: Engine) -> PriceList {
-  proved require every row in uncharged.rows {
-    row.quantity <= job.max_quantity
-      and is_lowest(job, row.quantity, job.max_quantity, 0, row.price)
-  }
-
+  proved require spans_range(job, uncharged), has_lowest_prices(job, uncharged)
   claim is_allowed(job, result, uncharged.rows[0].quantity, job.max_breaks)
 
   possible = rows.possible(job, uncharged, engine)

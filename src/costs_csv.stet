@@ -9,9 +9,9 @@ import ./grid
 import ./job { Hundredths, Job, largest_cost, hundred_percent }
 import ./lanes { Block }
 import ./pattern { block_size }
-import ./prices { Row, PriceList }
-import ./pricing { is_safe }
+import ./prices { PriceList, Row }
 import ./recipe { Divisor }
+import ./rules { is_safe }
 
 // A file system takes whole pieces of this size the fastest.
 const best_piece_size = 1 << 17

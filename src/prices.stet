@@ -59,7 +59,6 @@ pub fn PriceList.raise(edit self, position: Size, price: Price) {
 // Returns the list with only its first row and those at the positions in `kept`.
 pub fn PriceList.keeping(self, kept: [Size]) -> PriceList {
   claim result.rows[0] == @rows[0]
-  claim every row in result.rows { @rows.has(row) }
   claim if kept.has(0) { result.rows.size <= kept.size }
   claim every row in result.rows {
     any at in 0..@rows.size { row == @rows[at] and (at == 0 or kept.has(at)) }

@@ -1,12 +1,13 @@
 // Turns a job into a price list.
-part proofs/pricing
-
 import ./agreed
-import ./charges { Charges }
 import ./choose { has_no_wasted_break }
 import ./job { Job, Quantity }
-import ./margin { Price, earns_margin, earns_throughout, is_lowest }
-import ./prices { Row, PriceList }
+import ./margin { earns_margin, earns_throughout }
+import ./prices { PriceList, Row }
+import ./rules {
+  are_priced_right, has_no_charges, has_right_charges, is_priced_right, is_safe, keeps_margin,
+  spans_range,
+}
 import ./scan { Engine, Findings, Stretch, scan }
 import ./stretches { cover_range }
 import ./zones { Zone, Zones, are_right }
@@ -14,38 +15,18 @@ import ./zones { Zone, Zones, are_right }
 // What every command prints from: the price list, and where each process is the cheapest.
 pub data Pricing { prices: PriceList, zones: List<Zone> }
 
-// Says that each price is the lowest that earns the margin on its own quantity and every larger
-// one, with no charges.
-spec fn has_lowest_prices(job: Job, list: PriceList) -> Bool {
-  every row in list.rows { is_lowest(job, row.quantity, job.max_quantity, 0, row.price) }
+// Says that the list has a row for each stretch, with that stretch's charges.
+spec fn has_rows(list: PriceList, stretches: [Stretch]) -> Bool {
+  list.rows.size == stretches.size and every at, stretch in stretches {
+    list.rows[at].quantity == stretch.first and list.rows[at].charges == stretch.charges
+  }
 }
 
-// Says that a row's price earns the margin throughout the row, with the row's charges. A cent less
-// wouldn't, or else would be nothing, or below the next row's price.
-spec fn is_priced_right(job: Job, list: PriceList, position: Size) -> Bool {
-  opaque
-
-  require position < list.rows.size
-
-  row = list.rows[position]
-  last = list.last_of(position, job.max_quantity)
-  charged = row.charges.setup + row.charges.tooling
-  earns_throughout(job, row.quantity, last, charged, row.price)
-    and (row.price == (list.rows.get(position + 1)?.price else 1)
-      or not earns_throughout(job, row.quantity, last, charged, row.price - 1))
-}
-
-spec fn are_priced_right(job: Job, list: PriceList) -> Bool {
-  every position in 0..list.rows.size { is_priced_right(job, list, position) }
-}
-
-spec fn spans_range(job: Job, list: PriceList) -> Bool {
-  list.rows[0].quantity == job.min_quantity
-    and every row in list.rows { row.quantity <= job.max_quantity }
-}
-
-spec fn has_no_charges(list: PriceList) -> Bool {
-  every row in list.rows { row.charges == Charges {} }
+// Says that each row has the price that was found for it, or the next row's if that's more.
+spec fn has_found_prices(list: PriceList, found: [Findings]) -> Bool {
+  list.rows.size == found.size and every at, findings in found {
+    list.rows[at].price == max(findings.price, list.rows.get(at + 1)?.price else 1)
+  }
 }
 
 // The list is built from the top down, since a price can't be below the next one.
@@ -80,7 +61,7 @@ fn full_pricing(job: Job, stretches: [Stretch], engine: Engine) -> Pricing {
   found = scan(job, stretches, engine)
   list = list_of(stretches, found)
   prove every position in 0..list.rows.size { is_priced_right(job, list, position) } by {
-    found_row_is_right(job, list, position, found[position].price)
+    rules.found_row_is_right(job, list, position, found[position].price)
   }
 
   var zones = Zones(job.min_quantity)
@@ -100,22 +81,18 @@ fn full_pricing(job: Job, stretches: [Stretch], engine: Engine) -> Pricing {
 // Returns a pricing at the breaks that the program chooses.
 fn chosen_pricing(job: Job, engine: Engine) -> Pricing {
   claim result.prices.rows.size <= job.max_breaks and has_no_wasted_break(result.prices)
-  claim every row in result.prices.rows { row.charges == charges.for_row(job, row.quantity) }
+  claim has_right_charges(job, result.prices)
   claim spans_range(job, result.prices) and are_priced_right(job, result.prices)
   claim are_right(result.zones, job, job.min_quantity, job.max_quantity)
   claim if engine is :plain { scan.vector_scan never called }
 
   full = full_pricing(job, stretches.at_round_quantities(job), engine)
-  prove every position, row in full.prices.rows {
-    is_lowest(job, row.quantity, job.max_quantity, 0, row.price)
-  } by {
-    right_rows_are_lowest(job, full.prices, position)
-  }
+  proof rules.right_rows_are_lowest(job, full.prices)
 
   if job.separate_charges {
     list = choose.best_charged_list(job, full.prices, engine)
     prove every position, row in list.rows { is_priced_right(job, list, position) } by {
-      found_row_is_right(job, list, position, row.price)
+      rules.found_row_is_right(job, list, position, row.price)
     }
 
     return Pricing { prices: list, zones: full.zones }
@@ -124,17 +101,10 @@ fn chosen_pricing(job: Job, engine: Engine) -> Pricing {
   kept = choose.best_breaks(full.prices.rows.map(row => row.price), job.max_breaks)
   list = full.prices.keeping(kept)
   prove every position in 0..list.rows.size { is_priced_right(job, list, position) } by {
-    lowest_row_is_right(job, list, position)
+    rules.lowest_row_is_right(job, list, position)
   }
 
   Pricing { prices: list, zones: full.zones }
-}
-
-spec fn keeps_margin(job: Job, list: PriceList) -> Bool {
-  spans_range(job, list) and every quantity in job.min_quantity..=job.max_quantity {
-    row = list.row_for(quantity)
-    earns_margin(job, quantity, row.charges.setup + row.charges.tooling, row.price)
-  }
 }
 
 // Returns the pricing that the job would have without any agreed prices.
@@ -145,7 +115,7 @@ fn lowest_pricing(job: Job, engine: Engine) -> Pricing {
       row = result.prices.row_for(quantity)
       earns_margin(job, quantity, row.charges.setup + row.charges.tooling, row.price)
     } by {
-      right_rows_earn_margin(job, result.prices, quantity)
+      rules.right_rows_earn_margin(job, result.prices, quantity)
     }
   }
 
@@ -160,20 +130,14 @@ fn lowest_pricing(job: Job, engine: Engine) -> Pricing {
     result.prices.rows.size <= job.max_breaks and has_no_wasted_break(result.prices)
   }
 
-  claim every row in result.prices.rows { row.charges == charges.for_row(job, row.quantity) }
+  claim has_right_charges(job, result.prices)
   claim are_priced_right(job, result.prices)
 
   // Without charges, a cent less would miss the margin on some order from the break up.
   claim job.separate_charges or every row in result.prices.rows {
     row.price == 1 or not earns_throughout(job, row.quantity, job.max_quantity, 0, row.price - 1)
   } by {
-    if not job.separate_charges {
-      prove every position, row in result.prices.rows {
-        is_lowest(job, row.quantity, job.max_quantity, 0, row.price)
-      } by {
-        right_rows_are_lowest(job, result.prices, position)
-      }
-    }
+    if not job.separate_charges { rules.right_rows_are_lowest(job, result.prices) }
   }
 
   // The zones cover the range, and each names just the processes that its orders are costed by.
@@ -187,15 +151,6 @@ fn lowest_pricing(job: Job, engine: Engine) -> Pricing {
   }
 
   chosen_pricing(job, engine)
-}
-
-// Says that the list is for the job's range, that every quantity earns the margin, that it has no
-// charges unless they'll be shown, and that it has every agreed price. A list can't be printed
-// unless this is proved of it.
-pub spec fn is_safe(job: Job, list: PriceList) -> Bool {
-  keeps_margin(job, list)
-    and (job.separate_charges or has_no_charges(list))
-    and agreed.are_held(job, list)
 }
 
 // Fails if the job's agreed prices can't be held.
@@ -229,7 +184,7 @@ pub fn Pricing.new(job: Job, engine: Engine) -> Pricing {
       keeps_margin(job, list) == agreed.is_no_cheaper(list, lowest.prices)
     }
   } by {
-    margin_needs_lowest(job, lowest.prices, list)
+    rules.margin_needs_lowest(job, lowest.prices, list)
   }
 
   Pricing { prices: agreed.hold(job, lowest.prices), zones: lowest.zones }

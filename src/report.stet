@@ -4,8 +4,9 @@ import ./advice { RoundUp, bill }
 import ./cost
 import ./job { Job, Quantity }
 import ./margin { earns_margin, percent_earned }
-import ./prices { Row, PriceList }
-import ./pricing { Pricing, is_safe }
+import ./prices { PriceList, Row }
+import ./pricing { Pricing }
+import ./rules { is_safe }
 import ./zones { Zone, are_right, is_used }
 
 // A total can be too large for a Decimal, so this takes cents.

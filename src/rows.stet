@@ -3,13 +3,13 @@
 import ./charges
 import ./job { Job, Quantity }
 import ./margin { Charge, Price, is_lowest }
-import ./prices { Row, PriceList }
+import ./prices { PriceList, Row }
+import ./rules { has_lowest_prices, spans_range }
 import ./scan { Engine, Stretch, scan }
 
 // Says that a row that ends at `last` has the right charges, and the lowest price that they allow.
 pub spec fn is_right(job: Job, row: Row, last: Int) -> Bool {
-  row.charges == charges.for_row(job, row.quantity)
-    and is_lowest(job, row.quantity, last, row.charges.total(), row.price)
+  row.charges == charges.for_row(job, row.quantity) and rules.is_lowest_alone(job, row, last)
 }
 
 // Says that there's a row from each of the first `count` breaks, up to where the next one starts.
@@ -24,11 +24,7 @@ pub spec fn are_right(job: Job, rows: [Row], uncharged: PriceList, count: Int) -
 // row that joins some of those, at the lowest price that its own quantities and charges allow. The
 // one at [last][first] goes from the start of row `first` to the end of row `last`.
 pub fn possible(job: Job, uncharged: PriceList, engine: Engine) -> List<List<Row>> {
-  proved require every round in uncharged.rows {
-    round.quantity <= job.max_quantity
-      and is_lowest(job, round.quantity, job.max_quantity, 0, round.price)
-  }
-
+  proved require spans_range(job, uncharged), has_lowest_prices(job, uncharged)
   claim result.size == uncharged.rows.size
   claim every last, ending in result { are_right(job, ending, uncharged, last + 1) }
 

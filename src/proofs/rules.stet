@@ -1,21 +1,7 @@
-// Why a list's prices are right, given the lowest price of each stretch.
-part of pricing
+// How the rules of a price list follow from each other.
+part of rules
 
-// Says that the list has a row for each stretch, with that stretch's charges.
-spec fn has_rows(list: PriceList, stretches: [Stretch]) -> Bool {
-  list.rows.size == stretches.size and every at, stretch in stretches {
-    list.rows[at].quantity == stretch.first and list.rows[at].charges == stretch.charges
-  }
-}
-
-// Says that each row has the price that was found for it, or the next row's if that's more.
-spec fn has_found_prices(list: PriceList, found: [Findings]) -> Bool {
-  list.rows.size == found.size and every at, findings in found {
-    list.rows[at].price == max(findings.price, list.rows.get(at + 1)?.price else 1)
-  }
-}
-
-proof fn found_row_is_right(job: Job, list: PriceList, position: Size, found: Price) {
+pub proof fn found_row_is_right(job: Job, list: PriceList, position: Size, found: Price) {
   require position < list.rows.size
 
   spec row = list.rows[position]
@@ -33,7 +19,7 @@ proof fn found_row_is_right(job: Job, list: PriceList, position: Size, found: Pr
 }
 
 // Without charges, a row that's priced right has the lowest price from its break up.
-proof fn right_rows_are_lowest(job: Job, list: PriceList, position: Size) {
+proof fn right_row_is_lowest(job: Job, list: PriceList, position: Size) {
   require position < list.rows.size,
     spans_range(job, list),
     has_no_charges(list),
@@ -48,13 +34,24 @@ proof fn right_rows_are_lowest(job: Job, list: PriceList, position: Size) {
     margin.lowest_is_tight(job, row.quantity, job.max_quantity, row.price)
   } else {
     next = list.rows[position + 1]
-    right_rows_are_lowest(job, list, position + 1)
+    right_row_is_lowest(job, list, position + 1)
     margin.lowest_extends(job, row.quantity, next.quantity, job.max_quantity, row.price, next.price)
   }
 }
 
+pub proof fn right_rows_are_lowest(job: Job, list: PriceList) {
+  require spans_range(job, list), has_no_charges(list), are_priced_right(job, list)
+  claim has_lowest_prices(job, list)
+
+  prove every position, row in list.rows {
+    is_lowest(job, row.quantity, job.max_quantity, 0, row.price)
+  } by {
+    right_row_is_lowest(job, list, position)
+  }
+}
+
 // And the other way round, which still holds when some breaks have been left out.
-proof fn lowest_row_is_right(job: Job, list: PriceList, position: Size) {
+pub proof fn lowest_row_is_right(job: Job, list: PriceList, position: Size) {
   require position < list.rows.size,
     spans_range(job, list),
     has_no_charges(list),
@@ -65,7 +62,7 @@ proof fn lowest_row_is_right(job: Job, list: PriceList, position: Size) {
   prove is_lowest(job, row.quantity, job.max_quantity, 0, row.price)
 }
 
-proof fn right_rows_earn_margin(job: Job, list: PriceList, quantity: Quantity) {
+pub proof fn right_rows_earn_margin(job: Job, list: PriceList, quantity: Quantity) {
   require spans_range(job, list),
     are_priced_right(job, list),
     job.min_quantity <= quantity <= job.max_quantity
@@ -77,14 +74,14 @@ proof fn right_rows_earn_margin(job: Job, list: PriceList, quantity: Quantity) {
 }
 
 // Says that two lists differ only in their prices.
-spec fn have_same_rows(one: PriceList, other: PriceList) -> Bool {
+pub spec fn have_same_rows(one: PriceList, other: PriceList) -> Bool {
   one.rows.size == other.rows.size and every at, row in one.rows {
     other.rows[at].quantity == row.quantity and other.rows[at].charges == row.charges
   }
 }
 
 // A list keeps the margin exactly when none of its prices is below the lowest.
-proof fn margin_needs_lowest(job: Job, lowest: PriceList, list: PriceList) {
+pub proof fn margin_needs_lowest(job: Job, lowest: PriceList, list: PriceList) {
   require keeps_margin(job, lowest), are_priced_right(job, lowest), have_same_rows(lowest, list)
   claim keeps_margin(job, list) == agreed.is_no_cheaper(list, lowest)
 
