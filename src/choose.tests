@@ -18,11 +18,8 @@ fn score(lowest: [Price], kept: [Size]) -> Int? {
   total
 }
 
-test "no other choice of breaks does better" (_run: u8) {
-  var lowest: List<Price> = [1 + up_to(1000)]
-  for _ in 0..Sim.below(8) { lowest.insert(0, lowest[0] + up_to(sim.one_of([20, 3000]))) }
-  max_breaks = 1 + Sim.below(6)
-
+// Tries every choice of breaks. On a tie, fewer rows win, and then the earlier break.
+fn expect_best_breaks(lowest: [Price], max_breaks: BreakCount) {
   kept = best_breaks(lowest, max_breaks)
   expect kept[0] == 0 and kept.is_sorted() and kept.size <= max_breaks
   best = score(lowest, kept) else panic("a break takes off too little")
@@ -30,9 +27,26 @@ test "no other choice of breaks does better" (_run: u8) {
   for bits in 1..1 << lowest.size by 2 {
     other = List<Size>.filled_by(lowest.size, i => i).filter(i => ((bits >> i) & 1) == 1)
     if other.size <= max_breaks and score(lowest, other) is some(total) {
-      expect (best, kept.size) <= (total, other.size)
+      expect (best, kept.size, kept) <= (total, other.size, other)
     }
   }
+}
+
+test "no other choice of breaks does better" (_run: u8) {
+  var lowest: List<Price> = [1 + up_to(1000)]
+  for _ in 0..Sim.below(8) { lowest.insert(0, lowest[0] + up_to(sim.one_of([20, 3000]))) }
+  expect_best_breaks(lowest, 1 + Sim.below(6))
+}
+
+test "nor does one where prices fall by equal ratios, so that choices often tie" (_run: u8) {
+  var lowest: List<Price> = [1]
+  for _ in 0..Sim.below(9) { lowest.insert(0, lowest[0] * sim.one_of([1, 2, 2, 2, 3])) }
+  expect_best_breaks(lowest, 2 + Sim.below(4))
+}
+
+test "of two breaks that do as well, the earlier is chosen" {
+  expect best_breaks([400, 200, 100], 2) == [0, 1]
+  expect best_breaks([1600, 800, 400, 200, 100], 3) == [0, 1, 3]
 }
 
 test "breaks go where the price falls" {
@@ -84,6 +98,6 @@ test "with separate charges, no other choice of breaks does better" (engine: Eng
   expect_best_choice(Job { ..job, max_quantity, separate_charges: true }, engine)
 }
 
-test "on a tie, fewer rows win, and then the earlier break" (engine: Engine, _run: u8) {
+test "with them too, fewer rows win a tie, and then the earlier break" (engine: Engine, _run: u8) {
   expect_best_choice(Job { ..penny_job(), separate_charges: true }, engine)
 }
