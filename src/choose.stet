@@ -1,18 +1,17 @@
-// Chooses the few breaks that are worth keeping. Any choice is safe, so this only affects how
-// competitive the list is.
-import ./cost
-import ./job { BreakCount, Job, Quantity }
-import ./margin { Price, lowest_price }
-import ./prices { PriceList, Row }
-import ./rows
-import ./rules { has_lowest_prices, spans_range }
+// Chooses the few breaks that are worth keeping. candidates.stet prices the rows, and any of them
+// that cover the range make a safe list, so the search here only affects how competitive it is.
+import ./candidates { Candidates }
+import ./job { BreakCount, Job }
+import ./margin { Price }
+import ./prices { PriceList }
+import ./rules {
+  are_priced_right, has_lowest_prices, has_no_charges, has_right_charges, is_priced_right,
+  spans_range,
+}
 import ./scan { Engine }
 
 // A break has to take at least this percentage off the price before it.
 const least_discount = 2
-
-// The breaks chosen so far, and the overcharge at the round quantities that they've passed.
-type Plan { kept: List<Size>, overcharge: i128 }
 
 spec fn takes_enough_off(before: Price, after: Price) -> Bool { (before - after) * 50 >= before }
 
@@ -23,129 +22,78 @@ pub spec fn has_no_wasted_break(list: PriceList) -> Bool {
   }
 }
 
-// Says that each of these positions takes at least 2% off all those before it.
-spec fn are_worth_keeping(lowest: [Price], kept: [Size]) -> Bool {
-  every later in kept {
-    later < lowest.size and every earlier in kept {
-      if earlier < later { takes_enough_off(lowest[earlier], lowest[later]) }
-    }
-  }
-}
-
-// Says that the plan, if there is one, keeps the first break and has at most `most` in all, and
-// that the last of them is `last`.
-spec fn fits(entry: Plan?, lowest: [Price], most: Int, last: Size) -> Bool {
-  some(plan) = entry else return true
-  plan.kept.has(0)
-    and plan.kept.size <= most
-    and plan.kept.has(last)
-    and (every at in plan.kept { at <= last })
-    and are_worth_keeping(lowest, plan.kept)
-}
-
-// Returns how far `charged` is above the lowest amount, in millionths of that amount.
-fn overcharge(charged: i128, lowest: Price) -> i128 { (charged - lowest) * 1_000_000 / lowest }
-
 fn is_worth_a_break(before: Price, after: Price) -> Bool {
   i128(after) * 100 <= i128(before) * (100 - least_discount)
 }
 
-// `lowest` has the lowest price at each round quantity. Returns the positions to keep, starting
-// with 0, that give the least total overcharge. Round quantities are spaced by a ratio, so orders
-// from 10 to 100 count as much as those from 1,000 to 10,000. On a tie, fewer breaks win.
-pub fn best_breaks(lowest: [Price], max_breaks: BreakCount) -> List<Size> {
-  require lowest.size >= 1
-  claim result.has(0) and result.size <= max_breaks and are_worth_keeping(lowest, result)
+// `rounds` has a row for each round quantity, at its lowest price without charges. Returns the list
+// at the best of those breaks, with any separate charges.
+pub fn best_list(job: Job, rounds: PriceList, engine: Engine) -> PriceList {
+  proved require spans_range(job, rounds), has_no_charges(rounds), has_lowest_prices(job, rounds)
+  claim result.rows.size <= job.max_breaks and has_no_wasted_break(result)
+  claim spans_range(job, result)
+    and has_right_charges(job, result)
+    and are_priced_right(job, result)
 
-  // plans[at] is the best plan of the current length whose last break is `at`.
-  var plans = List<Plan?>.filled(lowest.size, none)
-  plans[0] = Plan { kept: [0], overcharge: 0 }
-
-  var best: Plan? = none
-  for round in 0..min(max_breaks, lowest.size) {
-    invariant every at, entry in plans { fits(entry, lowest, round + 1, at) }
-
-    var longer = List<Plan?>.filled(lowest.size, none)
-    for at, entry in plans {
-      plan = entry else continue
-      var total = plan.overcharge
-      for next in at + 1..lowest.size {
-        if is_worth_a_break(lowest[at], lowest[next]) and beats(total, longer[next]) {
-          longer[next] = Plan { kept: plan.kept + [next], overcharge: total }
-        }
-
-        total += overcharge(lowest[at], lowest[next])
-      }
-
-      if beats(total, best) { best = Plan { kept: plan.kept, overcharge: total } }
+  if job.separate_charges {
+    list = search(Candidates.with_charges(job, rounds, engine), job.max_breaks)
+    prove every position, row in list.rows {
+      candidates.is_right(job, row, list.last_of(position, job.max_quantity))
     }
 
-    plans = longer
+    prove every position, row in list.rows { is_priced_right(job, list, position) } by {
+      rules.found_row_is_right(job, list, position, row.price)
+    }
+
+    return list
   }
 
-  (best else panic("one break is always a plan")).kept
-}
+  list = search(Candidates.without_charges(rounds), job.max_breaks)
+  prove every position in 0..list.rows.size { is_priced_right(job, list, position) } by {
+    rules.lowest_row_is_right(job, list, position)
+  }
 
-fn beats(total: i128, rival: Plan?) -> Bool {
-  if rival is some(plan) { total < plan.overcharge } else { true }
+  list
 }
 
 // A list for the range from some round quantity up, and its overcharge at those that it covers.
 type Tail { list: PriceList, overcharge: i128 }
 
-// Says that the list goes from `first` to the end of the job's range in at most `most` rows, and
-// that each is priced right and takes at least 2% off.
-spec fn is_allowed(job: Job, list: PriceList, first: Quantity, most: Int) -> Bool {
-  list.rows[0].quantity == first
+// Says that the list goes from the round quantity at `first` to the end of the range, in at most
+// `most` rows, and that each is a candidate and takes at least 2% off.
+spec fn is_allowed(list: PriceList, candidates: Candidates, first: Size, most: Int) -> Bool {
+  first < candidates.rounds.rows.size
+    and list.rows[0].quantity == candidates.rounds.rows[first].quantity
     and list.rows.size <= most
     and has_no_wasted_break(list)
-    and every position, row in list.rows {
-      row.quantity <= job.max_quantity
-        and rows.is_right(job, row, list.last_of(position, job.max_quantity))
-    }
+    and every at, row in list.rows { candidates.has(row, list.rows.get(at + 1)?.quantity) }
 }
 
-spec fn are_allowed(job: Job, tails: [List<Tail>], uncharged: PriceList, most: Int) -> Bool {
-  tails.size == uncharged.rows.size and every at, row in uncharged.rows {
-    every tail in tails[at] { is_allowed(job, tail.list, row.quantity, most) }
+spec fn are_allowed(tails: [List<Tail>], candidates: Candidates, most: Int) -> Bool {
+  tails.size == candidates.rounds.rows.size and every first, starting in tails {
+    every tail in starting { is_allowed(tail.list, candidates, first, most) }
   }
 }
 
-// `uncharged` has a row for each round quantity, at its lowest price without charges. Returns the
-// list with separate charges whose totals overcharge least. On a tie, fewer rows win, and then the
-// list whose first differing break is smaller.
-pub fn best_charged_list(job: Job, uncharged: PriceList, engine: Engine) -> PriceList {
-  proved require spans_range(job, uncharged), has_lowest_prices(job, uncharged)
-  claim is_allowed(job, result, uncharged.rows[0].quantity, job.max_breaks)
+// Returns the list that overcharges least. On a tie, fewer rows win, and then the list whose first
+// differing break is smaller.
+fn search(candidates: Candidates, max_breaks: BreakCount) -> PriceList {
+  claim is_allowed(result, candidates, 0, max_breaks)
 
-  possible = rows.possible(job, uncharged, engine)
-  top = possible.size - 1
-  overcharges = row_overcharges(job, possible)
-
-  // tails[first] has the best tails of the current length that start there, one for each place
-  // where their first row can end. They're in that order, which settles ties.
-  var tails: List<List<Tail>> = List.filled_by(possible.size, first => {
-    [Tail { list: PriceList(possible[top][first]), overcharge: overcharges[top][first] }]
+  // tails[first] has the best tails of the current length that start there.
+  count = candidates.rounds.rows.size
+  var tails: List<List<Tail>> = List.filled_by(count, first => {
+    list = PriceList(candidates.row(first, count - 1))
+    [Tail { list, overcharge: candidates.overcharge(first, count - 1) }]
   })
 
   var best = tails[0][0]
-  for length in 1..min(job.max_breaks, possible.size) {
-    invariant are_allowed(job, tails, uncharged, length)
-    invariant is_allowed(job, best.list, uncharged.rows[0].quantity, job.max_breaks)
+  for length in 1..min(max_breaks, count) {
+    invariant are_allowed(tails, candidates, length)
+    invariant is_allowed(best.list, candidates, 0, max_breaks)
 
-    var longer = List.filled(possible.size, List<Tail>())
-    for last in 0..top {
-      for first, row in possible[last] {
-        invariant are_allowed(job, longer, uncharged, length + 1)
-
-        var tail = best_after(row.price, tails[last + 1]) else continue
-        tail.list.add_first(row.quantity, row.price, row.charges)
-        tail.overcharge += overcharges[last][first]
-        longer[first].push(tail)
-      }
-    }
-
-    tails = longer
+    known_length: ProofOnly<Int> = proof_only(length)
+    tails = List.filled_by(count, first => longer_tails(candidates, first, tails, known_length))
     for tail in tails[0] {
       if tail.overcharge < best.overcharge { best = tail }
     }
@@ -154,30 +102,50 @@ pub fn best_charged_list(job: Job, uncharged: PriceList, engine: Engine) -> Pric
   best.list
 }
 
-// Returns the first of the best tails that may follow a row at `price`.
-fn best_after(price: Price, tails: [Tail]) -> Tail? {
-  claim if result is some(tail) {
-    tails.has(tail) and takes_enough_off(price, tail.list.rows[0].price)
+// Puts a row from `first` in front of one of `tails`. Only its price matters to the row before it,
+// so this returns the best for each price. They're in the order of their second breaks, which
+// settles ties.
+fn longer_tails(
+  candidates: Candidates,
+  first: Size,
+  tails: [List<Tail>],
+  length: ProofOnly<Int>,
+) -> List<Tail> {
+  proved require are_allowed(tails, candidates, length)
+  claim every tail in result { is_allowed(tail.list, candidates, first, length + 1) }
+
+  var longer = List<Tail>()
+  for last in first..tails.size - 1 {
+    invariant every tail in longer { is_allowed(tail.list, candidates, first, length + 1) }
+
+    row = candidates.row(first, last)
+    rest = tails[last + 1][best_after(row.price, tails[last + 1]) else continue]
+    overcharge = candidates.overcharge(first, last) + rest.overcharge
+    if longer.last() is some(rival) and rival.list.rows[0].price == row.price {
+      if rival.overcharge <= overcharge { continue }
+      _ = longer.pop()
+    }
+
+    var list = rest.list
+    list.add_first(row.quantity, row.price, row.charges)
+    longer.push(Tail { list, overcharge })
   }
 
-  tails
-    .filter(tail => is_worth_a_break(price, tail.list.rows[0].price))
-    .min_by(tail => tail.overcharge)
+  longer
 }
 
-// Returns each row's overcharge, added up over its round quantities.
-fn row_overcharges(job: Job, possible: [List<Row>]) -> List<List<i128>> {
-  rounds = possible[possible.size - 1].map(row => (row.quantity, least_total(job, row.quantity)))
-  possible.map(ending => {
-    List.filled_by(ending.size, first => {
-      rounds[first..ending.size].sum(
-        ((quantity, least)) => overcharge(ending[first].total_for(quantity), least)
-      )
-    })
-  })
-}
+// Returns the position of the first of the best tails that may follow a row at `price`.
+fn best_after(price: Price, tails: [Tail]) -> Size? {
+  claim if result is some(at) {
+    at < tails.size and takes_enough_off(price, tails[at].list.rows[0].price)
+  }
 
-// Returns the least total at which an order earns the margin, which is its price as a single lot.
-fn least_total(job: Job, quantity: Quantity) -> Price {
-  lowest_price(cost.cheapest(job.processes, quantity).cost, 1, 0, job.min_margin_percent)
+  var best: Size? = none
+  for at, tail in tails {
+    if not is_worth_a_break(price, tail.list.rows[0].price) { continue }
+    if best is some(rival) and tails[rival].overcharge <= tail.overcharge { continue }
+    best = at
+  }
+
+  best
 }

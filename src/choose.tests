@@ -1,7 +1,18 @@
 import sim
+import ./cost
+import ./job { Quantity }
+import ./prices { Row }
 import ./pricing { Pricing }
 import ./samples { any_job, penny_job, up_to }
 import ./stretches
+
+// `lowest` has the lowest price at each round quantity. Returns the positions that the search
+// keeps.
+fn best_breaks(lowest: [Price], max_breaks: BreakCount) -> List<Size> {
+  var rounds = PriceList(Row { quantity: lowest.size, price: lowest[lowest.size - 1] })
+  for at in reverse 0..lowest.size - 1 { rounds.add_first(at + 1, lowest[at]) }
+  search(Candidates.without_charges(rounds), max_breaks).rows.map(row => Size(row.quantity - 1))
+}
 
 // Returns the total overcharge of a choice, or none if one of its breaks takes off less than 2%.
 fn score(lowest: [Price], kept: [Size]) -> Int? {

@@ -56,24 +56,6 @@ pub fn PriceList.raise(edit self, position: Size, price: Price) {
   @rows[position].price = price
 }
 
-// Returns the list with only its first row and those at the positions in `kept`.
-pub fn PriceList.keeping(self, kept: [Size]) -> PriceList {
-  claim result.rows[0] == @rows[0]
-  claim if kept.has(0) { result.rows.size <= kept.size }
-  claim every row in result.rows {
-    any at in 0..@rows.size { row == @rows[at] and (at == 0 or kept.has(at)) }
-  }
-
-  var rows: List<Row> = [@rows[0]]
-  for at in 1..@rows.size {
-    invariant if kept.has(0) { rows.size <= kept.count(position => position < at) }
-
-    if kept.has(at) { rows.push(@rows[at]) }
-  }
-
-  PriceList { rows }
-}
-
 // Returns the position of the row that applies to an order.
 pub fn PriceList.position_of(self, quantity: Quantity) -> Size {
   require quantity >= @rows[0].quantity
@@ -116,11 +98,4 @@ test "an order pays its own row's charges, once" {
   var list = PriceList(Row { quantity: 100, price: 50, charges: Charges { tooling: 900 } })
   list.add_first(1, 90, Charges { setup: 7, tooling: 30 })
   expect [1, 99, 100].map(n => list.row_for(n).total_for(n)) == [127, 8947, 5900]
-}
-
-test "the first row is always kept" {
-  var list = PriceList(Row { quantity: 100, price: 50 })
-  list.add_first(10, 70)
-  list.add_first(1, 90)
-  expect list.keeping([2]).rows.map(row => row.quantity) == [1, 100]
 }

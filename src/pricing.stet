@@ -78,35 +78,6 @@ fn full_pricing(job: Job, stretches: [Stretch], engine: Engine) -> Pricing {
   Pricing { prices: list, zones: zones.list() }
 }
 
-// Returns a pricing at the breaks that the program chooses.
-fn chosen_pricing(job: Job, engine: Engine) -> Pricing {
-  claim result.prices.rows.size <= job.max_breaks and has_no_wasted_break(result.prices)
-  claim has_right_charges(job, result.prices)
-  claim spans_range(job, result.prices) and are_priced_right(job, result.prices)
-  claim are_right(result.zones, job, job.min_quantity, job.max_quantity)
-  claim if engine is :plain { scan.vector_scan never called }
-
-  full = full_pricing(job, stretches.at_round_quantities(job), engine)
-  proof rules.right_rows_are_lowest(job, full.prices)
-
-  if job.separate_charges {
-    list = choose.best_charged_list(job, full.prices, engine)
-    prove every position, row in list.rows { is_priced_right(job, list, position) } by {
-      rules.found_row_is_right(job, list, position, row.price)
-    }
-
-    return Pricing { prices: list, zones: full.zones }
-  }
-
-  kept = choose.best_breaks(full.prices.rows.map(row => row.price), job.max_breaks)
-  list = full.prices.keeping(kept)
-  prove every position in 0..list.rows.size { is_priced_right(job, list, position) } by {
-    rules.lowest_row_is_right(job, list, position)
-  }
-
-  Pricing { prices: list, zones: full.zones }
-}
-
 // Returns the pricing that the job would have without any agreed prices.
 fn lowest_pricing(job: Job, engine: Engine) -> Pricing {
   claim job.separate_charges or has_no_charges(result.prices)
@@ -150,7 +121,9 @@ fn lowest_pricing(job: Job, engine: Engine) -> Pricing {
     return full_pricing(job, stretches.starting_at(job, starts), engine)
   }
 
-  chosen_pricing(job, engine)
+  full = full_pricing(job, stretches.at_round_quantities(job), engine)
+  proof rules.right_rows_are_lowest(job, full.prices)
+  Pricing { prices: choose.best_list(job, full.prices, engine), zones: full.zones }
 }
 
 // Fails if the job's agreed prices can't be held.
