@@ -5,10 +5,10 @@ import csv
 import ./cost
 import ./digits { four_digits, hundredths, put_hundredths, put_whole, two_digits }
 import ./floats
-import ./grid
+import ./grid { Grid, grid_size }
 import ./job { Hundredths, Job, largest_cost, hundred_percent }
 import ./lanes { Block }
-import ./pattern { block_size }
+import ./pattern { Patterns, block_size }
 import ./prices { PriceList, Row }
 import ./recipe { Divisor }
 import ./rules { is_safe }
@@ -299,6 +299,27 @@ fn Section.new(job: Job, list: PriceList, position: Size) -> Section {
   }
 }
 
+// Costs all of a job's quantities, in the narrowest lanes that hold them, and passes on a block at
+// a time.
+fn each_block<E>(job: Job, visit: fn(Block) fails E) {
+  patterns =
+    Patterns.of(job) else return lanes.each_block(job, job.min_quantity, job.max_quantity, visit)
+
+  var grid = Grid(patterns), block = Block {}
+  for first in job.min_quantity..=job.max_quantity by grid_size {
+    grid.fill(first, min(grid_size, job.max_quantity - first + 1))
+    for start in 0..grid.size by block_size {
+      last = min(start + block_size, grid.size) - 1
+      if grid.is_exact(last) {
+        grid.copy_block(start, edit block)
+        visit(block)
+      } else {
+        lanes.each_block(job, first + start, first + last, visit)
+      }
+    }
+  }
+}
+
 // It runs on one core, since writing another core's lines takes longer than making them.
 pub fn write<E>(
   job: Job,
@@ -317,7 +338,7 @@ pub fn write<E>(
   buffer.bytes.reserve(piece_size + block_size * section.most_per_line)
   known_job: ProofOnly<Job> = proof_only(job)
   known_list: ProofOnly<PriceList> = proof_only(list)
-  grid.each_block(job, block => {
+  each_block(job, block => {
     invariant list.rows[section.position].quantity <= buffer.next
     invariant every later in section.position + 1..list.rows.size {
       list.rows[later].quantity >= buffer.next
