@@ -29,6 +29,134 @@ inline fn take_block(edit blocks: u32) -> masks.Lane32 {
   lowest
 }
 
+type StripCost = u32 where it <= largest_term + 0xffff
+
+// A strip's busiest tables, as the lanes add and compare them. What's worked out like this stays in
+// registers, where what's only copied would be read again for each block.
+type Tables {
+  handicap: ProofOnly<u16>,
+  cost: [StripCost; strip_size],
+  extra: [Term; strip_size],
+  start: [F32; strip_size],
+  sheet: [F32; strip_size],
+}
+
+inline fn Tables.new(strip: Strip, handicap: u16) -> Tables {
+  claim result.handicap == handicap and result.are_for(strip)
+
+  var cost = [StripCost(0); strip_size], extra = [Term(0); strip_size]
+  var start = [F32(0); strip_size], sheet = [F32(0); strip_size]
+  for k in 0..strip_size {
+    invariant every j in 0..k {
+      cost[j] == strip.cost[j] + handicap
+        and extra[j] == max(strip.extra_cost[j], strip.cost[j]) - strip.cost[j]
+        and identical(start[j], F32(strip.start[j]))
+        and identical(sheet[j], F32(strip.sheet[j]))
+    }
+
+    cost[k] = strip.cost[k] + handicap
+    extra[k] = max(strip.extra_cost[k], strip.cost[k]) - strip.cost[k]
+    (start[k], sheet[k]) = (F32(strip.start[k]), F32(strip.sheet[k]))
+  }
+
+  Tables { handicap: proof_only(handicap), cost, extra, start, sheet }
+}
+
+// Does the work of `cost_strip` for the blocks that have a bit in `blocks`, and raises `highest` to
+// the lanes that it sets. `are_rough` has to be a literal, so that inlining gives the smooth blocks
+// a loop of their own, without the comparisons that they don't need.
+inline fn Grid.cost_blocks(
+  edit self,
+  process: Size,
+  strip_at: Size,
+  tables: Tables,
+  blocks: u32,
+  are_rough: Bool,
+  edit highest: [u32; strip_size],
+  keep: fn(u32, u32) -> u32,
+) {
+  require strip_at < strip_count, process < @heads.size
+  proved require @patterns.each[process].strips.size == strip_count,
+    tables.are_for(@patterns.each[process].strips[strip_at]),
+    every block in 0..block_count {
+      if has_bit(blocks, block) {
+        is_rough(@heads[process].base[block], @patterns.low_bits) == are_rough
+      }
+    }
+
+  spec sums = Sums {
+    heads: (old @heads)[process],
+    pattern: (old @patterns).each[process],
+    low_bits: (old @patterns).low_bits,
+    handicap: tables.handicap,
+  }
+
+  claim every k in 0..strip_size { highest[k] >= (old highest)[k] }
+  claim every at in 0..grid_size {
+    if strip_of(at) == strip_at and has_bit(blocks, at / block_size) {
+      @keys[at] == keep((old @keys)[at], sums.at(at)) and @keys[at] <= highest[at % strip_size]
+    } else {
+      @keys[at] == (old @keys)[at]
+    }
+  }
+
+  pattern = @patterns.each[process]
+  strip = pattern.strips[strip_at]
+  heads = @heads[process]
+  edit keys = @keys[..grid_size]
+  (sheet_cost, cent) = (pattern.sheet_cost, u32(1 << @patterns.low_bits))
+  var left = blocks
+  while left != 0 {
+    invariant every block in 0..block_count {
+      if has_bit(left, block) { has_bit(blocks, block) }
+    }
+
+    invariant every k in 0..strip_size { highest[k] >= (old highest)[k] }
+    invariant every at in 0..grid_size {
+      if strip_of(at) == strip_at
+          and has_bit(blocks, at / block_size)
+          and not has_bit(left, at / block_size) {
+        keys[at] == keep((old @keys)[at], sums.at(at)) and keys[at] <= highest[at % strip_size]
+      } else {
+        keys[at] == (old @keys)[at]
+      }
+    }
+
+    block = take_block(edit left)
+    spec from = block * block_size + strip_at * strip_size
+    edit kept = keys.chunk(block * strip_count + strip_at, strip_size)
+    spec before = kept
+    spec lower = highest
+    for k in 0..strip_size {
+      invariant every j in 0..strip_size {
+        highest[j] >= lower[j]
+          and if j < k {
+            kept[j] == keep(before[j], sums.at(from + j)) and kept[j] <= highest[j]
+          } else {
+            kept[j] == before[j]
+          }
+      }
+
+      is_extra = tables.start[k] > heads.start[block]
+      var sum: u32 = heads.base[block] + tables.cost[k]
+      sum = if is_extra { sum + tables.extra[k] } else { sum }
+      sum = if tables.sheet[k] > heads.sheet[block] { sum + sheet_cost } else { sum }
+      if are_rough {
+        machine = if is_extra { strip.extra_machine[k] } else { strip.machine[k] }
+        sum = if strip.tool[k] > heads.tool[block] { sum + pattern.tool_cost } else { sum }
+        sum = if machine > heads.machine[block] { sum + cent } else { sum }
+      }
+
+      proof place_is_found(block, strip_at, k)
+      prove sum == sums.at(from + k)
+      kept[k] = keep(kept[k], sum)
+      highest[k] = max(highest[k], kept[k])
+    }
+  }
+
+  proof no_bit_is_set()
+}
+
 // Costs one strip of each block by one process, with `handicap` added, and sets each lane to
 // `keep(lane, cost)`. The cost's low bits mean nothing. Returns the highest lane that it has set.
 inline fn Grid.cost_strip(
@@ -49,118 +177,13 @@ inline fn Grid.cost_strip(
   }
 
   pattern = @patterns.each[process]
-  strip = pattern.strips[strip_at]
-  heads = @heads[process]
-  edit keys = @keys[..grid_size]
-  cent = u32(1 << @patterns.low_bits)
-  var (smooth, rough) = heads.sort_blocks(@size, @patterns.low_bits)
   prove pattern.strips.size == strip_count
+  tables = Tables(pattern.strips[strip_at], handicap)
+  (smooth, rough) = @heads[process].sort_blocks(@size, @patterns.low_bits)
 
-  // What's worked out here stays in registers. What's only copied would be read for each block.
-  var cost = [u32(0); strip_size], extra = [Term(0); strip_size]
-  var start = [F32(0); strip_size], sheet = [F32(0); strip_size]
-  for k in 0..strip_size {
-    invariant every j in 0..k {
-      cost[j] == strip.cost[j] + handicap
-        and extra[j] == max(strip.extra_cost[j], strip.cost[j]) - strip.cost[j]
-        and identical(start[j], F32(strip.start[j]))
-        and identical(sheet[j], F32(strip.sheet[j]))
-    }
-
-    cost[k] = strip.cost[k] + handicap
-    extra[k] = max(strip.extra_cost[k], strip.cost[k]) - strip.cost[k]
-    (start[k], sheet[k]) = (F32(strip.start[k]), F32(strip.sheet[k]))
-  }
-
-  sheet_cost = pattern.sheet_cost
-  spec sums = Sums { heads, pattern, low_bits: @patterns.low_bits, handicap }
   var highest = [u32(0); strip_size]
-  while smooth != 0 {
-    invariant every block in 0..block_count {
-      if has_bit(smooth, block) {
-        block * block_size < @size and not is_rough(heads.base[block], @patterns.low_bits)
-      }
-    }
-
-    invariant every at in 0..grid_size {
-      if is_in_strip(at, strip_at, @size)
-          and not has_bit(smooth, at / block_size)
-          and not has_bit(rough, at / block_size) {
-        keys[at] == keep((old @keys)[at], sums.at(at)) and keys[at] <= highest[at % strip_size]
-      } else {
-        keys[at] == (old @keys)[at]
-      }
-    }
-
-    block = take_block(edit smooth)
-    spec from = block * block_size + strip_at * strip_size
-    edit kept = keys.chunk(block * strip_count + strip_at, strip_size)
-    spec before = kept
-    spec lower = highest
-    for k in 0..strip_size {
-      invariant every j in 0..strip_size {
-        highest[j] >= lower[j]
-          and if j < k {
-            kept[j] == keep(before[j], sums.at(from + j)) and kept[j] <= highest[j]
-          } else {
-            kept[j] == before[j]
-          }
-      }
-
-      var sum: u32 = heads.base[block] + cost[k]
-      sum = if start[k] > heads.start[block] { sum + extra[k] } else { sum }
-      sum = if sheet[k] > heads.sheet[block] { sum + sheet_cost } else { sum }
-      proof place_is_found(block, strip_at, k)
-      prove sum == sums.at(from + k)
-      kept[k] = keep(kept[k], sum)
-      highest[k] = max(highest[k], kept[k])
-    }
-  }
-
-  proof no_bit_is_set()
-  while rough != 0 {
-    invariant every block in 0..block_count {
-      if has_bit(rough, block) {
-        block * block_size < @size and is_rough(heads.base[block], @patterns.low_bits)
-      }
-    }
-
-    invariant every at in 0..grid_size {
-      if is_in_strip(at, strip_at, @size) and not has_bit(rough, at / block_size) {
-        keys[at] == keep((old @keys)[at], sums.at(at)) and keys[at] <= highest[at % strip_size]
-      } else {
-        keys[at] == (old @keys)[at]
-      }
-    }
-
-    block = take_block(edit rough)
-    spec from = block * block_size + strip_at * strip_size
-    edit kept = keys.chunk(block * strip_count + strip_at, strip_size)
-    spec before = kept
-    spec lower = highest
-    for k in 0..strip_size {
-      invariant every j in 0..strip_size {
-        highest[j] >= lower[j]
-          and if j < k {
-            kept[j] == keep(before[j], sums.at(from + j)) and kept[j] <= highest[j]
-          } else {
-            kept[j] == before[j]
-          }
-      }
-
-      is_extra = start[k] > heads.start[block]
-      machine = if is_extra { strip.extra_machine[k] } else { strip.machine[k] }
-      var sum: u32 = heads.base[block] + cost[k]
-      sum = if is_extra { sum + extra[k] } else { sum }
-      sum = if sheet[k] > heads.sheet[block] { sum + sheet_cost } else { sum }
-      sum = if strip.tool[k] > heads.tool[block] { sum + pattern.tool_cost } else { sum }
-      sum = if machine > heads.machine[block] { sum + cent } else { sum }
-      proof place_is_found(block, strip_at, k)
-      prove sum == sums.at(from + k)
-      kept[k] = keep(kept[k], sum)
-      highest[k] = max(highest[k], kept[k])
-    }
-  }
+  @cost_blocks(process, strip_at, tables, smooth, false, edit highest, keep)
+  @cost_blocks(process, strip_at, tables, rough, true, edit highest, keep)
 
   var most: u32 = 0
   for k in 0..strip_size {

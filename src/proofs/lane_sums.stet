@@ -1,7 +1,8 @@
 // Why the sum that a 32-bit lane adds up is an order's cost.
 part of grid
 
-// What `cost_strip` adds up at one place in the grid. A change to its sums has to be made here too.
+// What `cost_blocks` adds up at one place in the grid. A change to its sums has to be made here
+// too.
 spec fn lane_sum(heads: Heads, pattern: Pattern, low_bits: LowBits, at: Int, handicap: u16) -> u32 {
   opaque
   if at < 0 or at >= grid_size or pattern.strips.size != strip_count { return 0 }

@@ -13,6 +13,16 @@ spec fn is_in_strip(at: Int, strip: Int, size: Int) -> Bool {
   strip_of(at) == strip and at / block_size * block_size < size
 }
 
+// Says that the tables are this strip's, with their handicap added to each cost.
+spec fn Tables.are_for(self, strip: Strip) -> Bool {
+  every k in 0..strip_size {
+    @cost[k] == strip.cost[k] + @handicap
+      and @extra[k] == max(strip.extra_cost[k], strip.cost[k]) - strip.cost[k]
+      and identical(@start[k], F32(strip.start[k]))
+      and identical(@sheet[k], F32(strip.sheet[k]))
+  }
+}
+
 // What one call of `cost_strip` should add up at each place.
 spec data Sums { heads: Heads, pattern: Pattern, low_bits: LowBits, handicap: u16 }
 
