@@ -2,6 +2,7 @@
 part proofs/costs_csv
 
 import csv
+import ./columns
 import ./cost
 import ./digits { four_digits, hundredths, put_hundredths, put_whole, two_digits }
 import ./floats
@@ -82,11 +83,7 @@ fn Template.new(name: Str, amounts: [Int]) -> Template {
 
 // Returns the amounts that a row's lines show between the cost and the margin.
 fn amounts_of(job: Job, row: Row) -> List<Int> {
-  if job.separate_charges {
-    [row.price, row.charges.setup, row.charges.tooling]
-  } else {
-    [row.price]
-  }
+  columns.shown(job.separate_charges).map(column => column.cents(row))
 }
 
 fn cut_at_number(line: Str) -> (Str, Str) {
@@ -330,8 +327,8 @@ pub fn write<E>(
   require piece_size >= 1
   proved require is_safe(job, list)
 
-  charge_titles = if job.separate_charges { "setup_charge,tooling_charge," } else { "" }
-  header = "quantity,process,cost,unit_price,{charge_titles}margin_percent\n"
+  titles = columns.shown(job.separate_charges).map(column => column.csv_title).join(",")
+  header = "quantity,process,cost,{titles},margin_percent\n"
   var buffer = Buffer { bytes: copy header.bytes, size: header.size, next: job.min_quantity }
 
   var section = Section(job, list, 0)

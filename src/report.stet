@@ -1,6 +1,7 @@
 // Lays results out for people to read.
 import unicode
 import ./advice { RoundUp, bill }
+import ./columns
 import ./cost
 import ./job { Job, Quantity }
 import ./margin { earns_margin, percent_earned }
@@ -68,15 +69,11 @@ spec fn shows_amounts(cells: [Text], row: Row, shows_charges: Bool) -> Bool {
 }
 
 fn amount_titles(shows_charges: Bool) -> List<Text> {
-  if shows_charges { ["Unit price", "Setup", "Tooling"] } else { ["Unit price"] }
+  columns.shown(shows_charges).map(column => Text(column.title))
 }
 
 fn amount_cells(row: Row, shows_charges: Bool) -> List<Text> {
-  if shows_charges {
-    [money(row.price), money(row.charges.setup), money(row.charges.tooling)]
-  } else {
-    [money(row.price)]
-  }
+  columns.shown(shows_charges).map(column => money(column.cents(row)))
 }
 
 fn list_line(job: Job, list: PriceList, position: Size) -> List<Text> {
