@@ -3,6 +3,7 @@
 // The upper limits here keep the arithmetic exact. They aren't business rules.
 import json { Json }
 import unicode
+import ./corrections
 import ./cost
 
 pub const largest_quantity = 100_000_000
@@ -102,33 +103,7 @@ fn has_distinct_names(processes: [Process]) -> Bool {
 // Unknown fields are refused, since a misspelled "tool" would otherwise be costed as free.
 pub fn parse(text: [u8]) -> Job {
   json.decode_strict<Job>(text) catch e {
-    reason = advice_for(e, text) else fail e
+    reason = corrections.for_refusal(e, text) else fail e
     fail json.Error { ..e, reason }
   }
-}
-
-// The fields that hold an amount, a time or a percentage.
-const decimal_fields: List<Text> = [
-  "min_margin_percent", "unit_price", "hourly_rate", "setup_minutes", "cycle_seconds",
-  "scrap_percent", "cost",
-]
-
-// Says how to correct a value, where the JSON reader's own words don't.
-fn advice_for(refusal: json.Error, text: [u8]) -> LogLine? {
-  if refusal.cause is not :invalid { return none }
-
-  value = text[try refusal.offset..]
-  if refusal.path is "agreed_prices" | "break_quantities" and value.starts_with("null") {
-    return "is null, so fill it in or remove it"
-  }
-
-  // Unlike `path`, this hides a name that isn't a field there, such as a "cost" in the wrong place.
-  field = try refusal.logged_path().split('.').last()
-  if not decimal_fields.has(field) { return none }
-
-  // JSON has two ways to spell a comma.
-  quoted = (try value.strip_prefix(`"`)).cut('"').0
-  if not quoted.has(',') and not quoted.lower_ascii().contains(`\u002c`) { return none }
-
-  "must use a decimal point and no commas"
 }

@@ -1,12 +1,12 @@
 import ./job_text { bracket_json, with_agreed, with_field, with_fields, without_field }
 
-fn outcome(text: [u8]) -> Text {
+pub fn outcome(text: [u8]) -> Text {
   _ = parse(text) catch e { return "{e}" }
   "accepted"
 }
 
 // Returns the message for the example job with one field set.
-fn refusal(path: Str, value: Str) -> Text { outcome(with_field(bracket_json, path, value)) }
+pub fn refusal(path: Str, value: Str) -> Text { outcome(with_field(bracket_json, path, value)) }
 
 test "the example is read exactly" {
   job = parse(bracket_json)
@@ -34,47 +34,6 @@ test "a number that makes no sense is refused by name" {
   expect refusal("max_breaks", "0").contains("max_breaks")
 }
 
-// The fields come from the Job type, so a new amount is covered as soon as this job has one.
-test "a comma gets advice in every field that takes a quoted number, and in no other" {
-  job = Job {
-    ..parse(bracket_json),
-    break_quantities: [500],
-    agreed_prices: [AgreedPrice { quantity: 500, unit_price: 2.4 }],
-  }
-
-  lines = json.pretty(json.encode(job)).lines()
-  at = each(0..lines.size)
-  (name, some(value)) = lines[at].cut(':') else return
-  if value.ends_with("[") or value.ends_with("\{") { return }
-
-  before = lines[..at].join("\n") + name + ":"
-  after = (if value.ends_with(",") { "," } else { "" }) + lines[at + 1..].join("\n")
-  is_amount = not value.has('"') and outcome(before + `"2.40"` + after) == "accepted"
-
-  typed = each(`"2,40"`, `"1,000"`, `"1.000,50"`, `",5"`, `"€ 2,40"`, `"2\u002c40"`)
-  message = outcome(before + typed + after)
-  if is_amount {
-    field = outcome(before + "true" + after).cut(':').0
-    expect message == "{field}: must use a decimal point and no commas"
-  } else {
-    expect not message.contains("comma")
-  }
-
-  expect not outcome(before + each(`"cheap"`, `["2,40"]`, "null") + after).contains("comma")
-}
-
-test "advice is about the value that was refused, wherever it's written" {
-  rate = each(`"95,00"`, "\n\t " + `"9,5"`)
-  text = concat([each("", "\u{feff}"), with_field(bracket_json, "processes[0].hourly_rate", rate)])
-  expect outcome(text) == `"processes[0].hourly_rate": must use a decimal point and no commas`
-
-  expect refusal("processes[0].hourly_rate", `95, "hourly_rate": "9,5"`)
-    == `"processes[0].hourly_rate": appears twice`
-  expect named_refusal(`[20], "break_quantities": null`) == `"break_quantities": appears twice`
-  expect named_refusal("[null]") == `"break_quantities[0]": is null`
-  expect refusal("cost", `"9,5"`).contains("isn't allowed here")
-}
-
 test "a misspelled field isn't costed as free" {
   untooled = without_field(bracket_json, "processes[1].tool")
   misspelled = with_field(untooled, "processes[1].tol", `{"cost": 140.00, "life": 6000}`)
@@ -87,7 +46,7 @@ test "the range runs upward" {
 }
 
 // Returns the message for the example from 10 up, with this text for the customer's quantities.
-fn named_refusal(value: Str) -> Text {
+pub fn named_refusal(value: Str) -> Text {
   outcome(with_fields(bracket_json, [("min_quantity", "10"), ("break_quantities", value)]))
 }
 
