@@ -191,7 +191,7 @@ proof fn rooms_in_parts(process: Process, quantity: Quantity) {
   claim left.machine == ticks.ceil_div(ticks_per_hour) * ticks_per_hour - ticks
 }
 
-// The rooms that a lane works out are the real ones, or both are far larger than a row.
+// The rooms that a lane works out are the real ones, or both are far larger than a block.
 pub proof fn rooms_are_near(process: Process, quantity: Quantity, x: F64) {
   require x == F64(quantity)
 
