@@ -90,7 +90,7 @@ These hold for the figures that the program works out, for every job that's acce
 The main claims are in [src/pricing.stet](src/pricing.stet), their terms are in [src/rules.stet](src/rules.stet), and `stet prove --list-claims` lists them all.
 
 ## What's only tested
-- The printed text is only tested, apart from the CSV's quantities and costs. That includes the wording, the layout, the spelling of numbers, that no line is left out, and that each command prints the right report from the right price list.
+- The printed text is only tested, apart from the CSV's quantities and costs. That includes the wording, the layout, the spelling of numbers, that no line of a table is left out, and that each command prints the right report from the right price list.
 - Tests check that the four commands print the same amounts. They also check the margins that are shown, and the table of costs, the total and the saving in `order`.
 - Tests check that the program's breaks are round quantities and the best choice, with ties settled as NOTES.md says. A list with too few breaks would keep every proof.
 - Tests check which short runs share a line in the table of processes, and that `--plain` gives the same lines.
