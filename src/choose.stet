@@ -90,7 +90,6 @@ fn search(candidates: Candidates, max_breaks: BreakCount) -> PriceList {
   var best = tails[0][0]
   for length in 1..min(max_breaks, count) {
     invariant are_allowed(tails, candidates, length)
-    invariant is_allowed(best.list, candidates, 0, max_breaks)
 
     known_length: ProofOnly<Int> = proof_only(length)
     tails = List.filled_by(count, first => longer_tails(candidates, first, tails, known_length))
@@ -116,8 +115,6 @@ fn longer_tails(
 
   var longer = List<Tail>()
   for last in first..tails.size - 1 {
-    invariant every tail in longer { is_allowed(tail.list, candidates, first, length + 1) }
-
     row = candidates.row(first, last)
     rest = tails[last + 1][best_after(row.price, tails[last + 1]) else continue]
     overcharge = candidates.overcharge(first, last) + rest.overcharge

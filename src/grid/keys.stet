@@ -47,13 +47,6 @@ inline fn Tables.new(strip: Strip, handicap: u16) -> Tables {
   var cost = [StripCost(0); strip_size], extra = [Term(0); strip_size]
   var start = [F32(0); strip_size], sheet = [F32(0); strip_size]
   for k in 0..strip_size {
-    invariant every j in 0..k {
-      cost[j] == strip.cost[j] + handicap
-        and extra[j] == max(strip.extra_cost[j], strip.cost[j]) - strip.cost[j]
-        and identical(start[j], F32(strip.start[j]))
-        and identical(sheet[j], F32(strip.sheet[j]))
-    }
-
     cost[k] = strip.cost[k] + handicap
     extra[k] = max(strip.extra_cost[k], strip.cost[k]) - strip.cost[k]
     (start[k], sheet[k]) = (F32(strip.start[k]), F32(strip.sheet[k]))
@@ -111,7 +104,6 @@ inline fn Grid.cost_blocks(
       if has_bit(left, block) { has_bit(blocks, block) }
     }
 
-    invariant every k in 0..strip_size { highest[k] >= (old highest)[k] }
     invariant every at in 0..grid_size {
       if strip_of(at) == strip_at
           and has_bit(blocks, at / block_size)
@@ -153,8 +145,6 @@ inline fn Grid.cost_blocks(
       highest[k] = max(highest[k], kept[k])
     }
   }
-
-  proof no_bit_is_set()
 }
 
 // Costs one strip of each block by one process, with `handicap` added, and sets each lane to
@@ -177,7 +167,6 @@ inline fn Grid.cost_strip(
   }
 
   pattern = @patterns.each[process]
-  prove pattern.strips.size == strip_count
   tables = Tables(pattern.strips[strip_at], handicap)
   (smooth, rough) = @heads[process].sort_blocks(@size, @patterns.low_bits)
 

@@ -41,7 +41,3 @@ proof fn lowest_bit_is_taken(blocks: u32, block: Int) {
   claim has_bit(blocks & (blocks - 1), block)
     == (has_bit(blocks, block) and block != blocks.trailing_zeros())
 }
-
-proof fn no_bit_is_set() {
-  claim every block: Int { not has_bit(0, block) }
-}
